@@ -1,0 +1,65 @@
+// Takes one typed line apart, into its wording and the label and stars around that.
+import ./question { Wording, letters }
+
+pub type Role = blank | prose | numbered | option(Int)
+
+// In "*B. Paris", the lead is "*B. " and the wording is "Paris".
+pub data Line { role: Role, lead: Text, wording: Wording, tail: Text }
+
+const padding = ascii_set(" \t\r*")
+const digits = ascii_set("0123456789")
+
+// Word processors put these after a list's labels, and they come along in a paste.
+const no_break_space = "\u{a0}"
+
+pub fn Line.is_starred(self) -> Bool { @lead.has('*') or @tail.has('*') }
+
+pub fn Line.typed(self) -> Text { @lead + @wording + @tail }
+
+pub fn Line.read(typed: Str) -> Line {
+  // Nothing that the writer typed is lost.
+  claim result.typed() == typed
+
+  (role, label_end) = read_label(typed)
+  body = typed[label_end..].trim_start_chars(padding)
+  wording = body.trim_end_chars(padding)
+  Line { role, lead: typed[..typed.size - body.size], wording, tail: body[wording.size..] }
+}
+
+// Returns the line's role, and where its label ends.
+fn read_label(typed: Str) -> (Role, Int) {
+  start = typed.trim_start_chars(padding)
+  if start.is_empty() { return (:blank, 0) }
+  if after_number(start) is some(rest) { return (:numbered, typed.size - rest.size) }
+  if after_letter(start) is some((option, rest)) {
+    return (:option(option), typed.size - rest.size)
+  }
+
+  (:prose, 0)
+}
+
+// Reads past "12.", "12)", "Q12." or "Question 12:".
+fn after_number(text: Str) -> Str? {
+  number = text.trim_prefix("Question ").trim_prefix("Q")
+  rest = number.trim_start_chars(digits)
+  if rest.size == number.size { return none }
+  after_stop(rest)
+}
+
+// Reads past "B.", "b)", "(b)" or "B*.".
+fn after_letter(text: Str) -> (Int, Str)? {
+  label = text.trim_prefix("(")
+  option = try letters.find(try label.first_bytes(1).upper_ascii().get(0))
+  (option, try after_stop(label[1..].trim_prefix("*")))
+}
+
+// A full stop needs a space after it, so that "3.5 kg" and "e.g." aren't labels.
+fn after_stop(text: Str) -> Str? {
+  rest = try (text.strip_prefix(")") else text.strip_prefix(".") else text.strip_prefix(":"))
+  var wording = rest.trim_start_chars(padding)
+  while wording.strip_prefix(no_break_space) is some(more) {
+    wording = more.trim_start_chars(padding)
+  }
+
+  if text.starts_with(")") or rest.is_empty() or wording.size < rest.size { wording } else { none }
+}

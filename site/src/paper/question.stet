@@ -1,0 +1,17 @@
+// A question as it's printed for a candidate. There's no place in it for the answer key.
+
+// Options are lettered from A to H, which leaves "I." free for a list of statements in a stem.
+pub const letters = "ABCDEFGH"
+
+// A star at either end of a line marks an answer, so it's never part of the wording.
+pub type Wording = Text where not it.starts_with("*") and not it.ends_with("*")
+
+// The stem is what's asked, with an item for each of its lines.
+pub data Question { stem: List<Wording>, options: List<Wording> }
+
+// A ninth option has no letter. Its question is reported as faulty, but it's still drawn.
+pub fn letter(option: Int) -> Str {
+  letters.slice(option, option + 1) else "?"
+}
+
+expect letter(0) == "A" and letter(7) == "H" and letter(8) == "?"

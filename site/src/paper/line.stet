@@ -1,7 +1,7 @@
 // Takes one typed line apart, into its wording and the label and stars around that.
 import ./question { Wording, letters }
 
-pub type Role = blank | prose | numbered | option(Int)
+pub type Role = blank | prose | numbered(u32) | option(Int)
 
 // In "*B. Paris", the lead is "*B. " and the wording is "Paris".
 pub data Line { role: Role, lead: Text, wording: Wording, tail: Text }
@@ -30,7 +30,10 @@ pub fn Line.read(typed: Str) -> Line {
 fn read_label(typed: Str) -> (Role, Int) {
   start = typed.trim_start_chars(padding)
   if start.is_empty() { return (:blank, 0) }
-  if after_number(start) is some(rest) { return (:numbered, typed.size - rest.size) }
+  if after_number(start) is some((number, rest)) {
+    return (:numbered(number), typed.size - rest.size)
+  }
+
   if after_letter(start) is some((option, rest)) {
     return (:option(option), typed.size - rest.size)
   }
@@ -39,11 +42,11 @@ fn read_label(typed: Str) -> (Role, Int) {
 }
 
 // Reads past "12.", "12)", "Q12." or "Question 12:".
-fn after_number(text: Str) -> Str? {
-  number = text.trim_prefix("Question ").trim_prefix("Q")
-  rest = number.trim_start_chars(digits)
-  if rest.size == number.size { return none }
-  after_stop(rest)
+fn after_number(text: Str) -> (u32, Str)? {
+  label = text.trim_prefix("Question ").trim_prefix("Q")
+  rest = label.trim_start_chars(digits)
+  number = try u32.of(try label[..label.size - rest.size].to_int())
+  (number, try after_stop(rest))
 }
 
 // Reads past "B.", "b)", "(b)" or "B*.".

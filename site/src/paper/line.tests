@@ -18,7 +18,7 @@ test "a star in the middle is part of the wording" {
 
 test "a question can be numbered in any of the usual ways" {
   line = Line.read(each("12. Why?", "12) Why?", "Q12. Why?", "Question 12: Why?"))
-  expect line.role == :numbered and line.wording == "Why?"
+  expect line.role == :numbered(12) and line.wording == "Why?"
 }
 
 test "a line that only looks labeled is prose" {

@@ -1,0 +1,84 @@
+// A question as the writer typed it, stars and all, and the rules that it has to meet.
+import ./line { Line }
+import ./question { Question, letter }
+
+// `at` is the line's index in the paper.
+pub data Row { at: Int, line: Line }
+
+pub data Entry {
+  number: Int,
+  stem: List<Row> = [],
+  options: List<Row> = [],
+  has_stray_line: Bool = false,
+}
+
+pub type Fault =
+  | no_stem
+  | too_few_options
+  | mislettered(Int)
+  | empty_option(Int)
+  | stray_line
+  | no_star
+  | several_stars(Int)
+
+pub type Key = answer(Int) | faulty(Fault)
+
+// This is all that a candidate is shown.
+pub fn Entry.question(self) -> Question {
+  Question {
+    stem: @stem.map(row => row.line.wording),
+    options: @options.map(row => row.line.wording),
+  }
+}
+
+// Marking, shuffling and printing all get the answer from here, so none of them can use a question
+// that has no star or several.
+pub fn Entry.key(self) -> Key {
+  claim if result is :answer(answer) {
+    0 <= answer < @options.size
+      and every i in 0..@options.size { @options[i].line.is_starred() == (i == answer) }
+  }
+  claim (result is :answer(_)) == (@layout_fault() is none and @star_count() == 1)
+
+  if @layout_fault() is some(fault) { return :faulty(fault) }
+  answer = @options.find_where(row => row.line.is_starred()) else return :faulty(:no_star)
+  if @star_count() > 1 { :faulty(:several_stars(@star_count())) } else { :answer(answer) }
+}
+
+fn Entry.star_count(self) -> Int { @options.count(row => row.line.is_starred()) }
+
+fn Entry.layout_fault(self) -> Fault? {
+  if @stem.all(row => row.line.wording.is_empty()) { return :no_stem }
+  if @options.size < 2 { return :too_few_options }
+  for i, row in @options {
+    if row.line.role != :option(i) { return :mislettered(i) }
+    if row.line.wording.is_empty() { return :empty_option(i) }
+  }
+
+  if @has_stray_line { :stray_line } else { none }
+}
+
+pub fn Fault.label(self) -> Text {
+  match self {
+    :no_stem => "no question"
+    :too_few_options => "needs options"
+    :mislettered(_) => "letters out of order"
+    :empty_option(option) => "{letter(option)} is empty"
+    :stray_line => "stray line"
+    :no_star => "no star"
+    :several_stars(count) => "{count} stars"
+  }
+}
+
+pub fn Fault.advice(self) -> Text {
+  match self {
+    :no_stem => "Write the question above its options."
+    :too_few_options => "Give it two options or more, each on its own line, like “A. Paris”."
+    :mislettered(option) if option >= question.letters.size => "Give it eight options at most."
+    :mislettered(option) => "Option {option + 1} should be lettered {letter(option)}."
+    :empty_option(option) => "Fill in option {letter(option)}, or delete it."
+    :stray_line => "Keep each option on one line, with a letter from A to H."
+    :no_star => "Star the right answer, like “*B. Paris”."
+    :several_stars(count) => "{count} options are starred. Star exactly one."
+  }
+}

@@ -1,0 +1,47 @@
+import ./entry { Key }
+
+fn keys(text: Str) -> List<Key> { Paper.read(text).entries.map(entry => entry.key()) }
+
+test "headings are skipped, and each question has its wording and its answer" {
+  paper = Paper.read(
+    "Geography\n\n4. Capital\nof Peru?\nA. Quito\n*B. Lima\n\nPart two\n5. Sea?\nA. Red *\nB. Nile"
+  )
+  expect paper.questions() == [
+    Question { stem: ["Capital", "of Peru?"], options: ["Quito", "Lima"] },
+    Question { stem: ["Sea?"], options: ["Red", "Nile"] },
+  ]
+  expect paper.entries.map(entry => (entry.number, entry.key()))
+    == [(4, :answer(1)), (5, :answer(0))]
+}
+
+test "a question needs no number, and blank lines don't matter" {
+  paper = Paper.read("Title\n\nWhy?\n\n*a) So\n\nb) No\nHow?\na) Thus\n*b) Not")
+  expect paper.questions().map(question => question.stem[0]) == ["Why?", "How?"]
+  expect paper.entries.map(entry => (entry.number, entry.key()))
+    == [(1, :answer(0)), (2, :answer(1))]
+}
+
+test "a stem can list numbered statements" {
+  expect keys("1. Which hold?\n1. Ice floats\n2. Lead floats\n*A. 1 only\nB. 1 and 2")
+    == [:answer(0)]
+}
+
+test "a question must have exactly one star" {
+  expect keys("1. Why?\nA. So\nB. No") == [:faulty(:no_star)]
+  expect keys("1. Why?\n*A. So\nB. No\nC. Oh *") == [:faulty(:several_stars(2))]
+}
+
+test "a question that's badly laid out has no answer" {
+  expect keys("*A. So\nB. No") == [:faulty(:no_stem)]
+  expect keys("1. Why?\n*A. So") == [:faulty(:too_few_options)]
+  expect keys("1. Why?\n\n2. How?\n*A. So\nB. No") == [:faulty(:too_few_options), :answer(0)]
+  expect keys("1. Why?\n*A. So\nC. No") == [:faulty(:mislettered(1))]
+  expect keys("1. Why?\n*A. So\nB.") == [:faulty(:empty_option(1))]
+  expect keys("1. Why?\n*A. So it\ngoes\nB. No") == [:faulty(:stray_line)]
+  expect keys("1. Why?\n*A. So\nB. Not at\nall") == [:faulty(:stray_line)]
+}
+
+test "any text reads back as it was typed" (lines: List<Text>) {
+  text = lines.join("\n")
+  expect Paper.read(text).typed() == text
+}

@@ -26,6 +26,7 @@ pub type Key = answer(Int) | faulty(Fault)
 // This is all that a candidate is shown.
 pub fn Entry.question(self) -> Question {
   Question {
+    number: @number,
     stem: @stem.map(row => row.line.wording),
     options: @options.map(row => row.line.wording),
   }

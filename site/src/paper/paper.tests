@@ -7,8 +7,8 @@ test "headings are skipped, and each question has its wording and its answer" {
     "Geography\n\n4. Capital\nof Peru?\nA. Quito\n*B. Lima\n\nPart two\n5. Sea?\nA. Red *\nB. Nile"
   )
   expect paper.questions() == [
-    Question { stem: ["Capital", "of Peru?"], options: ["Quito", "Lima"] },
-    Question { stem: ["Sea?"], options: ["Red", "Nile"] },
+    Question { number: 4, stem: ["Capital", "of Peru?"], options: ["Quito", "Lima"] },
+    Question { number: 5, stem: ["Sea?"], options: ["Red", "Nile"] },
   ]
   expect paper.entries.map(entry => (entry.number, entry.key()))
     == [(4, :answer(1)), (5, :answer(0))]

@@ -7,7 +7,7 @@ pub const letters = "ABCDEFGH"
 pub type Wording = Text where not it.starts_with("*") and not it.ends_with("*")
 
 // The stem is what's asked, with an item for each of its lines.
-pub data Question { stem: List<Wording>, options: List<Wording> }
+pub data Question { number: Int, stem: List<Wording>, options: List<Wording> }
 
 // A ninth option has no letter. Its question is reported as faulty, but it's still drawn.
 pub fn letter(option: Int) -> Str {

@@ -1,0 +1,40 @@
+// A clue is something about the wording that singles out one option, whether or not that's right.
+
+// The kinds are in order of how far the candidate trusts them.
+pub table Kind | label: Str | advice: Str {
+  leak | "stated elsewhere" | "Reword one of the two questions, so that neither answers the other."
+  grammar | "fits the grammar" | "Ask a whole question, or make every option fit the sentence."
+  echo | "echoed word" | "Take the word out of the question or the answer, or put it in a wrong option too."
+  length | "much longer" | "Trim the answer, or give the wrong options as much detail."
+  caution | "most cautious" | "Make every option sound equally sure of itself."
+  catch_all | "catch-all" | "Offer a wrong combination too, or ask for just one thing."
+}
+
+// A line of a question's stem, or one of its options.
+pub type Place = stem(Int) | option(Int)
+
+// Some bytes of a line's wording. `question` is an index in the paper.
+pub data Span { question: Int, place: Place, start: Int, end: Int }
+
+// `reason` is in the candidate's own voice, and `evidence` is the wording to mark.
+pub data Clue { kind: Kind, option: Int, reason: Text, evidence: List<Span> }
+
+// The option with the top score. A tie singles out nothing, so no option gains by its position.
+pub fn standout(scores: [Int]) -> Int? {
+  claim every i in 0..scores.size { (result == i) == stands_out(scores, i) }
+  claim if result is some(i) { 0 <= i < scores.size }
+
+  best = try scores.find_max_by(score => score)
+  for i, score in scores {
+    if i != best and score == scores[best] { return none }
+  }
+
+  if scores[best] > 0 { best } else { none }
+}
+
+spec fn stands_out(scores: [Int], i: Int) -> Bool {
+  scores[i] > 0 and every other in 0..scores.size { other == i or scores[other] < scores[i] }
+}
+
+// The only option that passes a test.
+pub fn sole(passes: [Bool]) -> Int? { standout(passes.map(it => if it { 1 } else { 0 })) }

@@ -1,0 +1,23 @@
+import ./helpers { asking }
+
+fn longest_of(first: Int, second: Int) -> Int? {
+  find(asking("Why? | x | {"é".repeat(first)} | {"y".repeat(second)}"))?.option
+}
+
+test "an option has to be half as long again" {
+  expect longest_of(60, 40) == 1 and longest_of(40, 60) == 2
+  expect longest_of(59, 40) is none and longest_of(60, 60) is none
+}
+
+test "among short options, it also has to be 15 characters longer" {
+  expect longest_of(20, 5) == 1 and longest_of(19, 5) is none
+}
+
+test "the reason gives both lengths" {
+  found = find(asking("Why? | So | Because it is warmer there | Not so"))
+  expect found?.reason == "It has 26 characters, and the next longest has 6."
+}
+
+test "a lone option is longer than nothing" {
+  expect find(asking("Why? | Because it is warmer there")) is none
+}

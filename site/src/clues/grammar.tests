@@ -1,0 +1,41 @@
+import ./helpers { asking, marked }
+
+fn fitting(text: Str) -> Int? { find(asking(text))?.option }
+
+test "an article can single out one option, and both words are marked" {
+  asked = asking("A frog is an: | reptile | amphibian of sorts | mammal")
+  found = find(asked) else panic("no clue")
+  expect found.option == 1 and marked(found, [asked]) == ["an", "amphibian"]
+  expect fitting("A whale is a… | insect | amphibian | mammal") == 2
+  expect fitting("An ____ has six legs. | spider | insect | crab") == 1
+}
+
+test "an article goes by sound, and not by spelling" {
+  expect fitting(
+    "It is an | day | unit | {each("hour", "X-ray", "MRI scan", "8-bit byte", "uninvited guest")}"
+  ) == 2
+  expect fitting(
+    "It is a | hour | egg | {each("university", "European", "one-way street", "UN body", "lens")}"
+  ) == 2
+}
+
+test "a plural or a second article can't follow an article" {
+  expect fitting("It is a | the cat | dogs | bird") == 2
+}
+
+test "number can single out one option" {
+  expect fitting("The pores are called | xylem | stomata | cuticle") == 1
+  expect fitting("Which of these are found in cliffs? | Layers of rock | A bed of oysters") == 0
+  expect fitting("The pump of the body is the | lungs | kidneys | heart") == 2
+}
+
+test "there's no clue if two options fit" {
+  expect fitting("A frog is an | insect | amphibian | mammal") is none
+}
+
+test "a stem that asks nothing of its options is no clue" {
+  stem =
+    each("It is a(n)", "It is a/an", "It is a or an", "Rich in vitamin A:", "What is a?", "Find a.")
+  expect fitting("{stem} | egg | carrot") is none
+  expect fitting("Metals are | dull | brittle | good conductors") is none
+}

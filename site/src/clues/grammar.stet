@@ -1,8 +1,8 @@
 // A stem that leads into its options, as in "is called an", may rule out all but one of them.
 import ./clue { Clue, Span, sole }
-import ./english { has_vowel_sound, is_plural }
+import ../language/english { has_vowel_sound, is_plural }
 import ./reading { Passage, Reading }
-import ./words { Word }
+import ../language/words { Word }
 
 type Need = vowel | consonant | singular | plural
 

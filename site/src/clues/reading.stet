@@ -1,7 +1,7 @@
 // A question split into words, once, for all the kinds of clue to look through.
 import ../paper/question { Question }
 import ./clue { Place, Span }
-import ./words { Word, words_in }
+import ../language/words { Word, words_in }
 
 pub data Passage { question: Int, place: Place, text: Text, words: List<Word> }
 pub data Reading { number: Int, stem: List<Passage>, options: List<Passage> }

@@ -1,0 +1,70 @@
+// Some wording, and the words in it that might be the letters of options.
+import ../language/words { Word, word_set, words_in }
+import ./question
+
+// `letters` has indexes in `words`.
+pub data Phrase { text: Text, words: List<Word>, letters: List<Int> = [] }
+
+// A letter, read as an option's index. `at` is its offset in the wording.
+pub data Mention { option: Int, at: Int }
+
+pub const option_words = word_set("option options answer answers choice choices")
+
+const joining_words = word_set("""
+  all alone and are as both but correct either except false incorrect is neither none nor not of
+  only or other others right same the them these true wrong
+  """)
+const never_after_article = word_set("above alone and are as because but is nor only or since to")
+const algebra_signs: List<Text> = ["+", "-", "*", "/", "=", "<", ">", "^", "×", "−"]
+
+pub fn Phrase.new(text: Str) -> Phrase {
+  var phrase = Phrase { text, words: words_in(text) }
+  for i in 0..phrase.words.size {
+    if phrase.is_letter(i) { phrase.letters.push(i) }
+  }
+
+  phrase
+}
+
+pub fn Phrase.mentions(self) -> List<Mention> {
+  @letters.filter_map(i => Mention { option: try option_of(@words[i]), at: @words[i].start })
+}
+
+// This is empty before the first word and after the last.
+pub fn Phrase.word(self, i: Int) -> Str {
+  if 0 <= i < @words.size { @words[i].text } else { "" }
+}
+
+// What lies between a word and the next.
+pub fn Phrase.gap_after(self, i: Int) -> Str? {
+  @text[(try @words.get(i)).end..(try @words.get(i + 1)).start]
+}
+
+// As in "option B".
+pub fn Phrase.says_option(self) -> Bool { @letters.any(i => option_words.has(@word(i - 1))) }
+
+pub fn is_joining(word: Word) -> Bool {
+  joining_words.has(word.text) or option_words.has(word.text)
+}
+
+fn Phrase.is_letter(self, i: Int) -> Bool {
+  if option_of(@words[i]) is none { return false }
+  is_abbreviation = @gap_after(i) == "." or @gap_after(i - 1) == "."
+  is_variable = not @words[i].is_capitalized and @is_algebra()
+  not (is_abbreviation or is_variable or @is_article(i))
+}
+
+fn Phrase.is_algebra(self) -> Bool {
+  algebra_signs.any(sign => @text.contains(sign)) and not @words.any(is_joining)
+}
+
+fn Phrase.is_article(self, i: Int) -> Bool {
+  @word(i) == "a"
+    and @gap_after(i) == " "
+    and not option_words.has(@word(i - 1))
+    and not never_after_article.has(@word(i + 1))
+}
+
+fn option_of(word: Word) -> Int? {
+  if word.end - word.start == 1 { question.letters.find(word.text.upper_ascii()[0]) } else { none }
+}

@@ -1,0 +1,96 @@
+// Finds the options that talk about other options, such as "Both A and C" or "None of the above".
+// Letters can mean other things too, as in "Vitamins A and C". Rewriting one of those would spoil
+// the question, so any doubt is reported as `unclear`.
+import ../language/words { singular_of, word_set }
+import ./phrase { Mention, Phrase, is_joining, option_words }
+import ./question { Question }
+
+pub type Reference = plain | by_letter(List<Mention>) | by_position | unclear
+
+const sweeping_words = word_set("all any both either neither none")
+const placing_words = word_set("above below following foregoing preceding")
+const counting_words = word_set("first second third fourth last previous next")
+
+const lettered_things =
+  word_set("class figure grade group hepatitis line note point sample section type vitamin zone")
+
+// Has an item for each option.
+pub fn references(asked: Question) -> List<Reference> {
+  found = asked.options.map(option => reference_in(Phrase(option)))
+  found.map(reference => match reference {
+    :by_letter(mentions) if not name_options(mentions, asked, found) => :unclear
+    else => reference
+  })
+}
+
+// Letters are probably the subject of the question if its stem has them all, or if they'd name an
+// option that's missing or is only letters itself, as when the options are blood groups.
+fn name_options(mentions: [Mention], asked: Question, found: [Reference]) -> Bool {
+  in_stem = asked.stem.flat_map(line => Phrase(line).mentions().map(mention => mention.option))
+  named = mentions.map(mention => mention.option)
+  named.any(option => not in_stem.has(option))
+    and named.all(option => found.get(option) == :plain and not is_initial(asked.options[option]))
+}
+
+fn is_initial(text: Str) -> Bool { text.size == 1 and not text[0].is_digit() }
+
+fn reference_in(option: Phrase) -> Reference {
+  if counts_options(option) { return :unclear }
+  match (may_name_options(option), depends_on_position(option)) {
+    (false, false) => :plain
+    (false, true) => :by_position
+    (true, false) if is_only_a_list(option) => :by_letter(option.mentions())
+    else => :unclear
+  }
+}
+
+// This is false of "100 °C", "C major" and "Points A and B".
+fn may_name_options(option: Phrase) -> Bool {
+  if option.says_option() { return true }
+  first = option.letters.first() else return false
+  if option.words.size == 1 or lettered_things.has(singular_of(option.word(first - 1))) {
+    return false
+  }
+
+  option.letters.any(i => {
+    option.letters.has(i + 2) or not (is_subject(option, i - 1) or is_subject(option, i + 1))
+  })
+}
+
+fn is_subject(option: Phrase, i: Int) -> Bool {
+  word = option.words.get(i) else return false
+  word.has_meaning() and not is_joining(word) and not option.letters.has(i)
+}
+
+// Whether there's nothing but letters and joining words, up to any "because".
+fn is_only_a_list(option: Phrase) -> Bool {
+  end = option.words.find_where(it => it.text[..] is "because" | "since") else option.words.size
+  for i in 0..end {
+    if not option.letters.has(i) and not is_joining(option.words[i]) { return false }
+    gap = option.gap_after(i) else ""
+    if not gap.trim_chars(ascii_set(" ,&()")).is_empty() { return false }
+  }
+
+  option.letters.all(i => i < end)
+}
+
+// As in "The first two", "The previous answer" or "Options 1 and 2".
+fn counts_options(option: Phrase) -> Bool {
+  for i, word in option.words {
+    before = option.word(i - 1)
+    is_counted = option_words.has(word.text) or word.text[..] is "two" | "three"
+    if counting_words.has(before) and is_counted { return true }
+    if option_words.has(before) and word.text[0].is_digit() { return true }
+  }
+
+  false
+}
+
+// As in "The above", "None of these", "Not listed above" or just "Neither".
+fn depends_on_position(option: Phrase) -> Bool {
+  spaced = " {option.words.map(word => word.text).join(" ")} "
+  if spaced.contains(" the above ") or spaced.contains(" of these ") { return true }
+  if placing_words.has(option.word(option.words.size - 1)) { return true }
+  option.words.any(word => sweeping_words.has(word.text))
+    and (option.words.all(is_joining) or option.words.any(word => placing_words.has(word.text)))
+}

@@ -1,0 +1,87 @@
+fn last_of(stem: Str, options: [Str]) -> Reference {
+  asked = Question { number: 1, stem: [stem], options: options.map(it => question.Wording(it)) }
+  references(asked)[options.size - 1]
+}
+
+fn fourth(option: Str) -> Reference {
+  last_of("Which conducts?", ["Copper", "Rubber", "Salt water", option])
+}
+
+fn named(reference: Reference) -> List<Int> {
+  :by_letter(mentions) = reference else return []
+  mentions.map(mention => mention.option)
+}
+
+test "a list of letters names options" {
+  option = each(
+    "Both A and C",
+    "both a and c.",
+    "A & C",
+    "(a) and (c) only",
+    "Neither A nor C",
+    "A, C",
+    "Options A and C are correct",
+    "A but not C",
+    "Either A or C, because a current flows",
+  )
+  expect named(fourth(option)) == [0, 2]
+  expect named(fourth("Only B")) == [1] and named(fourth("C and A are true")) == [2, 0]
+}
+
+test "letters that plainly mean something else don't" {
+  option = each(
+    "Vitamins A and C",
+    "Both vitamin A and C",
+    "A wire and a bulb",
+    "A true answer",
+    "100 °C",
+    "C major",
+    "44 B.C.",
+    "a + b",
+    "Metals, e.g. tin",
+    "Above 5 volts",
+    "B",
+  )
+  expect fourth(option) == :plain
+}
+
+test "some options depend on where they stand" {
+  option = each(
+    "All of the above",
+    "None of these",
+    "Neither",
+    "Not listed above",
+    "All of them",
+    "None of the options above conducts",
+  )
+  expect fourth(option) == :by_position
+}
+
+test "anything doubtful is unclear" {
+  option = each(
+    "A to C",
+    "A–C",
+    "A + B",
+    "A and B antigens",
+    "Like B, but wetter",
+    "A, C and K",
+    "Mix A and C together",
+    "Both A and C are soluble",
+    "The first two",
+    "Options 1 and 2",
+    "Option A heated",
+    "All of the above except B",
+    "Both A and D",
+    "Both A and E",
+  )
+  expect fourth(option) == :unclear
+}
+
+test "letters are unclear if the question is about them" {
+  expect last_of("Trains A and B leave. Which is late?", ["Fast", "Slow", "Both A and B"])
+    == :unclear
+  expect last_of("Which blood group?", ["O", "AB", "A or B"]) == :unclear
+  expect named(last_of("Which has vitamin C?", ["Lime", "Rice", "Kiwi", "Both A and C"])) == [0, 2]
+}
+
+test "no option is too odd to read" (option: question.Wording) { _ = fourth(option) }

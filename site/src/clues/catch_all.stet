@@ -1,0 +1,25 @@
+// A writer seldom thinks of "Both A and C" or "All of the above" unless it's the answer.
+import ../language/words { word_set }
+import ../paper/references { Reference }
+import ./clue { Clue, sole }
+import ./reading { Passage, Reading }
+
+const including = word_set("all and both")
+const excluding = word_set("false incorrect neither none not wrong")
+
+pub fn find(asked: Reading, referring: [Reference]) -> Clue? {
+  option = try sole(
+    List.filled_by(referring.size, i => referring[i] != :plain and includes(asked.options[i]))
+  )
+  Clue {
+    kind: :catch_all,
+    option,
+    reason: "It's the only option that combines others.",
+    evidence: [asked.options[option].whole_span()],
+  }
+}
+
+fn includes(option: Passage) -> Bool {
+  (option.text.has('&') or option.words.any(word => including.has(word.text)))
+    and not option.words.any(word => excluding.has(word.text))
+}

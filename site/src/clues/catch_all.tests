@@ -1,0 +1,17 @@
+import ./helpers { asking, questions }
+
+fn combining(options: Str) -> Int? {
+  text = "Which? | Tin | Zinc | Oak | {options}"
+  find(asking(text), references.references(questions([text])[0]))?.option
+}
+
+test "a lone combination stands out" {
+  expect combining(
+    each("Both A and B", "A & B", "All of the above", "Both A and B | None of these")
+  ) == 3
+}
+
+test "two combinations, a denial or an ordinary pair don't" {
+  expect combining(each("Both A and B | All of the above", "Neither A nor B", "Both lead and ash"))
+    is none
+}

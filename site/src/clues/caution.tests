@@ -1,0 +1,17 @@
+import ./helpers { asking, marked }
+
+test "the one option that hedges stands out" {
+  asked = asking("Metals | melt | usually shine | float")
+  found = find(asked) else panic("no clue")
+  expect found.option == 1 and marked(found, [asked]) == ["usually"]
+  expect find(asking("Metals | may melt | usually shine | float")) is none
+  expect find(asking("When? | May | June")) is none
+}
+
+test "the one option that doesn't overreach stands out, and the others are marked" {
+  asked = asking("Metals | never melt | always float | shine")
+  found = find(asked) else panic("no clue")
+  expect found.option == 2 and marked(found, [asked]) == ["never", "always"]
+  expect find(asking("Metals | never melt | float | shine")) is none
+  expect find(asking("Metals | shine")) is none
+}

@@ -1,13 +1,13 @@
 // A clue is something about the wording that singles out one option, whether or not that's right.
 
 // The kinds are in order of how far the candidate trusts them.
-pub table Kind | label: Str | advice: Str {
-  leak | "stated elsewhere" | "Reword one of the two questions, so that neither answers the other."
-  grammar | "fits the grammar" | "Ask a whole question, or make every option fit the sentence."
-  echo | "echoed word" | "Take the word out of the question or the answer, or put it in a wrong option too."
-  length | "much longer" | "Trim the answer, or give the wrong options as much detail."
-  caution | "most cautious" | "Make every option sound equally sure of itself."
-  catch_all | "catch-all" | "Offer a wrong combination too, or ask for just one thing."
+pub table Kind | label: Str         | advice: Str {
+  leak         | "stated elsewhere" | "Reword one of the two questions, so that neither answers the other."
+  grammar      | "fits the grammar" | "Ask a whole question, or make every option fit the sentence."
+  echo         | "echoed word"      | "Take the word out of the question or the answer, or put it in a wrong option too."
+  length       | "much longer"      | "Trim the answer, or give the wrong options as much detail."
+  caution      | "most cautious"    | "Make every option sound equally sure of itself."
+  catch_all    | "catch-all"        | "Offer a wrong combination too, or ask for just one thing."
 }
 
 // A line of a question's stem, or one of its options.
@@ -37,4 +37,6 @@ spec fn stands_out(scores: [Int], i: Int) -> Bool {
 }
 
 // The only option that passes a test.
-pub fn sole(passes: [Bool]) -> Int? { standout(passes.map(it => if it { 1 } else { 0 })) }
+pub fn sole(passes: [Bool]) -> Int? {
+  standout(passes.map(it => if it { 1 } else { 0 }))
+}

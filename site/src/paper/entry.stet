@@ -39,6 +39,7 @@ pub fn Entry.key(self) -> Key {
     0 <= answer < @options.size
       and every i in 0..@options.size { @options[i].line.is_starred() == (i == answer) }
   }
+
   claim (result is :answer(_)) == (@layout_fault() is none and @star_count() == 1)
 
   if @layout_fault() is some(fault) { return :faulty(fault) }

@@ -1,0 +1,77 @@
+// Has the candidate sit the paper, and only then compares its guesses with the stars.
+import ./candidate { Attempt, sit }
+import ./clues/clue { Clue }
+import ./paper/entry { Entry, Key }
+import ./paper/paper { Paper }
+
+pub data Marked { number: Int, option_count: Int, key: Key, attempt: Attempt }
+
+pub type Outcome = right | wrong | blank | unmarked
+
+pub data Score { right: Int, out_of: Int } where 0 <= right <= out_of
+
+pub fn mark(typed: Paper) -> List<Marked> {
+  claim result.size == typed.entries.size
+  claim every i in 0..result.size { result[i].key == typed.entries[i].key() }
+  claim if sit(typed.questions()) returns blind {
+    every i in 0..result.size { result[i].attempt == blind[i] }
+  }
+
+  attempts = sit(typed.questions())
+  List.filled_by(attempts.size, i => {
+    asked = typed.entries[i]
+    Marked {
+      number: asked.number,
+      option_count: asked.options.size,
+      key: asked.key(),
+      attempt: attempts[i],
+    }
+  })
+}
+
+// Two papers with the same wording get the same guesses, wherever their stars are.
+pub proof fn key_is_never_seen(one: Paper, other: Paper) {
+  require one.entries.size == other.entries.size
+  require every i in 0..one.entries.size { has_same_wording(one.entries[i], other.entries[i]) }
+  claim if mark(one) returns first {
+    if mark(other) returns second {
+      every i in 0..first.size { first[i].attempt == second[i].attempt }
+    }
+  }
+
+  prove every i in 0..one.entries.size { one.entries[i].question() == other.entries[i].question() }
+  prove identical(one.questions(), other.questions())
+}
+
+spec fn has_same_wording(one: Entry, other: Entry) -> Bool {
+  one.number == other.number
+    and one.stem.map(row => row.line.wording) == other.stem.map(row => row.line.wording)
+    and one.options.map(row => row.line.wording) == other.options.map(row => row.line.wording)
+}
+
+pub fn Marked.outcome(self) -> Outcome {
+  claim (result == :right) == (@attempt.guess is some(guess) and @key == :answer(guess.option))
+  claim (result == :unmarked) == (@key is :faulty(_))
+
+  :answer(answer) = @key else return :unmarked
+  guess = @attempt.guess else return :blank
+  if guess.option == answer { :right } else { :wrong }
+}
+
+// A clue that leads to a wrong option gives nothing away.
+pub fn Marked.is_given_away_by(self, found: Clue) -> Bool { @key == :answer(found.option) }
+
+pub fn score(results: [Marked]) -> Score {
+  claim result.right == results.count(it => it.outcome() == :right)
+  claim result.out_of == results.count(it => it.key is :answer(_))
+
+  Score {
+    right: results.count(it => it.outcome() == :right),
+    out_of: results.count(it => it.outcome() != :unmarked),
+  }
+}
+
+// What picking at random would score, on average.
+pub fn luck(results: [Marked]) -> F64 {
+  results.sum(it => if it.outcome() == :unmarked { 0.0 } else { 1.0 / F64(it.option_count) })
+}

@@ -1,13 +1,22 @@
 // A clue is something about the wording that singles out one option, whether or not that's right.
 
 // The kinds are in order of how far the candidate trusts them.
-pub table Kind | label: Str         | advice: Str {
-  leak         | "stated elsewhere" | "Reword one of the two questions, so that neither answers the other."
-  grammar      | "fits the grammar" | "Ask a whole question, or make every option fit the sentence."
-  echo         | "echoed word"      | "Take the word out of the question or the answer, or put it in a wrong option too."
-  length       | "much longer"      | "Trim the answer, or give the wrong options as much detail."
-  caution      | "most cautious"    | "Make every option sound equally sure of itself."
-  catch_all    | "catch-all"        | "Offer a wrong combination too, or ask for just one thing."
+pub table Kind | label: Str         | short_label: Str {
+  leak         | "stated elsewhere" | "leak"
+  grammar      | "fits the grammar" | "grammar"
+  echo         | "echoed word"      | "echo"
+  length       | "much longer"      | "long"
+  caution      | "most cautious"    | "caution"
+  catch_all    | "catch-all"        | "catch-all"
+}
+
+pub table advice(kind: Kind) -> Str {
+  :leak      => "Reword one of the two questions, so that neither answers the other."
+  :grammar   => "Ask a whole question, or make every option fit the sentence."
+  :echo      => "Use another word, or put this one in a wrong option too."
+  :length    => "Trim the answer, or give the wrong options as much detail."
+  :caution   => "Make every option sound equally sure of itself."
+  :catch_all => "Offer a wrong combination too, or ask for just one thing."
 }
 
 // A line of a question's stem, or one of its options.

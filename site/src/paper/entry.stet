@@ -23,6 +23,8 @@ pub type Fault =
 
 pub type Key = answer(Int) | faulty(Fault)
 
+pub fn Entry.first_line(self) -> Int { @stem.first()?.at else @options[0].at }
+
 // This is all that a candidate is shown.
 pub fn Entry.question(self) -> Question {
   Question {

@@ -1,0 +1,22 @@
+.page { max-width: 82rem; margin-inline: auto; padding: 0 1.5rem 3rem; }
+
+.masthead {
+  display: flex;
+  flex-wrap: wrap;
+  gap: 0.5rem 2rem;
+  align-items: center;
+  justify-content: space-between;
+  padding-block: 1.1rem 0.4rem;
+}
+
+h1 { margin: 0; font: 700 1.7rem / 1.2 var(--font-paper); letter-spacing: -0.01em; }
+h1 mark { padding-inline: 0.15em; border-radius: 0.2em 0.5em; background: var(--wash); color: inherit; }
+
+.desk { display: grid; grid-template-columns: minmax(0, 1fr) 25rem; gap: 1.75rem; align-items: start; }
+.how-to { margin: 0 0 0.6rem; color: var(--muted-foreground); }
+
+@media (max-width: 62rem) {
+  .page { padding-inline: 0.6rem; }
+  h1 { font-size: 1.35rem; }
+  .desk { display: flex; flex-direction: column; align-items: stretch; gap: 0.75rem; }
+}

@@ -1,0 +1,17 @@
+// The page's state. Only the text is edited, and everything else is worked out from that.
+import json { Json }
+import storage
+import ./marking
+import ./paper/paper { Paper }
+import ./sample
+
+data Work { text: Text }
+Work is Json
+
+live work = storage.slot("work", Work { text: sample.text })
+
+pub live text = @work.value.text
+pub live typed = Paper.read(@text)
+pub live results = marking.mark(@typed)
+
+pub fn type_text(new_text: Str) { @work.set(Work { text: new_text }) }

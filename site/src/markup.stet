@@ -1,0 +1,102 @@
+// Works out what the editor draws on each line: highlights, notes in the margin, and the guess.
+import ./clues/clue { Clue, Kind, Span }
+import ./marking { Marked, Outcome }
+import ./paper/entry { Entry }
+import ./paper/line { Line }
+import ./paper/paper { Paper }
+
+// A decoy is a clue that doesn't lead to the starred answer.
+pub type Ink = giveaway(Kind) | decoy | fault
+
+// In these, `question` is the index of the question that's affected, wherever the line may be.
+pub data Note { question: Int, ink: Ink, label: Text, short_label: Text }
+pub data Highlight { question: Int, ink: Ink, start: Int, end: Int }
+
+pub data Run { text: Text, highlight: Highlight? }
+
+pub data MarkedLine {
+  line: Line,
+  guess: Outcome? = none,
+  highlights: List<Highlight> = [],
+  notes: List<Note> = [],
+}
+
+pub fn Ink.class(self) -> Literal {
+  match self {
+    :giveaway(kind) => kind.name
+    :decoy => "decoy"
+    :fault => "fault"
+  }
+}
+
+pub fn mark_up(typed: Paper, results: [Marked]) -> List<MarkedLine> {
+  var lines = typed.lines.map(it => MarkedLine { line: it })
+  for question, marked in results {
+    asked = typed.entries[question]
+    if marked.key is :faulty(fault) {
+      note = Note { question, ink: :fault, label: fault.label(), short_label: fault.label() }
+      lines[asked.first_line()].notes.push(note)
+      continue
+    }
+
+    for found in marked.attempt.clues {
+      add_clue(edit lines, typed.entries, question, marked, found)
+    }
+
+    if marked.attempt.guess is some(guess) {
+      lines[asked.options[guess.option].at].guess = marked.outcome()
+    }
+  }
+
+  lines
+}
+
+fn add_clue(
+  edit lines: List<MarkedLine>,
+  entries: [Entry],
+  question: Int,
+  marked: Marked,
+  found: Clue,
+) {
+  ink = if marked.is_given_away_by(found) { Ink.giveaway(found.kind) } else { Ink.decoy }
+  label = if ink == :decoy { "decoy: {found.kind.short_label}" } else { Text(found.kind.label) }
+  option_line = entries[question].options[found.option].at
+  lines[option_line].notes.push(Note { question, ink, label, short_label: found.kind.short_label })
+
+  for span in found.evidence {
+    edit target = lines[line_of(span, entries)]
+    target.highlights.push(Highlight { question, ink, start: span.start, end: span.end })
+    if span.question == question or ink == :decoy { continue }
+    source = Note {
+      question,
+      ink,
+      label: "answers question {marked.number}",
+      short_label: "Q{marked.number}",
+    }
+
+    if not target.notes.has(source) { target.notes.push(source) }
+  }
+}
+
+fn line_of(span: Span, entries: [Entry]) -> Int {
+  match span.place {
+    :stem(i) => entries[span.question].stem[i].at
+    :option(i) => entries[span.question].options[i].at
+  }
+}
+
+// Cuts the wording wherever a highlight starts or ends. Where two overlap, a giveaway shows over a
+// decoy, and then the shorter over the longer.
+pub fn MarkedLine.runs(self) -> List<Run> {
+  edges = @highlights.flat_map(it => [it.start, it.end]) + [@line.wording.size]
+  var runs = List<Run>(), start = 0
+  for end in edges.sorted() {
+    if end == start { continue }
+    covering = @highlights.filter(it => it.start <= start and end <= it.end)
+    highlight = covering.min_by(it => (it.ink == :decoy, it.end - it.start))
+    runs.push(Run { text: @line.wording[start..end], highlight })
+    start = end
+  }
+
+  runs
+}

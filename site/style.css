@@ -7,6 +7,7 @@
   --desk: light-dark(#f0ebe1, #171614);
   --paper: light-dark(#fffefa, #242220);
   --paper-shadow: 0 1px 2px #3a2c1426, 0 8px 28px #3a2c1414;
+  --selected: light-dark(#f8f4ea, #2e2b28);
   --rule: light-dark(#efc4bf, #59403d);
   --good: light-dark(#1a7048, #6fd3a0);
   --bad: light-dark(#b9302a, #ff9188);

@@ -15,8 +15,18 @@ h1 mark { padding-inline: 0.15em; border-radius: 0.2em 0.5em; background: var(--
 .desk { display: grid; grid-template-columns: minmax(0, 1fr) 25rem; gap: 1.75rem; align-items: start; }
 .how-to { margin: 0 0 0.6rem; color: var(--muted-foreground); }
 
+aside {
+  position: sticky;
+  top: 1rem;
+  display: flex;
+  flex-direction: column;
+  gap: 0.75rem;
+  max-height: calc(100dvh - 5rem);
+}
+
 @media (max-width: 62rem) {
   .page { padding-inline: 0.6rem; }
   h1 { font-size: 1.35rem; }
+  aside { display: contents; }
   .desk { display: flex; flex-direction: column; align-items: stretch; gap: 0.75rem; }
 }

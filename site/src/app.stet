@@ -1,4 +1,6 @@
+import ./views/answer_sheet { AnswerSheet }
 import ./views/editor { Editor }
+import ./views/scoreboard { Scoreboard }
 
 view Page() {
   <div class="page">
@@ -12,6 +14,7 @@ view Page() {
         </p>
         <Editor/>
       </section>
+      <aside><Scoreboard/><AnswerSheet/></aside>
     </main>
   </div>
 }

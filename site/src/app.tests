@@ -34,3 +34,37 @@ test "a question with no star, or with two, is flagged" {
   tab.type("Your paper", frog.replace("reptile", "reptile *"))
   expect tab.texts(css(".margin .tag")) == ["2 stars"]
 }
+
+test "the answer sheet has each guess, and names its clue" {
+  tab = open_tab("/")
+  expect tab.texts(css(".score")) == ["7 out of 10"]
+  expect tab.texts(css(".filled")).join("") == "BCDBDCAA"
+  expect tab.texts(css(".verdict")).join(", ")
+    == "fits the grammar, stated elsewhere, no clue, much longer, echoed word, catch-all, "
+      + "most cautious, fits the grammar, much longer, no clue"
+
+  tab.click("Question 9: guessed A, much longer, wrong")
+  expect tab.texts(css(".reason p")) == ["A? It has 31 characters, and the next longest has 7."]
+  expect tab.has_text(css(".reason"), "This is a decoy.")
+  tab.click("Question 8: guessed A, fits the grammar, right")
+  expect tab.count(css(".reason")) == 3 and not tab.has_text(css(".explanation"), "decoy")
+}
+
+test "moving the star changes the score, but not the guess" {
+  tab = open_tab("/")
+  tab.type("Your paper", frog)
+  expect tab.texts(css(".score, .filled")) == ["1 out of 1", "B"]
+  expect tab.is_visible("Blind luck would average 0.5.")
+  tab.type("Your paper", "1. A frog is an\n*A. reptile\nB. amphibian")
+  expect tab.texts(css(".score, .filled")) == ["0 out of 1", "B"]
+}
+
+test "a faulty question is left out of the score, and says how to mend it" {
+  tab = open_tab("/")
+  tab.type("Your paper", "7. Why?\n*A. So\n*B. No\n\n{frog}")
+  expect tab.texts(css(".score")) == ["1 out of 1"]
+  expect tab.is_visible("1 question can't be marked yet.")
+  expect tab.is_visible("2 options are starred. Star exactly one.")
+  tab.type("Your paper", "")
+  expect tab.is_visible("Type a question, and Hunch will try it.")
+}

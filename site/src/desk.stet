@@ -13,5 +13,11 @@ live work = storage.slot("work", Work { text: sample.text })
 pub live text = @work.value.text
 pub live typed = Paper.read(@text)
 pub live results = marking.mark(@typed)
+pub live score = marking.score(@results)
+
+// The index of the question whose clues are being explained.
+pub var selected = 0
+
+pub fn select(question: Int) { @selected = question }
 
 pub fn type_text(new_text: Str) { @work.set(Work { text: new_text }) }

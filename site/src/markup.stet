@@ -29,6 +29,10 @@ pub fn Ink.class(self) -> Literal {
   }
 }
 
+pub fn ink_for(found: Clue, marked: Marked) -> Ink {
+  if marked.is_given_away_by(found) { :giveaway(found.kind) } else { :decoy }
+}
+
 pub fn mark_up(typed: Paper, results: [Marked]) -> List<MarkedLine> {
   var lines = typed.lines.map(it => MarkedLine { line: it })
   for question, marked in results {
@@ -58,7 +62,7 @@ fn add_clue(
   marked: Marked,
   found: Clue,
 ) {
-  ink = if marked.is_given_away_by(found) { Ink.giveaway(found.kind) } else { Ink.decoy }
+  ink = ink_for(found, marked)
   label = if ink == :decoy { "decoy: {found.kind.short_label}" } else { Text(found.kind.label) }
   option_line = entries[question].options[found.option].at
   lines[option_line].notes.push(Note { question, ink, label, short_label: found.kind.short_label })

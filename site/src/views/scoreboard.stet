@@ -1,0 +1,29 @@
+import ../desk
+import ../marking
+import ./hunch { Hunch, mood_at }
+
+pub view Scoreboard() {
+  live mood = mood_at(desk.score)
+  live unmarked = desk.results.size - desk.score.out_of
+
+  <section class="board" aria-label="Hunch's score">
+    <div class="portrait"><Hunch mood={@mood}/></div>
+    <div>
+      <h2>"Hunch knows nothing, and scores"</h2>
+      <p class="score" role="status">
+        <b key={desk.score.right}>"{desk.score.right}"</b>
+        " out of {desk.score.out_of}"
+      </p>
+      <p class="remark">"“{@mood.remark}”"</p>
+    </div>
+    <p class="small-print">
+      "Hunch never sees the stars, and only guesses from a clue. "
+      if desk.score.out_of > 0 {
+        <span>"Blind luck would average {marking.luck(desk.results).to_fixed(1)}."</span>
+      }
+    </p>
+    if @unmarked > 0 {
+      <p class="unmarked">"{@unmarked.with_noun("question", "questions")} can't be marked yet."</p>
+    }
+  </section>
+}

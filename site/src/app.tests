@@ -64,7 +64,26 @@ test "a faulty question is left out of the score, and says how to mend it" {
   tab.type("Your paper", "7. Why?\n*A. So\n*B. No\n\n{frog}")
   expect tab.texts(css(".score")) == ["1 out of 1"]
   expect tab.is_visible("1 question can't be marked yet.")
+  tab.click("Question 7: 2 stars")
   expect tab.is_visible("2 options are starred. Star exactly one.")
   tab.type("Your paper", "")
   expect tab.is_visible("Type a question, and Hunch will try it.")
+}
+
+test "a note in the margin opens the question that it's about" {
+  tab = open_tab("/")
+  tab.click(css(".margin .tag", text: "answers question 2"))
+  expect tab.texts(css(".reason p")) == ["C? Question 3 says “carbon dioxide”."]
+  expect tab.count(css(".line.selected")) == 5
+  expect tab.texts(css(".line.selected mark")) == ["Carbon dioxide"]
+}
+
+test "the answer sheet follows the caret" {
+  tab = open_tab("/")
+  tab.type("Your paper", "1. {"é".repeat(40)}?\n*A. So\nB. No\n\n{frog.replace("1.", "2.")}")
+
+  tab.press("up")
+  expect tab.texts(css(".open .place")) == ["2"]
+  for _ in 0..3 { tab.press("up") }
+  expect tab.texts(css(".open .place")) == ["1"]
 }

@@ -25,6 +25,10 @@ pub type Key = answer(Int) | faulty(Fault)
 
 pub fn Entry.first_line(self) -> Int { @stem.first()?.at else @options[0].at }
 
+pub fn Entry.last_line(self) -> Int { @options.last()?.at else @stem[@stem.size - 1].at }
+
+pub fn Entry.has_line(self, at: Int) -> Bool { @first_line() <= at <= @last_line() }
+
 // This is all that a candidate is shown.
 pub fn Entry.question(self) -> Question {
   Question {

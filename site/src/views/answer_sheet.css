@@ -47,3 +47,14 @@ p { margin: 0; }
 .reason p { font: italic 1.02rem / 1.3 var(--font-paper); }
 .reason b { color: var(--ink); }
 .reason small { display: block; margin-top: 0.15rem; color: var(--muted-foreground); font-size: 0.8rem; line-height: 1.35; }
+
+/* On a narrow screen, the sheet is a tray under the paper. */
+@media (max-width: 62rem) {
+  .answers {
+    position: sticky;
+    bottom: 0;
+    max-height: min(13rem, 30dvh);
+    border-radius: 0.75rem 0.75rem 0 0;
+    box-shadow: 0 -2px 14px #0004;
+  }
+}

@@ -27,7 +27,7 @@ view Answer(index: Int, marked: Marked) {
       class="plain summary"
       aria-label="Question {marked.number}: {summary(marked)}"
       aria-expanded={@is_open}
-      on.click={desk.select(index)}
+      on.click={desk.go_to(index)}
     >
       <span class="place">"{marked.number}"</span>
       <span class="bubbles">

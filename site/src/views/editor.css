@@ -53,7 +53,13 @@ textarea {
 
 textarea::selection { background: #4a86e84d; color: transparent; }
 
-.line { position: relative; min-height: var(--line); }
+.line { position: relative; min-height: var(--line); scroll-margin-block: 7rem 50vh; }
+
+.line.selected {
+  background: var(--selected);
+  box-shadow: calc(-1 * var(--gutter)) 0 var(--selected), 0.6rem 0 var(--selected);
+}
+
 .label { color: var(--muted-foreground); }
 .answer .label { color: var(--good); -webkit-text-stroke: 0.6px; }
 

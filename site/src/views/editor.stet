@@ -1,5 +1,6 @@
 // An ordinary text field with clear ink, laid over a marked copy of the same text. Typing,
 // selecting, pasting and spelling are all the browser's own.
+import browser
 import ../desk
 import ../markup { MarkedLine, mark_up }
 
@@ -12,11 +13,14 @@ const placeholder = """
 
 pub view Editor() {
   live lines = mark_up(desk.typed, desk.results)
+  live selected = desk.typed.entries.get(desk.selected)
 
   <div class="sheet">
     <div class="layers">
       <div class="marked" aria-hidden="true">
-        for i, line in @lines key i { <EditorLine marked={line}/> }
+        for i, line in @lines key i {
+          <EditorLine at={i} marked={line} is_selected={@selected?.has_line(i) else false}/>
+        }
       </div>
       <textarea
         id="paper"
@@ -24,16 +28,32 @@ pub view Editor() {
         aria-describedby="how-to"
         placeholder={placeholder}
         value={desk.text}
+        on.mount={follow_caret(element)}
         on.input={desk.type_text(value)}
       ></textarea>
     </div>
   </div>
 }
 
-view EditorLine(marked: MarkedLine) {
+fn follow_caret(field: HTMLTextAreaElement) {
+  field.on_click(_ => select_at_caret(field))
+  field.on_keyup(_ => select_at_caret(field))
+}
+
+fn select_at_caret(field: HTMLTextAreaElement) {
+  desk.select_line(String.slice(field.value, 0, field.selection_start).count("\n"))
+}
+
+view EditorLine(at: Int, marked: MarkedLine, is_selected: Bool) {
   live is_answer = marked.line.role is :option(_) and marked.line.is_starred()
 
-  <div class="line" class.answer={@is_answer} data-guess={marked.guess?.name}>
+  <div
+    id="line-{at}"
+    class="line"
+    class.selected={is_selected}
+    class.answer={@is_answer}
+    data-guess={marked.guess?.name}
+  >
     <span class="label">{marked.line.lead}</span>
     for i, run in marked.runs() key i {
       if run.highlight is some(highlight) {
@@ -45,7 +65,7 @@ view EditorLine(marked: MarkedLine) {
     <span class="label">{marked.line.tail}</span>
     <span class="margin">
       for i, note in marked.notes key i {
-        <span class="tag ink-{note.ink.class()}">
+        <span class="tag ink-{note.ink.class()}" on.click={desk.select(note.question)}>
           if marked.notes.size == 1 { {note.label} } else { {note.short_label} }
         </span>
       }

@@ -1,4 +1,6 @@
-import test_tabs { css, open_tab }
+import test_tabs { css, open_tab, wait }
+import ./helpers { paste_over }
+import ./sample
 
 with test_tabs
 
@@ -86,4 +88,20 @@ test "the answer sheet follows the caret" {
   expect tab.texts(css(".open .place")) == ["2"]
   for _ in 0..3 { tab.press("up") }
   expect tab.texts(css(".open .place")) == ["1"]
+}
+
+test "the bars show the score falling, and skip what was only half typed" {
+  tab = open_tab("/")
+  first = sample.text.replace("lungs is an", "lungs is a(n)")
+  paste_over(tab, first)
+  wait(2s)
+  second = first.replace("Condenses", "Cools")
+  paste_over(tab, second)
+  paste_over(tab, second.replace("does carbon dioxide", "does air"))
+  tab.reload()
+  expect tab.texts(css(".trend li")) == ["7", "6", "4"]
+  expect tab.attribute(css(".trend li:last-child span"), "style") == "height: 18px;"
+
+  paste_over(tab, frog.replace("A.", "A)").replace("B.", "B)"))
+  expect tab.texts(css(".trend li")) == ["1"]
 }

@@ -1,19 +1,20 @@
 // The page's state. Only the text is edited, and everything else is worked out from that.
-import json { Json }
 import storage
 import ./marking
 import ./paper/paper { Paper }
 import ./sample
+import ./work { Work }
 
-data Work { text: Text }
-Work is Json
+// A gap this long in the typing ends a draft.
+const pause = 1500ms
 
-live work = storage.slot("work", Work { text: sample.text })
+live saved = storage.slot("work", Work { text: sample.text })
 
-pub live text = @work.value.text
+pub live text = @saved.value.text
 pub live typed = Paper.read(@text)
 pub live results = marking.mark(@typed)
 pub live score = marking.score(@results)
+pub live scores = @saved.value.scores(@score)
 
 // The index of the question whose clues are being explained.
 pub var selected = 0
@@ -34,4 +35,24 @@ pub fn select_line(at: Int) {
   if question != @selected { select(question) }
 }
 
-pub fn type_text(new_text: Str) { @work.set(Work { text: new_text }) }
+// Only the first key after a pause begins a draft, so half-typed words leave no score behind.
+pub fn type_text(new_text: Str) {
+  if keep_typing.running {
+    @saved.set(Work { ..@saved.value, text: new_text })
+  } else {
+    revise(new_text)
+  }
+
+  keep_typing()
+}
+
+action keep_typing() {
+  restart if running
+
+  await sleep(pause)
+}
+
+pub fn revise(new_text: Str) {
+  keep_typing.stop()
+  @saved.set(@saved.value.revised(@score, new_text))
+}

@@ -1,6 +1,7 @@
 import ../desk
 import ../marking
 import ./hunch { Hunch, mood_at }
+import ./trend { Trend }
 
 pub view Scoreboard() {
   live mood = mood_at(desk.score)
@@ -16,6 +17,7 @@ pub view Scoreboard() {
       </p>
       <p class="remark">"“{@mood.remark}”"</p>
     </div>
+    if not desk.scores.is_empty() { <Trend scores={desk.scores}/> }
     <p class="small-print">
       "Hunch never sees the stars, and only guesses from a clue. "
       if desk.score.out_of > 0 {

@@ -1,0 +1,17 @@
+fn scored(right: u8) -> Score { Score { right, out_of: 255 } }
+
+test "a score is kept only if it moved" {
+  work = Work { text: "a" }.revised(scored(7), "a\nb").revised(scored(7), "a\nc")
+  expect work.scores(scored(7)) == [7] and work.scores(scored(5)) == [7, 5]
+}
+
+test "another paper starts over" {
+  expect Work { text: "a\n\nb", earlier_scores: [9] }.revised(scored(7), "c\n\nd").earlier_scores
+    == []
+}
+
+test "a long history keeps its first score and its latest" {
+  var work = Work { text: "a" }
+  for right in reverse 1..=40 { work = work.revised(scored(u8(right)), "a") }
+  expect work.scores(scored(0)) == [40, 14, 13, 12, 11, 10, 9, 8, 7, 6, 5, 4, 3, 2, 1, 0]
+}

@@ -1,0 +1,56 @@
+// Moves a question's options about, without changing what any of them means.
+import random { Rng }
+import ../paper/line { Line }
+
+// The option that was at `i` goes to `places[i]`, and the one that goes to `i` was at `sources[i]`.
+// So no option is lost or repeated.
+pub type Order { pub readonly sources: List<Int>, pub readonly places: List<Int> }
+  claim @sources.size == @places.size
+  claim every i in 0..@sources.size {
+    0 <= @sources[i] < @places.size and @places[@sources[i]] == i
+  }
+  claim every i in 0..@places.size {
+    0 <= @places[i] < @sources.size and @sources[@places[i]] == i
+  }
+
+// Options only change places with others of the same group.
+pub fn Order.at_random(groups: [Int], edit rng: Rng) -> Order {
+  claim result.sources.size == groups.size
+  claim every i in 0..groups.size { groups[result.sources[i]] == groups[i] }
+
+  unmoved = List.filled_by(groups.size, i => Int(i))
+  var order = Order { sources: unmoved, places: unmoved }
+  for i in 0..groups.size {
+    peers = unmoved.filter(other => other <= i and groups[other] == groups[i])
+    order.swap(i, peers[rng.below(peers.size)])
+  }
+
+  order
+}
+
+fn Order.swap(edit self, one: Int, other: Int) {
+  @sources.swap(one, other)
+  @places[@sources[one]] = one
+  @places[@sources[other]] = other
+}
+
+// An option's line holds both its wording and its star. `names` has the options that it refers to.
+pub data Choice { line: Line, names: List<Int> }
+
+pub fn Order.apply(self, choices: [Choice]) -> List<Choice> {
+  require choices.size == @sources.size
+  require choices.all(choice => choice.names.all(name => 0 <= name < choices.size))
+  claim result.size == choices.size
+  claim every i in 0..choices.size { result[@places[i]].line == choices[i].line }
+
+  // "Both A and C" still names the same two lines, wherever they've gone.
+  claim every i in 0..choices.size {
+    result[@places[i]].names.size == choices[i].names.size and every k in 0..choices[i].names.size {
+      result[result[@places[i]].names[k]].line == choices[choices[i].names[k]].line
+    }
+  }
+
+  @sources.map(source => {
+    Choice { line: choices[source].line, names: choices[source].names.map(name => @places[name]) }
+  })
+}

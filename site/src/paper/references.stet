@@ -14,6 +14,10 @@ const counting_words = word_set("first second third fourth last previous next")
 const lettered_things =
   word_set("class figure grade group hepatitis line note point sample section type vitamin zone")
 
+pub fn Reference.mentions(self) -> List<Mention> {
+  if self is :by_letter(found) { found } else { [] }
+}
+
 // Has an item for each option.
 pub fn references(asked: Question) -> List<Reference> {
   found = asked.options.map(option => reference_in(Phrase(option)))

@@ -1,0 +1,100 @@
+import ../marking { mark, score }
+import ../paper/question { letter }
+import ../sample
+
+// Everything that some options can become, with " | " between their lines.
+fn outcomes(options: Str) -> List<Text> {
+  typed = Paper.read("1. Which?\n{options.replace(" | ", "\n")}")
+  var seen = List<Text>()
+  for seed in 0..100 {
+    outcome = shuffled(typed, seed).trim_prefix("1. Which?\n").replace("\n", " | ")
+    if not seen.has(outcome) { seen.push(outcome) }
+  }
+
+  seen.sorted()
+}
+
+test "“both A and C” follows its options, and stays in alphabetical order" {
+  expect outcomes("A. Tin | B. Oak | C. Zinc | *D. Both A and C | E. None of these") == [
+    "A. Oak | B. Tin | C. Zinc | *D. Both B and C | E. None of these",
+    "A. Oak | B. Zinc | C. Tin | *D. Both B and C | E. None of these",
+    "A. Tin | B. Zinc | C. Oak | *D. Both A and B | E. None of these",
+    "A. Zinc | B. Oak | C. Tin | *D. Both A and C | E. None of these",
+    "A. Zinc | B. Tin | C. Oak | *D. Both A and B | E. None of these",
+  ]
+}
+
+test "the writer's labels and star keep their style" {
+  expect outcomes("(a) Tin * | (b) Oak | (c) a but not b")
+    == ["(a) Oak | (b) Tin * | (c) b but not a"]
+}
+
+test "nothing moves past “both of the above”" {
+  expect outcomes("A. Tin | B. Zinc | *C. Both of the above | D. Oak")
+    == ["A. Zinc | B. Tin | *C. Both of the above | D. Oak"]
+}
+
+test "letters that aren't options are left alone" {
+  expect outcomes("*A. Vitamins A and B | B. Iron") == ["A. Iron | *B. Vitamins A and B"]
+}
+
+test "a question that's unclear or faulty isn't shuffled" {
+  options = each("A. O | B. AB | *C. A or B", "A. Tin | B. Oak", "*A. Tin | *B. Oak")
+  expect outcomes(options) == [options]
+}
+
+test "a shuffle doesn't change the candidate's score" (seed: u16) {
+  expect score(mark(Paper.read(shuffled(Paper.read(sample.text), seed)))).right == 7
+}
+
+type Metal = Int where 0 <= it < 4
+type Extra = both(Metal, Metal) | but_not(Metal, Metal) | all_above | other
+
+fn typed_out(extras: [Extra], star: u8) -> Text {
+  var options: List<Text> = ["Tin", "Zinc", "Lead", "Iron"]
+  for i, extra in extras.first_items(4) {
+    options.push(match extra {
+      :both(one, other) => "Both {letter(one)} and {letter(other)}"
+      :but_not(one, other) => "{letter(one)} but not {letter(other)}"
+      :all_above => "All of the above"
+      :other => "Alloy {i}"
+    })
+  }
+
+  var text = "Metals\n\n1. Which?"
+  for i, option in options {
+    text.add("\n{if i == star % options.size { "*" } else { "" }}{letter(i)}. {option}")
+  }
+
+  text
+}
+
+// What an option says, with no letters or positions. This shares no code with the shuffle.
+fn meaning(lines: [Str], i: Int) -> Text {
+  wording = lines[i].trim_prefix("*")[3..]
+  match wording.words().list() {
+    ["Both", one, "and", other] =>
+      [one, other].map(it => meaning(lines, it[0] - 'A')).sorted().join("+")
+    [one, "but", "not", other] => [one, other].map(it => meaning(lines, it[0] - 'A')).join("-")
+    ["All", ..] => "({List.filled_by(i, above => meaning(lines, above)).sorted().join(",")})"
+    else => wording
+  }
+}
+
+fn meanings(text: Str) -> List<(Text, Bool)> {
+  lines = text.lines()
+  List
+    .filled_by(lines.size - 3, i => (meaning(lines[3..], i), lines[3 + i].starts_with("*")))
+    .sorted()
+}
+
+test "every option means what it did, and the same one is starred" (
+  extras: List<Extra>,
+  star: u8,
+  seed: u16,
+) {
+  before = typed_out(extras, star)
+  after = shuffled(Paper.read(before), seed)
+  expect after != before and meanings(after) == meanings(before)
+  expect Paper.read(after).entries[0].key() is :answer(_)
+}

@@ -13,11 +13,11 @@ h1 { margin: 0; font: 700 1.7rem / 1.2 var(--font-paper); letter-spacing: -0.01e
 h1 mark { padding-inline: 0.15em; border-radius: 0.2em 0.5em; background: var(--wash); color: inherit; }
 
 .desk { display: grid; grid-template-columns: minmax(0, 1fr) 25rem; gap: 1.75rem; align-items: start; }
-.how-to { margin: 0 0 0.6rem; color: var(--muted-foreground); }
 
 aside {
   position: sticky;
-  top: 1rem;
+  top: 0;
+  padding-top: 0.5rem;
   display: flex;
   flex-direction: column;
   gap: 0.75rem;

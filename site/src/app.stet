@@ -1,6 +1,9 @@
+import widgets/toasts
+import widgets/tooltips
 import ./views/answer_sheet { AnswerSheet }
 import ./views/editor { Editor }
 import ./views/scoreboard { Scoreboard }
+import ./views/toolbar { Toolbar }
 
 view Page() {
   <div class="page">
@@ -9,12 +12,12 @@ view Page() {
     </header>
     <main class="desk">
       <section aria-label="Editor">
-        <p id="how-to" class="how-to">
-          "Type questions with lettered options, and put a * by each right answer."
-        </p>
+        <Toolbar/>
         <Editor/>
       </section>
       <aside><Scoreboard/><AnswerSheet/></aside>
     </main>
+    <toasts.ToastList/>
+    <tooltips.Tooltips/>
   </div>
 }

@@ -105,3 +105,50 @@ test "the bars show the score falling, and skip what was only half typed" {
   paste_over(tab, frog.replace("A.", "A)").replace("B.", "B)"))
   expect tab.texts(css(".trend li")) == ["1"]
 }
+
+test "a shuffle moves the star with its answer, and can be undone and redone" {
+  tab = open_tab("/")
+  expect tab.is_disabled("Undo")
+  tab.type("Your paper", frog)
+  tab.click("Shuffle options")
+  swapped = "1. A frog is an\n*A. amphibian\nB. reptile"
+  expect tab.value("Your paper") == swapped and tab.texts(css(".filled")) == ["A"]
+  tab.click("Undo")
+  expect tab.value("Your paper") == frog
+  tab.click("Redo")
+  expect tab.value("Your paper") == swapped and tab.is_disabled("Redo")
+}
+
+test "a shuffle says which questions it left alone" {
+  tab = open_tab("/")
+  tab.type("Your paper", "1. Why?\n\n2. Group?\nA. O\nB. AB\n*C. A or B\n\n3. How?")
+  tab.click("Shuffle options")
+  expect tab.has_text(
+    css(".toast"),
+    "There's nothing to shuffle. Questions 1 and 3 must be mended first. Question 2 kept the order",
+  )
+}
+
+test "the keys undo a burst of typing at a time, and the caret goes to the change" {
+  tab = open_tab("/")
+  paste_over(tab, frog)
+  wait(2s)
+  for key in ["up", "end", "s", "!", "ctrl+z"] { tab.press(key) }
+  expect tab.value("Your paper") == frog
+  for key in ["ctrl+shift+z", "?"] { tab.press(key) }
+  expect tab.value("Your paper") == frog.replace("reptile", "reptiles!?")
+}
+
+test "undo can't erase what another tab wrote" {
+  (first, second) = (open_tab("/"), open_tab("/"))
+  first.click("Shuffle options")
+  second.type("Your paper", frog)
+  expect first.value("Your paper") == frog and first.is_disabled("Undo")
+}
+
+test "typing goes on when the browser can't save" {
+  tab = open_tab("/")
+  tab.set_storage_full(true)
+  tab.type("Your paper", frog)
+  expect tab.value("Your paper") == frog and tab.texts(css(".score")) == ["1 out of 1"]
+}

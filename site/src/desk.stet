@@ -1,5 +1,6 @@
 // The page's state. Only the text is edited, and everything else is worked out from that.
 import storage
+import extra/undo
 import ./marking
 import ./paper/paper { Paper }
 import ./sample
@@ -8,13 +9,18 @@ import ./work { Work }
 // A gap this long in the typing ends a draft.
 const pause = 1500ms
 
-live saved = storage.slot("work", Work { text: sample.text })
+var history = undo.History<Work>.new(200)
+
+// Once another tab has changed the paper, an undo here would erase that work.
+live saved = storage.slot("work", Work { text: sample.text }, on.outside_change: @history.clear())
 
 pub live text = @saved.value.text
 pub live typed = Paper.read(@text)
 pub live results = marking.mark(@typed)
 pub live score = marking.score(@results)
 pub live scores = @saved.value.scores(@score)
+pub live can_undo = @history.can_undo()
+pub live can_redo = @history.can_redo()
 
 // The index of the question whose clues are being explained.
 pub var selected = 0
@@ -54,5 +60,18 @@ action keep_typing() {
 
 pub fn revise(new_text: Str) {
   keep_typing.stop()
+  if new_text == @text { return }
+  @history.record(@saved.value)
   @saved.set(@saved.value.revised(@score, new_text))
+}
+
+pub fn step_back() {
+  keep_typing.stop()
+  var draft = copy @saved.value
+  if @history.undo(edit draft) { @saved.set(draft) }
+}
+
+pub fn step_forward() {
+  var draft = copy @saved.value
+  if @history.redo(edit draft) { @saved.set(draft) }
 }

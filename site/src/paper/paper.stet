@@ -18,6 +18,13 @@ pub fn Paper.typed(self) -> Text { @lines.map(line => line.typed()).join("\n") }
 // Faulty questions are included, since leaving one out would tell the candidate about its stars.
 pub fn Paper.questions(self) -> List<Question> { @entries.map(entry => entry.question()) }
 
+// Such as "Question 3" or "Questions 1, 3 and 4". It's none if no question matches.
+pub fn Paper.name_all(self, matches: fn(Entry) -> Bool) -> Text? {
+  var numbers = @entries.filter(matches).map(entry => "{entry.number}")
+  last = try numbers.pop()
+  if numbers.is_empty() { "Question {last}" } else { "Questions {numbers.join(", ")} and {last}" }
+}
+
 // `paragraph` is the latest prose outside a question. It becomes a stem if an option A follows.
 type Reader { entries: List<Entry> = [], paragraph: List<Row> = [], is_after_blank: Bool = true }
 

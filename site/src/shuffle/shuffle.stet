@@ -31,6 +31,10 @@ pub fn is_unclear(asked: Entry) -> Bool {
     or asked.stem.any(row => Phrase(row.line.wording).says_option())
 }
 
+pub fn why_unmoved(questions: Str) -> Text {
+  "{questions} kept the order that you typed, since the wording may depend on it."
+}
+
 fn shuffled_options(asked: Entry, edit rng: Rng) -> List<Line> {
   referring = references(asked.question())
   mentions = referring.map(it => it.mentions())

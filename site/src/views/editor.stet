@@ -1,6 +1,7 @@
 // An ordinary text field with clear ink, laid over a marked copy of the same text. Typing,
 // selecting, pasting and spelling are all the browser's own.
 import browser
+import widgets/shortcuts
 import ../desk
 import ../markup { MarkedLine, mark_up }
 
@@ -29,10 +30,26 @@ pub view Editor() {
         placeholder={placeholder}
         value={desk.text}
         on.mount={follow_caret(element)}
+        on.keydown={undo_by_key(event)}
         on.input={desk.type_text(value)}
       ></textarea>
     </div>
   </div>
+}
+
+// The browser's own undo knows nothing of a shuffle, so these keys use the page's history.
+fn undo_by_key(key: KeyEvent) {
+  before = copy desk.text
+  keys = shortcuts.keys_of(key) else return
+  match keys[..] {
+    "mod+z" => desk.step_back()
+    "mod+shift+z" | "mod+y" => desk.step_forward()
+    else => return
+  }
+
+  key.prevent_default()
+  if desk.text == before { return }
+  Window.place_caret("paper", desk.text.trim_suffix(desk.text.common_suffix(before)))
 }
 
 fn follow_caret(field: HTMLTextAreaElement) {

@@ -1,0 +1,60 @@
+import icons { Icon }
+import widgets/toasts
+import ../desk
+import ../paper/paper { Paper }
+import ../shuffle/shuffle { is_unclear, shuffled }
+
+pub view Toolbar() {
+  <div class="toolbar">
+    <p id="how-to">"Type questions with lettered options. Put a * by each right answer."</p>
+    <button
+      class="ghost icon"
+      aria-label="Undo"
+      data-tip="Undo"
+      disabled={not desk.can_undo}
+      on.click={desk.step_back()}
+    >
+      <Icon name={icons.undo_2}/>
+    </button>
+    <button
+      class="ghost icon"
+      aria-label="Redo"
+      data-tip="Redo"
+      disabled={not desk.can_redo}
+      on.click={desk.step_forward()}
+    >
+      <Icon name={icons.redo_2}/>
+    </button>
+    <button disabled={desk.results.is_empty()} on.click={shuffle_options()}>
+      <Icon name={icons.shuffle}/>
+      "Shuffle options"
+    </button>
+  </div>
+}
+
+fn shuffle_options() {
+  text = shuffled(desk.typed, Random.below(1 << 30))
+  outcome = if text == desk.text {
+    "There's nothing to shuffle."
+  } else {
+    "Shuffled. Each star stayed with its answer."
+  }
+
+  exceptions = unshuffled(desk.typed)
+  desk.revise(text)
+  if exceptions.is_empty() {
+    toasts.show(outcome)
+  } else {
+    toasts.show("{outcome} {exceptions.join(" ")}", kind: :warning, duration: 12s)
+  }
+}
+
+// A sentence for each reason that some questions can't be shuffled.
+fn unshuffled(typed: Paper) -> List<Text> {
+  faulty = typed.name_all(asked => asked.key() is :faulty(_))
+  unclear = typed.name_all(asked => asked.key() is :answer(_) and is_unclear(asked))
+  var sentences = List<Text>()
+  if faulty is some(names) { sentences.push("{names} must be mended first.") }
+  if unclear is some(names) { sentences.push(shuffle.why_unmoved(names)) }
+  sentences
+}

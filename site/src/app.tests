@@ -152,3 +152,23 @@ test "typing goes on when the browser can't save" {
   tab.type("Your paper", frog)
   expect tab.value("Your paper") == frog and tab.texts(css(".score")) == ["1 out of 1"]
 }
+
+test "following the sample's fixes brings the score down to nothing" {
+  tab = open_tab("/")
+  tab.click("Shuffle options")
+  for number in ["2", "4", "5", "6", "7", "8"] {
+    tab.click("Show me a fix")
+    tab.click("Next to fix")
+    expect tab.texts(css(".open .place")) == [number]
+  }
+
+  tab.click("Show me a fix")
+  expect tab.texts(css(".trend li")).join(" ") == "7 6 5 4 3 2 1 0"
+  expect tab.texts(css(".score, .margin .tag")) == ["decoy: long", "0 out of 10"]
+  expect not tab.is_visible("Next to fix")
+  tab.click("Undo")
+  expect tab.texts(css(".trend li")).join(" ") == "7 6 5 4 3 2 1"
+
+  tab.type("Your paper", frog)
+  expect not tab.is_visible("Show me a fix")
+}

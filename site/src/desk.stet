@@ -25,6 +25,10 @@ pub live can_redo = @history.can_redo()
 // The index of the question whose clues are being explained.
 pub var selected = 0
 
+pub live next_to_mend = List
+  .filled_by(@results.size, i => (@selected + 1 + i) % @results.size)
+  .first_where(i => @results[i].needs_work())
+
 pub fn select(question: Int) {
   @selected = question
   Window.scroll_into_view("answer-{question}")

@@ -61,6 +61,10 @@ pub fn Marked.outcome(self) -> Outcome {
 // A clue that leads to a wrong option gives nothing away.
 pub fn Marked.is_given_away_by(self, found: Clue) -> Bool { @key == :answer(found.option) }
 
+pub fn Marked.needs_work(self) -> Bool {
+  @key is :faulty(_) or @attempt.clues.any(found => @is_given_away_by(found))
+}
+
 pub fn score(results: [Marked]) -> Score {
   claim result.right == results.count(it => it.outcome() == :right)
   claim result.out_of == results.count(it => it.key is :answer(_))

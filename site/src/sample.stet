@@ -1,3 +1,57 @@
-// The paper that the page opens with, which has every kind of giveaway.
+// The paper that the page opens with, which has every kind of giveaway, and a cure for each.
+import ./paper/paper { Paper }
+import ./paper/question { Wording }
 
 pub const text: Str = embed "sample.txt"
+
+// `mends` is the number of the question that's given away, which may not be the one that changes.
+type Rewrite { mends: Int, from: Text, to: Wording }
+
+fn Rewrite.new(mends: Int, from: Str, to: Str) -> Rewrite { Rewrite { mends, from, to } }
+
+const rewrites: List<Rewrite> = [
+  Rewrite(
+    1,
+    "An animal that hatches with gills and later grows lungs is an",
+    "Which kind of animal hatches with gills and later grows lungs?",
+  ),
+  Rewrite(
+    2,
+    "Where does carbon dioxide enter a plant?",
+    "Where does a plant lose most of its water?",
+  ),
+  Rewrite(
+    4,
+    "The tilt of the Earth brings longer days and steeper rays",
+    "The Earth's axis is tilted",
+  ),
+  Rewrite(5, "Condenses the steam", "Cools the steam"),
+  Rewrite(6, "None of the above", "All of the above"),
+  Rewrite(7, "Which is true of metals?", "Which is true of most metals?"),
+  Rewrite(7, "They are always magnetic", "They are magnetic"),
+  Rewrite(7, "They never melt", "They are brittle"),
+  Rewrite(7, "They are usually shiny", "They are shiny"),
+  Rewrite(7, "They always sink", "They are transparent"),
+  Rewrite(
+    8,
+    "A reaction that gives out heat is known as an",
+    "What is a reaction that gives out heat called?",
+  ),
+  Rewrite(8, "exothermic, or heat-releasing, change", "exothermic change"),
+]
+
+const stems: List<List<Wording>> = Paper.read(text).questions().map(asked => asked.stem)
+
+// The paper with one of its questions mended, if that's still as it was in the sample.
+pub fn mended(typed: Paper, index: Int) -> Text? {
+  asked = try typed.entries.get(index)
+  number = (try stems.find(asked.question().stem)) + 1
+  var lines = copy typed.lines
+  for rewrite in rewrites {
+    if rewrite.mends != number { continue }
+    offset = try lines[asked.first_line()..].find_where(line => line.wording == rewrite.from)
+    lines[asked.first_line() + offset].wording = rewrite.to
+  }
+
+  lines.map(line => line.typed()).join("\n")
+}

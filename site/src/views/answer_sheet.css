@@ -15,7 +15,7 @@ h2 {
   text-transform: uppercase;
 }
 
-ol { margin: 0; padding: 0; list-style: none; }
+ol { margin: 0; padding: 0; outline: 0; list-style: none; }
 li { margin: 0; border-top: 1px solid var(--desk); }
 li.open { background: var(--selected); }
 p { margin: 0; }

@@ -5,6 +5,7 @@ import ../desk
 import ../marking { Marked }
 import ../markup { ink_for }
 import ../paper/question { letter }
+import ../sample
 
 pub view AnswerSheet() {
   <section class="answers" aria-labelledby="answers-title">
@@ -12,7 +13,7 @@ pub view AnswerSheet() {
     if desk.results.is_empty() {
       <p class="nothing">"Type a question, and Hunch will try it."</p>
     }
-    <ol>
+    <ol tabindex="-1">
       for index, marked in desk.results key index { <Answer index={index} marked={marked}/> }
     </ol>
   </section>
@@ -70,6 +71,13 @@ view Explanation(marked: Marked) {
       <p>"Hunch found nothing to go on, and left this one blank."</p>
     } else {
       for found in marked.attempt.clues key found.kind { <Reason found={found} marked={marked}/> }
+    }
+    if marked.outcome() == :right and sample.mended(desk.typed, desk.selected) is some(text) {
+      <button class="small primary" on.click={desk.revise(text)}>"Show me a fix"</button>
+    } else if not marked.needs_work() and desk.next_to_mend is some(next) {
+      <button class="small" on.click={desk.go_to(next)}>
+        "Next to fix"<Icon name={icons.arrow_right}/>
+      </button>
     }
   </div>
 }

@@ -1,7 +1,9 @@
+import widgets/dialog
 import widgets/toasts
 import widgets/tooltips
 import ./views/answer_sheet { AnswerSheet }
 import ./views/editor { Editor }
+import ./views/file_buttons { FileButtons }
 import ./views/scoreboard { Scoreboard }
 import ./views/toolbar { Toolbar }
 
@@ -9,6 +11,7 @@ view Page() {
   <div class="page">
     <header class="masthead">
       <h1>"Exam questions without " <mark class="ink-length">"giveaways"</mark></h1>
+      <FileButtons/>
     </header>
     <main class="desk">
       <section aria-label="Editor">
@@ -17,6 +20,7 @@ view Page() {
       </section>
       <aside><Scoreboard/><AnswerSheet/></aside>
     </main>
+    <dialog.ConfirmDialog/>
     <toasts.ToastList/>
     <tooltips.Tooltips/>
   </div>

@@ -62,11 +62,18 @@ action keep_typing() {
   await sleep(pause)
 }
 
-pub fn revise(new_text: Str) {
+pub fn revise(new_text: Str) { begin_draft(@saved.value.revised(@score, new_text)) }
+
+pub fn start_paper(new_text: Str) {
+  begin_draft(Work { text: new_text })
+  @selected = 0
+}
+
+fn begin_draft(draft: Work) {
   keep_typing.stop()
-  if new_text == @text { return }
+  if draft.text == @text { return }
   @history.record(@saved.value)
-  @saved.set(@saved.value.revised(@score, new_text))
+  @saved.set(draft)
 }
 
 pub fn step_back() {

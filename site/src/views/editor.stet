@@ -82,9 +82,14 @@ view EditorLine(at: Int, marked: MarkedLine, is_selected: Bool) {
     <span class="label">{marked.line.tail}</span>
     <span class="margin">
       for i, note in marked.notes key i {
-        <span class="tag ink-{note.ink.class()}" on.click={desk.select(note.question)}>
+        // The answer sheet has the same for a keyboard or a screen reader.
+        <button
+          tabindex="-1"
+          class="plain tag ink-{note.ink.class()}"
+          on.click={desk.select(note.question)}
+        >
           if marked.notes.size == 1 { {note.label} } else { {note.short_label} }
-        </span>
+        </button>
       }
     </span>
   </div>

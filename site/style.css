@@ -13,7 +13,9 @@
   --bad: light-dark(#b9302a, #ff9188);
 }
 
-body { background: var(--desk); }
+@media screen {
+  body { background: var(--desk); }
+}
 
 /* Each kind of clue has a highlighter's color, and an ink that can be read on it. */
 .ink-leak { --wash: light-dark(#ffd3e2, #63273f); --ink: light-dark(#9c1650, #ffc2d8); }

@@ -12,6 +12,7 @@
 h1 { margin: 0; font: 700 1.7rem / 1.2 var(--font-paper); letter-spacing: -0.01em; }
 h1 mark { padding-inline: 0.15em; border-radius: 0.2em 0.5em; background: var(--wash); color: inherit; }
 
+.stage { margin: 0; padding: 0; }
 .desk { display: grid; grid-template-columns: minmax(0, 1fr) 25rem; gap: 1.75rem; align-items: start; }
 
 aside {
@@ -29,4 +30,9 @@ aside {
   h1 { font-size: 1.35rem; }
   aside { display: contents; }
   .desk { display: flex; flex-direction: column; align-items: stretch; gap: 0.75rem; }
+}
+
+@media print {
+  .page { padding: 0; }
+  .masthead { display: none; }
 }

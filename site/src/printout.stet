@@ -1,0 +1,61 @@
+// The paper as candidates get it, in several orders, each with its key.
+import ./paper/entry { Entry }
+import ./paper/paper { Paper }
+import ./paper/question { Wording }
+import ./shuffle/shuffle { shuffled }
+
+pub type Block = heading(Text) | question(stem: Text, options: List<Wording>)
+
+pub data Version { blocks: List<Block>, answers: List<Int> }
+
+// This changes with the text. It seeds the shuffles, so that no two papers are shuffled alike, and
+// it's printed on each sheet, so that a key from another draft can be told apart.
+pub fn draft_code(text: Str) -> Int {
+  var code = 0
+  for byte in text.bytes { code = (code * 257 + byte) % 999_983 }
+
+  code
+}
+
+// Version 1 is in the order that was typed.
+pub fn version(typed: Paper, number: Int) -> Version? {
+  if number == 1 { return as_typed(typed) }
+  as_typed(Paper.read(shuffled(typed, draft_code(typed.typed()) * 10 + number)))
+}
+
+fn as_typed(typed: Paper) -> Version? {
+  // A paper can be printed just when every question has its one answer, and the key gives those.
+  claim (result is not none) == typed.entries.all(asked => asked.key() is :answer(_))
+  claim if result is some(printed) {
+    printed.answers.size == typed.entries.size
+      and every i in 0..typed.entries.size { typed.entries[i].key() == :answer(printed.answers[i]) }
+  }
+
+  var answers = List<Int>()
+  for asked in typed.entries {
+    :answer(answer) = asked.key() else return none
+    answers.push(answer)
+  }
+
+  Version { blocks: blocks_of(typed), answers }
+}
+
+fn blocks_of(typed: Paper) -> List<Block> {
+  var blocks = List<Block>()
+  for at, line in typed.lines {
+    if typed.entries.first_where(it => it.has_line(at)) is some(asked) {
+      if asked.first_line() == at {
+        blocks.push(:question(stem_of(asked), asked.question().options))
+      }
+    } else if line.role != :blank {
+      blocks.push(:heading(line.typed()))
+    }
+  }
+
+  blocks
+}
+
+fn stem_of(asked: Entry) -> Text {
+  stem = asked.stem.map(row => row.line.typed()).join("\n")
+  if asked.stem[0].line.role is :numbered(_) { stem } else { "{asked.number}. {stem}" }
+}

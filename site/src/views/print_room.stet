@@ -1,0 +1,117 @@
+// Shows one sheet at a time, so that the key is never printed along with a candidate's copy.
+import fields
+import icons { Icon }
+import extra/data_table
+import ../desk
+import ../paper/question { letter }
+import ../printout { Version }
+import ../shuffle/shuffle
+
+const version_count = 3
+
+type Sheet = version(Int) | answer_key
+
+pub view PrintRoom(on.mend: Int) {
+  live versions = List
+    .filled_by(version_count, i => i + 1)
+    .filter_map(number => printout.version(desk.typed, number))
+
+  <div class="room">
+    if desk.results.is_empty() {
+      <p class="empty">"There are no questions to print yet."</p>
+    } else if @versions.size < version_count {
+      <Faults on.mend={on.mend(value)}/>
+    } else {
+      <Sheets versions={@versions}/>
+    }
+  </div>
+}
+
+view Faults(on.mend: Int) {
+  <div class="printed">
+    <h2>"Mend these before you print"</h2>
+    for index, marked in desk.results key index {
+      :faulty(fault) = marked.key else continue
+      <p>
+        <button class="link" on.click={on.mend(index)}>"Question {marked.number}"</button>
+        ": {fault.advice()}"
+      </p>
+    }
+  </div>
+}
+
+view Sheets(versions: [Version]) {
+  var sheet = Sheet.version(1)
+  live code = printout.draft_code(desk.text).zero_pad(6)
+
+  <div class="controls">
+    <div class="segmented" role="group" aria-label="Sheet">
+      for number in 1..=version_count {
+        <button aria-pressed={@sheet == :version(number)} on.click={@sheet = :version(number)}>
+          "Version {number}"
+        </button>
+      }
+      <button aria-pressed={@sheet == :answer_key} on.click={@sheet = :answer_key}>"Key"</button>
+    </div>
+    <button class="primary" on.click={Window.print()}>
+      <Icon name={icons.printer}/>"Print this sheet"
+    </button>
+    <p>
+      "Version 1 is in your order, and the others are shuffled. Any edit shuffles them afresh, so "
+      "check that your key has the same draft number as your papers."
+      if desk.typed.name_all(shuffle.is_unclear) is some(names) { " {shuffle.why_unmoved(names)}" }
+    </p>
+  </div>
+  <article class="printed">
+    match @sheet {
+      :version(number) => {
+        <header><span class="name">"Name"</span>"Version {number} · Draft {@code}"</header>
+        <CandidateCopy version={versions[number - 1]}/>
+      }
+      :answer_key => {
+        <header><h2>"Answer key"</h2>"Draft {@code}"</header>
+        <AnswerKey versions={versions}/>
+      }
+    }
+  </article>
+}
+
+view CandidateCopy(version: Version) {
+  for i, block in version.blocks key i {
+    match block {
+      :heading(text) if i == 0 => <h2>{text}</h2>
+      :heading(text) => <p>{text}</p>
+      :question(stem, options) => {
+        <div class="question">
+          <p class="stem">{stem}</p>
+          for option, wording in options key option {
+            <p class="option"><b>"{letter(option)}. "</b>{wording}</p>
+          }
+        </div>
+      }
+    }
+  }
+}
+
+data KeyRow { index: Int, question: Int, first: Text, second: Text, third: Text }
+KeyRow is fields.Fields
+
+view AnswerKey(versions: [Version]) {
+  live rows = List.filled_by(desk.results.size, index => KeyRow {
+    index,
+    question: desk.results[index].number,
+    first: letter(versions[0].answers[index]),
+    second: letter(versions[1].answers[index]),
+    third: letter(versions[2].answers[index]),
+  })
+
+  live columns = [
+    data_table.column("question", "Question", sortable: false),
+    data_table.column("first", "Version 1", sortable: false),
+    data_table.column("second", "Version 2", sortable: false),
+    data_table.column("third", "Version 3", sortable: false),
+  ]
+  live table = data_table.table(@rows, row => "{row.index}", @columns, is_paged: false)
+
+  <data_table.Table table={@table} label="Answer key" cards={false}/>
+}

@@ -1,0 +1,45 @@
+import test_tabs { css, open_tab }
+
+with test_tabs
+
+test "no version shows a star, and the key leads to the right wording in each" {
+  tab = open_tab("/")
+  tab.type(
+    "Your paper",
+    "Quiz\n\n5. Red?\nA. Venus\n*B. Mars\nC. Earth\n\nBig?\nA. Ant\nB. Bee\nC. Whale *",
+  )
+  tab.click("Print")
+  expect tab.texts(css(".printed h2, .stem")) == ["Quiz", "5. Red?", "6. Big?"]
+  as_typed = tab.texts(css(".option"))
+  expect as_typed == ["A. Venus", "B. Mars", "C. Earth", "A. Ant", "B. Bee", "C. Whale"]
+
+  for number in 1..=3 {
+    tab.click("Key")
+    expect tab.texts(css("tbody tr > :first-child")) == ["5", "6"]
+    answers = tab.texts(css("tbody tr > :nth-child({number + 1})"))
+    tab.click("Version {number}")
+    options = tab.texts(css(".option"))
+    expect options.has("{answers[0]}. Mars") and options.has("{answers[1]}. Whale")
+    expect (options == as_typed) == (number == 1)
+    expect not tab.screen().has('*') and tab.count(css("tbody")) == 0
+  }
+}
+
+test "a paper with two stars in a question can't be printed, and the page leads back to it" {
+  tab = open_tab("/")
+  tab.type("Your paper", "1. Why?\n*A. So\nB. No\n\n2. How?\n*A. Thus\n*B. Not")
+  tab.click("Print")
+  expect not tab.is_visible("Print this sheet")
+  tab.click("Question 2")
+  expect tab.texts(css(".open .place")) == ["2"]
+  tab.type("Your paper", "1. Why?\n*A. So\nB. No")
+  tab.click("Print")
+  expect tab.is_visible("Print this sheet")
+}
+
+test "an empty paper has nothing to print" {
+  tab = open_tab("/")
+  tab.click("New")
+  tab.click("Print")
+  expect tab.is_visible("There are no questions to print yet.")
+}

@@ -14,7 +14,8 @@
 }
 
 @media screen {
-  body { background: var(--desk); }
+  html, body { background: var(--desk); }
+  html { scroll-padding-top: 5rem; }
 }
 
 /* Each kind of clue has a highlighter's color, and an ink that can be read on it. */
@@ -28,6 +29,7 @@
 .ink-fault { --wash: light-dark(#ffe0dc, #5e211d); --ink: var(--bad); }
 
 .tag {
+  flex: 0 1 auto;
   min-width: 0;
   padding: 0 0.45rem;
   border-radius: 1rem;

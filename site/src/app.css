@@ -28,6 +28,7 @@ aside {
 @media (max-width: 62rem) {
   .page { padding-inline: 0.6rem; }
   h1 { font-size: 1.35rem; }
+  .masthead { padding-bottom: 0.75rem; }
   aside { display: contents; }
   .desk { display: flex; flex-direction: column; align-items: stretch; gap: 0.75rem; }
 }

@@ -172,3 +172,12 @@ test "following the sample's fixes brings the score down to nothing" {
   tab.type("Your paper", frog)
   expect not tab.is_visible("Show me a fix")
 }
+
+test "the page fits a phone" {
+  tab = open_tab("/")
+  tab.resize(340, 700)
+  expect not tab.overflows_horizontally(css("html"))
+  tab.click("Print")
+  tab.click("Key")
+  expect not tab.overflows_horizontally(css("html"))
+}

@@ -51,9 +51,10 @@ textarea {
   caret-color: var(--foreground);
 }
 
+textarea::placeholder { font-style: italic; opacity: 0.7; }
 textarea::selection { background: #4a86e84d; color: transparent; }
 
-.line { position: relative; min-height: var(--line); scroll-margin-block: 7rem 50vh; }
+.line { position: relative; min-height: var(--line); scroll-margin-block: 2rem 50vh; }
 
 .line.selected {
   background: var(--selected);

@@ -6,8 +6,10 @@ import ../desk
 import ../sample
 
 pub view FileButtons() {
-  <div class="row" style.gap="0" role="group" aria-label="File">
-    <button class="ghost" on.click={await switch_to("")}><Icon name={icons.file}/>"New"</button>
+  <div class="files" role="group" aria-label="File">
+    <button class="ghost" on.click={await switch_to("")}>
+      <Icon name={icons.file}/><span>"New"</span>
+    </button>
     <uploads.FileButton
       class="ghost"
       accept=".txt,text/plain"
@@ -15,17 +17,17 @@ pub view FileButtons() {
       on.files={for file in value { open(file) }}
     >
       <Icon name={icons.folder_open}/>
-      "Open"
+      <span>"Open"</span>
     </uploads.FileButton>
     <button
       class="ghost"
       on.click={Files.download(Files.from_bytes("paper.txt", "text/plain", desk.text))}
     >
       <Icon name={icons.download}/>
-      "Download"
+      <span>"Download"</span>
     </button>
     <button class="ghost" on.click={await switch_to(sample.text)}>
-      <Icon name={icons.flask_conical}/>"Sample"
+      <Icon name={icons.flask_conical}/><span>"Sample"</span>
     </button>
   </div>
 }
@@ -56,4 +58,5 @@ fn switch_to(text: Str) {
   }
 
   desk.start_paper(text)
+  if text.is_empty() { Window.focus("paper") }
 }

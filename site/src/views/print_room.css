@@ -1,9 +1,10 @@
 .room { max-width: 48rem; margin: 0.75rem auto 0; }
 
 .controls { display: flex; flex-wrap: wrap; gap: 0.6rem; justify-content: space-between; margin-bottom: 1rem; }
+.segmented { background: #8882; }
 .controls p { flex-basis: 100%; margin: 0; color: var(--muted-foreground); }
 
-.printed { font: 1.08rem / 1.5 var(--font-paper); overflow-wrap: break-word; }
+.printed { --row-background: var(--paper); font: 1.08rem / 1.5 var(--font-paper); overflow-wrap: break-word; }
 .printed > p { margin-block: 0.75rem 0; }
 .printed .link { font: inherit; }
 h2 { margin: 0; font: 700 1.4rem / 1.3 var(--font-paper); }

@@ -93,13 +93,13 @@ view CandidateCopy(version: Version) {
   }
 }
 
-data KeyRow { index: Int, question: Int, first: Text, second: Text, third: Text }
+data KeyRow { index: Int, question: Text, first: Text, second: Text, third: Text }
 KeyRow is fields.Fields
 
 view AnswerKey(versions: [Version]) {
   live rows = List.filled_by(desk.results.size, index => KeyRow {
     index,
-    question: desk.results[index].number,
+    question: "{desk.results[index].number}",
     first: letter(versions[0].answers[index]),
     second: letter(versions[1].answers[index]),
     third: letter(versions[2].answers[index]),

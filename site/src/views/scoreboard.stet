@@ -10,7 +10,7 @@ pub view Scoreboard() {
   <section class="board" aria-label="Hunch's score">
     <div class="portrait"><Hunch mood={@mood}/></div>
     <div>
-      <h2>"Hunch knows nothing, and scores"</h2>
+      <h2>"Hunch, who knows nothing, scores"</h2>
       <p class="score" role="status">
         <b key={desk.score.right}>"{desk.score.right}"</b>
         " out of {desk.score.out_of}"
@@ -19,7 +19,7 @@ pub view Scoreboard() {
     </div>
     if not desk.scores.is_empty() { <Trend scores={desk.scores}/> }
     <p class="small-print">
-      "Hunch never sees the stars, and only guesses from a clue. "
+      "This pretend candidate never sees the stars, and only guesses from a clue. "
       if desk.score.out_of > 0 {
         <span>"Blind luck would average {marking.luck(desk.results).to_fixed(1)}."</span>
       }

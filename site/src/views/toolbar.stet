@@ -25,7 +25,7 @@ pub view Toolbar() {
     >
       <Icon name={icons.redo_2}/>
     </button>
-    <button disabled={desk.results.is_empty()} on.click={shuffle_options()}>
+    <button class="shuffle" disabled={desk.results.is_empty()} on.click={shuffle_options()}>
       <Icon name={icons.shuffle}/>
       "Shuffle options"
     </button>

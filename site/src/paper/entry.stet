@@ -17,6 +17,7 @@ pub type Fault =
   | too_few_options
   | mislettered(Int)
   | empty_option(Int)
+  | starred_twice(Int)
   | stray_line
   | no_star
   | several_stars(Int)
@@ -61,6 +62,9 @@ fn Entry.layout_fault(self) -> Fault? {
   for i, row in @options {
     if row.line.role != :option(i) { return :mislettered(i) }
     if row.line.wording.is_empty() { return :empty_option(i) }
+
+    // In "*B. A*", one star is probably part of the wording, and would be lost in print.
+    if row.line.lead.has('*') and row.line.tail.has('*') { return :starred_twice(i) }
   }
 
   if @has_stray_line { :stray_line } else { none }
@@ -72,6 +76,7 @@ pub fn Fault.label(self) -> Text {
     :too_few_options => "needs options"
     :mislettered(_) => "letters out of order"
     :empty_option(option) => "{letter(option)} is empty"
+    :starred_twice(option) => "{letter(option)} is starred twice"
     :stray_line => "stray line"
     :no_star => "no star"
     :several_stars(count) => "{count} stars"
@@ -85,6 +90,8 @@ pub fn Fault.advice(self) -> Text {
     :mislettered(option) if option >= question.letters.size => "Give it eight options at most."
     :mislettered(option) => "Option {option + 1} should be lettered {letter(option)}."
     :empty_option(option) => "Fill in option {letter(option)}, or delete it."
+    :starred_twice(option) =>
+      "Star {letter(option)} once. If a star is part of its wording, put that in quotes."
     :stray_line => "Keep each option on one line, with a letter from A to H."
     :no_star => "Star the right answer, like “*B. Paris”."
     :several_stars(count) => "{count} options are starred. Star exactly one."

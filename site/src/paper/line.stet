@@ -20,16 +20,15 @@ pub fn Line.read(typed: Str) -> Line {
   // Nothing that the writer typed is lost.
   claim result.typed() == typed
 
-  (role, label_end) = read_label(typed)
-  body = typed[label_end..].trim_start_chars(padding)
-  wording = body.trim_end_chars(padding)
-  Line { role, lead: typed[..typed.size - body.size], wording, tail: body[wording.size..] }
+  (role, start) = read_label(typed)
+  end = start + drop_end_padding(typed[start..]).size
+  Line { role, lead: typed[..start], wording: typed[start..end], tail: typed[end..] }
 }
 
-// Returns the line's role, and where its label ends.
+// Returns the line's role, and where its wording starts.
 fn read_label(typed: Str) -> (Role, Int) {
-  start = typed.trim_start_chars(padding)
-  if start.is_empty() { return (:blank, 0) }
+  start = skip_padding(typed)
+  if start.is_empty() { return (:blank, typed.size) }
   if after_number(start) is some((number, rest)) {
     return (:numbered(number), typed.size - rest.size)
   }
@@ -38,7 +37,7 @@ fn read_label(typed: Str) -> (Role, Int) {
     return (:option(option), typed.size - rest.size)
   }
 
-  (:prose, 0)
+  (:prose, typed.size - start.size)
 }
 
 // Reads past "12.", "12)", "Q12." or "Question 12:".
@@ -59,10 +58,20 @@ fn after_letter(text: Str) -> (Int, Str)? {
 // A full stop needs a space after it, so that "3.5 kg" and "e.g." aren't labels.
 fn after_stop(text: Str) -> Str? {
   rest = try (text.strip_prefix(")") else text.strip_prefix(".") else text.strip_prefix(":"))
-  var wording = rest.trim_start_chars(padding)
-  while wording.strip_prefix(no_break_space) is some(more) {
-    wording = more.trim_start_chars(padding)
-  }
-
+  wording = skip_padding(rest)
   if text.starts_with(")") or rest.is_empty() or wording.size < rest.size { wording } else { none }
+}
+
+fn skip_padding(text: Str) -> Str {
+  var rest = text.trim_start_chars(padding)
+  while rest.strip_prefix(no_break_space) is some(more) { rest = more.trim_start_chars(padding) }
+
+  rest
+}
+
+fn drop_end_padding(text: Str) -> Str {
+  var rest = text.trim_end_chars(padding)
+  while rest.strip_suffix(no_break_space) is some(more) { rest = more.trim_end_chars(padding) }
+
+  rest
 }

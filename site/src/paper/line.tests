@@ -6,8 +6,18 @@ test "an option can be labeled in any of the usual ways" {
 }
 
 test "a star can go before the letter, after it, or at the end" {
-  line =
-    Line.read(each("*B. Paris", "* B. Paris", "B*. Paris", "B. *Paris", "B.* Paris", "B. Paris *"))
+  line = Line.read(
+    each(
+      "*B. Paris",
+      "* B. Paris",
+      "B*. Paris",
+      "B. *Paris",
+      "B.* Paris",
+      "B. Paris *",
+      "*\u{a0}B. Paris",
+      "B. Paris\u{a0}*\u{a0}",
+    )
+  )
   expect line.role == :option(1) and line.wording == "Paris" and line.is_starred()
 }
 

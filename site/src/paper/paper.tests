@@ -37,6 +37,8 @@ test "a question that's badly laid out has no answer" {
   expect keys("1. Why?\n\n2. How?\n*A. So\nB. No") == [:faulty(:too_few_options), :answer(0)]
   expect keys("1. Why?\n*A. So\nC. No") == [:faulty(:mislettered(1))]
   expect keys("1. Why?\n*A. So\nB.") == [:faulty(:empty_option(1))]
+  expect keys("1. Top grade?\nA. A\n*B. A*") == [:faulty(:starred_twice(1))]
+  expect keys("1. Top grade?\nA. A\n*B. “A*”") == [:answer(1)]
   expect keys("1. Why?\n*A. So it\ngoes\nB. No") == [:faulty(:stray_line)]
   expect keys("1. Why?\n*A. So\nB. Not at\nall") == [:faulty(:stray_line)]
 }

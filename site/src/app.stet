@@ -4,7 +4,7 @@ import widgets/toasts
 import widgets/tooltips
 import ./desk
 import ./views/answer_sheet { AnswerSheet }
-import ./views/editor { Editor }
+import ./views/editor { Editor, undo_by_key }
 import ./views/file_buttons { FileButtons }
 import ./views/print_room { PrintRoom }
 import ./views/scoreboard { Scoreboard }
@@ -23,7 +23,7 @@ view Page() {
     desk.go_to(question)
   }
 
-  <div class="page">
+  <div class="page" on.keydown={if @stage == :write { undo_by_key(event) }}>
     <header class="masthead">
       <h1>"Exam questions without " <mark class="ink-length">"giveaways"</mark></h1>
       <tabs.Tabs

@@ -117,6 +117,8 @@ test "a shuffle moves the star with its answer, and can be undone and redone" {
   expect tab.value("Your paper") == frog
   tab.click("Redo")
   expect tab.value("Your paper") == swapped and tab.is_disabled("Redo")
+  tab.press_in("Shuffle options", "ctrl+z")
+  expect tab.value("Your paper") == frog
 }
 
 test "a shuffle says which questions it left alone" {

@@ -47,6 +47,7 @@ pub fn select_line(at: Int) {
 
 // Only the first key after a pause begins a draft, so half-typed words leave no score behind.
 pub fn type_text(new_text: Str) {
+  if new_text == @text { return }
   if keep_typing.running {
     @saved.set(Work { ..@saved.value, text: new_text })
   } else {

@@ -30,7 +30,6 @@ pub view Editor() {
         placeholder={placeholder}
         value={desk.text}
         on.mount={follow_caret(element)}
-        on.keydown={undo_by_key(event)}
         on.input={desk.type_text(value)}
       ></textarea>
     </div>
@@ -38,7 +37,7 @@ pub view Editor() {
 }
 
 // The browser's own undo knows nothing of a shuffle, so these keys use the page's history.
-fn undo_by_key(key: KeyEvent) {
+pub fn undo_by_key(key: KeyEvent) {
   before = copy desk.text
   keys = shortcuts.keys_of(key) else return
   match keys[..] {
@@ -48,7 +47,7 @@ fn undo_by_key(key: KeyEvent) {
   }
 
   key.prevent_default()
-  if desk.text == before { return }
+  if desk.text == before or not key.in_text_field { return }
   Window.place_caret("paper", desk.text.trim_suffix(desk.text.common_suffix(before)))
 }
 

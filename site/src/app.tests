@@ -183,3 +183,8 @@ test "the page fits a phone" {
   tab.click("Key")
   expect not tab.overflows_horizontally(css("html"))
 }
+
+test "clicking and typing at random breaks nothing" {
+  set_time_limit(120s)
+  open_tab("/").run_random_steps(60)
+}

@@ -1,0 +1,38 @@
+import ./marking { mark }
+import ./paper/question { letter }
+import ./printout
+import ./shuffle/shuffle { shuffled }
+
+const scraps: List<Text> = [
+  "", "*", "Both A and B", "a or c", "B", "All of the above", "It is an", "égg ___ 🥚", "always",
+  "carbon dioxide", "may be carbon dioxide, or an egg", "Which of these are", "option H", "\n", "…",
+]
+
+fn wording(pick: u8) -> Str { scraps[pick % scraps.size] }
+
+fn untidy_paper(questions: [(u8, List<u8>)]) -> Text {
+  var text = ""
+  for (stem, options) in questions.first_items(6) {
+    text.add("\n1. {wording(stem)}\n")
+    for i, pick in options.first_items(9) {
+      text.add("{if i == 1 { "*" } else { "" }}{letter(i)}. {wording(pick)}\n")
+    }
+  }
+
+  text
+}
+
+// If it didn't, the caret would drift away from the letters that the writer sees.
+test "the marked copy has exactly the text that was typed" (questions: List<(u8, List<u8>)>) {
+  text = untidy_paper(questions)
+  typed = Paper.read(text)
+  drawn = mark_up(typed, mark(typed))
+    .map(it => it.line.lead + it.runs().map(run => run.text).join("") + it.line.tail)
+  expect drawn.join("\n") == text
+}
+
+test "a shuffle never makes a paper unfit to print" (questions: List<(u8, List<u8>)>, seed: u8) {
+  before = Paper.read(untidy_paper(questions))
+  after = Paper.read(shuffled(before, seed))
+  expect printout.version(after, 1)?.answers.size == printout.version(before, 1)?.answers.size
+}

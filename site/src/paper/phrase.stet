@@ -14,7 +14,10 @@ const joining_words = word_set("""
   all alone and are as both but correct either except false incorrect is neither none nor not of
   only or other others right same the them these true wrong
   """)
-const never_after_article = word_set("above alone and are as because but is nor only or since to")
+
+const never_after_article =
+  word_set("above alone and are as because but if is nor only or plus since to when with")
+
 const algebra_signs: List<Text> = ["+", "-", "*", "/", "=", "<", ">", "^", "×", "−"]
 
 pub fn Phrase.new(text: Str) -> Phrase {

@@ -62,6 +62,8 @@ test "anything doubtful is unclear" {
     "A to C",
     "A–C",
     "A + B",
+    "A plus C",
+    "A when heated",
     "A and B antigens",
     "Like B, but wetter",
     "A, C and K",

@@ -49,7 +49,16 @@ test "the answer sheet has each guess, and names its clue" {
   expect tab.texts(css(".reason p")) == ["A? It has 31 characters, and the next longest has 7."]
   expect tab.has_text(css(".reason"), "This is a decoy.")
   tab.click("Question 8: guessed A, fits the grammar, right")
+  expect tab.has_text(css(".reason.ink-length"), "Trim the answer")
   expect tab.count(css(".reason")) == 3 and not tab.has_text(css(".explanation"), "decoy")
+}
+
+test "right and wrong guesses are drawn differently" {
+  tab = open_tab("/")
+  expect tab.texts(css("[data-guess=wrong] mark")) == ["Mercury, the closest to the Sun"]
+  expect tab.attribute(css(".hunch"), "aria-label") == "Hunch looks smug"
+  expect tab.count(css("[data-tip$=right]")) == 7
+  expect tab.count(css("[data-tip$=wrong]")) == 1
 }
 
 test "moving the star changes the score, but not the guess" {
@@ -168,7 +177,9 @@ test "following the sample's fixes brings the score down to nothing" {
   expect tab.texts(css(".trend li")).join(" ") == "7 6 5 4 3 2 1 0"
   expect tab.texts(css(".score, .margin .tag")) == ["decoy: long", "0 out of 10"]
   expect not tab.is_visible("Next to fix")
+  expect tab.attribute(css(".hunch"), "aria-label") == "Hunch looks stumped"
   tab.click("Undo")
+  expect tab.attribute(css(".hunch"), "aria-label") == "Hunch looks uneasy"
   expect tab.texts(css(".trend li")).join(" ") == "7 6 5 4 3 2 1"
 
   tab.type("Your paper", frog)

@@ -55,7 +55,11 @@ view Verdict(marked: Marked) {
       <Icon name={icons.triangle_alert}/>
     } else if marked.attempt.guess is some(guess) {
       <span class="tag ink-{ink_for(guess, marked).class()}">{guess.kind.label}</span>
-      <Icon name={if marked.outcome() == :right { icons.check } else { icons.x }}/>
+      if marked.outcome() == :right {
+        <Icon name={icons.check} data-tip="Hunch got this right"/>
+      } else {
+        <Icon name={icons.x} data-tip="Hunch got this wrong"/>
+      }
     } else {
       "no clue"
       <Icon name={icons.minus}/>

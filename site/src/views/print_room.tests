@@ -43,3 +43,19 @@ test "an empty paper has nothing to print" {
   tab.click("Print")
   expect tab.is_visible("There are no questions to print yet.")
 }
+
+fn draft_number(tab: test_tabs.BrowserTab) -> Text {
+  tab.texts(css(".printed header"))[0].last_bytes(6)
+}
+
+test "a paper and its key share a draft number, which an edit changes" {
+  tab = open_tab("/")
+  tab.click("Print")
+  first = draft_number(tab)
+  tab.click("Key")
+  expect draft_number(tab) == first
+  tab.click("Write")
+  tab.click("Shuffle options")
+  tab.click("Print")
+  expect draft_number(tab) != first
+}

@@ -39,7 +39,7 @@ pub proof fn key_is_never_seen(one: Paper, other: Paper) {
     }
   }
 
-  prove every i in 0..one.entries.size { one.entries[i].question() == other.entries[i].question() }
+  // The candidate is handed exactly the same thing both times.
   prove identical(one.questions(), other.questions())
 }
 

@@ -59,3 +59,45 @@ test "a paper and its key share a draft number, which an edit changes" {
   tab.click("Print")
   expect draft_number(tab) != first
 }
+
+const planet = "Which planet is largest?\nA. Mars\n*B. Jupiter"
+
+test "a starred answer that isn't read as an option stops the printing, until it's mended" {
+  tab = open_tab("/")
+  tab.type("Your paper", "1. {planet}\n\n2.A frog is an\nA.reptile\n*B.amphibian\nC.mammal")
+  expect tab.texts(css(".margin .tag")) == ["stray star"]
+  expect tab.texts(css("#line-6 .tag, .score")) == ["stray star", "0 out of 1"]
+  tab.click("Print")
+  expect not tab.is_visible("Print this sheet")
+  expect tab.texts(css(".printed q")) == ["*B.amphibian"]
+  expect tab.has_text(css(".printed"), "put a space after each label")
+
+  tab.click("Write")
+  tab.type("Your paper", "1. {planet}\n\n2. A frog is an\nA. reptile\n*B. amphibian\nC. mammal")
+  expect tab.texts(css(".margin .tag, .score")) == ["fits the grammar", "1 out of 2"]
+  tab.click("Print")
+  for number in 1..=3 {
+    tab.click("Version {number}")
+    expect tab.count(css(".option")) == 5 and not tab.screen().has('*')
+  }
+}
+
+test "a star doesn't do for the space after a label" {
+  tab = open_tab("/")
+  tab.type("Your paper", "1. A frog is an\nA.reptile\nB.*amphibian\n\n{planet}")
+  expect tab.texts(css("#line-2 .tag")) == ["stray star"]
+  tab.click("Print")
+  expect not tab.is_visible("Print this sheet")
+  expect tab.texts(css(".printed q")) == ["B.*amphibian"]
+}
+
+test "a star within a line is printed as it was typed" {
+  tab = open_tab("/")
+  tab.type("Your paper", "1. What is 2*3?\nA. 5\n*B. 6")
+  expect tab.count(css(".margin .tag")) == 0
+  tab.click("Print")
+  for number in 1..=3 {
+    tab.click("Version {number}")
+    expect tab.texts(css(".stem")) == ["1. What is 2*3?"]
+  }
+}

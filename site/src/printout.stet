@@ -2,11 +2,24 @@
 import ./paper/entry { Entry }
 import ./paper/paper { Paper }
 import ./paper/question { Wording }
+import ./paper/stray_star
 import ./shuffle/shuffle { shuffled }
 
-pub type Block = heading(Text) | question(stem: Text, options: List<Wording>)
+// `added_number` is for a question that was typed without one.
+pub type Block =
+  | heading(Text)
+  | question(added_number: Int?, stem: List<Text>, options: List<Wording>)
 
-pub data Version { blocks: List<Block>, answers: List<Int> }
+// Whatever makes a candidates' copy has to show that no line of it has a stray star.
+pub type Version { pub readonly blocks: List<Block>, pub readonly answers: List<Int> }
+  claim every block in @blocks { not shows_stray_star(block) }
+
+spec fn shows_stray_star(block: Block) -> Bool {
+  match block {
+    :heading(text) => stray_star.is_in(text)
+    :question(_, stem, _) => any text in stem { stray_star.is_in(text) }
+  }
+}
 
 // This changes with the text. It seeds the shuffles, so that no two papers are shuffled alike, and
 // it's printed on each sheet, so that a key from another draft can be told apart.
@@ -44,9 +57,7 @@ fn blocks_of(typed: Paper) -> List<Block> {
   var blocks = List<Block>()
   for at, line in typed.lines {
     if typed.entries.first_where(it => it.has_line(at)) is some(asked) {
-      if asked.first_line() == at {
-        blocks.push(:question(stem_of(asked), asked.question().options))
-      }
+      if asked.first_line() == at { blocks.push(block_of(asked)) }
     } else if line.role != :blank {
       blocks.push(:heading(line.typed()))
     }
@@ -55,7 +66,7 @@ fn blocks_of(typed: Paper) -> List<Block> {
   blocks
 }
 
-fn stem_of(asked: Entry) -> Text {
-  stem = asked.stem.map(row => row.line.typed()).join("\n")
-  if asked.stem[0].line.role is :numbered(_) { stem } else { "{asked.number}. {stem}" }
+fn block_of(asked: Entry) -> Block {
+  added_number = if asked.stem[0].line.role is :numbered(_) { none } else { some(asked.number) }
+  :question(added_number, asked.stem.map(row => row.line.typed()), asked.question().options)
 }

@@ -81,9 +81,12 @@ view CandidateCopy(version: Version) {
     match block {
       :heading(text) if i == 0 => <h2>{text}</h2>
       :heading(text) => <p>{text}</p>
-      :question(stem, options) => {
+      :question(added_number, stem, options) => {
         <div class="question">
-          <p class="stem">{stem}</p>
+          <p class="stem">
+            if added_number is some(number) { "{number}. " }
+            {stem.join("\n")}
+          </p>
           for option, wording in options key option {
             <p class="option"><b>"{letter(option)}. "</b>{wording}</p>
           }

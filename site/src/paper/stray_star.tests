@@ -1,0 +1,27 @@
+test "a star that begins or ends a line is stray, spaces aside" {
+  space = each("", " ", "\t", "\r", "\u{a0}", "\u{2003}")
+  expect is_in(space + each("*B.frog", "* A bullet", "1. See the note*", "1. *", "***") + space)
+}
+
+test "so is a star beside a single letter that opens the line as a label would" {
+  expect is_in(
+    each("B*.frog", "B.*frog", " b:*frog", "(*b) frog", "B *. frog", "J. *frog", "É)*frog")
+  )
+}
+
+test "any other star is wording" {
+  expect not is_in(
+    each(
+      "",
+      "B.frog",
+      "1. What is 2*3?",
+      "2*3 is what?",
+      "a*b is what?",
+      "(a * b) is what?",
+      "A* is the top grade.",
+      "B.2*3",
+      "No.*3 is what?",
+      "1. *Hamlet* is by whom?",
+    )
+  )
+}

@@ -18,7 +18,7 @@ Type or paste questions as ordinary text, and star each right answer. The page o
     *B. amphibian
     C. mammal
 
-- A question has two to eight options, each on one line, labeled like `A.`, `a)` or `(a)`. The star goes beside the letter or at the end of the line. Numbers are optional, and other lines are headings.
+- A question has two to eight options, each on one line, labeled like `A.`, `a)` or `(a)`, with a space after the full stop. The star goes beside the letter or at the end of the line. Numbers are optional, and other lines are headings.
 - Click a question, a note in the margin or a row of the answer sheet for Hunch's reasons and some advice.
 - **Shuffle options** reorders them in your text. Undo reverses that, like any other change.
 - **Print** has three versions of the paper without the stars, and a separate key.
@@ -43,7 +43,7 @@ The proofs are about calls that return. That no text makes the page panic is onl
 
 **The candidate never sees the answer key.**
 - Proved: two papers whose questions have the same numbers and wording get the same clues and guesses, wherever their stars are.
-- Only tested: that a typed line gives the same wording however it's starred.
+- Only tested: that an option is read the same with its star as without. A stray star marks no answer.
 
 **Every guess names its clue.**
 - Proved: there's a guess just when a clue was found, the guess is one of those clues, and no other option has more of them.
@@ -55,8 +55,13 @@ The proofs are about calls that return. That no text makes the page panic is onl
 - "None of the above" stays put, and nothing moves past it. "Both A and C" only changes places with options of its own kind. "Vitamins A and C" isn't rewritten. If it's unclear whether letters name options, as with blood groups, the question isn't shuffled and the page says so. This too goes by rules of thumb, so read over any unusual options after a shuffle.
 
 **Each question has exactly one starred answer.** You can type anything, but a question that breaks this is flagged, isn't scored or shuffled, and stops the paper from being printed.
-- Proved: a question has an answer just when it passes the layout checks and exactly one option is starred, and the answer is that option. The score is out of those questions, and counts the guesses that match. A version for printing exists just when all its questions have an answer, and its key lists those.
+- Proved: a question has an answer just when it passes the layout checks and exactly one option is starred, and the answer is that option. The score is out of those questions, and counts the guesses that match. A version for printing exists just when all its questions have an answer and no star is stray, and its key lists those.
 - Only tested: splitting the text into questions, finding the stars, the layout checks, and that a shuffle skips a faulty question.
+
+**No stray star, and no answer's star, is on a candidates' copy.** A line that isn't read as an option, such as a heading or a line of a stem, has a stray star if a star begins or ends it (spaces aside), or stands beside a single letter that opens it as a label would, as in `B*.frog`, `B.*frog`, `(*b) frog` or `J. *frog`. The margin says "stray star", and Print refuses, shows the line and says how to mend it. So a bullet or a footnote needs another mark, like • or †. Any other star within a line, as in `2*3` or `a*b`, is wording and prints as typed, even if you meant it for an answer. A stray star doesn't stop a question from being scored or shuffled.
+- Proved: no heading or stem line of any version is one that this rule flags.
+- Checked on every call: an option's wording, which is all of it that's printed, neither begins nor ends with a star.
+- Only tested: that the rule flags the lines described here.
 
 All that the page draws is only tested, and so are saving, undo and the chart.
 

@@ -18,9 +18,9 @@ table Stage | label: Str {
 view Page() {
   var stage = Stage.write
 
-  fn mend(question: Int) {
+  fn mend(line: Int) {
     @stage = :write
-    desk.go_to(question)
+    desk.go_to_line(line)
   }
 
   <div class="page" on.keydown={if @stage == :write { undo_by_key(event) }}>

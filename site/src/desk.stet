@@ -40,8 +40,13 @@ pub fn go_to(question: Int) {
   Window.scroll_into_view("line-{asked.first_line()}")
 }
 
+pub fn go_to_line(at: Int) {
+  if @typed.question_at(at) is some(question) { select(question) }
+  Window.scroll_into_view("line-{at}")
+}
+
 pub fn select_line(at: Int) {
-  question = @typed.entries.find_where(asked => asked.has_line(at)) else return
+  question = @typed.question_at(at) else return
   if question != @selected { select(question) }
 }
 

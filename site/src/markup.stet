@@ -4,12 +4,14 @@ import ./marking { Marked, Outcome }
 import ./paper/entry { Entry }
 import ./paper/line { Line }
 import ./paper/paper { Paper }
+import ./paper/stray_star
 
 // A decoy is a clue that doesn't lead to the starred answer.
 pub type Ink = giveaway(Kind) | decoy | fault
 
-// In these, `question` is the index of the question that's affected, wherever the line may be.
-pub data Note { question: Int, ink: Ink, label: Text, short_label: Text }
+// In these, `question` is the index of the question that's affected, wherever the line may be. A
+// note on a heading has none.
+pub data Note { question: Int?, ink: Ink, label: Text, short_label: Text }
 pub data Highlight { question: Int, ink: Ink, start: Int, end: Int }
 
 pub data Run { text: Text, highlight: Highlight? }
@@ -35,11 +37,15 @@ pub fn ink_for(found: Clue, marked: Marked) -> Ink {
 
 pub fn mark_up(typed: Paper, results: [Marked]) -> List<MarkedLine> {
   var lines = typed.lines.map(it => MarkedLine { line: it })
+  for at, line in typed.lines {
+    if not line.has_stray_star() { continue }
+    lines[at].notes.push(fault_note(typed.question_at(at), stray_star.label))
+  }
+
   for question, marked in results {
     asked = typed.entries[question]
     if marked.key is :faulty(fault) {
-      note = Note { question, ink: :fault, label: fault.label(), short_label: fault.label() }
-      lines[asked.first_line()].notes.push(note)
+      lines[asked.first_line()].notes.push(fault_note(question, fault.label()))
       continue
     }
 
@@ -53,6 +59,10 @@ pub fn mark_up(typed: Paper, results: [Marked]) -> List<MarkedLine> {
   }
 
   lines
+}
+
+fn fault_note(question: Int?, label: Str) -> Note {
+  Note { question, ink: :fault, label, short_label: label }
 }
 
 fn add_clue(

@@ -37,13 +37,16 @@ pub fn version(typed: Paper, number: Int) -> Version? {
 }
 
 fn as_typed(typed: Paper) -> Version? {
-  // A paper can be printed just when every question has its one answer, and the key gives those.
-  claim (result is not none) == typed.entries.all(asked => asked.key() is :answer(_))
+  // A paper can be printed just when every question has its one answer and no star is stray. The
+  // key gives those answers.
+  claim (result is not none)
+    == (typed.entries.all(asked => asked.key() is :answer(_)) and not typed.has_stray_star())
   claim if result is some(printed) {
     printed.answers.size == typed.entries.size
       and every i in 0..typed.entries.size { typed.entries[i].key() == :answer(printed.answers[i]) }
   }
 
+  if typed.has_stray_star() { return none }
   var answers = List<Int>()
   for asked in typed.entries {
     :answer(answer) = asked.key() else return none
@@ -58,7 +61,7 @@ fn blocks_of(typed: Paper) -> List<Block> {
   for at, line in typed.lines {
     if typed.entries.first_where(it => it.has_line(at)) is some(asked) {
       if asked.first_line() == at { blocks.push(block_of(asked)) }
-    } else if line.role != :blank {
+    } else if line.role == :prose {
       blocks.push(:heading(line.typed()))
     }
   }

@@ -1,5 +1,7 @@
 // Takes one typed line apart, into its wording and the label and stars around that.
+import unicode
 import ./question { Wording, letters }
+import ./stray_star
 
 pub type Role = blank | prose | numbered(u32) | option(Int)
 
@@ -16,16 +18,22 @@ pub fn Line.is_starred(self) -> Bool { @lead.has('*') or @tail.has('*') }
 
 pub fn Line.typed(self) -> Text { @lead + @wording + @tail }
 
+pub fn Line.has_stray_star(self) -> Bool { @role is not :option(_) and stray_star.is_in(@typed()) }
+
 pub fn Line.read(typed: Str) -> Line {
   // Nothing that the writer typed is lost.
   claim result.typed() == typed
 
-  (role, start) = read_label(typed)
-  end = start + drop_end_padding(typed[start..]).size
+  (role, label_end) = read_label(typed)
+  start = label_end + unicode.split_prefix_where(typed[label_end..], is_outside_wording).0.size
+  end = start + unicode.split_suffix_where(typed[start..], is_outside_wording).0.size
   Line { role, lead: typed[..start], wording: typed[start..end], tail: typed[end..] }
 }
 
-// Returns the line's role, and where its wording starts.
+// No kind of space may hide a star at either end of the wording, where it would be printed.
+fn is_outside_wording(character: Char) -> Bool { character == '*' or character.is_space() }
+
+// Returns the line's role, and where its label ends.
 fn read_label(typed: Str) -> (Role, Int) {
   start = skip_padding(typed)
   if start.is_empty() { return (:blank, typed.size) }
@@ -52,7 +60,11 @@ fn after_number(text: Str) -> (u32, Str)? {
 fn after_letter(text: Str) -> (Int, Str)? {
   label = text.trim_prefix("(")
   option = try letters.find(try label.first_bytes(1).upper_ascii().get(0))
-  (option, try after_stop(label[1..].trim_prefix("*")))
+  rest = label[1..].trim_prefix("*")
+
+  // "B.*frog" is no more an option than "B.frog" is, or a star would change what Hunch is shown.
+  if after_stop(rest.replace("*", "")) is none { return none }
+  (option, try after_stop(rest))
 }
 
 // A full stop needs a space after it, so that "3.5 kg" and "e.g." aren't labels.
@@ -65,13 +77,6 @@ fn after_stop(text: Str) -> Str? {
 fn skip_padding(text: Str) -> Str {
   var rest = text.trim_start_chars(padding)
   while rest.strip_prefix(no_break_space) is some(more) { rest = more.trim_start_chars(padding) }
-
-  rest
-}
-
-fn drop_end_padding(text: Str) -> Str {
-  var rest = text.trim_end_chars(padding)
-  while rest.strip_suffix(no_break_space) is some(more) { rest = more.trim_end_chars(padding) }
 
   rest
 }

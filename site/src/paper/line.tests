@@ -16,9 +16,16 @@ test "a star can go before the letter, after it, or at the end" {
       "B. Paris *",
       "*\u{a0}B. Paris",
       "B. Paris\u{a0}*\u{a0}",
+      "b)\u{2003}*Paris",
+      "B. Paris*\u{2003}",
     )
   )
   expect line.role == :option(1) and line.wording == "Paris" and line.is_starred()
+}
+
+test "a star doesn't do for the space after a letter's stop" {
+  line = Line.read(each("B.*frog", "B.**frog", "b:*frog", "B*.frog", "*B.frog"))
+  expect line.role == :prose and line.has_stray_star()
 }
 
 test "a star in the middle is part of the wording" {

@@ -3,12 +3,28 @@ import ./entry { Entry, Row }
 import ./line { Line }
 import ./question { Question }
 
-pub data Paper { lines: List<Line>, entries: List<Entry> }
+pub type Paper { pub readonly lines: List<Line>, pub readonly entries: List<Entry> }
+  claim has_stems_from(@entries, @lines)
+
+// So a search of `lines` for stray stars covers every stem.
+spec fn has_stems_from(entries: [Entry], lines: [Line]) -> Bool {
+  every entry in entries { is_stem_from(entry.stem, lines) }
+}
+
+spec fn is_stem_from(stem: [Row], lines: [Line]) -> Bool {
+  every row in stem {
+    lines.get(row.at) == row.line and row.line.role is not :option(_)
+  }
+}
 
 pub fn Paper.read(text: Str) -> Paper {
   lines = text.split('\n').list().map(Line.read)
   var reader = Reader {}
-  for at, line in lines { reader.add(Row { at, line }) }
+  for at, line in lines {
+    invariant has_stems_from(reader.entries, lines) and is_stem_from(reader.paragraph, lines)
+
+    reader.add(Row { at, line })
+  }
 
   Paper { entries: with_stray_lines(reader.entries, lines), lines }
 }
@@ -17,6 +33,11 @@ pub fn Paper.typed(self) -> Text { @lines.map(line => line.typed()).join("\n") }
 
 // Faulty questions are included, since leaving one out would tell the candidate about its stars.
 pub fn Paper.questions(self) -> List<Question> { @entries.map(entry => entry.question()) }
+
+pub fn Paper.has_stray_star(self) -> Bool { @lines.any(line => line.has_stray_star()) }
+
+// The index of the question that a line is in.
+pub fn Paper.question_at(self, at: Int) -> Int? { @entries.find_where(entry => entry.has_line(at)) }
 
 // Such as "Question 3" or "Questions 1, 3 and 4". It's none if no question matches.
 pub fn Paper.name_all(self, matches: fn(Entry) -> Bool) -> Text? {

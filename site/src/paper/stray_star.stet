@@ -4,9 +4,8 @@ import unicode
 
 pub const label = "stray star"
 
-pub const advice =
-  "If it marks an answer, put a space after each label, like “2. Where?” and “*B. Paris”, and keep "
-    + "to the letters A to H. If not, delete it. A bullet or a footnote needs another mark, like • or †."
+pub const advice = "If a star marks an answer, put a space after each label, like “2. Where?” and “*B. Paris”, and keep "
+  + "to the letters A to H. If not, delete it. A bullet or a footnote needs another mark, like • or †."
 
 // A star is stray if it begins or ends such a line, or is in what looks like a letter's label.
 pub fn is_in(typed: Str) -> Bool {

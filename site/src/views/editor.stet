@@ -81,11 +81,12 @@ view EditorLine(at: Int, marked: MarkedLine, is_selected: Bool) {
     <span class="label">{marked.line.tail}</span>
     <span class="margin">
       for i, note in marked.notes key i {
-        // The answer sheet has the same for a keyboard or a screen reader.
+        // A keyboard or a screen reader gets these from the answer sheet, and stray stars from
+        // Print.
         <button
           tabindex="-1"
           class="plain tag ink-{note.ink.class()}"
-          on.click={desk.select(note.question)}
+          on.click={if note.question is some(question) { desk.select(question) }}
         >
           if marked.notes.size == 1 { {note.label} } else { {note.short_label} }
         </button>

@@ -4,6 +4,7 @@ import icons { Icon }
 import extra/data_table
 import ../desk
 import ../paper/question { letter }
+import ../paper/stray_star
 import ../printout { Version }
 import ../shuffle/shuffle
 
@@ -11,16 +12,17 @@ const version_count = 3
 
 type Sheet = version(Int) | answer_key
 
+// `on.mend` is given the index of a line.
 pub view PrintRoom(on.mend: Int) {
   live versions = List
     .filled_by(version_count, i => i + 1)
     .filter_map(number => printout.version(desk.typed, number))
 
   <div class="room">
-    if desk.results.is_empty() {
-      <p class="empty">"There are no questions to print yet."</p>
-    } else if @versions.size < version_count {
+    if @versions.size < version_count {
       <Faults on.mend={on.mend(value)}/>
+    } else if desk.results.is_empty() {
+      <p class="empty">"There are no questions to print yet."</p>
     } else {
       <Sheets versions={@versions}/>
     }
@@ -30,10 +32,20 @@ pub view PrintRoom(on.mend: Int) {
 view Faults(on.mend: Int) {
   <div class="printed">
     <h2>"Mend these before you print"</h2>
-    for index, marked in desk.results key index {
-      :faulty(fault) = marked.key else continue
+    for at, line in desk.typed.lines key at {
+      if not line.has_stray_star() { continue }
       <p>
-        <button class="link" on.click={on.mend(index)}>"Question {marked.number}"</button>
+        <button class="link" on.click={on.mend(at)}>"Line {at + 1}"</button>
+        ": "<q>{line.typed().trim()}</q>" has a {stray_star.label}."
+      </p>
+    }
+    if desk.typed.has_stray_star() { <p>{stray_star.advice}</p> }
+    for index, asked in desk.typed.entries key index {
+      :faulty(fault) = asked.key() else continue
+      <p>
+        <button class="link" on.click={on.mend(asked.first_line())}>
+          "Question {asked.number}"
+        </button>
         ": {fault.advice()}"
       </p>
     }

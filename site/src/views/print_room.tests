@@ -91,6 +91,34 @@ test "a star doesn't do for the space after a label" {
   expect tab.texts(css(".printed q")) == ["B.*amphibian"]
 }
 
+test "a stray star in a heading or a stem stops only the printing, and the page leads back to it" {
+  tab = open_tab("/")
+  tab.type(
+    "Your paper",
+    "* Answer all\n\n1. {planet}\n\n*2. A frog is an\nA. reptile\n*B. amphibian",
+  )
+  expect tab.texts(css("#line-0 .tag, #line-6 .tag, .score"))
+    == ["stray star", "stray star", "1 out of 2"]
+  tab.click(css("#line-0 .tag"))
+  before = tab.value("Your paper")
+  tab.click("Shuffle options")
+  expect tab.value("Your paper") != before and not tab.has_text(css(".toast"), "mended")
+
+  tab.click("Print")
+  expect tab.texts(css(".printed q")) == ["* Answer all", "*2. A frog is an"]
+  tab.click("Line 7")
+  expect tab.texts(css(".open .place")) == ["2"]
+}
+
+test "a stray star is shown even if no question was found" {
+  tab = open_tab("/")
+  tab.type("Your paper", "2.A frog is an\nA.reptile\n*B.amphibian")
+  tab.click("Print")
+  expect tab.texts(css(".printed q")) == ["*B.amphibian"]
+  tab.click("Line 3")
+  expect tab.texts(css("#line-2 .tag")) == ["stray star"]
+}
+
 test "a star within a line is printed as it was typed" {
   tab = open_tab("/")
   tab.type("Your paper", "1. What is 2*3?\nA. 5\n*B. 6")

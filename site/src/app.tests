@@ -199,3 +199,25 @@ test "clicking and typing at random breaks nothing" {
   set_time_limit(120s)
   open_tab("/").run_random_steps(60)
 }
+
+test "“All of the above” and “None of the above” hide no grammar giveaway" {
+  tab = open_tab("/")
+  tab.type("Your paper", "{frog}\nC. mammal\nD. All of the above")
+  expect tab.texts(css("#line-2 .tag, #line-4 .tag, .score"))
+    == ["fits the grammar", "decoy: catch-all", "1 out of 1"]
+  expect tab.is_visible("Question 1: guessed B, fits the grammar, right")
+
+  tab.type(
+    "Your paper",
+    "1. A whale is a\nA. insect\n*B. mammal\nC. amphibian\nD. None of the above",
+  )
+  expect tab.is_visible("Question 1: guessed B, fits the grammar, right")
+  expect tab.texts(css(".score")) == ["1 out of 1"]
+}
+
+test "“All of the above” isn't marked for agreeing with “an”" {
+  tab = open_tab("/")
+  tab.type("Your paper", "1. A whale is an\nA. reptile\n*B. mammal\nC. All of the above")
+  expect tab.texts(css(".margin .tag, .score")) == ["decoy: catch-all", "0 out of 1"]
+  expect tab.is_visible("Question 1: guessed C, catch-all, wrong")
+}

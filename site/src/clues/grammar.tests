@@ -39,3 +39,32 @@ test "a stem that asks nothing of its options is no clue" {
   expect fitting("{stem} | egg | carrot") is none
   expect fitting("Metals are | dull | brittle | good conductors") is none
 }
+
+const about_the_others: List<Text> = [
+  "All of the above", "None of the above", "none of these", "All of them", "Any of the others",
+  "Each of the others", "All three", "All of the previous", "None of the answers given", "Neither",
+  "Both", "Either A or B", "Neither A nor B", "B only", "Only B", "Option A", "Not listed above",
+  "Everything above", "Exactly one of these", "Two of the above", "All of the above except B",
+  "First two",
+]
+
+test "an option that speaks of the others makes no difference to what fits an article" {
+  other = about_the_others[each(0..about_the_others.size)]
+  (article, fit, misfit) = each(("a", "mammal", "insect"), ("an", "insect", "mammal"))
+  for stem in ["It is {article}", "It is {article} ___ too."] {
+    expect fitting("{stem} | {misfit} | {fit} | {other}") == 1
+    expect fitting("{stem} | {other} | {misfit} | {fit}") == 2
+    expect fitting("{stem} | {misfit} | {misfit} | {other}") is none
+    expect fitting("{stem} | {fit} | {fit} | {other}") is none
+  }
+}
+
+test "an option that only sounds like one still fits an article" {
+  option = each("all-rounder", "octave above", "element of B", "angle between A and B", "option")
+  expect fitting("It is an | third | {option}") == 1
+}
+
+test "after a singular or plural lead-in, “All of the above” counts as singular" {
+  expect fitting("The pump is the | lungs | heart | All of the above") is none
+  expect fitting("The pores are called | xylem | stomata | All of the above") == 1
+}

@@ -33,6 +33,8 @@ Type or paste questions as ordinary text, and star each right answer. The page o
 | Most cautious | hedges with a word like "usually", or does without ones like "always" |
 | Catch-all | combines others, as "Both A and C" does |
 
+An option that speaks of the others, like "All of the above" or "Either A or B", never counts as agreeing with "a" or "an".
+
 Hunch picks the option with the most clues, and a tie goes to the clue that's higher in this table. With no clue it leaves a blank, so a clean paper scores 0. A clue that leads to a wrong option is marked more faintly, as a decoy.
 
 The clues are rules of thumb for English. They match words and not meanings, so they miss a paraphrase and sometimes mark a coincidence. Headings aren't searched.

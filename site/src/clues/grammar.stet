@@ -3,6 +3,7 @@ import ./clue { Clue, Span, sole }
 import ../language/english { has_vowel_sound, is_plural }
 import ./reading { Passage, Reading }
 import ../language/words { Word }
+import ../paper/references { speaks_of_others }
 
 type Need = vowel | consonant | singular | plural
 
@@ -75,8 +76,8 @@ fn fits(option: Passage, need: Need) -> Bool {
   can_take_article = first.text[..] is not "a" | "an" | "the" and not is_plural(option.words)
   is_vowel = has_vowel_sound(option.text[first.start..first.end])
   match need {
-    :vowel => can_take_article and is_vowel
-    :consonant => can_take_article and not is_vowel
+    :vowel => can_take_article and is_vowel and not speaks_of_others(option.text)
+    :consonant => can_take_article and not is_vowel and not speaks_of_others(option.text)
     :singular => not is_plural(option.words)
     :plural => is_plural(option.words)
   }

@@ -10,6 +10,8 @@ pub type Reference = plain | by_letter(List<Mention>) | by_position | unclear
 const sweeping_words = word_set("all any both either neither none")
 const placing_words = word_set("above below following foregoing preceding")
 const counting_words = word_set("first second third fourth last previous next")
+const gathering_words = word_set("anything each everything nothing")
+const listing_words = word_set("two three four five given listed mentioned")
 
 const lettered_things =
   word_set("class figure grade group hepatitis line note point sample section type vitamin zone")
@@ -25,6 +27,14 @@ pub fn references(asked: Question) -> List<Reference> {
     :by_letter(mentions) if not name_options(mentions, asked, found) => :unclear
     else => reference
   })
+}
+
+// This goes by the option's wording alone. A shuffle has to be wary of "octave above" and "element
+// of B" too, but those open with a subject of their own.
+pub fn speaks_of_others(wording: Str) -> Bool {
+  option = Phrase(wording)
+  if counts_options(option) or points_at_options(option) or gathers_options(option) { return true }
+  reference_in(option) != :plain and not is_subject(option, 0)
 }
 
 // Letters are probably the subject of the question if its stem has them all, or if they'd name an
@@ -90,10 +100,29 @@ fn counts_options(option: Phrase) -> Bool {
   false
 }
 
+// As in "All three" or "Everything above", but not "All living things".
+fn gathers_options(option: Phrase) -> Bool {
+  if not sweeping_words.has(option.word(0)) and not gathering_words.has(option.word(0)) {
+    return false
+  }
+
+  option.words.size > 1 and option.words[1..].all(word => {
+    not word.has_meaning()
+      or is_joining(word)
+      or placing_words.has(word.text)
+      or counting_words.has(word.text)
+      or listing_words.has(word.text)
+  })
+}
+
+fn points_at_options(option: Phrase) -> Bool {
+  spaced = " {option.words.map(word => word.text).join(" ")} "
+  spaced.contains(" the above ") or spaced.contains(" of these ")
+}
+
 // As in "The above", "None of these", "Not listed above" or just "Neither".
 fn depends_on_position(option: Phrase) -> Bool {
-  spaced = " {option.words.map(word => word.text).join(" ")} "
-  if spaced.contains(" the above ") or spaced.contains(" of these ") { return true }
+  if points_at_options(option) { return true }
   if placing_words.has(option.word(option.words.size - 1)) { return true }
   option.words.any(word => sweeping_words.has(word.text))
     and (option.words.all(is_joining) or option.words.any(word => placing_words.has(word.text)))

@@ -221,3 +221,24 @@ test "“All of the above” isn't marked for agreeing with “an”" {
   expect tab.texts(css(".margin .tag, .score")) == ["decoy: catch-all", "0 out of 1"]
   expect tab.is_visible("Question 1: guessed C, catch-all, wrong")
 }
+
+const macbeth =
+  "1. Who wrote Macbeth?\nA. Christopher Marlowe\n*B. William Shakespeare\nC. John Milton"
+
+test "a surname in another stem on the same subject states the answer" {
+  tab = open_tab("/")
+  tab.type(
+    "Your paper",
+    "{macbeth}\n\n2. In Shakespeare's Macbeth, who is murdered first?\nA. Banquo\n*B. Duncan",
+  )
+  expect tab.texts(css(".score, .verdict")) == ["1 out of 2", "stated elsewhere", "no clue"]
+  expect tab.texts(css(".line mark.ink-leak")) == ["William Shakespeare", "Shakespeare"]
+  tab.click("Question 1: guessed B, stated elsewhere, right")
+  expect tab.texts(css(".reason p")) == ["B? Question 2 says “Shakespeare”."]
+
+  tab.type(
+    "Your paper",
+    "{macbeth}\n\n2. In which county is Milton Keynes?\nA. Kent\n*B. Buckinghamshire",
+  )
+  expect tab.texts(css(".score, .verdict")) == ["0 out of 2", "no clue", "no clue"]
+}

@@ -38,3 +38,64 @@ test "another question's option can state an answer, but not just by being the s
   expect stated([gas, "Which is true? | Plants absorb carbon dioxide | Rocks grow"]) == 1
   expect stated([gas, "Which gas do plants release at night? | Carbon dioxide | Neon"]) is none
 }
+
+// Two share a surname, one has another's surname for a first name, and the last is no name.
+table Person | first: Str         | last: Str {
+  emily      | "Emily"            | "Brontë"
+  anne       | "Anne"             | "Brontë"
+  zola       | "Émile"            | "Zola"
+  james      | "Henry"            | "James"
+  joyce      | "James"            | "Joyce"
+  eliot      | "T. S. G."         | "Eliot"
+  oneill     | "Eugene Gladstone" | "O'Neill"
+  more       | "Thomas Lord"      | "More"
+  beauvoir   | "Simone de"        | "Beauvoir"
+}
+
+test "a last word states a name just when the three conditions hold" {
+  (answer, rival) = (Person.all[each(0..Person.all.size)], Person.all[each(0..Person.all.size)])
+  asked = "Who wrote novels? | {rival.first} {rival.last} | {answer.first} {answer.last}"
+  is_own_name = answer != :beauvoir and answer.last != rival.first and answer.last != rival.last
+  for said in [Text(answer.last), "{answer.last}’s", "({answer.last})"] {
+    expect (stated([asked, "Is the {said} novel long? | Yes | No"]) == 1) == is_own_name
+    expect (stated([asked, "{said} novels are what? | Long | Short"]) == 1) == is_own_name
+    expect stated([asked, "Who lives in {said} house? | Ann | Bo"]) is none
+    expect stated([asked, "Who wrote novels too? | Ann | {said}"]) is none
+    expect stated([asked.replace("Who", "Which {said}"), "Are novels long? | Yes | No"]) is none
+    expect stated([asked.replace("Who", "Which {said}"), "Is {said} far? | Yes | No"]) is none
+  }
+}
+
+fn is_stated_by(option: Str, words: Str) -> Bool {
+  stated(["Who is famous? | Ann Lee | {option}", "Why is {words} famous? | Art | War"]) == 1
+}
+
+test "spaces part the words of a name, and its last word has to be there whole" {
+  expect is_stated_by("Ban Ki-moon", "Ki-moon") and not is_stated_by("Ban Ki-moon", "the Moon")
+  expect is_stated_by("Halley's Comet", "the comet")
+  expect is_stated_by("William Shakespeare's", "SHAKESPEARE")
+  expect is_stated_by("“William\u{a0}Shakespeare”.", "Shakespeare")
+  expect not is_stated_by("Toulouse-Lautrec", "Lautrec")
+  expect not is_stated_by("William Shakespeare", "William")
+  expect not is_stated_by("Carbon dioxide", "Dioxide")
+}
+
+test "a word that's only like a surname doesn't state it" {
+  expect not is_stated_by("William Turner", "turning")
+  expect not is_stated_by("Tennessee Williams", "William")
+  expect not is_stated_by("Thomas More", "Ely more")
+  expect is_stated_by("Vitamin A", "group A") and not is_stated_by("Vitamin A", "a carrot")
+}
+
+test "the word that the stems share may be in an option too" {
+  expect stated([
+    "Who kills Macbeth? | Lady Macbeth | Lord Macduff",
+    "Why does Macduff hate Macbeth? | Grief | Greed",
+  ]) == 1
+}
+
+test "two surnames single out nothing, and a full name counts for more than one" {
+  asked = "Who wrote Macbeth? | Christopher Marlowe | William Shakespeare"
+  expect stated([asked, "Did Marlowe see Shakespeare's Macbeth? | Yes | No"]) is none
+  expect stated([asked, "Did Marlowe see William Shakespeare's Macbeth? | Yes | No"]) == 1
+}

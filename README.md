@@ -33,6 +33,13 @@ Type or paste questions as ordinary text, and star each right answer. The page o
 | Most cautious | hedges with a word like "usually", or does without ones like "always" |
 | Catch-all | combines others, as "Both A and C" does |
 
+An option of two or more words that each begin with a capital is a name. Its last word alone states it, as "Shakespeare's Macbeth" states "William Shakespeare", when all of these are so:
+- That word is in another question's stem. It may be in either case there, but a word like "More" or "May" needs its capital.
+- No other option of its own question has that word.
+- The two stems share some other meaningful word.
+
+This rule's limit is that it knows capitals and not people. It misses "Leonardo da Vinci", a surname that comes first, and stems that share no word. It takes "Pacific Ocean" for a name, and "Milton Keynes" states "John Milton" if the stems happen to share a word.
+
 An option that speaks of the others, like "All of the above" or "Either A or B", never counts as agreeing with "a" or "an".
 
 Hunch picks the option with the most clues, and a tie goes to the clue that's higher in this table. With no clue it leaves a blank, so a clean paper scores 0. A clue that leads to a wrong option is marked more faintly, as a decoy.

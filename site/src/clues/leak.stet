@@ -1,9 +1,15 @@
 // An option that's stated as a fact somewhere in another question.
+import ../language/words { Word }
 import ./clue { Clue, standout }
 import ./reading { Passage, Reading, terms_of }
+import ./surname { Surname }
 
 // Every stem and option in the paper, indexed by term, since this search runs at each keystroke.
-pub type Sources { all: List<Source> = [], by_term: Map<Text, List<Int>> = Map() }
+pub type Sources {
+  all: List<Source> = [],
+  by_term: Map<Text, List<Int>> = Map(),
+  stems_by_word: Map<Text, List<Int>> = Map(),
+}
 
 type Source {
   question: Int,
@@ -13,8 +19,8 @@ type Source {
   terms: List<Text>,
 }
 
-// `source` is an index in `Sources.all`.
-type Match { source: Int, strength: Int }
+// `source` is an index in `Sources.all`. There's a `surname` if that alone states the option.
+type Match { source: Int, strength: Int, surname: Surname? = none }
 
 pub fn Sources.new(paper: [Reading]) -> Sources {
   var sources = Sources {}
@@ -29,6 +35,15 @@ pub fn Sources.new(paper: [Reading]) -> Sources {
 fn Sources.add(edit self, question: Int, number: Int, passages: [Passage], is_stem: Bool = false) {
   terms = terms_of(passages)
   for term in terms { @by_term.get_or_insert(term, []).push(@all.size) }
+  if is_stem {
+    for passage in passages {
+      for word in passage.words {
+        edit having = @stems_by_word.get_or_insert(word.text, [])
+        if having.last() != @all.size { having.push(@all.size) }
+      }
+    }
+  }
+
   @all.push(Source { question, number, is_stem, passages: passages.list(), terms })
 }
 
@@ -36,21 +51,27 @@ fn Sources.add(edit self, question: Int, number: Int, passages: [Passage], is_st
 pub fn find(index: Int, asked: Reading, sources: Sources) -> Clue? {
   offered = terms_of(asked.options)
   topic = terms_of(asked.stem).filter(term => not offered.has(term))
-  matches = asked.options.map(option => sources.best_match(index, option.terms(), topic))
+  matches = asked.options.map(option => {
+    all = sources.term_matches(index, option.terms(), topic)
+      + sources.surname_matches(index, asked, option, topic)
+    copy all.max_by(found => found.strength)
+  })
+
   option = try standout(matches.map(found => found?.strength else 0))
 
-  source = sources.all[(try matches[option]).source]
+  best = try matches[option]
+  source = sources.all[best.source]
   answer = asked.options[option]
-  terms = answer.terms()
+  spans = source.passages.flat_map(it => best.words_in(it, answer).map(word => it.span(word)))
   Clue {
     kind: :leak,
     option,
-    reason: "Question {source.number} says {quote(source, terms)}.",
-    evidence: [answer.whole_span()] + source.passages.flat_map(it => it.spans_with(terms)),
+    reason: "Question {source.number} says {quote(source, best, answer)}.",
+    evidence: [answer.whole_span()] + spans,
   }
 }
 
-fn Sources.best_match(self, asking: Int, terms: [Text], topic: [Text]) -> Match? {
+fn Sources.term_matches(self, asking: Int, terms: [Text], topic: [Text]) -> List<Match> {
   var hits = Map<Int, Int>()
   for term in terms {
     having = @by_term.get(term) else continue
@@ -66,7 +87,38 @@ fn Sources.best_match(self, asking: Int, terms: [Text], topic: [Text]) -> Match?
     matches.push(Match { source, strength: 2 * shared + (if count == terms.size { 2 } else { 1 }) })
   }
 
-  matches.max_by(found => found.strength)
+  matches
+}
+
+// A surname that no other option has states a name, in a stem that shares another word with the
+// question's own. It's as strong as any other match of part of an option.
+fn Sources.surname_matches(
+  self,
+  asking: Int,
+  asked: Reading,
+  option: Passage,
+  topic: [Text],
+) -> List<Match> {
+  name = Surname.of(option) else return []
+  having = @stems_by_word.get(name.parts[0]) else return []
+  if asked.options.any(other => other.place != option.place and name.is_in(other)) { return [] }
+
+  own_terms = name.other_terms(asked.stem)
+  var matches = List<Match>()
+  for source in having {
+    stem = @all[source].passages
+    if @all[source].question == asking or not stem.any(line => name.is_in(line)) { continue }
+    if not name.other_terms(stem).any(term => own_terms.has(term)) { continue }
+    shared = topic.count(term => @all[source].terms.has(term))
+    matches.push(Match { source, strength: 2 * shared + 1, surname: name })
+  }
+
+  matches
+}
+
+// The words of a source's passage that state the answer.
+fn Match.words_in(self, passage: Passage, answer: Passage) -> List<Word> {
+  if @surname is some(name) { name.words_in(passage) } else { passage.words_with(answer.terms()) }
 }
 
 // How many of the question's own terms the source has to have too. A short answer such as "6" or
@@ -77,9 +129,9 @@ fn topic_needed(terms: [Text], is_stem: Bool) -> Int {
 }
 
 // The source's words, from the first that matched to the last.
-fn quote(source: Source, terms: [Text]) -> Text {
+fn quote(source: Source, best: Match, answer: Passage) -> Text {
   parts = source.passages.filter_map(passage => {
-    found = passage.words_with(terms)
+    found = best.words_in(passage, answer)
     Text(passage.text[(try found.first()).start..(try found.last()).end])
   })
 

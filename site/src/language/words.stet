@@ -56,7 +56,8 @@ fn is_inside_number(text: Str, at: Int) -> Bool {
 
 fn word_at(source: Str, start: Int, end: Int) -> Word {
   text = unicode.lower(source[start..end])
-  Word { root: root_of(text), text, start, end, is_capitalized: source[start] is 'A'..='Z' }
+  is_capitalized = source[start..end].chars.first() is some(first) and unicode.is_upper(first)
+  Word { root: root_of(text), text, start, end, is_capitalized }
 }
 
 fn root_of(word: Str) -> Text {

@@ -22,11 +22,36 @@ pub fn Attempt.new(clues: [Clue]) -> Attempt {
     every other in clues { votes(clues, other.option) <= votes(clues, guess.option) }
   }
 
+  // A tie goes to the higher kind, and the guess names the highest of its own option's clues.
+  claim if result.guess is some(guess) {
+    every other in clues {
+      if votes(clues, other.option) == votes(clues, guess.option) {
+        trust(other.kind) <= trust(guess.kind)
+      }
+    }
+  }
+
   guess = copy clues.max_by(it => (votes(clues, it.option), -Int(it.kind)))
   Attempt { clues: clues.list(), guess }
 }
 
-fn votes(clues: [Clue], option: Int) -> Int { clues.count(it => it.option == option) }
+// This is the order in README.md. It's written out, so that moving a row of Kind breaks the proof.
+spec fn trust(kind: clue.Kind) -> Int {
+  match kind {
+    :leak => 6
+    :grammar => 5
+    :echo => 4
+    :length => 3
+    :caution => 2
+    :catch_all => 1
+  }
+}
+
+fn votes(clues: [Clue], option: Int) -> Int {
+  claim result == clues.map(it => it.option).count_of(option)
+
+  clues.count(it => it.option == option)
+}
 
 pub fn sit(questions: [Question]) -> List<Attempt> {
   claim result.size == questions.size

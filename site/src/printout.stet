@@ -1,4 +1,5 @@
 // The paper as candidates get it, in several orders, each with its key.
+import ./language/characters { chars_of }
 import ./paper/entry { Entry }
 import ./paper/paper { Paper }
 import ./paper/question { Wording }
@@ -16,8 +17,8 @@ pub type Version { pub readonly blocks: List<Block>, pub readonly answers: List<
 
 spec fn shows_stray_star(block: Block) -> Bool {
   match block {
-    :heading(text) => stray_star.is_in(text)
-    :question(_, stem, _) => any text in stem { stray_star.is_in(text) }
+    :heading(text) => stray_star.is_stray(chars_of(text))
+    :question(_, stem, _) => any text in stem { stray_star.is_stray(chars_of(text)) }
   }
 }
 

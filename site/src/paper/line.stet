@@ -1,5 +1,6 @@
 // Takes one typed line apart, into its wording and the label and stars around that.
 import unicode
+import ../language/characters { chars_of }
 import ./question { Wording, letters }
 import ./stray_star
 
@@ -18,7 +19,12 @@ pub fn Line.is_starred(self) -> Bool { @lead.has('*') or @tail.has('*') }
 
 pub fn Line.typed(self) -> Text { @lead + @wording + @tail }
 
-pub fn Line.has_stray_star(self) -> Bool { @role is not :option(_) and stray_star.is_in(@typed()) }
+pub fn Line.has_stray_star(self) -> Bool {
+  claim result
+    == (@role is not :option(_) and stray_star.is_stray(chars_of(@lead + @wording + @tail)))
+
+  @role is not :option(_) and stray_star.is_in(@typed())
+}
 
 pub fn Line.read(typed: Str) -> Line {
   // Nothing that the writer typed is lost.

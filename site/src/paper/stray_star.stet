@@ -1,24 +1,91 @@
 // Any line but an option is printed as it was typed. If it was meant for an option, its star would
 // show the candidates the answer.
 import unicode
+import ../language/characters {
+  around_ascii, chars_of, has_ascii, split_end, split_first, split_last, split_start,
+}
 
 pub const label = "stray star"
 
 pub const advice = "If a star marks an answer, put a space after each label, like “2. Where?” and “*B. Paris”, and keep "
   + "to the letters A to H. If not, delete it. A bullet or a footnote needs another mark, like • or †."
 
-// A star is stray if it begins or ends such a line, or is in what looks like a letter's label.
-pub fn is_in(typed: Str) -> Bool {
-  text = unicode.trim(typed)
-  text.starts_with("*") or text.ends_with("*") or has_starred_label(text)
+// This is the rule in README.md. A star is stray if it begins or ends such a line, spaces aside, or
+// is in what looks like a letter's label.
+pub spec fn is_stray(line: [Char]) -> Bool {
+  (any at in 0..line.size { is_star_at_edge(line, at) }) or any letter in 0..line.size {
+    any end in letter + 1..=line.size { is_starred_label(line, letter, end) }
+  }
+}
+
+spec fn is_star_at_edge(line: [Char], at: Int) -> Bool {
+  require 0 <= at < line.size
+
+  line[at] == '*' and (line[..at].all(is_blank) or line[at + 1..].all(is_blank))
 }
 
 // As in "B*.frog", "B.*frog", "(*b) frog" or "J. *frog". Without a stop, "a*b" is no label.
-fn has_starred_label(text: Str) -> Bool {
-  (before, rest) = unicode.split_prefix_where(text, it => it.is_space() or it is '(' | '*')
-  (letters, more) = unicode.split_prefix_where(rest, unicode.is_letter)
-  (after, _) = unicode.split_prefix_where(more, it => it.is_space() or it is '.' | ')' | ':' | '*')
-  letters.char_count() == 1
-    and after.find_in(ascii_set(".):")) is not none
-    and (before.has('*') or after.has('*'))
+spec fn is_starred_label(line: [Char], letter: Int, end: Int) -> Bool {
+  require 0 <= letter < end <= line.size
+
+  unicode.is_letter(line[letter])
+    and line[..letter].all(it => is_blank(it) or it is '(' | '*')
+    and line[letter + 1..end].all(it => is_blank(it) or it is '.' | ')' | ':' | '*')
+    and line[letter + 1..end].any(it => it is '.' | ')' | ':')
+    and line[..end].has('*')
 }
+
+pub fn is_in(typed: Str) -> Bool {
+  claim result == is_stray(chars_of(typed))
+
+  // Whatever the rule says, no line may be printed with a star at one end, or be refused without
+  // one.
+  claim if typed.starts_with("*") or typed.ends_with("*") { result }
+  claim if result { typed.has('*') }
+
+  proof has_ascii(typed, '*')
+  typed.has('*') and (has_star_at_edge(typed) or has_starred_label(typed))
+}
+
+fn has_star_at_edge(typed: Str) -> Bool {
+  spec line = chars_of(typed)
+  claim result == any at in 0..line.size { is_star_at_edge(line, at) }
+  claim if typed.starts_with("*") or typed.ends_with("*") { result }
+
+  prove if typed.starts_with("*") { is_star_at_edge(line, 0) } by { around_ascii(typed, 0) }
+  prove if typed.ends_with("*") { is_star_at_edge(line, line.size - 1) } by {
+    around_ascii(typed, typed.size - 1)
+  }
+
+  split_first(split_start(typed, is_blank).1)?.0 == '*'
+    or split_last(split_end(typed, is_blank).0)?.1 == '*'
+}
+
+fn has_starred_label(typed: Str) -> Bool {
+  spec line = chars_of(typed)
+  claim result == any letter in 0..line.size {
+    any end in letter + 1..=line.size { is_starred_label(line, letter, end) }
+  }
+
+  (before, rest) = split_start(typed, it => is_blank(it) or it is '(' | '*')
+  (letter, more) = split_first(rest) else return false
+  (after, _) = split_start(more, it => is_blank(it) or it is '.' | ')' | ':' | '*')
+  proof has_ascii(before, '*')
+  proof has_ascii(after, '*')
+  proof has_ascii(after, '.')
+  proof has_ascii(after, ')')
+  proof has_ascii(after, ':')
+  spec at = chars_of(before).size
+  spec label_end = at + 1 + chars_of(after).size
+  prove line[..at] == chars_of(before)
+    and line[at] == letter
+    and line[at + 1..label_end] == chars_of(after)
+  is_label = unicode.is_letter(letter)
+    and (after.has('.') or after.has(')') or after.has(':'))
+    and (before.has('*') or after.has('*'))
+  prove is_label == is_starred_label(line, at, label_end)
+  is_label
+}
+
+// A byte order mark can't be seen either, and comes along where two files were joined.
+fn is_blank(character: Char) -> Bool { character.is_space() or character == '\u{feff}' }

@@ -1,11 +1,20 @@
 test "a star that begins or ends a line is stray, spaces aside" {
-  space = each("", " ", "\t", "\r", "\u{a0}", "\u{2003}")
+  space = each("", " ", "\t", "\r", "\u{a0}", "\u{2003}", "\u{feff}")
   expect is_in(space + each("*B.frog", "* A bullet", "1. See the note*", "1. *", "***") + space)
 }
 
 test "so is a star beside a single letter that opens the line as a label would" {
   expect is_in(
-    each("B*.frog", "B.*frog", " b:*frog", "(*b) frog", "B *. frog", "J. *frog", "É)*frog")
+    each(
+      "B*.frog",
+      "B.*frog",
+      " b:*frog",
+      "(*b) frog",
+      "B *. frog",
+      "J. *frog",
+      "É)*frog",
+      "B.\u{feff}*frog",
+    )
   )
 }
 

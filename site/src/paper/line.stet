@@ -1,7 +1,9 @@
 // Takes one typed line apart, into its wording and the label and stars around that.
-import unicode
-import ../language/characters { chars_of }
-import ./question { Wording, letters }
+import ../language/characters {
+  chars_join, chars_of, is_end_of, split_end, split_first, split_start,
+}
+import ./option_line { is_option, is_spaced, letter_at, option_on, stop_at }
+import ./question { Wording, option_lettered }
 import ./stray_star
 
 pub type Role = blank | prose | numbered(u32) | option(Int)
@@ -9,11 +11,7 @@ pub type Role = blank | prose | numbered(u32) | option(Int)
 // In "*B. Paris", the lead is "*B. " and the wording is "Paris".
 pub data Line { role: Role, lead: Text, wording: Wording, tail: Text }
 
-const padding = ascii_set(" \t\r*")
 const digits = ascii_set("0123456789")
-
-// Word processors put these after a list's labels, and they come along in a paste.
-const no_break_space = "\u{a0}"
 
 pub fn Line.is_starred(self) -> Bool { @lead.has('*') or @tail.has('*') }
 
@@ -26,63 +24,93 @@ pub fn Line.has_stray_star(self) -> Bool {
   @role is not :option(_) and stray_star.is_in(@typed())
 }
 
+// Whether this is an option, cut where it should be.
+pub spec fn Line.is_option(self) -> Bool {
+  @role is :option(option)
+    and is_option(option, chars_of(@lead), chars_of(@wording), chars_of(@tail))
+}
+
 pub fn Line.read(typed: Str) -> Line {
   // Nothing that the writer typed is lost.
   claim result.typed() == typed
 
-  (role, label_end) = read_label(typed)
-  start = label_end + unicode.split_prefix_where(typed[label_end..], is_outside_wording).0.size
-  end = start + unicode.split_suffix_where(typed[start..], is_outside_wording).0.size
-  Line { role, lead: typed[..start], wording: typed[start..end], tail: typed[end..] }
+  claim (result.role is :option(_)) == (option_on(chars_of(typed)) is not none)
+  claim if result.role is :option(_) { result.is_option() }
+
+  (role, after_label) = read_label(typed)
+  rest = split_start(after_label, is_outside_wording).1
+  (wording, tail) = split_end(rest, is_outside_wording)
+  lead = typed[..typed.size - rest.size]
+  proof chars_join(lead, rest)
+  Line { role, lead, wording, tail }
 }
 
 // No kind of space may hide a star at either end of the wording, where it would be printed.
 fn is_outside_wording(character: Char) -> Bool { character == '*' or character.is_space() }
 
-// Returns the line's role, and where its label ends.
-fn read_label(typed: Str) -> (Role, Int) {
-  start = skip_padding(typed)
-  if start.is_empty() { return (:blank, typed.size) }
-  if after_number(start) is some((number, rest)) {
-    return (:numbered(number), typed.size - rest.size)
+// Returns the line's role, and what follows its label.
+fn read_label(typed: Str) -> (Role, Str) {
+  spec line = chars_of(typed)
+  claim is_end_of(typed, result.1)
+  claim if result.0 is :option(option) {
+    option_on(line) == option and chars_of(result.1) == line[stop_at(line) + 1..]
+  } else {
+    option_on(line) is none
   }
 
-  if after_letter(start) is some((option, rest)) {
-    return (:option(option), typed.size - rest.size)
-  }
-
-  (:prose, typed.size - start.size)
+  if after_letter(typed) is some((option, rest)) { return (:option(option), rest) }
+  start = split_start(typed, is_padding).1
+  if after_number(start) is some((number, rest)) { return (:numbered(number), rest) }
+  (if start.is_empty() { :blank } else { :prose }, start)
 }
 
 // Reads past "12.", "12)", "Q12." or "Question 12:".
 fn after_number(text: Str) -> (u32, Str)? {
+  claim if result is some((_, rest)) { is_end_of(text, rest) }
+
   label = text.trim_prefix("Question ").trim_prefix("Q")
-  rest = label.trim_start_chars(digits)
-  number = try u32.of(try label[..label.size - rest.size].to_int())
-  (number, try after_stop(rest))
+  more = label.trim_start_chars(digits)
+  number = try u32.of(try label[..label.size - more.size].to_int())
+  (stop, rest) = try split_first(more)
+  if ends_label(stop, rest) { (number, rest) } else { none }
 }
 
 // Reads past "B.", "b)", "(b)" or "B*.".
-fn after_letter(text: Str) -> (Int, Str)? {
-  label = text.trim_prefix("(")
-  option = try letters.find(try label.first_bytes(1).upper_ascii().get(0))
-  rest = label[1..].trim_prefix("*")
+fn after_letter(typed: Str) -> (Int, Str)? {
+  spec line = chars_of(typed)
+  claim if result is some((option, rest)) {
+    option_on(line) == option
+      and chars_of(rest) == line[stop_at(line) + 1..]
+      and is_end_of(typed, rest)
+  } else {
+    option_on(line) is none
+  }
+
+  label = skip_one(split_start(typed, is_padding).1, '(')
+  prove chars_of(label) == line[letter_at(line)..]
+  (letter, more) = try split_first(label)
+  option = try option_lettered(letter)
+  (stop, rest) = try split_first(skip_one(more, '*'))
+  prove line[stop_at(line)] == stop and chars_of(rest) == line[stop_at(line) + 1..]
 
   // "B.*frog" is no more an option than "B.frog" is, or a star would change what Hunch is shown.
-  if after_stop(rest.replace("*", "")) is none { return none }
-  (option, try after_stop(rest))
+  next = split_start(rest, it => it == '*').1
+  prove is_spaced(chars_of(rest)) == is_padding(chars_of(next).first() else ' ')
+  if ends_label(stop, next) { (option, rest) } else { none }
+}
+
+fn skip_one(text: Str, skipped: Char) -> Str {
+  spec chars = chars_of(text)
+  claim is_end_of(text, result)
+  claim chars_of(result) == if chars.get(0) == skipped { chars[1..] } else { chars }
+
+  if split_first(text) is some((first, rest)) and first == skipped { rest } else { text }
 }
 
 // A full stop needs a space after it, so that "3.5 kg" and "e.g." aren't labels.
-fn after_stop(text: Str) -> Str? {
-  rest = try (text.strip_prefix(")") else text.strip_prefix(".") else text.strip_prefix(":"))
-  wording = skip_padding(rest)
-  if text.starts_with(")") or rest.is_empty() or wording.size < rest.size { wording } else { none }
+fn ends_label(stop: Char, rest: Str) -> Bool {
+  stop == ')' or (stop is '.' | ':' and is_padding(split_first(rest)?.0 else ' '))
 }
 
-fn skip_padding(text: Str) -> Str {
-  var rest = text.trim_start_chars(padding)
-  while rest.strip_prefix(no_break_space) is some(more) { rest = more.trim_start_chars(padding) }
-
-  rest
-}
+// Word processors put no-break spaces after a list's labels, and they come along in a paste.
+fn is_padding(character: Char) -> Bool { character is ' ' | '\t' | '\r' | '\u{a0}' | '*' }

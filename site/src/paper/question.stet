@@ -1,4 +1,5 @@
 // A question as it's printed for a candidate. There's no place in it for the answer key.
+import ./option_line { option_named }
 
 // Options are lettered from A to H, which leaves "I." free for a list of statements in a stem.
 pub const letters = "ABCDEFGH"
@@ -13,3 +14,10 @@ pub data Question { number: Int, stem: List<Wording>, options: List<Wording> }
 pub fn letter(option: Int) -> Str { letters.slice(option, option + 1) else "?" }
 
 expect letter(0) == "A" and letter(7) == "H" and letter(8) == "?"
+
+// The letter may be in either case.
+pub fn option_lettered(letter: Char) -> Int? {
+  claim result == option_named(Int(letter))
+
+  letters.find(try u8.of(Int(letter.upper_ascii())))
+}

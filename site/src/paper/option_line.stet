@@ -1,0 +1,57 @@
+// What an option's line looks like, for the proofs. None of this is built, and it shares no code
+// with Line.read, which is proved to follow it.
+
+// The option that a letter names, in either case.
+pub spec fn option_named(letter: Int) -> Int? {
+  if 'A' <= letter <= 'H' {
+    letter - 'A'
+  } else if 'a' <= letter <= 'h' {
+    letter - 'a'
+  } else {
+    none
+  }
+}
+
+pub spec fn is_indent(character: Char) -> Bool { character is ' ' | '\t' | '\r' | '\u{a0}' | '*' }
+
+pub spec fn is_space_or_star(character: Char) -> Bool { character.is_space() or character == '*' }
+
+// An option's letter comes after any spaces and stars, and perhaps a bracket.
+pub spec fn letter_at(line: [Char]) -> Int {
+  start = line.find_where(it => not is_indent(it)) else line.size
+  if line.get(start) == '(' { start + 1 } else { start }
+}
+
+// Its stop is next, perhaps after one star.
+pub spec fn stop_at(line: [Char]) -> Int {
+  if line.get(letter_at(line) + 1) == '*' { letter_at(line) + 2 } else { letter_at(line) + 1 }
+}
+
+// A full stop or a colon needs a space after it, and a star won't do for one.
+pub spec fn is_spaced(rest: [Char]) -> Bool {
+  next = rest.find_where(it => it != '*') else return true
+  is_indent(rest[next])
+}
+
+// Which option a line is, if it's one at all.
+pub spec fn option_on(line: [Char]) -> Int? {
+  stop = try line.get(stop_at(line))
+  is_label = stop == ')' or (stop is '.' | ':' and is_spaced(line[stop_at(line) + 1..]))
+  if is_label { option_named(Int(line[letter_at(line)])) } else { none }
+}
+
+// The wording is all that follows the stop, without the spaces and stars at either end.
+pub spec fn is_option(option: Int, lead: [Char], wording: [Char], tail: [Char]) -> Bool {
+  line = lead + wording + tail
+  option_on(line) == option
+    and stop_at(line) < lead.size
+    and lead[stop_at(line) + 1..].all(is_space_or_star)
+    and is_trimmed(wording, tail)
+}
+
+pub spec fn is_trimmed(wording: [Char], tail: [Char]) -> Bool {
+  if wording.size == 0 { return tail.size == 0 }
+  not is_space_or_star(wording[0])
+    and not is_space_or_star(wording[wording.size - 1])
+    and tail.all(is_space_or_star)
+}

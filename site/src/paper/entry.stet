@@ -1,16 +1,12 @@
 // A question as the writer typed it, stars and all, and the rules that it has to meet.
 import ./line { Line }
+import ./outline { Outline }
 import ./question { Question, letter }
 
 // `at` is the line's index in the paper.
 pub data Row { at: Int, line: Line }
 
-pub data Entry {
-  number: Int,
-  stem: List<Row> = [],
-  options: List<Row> = [],
-  has_stray_line: Bool = false,
-}
+pub data Entry { number: Int, stem: List<Row>, options: List<Row>, has_stray_line: Bool }
 
 pub type Fault =
   | no_stem
@@ -23,6 +19,43 @@ pub type Fault =
   | several_stars(Int)
 
 pub type Key = answer(Int) | faulty(Fault)
+
+pub fn Entry.new(outline: Outline, lines: [Line]) -> Entry {
+  claim result.follows(outline)
+  claim every row in result.stem { lines.get(row.at) == row.line }
+  claim every row in result.options { lines.get(row.at) == row.line }
+
+  Entry {
+    number: outline.number,
+    stem: outline.stem.map(at => Row { at, line: lines[at] }),
+    options: outline.options.map(at => Row { at, line: lines[at] }),
+    has_stray_line: outline.has_stray_line,
+  }
+}
+
+pub spec fn Entry.follows(self, outline: Outline) -> Bool {
+  @number == outline.number
+    and @stem.map(row => row.at) == outline.stem
+    and @options.map(row => row.at) == outline.options
+    and @has_stray_line == outline.has_stray_line
+}
+
+pub spec fn Entry.is_from(self, lines: [Line]) -> Bool {
+  (every row in @stem {
+    lines.get(row.at) == row.line and row.line.role is :prose | :numbered(_)
+  })
+    and every row in @options {
+      lines.get(row.at) == row.line and row.line.role is :option(_)
+    }
+}
+
+pub spec fn Entry.is_in_order(self) -> Bool {
+  @stem.size + @options.size > 0
+    and (every row in @stem { @has_line(row.at) })
+    and every i, row in @options {
+      @has_line(row.at) and every earlier in 0..i { @options[earlier].at < row.at }
+    }
+}
 
 pub fn Entry.first_line(self) -> Int { @stem.first()?.at else @options[0].at }
 

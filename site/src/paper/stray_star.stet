@@ -18,10 +18,12 @@ pub spec fn is_stray(line: [Char]) -> Bool {
   }
 }
 
+spec fn is_unseen(character: Char) -> Bool { character.is_space() or character == '\u{feff}' }
+
 spec fn is_star_at_edge(line: [Char], at: Int) -> Bool {
   require 0 <= at < line.size
 
-  line[at] == '*' and (line[..at].all(is_blank) or line[at + 1..].all(is_blank))
+  line[at] == '*' and (line[..at].all(is_unseen) or line[at + 1..].all(is_unseen))
 }
 
 // As in "B*.frog", "B.*frog", "(*b) frog" or "J. *frog". Without a stop, "a*b" is no label.
@@ -29,8 +31,8 @@ spec fn is_starred_label(line: [Char], letter: Int, end: Int) -> Bool {
   require 0 <= letter < end <= line.size
 
   unicode.is_letter(line[letter])
-    and line[..letter].all(it => is_blank(it) or it is '(' | '*')
-    and line[letter + 1..end].all(it => is_blank(it) or it is '.' | ')' | ':' | '*')
+    and line[..letter].all(it => is_unseen(it) or it is '(' | '*')
+    and line[letter + 1..end].all(it => is_unseen(it) or it is '.' | ')' | ':' | '*')
     and line[letter + 1..end].any(it => it is '.' | ')' | ':')
     and line[..end].has('*')
 }

@@ -1,6 +1,7 @@
 // The paper as candidates get it, in several orders, each with its key.
 import ./language/characters { chars_of }
 import ./paper/entry { Entry }
+import ./paper/line { Line }
 import ./paper/paper { Paper }
 import ./paper/question { Wording }
 import ./paper/stray_star
@@ -14,6 +15,32 @@ pub type Block =
 // Whatever makes a candidates' copy has to show that no line of it has a stray star.
 pub type Version { pub readonly blocks: List<Block>, pub readonly answers: List<Int> }
   claim every block in @blocks { not shows_stray_star(block) }
+  // The key has a letter for each question on the sheet, and that question has such an option.
+  claim @answers.size == questions_in(@blocks).size
+    and every i, answer in @answers { 0 <= answer < questions_in(@blocks)[i].options().size }
+
+spec fn questions_in(blocks: [Block]) -> [Block] {
+  blocks.filter(block => block is :question(_, _, _))
+}
+
+spec fn Block.options(self) -> [Wording] {
+  if self is :question(_, _, options) { options } else { [] }
+}
+
+// The block has the question's number, every line of its stem, and its options in their order.
+spec fn Block.shows(self, asked: Entry) -> Bool {
+  :question(added_number, stem, options) = self else return false
+  is_numbered = asked.stem.first()?.line.role is some(:numbered(_))
+  added_number == (if is_numbered { none } else { some(asked.number) })
+    and stem.size == asked.stem.size
+    and (every i, row in asked.stem { stem[i] == row.line.lead + row.line.wording + row.line.tail })
+    and options == asked.options.map(row => row.line.wording)
+}
+
+spec fn shows_all(blocks: [Block], entries: [Entry]) -> Bool {
+  questions_in(blocks).size == entries.size
+    and every i, asked in entries { questions_in(blocks)[i].shows(asked) }
+}
 
 spec fn shows_stray_star(block: Block) -> Bool {
   match block {
@@ -47,6 +74,9 @@ fn as_typed(typed: Paper) -> Version? {
       and every i in 0..typed.entries.size { typed.entries[i].key() == :answer(printed.answers[i]) }
   }
 
+  // The sheet has every question, once and in order.
+  claim if result is some(printed) { shows_all(printed.blocks, typed.entries) }
+
   if typed.has_stray_star() { return none }
   var answers = List<Int>()
   for asked in typed.entries {
@@ -58,19 +88,38 @@ fn as_typed(typed: Paper) -> Version? {
 }
 
 fn blocks_of(typed: Paper) -> List<Block> {
-  var blocks = List<Block>()
-  for at, line in typed.lines {
-    if typed.entries.first_where(it => it.has_line(at)) is some(asked) {
-      if asked.first_line() == at { blocks.push(block_of(asked)) }
-    } else if line.role == :prose {
-      blocks.push(:heading(line.typed()))
-    }
+  claim shows_all(result, typed.entries)
+  claim if not typed.has_stray_star() {
+    every block in result { not shows_stray_star(block) }
   }
 
-  blocks
+  var blocks = List<Block>(), next_line = 0
+  for i, asked in typed.entries {
+    invariant shows_all(blocks, typed.entries[..i])
+    invariant if not typed.has_stray_star() {
+      every block in blocks { not shows_stray_star(block) }
+    }
+
+    blocks.append(headings_in(typed.lines[next_line..asked.first_line()]))
+    blocks.push(block_of(asked))
+    next_line = asked.last_line() + 1
+  }
+
+  blocks + headings_in(typed.lines[next_line..])
+}
+
+fn headings_in(lines: [Line]) -> List<Block> {
+  claim questions_in(result).is_empty()
+  claim if not lines.any(line => line.has_stray_star()) {
+    every block in result { not shows_stray_star(block) }
+  }
+
+  lines.filter(line => line.role == :prose).map(line => :heading(line.typed()))
 }
 
 fn block_of(asked: Entry) -> Block {
+  claim result.shows(asked)
+
   added_number = if asked.stem[0].line.role is :numbered(_) { none } else { some(asked.number) }
   :question(added_number, asked.stem.map(row => row.line.typed()), asked.question().options)
 }

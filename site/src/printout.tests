@@ -1,5 +1,4 @@
 import ./marking { mark }
-import ./paper/line { Line }
 
 // Every way to put a star around an option's label or after its wording, tidy or not. The first of
 // each pair has the star, and the second is the same line without it.
@@ -50,4 +49,17 @@ test "an answer's star never changes Hunch's clues" {
     expect mark(Paper.read(layout.replace("%", starred))).map(it => it.attempt)
       == mark(Paper.read(layout.replace("%", plain))).map(it => it.attempt)
   }
+}
+
+test "a sheet has each heading in its place, around the questions" {
+  text = "Quiz\n\n5. Red\nplanet?\n\nA. Venus\n*B. Mars\n\nPart two\n\nBig?\na) Whale *\nb) Ant\n\nThe end"
+  printed = version(Paper.read(text), 1) else panic("the paper is sound")
+  expect printed.blocks == [
+    :heading("Quiz"),
+    :question(none, ["5. Red", "planet?"], ["Venus", "Mars"]),
+    :heading("Part two"),
+    :question(6, ["Big?"], ["Whale", "Ant"]),
+    :heading("The end"),
+  ]
+  expect printed.answers == [1, 0]
 }

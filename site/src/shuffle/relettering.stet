@@ -1,9 +1,10 @@
 // Writes a question's options out in a new order, with their labels and references brought up to
 // date.
 import ../paper/line { Line }
-import ../paper/phrase { Mention, Phrase }
+import ../paper/phrase { Mention }
 import ../paper/question { Wording }
 import ./order { Choice, Order }
+import ./plain_list { is_plain_list }
 
 const label_letters = ascii_set("ABCDEFGHabcdefgh")
 
@@ -52,21 +53,11 @@ fn relabeled(lead: Str, option: Int) -> Text {
 }
 
 fn renamed(choice: Choice, mentions: [Mention]) -> Wording {
-  names = if is_plain_list(choice.line.wording) { choice.names.sorted() } else { copy choice.names }
+  names = if is_plain_list(choice.line.wording, mentions) { choice.names.sorted() } else { copy choice.names }
   var wording: Text = choice.line.wording
   for i, mention in mentions { wording = with_letter(wording, mention.at, names[i]) }
 
   wording
-}
-
-// "C and A" can be tidied to "A and C", but "C but not A" and "C and B, or A" can't.
-fn is_plain_list(wording: Str) -> Bool {
-  words = Phrase(wording).words.map(word => word.text)
-  mixes = words.has("or") and (words.has("and") or wording.has('&'))
-  not mixes
-    and not words.any(
-      word => word[..] is "but" | "except" | "is" | "not" | "false" | "incorrect" | "wrong"
-    )
 }
 
 // The new letter has the case of the one that it replaces.

@@ -29,6 +29,37 @@ test "the writer's labels and star keep their style" {
     == ["(a) Oak | (b) Tin * | (c) b but not a"]
 }
 
+test "letters are put in order only if each plays the same part" {
+  // Each of these names Tin, Oak and Zinc, in that order.
+  pattern = each(
+    "Both 1 and 2, neither 3 nor 3",
+    "1 and neither 2 nor 3",
+    "1, none of 2 and 3",
+    "Either 1, or both 2, 3",
+    "1 or 2, 3",
+    "(1, 2) or 3",
+  )
+  expect outcomes("A. Tin | B. Oak | C. Zinc | *D. {lettered(pattern, "ABC")}")
+    .has("A. Zinc | B. Oak | C. Tin | *D. {lettered(pattern, "CBA")}")
+}
+
+test "a plain list is put in order, however it's joined" {
+  pattern = each(
+    "1, 2 and 3",
+    "1 or 2 or 3",
+    "Neither 1, 2, nor 3",
+    "(1), (2) & (3)",
+    "Option 1, option 2, option 3",
+  )
+  list = lettered(pattern, "ABC")
+  expect outcomes("A. Tin | B. Oak | C. Zinc | *D. {list}")
+    .has("A. Zinc | B. Oak | C. Tin | *D. {list}")
+}
+
+fn lettered(pattern: Str, letters: Str) -> Text {
+  pattern.replace("1", letters[..1]).replace("2", letters[1..2]).replace("3", letters[2..])
+}
+
 test "nothing moves past “both of the above”" {
   expect outcomes("A. Tin | B. Zinc | *C. Both of the above | D. Oak")
     == ["A. Zinc | B. Tin | *C. Both of the above | D. Oak"]

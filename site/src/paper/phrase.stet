@@ -61,9 +61,11 @@ fn Phrase.is_algebra(self) -> Bool {
   algebra_signs.any(sign => @text.contains(sign)) and not @words.any(is_joining)
 }
 
-fn Phrase.is_article(self, i: Int) -> Bool {
-  @word(i) == "a"
-    and @gap_after(i) == " "
+pub fn Phrase.is_article(self, i: Int) -> Bool { @word(i) == "a" and @has_room_for_article(i) }
+
+// Whether this word would be taken for an article, if it were "a".
+pub fn Phrase.has_room_for_article(self, i: Int) -> Bool {
+  @gap_after(i) == " "
     and not option_words.has(@word(i - 1))
     and not never_after_article.has(@word(i + 1))
 }

@@ -51,9 +51,10 @@ fn is_initial(text: Str) -> Bool { text.size == 1 and not text[0].is_digit() }
 fn reference_in(option: Phrase) -> Reference {
   if counts_options(option) { return :unclear }
   match (may_name_options(option), depends_on_position(option)) {
-    (false, false) => :plain
+    (false, false) if not may_hide_letter(option) => :plain
     (false, true) => :by_position
-    (true, false) if is_only_a_list(option) => :by_letter(option.mentions())
+    (true, false) if is_only_a_list(option) and not is_like_a_noun(option) =>
+      :by_letter(option.mentions())
     else => :unclear
   }
 }
@@ -76,9 +77,34 @@ fn is_subject(option: Phrase, i: Int) -> Bool {
   word.has_meaning() and not is_joining(word) and not option.letters.has(i)
 }
 
+// The A of "Only A correct" or "A right" may be a letter, and a shuffle may have put it there.
+fn may_hide_letter(option: Phrase) -> Bool {
+  var has_article = false
+  for i in 0..reason_start(option) {
+    if option.is_article(i) {
+      has_article = true
+    } else if not option.letters.has(i) and not is_joining(option.words[i]) {
+      return false
+    }
+  }
+
+  has_article and not is_like_a_noun(option)
+}
+
+// "A true answer" is plain wording, so a shuffle mustn't make it out of "B true answer".
+fn is_like_a_noun(option: Phrase) -> Bool {
+  (option.is_article(0) or option.letters.has(0))
+    and option.has_room_for_article(0)
+    and option_words.has(option.word(reason_start(option) - 1))
+}
+
+fn reason_start(option: Phrase) -> Int {
+  option.words.find_where(it => it.text[..] is "because" | "since") else option.words.size
+}
+
 // Whether there's nothing but letters and joining words, up to any "because".
 fn is_only_a_list(option: Phrase) -> Bool {
-  end = option.words.find_where(it => it.text[..] is "because" | "since") else option.words.size
+  end = reason_start(option)
   for i in 0..end {
     if not option.letters.has(i) and not is_joining(option.words[i]) { return false }
     gap = option.gap_after(i) else ""

@@ -87,3 +87,27 @@ test "letters are unclear if the question is about them" {
 }
 
 test "no option is too odd to read" (option: question.Wording) { _ = fourth(option) }
+
+test "an A that may be either a letter or an article is unclear" {
+  expect fourth(
+    each("A correct", "Only A true", "A right, because it flows", "Only A option", "B option")
+  ) == :unclear
+}
+
+// A shuffled paper is shuffled again for printing. If "Only B correct" became "Only A correct", and
+// that were taken for plain wording, its letter would be left behind.
+test "no change of letters makes a reference pass for plain wording" {
+  parts = ["", "1", "2", "only", "and", "not", "correct", "option", "is", "both", "because"]
+  first = parts[each(1..parts.size)]
+  var misread = List<Text>()
+  for n in 0..Int(parts.size).pow(3) {
+    rest = [1, parts.size, parts.size * parts.size].map(unit => parts[n / unit % parts.size])
+    pattern = "{first} {rest.filter(part => not part.is_empty()).join(" ")}".trim()
+    if fourth(pattern.replace("1", "B").replace("2", "C")) is not :by_letter(_) { continue }
+    option = pattern.replace("1", "A").replace("2", "C")
+    letters = pattern.count("1") + pattern.count("2")
+    if fourth(option) != :unclear and named(fourth(option)).size != letters { misread.push(option) }
+  }
+
+  expect misread == []
+}

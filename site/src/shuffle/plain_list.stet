@@ -1,5 +1,6 @@
-// Whether the letters in an option can be put in order without changing what it means. "C and A" can
-// be tidied to "A and C", but "C but not A" and "C and B, or A" can't. Leaving them is always safe.
+// Whether the letters in an option can be put in order without changing what it means. "C and A"
+// can be tidied to "A and C", but "C but not A" and "C and B, or A" can't. Leaving them is always
+// safe.
 import ../language/words { word_set, words_in }
 import ../paper/phrase { Mention, option_words }
 
@@ -11,7 +12,8 @@ pub fn is_plain_list(wording: Str, mentions: [Mention]) -> Bool {
   if mixes or words.any(word => telling_apart.has(word)) { return false }
   if mentions.size < 2 { return true }
 
-  gaps = List.filled_by(mentions.size - 1, i => Text(wording[mentions[i].at + 1..mentions[i + 1].at]))
+  gaps =
+    List.filled_by(mentions.size - 1, i => Text(wording[mentions[i].at + 1..mentions[i + 1].at]))
   links = gaps.map(gap => link_in(gap))
   last = links[links.size - 1]
   earlier = links[..links.size - 1]

@@ -53,7 +53,12 @@ fn relabeled(lead: Str, option: Int) -> Text {
 }
 
 fn renamed(choice: Choice, mentions: [Mention]) -> Wording {
-  names = if is_plain_list(choice.line.wording, mentions) { choice.names.sorted() } else { copy choice.names }
+  names = if is_plain_list(choice.line.wording, mentions) {
+    choice.names.sorted()
+  } else {
+    copy choice.names
+  }
+
   var wording: Text = choice.line.wording
   for i, mention in mentions { wording = with_letter(wording, mention.at, names[i]) }
 

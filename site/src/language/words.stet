@@ -32,9 +32,19 @@ pub fn Word.has_meaning(self) -> Bool {
   not filler.has(@text) or (@text == "a" and @is_capitalized and @start > 0)
 }
 
+pub spec fn are_in_order(words: [Word], end: Int) -> Bool {
+  every i, word in words {
+    0 <= word.start < end and every earlier in 0..i { words[earlier].start < word.start }
+  }
+}
+
 pub fn words_in(text: Str) -> List<Word> {
+  claim are_in_order(result, text.size)
+
   var found = List<Word>(), start = 0
   for (at, character) in unicode.char_indices(text) {
+    invariant are_in_order(found, start)
+
     if is_in_word(character) or is_inside_number(text, at) { continue }
     if start < at { found.push(word_at(text, start, at)) }
     start = at + character.utf8_size()
@@ -55,6 +65,8 @@ fn is_inside_number(text: Str, at: Int) -> Bool {
 }
 
 fn word_at(source: Str, start: Int, end: Int) -> Word {
+  claim result.start == start
+
   text = unicode.lower(source[start..end])
   is_capitalized = source[start..end].chars.first() is some(first) and unicode.is_upper(first)
   Word { root: root_of(text), text, start, end, is_capitalized }

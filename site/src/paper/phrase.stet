@@ -1,12 +1,30 @@
 // Some wording, and the words in it that might be the letters of options.
-import ../language/words { Word, word_set, words_in }
-import ./question
+import ../language/words { Word, are_in_order, word_set, words_in }
+import ./option_line { option_named }
+import ./question { option_lettered }
 
 // `letters` has indexes in `words`.
-pub data Phrase { text: Text, words: List<Word>, letters: List<Int> = [] }
+pub type Phrase {
+  pub readonly text: Text,
+  pub readonly words: List<Word>,
+  pub readonly letters: List<Int> = [],
+}
+  claim are_in_order(@words, @text.size)
+  claim every k, i in @letters {
+    every earlier in 0..k { @letters[earlier] < i }
+  }
 
 // A letter, read as an option's index. `at` is its offset in the wording.
 pub data Mention { option: Int, at: Int }
+
+// Each is a letter of the wording that names its option, and none is listed twice.
+pub spec fn are_mentions_in(mentions: [Mention], wording: [u8]) -> Bool {
+  every k, mention in mentions {
+    0 <= mention.at < wording.size
+      and option_named(wording[mention.at]) == mention.option
+      and every earlier in 0..k { mentions[earlier].at < mention.at }
+  }
+}
 
 pub const option_words = word_set("option options answer answers choice choices")
 
@@ -21,6 +39,8 @@ const never_after_article =
 const algebra_signs: List<Text> = ["+", "-", "*", "/", "=", "<", ">", "^", "×", "−"]
 
 pub fn Phrase.new(text: Str) -> Phrase {
+  claim result.text == text
+
   var phrase = Phrase { text, words: words_in(text) }
   for i in 0..phrase.words.size {
     if phrase.is_letter(i) { phrase.letters.push(i) }
@@ -30,7 +50,12 @@ pub fn Phrase.new(text: Str) -> Phrase {
 }
 
 pub fn Phrase.mentions(self) -> List<Mention> {
-  @letters.filter_map(i => Mention { option: try option_of(@words[i]), at: @words[i].start })
+  claim result.size == @letters.size and are_mentions_in(result, @text)
+
+  @letters.map(i => Mention {
+    option: option_of(@words[i], @text) else panic("each of the letters names an option"),
+    at: @words[i].start,
+  })
 }
 
 // This is empty before the first word and after the last.
@@ -51,7 +76,7 @@ pub fn is_joining(word: Word) -> Bool {
 }
 
 fn Phrase.is_letter(self, i: Int) -> Bool {
-  if option_of(@words[i]) is none { return false }
+  if option_of(@words[i], @text) is none { return false }
   is_abbreviation = @gap_after(i) == "." or @gap_after(i - 1) == "."
   is_variable = not @words[i].is_capitalized and @is_algebra()
   not (is_abbreviation or is_variable or @is_article(i))
@@ -70,6 +95,6 @@ pub fn Phrase.has_room_for_article(self, i: Int) -> Bool {
     and not never_after_article.has(@word(i + 1))
 }
 
-fn option_of(word: Word) -> Int? {
-  if word.end - word.start == 1 { question.letters.find(word.text.upper_ascii()[0]) } else { none }
+fn option_of(word: Word, text: Str) -> Int? {
+  if word.end - word.start == 1 { option_lettered(Char(text[word.start])) } else { none }
 }

@@ -2,7 +2,7 @@
 // Letters can mean other things too, as in "Vitamins A and C". Rewriting one of those would spoil
 // the question, so any doubt is reported as `unclear`.
 import ../language/words { singular_of, word_set }
-import ./phrase { Mention, Phrase, is_joining, option_words }
+import ./phrase { Mention, Phrase, are_mentions_in, is_joining, option_words }
 import ./question { Question }
 
 pub type Reference = plain | by_letter(List<Mention>) | by_position | unclear
@@ -22,6 +22,14 @@ pub fn Reference.mentions(self) -> List<Mention> {
 
 // Has an item for each option.
 pub fn references(asked: Question) -> List<Reference> {
+  claim result.size == asked.options.size
+
+  // What's found are letters in the wording, and each names an option that names no others.
+  claim every i, reference in result {
+    are_mentions_in(reference.mentions(), asked.options[i])
+      and every mention in reference.mentions() { result.get(mention.option) == Reference.plain }
+  }
+
   found = asked.options.map(option => reference_in(Phrase(option)))
   found.map(reference => match reference {
     :by_letter(mentions) if not name_options(mentions, asked, found) => :unclear
@@ -40,6 +48,10 @@ pub fn speaks_of_others(wording: Str) -> Bool {
 // Letters are probably the subject of the question if its stem has them all, or if they'd name an
 // option that's missing or is only letters itself, as when the options are blood groups.
 fn name_options(mentions: [Mention], asked: Question, found: [Reference]) -> Bool {
+  claim if result {
+    every mention in mentions { found.get(mention.option) == Reference.plain }
+  }
+
   in_stem = asked.stem.flat_map(line => Phrase(line).mentions().map(mention => mention.option))
   named = mentions.map(mention => mention.option)
   named.any(option => not in_stem.has(option))
@@ -49,6 +61,8 @@ fn name_options(mentions: [Mention], asked: Question, found: [Reference]) -> Boo
 fn is_initial(text: Str) -> Bool { text.size == 1 and not text[0].is_digit() }
 
 fn reference_in(option: Phrase) -> Reference {
+  claim if result is :by_letter(mentions) { are_mentions_in(mentions, option.text) }
+
   if counts_options(option) { return :unclear }
   match (may_name_options(option), depends_on_position(option)) {
     (false, false) if not may_hide_letter(option) => :plain

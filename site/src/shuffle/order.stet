@@ -50,6 +50,10 @@ pub fn Order.apply(self, choices: [Choice]) -> List<Choice> {
     }
   }
 
+  claim every i in 0..choices.size {
+    result[@places[i]].names == choices[i].names.map(name => @places[name])
+  }
+
   @sources.map(source => {
     Choice { line: choices[source].line, names: choices[source].names.map(name => @places[name]) }
   })

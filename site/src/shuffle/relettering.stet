@@ -1,16 +1,42 @@
 // Writes a question's options out in a new order, with their labels and references brought up to
 // date.
 import ../paper/line { Line }
-import ../paper/phrase { Mention }
+import ../paper/option_line { option_named }
+import ../paper/phrase { Mention, are_mentions_in }
 import ../paper/question { Wording }
 import ./order { Choice, Order }
 import ./plain_list { is_plain_list }
 
 const label_letters = ascii_set("ABCDEFGHabcdefgh")
 
+// Each letter in `mentions` is now the letter of the option in `names`, in the same case, and the
+// rest of the wording is as it was. Only a plain list may have its letters in another order.
+pub spec fn is_renamed(before: Str, after: Str, mentions: [Mention], names: [Int]) -> Bool {
+  opaque
+
+  if not differs_only_in(before, after, mentions) { return false }
+  written = mentions.map(mention => option_named(after[mention.at]) else -1)
+  written == names or (is_plain_list(before, mentions) and is_permutation(written, names))
+}
+
+spec fn differs_only_in(before: [u8], after: [u8], mentions: [Mention]) -> Bool {
+  after.size == before.size
+    and (every mention in mentions {
+      0 <= mention.at < before.size and is_same_case(before[mention.at], after[mention.at])
+    })
+    and every at in 0..before.size {
+      after[at] == before[at] or any mention in mentions { mention.at == at }
+    }
+}
+
+spec fn is_same_case(one: u8, other: u8) -> Bool {
+  (one is 'A'..='H' and other is 'A'..='H') or (one is 'a'..='h' and other is 'a'..='h')
+}
+
 // `mentions` has the letters by which each option names others.
 pub fn reletter(options: [Line], mentions: [List<Mention>], new_order: Order) -> List<Line> {
   require options.size == mentions.size and options.size == new_order.sources.size
+  proved require every i in 0..options.size { are_mentions_in(mentions[i], options[i].wording) }
   claim result.size == options.size
 
   // Each option arrives with its star, and with the same wording unless that has letters to update.
@@ -22,18 +48,39 @@ pub fn reletter(options: [Line], mentions: [List<Mention>], new_order: Order) ->
     if mentions[i].is_empty() { result[new_order.places[i]].wording == options[i].wording }
   }
 
+  // Those letters now give the places that their options have gone to.
+  claim every i in 0..options.size {
+    is_renamed(
+      options[i].wording,
+      result[new_order.places[i]].wording,
+      mentions[i],
+      new_names(mentions[i], new_order),
+    )
+  }
+
   choices = List.filled_by(options.size, i => {
     Choice { line: options[i], names: mentions[i].map(mention => mention.option) }
   })
 
   moved = new_order.apply(choices)
+  prove every i in 0..options.size {
+    identical(moved[new_order.places[i]].names, new_names(mentions[i], new_order))
+  }
+
   List.filled_by(
     moved.size,
     place => written(moved[place], place, mentions[new_order.sources[place]]),
   )
 }
 
+pub spec fn new_names(mentions: [Mention], new_order: Order) -> [Int] {
+  mentions.map(mention => new_order.places.get(mention.option) else -1)
+}
+
 fn written(choice: Choice, place: Int, mentions: [Mention]) -> Line {
+  proved require are_mentions_in(mentions, choice.line.wording)
+    and choice.names.size == mentions.size
+  claim is_renamed(choice.line.wording, result.wording, mentions, choice.names)
   claim result.is_starred() == choice.line.is_starred()
   claim if mentions.is_empty() { result.wording == choice.line.wording }
 
@@ -53,6 +100,10 @@ fn relabeled(lead: Str, option: Int) -> Text {
 }
 
 fn renamed(choice: Choice, mentions: [Mention]) -> Wording {
+  proved require are_mentions_in(mentions, choice.line.wording)
+    and choice.names.size == mentions.size
+  claim is_renamed(choice.line.wording, result, mentions, choice.names)
+
   names = if is_plain_list(choice.line.wording, mentions) {
     choice.names.sorted()
   } else {
@@ -60,13 +111,22 @@ fn renamed(choice: Choice, mentions: [Mention]) -> Wording {
   }
 
   var wording: Text = choice.line.wording
-  for i, mention in mentions { wording = with_letter(wording, mention.at, names[i]) }
+  for i, mention in mentions {
+    invariant differs_only_in(choice.line.wording, wording, mentions[..i])
+    invariant every done in 0..i { option_named(wording[mentions[done].at]) == names[done] }
+
+    wording = with_letter(wording, mention.at, names[i])
+  }
 
   wording
 }
 
 // The new letter has the case of the one that it replaces.
 fn with_letter(text: Str, at: Int, option: Int) -> Text {
+  proved require 0 <= at < text.size and option_named(text[at]) is not none
+  claim result.size == text.size and result == text[..at] + [result[at]] + text[at + 1..]
+  claim option_named(result[at]) == option and is_same_case(text[at], result[at])
+
   alphabet = if text[at] is 'a'..='z' { "abcdefgh" } else { question.letters }
   text[..at] + alphabet[option..option + 1] + text[at + 1..]
 }

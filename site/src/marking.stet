@@ -1,8 +1,8 @@
 // Has the candidate sit the paper, and only then compares its guesses with the stars.
 import ./candidate { Attempt, sit }
 import ./clues/clue { Clue }
-import ./paper/entry { Entry, Key }
-import ./paper/paper { Paper }
+import ./paper/entry { Key, has_same_wording }
+import ./paper/paper { Paper, differ_only_in_stars, stars_change_no_question }
 
 pub data Marked { number: Int, option_count: Int, key: Key, attempt: Attempt }
 
@@ -43,10 +43,18 @@ pub proof fn key_is_never_seen(one: Paper, other: Paper) {
   prove identical(one.questions(), other.questions())
 }
 
-spec fn has_same_wording(one: Entry, other: Entry) -> Bool {
-  one.number == other.number
-    and one.stem.map(row => row.line.wording) == other.stem.map(row => row.line.wording)
-    and one.options.map(row => row.line.wording) == other.options.map(row => row.line.wording)
+// And moving, deleting or adding an answer's star in the typed text leaves the wording the same.
+pub proof fn stars_change_no_guess(one: Paper, other: Paper) {
+  require differ_only_in_stars(one, other)
+  claim if mark(one) returns first {
+    if mark(other) returns second {
+      first.size == second.size
+        and every i in 0..first.size { first[i].attempt == second[i].attempt }
+    }
+  }
+
+  stars_change_no_question(one, other)
+  key_is_never_seen(one, other)
 }
 
 pub fn Marked.outcome(self) -> Outcome {

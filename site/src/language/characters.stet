@@ -104,3 +104,14 @@ pub proof fn around_ascii(text: [u8], at: Int) {
   utf8_chars_cut(text, at)
   utf8_rest(text[at..])
 }
+
+pub proof fn same_chars(one: [u8], other: [u8]) {
+  require is_utf8(one) and is_utf8(other)
+  claim (chars_of(one) == chars_of(other)) == (one == other)
+
+  utf8_back(one, other)
+  unicode.utf8_decodes_to_scalars(one)
+  unicode.utf8_decodes_to_scalars(other)
+  prove utf8_chars(one) == chars_of(one).map(it => Int(it))
+  prove utf8_chars(other) == chars_of(other).map(it => Int(it))
+}

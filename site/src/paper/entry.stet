@@ -57,6 +57,20 @@ pub spec fn Entry.is_in_order(self) -> Bool {
     }
 }
 
+pub spec fn has_same_wording(one: Entry, other: Entry) -> Bool {
+  one.number == other.number
+    and one.stem.map(row => row.line.wording) == other.stem.map(row => row.line.wording)
+    and one.options.map(row => row.line.wording) == other.options.map(row => row.line.wording)
+}
+
+// The two are on the same lines of their papers.
+pub spec fn has_same_outline(one: Entry, other: Entry) -> Bool {
+  one.number == other.number
+    and one.stem.map(row => row.at) == other.stem.map(row => row.at)
+    and one.options.map(row => row.at) == other.options.map(row => row.at)
+    and one.has_stray_line == other.has_stray_line
+}
+
 pub fn Entry.first_line(self) -> Int { @stem.first()?.at else @options[0].at }
 
 pub fn Entry.last_line(self) -> Int { @options.last()?.at else @stem[@stem.size - 1].at }

@@ -1,10 +1,15 @@
 // Takes one typed line apart, into its wording and the label and stars around that.
 import ../language/characters {
-  chars_join, chars_of, is_end_of, split_end, split_first, split_start,
+  chars_join, chars_of, has_ascii, same_chars, is_end_of, split_end, split_first, split_start,
 }
-import ./option_line { is_option, is_spaced, letter_at, option_on, stop_at }
+import ./option_line {
+  has_one_cut, needs_no_star, takes_a_star, without_stars, is_option, is_spaced, letter_at,
+  option_on, stop_at,
+}
 import ./question { Wording, option_lettered }
 import ./stray_star
+
+part proofs/line
 
 pub type Role = blank | prose | numbered(u32) | option(Int)
 
@@ -28,6 +33,26 @@ pub fn Line.has_stray_star(self) -> Bool {
 pub spec fn Line.is_option(self) -> Bool {
   @role is :option(option)
     and is_option(option, chars_of(@lead), chars_of(@wording), chars_of(@tail))
+}
+
+pub spec fn Line.bytes(self) -> [u8] { @lead + @wording + @tail }
+
+pub spec fn Line.chars(self) -> [Char] { chars_of(@lead) + chars_of(@wording) + chars_of(@tail) }
+
+// Whether typing this line out and reading it would give the same line.
+pub spec fn Line.reads_back(self) -> Bool {
+  opaque
+
+  if @role is :option(_) { return @is_option() }
+  option_on(@chars()) is none and any typed: Text {
+    typed == @bytes() and Line.read(typed) returns _ and Line.read(typed) == self
+  }
+}
+
+// The line as it would be typed if it marked no answer. Any other star is left in.
+pub spec fn Line.unstarred(self) -> [Char] {
+  if @role is not :option(_) { return @chars() }
+  without_stars(chars_of(@lead)) + chars_of(@wording) + without_stars(chars_of(@tail))
 }
 
 pub fn Line.read(typed: Str) -> Line {

@@ -55,3 +55,63 @@ pub spec fn is_trimmed(wording: [Char], tail: [Char]) -> Bool {
     and not is_space_or_star(wording[wording.size - 1])
     and tail.all(is_space_or_star)
 }
+
+// A line can be cut in only one way.
+pub proof fn has_one_cut(
+  option: Int,
+  lead: [Char],
+  wording: [Char],
+  tail: [Char],
+  other_option: Int,
+  other_lead: [Char],
+  other_wording: [Char],
+  other_tail: [Char],
+) {
+  require is_option(option, lead, wording, tail)
+  require is_option(other_option, other_lead, other_wording, other_tail)
+  require lead + wording + tail == other_lead + other_wording + other_tail
+  claim option == other_option
+    and lead == other_lead
+    and wording == other_wording
+    and tail == other_tail
+
+  prove lead.size == other_lead.size
+  prove wording.size == other_wording.size
+}
+
+pub spec fn without_stars(text: [Char]) -> [Char] { text.filter(it => it != '*') }
+
+// An option is the same option without its stars. This was once false of "B.*frog".
+pub proof fn needs_no_star(option: Int, lead: [Char], wording: [Char], tail: [Char]) {
+  require is_option(option, lead, wording, tail)
+  claim is_option(option, without_stars(lead), wording, without_stars(tail))
+
+  line = lead + wording + tail
+  start = line.find_where(it => not is_indent(it)) else line.size
+  (letter, stop) = (letter_at(line), stop_at(line))
+  (indent, label, gap) = (lead[..start], lead[start..stop + 1], lead[stop + 1..])
+  prove lead == indent + label + gap
+  prove without_stars(lead) == without_stars(indent) + without_stars(label) + without_stars(gap)
+  prove without_stars(label) == lead[start..letter + 1] + [lead[stop]]
+  plain = without_stars(lead) + wording + without_stars(tail)
+  prove without_stars(indent).all(is_indent)
+  prove plain.find_where(it => not is_indent(it)) == without_stars(indent).size
+  prove letter_at(plain) == without_stars(indent).size + letter - start
+  prove stop_at(plain) == letter_at(plain) + 1
+  prove plain[stop_at(plain) + 1..] == without_stars(gap) + wording + without_stars(tail)
+  prove line[stop + 1..] == gap + wording + tail
+  prove if is_spaced(gap + wording + tail) {
+    is_spaced(without_stars(gap) + wording + without_stars(tail))
+  }
+}
+
+// And it's the same option with a star at either end.
+pub proof fn takes_a_star(option: Int, lead: [Char], wording: [Char], tail: [Char]) {
+  require is_option(option, lead, wording, tail) and wording.size > 0
+  claim is_option(option, ['*'] + lead, wording, tail)
+  claim is_option(option, lead, wording, tail + ['*'])
+
+  line = lead + wording + tail
+  prove letter_at(['*'] + lead + wording + tail) == letter_at(line) + 1
+  prove letter_at(lead + wording + (tail + ['*'])) == letter_at(line)
+}

@@ -1,10 +1,13 @@
 // Finds the questions in what the writer typed. Any other lines are headings or instructions.
-import ./entry { Entry }
-import ./line { Line, Role }
+import ./entry { Entry, has_same_outline, has_same_wording }
+import ./line { Line, Role, chars_of_line, stars_change_no_wording }
 import ./outline { outlines_of }
 import ./question { Question }
 
+part proofs/paper
+
 pub type Paper { pub readonly lines: List<Line>, pub readonly entries: List<Entry> }
+  claim are_as_read(@lines)
   // The questions are just those that the lines' roles outline.
   claim are_outlined(@entries, @lines.map(line => line.role))
   claim every entry in @entries { entry.is_from(@lines) }
@@ -13,16 +16,37 @@ pub type Paper { pub readonly lines: List<Line>, pub readonly entries: List<Entr
       and every earlier in 0..i { @entries[earlier].last_line() < entry.first_line() }
   }
 
+pub spec fn are_as_read(lines: [Line]) -> Bool {
+  lines.size > 0 and every line in lines { line.reads_back() and not line.bytes().has('\n') }
+}
+
 spec fn are_outlined(entries: [Entry], roles: [Role]) -> Bool {
   outlines_of(roles) returns _
     and outlines_of(roles).size == entries.size
     and every i, entry in entries { entry.follows(outlines_of(roles)[i]) }
 }
 
+// The two were typed alike, line for line, but for which options are starred and how.
+pub spec fn differ_only_in_stars(one: Paper, other: Paper) -> Bool {
+  one.lines.size == other.lines.size
+    and every at, line in one.lines { line.unstarred() == other.lines[at].unstarred() }
+}
+
 pub fn Paper.read(text: Str) -> Paper {
-  lines = text.split('\n').list().map(Line.read)
+  claim result.lines.map(line => line.bytes()) == text.parts('\n')
+
+  proof parts_have_no_break(text)
+  lines = text.split('\n').list().map(read_line)
   outlines = outlines_of(lines.map(line => line.role))
   Paper { entries: outlines.map(outline => Entry(outline, lines)), lines }
+}
+
+fn read_line(typed: Str) -> Line {
+  claim result.reads_back() and result.bytes() == typed
+
+  line = Line.read(typed)
+  proof chars_of_line(line)
+  line
 }
 
 pub fn Paper.typed(self) -> Text { @lines.map(line => line.typed()).join("\n") }

@@ -86,6 +86,29 @@ pub fn Entry.question(self) -> Question {
   }
 }
 
+// What a question has to be like to have an answer.
+pub spec fn Entry.has_answer(self, answer: Int) -> Bool {
+  @stem.any(row => row.line.wording.size > 0)
+    and not @has_stray_line
+    and is_answer_among(@option_lines(), answer)
+}
+
+pub spec fn Entry.option_lines(self) -> [Line] { @options.map(row => row.line) }
+
+// There are two options or more, lettered in order and none of them empty, and just this one has a
+// star, at one end.
+pub spec fn is_answer_among(options: [Line], answer: Int) -> Bool {
+  options.size >= 2 and 0 <= answer < options.size and every i, line in options {
+    line.role == :option(i)
+      and line.wording.size > 0
+      and if i == answer {
+        line.lead.has('*') != line.tail.has('*')
+      } else {
+        not line.lead.has('*') and not line.tail.has('*')
+      }
+  }
+}
+
 // Marking, shuffling and printing all get the answer from here, so none of them can use a question
 // that has no star or several.
 pub fn Entry.key(self) -> Key {
@@ -95,6 +118,7 @@ pub fn Entry.key(self) -> Key {
   }
 
   claim (result is :answer(_)) == (@layout_fault() is none and @star_count() == 1)
+  claim every option in 0..@options.size { (result == :answer(option)) == @has_answer(option) }
 
   if @layout_fault() is some(fault) { return :faulty(fault) }
   answer = @options.find_where(row => row.line.is_starred()) else return :faulty(:no_star)

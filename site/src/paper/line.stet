@@ -49,6 +49,10 @@ pub spec fn Line.reads_back(self) -> Bool {
   }
 }
 
+pub spec fn Line.is_one_line(self) -> Bool {
+  not @lead.has('\n') and not @wording.has('\n') and not @tail.has('\n')
+}
+
 // The line as it would be typed if it marked no answer. Any other star is left in.
 pub spec fn Line.unstarred(self) -> [Char] {
   if @role is not :option(_) { return @chars() }

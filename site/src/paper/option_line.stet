@@ -115,3 +115,38 @@ pub proof fn takes_a_star(option: Int, lead: [Char], wording: [Char], tail: [Cha
   prove letter_at(['*'] + lead + wording + tail) == letter_at(line) + 1
   prove letter_at(lead + wording + (tail + ['*'])) == letter_at(line)
 }
+
+// The two differ only where both have an option's letter.
+pub spec fn are_alike(one: [Char], other: [Char]) -> Bool {
+  one.size == other.size and every at, character in one {
+    character == other[at]
+      or (option_named(Int(character)) is not none and option_named(Int(other[at])) is not none)
+  }
+}
+
+// Changing letters, in the label or in the wording, doesn't change where a line is cut.
+pub proof fn takes_new_letters(
+  option: Int,
+  lead: [Char],
+  wording: [Char],
+  tail: [Char],
+  new_option: Int,
+  new_lead: [Char],
+  new_wording: [Char],
+) {
+  require is_option(option, lead, wording, tail)
+  require are_alike(lead, new_lead) and are_alike(wording, new_wording)
+  require new_lead.any(it => option_named(Int(it)) == new_option)
+  claim is_option(new_option, new_lead, new_wording, tail)
+
+  (line, new_line) = (lead + wording + tail, new_lead + new_wording + tail)
+  prove are_alike(line, new_line)
+  prove letter_at(new_line) == letter_at(line)
+  prove stop_at(new_line) == stop_at(line)
+  prove every at, character in lead {
+    if option_named(Int(character)) is not none { at == letter_at(line) }
+  }
+
+  prove option_named(Int(new_line[letter_at(line)])) == new_option
+  prove is_spaced(line[stop_at(line) + 1..]) == is_spaced(new_line[stop_at(line) + 1..])
+}

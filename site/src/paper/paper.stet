@@ -1,6 +1,6 @@
 // Finds the questions in what the writer typed. Any other lines are headings or instructions.
 import ./entry { Entry, has_same_outline, has_same_wording }
-import ./line { Line, Role, chars_of_line, stars_change_no_wording }
+import ./line { Line, Role, chars_of_line, has_one_reading, stars_change_no_wording }
 import ./outline { outlines_of }
 import ./question { Question }
 
@@ -17,7 +17,7 @@ pub type Paper { pub readonly lines: List<Line>, pub readonly entries: List<Entr
   }
 
 pub spec fn are_as_read(lines: [Line]) -> Bool {
-  lines.size > 0 and every line in lines { line.reads_back() and not line.bytes().has('\n') }
+  lines.size > 0 and every line in lines { line.reads_back() and line.is_one_line() }
 }
 
 spec fn are_outlined(entries: [Entry], roles: [Role]) -> Bool {
@@ -32,8 +32,12 @@ pub spec fn differ_only_in_stars(one: Paper, other: Paper) -> Bool {
     and every at, line in one.lines { line.unstarred() == other.lines[at].unstarred() }
 }
 
+pub spec fn Paper.is_read_from(self, text: [u8]) -> Bool {
+  @lines.map(line => line.bytes()) == text.parts('\n')
+}
+
 pub fn Paper.read(text: Str) -> Paper {
-  claim result.lines.map(line => line.bytes()) == text.parts('\n')
+  claim result.is_read_from(text)
 
   proof parts_have_no_break(text)
   lines = text.split('\n').list().map(read_line)
@@ -49,7 +53,27 @@ fn read_line(typed: Str) -> Line {
   line
 }
 
-pub fn Paper.typed(self) -> Text { @lines.map(line => line.typed()).join("\n") }
+pub fn Paper.typed(self) -> Text { typed_out(@lines) }
+
+pub fn typed_out(lines: [Line]) -> Text {
+  claim every paper: Paper {
+    if are_as_read(lines) and paper.is_read_from(result) { paper.lines == lines }
+  }
+
+  pieces = lines.map(line => line.typed())
+  text = pieces.join("\n")
+  prove if are_as_read(lines) { text.parts('\n') == lines.map(line => line.bytes()) } by {
+    splits_back(pieces.map(piece => piece.bytes))
+  }
+
+  prove every paper: Paper {
+    if are_as_read(lines) and paper.is_read_from(text) { paper.lines == lines }
+  } by {
+    have_one_reading(paper.lines, lines)
+  }
+
+  text
+}
 
 // Faulty questions are included, since leaving one out would tell the candidate about its stars.
 pub fn Paper.questions(self) -> List<Question> { @entries.map(entry => entry.question()) }

@@ -1,7 +1,8 @@
 // Writes a question's options out in a new order, with their labels and references brought up to
 // date.
+import ../language/characters { around_ascii, chars_of }
 import ../paper/line { Line }
-import ../paper/option_line { option_named }
+import ../paper/option_line { are_alike, option_named, takes_new_letters }
 import ../paper/phrase { Mention, are_mentions_in }
 import ../paper/question { Wording }
 import ./order { Choice, Order }
@@ -29,6 +30,10 @@ spec fn differs_only_in(before: [u8], after: [u8], mentions: [Mention]) -> Bool 
     }
 }
 
+pub spec fn is_starred_alike(one: Line, other: Line) -> Bool {
+  one.lead.has('*') == other.lead.has('*') and one.tail == other.tail
+}
+
 spec fn is_same_case(one: u8, other: u8) -> Bool {
   (one is 'A'..='H' and other is 'A'..='H') or (one is 'a'..='h' and other is 'a'..='h')
 }
@@ -37,7 +42,13 @@ spec fn is_same_case(one: u8, other: u8) -> Bool {
 pub fn reletter(options: [Line], mentions: [List<Mention>], new_order: Order) -> List<Line> {
   require options.size == mentions.size and options.size == new_order.sources.size
   proved require every i in 0..options.size { are_mentions_in(mentions[i], options[i].wording) }
+  proved require every option in options { option.is_option() and option.is_one_line() }
   claim result.size == options.size
+
+  // Each line has the label of its new place, and would be read that way.
+  claim every place, line in result {
+    line.role == :option(place) and line.is_option() and line.is_one_line()
+  }
 
   // Each option arrives with its star, and with the same wording unless that has letters to update.
   claim every i in 0..options.size {
@@ -47,6 +58,8 @@ pub fn reletter(options: [Line], mentions: [List<Mention>], new_order: Order) ->
   claim every i in 0..options.size {
     if mentions[i].is_empty() { result[new_order.places[i]].wording == options[i].wording }
   }
+
+  claim every i in 0..options.size { is_starred_alike(options[i], result[new_order.places[i]]) }
 
   // Those letters now give the places that their options have gone to.
   claim every i in 0..options.size {
@@ -80,20 +93,33 @@ pub spec fn new_names(mentions: [Mention], new_order: Order) -> [Int] {
 fn written(choice: Choice, place: Int, mentions: [Mention]) -> Line {
   proved require are_mentions_in(mentions, choice.line.wording)
     and choice.names.size == mentions.size
+  proved require choice.line.is_option() and choice.line.is_one_line()
+  claim result.role == :option(place) and result.is_option() and result.is_one_line()
+  claim is_starred_alike(choice.line, result)
   claim is_renamed(choice.line.wording, result.wording, mentions, choice.names)
   claim result.is_starred() == choice.line.is_starred()
   claim if mentions.is_empty() { result.wording == choice.line.wording }
 
-  Line {
-    role: :option(place),
-    lead: relabeled(choice.line.lead, place),
-    wording: if mentions.is_empty() { choice.line.wording } else { renamed(choice, mentions) },
-    tail: choice.line.tail,
-  }
+  line = choice.line
+  lead = relabeled(line.lead, place)
+  wording = if mentions.is_empty() { copy line.wording } else { renamed(choice, mentions) }
+  spec option = if line.role is :option(it) { it } else { 0 }
+  proof takes_new_letters(
+    option,
+    chars_of(line.lead),
+    chars_of(line.wording),
+    chars_of(line.tail),
+    place,
+    chars_of(lead),
+    chars_of(wording),
+  )
+  Line { role: :option(place), lead, wording, tail: line.tail }
 }
 
 fn relabeled(lead: Str, option: Int) -> Text {
   claim result.has('*') == lead.has('*')
+  claim result.has('\n') == lead.has('\n') and are_alike(chars_of(lead), chars_of(result))
+  claim chars_of(result).any(it => option_named(Int(it)) == option)
 
   at = lead.find_in(label_letters) else panic("an option's label has a letter")
   with_letter(lead, at, option)
@@ -103,6 +129,8 @@ fn renamed(choice: Choice, mentions: [Mention]) -> Wording {
   proved require are_mentions_in(mentions, choice.line.wording)
     and choice.names.size == mentions.size
   claim is_renamed(choice.line.wording, result, mentions, choice.names)
+  claim result.has('\n') == choice.line.wording.has('\n')
+  claim are_alike(chars_of(choice.line.wording), chars_of(result))
 
   names = if is_plain_list(choice.line.wording, mentions) {
     choice.names.sorted()
@@ -113,6 +141,8 @@ fn renamed(choice: Choice, mentions: [Mention]) -> Wording {
   var wording: Text = choice.line.wording
   for i, mention in mentions {
     invariant differs_only_in(choice.line.wording, wording, mentions[..i])
+    invariant are_alike(chars_of(choice.line.wording), chars_of(wording))
+    invariant wording.has('\n') == choice.line.wording.has('\n')
     invariant every done in 0..i { option_named(wording[mentions[done].at]) == names[done] }
 
     wording = with_letter(wording, mention.at, names[i])
@@ -126,7 +156,13 @@ fn with_letter(text: Str, at: Int, option: Int) -> Text {
   proved require 0 <= at < text.size and option_named(text[at]) is not none
   claim result.size == text.size and result == text[..at] + [result[at]] + text[at + 1..]
   claim option_named(result[at]) == option and is_same_case(text[at], result[at])
+  claim result.has('\n') == text.has('\n') and are_alike(chars_of(text), chars_of(result))
+  claim chars_of(result).has(Char(result[at]))
 
   alphabet = if text[at] is 'a'..='z' { "abcdefgh" } else { question.letters }
-  text[..at] + alphabet[option..option + 1] + text[at + 1..]
+  changed = text[..at] + alphabet[option..option + 1] + text[at + 1..]
+  proof around_ascii(text, at)
+  proof around_ascii(changed, at)
+  prove changed[..at] == text[..at] and changed[at + 1..] == text[at + 1..]
+  changed
 }

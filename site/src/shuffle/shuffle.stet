@@ -1,28 +1,88 @@
 // Shuffles the options of a whole paper, and leaves every other line as it was typed.
 import random { Rng }
-import ../paper/entry { Entry }
+import ../paper/entry { Entry, is_answer_among }
 import ../paper/line { Line }
-import ../paper/paper { Paper }
+import ../paper/paper { Paper, are_as_read, roles_settle_the_outline, typed_out }
 import ../paper/phrase { Phrase }
 import ../paper/references { Reference, references }
 import ./order { Order }
+import ./promise {
+  has_an_answer, is_reordering, is_reordering_by, is_same_question, is_shuffle_of, keeps_sides,
+}
 import ./relettering { reletter }
+
+part proofs/shuffle
 
 // A short paper often comes out as it was, which would look as if nothing had happened.
 const most_tries = 20
 
 pub fn shuffled(typed: Paper, seed: Int) -> Text {
-  var rng = random.new(seed), lines = copy typed.lines
-  for _ in 0..most_tries {
-    for asked in typed.entries {
-      if asked.key() is :faulty(_) or is_unclear(asked) { continue }
-      for i, option in shuffled_options(asked, edit rng) { lines[asked.options[i].at] = option }
+  // This is about the new text as the page will read it.
+  claim if Paper.read(result) returns after {
+    is_shuffle_of(after, typed) and every i, asked in typed.entries {
+      if must_stay(asked) { after.entries[i] == asked }
     }
-
-    if lines != typed.lines { break }
   }
 
-  lines.map(it => it.typed()).join("\n")
+  var rng = random.new(seed), lines = shuffled_lines(typed, edit rng)
+  for _ in 1..most_tries {
+    invariant are_shuffled(lines, typed)
+
+    if lines != typed.lines { break }
+    lines = shuffled_lines(typed, edit rng)
+  }
+
+  text = typed_out(lines)
+  prove every after: Paper {
+    if after.is_read_from(text) {
+      is_shuffle_of(after, typed) and every i, asked in typed.entries {
+        if must_stay(asked) { after.entries[i] == asked }
+      }
+    }
+  } by {
+    reads_as_a_shuffle(after, typed)
+  }
+
+  text
+}
+
+fn shuffled_lines(typed: Paper, edit rng: Rng) -> List<Line> {
+  claim are_shuffled(result, typed)
+
+  var lines = copy typed.lines
+  for i, asked in typed.entries {
+    invariant differ_in_options(lines, typed.lines)
+    invariant every done in 0..i { is_shuffled_in(lines, typed.entries[done]) }
+    invariant every later in i..typed.entries.size { is_unmoved_in(lines, typed.entries[later]) }
+
+    if must_stay(asked) { continue }
+    spec before = lines
+    put_options(edit lines, asked, shuffled_options(asked, edit rng))
+    prove every other, entry in typed.entries {
+      if other != i {
+        identical(options_in(lines, entry), options_in(before, entry))
+      }
+    }
+  }
+
+  lines
+}
+
+fn put_options(edit lines: List<Line>, asked: Entry, options: [Line]) {
+  proved require asked.is_in_order() and options.size == asked.options.size
+  claim lines.size == old lines.size
+  claim every i, row in asked.options { lines.get(row.at) == options[i] }
+  claim every at, line in lines {
+    line == (old lines)[at] or any row in asked.options { row.at == at }
+  }
+
+  for i, option in options { lines[asked.options[i].at] = option }
+}
+
+fn must_stay(asked: Entry) -> Bool {
+  claim result == (not has_an_answer(asked) or is_unclear(asked))
+
+  asked.key() is :faulty(_) or is_unclear(asked)
 }
 
 // Such a question isn't shuffled, since that might change its meaning.
@@ -36,18 +96,45 @@ pub fn why_unmoved(questions: Str) -> Text {
 }
 
 fn shuffled_options(asked: Entry, edit rng: Rng) -> List<Line> {
+  proved require has_an_answer(asked)
+  proved require every row in asked.options { row.line.is_option() and row.line.is_one_line() }
+  claim result.size == asked.options.size and are_reordered(result, asked)
+  claim every line in result { line.is_option() and line.is_one_line() }
+
   referring = references(asked.question())
   mentions = referring.map(it => it.mentions())
-  reletter(
-    asked.options.map(row => row.line),
-    mentions,
-    Order.at_random(groups(referring), edit rng),
-  )
+  order = Order.at_random(groups(referring), edit rng)
+  options = reletter(asked.options.map(row => row.line), mentions, order)
+  prove keeps_sides(order, referring)
+  prove every answer in 0..asked.options.size {
+    if asked.has_answer(answer) {
+      is_answer_among(options, order.places[answer])
+        and is_reordering_by(
+          order,
+          asked,
+          referring,
+          options.map(line => line.wording),
+          order.places[answer],
+        )
+        and is_reordering(asked, options.map(line => line.wording), order.places[answer])
+    }
+  }
+
+  options
 }
 
 // "None of the above" stays where it is, and nothing moves past it. "Both A and C" only changes
 // places with its own kind, so that it doesn't come before the options that it names.
 fn groups(referring: [Reference]) -> List<Int> {
+  claim result.size == referring.size
+  claim every fixed, reference in referring {
+    if reference == :by_position {
+      every i, group in result {
+        (i < fixed) == (group < result[fixed]) and (i == fixed) == (group == result[fixed])
+      }
+    }
+  }
+
   List.filled_by(referring.size, i => {
     section = referring[..i].count(it => it == :by_position)
     kind = match referring[i] {

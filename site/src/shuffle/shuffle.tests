@@ -81,7 +81,7 @@ test "a shuffle doesn't change the candidate's score" (seed: u16) {
 type Metal = Int where 0 <= it < 4
 type Extra = both(Metal, Metal) | but_not(Metal, Metal) | all_above | other
 
-fn typed_out(extras: [Extra], star: u8) -> Text {
+fn paper_with(extras: [Extra], star: u8) -> Text {
   var options: List<Text> = ["Tin", "Zinc", "Lead", "Iron"]
   for i, extra in extras.first_items(4) {
     options.push(match extra {
@@ -124,7 +124,7 @@ test "every option means what it did, and the same one is starred" (
   star: u8,
   seed: u16,
 ) {
-  before = typed_out(extras, star)
+  before = paper_with(extras, star)
   after = shuffled(Paper.read(before), seed)
   expect after != before and meanings(after) == meanings(before)
   expect Paper.read(after).entries[0].key() is :answer(_)

@@ -26,3 +26,25 @@ pub proof fn roles_settle_the_outline(one: Paper, other: Paper) {
 proof fn parts_have_no_break(text: [u8]) {
   claim every piece in text.parts('\n') { not piece.has('\n') }
 }
+
+proof fn splits_back(pieces: [[u8]]) {
+  require pieces.size > 0 and every piece in pieces { not piece.has('\n') }
+  claim pieces.join("\n").parts('\n') == pieces
+
+  if pieces.size > 1 {
+    splits_back(pieces[..pieces.size - 1])
+    parts_join(pieces[..pieces.size - 1].join("\n"), '\n', pieces[pieces.size - 1])
+  }
+}
+
+proof fn have_one_reading(lines: [Line], others: [Line]) {
+  require are_as_read(lines) and are_as_read(others)
+  require lines.map(line => line.bytes()) == others.map(line => line.bytes())
+  claim lines == others
+
+  prove every at, line in lines { line == others[at] } by {
+    chars_of_line(line)
+    chars_of_line(others[at])
+    has_one_reading(line, others[at])
+  }
+}

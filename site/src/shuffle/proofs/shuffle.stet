@@ -1,0 +1,53 @@
+part of shuffle
+
+// These say what's true of the new lines, before they're typed out and read again.
+spec fn are_shuffled(lines: [Line], typed: Paper) -> Bool {
+  differ_in_options(lines, typed.lines)
+    and every asked in typed.entries { is_shuffled_in(lines, asked) }
+}
+
+spec fn differ_in_options(lines: [Line], typed: [Line]) -> Bool {
+  lines.size == typed.size and are_as_read(lines) and every at, line in typed {
+    lines[at].role == line.role and (line.role is :option(_) or lines[at] == line)
+  }
+}
+
+spec fn options_in(lines: [Line], asked: Entry) -> [Line] {
+  asked.options.map(row => lines.get(row.at) else row.line)
+}
+
+spec fn is_unmoved_in(lines: [Line], asked: Entry) -> Bool {
+  options_in(lines, asked) == asked.option_lines()
+}
+
+spec fn is_shuffled_in(lines: [Line], asked: Entry) -> Bool {
+  is_unmoved_in(lines, asked)
+    or (not must_stay(asked)
+      and has_an_answer(asked)
+      and are_reordered(options_in(lines, asked), asked))
+}
+
+spec fn are_reordered(options: [Line], asked: Entry) -> Bool {
+  any answer in 0..options.size {
+    is_answer_among(options, answer)
+      and is_reordering(asked, options.map(line => line.wording), answer)
+  }
+}
+
+proof fn reads_as_a_shuffle(after: Paper, typed: Paper) {
+  require are_shuffled(after.lines, typed)
+  claim is_shuffle_of(after, typed)
+  claim every i, asked in typed.entries {
+    if must_stay(asked) { after.entries[i] == asked }
+  }
+
+  roles_settle_the_outline(after, typed)
+  prove every i, asked in typed.entries {
+    after.entries[i].stem == asked.stem
+      and identical(after.entries[i].option_lines(), options_in(after.lines, asked))
+  }
+
+  prove every i, asked in typed.entries {
+    if is_unmoved_in(after.lines, asked) { after.entries[i] == asked }
+  }
+}

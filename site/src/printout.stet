@@ -4,7 +4,9 @@ import ./paper/entry { Entry }
 import ./paper/line { Line }
 import ./paper/paper { Paper }
 import ./paper/question { Wording }
+import ./paper/references { references }
 import ./paper/stray_star
+import ./shuffle/promise { has_an_answer, is_reordering, is_same_question, is_shuffle_of }
 import ./shuffle/shuffle { shuffled }
 
 // `added_number` is for a question that was typed without one.
@@ -27,14 +29,24 @@ spec fn Block.options(self) -> [Wording] {
   if self is :question(_, _, options) { options } else { [] }
 }
 
-// The block has the question's number, every line of its stem, and its options in their order.
-spec fn Block.shows(self, asked: Entry) -> Bool {
-  :question(added_number, stem, options) = self else return false
+// The block has the question's number, and every line of its stem.
+spec fn Block.asks(self, asked: Entry) -> Bool {
+  :question(added_number, stem, _) = self else return false
   is_numbered = asked.stem.first()?.line.role is some(:numbered(_))
   added_number == (if is_numbered { none } else { some(asked.number) })
     and stem.size == asked.stem.size
-    and (every i, row in asked.stem { stem[i] == row.line.lead + row.line.wording + row.line.tail })
-    and options == asked.options.map(row => row.line.wording)
+    and every i, row in asked.stem { stem[i] == row.line.bytes() }
+}
+
+// And it has the options in the order that they were typed.
+spec fn Block.shows(self, asked: Entry) -> Bool {
+  @asks(asked) and @options() == asked.options.map(row => row.line.wording)
+}
+
+// Or in any order, with the right answer at `answer`.
+spec fn Block.is_version_of(self, asked: Entry, answer: Int) -> Bool {
+  (@shows(asked) and asked.has_answer(answer))
+    or (@asks(asked) and is_reordering(asked, @options(), answer))
 }
 
 spec fn shows_all(blocks: [Block], entries: [Entry]) -> Bool {
@@ -58,10 +70,70 @@ pub fn draft_code(text: Str) -> Int {
   code
 }
 
-// Version 1 is in the order that was typed.
 pub fn version(typed: Paper, number: Int) -> Version? {
-  if number == 1 { return as_typed(typed) }
-  as_typed(Paper.read(shuffled(typed, draft_code(typed.typed()) * 10 + number)))
+  // Either every version can be printed, or none can.
+  claim (result is not none) == is_printable(typed)
+
+  // Each has the questions that were typed, and its key follows their stars.
+  claim if result is some(printed) {
+    printed.answers.size == typed.entries.size and every i, asked in typed.entries {
+      questions_in(printed.blocks)[i].is_version_of(asked, printed.answers[i])
+    }
+  }
+
+  // Version 1 is in the order that was typed.
+  claim if number == 1 and result is some(printed) { shows_all(printed.blocks, typed.entries) }
+
+  // A candidate who picks the wording that the writer starred is never marked wrong.
+  claim if result is some(printed) {
+    every i, asked in typed.entries {
+      is_starred_wording(questions_in(printed.blocks)[i].options()[printed.answers[i]], asked)
+    }
+  }
+
+  source = if number == 1 {
+    copy typed
+  } else {
+    Paper.read(shuffled(typed, draft_code(typed.typed()) * 10 + number))
+  }
+
+  prove is_shuffle_of(source, typed)
+  prove is_printable(source) == is_printable(typed)
+  printed = try as_typed(source)
+  prove every i, asked in typed.entries {
+    questions_in(printed.blocks)[i].is_version_of(asked, printed.answers[i])
+      and is_starred_wording(questions_in(printed.blocks)[i].options()[printed.answers[i]], asked)
+  } by {
+    keeps_the_answer(questions_in(printed.blocks)[i], printed.answers[i], source.entries[i], asked)
+  }
+
+  printed
+}
+
+spec fn is_printable(typed: Paper) -> Bool {
+  (every asked in typed.entries { has_an_answer(asked) }) and every line in typed.lines {
+    line.role is :option(_) or not stray_star.is_stray(chars_of(line.bytes()))
+  }
+}
+
+// It's word for word what was starred, unless that names other options by their letters.
+spec fn is_starred_wording(wording: Str, asked: Entry) -> Bool {
+  every i, row in asked.options {
+    if row.line.is_starred() {
+      wording == row.line.wording or references(asked.question())[i] is :by_letter(_)
+    }
+  }
+}
+
+proof fn keeps_the_answer(block: Block, answer: Int, moved: Entry, asked: Entry) {
+  require is_same_question(moved, asked) and block.shows(moved) and moved.has_answer(answer)
+  claim block.is_version_of(asked, answer) and is_starred_wording(block.options()[answer], asked)
+
+  prove every other in 0..moved.options.size {
+    if moved.has_answer(other) { other == answer }
+  }
+
+  prove identical(block.options(), moved.options.map(row => row.line.wording))
 }
 
 fn as_typed(typed: Paper) -> Version? {
@@ -73,6 +145,8 @@ fn as_typed(typed: Paper) -> Version? {
     printed.answers.size == typed.entries.size
       and every i in 0..typed.entries.size { typed.entries[i].key() == :answer(printed.answers[i]) }
   }
+
+  claim (result is not none) == is_printable(typed)
 
   // The sheet has every question, once and in order.
   claim if result is some(printed) { shows_all(printed.blocks, typed.entries) }

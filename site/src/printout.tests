@@ -1,4 +1,5 @@
 import ./marking { mark }
+import ./paper/question { letter }
 
 // Every way to put a star around an option's label or after its wording, tidy or not. The first of
 // each pair has the star, and the second is the same line without it.
@@ -62,4 +63,111 @@ test "a sheet has each heading in its place, around the questions" {
     :heading("The end"),
   ]
   expect printed.answers == [1, 0]
+}
+
+// The proofs take on trust which letters name options, and which lists may be sorted. This checks
+// both from the printed words, after the writer has shuffled a few times herself.
+type Metal = Int where 0 <= it < 4
+
+type Phrasing =
+  | both
+  | either
+  | but_not
+  | and_neither
+  | only_correct
+  | because
+  | all_above
+  | vitamins
+
+type Extra { phrasing: Phrasing, first: Metal, second: Metal, third: Metal }
+type Style = stop | bracket | brackets | pasted
+type Draft { extras: List<Extra>, star: u8, style: Style, has_number: Bool }
+
+const metals: List<Text> = ["Tin", "Zinc", "Étain", "Iron"]
+
+fn Extra.typed(self) -> Text {
+  (one, two, three) = (letter(@first), letter(@second), letter(@third))
+  match @phrasing {
+    :both => "Both {one} and {two}"
+    :either => "Either {one} , {two} or {three}"
+    :but_not => "{one} but not {two}"
+    :and_neither => "{one} and neither {two} nor {three}"
+    :only_correct => "Only {one} correct"
+    :because => "{one} and {two} because they’re soft"
+    :all_above => "All of the above"
+    :vitamins => "Vitamins {one} and {two}"
+  }
+}
+
+fn Draft.options(self) -> List<Text> { metals + @extras.first_items(4).map(extra => extra.typed()) }
+
+fn Draft.typed(self, number: Int) -> Text {
+  var text = "Part {number}\n\n{if @has_number { "{number}. " } else { "" }}Which?"
+  for i, option in @options() {
+    star = if i == @star % @options().size { "*" } else { "" }
+    text.add(match @style {
+      :stop => "\n{star}{letter(i)}. {option}"
+      :bracket => "\n{letter(i).lower_ascii()}{star}){option}"
+      :brackets => "\n  ({letter(i)}) {option}\u{2003}{star}"
+      :pasted => "\r\n{letter(i)}:\u{a0}{star}{option}"
+    })
+  }
+
+  text
+}
+
+// What an option says, with no letters or positions. This shares no code with the shuffle.
+fn meaning(options: [Str], i: Int) -> Text {
+  if options[i].starts_with("Vitamins") { return options[i] }
+  if options[i] == "All of the above" {
+    return "({List.filled_by(i, above => meaning(options, above)).sorted().join(", ")})"
+  }
+
+  words = options[i].words().list().map(word => {
+    Text(if word.size == 1 and word[0] is 'A'..='H' { options[word[0] - 'A'] } else { word })
+  })
+
+  is_lopsided = words.has("but") or words.has("neither")
+  (if is_lopsided { words } else { words.sorted() }).join(" ")
+}
+
+fn meanings(options: [Str]) -> List<Text> {
+  List.filled_by(options.size, i => meaning(options, i)).sorted()
+}
+
+test "after any shuffles, each version means what was typed, and its key has the starred option" (
+  first: Draft,
+  second: Draft,
+  seeds: List<u16>,
+) {
+  var text = "{first.typed(1)}\n\n{second.typed(2)}"
+  for seed in seeds.first_items(3) { text = shuffled(Paper.read(text), seed) }
+  for number in 1..=3 {
+    printed = version(Paper.read(text), number) else panic("the paper is sound")
+    expect printed.blocks.size == 4
+    for i, draft in [first, second] {
+      expect printed.blocks[2 * i] == :heading("Part {i + 1}")
+      :question(_, _, on_sheet) = printed.blocks[2 * i + 1] else panic("a question comes next")
+      typed = draft.options()
+      (before, after) = (typed.map(it => it[..]), on_sheet.map(it => it[..]))
+      expect meanings(after) == meanings(before)
+      expect meaning(after, printed.answers[i]) == meaning(before, draft.star % before.size)
+    }
+  }
+}
+
+type Typed = blank | prose | numbered | option(Metal, Extra?, Bool)
+
+test "no jumble of lines makes a shuffle or a version panic" (lines: List<Typed>, seed: u16) {
+  text = lines.map(line => match line {
+    :blank => Text("")
+    :prose => "Which?"
+    :numbered => "1. Which?"
+    :option(place, extra, is_starred) =>
+      "{letter(place)}. {extra?.typed() else metals[place]}{if is_starred { "*" } else { "" }}"
+  })
+
+  typed = Paper.read(text.join("\n"))
+  expect shuffled(typed, seed).size == typed.typed().size
+  expect (version(typed, 2) is none) == (version(typed, 1) is none)
 }

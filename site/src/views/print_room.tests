@@ -129,3 +129,36 @@ test "a star within a line is printed as it was typed" {
     expect tab.texts(css(".stem")) == ["1. What is 2*3?"]
   }
 }
+
+test "the sample's key leads to each right answer in every version, and “Both” to its two" {
+  tab = open_tab("/")
+  tab.click("Print")
+  tab.click("Key")
+  keys = [2, 3, 4].map(column => tab.texts(css("tbody tr > :nth-child({column})")))
+
+  // Otherwise two columns could change places unnoticed.
+  expect keys[0] != keys[1] and keys[1] != keys[2] and keys[0] != keys[2]
+  for i, letters in keys {
+    tab.click("Version {i + 1}")
+    questions = List.filled_by(10, n => tab.texts(css(".question:nth-of-type({n + 1}) .option")))
+    answers = List.filled_by(10, n => wording_at(letters[n], questions[n]))
+    expect answers[..5] + answers[6..] == [
+      "amphibian",
+      "Carbon dioxide",
+      "Stomata",
+      "The tilt of the Earth brings longer days and steeper rays",
+      "Condenses the steam",
+      "They are usually shiny",
+      "exothermic, or heat-releasing, change",
+      "Venus",
+      "36",
+    ]
+
+    ["Both", one, "and", other] = answers[5].words().list() else panic("it's {answers[5]}")
+    expect [one, other].map(it => wording_at(it, questions[5])).sorted() == ["Copper", "Graphite"]
+  }
+}
+
+fn wording_at(label: Str, options: [Text]) -> Text {
+  options.filter_map(option => option.strip_prefix("{label}. ")).join(" | ")
+}

@@ -59,6 +59,7 @@ pub proof fn stars_change_no_guess(one: Paper, other: Paper) {
 
 pub fn Marked.outcome(self) -> Outcome {
   claim (result == :right) == (@attempt.guess is some(guess) and @key == :answer(guess.option))
+  claim (result == :blank) == (@key is :answer(_) and @attempt.guess is none)
   claim (result == :unmarked) == (@key is :faulty(_))
 
   :answer(answer) = @key else return :unmarked

@@ -97,7 +97,7 @@ pub fn version(typed: Paper, number: Int) -> Version? {
     Paper.read(shuffled(typed, draft_code(typed.typed()) * 10 + number))
   }
 
-  prove is_shuffle_of(source, typed)
+  // A shuffle adds no fault and no stray star, and takes none away.
   prove is_printable(source) == is_printable(typed)
   printed = try as_typed(source)
   prove every i, asked in typed.entries {

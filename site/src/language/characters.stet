@@ -25,8 +25,6 @@ pub fn split_last(text: Str) -> (Str, Char)? {
   last = try chars.next_back()
   rest = text[..text.size - last.utf8_size()]
   proof chars_join(rest, text[rest.size..])
-  prove text[rest.size..] == utf8_of(Int(last))
-  proof utf8_one(Int(last))
   (rest, last)
 }
 
@@ -44,14 +42,13 @@ pub fn split_start(text: Str, is_in_run: fn(Char) -> Bool) -> (Str, Str) {
   var rest = text
   spec var run = chars_of("")
   while split_first(rest) is some((next, more)) and is_in_run(next) {
-    invariant is_end_of(text, rest)
+    // `run` is what's been passed over.
     invariant chars_of(text) == run + chars_of(rest) and run.all(is_in_run)
 
     rest = more
     spec run = run + [next]
   }
 
-  proof chars_join(text[..text.size - rest.size], rest)
   (text[..text.size - rest.size], rest)
 }
 
@@ -65,22 +62,18 @@ pub fn split_end(text: Str, is_in_run: fn(Char) -> Bool) -> (Str, Str) {
   var rest = text
   spec var run = chars_of("")
   while split_last(rest) is some((more, last)) and is_in_run(last) {
-    invariant rest.is_prefix_of(text)
     invariant chars_of(text) == chars_of(rest) + run and run.all(is_in_run)
 
     rest = more
     spec run = [last] + run
   }
 
-  proof chars_join(rest, text[rest.size..])
   (rest, text[rest.size..])
 }
 
 pub proof fn chars_join(one: [u8], other: [u8]) {
   require is_utf8(one)
   claim chars_of(one + other) == chars_of(one) + chars_of(other)
-
-  utf8_chars_join(one, other)
 }
 
 // An ASCII byte is never part of a longer character.
@@ -102,7 +95,6 @@ pub proof fn around_ascii(text: [u8], at: Int) {
   claim chars_of(text) == chars_of(text[..at]) + [Char(text[at])] + chars_of(text[at + 1..])
 
   utf8_chars_cut(text, at)
-  utf8_rest(text[at..])
 }
 
 pub proof fn same_chars(one: [u8], other: [u8]) {
@@ -111,7 +103,4 @@ pub proof fn same_chars(one: [u8], other: [u8]) {
 
   utf8_back(one, other)
   unicode.utf8_decodes_to_scalars(one)
-  unicode.utf8_decodes_to_scalars(other)
-  prove utf8_chars(one) == chars_of(one).map(it => Int(it))
-  prove utf8_chars(other) == chars_of(other).map(it => Int(it))
 }

@@ -124,7 +124,6 @@ fn after_letter(typed: Str) -> (Int, Str)? {
 
   // "B.*frog" is no more an option than "B.frog" is, or a star would change what Hunch is shown.
   next = split_start(rest, it => it == '*').1
-  prove is_spaced(chars_of(rest)) == is_padding(chars_of(next).first() else ' ')
   if ends_label(stop, next) { (option, rest) } else { none }
 }
 

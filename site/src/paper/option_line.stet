@@ -76,7 +76,6 @@ pub proof fn has_one_cut(
     and tail == other_tail
 
   prove lead.size == other_lead.size
-  prove wording.size == other_wording.size
 }
 
 pub spec fn without_stars(text: [Char]) -> [Char] { text.filter(it => it != '*') }
@@ -113,7 +112,6 @@ pub proof fn takes_a_star(option: Int, lead: [Char], wording: [Char], tail: [Cha
 
   line = lead + wording + tail
   prove letter_at(['*'] + lead + wording + tail) == letter_at(line) + 1
-  prove letter_at(lead + wording + (tail + ['*'])) == letter_at(line)
 }
 
 // The two differ only where both have an option's letter.

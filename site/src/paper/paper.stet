@@ -62,9 +62,6 @@ pub fn typed_out(lines: [Line]) -> Text {
 
   pieces = lines.map(line => line.typed())
   text = pieces.join("\n")
-  prove if are_as_read(lines) { text.parts('\n') == lines.map(line => line.bytes()) } by {
-    splits_back(pieces.map(piece => piece.bytes))
-  }
 
   prove every paper: Paper {
     if are_as_read(lines) and paper.is_read_from(text) { paper.lines == lines }

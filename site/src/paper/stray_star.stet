@@ -54,7 +54,6 @@ fn has_star_at_edge(typed: Str) -> Bool {
   claim result == any at in 0..line.size { is_star_at_edge(line, at) }
   claim if typed.starts_with("*") or typed.ends_with("*") { result }
 
-  prove if typed.starts_with("*") { is_star_at_edge(line, 0) } by { around_ascii(typed, 0) }
   prove if typed.ends_with("*") { is_star_at_edge(line, line.size - 1) } by {
     around_ascii(typed, typed.size - 1)
   }

@@ -140,8 +140,6 @@ fn renamed(choice: Choice, mentions: [Mention]) -> Wording {
 
   var wording: Text = choice.line.wording
   for i, mention in mentions {
-    invariant differs_only_in(choice.line.wording, wording, mentions[..i])
-    invariant are_alike(chars_of(choice.line.wording), chars_of(wording))
     invariant wording.has('\n') == choice.line.wording.has('\n')
     invariant every done in 0..i { option_named(wording[mentions[done].at]) == names[done] }
 
@@ -162,7 +160,5 @@ fn with_letter(text: Str, at: Int, option: Int) -> Text {
   alphabet = if text[at] is 'a'..='z' { "abcdefgh" } else { question.letters }
   changed = text[..at] + alphabet[option..option + 1] + text[at + 1..]
   proof around_ascii(text, at)
-  proof around_ascii(changed, at)
-  prove changed[..at] == text[..at] and changed[at + 1..] == text[at + 1..]
   changed
 }

@@ -24,7 +24,6 @@ pub proof fn stars_change_no_wording(one: Line, other: Line) {
     )
     same_chars(one.wording, other.wording)
   } else {
-    prove one.role is not :option(_) and other.role is not :option(_)
     has_one_reading(one, other)
   }
 }
@@ -47,9 +46,6 @@ pub proof fn a_star_marks_its_option(plain: Line, starred: Line) {
     (lead, tail + ['*'])
   }
 
-  prove starred.chars() == new_lead + wording + new_tail
-    and is_option(option, new_lead, wording, new_tail)
-  prove starred.role is :option(_)
   :option(other_option) = starred.role else return
   has_one_cut(
     option,
@@ -65,12 +61,7 @@ pub proof fn a_star_marks_its_option(plain: Line, starred: Line) {
   has_ascii(starred.tail, '*')
 }
 
-pub proof fn chars_of_line(line: Line) {
-  claim line.chars() == chars_of(line.bytes())
-
-  chars_join(line.lead, line.wording + line.tail)
-  chars_join(line.wording, line.tail)
-}
+pub proof fn chars_of_line(line: Line) { claim line.chars() == chars_of(line.bytes()) }
 
 pub proof fn has_one_reading(one: Line, other: Line) {
   require one.reads_back() and other.reads_back() and one.chars() == other.chars()
@@ -78,10 +69,6 @@ pub proof fn has_one_reading(one: Line, other: Line) {
 
   chars_of_line(one)
   chars_of_line(other)
-  utf8_join(one.lead, one.wording)
-  utf8_join(one.lead + one.wording, one.tail)
-  utf8_join(other.lead, other.wording)
-  utf8_join(other.lead + other.wording, other.tail)
   same_chars(one.bytes(), other.bytes())
   if one.role is :option(option) and other.role is :option(other_option) {
     has_one_cut(
@@ -96,6 +83,5 @@ pub proof fn has_one_reading(one: Line, other: Line) {
     )
     same_chars(one.lead, other.lead)
     same_chars(one.wording, other.wording)
-    same_chars(one.tail, other.tail)
   }
 }

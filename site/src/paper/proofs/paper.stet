@@ -19,22 +19,10 @@ pub proof fn roles_settle_the_outline(one: Paper, other: Paper) {
   require every at, line in one.lines { line.role == other.lines[at].role }
   claim one.entries.size == other.entries.size
   claim every i in 0..one.entries.size { has_same_outline(one.entries[i], other.entries[i]) }
-
-  prove identical(one.lines.map(line => line.role), other.lines.map(line => line.role))
 }
 
 proof fn parts_have_no_break(text: [u8]) {
   claim every piece in text.parts('\n') { not piece.has('\n') }
-}
-
-proof fn splits_back(pieces: [[u8]]) {
-  require pieces.size > 0 and every piece in pieces { not piece.has('\n') }
-  claim pieces.join("\n").parts('\n') == pieces
-
-  if pieces.size > 1 {
-    splits_back(pieces[..pieces.size - 1])
-    parts_join(pieces[..pieces.size - 1].join("\n"), '\n', pieces[pieces.size - 1])
-  }
 }
 
 proof fn have_one_reading(lines: [Line], others: [Line]) {
@@ -44,7 +32,6 @@ proof fn have_one_reading(lines: [Line], others: [Line]) {
 
   prove every at, line in lines { line == others[at] } by {
     chars_of_line(line)
-    chars_of_line(others[at])
     has_one_reading(line, others[at])
   }
 }

@@ -79,6 +79,12 @@ pub fn Entry.has_line(self, at: Int) -> Bool { @first_line() <= at <= @last_line
 
 // This is all that a candidate is shown.
 pub fn Entry.question(self) -> Question {
+  claim result.number == @number
+  claim result.stem.size == @stem.size
+    and every i, row in @stem { result.stem[i] == row.line.wording }
+  claim result.options.size == @options.size
+    and every i, row in @options { result.options[i] == row.line.wording }
+
   Question {
     number: @number,
     stem: @stem.map(row => row.line.wording),

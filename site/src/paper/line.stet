@@ -1,10 +1,9 @@
 // Takes one typed line apart, into its wording and the label and stars around that.
 import ../language/characters {
-  chars_join, chars_of, has_ascii, same_chars, is_end_of, split_end, split_first, split_start,
+  chars_join, chars_of, has_ascii, is_end_of, same_chars, split_end, split_first, split_start,
 }
 import ./option_line {
-  has_one_cut, needs_no_star, takes_a_star, without_stars, is_option, is_spaced, letter_at,
-  option_on, stop_at,
+  has_one_cut, is_option, letter_at, needs_no_star, option_on, stop_at, takes_a_star, without_stars,
 }
 import ./question { Wording, option_lettered }
 import ./stray_star
@@ -18,7 +17,11 @@ pub data Line { role: Role, lead: Text, wording: Wording, tail: Text }
 
 const digits = ascii_set("0123456789")
 
-pub fn Line.is_starred(self) -> Bool { @lead.has('*') or @tail.has('*') }
+pub fn Line.is_starred(self) -> Bool {
+  claim result == (@lead + @tail).has('*')
+
+  @lead.has('*') or @tail.has('*')
+}
 
 pub fn Line.typed(self) -> Text { @lead + @wording + @tail }
 

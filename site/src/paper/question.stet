@@ -11,7 +11,12 @@ pub type Wording = Text where not it.starts_with("*") and not it.ends_with("*")
 pub data Question { number: Int, stem: List<Wording>, options: List<Wording> }
 
 // A ninth option has no letter. Its question is reported as faulty, but it's still drawn.
-pub fn letter(option: Int) -> Str { letters.slice(option, option + 1) else "?" }
+pub fn letter(option: Int) -> Str {
+  // The sheets and the key use the same letters as "Both A and C" does.
+  claim if 0 <= option < 8 { result.size == 1 and option_named(result[0]) == option }
+
+  letters.slice(option, option + 1) else "?"
+}
 
 expect letter(0) == "A" and letter(7) == "H" and letter(8) == "?"
 

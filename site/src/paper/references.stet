@@ -17,6 +17,8 @@ const lettered_things =
   word_set("class figure grade group hepatitis line note point sample section type vitamin zone")
 
 pub fn Reference.mentions(self) -> List<Mention> {
+  claim if self is :by_letter(found) { result == found } else { result.is_empty() }
+
   if self is :by_letter(found) { found } else { [] }
 }
 

@@ -48,31 +48,34 @@ The clues are rules of thumb for English. They match words and not meanings, so 
 
 ## Its rules
 
-The proofs are about calls that return. That no text makes the page panic is only tested.
+The proofs are about calls that return. That no text makes the page panic is only tested. All that the page draws is only tested too, from the highlights to the printed sheets and their key, and so are saving, undo and the chart.
 
 **The candidate never sees the answer key.**
 - Proved: two papers whose questions have the same numbers and wording get the same clues and guesses, wherever their stars are.
-- Only tested: that an option is read the same with its star as without. A stray star marks no answer.
+- Proved, from the typed text: two papers that differ only in the stars around their options' labels and wording have the same questions, and so get the same guesses. A star that's typed before or after an option with some wording is such a star, and stars that option.
+- A stray star marks no answer, and may change what's read. "(*b) frog" isn't an option, though "(b) frog" is.
 
 **Every guess names its clue.**
-- Proved: there's a guess just when a clue was found, the guess is one of those clues, and no other option has more of them.
+- Proved: there's a guess just when a clue was found, the guess is one of those clues, and no other option has more of them. A tie goes to the clue that's higher in the table.
 - Only tested: finding the clues, and what's said about them.
 
 **A shuffle keeps the right answer with its text, and updates options like "both A and C".**
-- Proved: reordering a question's options loses and repeats none. Each keeps its star or its lack of one, and keeps its wording unless it was found to name others. The step that moves references leaves each leading to the same option.
-- Only tested: finding those references and handing them to that step, writing the new letters and labels, and putting the lines back in the paper. A test on generated questions checks that every option still means what it did.
-- "None of the above" stays put, and nothing moves past it. "Both A and C" only changes places with options of its own kind. "Vitamins A and C" isn't rewritten. If it's unclear whether letters name options, as with blood groups, the question isn't shuffled and the page says so. This too goes by rules of thumb, so read over any unusual options after a shuffle.
+- Proved, of the new text as the page reads it again: it has the same questions, numbers, stems and headings. No option is lost or repeated, and the same one is starred. Each keeps its wording, but for the letters that were found to name others. Those now name the same options in their new places, in the same case. They stay in their order, unless the option was found to be a plain list.
+- Proved: a faulty question is left as it was, and so is one that was found to be unclear. An option that was found to depend on its place, like "None of the above", stays put, and nothing moves past it.
+- Only tested: all of that finding, which goes by rules of thumb, so read over any unusual options after a shuffle. A test on generated papers checks that every option still means what it did, after several shuffles and printing. It's also only tested that a shuffle moves anything, and that "Both A and C" only changes places with options of its own kind.
+- "Vitamins A and C" isn't rewritten. A plain list like "C and A" is tidied to "A and C", but "C and neither B nor A" isn't. If it's unclear whether letters name options, as with blood groups or "Only A correct", the question isn't shuffled and the page says so.
 
 **Each question has exactly one starred answer.** You can type anything, but a question that breaks this is flagged, isn't scored or shuffled, and stops the paper from being printed.
-- Proved: a question has an answer just when it passes the layout checks and exactly one option is starred, and the answer is that option. The score is out of those questions, and counts the guesses that match. A version for printing exists just when all its questions have an answer and no star is stray, and its key lists those.
-- Only tested: splitting the text into questions, finding the stars, the layout checks, and that a shuffle skips a faulty question.
+- Proved: which lines are options, where their wording begins and ends, and that each of them is in just one question. A question has an answer just when it has a stem, no stray line, and two options or more, lettered in order and none empty, of which exactly one is starred, at one end. The answer is that option. The score is out of those questions, and counts the guesses that match.
+- Only tested: reading a question's number, which question a line goes to, which prose is a stem, a heading or a stray line, and which fault is named.
+
+**Every version has the questions that were typed, and its key leads to their answers.**
+- Proved: all three versions exist just when every question has an answer and no star is stray. Each has every question once and in order, with its number and its whole stem. The options are as typed in version 1, and otherwise keep all that's proved of a shuffle's order and wording. The key gives the place of the starred option on that version's sheet.
+- Only tested: that the headings are printed, each in its place, and the draft number.
 
 **No stray star, and no answer's star, is on a candidates' copy.** A line that isn't read as an option, such as a heading or a line of a stem, has a stray star if a star begins or ends it (spaces aside), or stands beside a single letter that opens it as a label would, as in `B*.frog`, `B.*frog`, `(*b) frog` or `J. *frog`. The margin says "stray star", and Print refuses, shows the line and says how to mend it. So a bullet or a footnote needs another mark, like • or †. Any other star within a line, as in `2*3` or `a*b`, is wording and prints as typed, even if you meant it for an answer. A stray star doesn't stop a question from being scored or shuffled.
-- Proved: no heading or stem line of any version is one that this rule flags.
+- Proved: a line is flagged just when it's as described here, and no heading or stem line of any version is such a line.
 - Checked on every call: an option's wording, which is all of it that's printed, neither begins nor ends with a star.
-- Only tested: that the rule flags the lines described here.
-
-All that the page draws is only tested, and so are saving, undo and the chart.
 
 ## The code
 
@@ -81,10 +84,12 @@ It's all in site/src. desk.stet has the state, app.stet and views/ draw it, and 
 | Where | What |
 |-|-|
 | paper/ | Reads the text into questions, stars and references |
-| language/, clues/ | English, and a file for each kind of clue |
+| language/, clues/ | Characters, English, and a file for each kind of clue |
 | candidate.stet, marking.stet | Guessing without the key, and then marking with it |
 | shuffle/, printout.stet | New orders, and the versions to print |
 | markup.stet, work.stet, sample.stet | The highlights, what's saved, and the sample with its fixes |
+
+To see what the proofs mean by an option and by a shuffle, read paper/option_line.stet and shuffle/promise.stet. The longer lemmas are in paper/proofs/ and shuffle/proofs/.
 
 It uses Stet's look, icons, tabs, dialog, toasts, tooltips, uploads, extra/undo, and extra/data_table for the key. These parts were left:
 - extra/code_view's `CodeField` doesn't wrap lines and has one kind of mark, where a paper needs wrapped prose, six colors and a margin.

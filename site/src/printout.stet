@@ -111,7 +111,11 @@ pub fn version(typed: Paper, number: Int) -> Version? {
 }
 
 spec fn is_printable(typed: Paper) -> Bool {
-  (every asked in typed.entries { has_an_answer(asked) }) and every line in typed.lines {
+  (every asked in typed.entries { has_an_answer(asked) }) and have_no_stray_star(typed.lines)
+}
+
+spec fn have_no_stray_star(lines: [Line]) -> Bool {
+  every line in lines {
     line.role is :option(_) or not stray_star.is_stray(chars_of(line.bytes()))
   }
 }
@@ -163,14 +167,14 @@ fn as_typed(typed: Paper) -> Version? {
 
 fn blocks_of(typed: Paper) -> List<Block> {
   claim shows_all(result, typed.entries)
-  claim if not typed.has_stray_star() {
+  claim if have_no_stray_star(typed.lines) {
     every block in result { not shows_stray_star(block) }
   }
 
   var blocks = List<Block>(), next_line = 0
   for i, asked in typed.entries {
     invariant shows_all(blocks, typed.entries[..i])
-    invariant if not typed.has_stray_star() {
+    invariant if have_no_stray_star(typed.lines) {
       every block in blocks { not shows_stray_star(block) }
     }
 
@@ -184,7 +188,7 @@ fn blocks_of(typed: Paper) -> List<Block> {
 
 fn headings_in(lines: [Line]) -> List<Block> {
   claim questions_in(result).is_empty()
-  claim if not lines.any(line => line.has_stray_star()) {
+  claim if have_no_stray_star(lines) {
     every block in result { not shows_stray_star(block) }
   }
 
@@ -193,6 +197,9 @@ fn headings_in(lines: [Line]) -> List<Block> {
 
 fn block_of(asked: Entry) -> Block {
   claim result.shows(asked)
+  claim if every row in asked.stem { not stray_star.is_stray(chars_of(row.line.bytes())) } {
+    not shows_stray_star(result)
+  }
 
   added_number = if asked.stem[0].line.role is :numbered(_) { none } else { some(asked.number) }
   :question(added_number, asked.stem.map(row => row.line.typed()), asked.question().options)

@@ -42,6 +42,9 @@ pub fn split_start(text: Str, is_in_run: fn(Char) -> Bool) -> (Str, Str) {
   var rest = text
   spec var run = chars_of("")
   while split_first(rest) is some((next, more)) and is_in_run(next) {
+    // `rest` is always the end of the text.
+    invariant is_end_of(text, rest)
+
     // `run` is what's been passed over.
     invariant chars_of(text) == run + chars_of(rest) and run.all(is_in_run)
 
@@ -49,6 +52,8 @@ pub fn split_start(text: Str, is_in_run: fn(Char) -> Bool) -> (Str, Str) {
     spec run = run + [next]
   }
 
+  // So the run is the part before `rest`.
+  proof chars_join(text[..text.size - rest.size], rest)
   (text[..text.size - rest.size], rest)
 }
 

@@ -13,6 +13,8 @@ pub const advice = "If a star marks an answer, put a space after each label, lik
 // This is the rule in README.md. A star is stray if it begins or ends such a line, spaces aside, or
 // is in what looks like a letter's label.
 pub spec fn is_stray(line: [Char]) -> Bool {
+  opaque
+
   (any at in 0..line.size { is_star_at_edge(line, at) }) or any letter in 0..line.size {
     any end in letter + 1..=line.size { is_starred_label(line, letter, end) }
   }

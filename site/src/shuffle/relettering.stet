@@ -15,6 +15,8 @@ const label_letters = ascii_set("ABCDEFGHabcdefgh")
 pub spec fn is_renamed(before: Str, after: Str, mentions: [Mention], names: [Int]) -> Bool {
   opaque
 
+  claim if result { after.size == before.size }
+
   if not differs_only_in(before, after, mentions) { return false }
   written = mentions.map(mention => option_named(after[mention.at]) else -1)
   written == names or (is_plain_list(before, mentions) and is_permutation(written, names))

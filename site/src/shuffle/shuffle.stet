@@ -9,7 +9,7 @@ import ./order { Order }
 import ./promise {
   has_an_answer, is_reordering, is_reordering_by, is_same_question, is_shuffle_of, keeps_sides,
 }
-import ./relettering { reletter }
+import ./relettering { is_starred_alike, reletter }
 
 part proofs/shuffle
 
@@ -106,6 +106,13 @@ fn shuffled_options(asked: Entry, edit rng: Rng) -> List<Line> {
   order = Order.at_random(groups(referring), edit rng)
   options = reletter(asked.options.map(row => row.line), mentions, order)
   prove keeps_sides(order, referring)
+
+  // Each place has the option that came from its source, with that one's star.
+  prove every place, line in options {
+    is_starred_alike(asked.options[order.sources[place]].line, line)
+      and line.wording.size == asked.options[order.sources[place]].line.wording.size
+  }
+
   prove every answer in 0..asked.options.size {
     if asked.has_answer(answer) {
       is_answer_among(options, order.places[answer])

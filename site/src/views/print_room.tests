@@ -162,3 +162,12 @@ test "the sample's key leads to each right answer in every version, and â€œBothâ
 fn wording_at(label: Str, options: [Text]) -> Text {
   options.filter_map(option => option.strip_prefix("{label}. ")).join(" | ")
 }
+
+test "an answer whose wording begins or ends with a star of its own isn't printed without it" {
+  tab = open_tab("/")
+  tab.type("Your paper", "1. Which is best?\nA. p\n{each("*B. *p", "B. p* *")}")
+  expect tab.texts(css(".margin .tag")) == ["B is starred twice"]
+  tab.click("Print")
+  expect not tab.is_visible("Print this sheet")
+  expect tab.has_text(css(".printed"), "put that in quotes")
+}

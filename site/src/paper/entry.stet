@@ -102,13 +102,13 @@ pub spec fn Entry.has_answer(self, answer: Int) -> Bool {
 pub spec fn Entry.option_lines(self) -> [Line] { @options.map(row => row.line) }
 
 // There are two options or more, lettered in order and none of them empty, and just this one has a
-// star, at one end.
+// star. Only wording is printed, so a second star outside that would be lost.
 pub spec fn is_answer_among(options: [Line], answer: Int) -> Bool {
   options.size >= 2 and 0 <= answer < options.size and every i, line in options {
     line.role == :option(i)
       and line.wording.size > 0
       and if i == answer {
-        line.lead.has('*') != line.tail.has('*')
+        line.lead.count_of('*') + line.tail.count_of('*') == 1
       } else {
         not line.lead.has('*') and not line.tail.has('*')
       }

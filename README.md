@@ -18,7 +18,7 @@ Type or paste questions as ordinary text, and star each right answer. The page o
     *B. amphibian
     C. mammal
 
-- A question has two to eight options, each on one line, labeled like `A.`, `a)` or `(a)`, with a space after the full stop. The star goes beside the letter or at the end of the line. Numbers are optional, and other lines are headings.
+- A question has two to eight options, each on one line, labeled like `A.`, `a)` or `(a)`, with a space after the full stop. One star goes beside the letter or at the end of the line, so put wording like “A\*” or “\*p” in quotes. Numbers are optional, and other lines are headings.
 - Click a question, a note in the margin or a row of the answer sheet for Hunch's reasons and some advice.
 - **Shuffle options** reorders them in your text. Undo reverses that, like any other change.
 - **Print** has three versions of the paper without the stars, and a separate key.
@@ -66,7 +66,7 @@ The proofs are about calls that return. That no text makes the page panic is onl
 - "Vitamins A and C" isn't rewritten. A plain list like "C and A" is tidied to "A and C", but "C and neither B nor A" isn't. If it's unclear whether letters name options, as with blood groups or "Only A correct", the question isn't shuffled and the page says so.
 
 **Each question has exactly one starred answer.** You can type anything, but a question that breaks this is flagged, isn't scored or shuffled, and stops the paper from being printed.
-- Proved: which lines are options, where their wording begins and ends, and that each of them is in just one question. A question has an answer just when it has a stem, no stray line, and two options or more, lettered in order and none empty, of which exactly one is starred, at one end. The answer is that option. The score is out of those questions, and counts the guesses that match.
+- Proved: which lines are options, where their wording begins and ends, and that each of them is in just one question. A question has an answer just when it has a stem, no stray line, and two options or more, lettered in order and none empty, of which exactly one is starred, and with one star. The answer is that option. The score is out of those questions, and counts the guesses that match.
 - Only tested: reading a question's number, which question a line goes to, which prose is a stem, a heading or a stray line, and which fault is named.
 
 **Every version has the questions that were typed, and its key leads to their answers.**

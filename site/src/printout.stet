@@ -152,8 +152,11 @@ fn as_typed(typed: Paper) -> Version? {
 
   claim (result is not none) == is_printable(typed)
 
-  // The sheet has every question, once and in order.
+  // The sheet has every question, once and in order, and the key has its starred option.
   claim if result is some(printed) { shows_all(printed.blocks, typed.entries) }
+  claim if result is some(printed) {
+    every i, asked in typed.entries { asked.has_answer(printed.answers[i]) }
+  }
 
   if typed.has_stray_star() { return none }
   var answers = List<Int>()

@@ -140,8 +140,9 @@ fn Entry.layout_fault(self) -> Fault? {
     if row.line.role != :option(i) { return :mislettered(i) }
     if row.line.wording.is_empty() { return :empty_option(i) }
 
-    // In "*B. A*", one star is probably part of the wording, and would be lost in print.
-    if row.line.lead.has('*') and row.line.tail.has('*') { return :starred_twice(i) }
+    // In "*B. A*" or "*B. *p", one star is probably part of the wording, and would be lost in
+    // print.
+    if row.line.star_count() > 1 { return :starred_twice(i) }
   }
 
   if @has_stray_line { :stray_line } else { none }

@@ -23,6 +23,13 @@ pub fn Line.is_starred(self) -> Bool {
   @lead.has('*') or @tail.has('*')
 }
 
+// Those within the wording don't count.
+pub fn Line.star_count(self) -> Int {
+  claim result == @lead.count_of('*') + @tail.count_of('*')
+
+  (@lead + @tail).bytes.count(byte => byte == '*')
+}
+
 pub fn Line.typed(self) -> Text { @lead + @wording + @tail }
 
 pub fn Line.has_stray_star(self) -> Bool {

@@ -33,7 +33,7 @@ spec fn differs_only_in(before: [u8], after: [u8], mentions: [Mention]) -> Bool 
 }
 
 pub spec fn is_starred_alike(one: Line, other: Line) -> Bool {
-  one.lead.has('*') == other.lead.has('*') and one.tail == other.tail
+  one.lead.count_of('*') == other.lead.count_of('*') and one.tail == other.tail
 }
 
 spec fn is_same_case(one: u8, other: u8) -> Bool {
@@ -119,7 +119,7 @@ fn written(choice: Choice, place: Int, mentions: [Mention]) -> Line {
 }
 
 fn relabeled(lead: Str, option: Int) -> Text {
-  claim result.has('*') == lead.has('*')
+  claim result.count_of('*') == lead.count_of('*')
   claim result.has('\n') == lead.has('\n') and are_alike(chars_of(lead), chars_of(result))
   claim chars_of(result).any(it => option_named(Int(it)) == option)
 

@@ -171,3 +171,14 @@ test "an answer whose wording begins or ends with a star of its own isn't printe
   expect not tab.is_visible("Print this sheet")
   expect tab.has_text(css(".printed"), "put that in quotes")
 }
+
+test "a zero-width space from a paste hides no star" {
+  tab = open_tab("/")
+  tab.type("Your paper", "1. {planet}\n\nA frog is an\n\u{200b}A. reptile\n\u{200b}*B. amphibian")
+  tab.click("Print")
+  expect not tab.screen().has('*') and tab.count(css(".option")) == 4
+
+  tab.click("Write")
+  tab.type("Your paper", "1. {planet}\nC. Saturn*\u{200b}")
+  expect tab.texts(css(".margin .tag")) == ["2 stars"]
+}

@@ -12,13 +12,19 @@ pub spec fn option_named(letter: Int) -> Int? {
   }
 }
 
-pub spec fn is_indent(character: Char) -> Bool { character is ' ' | '\t' | '\r' | '\u{a0}' | '*' }
+// Whatever a reader can't see counts as a space: one of no width, a word joiner, a byte order mark,
+// or a mark that sets the direction of the text.
+pub spec fn is_unseen(character: Char) -> Bool {
+  character.is_space()
+    or character is '\u{200b}' | '\u{2060}' | '\u{feff}'
+    or character is '\u{200e}' | '\u{200f}' | '\u{202a}'..='\u{202e}' | '\u{2066}'..='\u{2069}'
+}
 
-pub spec fn is_space_or_star(character: Char) -> Bool { character.is_space() or character == '*' }
+pub spec fn is_space_or_star(character: Char) -> Bool { is_unseen(character) or character == '*' }
 
 // An option's letter comes after any spaces and stars, and perhaps a bracket.
 pub spec fn letter_at(line: [Char]) -> Int {
-  start = line.find_where(it => not is_indent(it)) else line.size
+  start = line.find_where(it => not is_space_or_star(it)) else line.size
   if line.get(start) == '(' { start + 1 } else { start }
 }
 
@@ -30,7 +36,7 @@ pub spec fn stop_at(line: [Char]) -> Int {
 // A full stop or a colon needs a space after it, and a star won't do for one.
 pub spec fn is_spaced(rest: [Char]) -> Bool {
   next = rest.find_where(it => it != '*') else return true
-  is_indent(rest[next])
+  is_space_or_star(rest[next])
 }
 
 // Which option a line is, if it's one at all.
@@ -86,15 +92,15 @@ pub proof fn needs_no_star(option: Int, lead: [Char], wording: [Char], tail: [Ch
   claim is_option(option, without_stars(lead), wording, without_stars(tail))
 
   line = lead + wording + tail
-  start = line.find_where(it => not is_indent(it)) else line.size
+  start = line.find_where(it => not is_space_or_star(it)) else line.size
   (letter, stop) = (letter_at(line), stop_at(line))
   (indent, label, gap) = (lead[..start], lead[start..stop + 1], lead[stop + 1..])
   prove lead == indent + label + gap
   prove without_stars(lead) == without_stars(indent) + without_stars(label) + without_stars(gap)
   prove without_stars(label) == lead[start..letter + 1] + [lead[stop]]
   plain = without_stars(lead) + wording + without_stars(tail)
-  prove without_stars(indent).all(is_indent)
-  prove plain.find_where(it => not is_indent(it)) == without_stars(indent).size
+  prove without_stars(indent).all(is_space_or_star)
+  prove plain.find_where(it => not is_space_or_star(it)) == without_stars(indent).size
   prove letter_at(plain) == without_stars(indent).size + letter - start
   prove stop_at(plain) == letter_at(plain) + 1
   prove plain[stop_at(plain) + 1..] == without_stars(gap) + wording + without_stars(tail)

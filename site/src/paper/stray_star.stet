@@ -4,6 +4,7 @@ import unicode
 import ../language/characters {
   around_ascii, chars_of, has_ascii, split_end, split_first, split_last, split_start,
 }
+import ./option_line { is_unseen }
 
 pub const label = "stray star"
 
@@ -19,8 +20,6 @@ pub spec fn is_stray(line: [Char]) -> Bool {
     any end in letter + 1..=line.size { is_starred_label(line, letter, end) }
   }
 }
-
-spec fn is_unseen(character: Char) -> Bool { character.is_space() or character == '\u{feff}' }
 
 spec fn is_star_at_edge(line: [Char], at: Int) -> Bool {
   require 0 <= at < line.size

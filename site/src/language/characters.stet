@@ -5,6 +5,16 @@ import unicode
 // A Text is bytes to the prover, and a space may be several of those.
 pub spec fn chars_of(text: [u8]) -> [Char] { utf8_chars(text).map(code => Char.of(code) else '?') }
 
+// Text that's pasted brings along no-break and zero-width spaces, byte order marks and marks of
+// direction. The joiners U+200C and U+200D aren't blank, since they can change a letter's shape.
+pub fn is_blank(character: Char) -> Bool {
+  match character {
+    '\u{200b}' | '\u{200e}' | '\u{200f}' | '\u{2060}' | '\u{feff}' => true
+    '\u{202a}'..='\u{202e}' | '\u{2066}'..='\u{2069}' => true
+    else => character.is_space()
+  }
+}
+
 pub fn split_first(text: Str) -> (Char, Str)? {
   claim (result is none) == text.is_empty()
   claim if result is some((first, rest)) {

@@ -1,6 +1,7 @@
 // Takes one typed line apart, into its wording and the label and stars around that.
 import ../language/characters {
-  chars_join, chars_of, has_ascii, is_end_of, same_chars, split_end, split_first, split_start,
+  chars_join, chars_of, has_ascii, is_blank, is_end_of, same_chars, split_end, split_first,
+  split_start,
 }
 import ./option_line {
   has_one_cut, is_option, letter_at, needs_no_star, option_on, stop_at, takes_a_star, without_stars,
@@ -77,15 +78,15 @@ pub fn Line.read(typed: Str) -> Line {
   claim if result.role is :option(_) { result.is_option() }
 
   (role, after_label) = read_label(typed)
-  rest = split_start(after_label, is_outside_wording).1
-  (wording, tail) = split_end(rest, is_outside_wording)
+  rest = split_start(after_label, is_padding).1
+  (wording, tail) = split_end(rest, is_padding)
   lead = typed[..typed.size - rest.size]
   proof chars_join(lead, rest)
   Line { role, lead, wording, tail }
 }
 
 // No kind of space may hide a star at either end of the wording, where it would be printed.
-fn is_outside_wording(character: Char) -> Bool { character == '*' or character.is_space() }
+fn is_padding(character: Char) -> Bool { character == '*' or is_blank(character) }
 
 // Returns the line's role, and what follows its label.
 fn read_label(typed: Str) -> (Role, Str) {
@@ -149,6 +150,3 @@ fn skip_one(text: Str, skipped: Char) -> Str {
 fn ends_label(stop: Char, rest: Str) -> Bool {
   stop == ')' or (stop is '.' | ':' and is_padding(split_first(rest)?.0 else ' '))
 }
-
-// Word processors put no-break spaces after a list's labels, and they come along in a paste.
-fn is_padding(character: Char) -> Bool { character is ' ' | '\t' | '\r' | '\u{a0}' | '*' }

@@ -2,7 +2,7 @@
 // show the candidates the answer.
 import unicode
 import ../language/characters {
-  around_ascii, chars_of, has_ascii, split_end, split_first, split_last, split_start,
+  around_ascii, chars_of, has_ascii, is_blank, split_end, split_first, split_last, split_start,
 }
 import ./option_line { is_unseen }
 
@@ -88,6 +88,3 @@ fn has_starred_label(typed: Str) -> Bool {
   prove is_label == is_starred_label(line, at, label_end)
   is_label
 }
-
-// A byte order mark can't be seen either, and comes along where two files were joined.
-fn is_blank(character: Char) -> Bool { character.is_space() or character == '\u{feff}' }

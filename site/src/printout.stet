@@ -61,9 +61,19 @@ spec fn shows_stray_star(block: Block) -> Bool {
   }
 }
 
-// This changes with the text. It seeds the shuffles, so that no two papers are shuffled alike, and
-// it's printed on each sheet, so that a key from another draft can be told apart.
-pub fn draft_code(text: Str) -> Int {
+// This is printed on each sheet, so that a key from another draft can be told apart. It goes by the
+// versions too, since a later release of the page may shuffle the same text in another way.
+pub fn draft_number(text: Str, versions: [Version]) -> Int {
+  var all = Text(text)
+  for block in versions.flat_map(printed => printed.blocks) {
+    if block is :question(_, _, options) { all.add(options.join("\n")) }
+  }
+
+  checksum(all)
+}
+
+// This seeds the shuffles too, so that no two papers are shuffled alike.
+fn checksum(text: Str) -> Int {
   var code = 0
   for byte in text.bytes { code = (code * 257 + byte) % 999_983 }
 
@@ -94,7 +104,7 @@ pub fn version(typed: Paper, number: Int) -> Version? {
   source = if number == 1 {
     copy typed
   } else {
-    Paper.read(shuffled(typed, draft_code(typed.typed()) * 10 + number))
+    Paper.read(shuffled(typed, checksum(typed.typed()) * 10 + number))
   }
 
   // A shuffle adds no fault and no stray star, and takes none away.

@@ -65,6 +65,16 @@ test "a sheet has each heading in its place, around the questions" {
   expect printed.answers == [1, 0]
 }
 
+test "the same text has another draft number if its versions come out differently" {
+  text = "1. Why?\n*A. So\nB. No\nC. Oh"
+  [first, second] = [1, 2].filter_map(number => version(Paper.read(text), number)) else {
+    panic("the paper is sound")
+  }
+
+  expect draft_number(text, [first, second]) != draft_number(text, [first, first])
+  expect draft_number(text, [first, second]) != draft_number(text, [second, first])
+}
+
 // The proofs take on trust which letters name options, and which lists may be sorted. This checks
 // both from the printed words, after the writer has shuffled a few times herself.
 type Metal = Int where 0 <= it < 4

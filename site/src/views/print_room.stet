@@ -54,7 +54,7 @@ view Faults(on.mend: Int) {
 
 view Sheets(versions: [Version]) {
   var sheet = Sheet.version(1)
-  live code = printout.draft_code(desk.text).zero_pad(6)
+  live code = printout.draft_number(desk.text, versions).zero_pad(6)
 
   <div class="controls">
     <div class="segmented" role="group" aria-label="Sheet">

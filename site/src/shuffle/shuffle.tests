@@ -65,6 +65,16 @@ test "nothing moves past “both of the above”" {
     == ["A. Zinc | B. Tin | *C. Both of the above | D. Oak"]
 }
 
+test "“all of the previous” and “all three” stay below the options that they mean" {
+  last = each("All of the previous", "None of the aforementioned", "All three")
+  expect outcomes("A. Tin | B. Zinc | C. Lead | *D. {last}").all(it => it.ends_with("*D. {last}"))
+}
+
+test "“same as above” stays just under the option that it means" {
+  options = "A. Oak | B. Heated tin | *C. {each("Same as above", "As above, but cooled")}"
+  expect outcomes(options) == [options]
+}
+
 test "letters that aren't options are left alone" {
   expect outcomes("*A. Vitamins A and B | B. Iron") == ["A. Iron | *B. Vitamins A and B"]
 }

@@ -32,6 +32,11 @@ pub fn references(asked: Question) -> List<Reference> {
       and every mention in reference.mentions() { result.get(mention.option) == Reference.plain }
   }
 
+  // What the clues know to be about other options, a shuffle never takes for plain wording.
+  claim every i, option in asked.options {
+    if speaks_of_others(option) returns true { result[i] != :plain }
+  }
+
   found = asked.options.map(option => reference_in(Phrase(option)))
   found.map(reference => match reference {
     :by_letter(mentions) if not name_options(mentions, asked, found) => :unclear

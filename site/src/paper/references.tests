@@ -111,3 +111,39 @@ test "no change of letters makes a reference pass for plain wording" {
 
   expect misread == []
 }
+
+const pointers: List<Text> = [
+  "above", "below", "preceding", "previous", "foregoing", "aforementioned", "earlier", "prior",
+]
+
+test "however an option points at the others as a whole, it isn't plain wording" {
+  pointer = pointers[each(0..pointers.size)]
+  for amount in ["All", "None of", "Any of", "Neither of", "Each of", "More than one of"] {
+    for others in [pointer, "the {pointer}", "the {pointer} options", "the answers {pointer}"] {
+      for ending in ["", ".", " is correct"] {
+        expect fourth("{amount} {others}{ending}") is :by_position | :unclear
+      }
+    }
+  }
+}
+
+// Staying put isn't enough for these, since it matters which option is where.
+test "however an option points at some of the others, it's unclear" {
+  pointer = pointers[each(0..pointers.size)]
+  pattern = each(
+    "The % option",
+    "The option %",
+    "The two %",
+    "The % two are right",
+    "The % one",
+    "Same as the %",
+    "The first of the %",
+    "The last of the % answers",
+  )
+  expect fourth(pattern.replace("%", pointer)) == :unclear
+}
+
+test "words of place that are about the subject don't stop a shuffle" {
+  option = each("18 and above", "An hour earlier", "Below", "The previous king", "Above the knee")
+  expect fourth(option) != :unclear
+}

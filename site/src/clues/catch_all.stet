@@ -5,7 +5,9 @@ import ./clue { Clue, sole }
 import ./reading { Passage, Reading }
 
 const including = word_set("all and both")
-const excluding = word_set("false incorrect neither none not wrong")
+
+// "All of it" and "Nothing at all" are amounts.
+const excluding = word_set("false incorrect it neither none not nothing wrong")
 
 pub fn find(asked: Reading, referring: [Reference]) -> Clue? {
   option = try sole(

@@ -68,6 +68,13 @@ pub fn Phrase.gap_after(self, i: Int) -> Str? {
   @text[(try @words.get(i)).end..(try @words.get(i + 1)).start]
 }
 
+pub fn Phrase.has_any(self, wanted: Set<Text>) -> Bool { @words.any(word => wanted.has(word.text)) }
+
+// Whether it has these words in a row. They're in lower case, with a space between them.
+pub fn Phrase.says(self, run: Str) -> Bool {
+  " {@words.map(word => word.text).join(" ")} ".contains(" {run} ")
+}
+
 // As in "option B".
 pub fn Phrase.says_option(self) -> Bool { @letters.any(i => option_words.has(@word(i - 1))) }
 

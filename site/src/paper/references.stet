@@ -1,14 +1,18 @@
 // Finds the options that talk about other options, such as "Both A and C" or "None of the above".
 // Letters can mean other things too, as in "Vitamins A and C". Rewriting one of those would spoil
 // the question, so any doubt is reported as `unclear`.
-import ../language/words { singular_of, word_set }
+import ../language/words { Word, singular_of, word_set }
 import ./phrase { Mention, Phrase, are_mentions_in, is_joining, option_words }
 import ./question { Question }
 
 pub type Reference = plain | by_letter(List<Mention>) | by_position | unclear
 
 const sweeping_words = word_set("all any both either neither none")
-const placing_words = word_set("above below following foregoing preceding")
+
+const placing_words =
+  word_set("above aforementioned aforesaid below following foregoing preceding previous")
+
+const picking_words = word_set("earlier former latter prior")
 const counting_words = word_set("first second third fourth last previous next")
 const gathering_words = word_set("anything each everything nothing")
 const listing_words = word_set("two three four five given listed mentioned")
@@ -70,8 +74,9 @@ fn is_initial(text: Str) -> Bool { text.size == 1 and not text[0].is_digit() }
 fn reference_in(option: Phrase) -> Reference {
   claim if result is :by_letter(mentions) { are_mentions_in(mentions, option.text) }
 
-  if counts_options(option) { return :unclear }
+  if counts_options(option) or picks_options(option) { return :unclear }
   match (may_name_options(option), depends_on_position(option)) {
+    (false, false) if gathers_options(option) => :by_position
     (false, false) if not may_hide_letter(option) => :plain
     (false, true) => :by_position
     (true, false) if is_only_a_list(option) and not is_like_a_noun(option) =>
@@ -153,24 +158,40 @@ fn gathers_options(option: Phrase) -> Bool {
     return false
   }
 
-  option.words.size > 1 and option.words[1..].all(word => {
-    not word.has_meaning()
-      or is_joining(word)
-      or placing_words.has(word.text)
-      or counting_words.has(word.text)
-      or listing_words.has(word.text)
-  })
+  option.words.size > 1 and option.words[1..].all(names_no_subject)
 }
 
-fn points_at_options(option: Phrase) -> Bool {
-  spaced = " {option.words.map(word => word.text).join(" ")} "
-  spaced.contains(" the above ") or spaced.contains(" of these ")
+// As in "Same as above", "The latter" or "The two above". These mean particular options, so it
+// isn't enough to keep the same ones on each side.
+fn picks_options(option: Phrase) -> Bool {
+  if option.says("as above") or option.says("as the above") { return true }
+  if option.words.size < 2 or not option.words.all(names_no_subject) { return false }
+  if option.has_any(picking_words) { return true }
+  is_counted = option.words.any(it => counting_words.has(it.text) and it.text != "previous")
+  is_any_of_them = option.has_any(sweeping_words)
+    or option.has_any(gathering_words)
+    or option.words.any(it => it.text[..] is "of" | "no" | "not")
+  option.has_any(placing_words) and (is_counted or not is_any_of_them)
 }
 
-// As in "The above", "None of these", "Not listed above" or just "Neither".
+fn names_no_subject(word: Word) -> Bool {
+  not word.has_meaning()
+    or is_joining(word)
+    or placing_words.has(word.text)
+    or picking_words.has(word.text)
+    or counting_words.has(word.text)
+    or listing_words.has(word.text)
+}
+
+fn points_at_options(option: Phrase) -> Bool { option.says("the above") or option.says("of these") }
+
+// As in "Two of the above", "None of these", "Not listed above" or just "Neither".
 fn depends_on_position(option: Phrase) -> Bool {
   if points_at_options(option) { return true }
   if placing_words.has(option.word(option.words.size - 1)) { return true }
-  option.words.any(word => sweeping_words.has(word.text))
-    and (option.words.all(is_joining) or option.words.any(word => placing_words.has(word.text)))
+  if option.has_any(placing_words) {
+    option.has_any(sweeping_words) or option.words.all(names_no_subject)
+  } else {
+    option.has_any(sweeping_words) and option.words.all(is_joining)
+  }
 }

@@ -43,6 +43,17 @@ test "letters are put in order only if each plays the same part" {
     .has("A. Zinc | B. Oak | C. Tin | *D. {lettered(pattern, "CBA")}")
 }
 
+test "“the former” still means the same option" {
+  reason = "because the former melts and the latter burns"
+  expect outcomes("A. Tin | B. Coal | *C. A and B, {reason}")
+    == ["A. Coal | B. Tin | *C. B and A, {reason}"]
+}
+
+test "“(a) + (b)” isn't left behind by its options" {
+  options = "(a) Tin | (b) Zinc | (c) Oak | *(d) (a) + (b)"
+  expect outcomes(options) == [options]
+}
+
 test "a plain list is put in order, however it's joined" {
   pattern = each(
     "1, 2 and 3",

@@ -147,3 +147,14 @@ test "words of place that are about the subject don't stop a shuffle" {
   option = each("18 and above", "An hour earlier", "Below", "The previous king", "Above the knee")
   expect fourth(option) != :unclear
 }
+
+test "letters that are written as labels are never plain wording, whatever joins them" {
+  (one, other) = each(("(a)", "(c)"), ("(b)", "(a)"), ("(A)", "(C)"))
+  for link in ["+", "-", "–", "/", "=", "<", "×", "&", ",", ";", "and", "to", "plus", "then"] {
+    for space in ["", " "] { expect fourth([one, link, other].join(space)) != :plain }
+  }
+}
+
+test "letters in the brackets of a formula are" {
+  expect fourth(each("f(a) + f(b)", "(a + b)/c", "(a)^2")) == :plain
+}

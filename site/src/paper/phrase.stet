@@ -85,8 +85,16 @@ pub fn is_joining(word: Word) -> Bool {
 fn Phrase.is_letter(self, i: Int) -> Bool {
   if option_of(@words[i], @text) is none { return false }
   is_abbreviation = @gap_after(i) == "." or @gap_after(i - 1) == "."
-  is_variable = not @words[i].is_capitalized and @is_algebra()
+  is_variable = not @words[i].is_capitalized and @is_algebra() and not @is_label(i)
   not (is_abbreviation or is_variable or @is_article(i))
+}
+
+// As in "(a) + (c)", but not "f(a)".
+fn Phrase.is_label(self, i: Int) -> Bool {
+  word = @words[i]
+  @text[..word.start].ends_with("(")
+    and @text[word.end..].starts_with(")")
+    and @gap_after(i - 1) != "("
 }
 
 fn Phrase.is_algebra(self) -> Bool {

@@ -4,7 +4,8 @@
 import ../language/words { word_set, words_in }
 import ../paper/phrase { Mention, option_words }
 
-const telling_apart = word_set("but except is not false incorrect wrong")
+// A reason may tell the letters apart too, as in "because the former melts".
+const telling_apart = word_set("because but except is not false incorrect since wrong")
 
 pub fn is_plain_list(wording: Str, mentions: [Mention]) -> Bool {
   words = words_in(wording).map(word => word.text)

@@ -182,3 +182,20 @@ test "a zero-width space from a paste hides no star" {
   tab.type("Your paper", "1. {planet}\nC. Saturn*\u{200b}")
   expect tab.texts(css(".margin .tag")) == ["2 stars"]
 }
+
+test "a question without options is flagged, even with the next one just under it" {
+  tab = open_tab("/")
+  tab.type("Your paper", "1. {each("Why?", "Why? A. So *B. No")}\n2. {planet}")
+  expect tab.texts(css(".margin .tag")) == ["needs options"]
+  tab.click("Print")
+  expect not tab.is_visible("Print this sheet")
+}
+
+test "the numbered statements of a question without a number don't renumber the paper" {
+  tab = open_tab("/")
+  statements = "Which hold?\n1. Ice floats\n2. Lead floats"
+  tab.type("Your paper", "{planet}\n\n{statements}\n*A. 1 only\nB. 1 and 2\n\n{planet}")
+  tab.click("Print")
+  tab.click("Key")
+  expect tab.texts(css("tbody tr > :first-child")) == ["1", "2", "3"]
+}

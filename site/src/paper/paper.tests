@@ -65,3 +65,44 @@ test "a character that can't be seen changes nothing, at either end of any line"
     }
   }
 }
+
+// An unfinished question has its number, and no options yet.
+type Form = numbered | unnumbered | unfinished
+type Above = nothing | blank_line | heading
+type Statements = Int where 0 <= it <= 4 and it != 1
+type Planned { form: Form, above: Above, is_wrapped: Bool, statements: Statements }
+
+test "each question is found with its own number, stem and options, however it's laid out" (
+  plan: List<Planned>,
+) {
+  var lines = List<Text>(), expected = List<(Int, List<Int>, Int)>()
+  for i, planned in plan {
+    // After an unfinished question, other prose would be more of its stem.
+    is_after_unfinished = i > 0 and plan[i - 1].form == :unfinished
+    has_number = planned.form != :unnumbered or is_after_unfinished
+    is_finished = planned.form != :unfinished
+    if planned.above != :nothing { lines.push("") }
+    if planned.above == :heading and planned.form == :numbered and not is_after_unfinished {
+      lines.push("Part {i}")
+    }
+
+    start = lines.size
+    lines.push(if has_number { "{i + 1}. Which" } else { "Which" })
+    if planned.is_wrapped { lines.push("of these?") }
+    for statement in 1..=(if is_finished { planned.statements } else { 0 }) {
+      lines.push("{statement}. It floats")
+      if planned.is_wrapped { lines.push("on water") }
+    }
+
+    stem = List.filled_by(lines.size - start, line => start + line)
+    expected.push((i + 1, stem, if is_finished { 2 } else { 0 }))
+    if is_finished { lines.append(["*A. So", "B. No"]) }
+  }
+
+  found = Paper.read(lines.join("\n")).entries
+  expect found.map(it => (it.number, it.stem.map(row => row.at), it.options.size)) == expected
+}
+
+test "a stem can wrap just before a year" {
+  expect keys("4. The war ended in\n1945. Who won?\n*A. So\nB. No") == [:answer(0)]
+}

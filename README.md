@@ -19,6 +19,7 @@ Type or paste questions as ordinary text, and star each right answer. The page o
     C. mammal
 
 - A question has two to eight options, each on one line, labeled like `A.`, `a)` or `(a)`, with a space after the full stop. One star goes beside the letter or at the end of the line, so put wording like “A\*” or “\*p” in quotes. Numbers are optional, and other lines are headings. A zero-width space or a mark of direction, as a paste may bring, counts as a space around a label or a star.
+- A stem can list statements numbered 1, 2 and so on, with no blank line before any of them.
 - Click a question, a note in the margin or a row of the answer sheet for Hunch's reasons and some advice.
 - **Shuffle options** reorders them in your text. Undo reverses that, like any other change.
 - **Print** has three versions of the paper without the stars, and a separate key.

@@ -26,10 +26,15 @@ pub fn outlines_of(roles: [Role]) -> List<Outline> {
       if roles[done] is :option(_) | :numbered(_) { is_covered(done, reader.outlines) }
     }
 
-    reader.add(at, role)
+    reader.add(at, role, opens_list: opens_list(roles[at..]))
   }
 
   with_stray_lines(reader.outlines, roles)
+}
+
+// Whether these lines begin with a 1, and have a 2 before any option or blank line.
+fn opens_list(roles: [Role]) -> Bool {
+  roles[0] == :numbered(1) and roles[1..].first_where(role => role != :prose) == Role.numbered(2)
 }
 
 spec fn is_covered(at: Int, outlines: [Outline]) -> Bool {
@@ -73,7 +78,13 @@ pub spec fn fits(outline: Outline, roles: [Role]) -> Bool {
 }
 
 // `paragraph` is the latest prose outside a question. It becomes a stem if an option A follows.
-type Reader { outlines: List<Outline> = [], paragraph: List<Int> = [], is_after_blank: Bool = true }
+// `last_statement` is the number of the last one in the latest stem, or 0.
+type Reader {
+  outlines: List<Outline> = [],
+  paragraph: List<Int> = [],
+  is_after_blank: Bool = true,
+  last_statement: u32 = 0,
+}
 
 spec fn Reader.is_sound(self, end: Int, roles: [Role]) -> Bool {
   are_in_order(@outlines, end)
@@ -83,11 +94,18 @@ spec fn Reader.is_sound(self, end: Int, roles: [Role]) -> Bool {
     and if @is_in_stem() { @paragraph.is_empty() }
 }
 
-fn Reader.add(edit self, at: Int, role: Role) {
+fn Reader.add(edit self, at: Int, role: Role, opens_list: Bool) {
   match role {
     :blank => {}
-    // A stem may list numbered statements of its own.
-    :numbered(_) if @is_in_stem() and not @is_after_blank => @latest().stem.push(at)
+    :numbered(number) if @is_statement(number) => {
+      @latest().stem.push(at)
+      @last_statement = number
+    }
+    // A question with no number of its own may have statements too.
+    :numbered(number) if opens_list and not @paragraph.is_empty() and not @is_after_blank => {
+      @begin(@next_number(), @paragraph + [at])
+      @last_statement = number
+    }
     :numbered(number) => @begin(number, [at])
     :prose if @is_in_stem() => @latest().stem.push(at)
     :prose if @is_after_blank => @paragraph = [at]
@@ -100,9 +118,7 @@ fn Reader.add(edit self, at: Int, role: Role) {
 
 fn Reader.add_option(edit self, option: Int, at: Int) {
   stem = replace(edit @paragraph, [])
-  if @outlines.is_empty() or (option == 0 and not stem.is_empty()) {
-    @begin((@outlines.last()?.number else 0) + 1, stem)
-  }
+  if @outlines.is_empty() or (option == 0 and not stem.is_empty()) { @begin(@next_number(), stem) }
 
   @latest().options.push(at)
 }
@@ -110,6 +126,17 @@ fn Reader.add_option(edit self, option: Int, at: Int) {
 fn Reader.begin(edit self, number: Int, take stem: List<Int>) {
   @outlines.push(Outline { number, stem })
   @paragraph.clear()
+  @last_statement = 0
+}
+
+fn Reader.next_number(self) -> Int { (@outlines.last()?.number else 0) + 1 }
+
+// A stem may list numbered statements of its own. But the next question's number begins that
+// question, unless the list has counted up to it.
+fn Reader.is_statement(self, number: Int) -> Bool {
+  @is_in_stem()
+    and not @is_after_blank
+    and (number != @next_number() or number == Int(@last_statement) + 1)
 }
 
 fn Reader.is_in_stem(self) -> Bool {

@@ -1,0 +1,33 @@
+import ./shuffle/shuffle { shuffled }
+
+test "a fix changes only questions that are as they were in the sample" {
+  // The writer rewords one line, or moves a star to it, and keeps the old wording for a question of
+  // her own.
+  original = Paper.read(text)
+  asked = original.entries[each(0..original.entries.size)]
+  is_reworded = each(true, false)
+  for row in asked.stem + asked.options {
+    var lines = original.lines.map(line => line.typed())
+    if is_reworded or row.line.role is not :option(_) or row.line.is_starred() {
+      lines[row.at] += " now"
+    } else {
+      for other in asked.options { lines[other.at] = other.line.typed().trim_prefix("*") }
+      lines[row.at] += "*"
+    }
+
+    typed = Paper.read("{lines.join("\n")}\n\n11. Mine?\n*A. {row.line.wording}\nB. No")
+    for index in 0..typed.entries.size {
+      after = Paper.read(mended(typed, index) else continue)
+      for i, before in typed.entries {
+        expect after.entries[i] == before or original.entries.get(i) == before
+      }
+    }
+  }
+}
+
+test "every fix is still offered after a shuffle" (seed: u8) {
+  typed = Paper.read(shuffled(Paper.read(text), seed))
+  for rewrite in rewrites {
+    expect mended(typed, rewrite.mends - 1) is some(fixed) and fixed.contains(rewrite.to)
+  }
+}

@@ -11,7 +11,7 @@ It's a web page with no server, written in Stet. Stet's pages are experimental, 
 
 ## Using it
 
-Type or paste questions as ordinary text, and star each right answer. The page opens on a sample, where **Show me a fix** mends each giveaway for you.
+Type or paste questions as ordinary text, and star each right answer. The page opens on a sample, where **Show me a fix** mends each giveaway for you, in any question that you haven't reworded.
 
     1. A frog is an
     A. reptile

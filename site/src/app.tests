@@ -246,7 +246,7 @@ test "a surname in another stem on the same subject states the answer" {
 test "“Show me a fix” doesn't reword a question that the writer added to the sample" {
   tab = open_tab("/")
   own = "\n\n11. Which is a gas?\nA. Oak\nB. Tin\n*C. None of the above"
-  tab.type("Your paper", sample.text.replace("\nE. None of the above", "") + own)
+  paste_over(tab, sample.text.replace("\nE. None of the above", "") + own)
   tab.click("Question 6: guessed D, catch-all, right")
   if tab.is_visible("Show me a fix") { tab.click("Show me a fix") }
   expect tab.value("Your paper").ends_with(own)

@@ -1,6 +1,8 @@
 // The paper that the page opens with, which has every kind of giveaway, and a cure for each.
+import ./paper/entry { Entry }
 import ./paper/paper { Paper }
 import ./paper/question { Wording }
+import ./paper/references { references }
 
 pub const text: Str = embed "sample.txt"
 
@@ -40,18 +42,40 @@ const rewrites: List<Rewrite> = [
   Rewrite(8, "exothermic, or heat-releasing, change", "exothermic change"),
 ]
 
-const stems: List<List<Wording>> = Paper.read(text).questions().map(asked => asked.stem)
+// A question, without what a shuffle can change. Each option has whether it's starred.
+type Gist { stem: List<Wording>, options: List<(Text, Bool)> }
 
-// The paper with one of its questions mended, if that's still as it was in the sample.
+fn Gist.new(asked: Entry) -> Gist {
+  referring = references(asked.question())
+  options = List.filled_by(referring.size, i => {
+    line = asked.options[i].line
+    (if referring[i] is :by_letter(_) { Text("") } else { Text(line.wording) }, line.is_starred())
+  })
+
+  Gist { stem: asked.question().stem, options: options.sorted() }
+}
+
+const originals: List<Gist> = Paper.read(text).entries.map(asked => Gist(asked))
+
+// The paper with one of its questions mended, if that's still as it was in the sample. So must the
+// question be that changes, since a fix could spoil one that the writer has made her own.
 pub fn mended(typed: Paper, index: Int) -> Text? {
-  asked = try typed.entries.get(index)
-  number = (try stems.find(asked.question().stem)) + 1
+  number = (try originals.find(Gist(try typed.entries.get(index)))) + 1
   var lines = copy typed.lines
   for rewrite in rewrites {
     if rewrite.mends != number { continue }
-    offset = try lines[asked.first_line()..].find_where(line => line.wording == rewrite.from)
-    lines[asked.first_line() + offset].wording = rewrite.to
+    lines[try line_to_change(typed.entries[index..], rewrite)].wording = rewrite.to
   }
 
   lines.map(line => line.typed()).join("\n")
+}
+
+fn line_to_change(entries: [Entry], rewrite: Rewrite) -> Int? {
+  for asked in entries {
+    row = (asked.stem + asked.options).first_where(it => it.line.wording == rewrite.from)
+      else continue
+    if originals.has(Gist(asked)) { return row.at }
+  }
+
+  none
 }

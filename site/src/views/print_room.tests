@@ -1,4 +1,5 @@
 import test_tabs { css, open_tab }
+import ../helpers { paste_over }
 
 with test_tabs
 
@@ -194,7 +195,7 @@ test "a question without options is flagged, even with the next one just under i
 test "the numbered statements of a question without a number don't renumber the paper" {
   tab = open_tab("/")
   statements = "Which hold?\n1. Ice floats\n2. Lead floats"
-  tab.type("Your paper", "{planet}\n\n{statements}\n*A. 1 only\nB. 1 and 2\n\n{planet}")
+  paste_over(tab, "{planet}\n\n{statements}\n*A. 1 only\nB. 1 and 2\n\n{planet}")
   tab.click("Print")
   tab.click("Key")
   expect tab.texts(css("tbody tr > :first-child")) == ["1", "2", "3"]

@@ -150,6 +150,14 @@ test "the keys undo a burst of typing at a time, and the caret goes to the chang
   expect tab.value("Your paper") == frog.replace("reptile", "reptiles!?")
 }
 
+test "undo brings back what was just typed, if a slip of the hand types over it" {
+  tab = open_tab("/")
+  paste_over(tab, frog)
+  wait(2s)
+  for key in ["s", "!", "ctrl+a", "n", "o", "ctrl+z"] { tab.press(key) }
+  expect tab.value("Your paper") == "{frog}s!"
+}
+
 test "undo can't erase what another tab wrote" {
   (first, second) = (open_tab("/"), open_tab("/"))
   first.click("Shuffle options")

@@ -158,6 +158,36 @@ test "undo brings back what was just typed, if a slip of the hand types over it"
   expect tab.value("Your paper") == "{frog}s!"
 }
 
+type Edit = add | replace_all | cut_line | shuffle | pause
+
+test "whatever is removed at a stroke, Undo can bring back" (edits: List<Edit>) {
+  tab = open_tab("/")
+  paste_over(tab, frog)
+  var removed = List<Text>()
+  for i, step in edits.first_items(8) {
+    before = tab.value("Your paper")
+    match step {
+      :add => paste_over(tab, "{before}\n\nPart {i}")
+      :replace_all => paste_over(tab, "{i}. Why?\n*A. So\nB. Not {i}")
+      :cut_line => paste_over(tab, before.cut_last('\n').0.trim_end())
+      :shuffle => if tab.is_enabled("Shuffle options") { tab.click("Shuffle options") }
+      :pause => wait(2s)
+    }
+
+    if step is :replace_all | :cut_line and tab.value("Your paper") != before {
+      removed.push(before)
+    }
+  }
+
+  var reached: List<Text> = [tab.value("Your paper")]
+  while tab.is_enabled("Undo") {
+    tab.click("Undo")
+    reached.push(tab.value("Your paper"))
+  }
+
+  expect removed.all(text => reached.has(text))
+}
+
 test "undo can't erase what another tab wrote" {
   (first, second) = (open_tab("/"), open_tab("/"))
   first.click("Shuffle options")

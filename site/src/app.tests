@@ -1,3 +1,4 @@
+import random
 import test_tabs { css, open_tab, wait }
 import ./helpers { paste_over }
 import ./sample
@@ -160,11 +161,13 @@ test "undo brings back what was just typed, if a slip of the hand types over it"
 
 type Edit = add | replace_all | cut_line | shuffle | pause
 
-test "whatever is removed at a stroke, Undo can bring back" (edits: List<Edit>) {
+test "whatever is removed at a stroke, Undo can bring back" {
+  var rng = random.new(each(0..8))
   tab = open_tab("/")
   paste_over(tab, frog)
   var removed = List<Text>()
-  for i, step in edits.first_items(8) {
+  for i in 0..25 {
+    step = Edit.all[rng.below(Edit.all.size)]
     before = tab.value("Your paper")
     match step {
       :add => paste_over(tab, "{before}\n\nPart {i}")

@@ -4,7 +4,7 @@ import extra/undo
 import ./marking
 import ./paper/paper { Paper }
 import ./sample
-import ./work { Work }
+import ./work { Work, erases_much }
 
 // A gap this long in the typing ends a draft.
 const pause = 1500ms
@@ -54,6 +54,8 @@ pub fn select_line(at: Int) {
 pub fn type_text(new_text: Str) {
   if new_text == @text { return }
   if keep_typing.running {
+    // Undo takes back a whole burst of typing, so it needs a stop at what was typed over.
+    if erases_much(@text, new_text) { @history.record(@saved.value) }
     @saved.set(Work { ..@saved.value, text: new_text })
   } else {
     revise(new_text)

@@ -24,3 +24,10 @@ pub fn Work.revised(self, now: Score, text: Str) -> Work {
   is_same_paper = @text.lines().any(line => not line.is_blank() and lines.has(line))
   Work { text, earlier_scores: if is_same_paper { @scores(now) } else { [] } }
 }
+
+// Whether one edit removed more than a press of Backspace would.
+pub fn erases_much(before: Str, after: Str) -> Bool {
+  start = before.common_prefix(after).size
+  (erased, added) = (before[start..], after[start..])
+  erased.trim_suffix(erased.common_suffix(added)).char_count() > 1
+}

@@ -15,3 +15,8 @@ test "a long history keeps its first score and its latest" {
   for right in reverse 1..=40 { work = work.revised(scored(u8(right)), "a") }
   expect work.scores(scored(0)) == [40, 14, 13, 12, 11, 10, 9, 8, 7, 6, 5, 4, 3, 2, 1, 0]
 }
+
+test "typing and Backspace don't erase much, but typing over a word does" {
+  expect not erases_much("café noir", each("cafés noir", "caf noir", "cafè noir", "café noirr"))
+  expect erases_much("café noir", each("", "n", "café ", "thé noir"))
+}

@@ -198,6 +198,23 @@ test "undo can't erase what another tab wrote" {
   expect first.value("Your paper") == frog and first.is_disabled("Undo")
 }
 
+// No test can kill the browser, but only this area outlasts that.
+test "the paper is kept where a crash can't take it" {
+  tab = open_tab("/")
+  tab.type("Your paper", "Quiz")
+  expect tab.stored(:unsent, "work") == `{"text":"Quiz","earlier_scores":[]}`
+}
+
+test "a paper that an earlier release saved still opens, and can be revised" {
+  tab = open_tab("/")
+  tab.store(:local, "work", `{"text":"Quiz","earlier_scores":[3]}`)
+  tab.reload()
+  expect tab.value("Your paper") == "Quiz" and tab.texts(css(".trend li")) == ["3"]
+  paste_over(tab, "Quiz\n\n{frog}")
+  tab.reload()
+  expect tab.value("Your paper") == "Quiz\n\n{frog}" and tab.texts(css(".trend li")) == ["3", "1"]
+}
+
 test "typing goes on when the browser can't save" {
   tab = open_tab("/")
   tab.set_storage_full(true)

@@ -23,7 +23,7 @@ Type or paste questions as ordinary text, and star each right answer. The page o
 - Click a question, a note in the margin or a row of the answer sheet for Hunch's reasons and some advice.
 - **Shuffle options** reorders them in your text. Undo reverses that, like any other change.
 - **Print** has three versions of the paper without the stars, and a separate key.
-- One paper is kept in your browser. **Download** and **Open** use plain text files.
+- One paper is kept in your browser, in a way that outlasts a crash. **Download** and **Open** use plain text files.
 
 | Clue | One option alone… |
 |-|-|

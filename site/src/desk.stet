@@ -11,8 +11,12 @@ const pause = 1500ms
 
 var history = undo.History<Work>.new(200)
 
+// Earlier releases saved the paper here, where a crash could lose the last minute's work.
+live inherited = storage.slot("work", Work { text: sample.text })
+
 // Once another tab has changed the paper, an undo here would erase that work.
-live saved = storage.slot("work", Work { text: sample.text }, on.outside_change: @history.clear())
+live saved =
+  storage.slot("work", @inherited.value, area: :unsent, on.outside_change: @history.clear())
 
 pub live text = @saved.value.text
 pub live typed = Paper.read(@text)

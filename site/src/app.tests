@@ -280,6 +280,18 @@ test "“All of the above” isn't marked for agreeing with “an”" {
   expect tab.is_visible("Question 1: guessed C, catch-all, wrong")
 }
 
+test "“None of the above” hides no cautious answer" {
+  tab = open_tab("/")
+  paste_over(tab, "1. Metals\nA. never melt\nB. always float\n*C. shine\nD. None of the above")
+  expect tab.is_visible("Question 1: guessed C, most cautious, right")
+}
+
+test "“18 and above” isn't marked as a catch-all" {
+  tab = open_tab("/")
+  paste_over(tab, "1. Who may vote?\nA. Under 16\nB. 16 to 17\n*C. 18 and above")
+  expect tab.texts(css(".margin .tag, .score")) == ["0 out of 1"]
+}
+
 const macbeth =
   "1. Who wrote Macbeth?\nA. Christopher Marlowe\n*B. William Shakespeare\nC. John Milton"
 

@@ -1,4 +1,4 @@
-import ./helpers { asking, marked }
+import ./helpers { about_the_others, asking, marked }
 
 fn fitting(text: Str) -> Int? { find(asking(text))?.option }
 
@@ -39,14 +39,6 @@ test "a stem that asks nothing of its options is no clue" {
   expect fitting("{stem} | egg | carrot") is none
   expect fitting("Metals are | dull | brittle | good conductors") is none
 }
-
-const about_the_others: List<Text> = [
-  "All of the above", "None of the above", "none of these", "All of them", "Any of the others",
-  "Each of the others", "All three", "All of the previous", "None of the answers given", "Neither",
-  "Both", "Either A or B", "Neither A nor B", "B only", "Only B", "Option A", "Not listed above",
-  "Everything above", "Exactly one of these", "Two of the above", "All of the above except B",
-  "First two",
-]
 
 test "an option that speaks of the others makes no difference to what fits an article" {
   other = about_the_others[each(0..about_the_others.size)]

@@ -41,7 +41,7 @@ An option of two or more words that each begin with a capital is a name. Its las
 
 This rule's limit is that it knows capitals and not people. It misses "Leonardo da Vinci", a surname that comes first, and stems that share no word. It takes "Pacific Ocean" for a name, and "Milton Keynes" states "John Milton" if the stems happen to share a word.
 
-An option that speaks of the others, like "All of the above" or "Either A or B", never counts as agreeing with "a" or "an".
+An option that speaks of the others, like "All of the above" or "Either A or B", never counts as agreeing with "a" or "an", or as doing without words like "always".
 
 Hunch picks the option with the most clues, and a tie goes to the clue that's higher in this table. With no clue it leaves a blank, so a clean paper scores 0. A clue that leads to a wrong option is marked more faintly, as a decoy.
 

@@ -8,7 +8,6 @@ import ./clues/leak { Sources }
 import ./clues/length
 import ./clues/reading { Reading, read_all }
 import ./paper/question { Question }
-import ./paper/references { references }
 
 // A guess is one of the clues, so it can't be made without one.
 pub type Attempt { pub readonly clues: List<Clue>, pub readonly guess: Clue? }
@@ -58,16 +57,16 @@ pub fn sit(questions: [Question]) -> List<Attempt> {
 
   paper = read_all(questions)
   sources = Sources(paper)
-  List.filled_by(paper.size, i => Attempt(clues_in(i, questions[i], paper[i], sources)))
+  List.filled_by(paper.size, i => Attempt(clues_in(i, paper[i], sources)))
 }
 
-fn clues_in(index: Int, printed: Question, asked: Reading, sources: Sources) -> List<Clue> {
+fn clues_in(index: Int, asked: Reading, sources: Sources) -> List<Clue> {
   clue.Kind.all.filter_map(kind => match kind {
     :leak => leak.find(index, asked, sources)
     :grammar => grammar.find(asked)
     :echo => echo.find(asked)
     :length => length.find(asked)
     :caution => caution.find(asked)
-    :catch_all => catch_all.find(asked, references(printed))
+    :catch_all => catch_all.find(asked)
   })
 }

@@ -1,6 +1,6 @@
 // A writer seldom thinks of "Both A and C" or "All of the above" unless it's the answer.
 import ../language/words { word_set }
-import ../paper/references { Reference }
+import ../paper/references { speaks_of_others }
 import ./clue { Clue, sole }
 import ./reading { Passage, Reading }
 
@@ -9,10 +9,8 @@ const including = word_set("all and both")
 // "All of it" and "Nothing at all" are amounts.
 const excluding = word_set("false incorrect it neither none not nothing wrong")
 
-pub fn find(asked: Reading, referring: [Reference]) -> Clue? {
-  option = try sole(
-    List.filled_by(referring.size, i => referring[i] != :plain and includes(asked.options[i]))
-  )
+pub fn find(asked: Reading) -> Clue? {
+  option = try sole(asked.options.map(it => includes(it) and speaks_of_others(it.text)))
   Clue {
     kind: :catch_all,
     option,

@@ -1,8 +1,7 @@
-import ./helpers { asking, questions }
+import ./helpers { asking }
 
 fn combining(options: Str) -> Int? {
-  text = "Which? | Tin | Zinc | Oak | {options}"
-  find(asking(text), references.references(questions([text])[0]))?.option
+  find(asking("Which? | Tin | Zinc | Oak | {options}"))?.option
 }
 
 test "a lone combination stands out" {

@@ -1,5 +1,6 @@
 // Wrong options tend to be sweeping, and right ones tend to hedge.
 import ../language/words { Word, word_set }
+import ../paper/references { speaks_of_others }
 import ./clue { Clue, sole }
 import ./reading { Reading }
 
@@ -22,14 +23,19 @@ fn sole_hedge(asked: Reading) -> Clue? {
   }
 }
 
+// An option like "None of the above" says nothing of the subject, so it's on neither side.
 fn sole_moderate(asked: Reading) -> Clue? {
-  option = try sole(asked.options.map(it => not it.words.any(is_absolute)))
-  quotes = asked.options.filter_map(it => it.quote(try it.words.first_where(is_absolute)))
+  sweeping = asked.options.filter(it => it.words.any(is_absolute) and not speaks_of_others(it.text))
+  quotes = sweeping.filter_map(it => it.quote(try it.words.first_where(is_absolute)))
+  example = try quotes.first()
+  option = try sole(
+    asked.options.map(it => not it.words.any(is_absolute) and not speaks_of_others(it.text))
+  )
   Clue {
     kind: :caution,
     option,
-    reason: "The rest overreach, with words like {try quotes.first()}.",
-    evidence: asked.options.flat_map(it => it.words.filter(is_absolute).map(word => it.span(word))),
+    reason: "The rest overreach, with words like {example}.",
+    evidence: sweeping.flat_map(it => it.words.filter(is_absolute).map(word => it.span(word))),
   }
 }
 

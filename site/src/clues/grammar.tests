@@ -60,3 +60,11 @@ test "after a singular or plural lead-in, “All of the above” counts as singu
   expect fitting("The pump is the | lungs | heart | All of the above") is none
   expect fitting("The pores are called | xylem | stomata | All of the above") == 1
 }
+
+test "“A/an” is no clue at the start of a sentence either" {
+  expect fitting("A/an ____ has six legs. | spider | insect | crab") is none
+}
+
+test "a row of dots is a gap" {
+  expect fitting("A frog is an ........ | reptile | amphibian") == 1
+}

@@ -68,3 +68,34 @@ test "“A/an” is no clue at the start of a sentence either" {
 test "a row of dots is a gap" {
   expect fitting("A frog is an ........ | reptile | amphibian") == 1
 }
+
+test "an article is a clue however its gap is drawn" {
+  space = each(" ", "  ", "\u{a0}")
+  for gap in ["__", "________", "....", "..........", "……", "………."] {
+    for ending in ["", ".", " of sorts.", " of sorts.\u{a0}Which?"] {
+      expect fitting("A frog is an{space}{gap}{ending} | reptile | amphibian") == 1
+    }
+  }
+
+  for mark in ["...", "…", ":", "-", "–", "—", ":-", "…:"] {
+    expect fitting("A frog is an{space}{mark} | reptile | amphibian") == 1
+    expect fitting("A frog is an{mark} | reptile | amphibian") == 1
+  }
+}
+
+test "a lead-in that offers both forms is no clue, however it's written" {
+  (one, other) = each(("a", "an"), ("is", "are"), ("was", "were"))
+  for (first, second) in [(one, other), (other, one)] {
+    for link in ["/", " / ", " or "] {
+      both = first + link + second
+      for stem in ["It {both}", "It {both} called", "{both.upper_ascii()} ____ flies."] {
+        expect fitting("{stem} | egg | carrot | beans") is none
+        expect fitting("{stem} | egg | carrots | beans") is none
+      }
+    }
+  }
+}
+
+test "but another word before “or” offers no other form" {
+  expect fitting("It is a toad or an | reptile | amphibian") == 1
+}

@@ -1,5 +1,6 @@
 // A stem that leads into its options, as in "is called an", may rule out all but one of them.
 import ./clue { Clue, Span, sole }
+import ../language/characters { is_blank, split_end }
 import ../language/english { has_vowel_sound, is_plural }
 import ./reading { Passage, Reading }
 import ../language/words { Word }
@@ -11,7 +12,7 @@ type Need = vowel | consonant | singular | plural
 type Cue { need: Need, span: Span, quote: Text }
 
 pub fn find(asked: Reading) -> Clue? {
-  gap_line = asked.stem.find_where(it => it.text.contains("__")) else (asked.stem.size - 1)
+  gap_line = asked.stem.find_where(it => gap_in(it) is not none) else (asked.stem.size - 1)
   line = try asked.stem.get(gap_line)
   cue = try (cue_before_gap(line) else cue_in_question(line))
   option = try sole(asked.options.map(it => fits(it, cue.need)))
@@ -35,29 +36,45 @@ fn Cue.new(need: Need, line: Passage, word: Word) -> Cue {
   Cue { need, span: line.span(word), quote: line.quote(word) }
 }
 
-// The gap is a row of underscores, or else the end of an unfinished sentence.
+// The gap is a row of underscores or dots, or else the end of an unfinished sentence.
 fn cue_before_gap(line: Passage) -> Cue? {
-  lead_in =
-    line.text.cut_text("__").0.trim_suffix("...").trim_suffix("…").trim_end_chars(ascii_set(" :-"))
+  lead_in = split_end(
+    line.text[..gap_in(line) else line.text.size].trim_suffix("..."),
+    it => is_blank(it) or it is ':' | '-' | '–' | '—' | '…',
+  ).0
   before = line.words.filter(word => word.end <= lead_in.size)
   last = try before.last()
-  if last.end < lead_in.size or lead_in.ends_with("a/an") or lead_in.ends_with("a or an") {
-    return none
-  }
+  if last.end < lead_in.size { return none }
 
-  if last.text == "an" { return Cue(:vowel, line, last) }
-  if last.text == "a" and not last.has_meaning() { return Cue(:consonant, line, last) }
-
-  word = try before.last_where(
+  at = try before.find_last_where(
     it => it.text[..] is not "called" | "named" | "termed" | "known" | "as" | "the"
   )
+  word = before[at]
+  if offers_both_forms(line, at) { return none }
   match word.text[..] {
+    "an" if word == last => Cue(:vowel, line, word)
+    "a" if word == last and not word.has_meaning() => Cue(:consonant, line, word)
     "is" | "was" => Cue(:singular, line, word)
     // A bare "are" may just as well lead to an adjective.
     "are" | "were" if word != last => Cue(:plural, line, word)
     "two" | "three" | "several" | "many" => Cue(:plural, line, word)
     else => none
   }
+}
+
+// Three dots in the middle of a line are more likely to be part of a series or a quotation.
+fn gap_in(line: Passage) -> Int? {
+  ["__", "....", "……"].filter_map(gap => line.text.bytes.find_bytes(gap)).min()
+}
+
+// Whether this word ends a pair like "a/an" or "is or are".
+fn offers_both_forms(line: Passage, at: Int) -> Bool {
+  word = line.words[at]
+  previous = line.words.get(at - 1) else return false
+  is_slashed = line.text[previous.end..word.start].has('/')
+  if not is_slashed and previous.text != "or" { return false }
+  other = line.words.get(if is_slashed { at - 1 } else { at - 2 }) else return false
+  [word.text, other.text].sorted().join("/")[..] is "a/an" | "are/is" | "was/were"
 }
 
 // As in "Which of these are mammals?"

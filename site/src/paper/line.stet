@@ -77,6 +77,9 @@ pub fn Line.read(typed: Str) -> Line {
   claim (result.role is :option(_)) == (option_on(chars_of(typed)) is not none)
   claim if result.role is :option(_) { result.is_option() }
 
+  // A blank line isn't printed, so it mustn't have any wording.
+  claim if result.role == :blank { result.wording.is_empty() }
+
   (role, after_label) = read_label(typed)
   rest = split_start(after_label, is_padding).1
   (wording, tail) = split_end(rest, is_padding)

@@ -131,7 +131,7 @@ fn shuffled_options(asked: Entry, edit rng: Rng) -> List<Line> {
 }
 
 // "None of the above" stays where it is, and nothing moves past it. "Both A and C" only changes
-// places with its own kind, so that it doesn't come before the options that it names.
+// places with its own kind, so if it was typed below all the plain options, it stays below them.
 fn groups(referring: [Reference]) -> List<Int> {
   claim result.size == referring.size
   claim every fixed, reference in referring {

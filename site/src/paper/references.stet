@@ -9,13 +9,15 @@ pub type Reference = plain | by_letter(List<Mention>) | by_position | unclear
 
 const sweeping_words = word_set("all any both either neither none")
 
-const placing_words =
-  word_set("above aforementioned aforesaid below following foregoing preceding previous")
+const placing_words = word_set("above aforementioned aforesaid below following foregoing preceding")
 
-const picking_words = word_set("earlier former latter prior")
+const picking_words = word_set("first second third fourth last next former latter")
 const counting_words = word_set("first second third fourth last previous next")
 const gathering_words = word_set("anything each everything nothing")
-const listing_words = word_set("two three four five given listed mentioned")
+const listing_words = word_set("two three four five apply applies given listed mentioned")
+
+// These only mean options if there's no other subject, as there is in "All previous records".
+const earlier_words = word_set("earlier former latter previous prior")
 
 const lettered_things =
   word_set("class figure grade group hepatitis line note point sample section type vitamin zone")
@@ -165,20 +167,24 @@ fn gathers_options(option: Phrase) -> Bool {
 // isn't enough to keep the same ones on each side.
 fn picks_options(option: Phrase) -> Bool {
   if option.says("as above") or option.says("as the above") { return true }
-  if option.words.size < 2 or not option.words.all(names_no_subject) { return false }
-  if option.has_any(picking_words) { return true }
-  is_counted = option.words.any(it => counting_words.has(it.text) and it.text != "previous")
   is_any_of_them = option.has_any(sweeping_words)
     or option.has_any(gathering_words)
     or option.words.any(it => it.text[..] is "of" | "no" | "not")
-  option.has_any(placing_words) and (is_counted or not is_any_of_them)
+  only_points(option) and (option.has_any(picking_words) or not is_any_of_them)
+}
+
+// Whether it says where, and not what, as "Two of the previous" does.
+fn only_points(option: Phrase) -> Bool {
+  option.words.size > 1
+    and option.words.all(names_no_subject)
+    and (option.has_any(placing_words) or option.has_any(earlier_words))
 }
 
 fn names_no_subject(word: Word) -> Bool {
   not word.has_meaning()
     or is_joining(word)
     or placing_words.has(word.text)
-    or picking_words.has(word.text)
+    or earlier_words.has(word.text)
     or counting_words.has(word.text)
     or listing_words.has(word.text)
 }
@@ -187,11 +193,7 @@ fn points_at_options(option: Phrase) -> Bool { option.says("the above") or optio
 
 // As in "Two of the above", "None of these", "Not listed above" or just "Neither".
 fn depends_on_position(option: Phrase) -> Bool {
-  if points_at_options(option) { return true }
+  if points_at_options(option) or only_points(option) { return true }
   if placing_words.has(option.word(option.words.size - 1)) { return true }
-  if option.has_any(placing_words) {
-    option.has_any(sweeping_words) or option.words.all(names_no_subject)
-  } else {
-    option.has_any(sweeping_words) and option.words.all(is_joining)
-  }
+  option.has_any(sweeping_words) and (option.words.all(is_joining) or option.has_any(placing_words))
 }

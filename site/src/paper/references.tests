@@ -40,6 +40,7 @@ test "letters that plainly mean something else don't" {
     "a + b",
     "Metals, e.g. tin",
     "Above 5 volts",
+    "All previous records are kept",
     "B",
   )
   expect fourth(option) == :plain
@@ -120,7 +121,7 @@ test "however an option points at the others as a whole, it isn't plain wording"
   pointer = pointers[each(0..pointers.size)]
   for amount in ["All", "None of", "Any of", "Neither of", "Each of", "More than one of"] {
     for others in [pointer, "the {pointer}", "the {pointer} options", "the answers {pointer}"] {
-      for ending in ["", ".", " is correct"] {
+      for ending in ["", ".", " is correct", " applies"] {
         expect fourth("{amount} {others}{ending}") is :by_position | :unclear
       }
     }

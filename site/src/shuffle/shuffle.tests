@@ -90,6 +90,11 @@ test "letters that aren't options are left alone" {
   expect outcomes("*A. Vitamins A and B | B. Iron") == ["A. Iron | *B. Vitamins A and B"]
 }
 
+test "the letters of a formula aren't rewritten" (seed: u8) {
+  typed = "1. Which are constant in y = ax + b?\nA. x and y\nB. y only\nC. x only\n*D. a and b"
+  expect shuffled(Paper.read(typed), seed).contains(". a and b")
+}
+
 test "a question that's unclear or faulty isn't shuffled" {
   options = each("A. O | B. AB | *C. A or B", "A. Tin | B. Oak", "*A. Tin | *B. Oak")
   expect outcomes(options) == [options]

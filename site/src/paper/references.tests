@@ -159,3 +159,18 @@ test "letters that are written as labels are never plain wording, whatever joins
 test "letters in the brackets of a formula are" {
   expect fourth(each("f(a) + f(b)", "(a + b)/c", "(a)^2")) == :plain
 }
+
+test "small letters are unclear if the stem has a formula, or any one of them" {
+  stem =
+    each("Which are constant in y = ax + by?", "Which is positive, if b < 0?", "What has side b?")
+  for pattern in ["1 and 2", "Both 2 and 1", "2 only", "Neither 1 nor 2", "1, 2"] {
+    with_letters = [("a", "b"), ("(a)", "(b)"), ("A", "B")].map(((one, other)) => {
+      last_of(stem, ["Tin", "Oak", "Zinc", pattern.replace("1", one).replace("2", other)])
+    })
+
+    expect with_letters[0] == :unclear
+
+    // Labels and capitals are no variables, so they're still updated.
+    if pattern != "2 only" { expect with_letters[1..].all(it => it is :by_letter(_)) }
+  }
+}

@@ -44,9 +44,10 @@ pub fn references(asked: Question) -> List<Reference> {
   }
 
   found = asked.options.map(option => reference_in(Phrase(option)))
-  found.map(reference => match reference {
+  List.filled_by(found.size, i => match found[i] {
     :by_letter(mentions) if not name_options(mentions, asked, found) => :unclear
-    else => reference
+    :by_letter(mentions) if may_be_variables(mentions, asked.options[i], asked) => :unclear
+    else => found[i]
   })
 }
 
@@ -65,10 +66,22 @@ fn name_options(mentions: [Mention], asked: Question, found: [Reference]) -> Boo
     every mention in mentions { found.get(mention.option) == Reference.plain }
   }
 
-  in_stem = asked.stem.flat_map(line => Phrase(line).mentions().map(mention => mention.option))
+  in_stem = letters_in_stem(asked)
   named = mentions.map(mention => mention.option)
   named.any(option => not in_stem.has(option))
     and named.all(option => found.get(option) == :plain and not is_initial(asked.options[option]))
+}
+
+// As "a and b" are under "y = ax + b". Capitals and "(a)" are more like labels.
+fn may_be_variables(mentions: [Mention], wording: Str, asked: Question) -> Bool {
+  small = mentions.filter(it => wording[it.at] is 'a'..='z' and wording.get(it.at + 1) != ')')
+  small.any(mention => {
+    asked.stem.any(line => line.has('=')) or letters_in_stem(asked).has(mention.option)
+  })
+}
+
+fn letters_in_stem(asked: Question) -> List<Int> {
+  asked.stem.flat_map(line => Phrase(line).mentions().map(mention => mention.option))
 }
 
 fn is_initial(text: Str) -> Bool { text.size == 1 and not text[0].is_digit() }

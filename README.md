@@ -9,6 +9,16 @@ It's a web page with no server, written in Stet. Stet's pages are experimental, 
     stet test           # runs the tests, some of them in Chromium
     stet release        # writes the site to site/dist
 
+## Open questions for the owner
+
+The first three can spoil a printed paper without a warning.
+
+1. **Should Print refuse an answer that shows in a heading or a stem?** Options typed on one line, as in `Largest? A. Mars *B. Jupiter`, print with their star, unless that leaves a numbered question without options. So does a note like "Answer: B" after a blank line. That follows the rule that any other star within a line is wording. A star beside a label could be stray anywhere in a line instead, which would also refuse wording like `(a)*(b)`.
+2. **Is "a + c" algebra?** It's taken for that, so if it means two options, a shuffle leaves it behind. It could be unclear instead, but then many algebra questions wouldn't be shuffled. And "A and C" is taken to name options, even if it means two vitamins, unless the wording casts doubt on that.
+3. **Should these layouts be flagged?** A mistyped last option like `C.Maybe` prints as a heading if there's a blank line above it. A title, an unfinished question 1 and question 2, with no blank line among them, are read as one question with two statements. Flagging them would also refuse some real headings and statements.
+4. **Should "None of the above" count for length, and after "is" or "are called"?** It does, so it can be marked as much longer than "6" and "8", or hide the only singular option. It could be left out, as it is after "a" and "an".
+5. **Should headings be searched for answers?** They aren't, so a passage that several questions share can state one unmarked. Searching them would mark most answers to a reading test.
+
 ## Using it
 
 Type or paste questions as ordinary text, and star each right answer. The page opens on a sample, where **Show me a fix** mends each giveaway for you, in any question that you haven't reworded.

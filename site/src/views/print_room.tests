@@ -122,12 +122,13 @@ test "a stray star is shown even if no question was found" {
 
 test "a star within a line is printed as it was typed" {
   tab = open_tab("/")
-  tab.type("Your paper", "1. What is 2*3?\nA. 5\n*B. 6")
+  stem = each("1. What is 2*3?", "1. What is (a)*(b), if a is 2 and b is 3?")
+  tab.type("Your paper", "{stem}\nA. 5\n*B. 6")
   expect tab.count(css(".margin .tag")) == 0
   tab.click("Print")
   for number in 1..=3 {
     tab.click("Version {number}")
-    expect tab.texts(css(".stem")) == ["1. What is 2*3?"]
+    expect tab.texts(css(".stem")) == [stem]
   }
 }
 
@@ -199,4 +200,17 @@ test "the numbered statements of a question without a number don't renumber the 
   tab.click("Print")
   tab.click("Key")
   expect tab.texts(css("tbody tr > :first-child")) == ["1", "2", "3"]
+}
+
+const frog = "A frog is an\nA. reptile\n*B. amphibian"
+
+test "a question that's typed on one line isn't printed with its star" {
+  tab = open_tab("/")
+  line = each("Largest? A. Mars *B. Jupiter", "Largest? (a) Mars (b) Jupiter* (c) Venus")
+  tab.type("Your paper", line + each("\n\n", "\n") + frog)
+  expect tab.texts(css("#line-0 .tag, .score")) == ["stray star", "1 out of 1"]
+  tab.click("Print")
+  expect not tab.is_visible("Print this sheet")
+  expect tab.texts(css(".printed q")) == [line]
+  expect tab.has_text(css(".printed"), "each option on its own line")
 }

@@ -43,6 +43,39 @@ test "however an answer is starred, and wherever it's typed, no version shows th
   }
 }
 
+// The % is the only line that could stop the printing. It's a heading or a line of a stem.
+const sound_layouts: List<Text> = [
+  "%\n\n1. Why?\n*A. So\nB. No",
+  "1. Why?\n*A. So\nB. No\n\n%\n\n2. How?\n*A. So\nB. No",
+  "1. Why?\n*A. So\nB. No\n\n%",
+  "%\nWhy?\n*A. So\nB. No",
+  "1. Why?\n%\n*A. So\nB. No",
+]
+
+fn versions_with(line: Str) -> Int {
+  sound_layouts.sum(layout => {
+    [1, 2, 3].count(number => version(Paper.read(layout.replace("%", line)), number) is not none)
+  })
+}
+
+test "options that are run into one line print only if none is starred, however they're labeled" {
+  label = each("%.", "%)", "(%)", "%:")
+  [a, b, c] = each("A B C", "a b c").words().list().map(it => label.replace("%", it)) else {
+    panic("there are three letters")
+  }
+
+  for space in [" ", "\t", "\u{a0}", "\u{200b}"] {
+    plain = ["Largest?", a, "Mars", b, "Jupiter", c, "Venus"].join(space)
+    expect versions_with(plain) == 3 * sound_layouts.size
+    for at in 0..=plain.size {
+      before = plain.slice(0, at) else continue
+      expect version(Paper.read("{before}*{plain[at..]}\n\nWhy?\n*A. So\nB. No"), 1) is none
+    }
+
+    expect versions_with(plain.replace(b, "*{b}")) == 0
+  }
+}
+
 test "an answer's star never changes Hunch's clues" {
   layout = layouts[each(0..layouts.size)]
   for (starred, plain) in starred_lines() {

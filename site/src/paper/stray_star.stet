@@ -4,7 +4,7 @@ import unicode
 import ../language/characters {
   around_ascii, chars_of, has_ascii, is_blank, split_end, split_first, split_last, split_start,
 }
-import ./option_line { is_unseen }
+import ./option_line { is_spaced, is_unseen, option_on, stop_at, without_stars }
 
 pub const label = "stray star"
 
@@ -12,10 +12,11 @@ pub const advice = "If a star marks an answer, put a space after each label, lik
   + "to the letters A to H. If not, delete it. A bullet or a footnote needs another mark, like • or †."
 
 // This is the rule in README.md. A star is stray if it begins or ends such a line, spaces aside, or
-// is in what looks like a letter's label.
+// is in what looks like a letter's label, or if the line has options of its own.
 pub spec fn is_stray(line: [Char]) -> Bool {
   opaque
 
+  if line.has('*') and runs_options_in(without_stars(line)) { return true }
   (any at in 0..line.size { is_star_at_edge(line, at) }) or any letter in 0..line.size {
     any end in letter + 1..=line.size { is_starred_label(line, letter, end) }
   }
@@ -36,6 +37,24 @@ spec fn is_starred_label(line: [Char], letter: Int, end: Int) -> Bool {
     and line[letter + 1..end].all(it => is_unseen(it) or it is '.' | ')' | ':' | '*')
     and line[letter + 1..end].any(it => it is '.' | ')' | ':')
     and line[..end].has('*')
+}
+
+// As in "Largest? A. Mars B. Jupiter".
+spec fn runs_options_in(line: [Char]) -> Bool {
+  any second in 0..line.size {
+    is_label_at(line, second, 1) and any first in 0..second { is_label_at(line, first, 0) }
+  }
+}
+
+// What follows would be read as that option on a line of its own, and its label stands apart.
+spec fn is_label_at(line: [Char], at: Int, option: Int) -> Bool {
+  require 0 <= at < line.size
+
+  rest = line[at..]
+  (at == 0 or is_unseen(line[at - 1]))
+    and not is_unseen(rest[0])
+    and option_on(rest) == option
+    and is_spaced(rest[stop_at(rest) + 1..])
 }
 
 pub fn is_in(typed: Str) -> Bool {

@@ -84,7 +84,12 @@ The proofs are about calls that return. That no text makes the page panic is onl
 - Proved: all three versions exist just when every question has an answer and no star is stray. Each has every question once and in order, with its number and its whole stem. The options are as typed in version 1, and otherwise keep all that's proved of a shuffle's order and wording. The key gives the place of the starred option on that version's sheet.
 - Only tested: that the headings are printed, each in its place, and the draft number.
 
-**No stray star, and no answer's star, is on a candidates' copy.** A line that isn't read as an option, such as a heading or a line of a stem, has a stray star if a star begins or ends it (spaces aside), or stands beside a single letter that opens it as a label would, as in `B*.frog`, `B.*frog`, `(*b) frog` or `J. *frog`. The margin says "stray star", and Print refuses, shows the line and says how to mend it. So a bullet or a footnote needs another mark, like • or †. Any other star within a line, as in `2*3` or `a*b`, is wording and prints as typed, even if you meant it for an answer. A stray star doesn't stop a question from being scored or shuffled.
+**No stray star, and no answer's star, is on a candidates' copy.** A line that isn't read as an option, such as a heading or a line of a stem, has a stray star if any of these is so:
+- A star begins or ends it, spaces aside. So a bullet or a footnote needs another mark, like • or †.
+- A star stands beside a single letter that opens it as a label would, as in `B*.frog`, `B.*frog`, `(*b) frog` or `J. *frog`.
+- It has a star anywhere, and also the labels A and then B, as in `Largest? A. Mars *B. Jupiter`. Each is written as an option's would be, and stands between spaces or the line's ends, stars aside.
+
+The margin says "stray star", and Print refuses, shows the line and says how to mend it. Any other star within a line, as in `2*3`, `(a)*(b)` or `Largest? A.Mars *B.Jupiter`, is wording and prints as typed, even if you meant it for an answer. A stray star doesn't stop a question from being scored or shuffled.
 - Proved: a line is flagged just when it's as described here, and no heading or stem line of any version is such a line.
 - Checked on every call: an option's wording, which is all of it that's printed, neither begins nor ends with a star.
 

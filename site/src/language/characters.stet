@@ -5,6 +5,12 @@ import unicode
 // A Text is bytes to the prover, and a space may be several of those.
 pub spec fn chars_of(text: [u8]) -> [Char] { utf8_chars(text).map(code => Char.of(code) else '?') }
 
+pub fn chars_in(text: Str) -> List<Char> {
+  claim result == chars_of(text)
+
+  text.chars.list()
+}
+
 // Text that's pasted brings along no-break and zero-width spaces, byte order marks and marks of
 // direction. The joiners U+200C and U+200D aren't blank, since they can change a letter's shape.
 pub fn is_blank(character: Char) -> Bool {

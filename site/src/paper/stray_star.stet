@@ -2,14 +2,18 @@
 // show the candidates the answer.
 import unicode
 import ../language/characters {
-  around_ascii, chars_of, has_ascii, is_blank, split_end, split_first, split_last, split_start,
+  around_ascii, chars_in, chars_of, has_ascii, is_blank, split_end, split_first, split_last,
+  split_start,
 }
 import ./option_line { is_spaced, is_unseen, option_on, stop_at, without_stars }
+import ./question { option_lettered }
 
 pub const label = "stray star"
 
-pub const advice = "If a star marks an answer, put a space after each label, like “2. Where?” and “*B. Paris”, and keep "
-  + "to the letters A to H. If not, delete it. A bullet or a footnote needs another mark, like • or †."
+pub const advice =
+  "If a star marks an answer, put each option on its own line, put a space after each label, like "
+    + "“2. Where?” and “*B. Paris”, and keep to the letters A to H. If not, delete it. A bullet, a "
+    + "footnote or a product needs another mark, like •, † or ×."
 
 // This is the rule in README.md. A star is stray if it begins or ends such a line, spaces aside, or
 // is in what looks like a letter's label, or if the line has options of its own.
@@ -66,7 +70,7 @@ pub fn is_in(typed: Str) -> Bool {
   claim if result { typed.has('*') }
 
   proof has_ascii(typed, '*')
-  typed.has('*') and (has_star_at_edge(typed) or has_starred_label(typed))
+  typed.has('*') and (has_star_at_edge(typed) or has_starred_label(typed) or has_a_then_b(typed))
 }
 
 fn has_star_at_edge(typed: Str) -> Bool {
@@ -106,4 +110,34 @@ fn has_starred_label(typed: Str) -> Bool {
     and (before.has('*') or after.has('*'))
   prove is_label == is_starred_label(line, at, label_end)
   is_label
+}
+
+fn has_a_then_b(typed: Str) -> Bool {
+  claim result == runs_options_in(without_stars(chars_of(typed)))
+
+  line = chars_in(typed).filter(it => it != '*')
+  var has_a = false
+  for at in 0..line.size {
+    invariant has_a == any first in 0..at { is_label_at(line, first, 0) }
+    invariant every second in 0..at {
+      not (is_label_at(line, second, 1) and any first in 0..second { is_label_at(line, first, 0) })
+    }
+
+    option = label_at(line, at)
+    if has_a and option == 1 { return true }
+    if option == 0 { has_a = true }
+  }
+
+  false
+}
+
+fn label_at(line: [Char], at: Int) -> Int? {
+  require 0 <= at < line.size
+  proved require not line.has('*')
+  claim every option in 0..2 { (result == option) == is_label_at(line, at, option) }
+
+  letter = if line[at] == '(' { at + 1 } else { at }
+  if line.get(letter + 1) is not some('.' | ')' | ':') { return none }
+  stands_apart = is_blank(line.get(at - 1) else ' ') and is_blank(line.get(letter + 2) else ' ')
+  if stands_apart { option_lettered(line[letter]) } else { none }
 }

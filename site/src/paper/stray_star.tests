@@ -18,6 +18,18 @@ test "so is a star beside a single letter that opens the line as a label would" 
   )
 }
 
+test "so is any star in a line that has the labels A and then B" {
+  expect is_in(
+    each(
+      "Largest? A. Mars *B. Jupiter",
+      "1. Largest? a) Mars (*b) Jupiter",
+      "Largest? A: Mars C: Venus* B:",
+      "Is 2*3 (a) odd or (b) even?",
+      "What is (a) * (b) if a is 2?",
+    )
+  )
+}
+
 test "any other star is wording" {
   expect not is_in(
     each(
@@ -31,6 +43,12 @@ test "any other star is wording" {
       "B.2*3",
       "No.*3 is what?",
       "1. *Hamlet* is by whom?",
+      "1. What is (a)*(b), if a is 2 and b is 3?",
+      "Is 2*3 (b) odd or (a) even?",
+      "Is 2*3 (a) odd or (c) even?",
+      "Is 2*3 f(a) or f(b) here?",
+      "Is 2*3 A.1 or B.2 here?",
+      "Is 2*3 in China. Or in Punjab. Say.",
     )
   )
 }

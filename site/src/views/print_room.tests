@@ -187,8 +187,10 @@ test "a zero-width space from a paste hides no star" {
 
 test "a question without options is flagged, even with the next one just under it" {
   tab = open_tab("/")
-  tab.type("Your paper", "1. {each("Why?", "Why? A. So *B. No")}\n2. {planet}")
-  expect tab.texts(css(".margin .tag")) == ["needs options"]
+  (stem, notes) =
+    each(("Why?", "needs options"), ("Why? A. So *B. No", "stray star, needs options"))
+  tab.type("Your paper", "1. {stem}\n2. {planet}")
+  expect tab.texts(css(".margin .tag")).join(", ") == notes
   tab.click("Print")
   expect not tab.is_visible("Print this sheet")
 }

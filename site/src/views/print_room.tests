@@ -216,3 +216,31 @@ test "a question that's typed on one line isn't printed with its star" {
   expect tab.texts(css(".printed q")) == [line]
   expect tab.has_text(css(".printed"), "each option on its own line")
 }
+
+test "a note of the answer stops the printing, but not the scoring or a shuffle" {
+  tab = open_tab("/")
+  note = each("Answer: B", "ans. (b)", "Correct answer: Jupiter")
+  tab.type("Your paper", "1. {planet}\n\n{note}\n\n2. {frog}")
+  expect tab.texts(css("#line-4 .tag, .score")) == ["answer shown", "1 out of 2"]
+  before = tab.value("Your paper")
+  tab.click("Shuffle options")
+  expect tab.value("Your paper") != before and not tab.has_text(css(".toast"), "mended")
+
+  tab.click("Print")
+  expect not tab.is_visible("Print this sheet")
+  expect tab.texts(css(".printed q")) == [note]
+  expect tab.has_text(css(".printed"), "star the right option instead")
+  expect not tab.has_text(css(".printed"), "stray star")
+}
+
+test "a space for an answer, or an instruction, is printed as it was typed" {
+  tab = open_tab("/")
+  line = each("Answer: ______", "Answer all questions.")
+  tab.type("Your paper", "1. {planet}\n\n{line}\n\n2. {frog}")
+  expect tab.texts(css(".margin .tag")) == ["fits the grammar"]
+  tab.click("Print")
+  for number in 1..=3 {
+    tab.click("Version {number}")
+    expect tab.texts(css(".printed > p")) == [line]
+  }
+}

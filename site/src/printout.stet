@@ -1,5 +1,6 @@
 // The paper as candidates get it, in several orders, each with its key.
 import ./language/characters { chars_of }
+import ./paper/answer_note
 import ./paper/entry { Entry }
 import ./paper/line { Line }
 import ./paper/paper { Paper }
@@ -14,9 +15,10 @@ pub type Block =
   | heading(Text)
   | question(added_number: Int?, stem: List<Text>, options: List<Wording>)
 
-// Whatever makes a candidates' copy has to show that no line of it has a stray star.
+// Whatever makes a candidates' copy has to show that no line of it has a stray star or shows an
+// answer.
 pub type Version { pub readonly blocks: List<Block>, pub readonly answers: List<Int> }
-  claim every block in @blocks { not shows_stray_star(block) }
+  claim every block in @blocks { not has_spoiler(block) }
   // The key has a letter for each question on the sheet, and that question has such an option.
   claim @answers.size == questions_in(@blocks).size
     and every i, answer in @answers { 0 <= answer < questions_in(@blocks)[i].options().size }
@@ -54,11 +56,15 @@ spec fn shows_all(blocks: [Block], entries: [Entry]) -> Bool {
     and every i, asked in entries { questions_in(blocks)[i].shows(asked) }
 }
 
-spec fn shows_stray_star(block: Block) -> Bool {
+spec fn has_spoiler(block: Block) -> Bool {
   match block {
-    :heading(text) => stray_star.is_stray(chars_of(text))
-    :question(_, stem, _) => any text in stem { stray_star.is_stray(chars_of(text)) }
+    :heading(text) => is_spoiler(text)
+    :question(_, stem, _) => any text in stem { is_spoiler(text) }
   }
+}
+
+spec fn is_spoiler(line: [u8]) -> Bool {
+  stray_star.is_stray(chars_of(line)) or answer_note.shows_answer(chars_of(line))
 }
 
 // This is printed on each sheet, so that a key from another draft can be told apart. It goes by the
@@ -121,13 +127,11 @@ pub fn version(typed: Paper, number: Int) -> Version? {
 }
 
 spec fn is_printable(typed: Paper) -> Bool {
-  (every asked in typed.entries { has_an_answer(asked) }) and have_no_stray_star(typed.lines)
+  (every asked in typed.entries { has_an_answer(asked) }) and have_no_spoiler(typed.lines)
 }
 
-spec fn have_no_stray_star(lines: [Line]) -> Bool {
-  every line in lines {
-    line.role is :option(_) or not stray_star.is_stray(chars_of(line.bytes()))
-  }
+spec fn have_no_spoiler(lines: [Line]) -> Bool {
+  every line in lines { line.role is :option(_) or not is_spoiler(line.bytes()) }
 }
 
 // It's word for word what was starred, unless that names other options by their letters.
@@ -180,15 +184,15 @@ fn as_typed(typed: Paper) -> Version? {
 
 fn blocks_of(typed: Paper) -> List<Block> {
   claim shows_all(result, typed.entries)
-  claim if have_no_stray_star(typed.lines) {
-    every block in result { not shows_stray_star(block) }
+  claim if have_no_spoiler(typed.lines) {
+    every block in result { not has_spoiler(block) }
   }
 
   var blocks = List<Block>(), next_line = 0
   for i, asked in typed.entries {
     invariant shows_all(blocks, typed.entries[..i])
-    invariant if have_no_stray_star(typed.lines) {
-      every block in blocks { not shows_stray_star(block) }
+    invariant if have_no_spoiler(typed.lines) {
+      every block in blocks { not has_spoiler(block) }
     }
 
     blocks.append(headings_in(typed.lines[next_line..asked.first_line()]))
@@ -201,8 +205,8 @@ fn blocks_of(typed: Paper) -> List<Block> {
 
 fn headings_in(lines: [Line]) -> List<Block> {
   claim questions_in(result).is_empty()
-  claim if have_no_stray_star(lines) {
-    every block in result { not shows_stray_star(block) }
+  claim if have_no_spoiler(lines) {
+    every block in result { not has_spoiler(block) }
   }
 
   lines.filter(line => line.role == :prose).map(line => :heading(line.typed()))
@@ -210,9 +214,7 @@ fn headings_in(lines: [Line]) -> List<Block> {
 
 fn block_of(asked: Entry) -> Block {
   claim result.shows(asked)
-  claim if every row in asked.stem { not stray_star.is_stray(chars_of(row.line.bytes())) } {
-    not shows_stray_star(result)
-  }
+  claim if every row in asked.stem { not is_spoiler(row.line.bytes()) } { not has_spoiler(result) }
 
   added_number = if asked.stem[0].line.role is :numbered(_) { none } else { some(asked.number) }
   :question(added_number, asked.stem.map(row => row.line.typed()), asked.question().options)

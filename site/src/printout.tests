@@ -76,6 +76,20 @@ test "options that are run into one line print only if none is starred, however 
   }
 }
 
+test "a note prints only if it has no answer in it, wherever and however it's typed" {
+  opening = each("Answer:", "Correct answer:", "Correct\u{a0}Answer:", "Ans:", "Ans.")
+  indent = each("", " \t", "\u{a0}\u{200b}")
+  for typed in [indent + opening, indent + opening.lower_ascii(), indent + opening.upper_ascii()] {
+    for answer in ["B", " (b)", " 42", " Ωμέγα", " ٣", " ___ Jupiter"] {
+      expect versions_with(typed + answer) == 0
+    }
+
+    for room in ["", " ______", " (…)\r"] {
+      expect versions_with(typed + room) == 3 * sound_layouts.size
+    }
+  }
+}
+
 test "an answer's star never changes Hunch's clues" {
   layout = layouts[each(0..layouts.size)]
   for (starred, plain) in starred_lines() {

@@ -81,16 +81,18 @@ The proofs are about calls that return. That no text makes the page panic is onl
 - Only tested: reading a question's number, which question a line goes to, which prose is a stem, a heading or a stray line, and which fault is named.
 
 **Every version has the questions that were typed, and its key leads to their answers.**
-- Proved: all three versions exist just when every question has an answer and no star is stray. Each has every question once and in order, with its number and its whole stem. The options are as typed in version 1, and otherwise keep all that's proved of a shuffle's order and wording. The key gives the place of the starred option on that version's sheet.
+- Proved: all three versions exist just when every question has an answer, no star is stray and no line shows an answer. Each has every question once and in order, with its number and its whole stem. The options are as typed in version 1, and otherwise keep all that's proved of a shuffle's order and wording. The key gives the place of the starred option on that version's sheet.
 - Only tested: that the headings are printed, each in its place, and the draft number.
 
-**No stray star, and no answer's star, is on a candidates' copy.** A line that isn't read as an option, such as a heading or a line of a stem, has a stray star if any of these is so:
+**No stray star, no answer's star and no line that shows an answer is on a candidates' copy.** A line that isn't read as an option, such as a heading or a line of a stem, has a stray star if any of these is so:
 - A star begins or ends it, spaces aside. So a bullet or a footnote needs another mark, like • or †.
 - A star stands beside a single letter that opens it as a label would, as in `B*.frog`, `B.*frog`, `(*b) frog` or `J. *frog`.
 - It has a star anywhere, and also the labels A and then B, as in `Largest? A. Mars *B. Jupiter`. Each is written as an option's would be, and stands between spaces or the line's ends, stars aside.
 
-The margin says "stray star", and Print refuses, shows the line and says how to mend it. Any other star within a line, as in `2*3`, `(a)*(b)` or `Largest? A.Mars *B.Jupiter`, is wording and prints as typed, even if you meant it for an answer. A stray star doesn't stop a question from being scored or shuffled.
-- Proved: a line is flagged just when it's as described here, and no heading or stem line of any version is such a line.
+Such a line shows an answer if it begins (spaces aside) with "Answer:", "Correct answer:", "Ans:" or "Ans.", in any case, and has a letter or digit after that. So "Answer: \_\_\_" and "Answer all questions." print, but "Answer: \_\_\_ cm" doesn't.
+
+The margin says "stray star" or "answer shown", and "stray star" if both are so. Print refuses, shows the line and says how to mend it. Neither stops a question from being scored or shuffled. Anything else is wording and prints as typed, even if you meant it for an answer. That goes for the stars in `2*3`, `(a)*(b)` and `Largest? A.Mars *B.Jupiter`, and for a note like "The answer is B".
+- Proved: a line is flagged just when it's as described here, and by that name, and no heading or stem line of any version is such a line.
 - Checked on every call: an option's wording, which is all of it that's printed, neither begins nor ends with a star.
 
 ## The code

@@ -4,7 +4,6 @@ import ./marking { Marked, Outcome }
 import ./paper/entry { Entry }
 import ./paper/line { Line }
 import ./paper/paper { Paper }
-import ./paper/stray_star
 
 // A decoy is a clue that doesn't lead to the starred answer.
 pub type Ink = giveaway(Kind) | decoy | fault
@@ -38,8 +37,8 @@ pub fn ink_for(found: Clue, marked: Marked) -> Ink {
 pub fn mark_up(typed: Paper, results: [Marked]) -> List<MarkedLine> {
   var lines = typed.lines.map(it => MarkedLine { line: it })
   for at, line in typed.lines {
-    if not line.has_stray_star() { continue }
-    lines[at].notes.push(fault_note(typed.question_at(at), stray_star.label))
+    spoiler = line.spoiler() else continue
+    lines[at].notes.push(fault_note(typed.question_at(at), spoiler.label))
   }
 
   for question, marked in results {

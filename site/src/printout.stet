@@ -113,7 +113,7 @@ pub fn version(typed: Paper, number: Int) -> Version? {
     Paper.read(shuffled(typed, checksum(typed.typed()) * 10 + number))
   }
 
-  // A shuffle adds no fault and no stray star, and takes none away.
+  // A shuffle adds no fault and no spoiler, and takes none away.
   prove is_printable(source) == is_printable(typed)
   printed = try as_typed(source)
   prove every i, asked in typed.entries {
@@ -155,10 +155,10 @@ proof fn keeps_the_answer(block: Block, answer: Int, moved: Entry, asked: Entry)
 }
 
 fn as_typed(typed: Paper) -> Version? {
-  // A paper can be printed just when every question has its one answer and no star is stray. The
-  // key gives those answers.
+  // A paper can be printed just when every question has its one answer and no line is a spoiler.
+  // The key gives those answers.
   claim (result is not none)
-    == (typed.entries.all(asked => asked.key() is :answer(_)) and not typed.has_stray_star())
+    == (typed.entries.all(asked => asked.key() is :answer(_)) and not typed.has_spoiler())
   claim if result is some(printed) {
     printed.answers.size == typed.entries.size
       and every i in 0..typed.entries.size { typed.entries[i].key() == :answer(printed.answers[i]) }
@@ -172,7 +172,7 @@ fn as_typed(typed: Paper) -> Version? {
     every i, asked in typed.entries { asked.has_answer(printed.answers[i]) }
   }
 
-  if typed.has_stray_star() { return none }
+  if typed.has_spoiler() { return none }
   var answers = List<Int>()
   for asked in typed.entries {
     :answer(answer) = asked.key() else return none

@@ -3,10 +3,12 @@ import ../language/characters {
   chars_join, chars_of, has_ascii, is_blank, is_end_of, same_chars, split_end, split_first,
   split_start,
 }
+import ./answer_note
 import ./option_line {
   has_one_cut, is_option, letter_at, needs_no_star, option_on, stop_at, takes_a_star, without_stars,
 }
 import ./question { Wording, option_lettered }
+import ./spoiler { Spoiler }
 import ./stray_star
 
 part proofs/line
@@ -33,11 +35,17 @@ pub fn Line.star_count(self) -> Int {
 
 pub fn Line.typed(self) -> Text { @lead + @wording + @tail }
 
-pub fn Line.has_stray_star(self) -> Bool {
-  claim result
-    == (@role is not :option(_) and stray_star.is_stray(chars_of(@lead + @wording + @tail)))
+// Why this line can't be printed as it was typed.
+pub fn Line.spoiler(self) -> Spoiler? {
+  spec line = chars_of(@lead + @wording + @tail)
+  claim (result == :stray_star) == (@role is not :option(_) and stray_star.is_stray(line))
+  claim (result is not none)
+    == (@role is not :option(_) and (stray_star.is_stray(line) or answer_note.shows_answer(line)))
 
-  @role is not :option(_) and stray_star.is_in(@typed())
+  if @role is :option(_) { return none }
+  typed = @typed()
+  if stray_star.is_in(typed) { return :stray_star }
+  if answer_note.is_in(typed) { :answer_shown } else { none }
 }
 
 // Whether this is an option, cut where it should be.

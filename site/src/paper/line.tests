@@ -25,7 +25,7 @@ test "a star can go before the letter, after it, or at the end" {
 
 test "a star doesn't do for the space after a letter's stop" {
   line = Line.read(each("B.*frog", "B.**frog", "b:*frog", "B*.frog", "*B.frog"))
-  expect line.role == :prose and line.has_stray_star()
+  expect line.role == :prose and line.spoiler() == :stray_star
 }
 
 test "a star in the middle is part of the wording" {

@@ -75,7 +75,7 @@ pub fn typed_out(lines: [Line]) -> Text {
 // Faulty questions are included, since leaving one out would tell the candidate about its stars.
 pub fn Paper.questions(self) -> List<Question> { @entries.map(entry => entry.question()) }
 
-pub fn Paper.has_stray_star(self) -> Bool { @lines.any(line => line.has_stray_star()) }
+pub fn Paper.has_spoiler(self) -> Bool { @lines.any(line => line.spoiler() is not none) }
 
 // The index of the question that a line is in.
 pub fn Paper.question_at(self, at: Int) -> Int? { @entries.find_where(entry => entry.has_line(at)) }

@@ -61,7 +61,7 @@ test "a character that can't be seen changes nothing, at either end of any line"
     for changed in [unseen + line, line + unseen] {
       pasted = Paper.read((lines[..at] + [changed] + lines[at + 1..]).join("\n"))
       expect pasted.questions() == plain.questions() and keys(pasted.typed()) == keys(typed)
-      expect pasted.has_stray_star() == plain.has_stray_star()
+      expect pasted.has_spoiler() == plain.has_spoiler()
     }
   }
 }

@@ -8,13 +8,6 @@ import ../language/characters {
 import ./option_line { is_spaced, is_unseen, option_on, stop_at, without_stars }
 import ./question { option_lettered }
 
-pub const label = "stray star"
-
-pub const advice =
-  "If a star marks an answer, put each option on its own line, put a space after each label, like "
-    + "“2. Where?” and “*B. Paris”, and keep to the letters A to H. If not, delete it. A bullet, a "
-    + "footnote or a product needs another mark, like •, † or ×."
-
 // This is the rule in README.md. A star is stray if it begins or ends such a line, spaces aside, or
 // is in what looks like a letter's label, or if the line has options of its own.
 pub spec fn is_stray(line: [Char]) -> Bool {

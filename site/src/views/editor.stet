@@ -81,8 +81,7 @@ view EditorLine(at: Int, marked: MarkedLine, is_selected: Bool) {
     <span class="label">{marked.line.tail}</span>
     <span class="margin">
       for i, note in marked.notes key i {
-        // A keyboard or a screen reader gets these from the answer sheet, and stray stars from
-        // Print.
+        // A keyboard or a screen reader gets these from the answer sheet, and spoilers from Print.
         <button
           tabindex="-1"
           class="plain tag ink-{note.ink.class()}"

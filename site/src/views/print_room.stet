@@ -4,7 +4,7 @@ import icons { Icon }
 import extra/data_table
 import ../desk
 import ../paper/question { letter }
-import ../paper/stray_star
+import ../paper/spoiler { Spoiler }
 import ../printout { Version }
 import ../shuffle/shuffle
 
@@ -33,13 +33,15 @@ view Faults(on.mend: Int) {
   <div class="printed">
     <h2>"Mend these before you print"</h2>
     for at, line in desk.typed.lines key at {
-      if not line.has_stray_star() { continue }
+      found = line.spoiler() else continue
       <p>
         <button class="link" on.click={on.mend(at)}>"Line {at + 1}"</button>
-        ": "<q>{line.typed().trim()}</q>" has a {stray_star.label}."
+        ": "<q>{line.typed().trim()}</q>" {found.complaint}."
       </p>
     }
-    if desk.typed.has_stray_star() { <p>{stray_star.advice}</p> }
+    for kind in Spoiler.all {
+      if desk.typed.lines.any(line => line.spoiler() == kind) { <p>{kind.advice()}</p> }
+    }
     for index, asked in desk.typed.entries key index {
       :faulty(fault) = asked.key() else continue
       <p>

@@ -233,6 +233,20 @@ test "a note of the answer stops the printing, but not the scoring or a shuffle"
   expect not tab.has_text(css(".printed"), "stray star")
 }
 
+test "Print explains each kind of line once, and one that breaks both rules has a stray star" {
+  tab = open_tab("/")
+  tab.type("Your paper", "1. {planet}\n\nAnswer: A. Mars *B. Jupiter\nAns: B\nAnswer: B*")
+  expect tab.texts(css(".margin .tag")) == ["stray star", "answer shown", "stray star"]
+  tab.click("Print")
+  expect tab.texts(css(".printed p")) == [
+    "Line 5: Answer: A. Mars *B. Jupiter has a stray star.",
+    "Line 6: Ans: B shows an answer.",
+    "Line 7: Answer: B* has a stray star.",
+    Spoiler.stray_star.advice(),
+    Spoiler.answer_shown.advice(),
+  ]
+}
+
 test "a space for an answer, or an instruction, is printed as it was typed" {
   tab = open_tab("/")
   line = each("Answer: ______", "Answer all questions.")

@@ -95,6 +95,11 @@ test "the letters of a formula aren't rewritten" (seed: u8) {
   expect shuffled(Paper.read(typed), seed).contains(". a and b")
 }
 
+test "other algebra is shuffled" (seed: u8) {
+  typed = "1. Simplify a + b + a.\nA. 2ab\n*B. 2a + b\nC. x + y"
+  expect shuffled(Paper.read(typed), seed) != typed
+}
+
 test "a question that's unclear or faulty isn't shuffled" {
   options = each("A. O | B. AB | *C. A or B", "A. Tin | B. Oak", "*A. Tin | *B. Oak")
   expect outcomes(options) == [options]

@@ -258,3 +258,23 @@ test "a space for an answer, or an instruction, is printed as it was typed" {
     expect tab.texts(css(".printed > p")) == [line]
   }
 }
+
+test "“a + c” keeps its question in order, in a shuffle and in every version" {
+  tab = open_tab("/")
+  sum = each("a + c", "a+c", "a+b+c", "a-c")
+  typed = "1. Which conduct?\na) Copper\nb) Rubber\nc) Graphite\n*d) {sum}"
+  tab.type("Your paper", typed)
+  tab.click("Shuffle options")
+  expect tab.value("Your paper") == typed
+  expect tab.has_text(css(".toast"), "Question 1 kept the order that you typed")
+
+  tab.click("Print")
+  expect tab.has_text(css(".controls"), "Question 1 kept the order that you typed")
+  for number in 1..=3 {
+    tab.click("Version {number}")
+    expect tab.texts(css(".option")) == ["A. Copper", "B. Rubber", "C. Graphite", "D. {sum}"]
+  }
+
+  tab.click("Key")
+  expect tab.texts(css("tbody tr > *")) == ["1", "D", "D", "D"]
+}

@@ -109,6 +109,45 @@ test "a shuffle doesn't change the candidate's score" (seed: u16) {
   expect score(mark(Paper.read(shuffled(Paper.read(sample.text), seed)))).right == 7
 }
 
+type Count = Int where 2 <= it <= 8
+type Space = no_space | plain | no_break | zero_width
+type Term { label: u8, is_capital: Bool, link: u8, before: Space, after: Space }
+
+const links: List<Text> = ["+", "-", "--", "‐", "‑", "‒", "–", "—", "―", "−", "＋", "－"]
+
+table spacing(space: Space) -> Str {
+  :no_space   => ""
+  :plain      => " "
+  :no_break   => "\u{a0}"
+  :zero_width => "\u{200b}"
+}
+
+fn Term.letter(self, count: Count) -> Text {
+  if @is_capital { letter(@label % count) } else { letter(@label % count).lower_ascii() }
+}
+
+test "a question keeps its order if an option is just its labels, however they're joined" (
+  count: Count,
+  place: u8,
+  first: Term,
+  second: Term,
+  more: List<Term>,
+  seed: u16,
+) {
+  var joined = first.letter(count)
+  for term in [second] + more {
+    link = spacing(term.before) + links[term.link % links.size] + spacing(term.after)
+    joined.add(link + term.letter(count))
+  }
+
+  options = List.filled_by(count, i => {
+    if i == place % count { "*{letter(i)}. {joined}" } else { "{letter(i)}. Alloy {i}" }
+  })
+
+  typed = Paper.read("1. Which?\n{options.join("\n")}")
+  expect shuffled(typed, seed) == typed.typed() and is_unclear(typed.entries[0])
+}
+
 type Metal = Int where 0 <= it < 4
 type Extra = both(Metal, Metal) | but_not(Metal, Metal) | all_above | other
 

@@ -1,4 +1,6 @@
 // Some wording, and the words in it that might be the letters of options.
+import unicode
+import ../language/characters { is_blank }
 import ../language/words { Word, are_in_order, word_set, words_in }
 import ./option_line { option_named }
 import ./question { option_lettered }
@@ -77,6 +79,29 @@ pub fn Phrase.says(self, run: Str) -> Bool {
 
 // As in "option B".
 pub fn Phrase.says_option(self) -> Bool { @letters.any(i => option_words.has(@word(i - 1))) }
+
+// Whether it's nothing but two or more of a question's labels, as "a + c" and "A-B-C" are.
+pub fn Phrase.is_chain_of_labels(self, option_count: Int) -> Bool {
+  if @words.size < 2 or @words[0].start > 0 or @words[@words.size - 1].end < @text.size {
+    return false
+  }
+
+  for i, word in @words {
+    option = option_of(word, @text) else return false
+    if option >= option_count or (@gap_after(i) is some(gap) and not is_link(gap)) { return false }
+  }
+
+  true
+}
+
+fn is_link(gap: Str) -> Bool {
+  gap.chars.any(is_plus_or_dash) and gap.chars.all(it => is_plus_or_dash(it) or is_blank(it))
+}
+
+// A minus sign looks just like a dash.
+fn is_plus_or_dash(character: Char) -> Bool {
+  character is '+' | '＋' | '−' or unicode.category(character) == :dash_punctuation
+}
 
 pub fn is_joining(word: Word) -> Bool {
   joining_words.has(word.text) or option_words.has(word.text)

@@ -43,7 +43,12 @@ pub fn references(asked: Question) -> List<Reference> {
     if speaks_of_others(option) returns true { result[i] != :plain }
   }
 
-  found = asked.options.map(option => reference_in(Phrase(option)))
+  // "a + c" may be algebra, but a kept order costs little and a wrong key costs a lot.
+  found = asked.options.map(wording => {
+    option = Phrase(wording)
+    if option.is_chain_of_labels(asked.options.size) { :unclear } else { reference_in(option) }
+  })
+
   List.filled_by(found.size, i => match found[i] {
     :by_letter(mentions) if not name_options(mentions, asked, found) => :unclear
     :by_letter(mentions) if may_be_variables(mentions, asked.options[i], asked) => :unclear

@@ -37,7 +37,7 @@ test "letters that plainly mean something else don't" {
     "100 °C",
     "C major",
     "44 B.C.",
-    "a + b",
+    "x + y",
     "Metals, e.g. tin",
     "Above 5 volts",
     "All previous records are kept",
@@ -78,6 +78,11 @@ test "anything doubtful is unclear" {
     "Both A and E",
   )
   expect fourth(option) == :unclear
+}
+
+test "small letters with a sign between them are algebra, unless they're nothing but labels" {
+  expect fourth(each("a + b", "d-a", "A + c", "a − b + c")) == :unclear
+  expect fourth(each("a + e", "2a + b", "ab + c", "a + b + 1", "-a + b", "a + b²", "a/c")) == :plain
 }
 
 test "letters are unclear if the question is about them" {

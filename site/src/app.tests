@@ -286,6 +286,34 @@ test "“None of the above” hides no cautious answer" {
   expect tab.is_visible("Question 1: guessed C, most cautious, right")
 }
 
+test "“None of the above” isn't much longer than a number" {
+  tab = open_tab("/")
+  paste_over(tab, "1. How many legs has a spider?\nA. 6\n*B. 8\nC. 10\nD. None of the above")
+  expect tab.texts(css(".margin .tag, .score, .verdict")) == ["0 out of 1", "no clue"]
+}
+
+test "“None of the above” and “All of the above” hide no long answer" {
+  tab = open_tab("/")
+  (last, notes) =
+    each(("None", "much longer, 1 out of 1"), ("All", "much longer, decoy: catch-all, 1 out of 1"))
+  paste_over(
+    tab,
+    "1. What is ice?\nA. Rock\n*B. Water in a solid state\nC. Gas\nD. {last} of the above",
+  )
+  expect tab.texts(css(".margin .tag, .score")).join(", ") == notes
+  tab.click("Question 1: guessed B, much longer, right")
+  expect tab.texts(css(".reason p"))[0] == "B? It has 22 characters, and the next longest has 4."
+}
+
+test "“None of the above” neither hides the only singular option nor passes for it" {
+  tab = open_tab("/")
+  cell = "1. The powerhouse of a cell is\nA. ribosomes\n*B. %\nC. vacuoles\nD. None of the above"
+  paste_over(tab, cell.replace("%", "a mitochondrion"))
+  expect tab.texts(css("#line-2 .tag, .score")) == ["fits the grammar", "1 out of 1"]
+  paste_over(tab, cell.replace("%", "mitochondria"))
+  expect tab.texts(css(".margin .tag, .score, .verdict")) == ["0 out of 1", "no clue"]
+}
+
 test "“18 and above” isn't marked as a catch-all" {
   tab = open_tab("/")
   paste_over(tab, "1. Who may vote?\nA. Under 16\nB. 16 to 17\n*C. 18 and above")

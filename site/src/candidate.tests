@@ -27,10 +27,9 @@ test "the candidate can sit any paper, and only picks options that are there" (
   }
 }
 
-// Its length may show, and a singular or plural lead-in counts it by its wording.
 test "an option that speaks of the others neither hides nor gets a clue about the subject" {
   other = about_the_others[each(0..about_the_others.size)]
-  kinds = [Kind.leak, Kind.grammar, Kind.echo, Kind.caution]
+  kinds = [Kind.leak, Kind.grammar, Kind.echo, Kind.length, Kind.caution]
   for text in [
     "Metals | never melt | always float | shine",
     "Metals | never melt | always float",
@@ -46,6 +45,46 @@ test "an option that speaks of the others neither hides nor gets a clue about th
 
     expect clues[1] == clues[0]
   }
+}
+
+const stems: List<Text> = [
+  "Why?",
+  "It is a",
+  "It is an",
+  "It is",
+  "They are called",
+  "It has two",
+  "Which of these are hot?",
+]
+
+const subjects: List<Text> = [
+  "6",
+  "egg",
+  "cell",
+  "ribosomes",
+  "a mitochondrion",
+  "Water in a solid state",
+  "layers of rock and ice",
+]
+
+// The wording of each option that's marked for its length or its grammar.
+fn marks_on(stem: Str, options: [Text]) -> List<(Kind, Text)> {
+  attempt = sit(questions(["{stem} | {options.join(" | ")}"]))[0]
+  attempt.clues.filter(it => it.kind is :length | :grammar).map(it => (it.kind, options[it.option]))
+}
+
+test "wherever such options are added, the same one is marked for its length or its grammar" (
+  first: u8,
+  more: List<u8>,
+  added: List<(u8, u8)>,
+) {
+  plain = ([first] + more.first_items(3)).map(pick => subjects[pick % subjects.size])
+  var options = copy plain
+  for (place, pick) in added.first_items(4) {
+    options.insert(place % (options.size + 1), about_the_others[pick % about_the_others.size])
+  }
+
+  for stem in stems { expect marks_on(stem, options) == marks_on(stem, plain) }
 }
 
 test "an option that opens with a subject of its own is no catch-all" {

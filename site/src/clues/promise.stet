@@ -1,0 +1,35 @@
+// What the clues promise, for the proofs. None of this is built.
+import ../paper/references { speaks_of_others }
+import ./clue { Clue }
+import ./grammar
+import ./length
+import ./reading { Reading }
+
+// An option like "None of the above" is never marked for its length or its grammar, and adding one
+// anywhere leaves the same option marked, or still none.
+pub proof fn others_change_no_mark(before: Reading, after: Reading, added: Int) {
+  require has_one_more(before, after, added) and speaks_of_others(after.options[added].text)
+  claim if length.find(before) returns one {
+    if length.find(after) returns other { mark_alike(one, other, added) }
+  }
+
+  claim if grammar.find(before) returns one {
+    if grammar.find(after) returns other { mark_alike(one, other, added) }
+  }
+}
+
+spec fn has_one_more(before: Reading, after: Reading, added: Int) -> Bool {
+  identical(after.stem, before.stem)
+    and after.options.size == before.options.size + 1
+    and 0 <= added < after.options.size
+    and every i, option in before.options {
+      after.options[moved(i, added)].text == option.text
+        and identical(after.options[moved(i, added)].words, option.words)
+    }
+}
+
+spec fn moved(option: Int, added: Int) -> Int { if option < added { option } else { option + 1 } }
+
+spec fn mark_alike(before: Clue?, after: Clue?, added: Int) -> Bool {
+  if before is some(found) { after?.option == moved(found.option, added) } else { after is none }
+}

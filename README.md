@@ -51,7 +51,7 @@ An option of two or more words that each begin with a capital is a name. Its las
 
 This rule's limit is that it knows capitals and not people. It misses "Leonardo da Vinci", a surname that comes first, and stems that share no word. It takes "Pacific Ocean" for a name, and "Milton Keynes" states "John Milton" if the stems happen to share a word.
 
-An option that speaks of the others, like "All of the above" or "Either A or B", never counts as agreeing with "a" or "an", or as doing without words like "always".
+An option that speaks of the others, like "All of the above" or "Either A or B", is left out of the length clue and all of the grammar clue. It's never marked by them, and never compared with the rest. If only one option remains, that isn't much longer, though it may still fit the grammar. Nor does such an option count as doing without words like "always". It's known by its wording alone, so "The first two years of life" and "The cells of these plants" are taken for one, and "a + c" isn't.
 
 Hunch picks the option with the most clues, and a tie goes to the clue that's higher in this table. With no clue it leaves a blank, so a clean paper scores 0. A clue that leads to a wrong option is marked more faintly, as a decoy.
 
@@ -68,7 +68,11 @@ The proofs are about calls that return. That no text makes the page panic is onl
 
 **Every guess names its clue.**
 - Proved: there's a guess just when a clue was found, the guess is one of those clues, and no other option has more of them. A tie goes to the clue that's higher in the table.
-- Only tested: finding the clues, and what's said about them.
+- Only tested: finding the clues, apart from what's proved next, and what's said about them.
+
+**Adding an option that speaks of the others never changes which option is marked for its length or its grammar.**
+- Proved, of a question that's been split into words: wherever such an option is added, each of those clues finds the same option as before, or still none. "Much longer" finds an option just when the rule above says so.
+- Only tested: which options speak of the others, and which agree with a lead-in.
 
 **A shuffle keeps the right answer with its text, and updates options like "both A and C".**
 - Proved, of the new text as the page reads it again: it has the same questions, numbers, stems and headings. No option is lost or repeated, and the same one is starred. Each keeps its wording, but for the letters that were found to name others. Those now name the same options in their new places, in the same case. They stay in their order, unless the option was found to be a plain list.

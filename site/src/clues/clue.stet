@@ -47,5 +47,11 @@ spec fn stands_out(scores: [Int], i: Int) -> Bool {
 
 // The only option that passes a test.
 pub fn sole(passes: [Bool]) -> Int? {
+  claim every i: Int { (result == i) == is_sole(passes, i) }
+
   standout(passes.map(it => if it { 1 } else { 0 }))
+}
+
+pub spec fn is_sole(passes: [Bool], i: Int) -> Bool {
+  0 <= i < passes.size and every other, is_passed in passes { is_passed == (other == i) }
 }

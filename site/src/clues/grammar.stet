@@ -11,11 +11,22 @@ type Need = vowel | consonant | singular | plural
 // The word in the stem that needs something of the options.
 type Cue { need: Need, span: Span, quote: Text }
 
+// Of the options that are about the subject, just this one agrees with the stem.
+pub spec fn alone_agrees(asked: Reading, option: Int) -> Bool {
+  cue = cue_in(asked.stem) else return false
+  0 <= option < asked.options.size and every i, other in asked.options {
+    (i == option)
+      == (fits(other, cue.need) returns _
+        and fits(other, cue.need)
+        and not speaks_of_others(other.text))
+  }
+}
+
 pub fn find(asked: Reading) -> Clue? {
-  gap_line = asked.stem.find_where(it => gap_in(it) is not none) else (asked.stem.size - 1)
-  line = try asked.stem.get(gap_line)
-  cue = try (cue_before_gap(line) else cue_in_question(line))
-  option = try sole(asked.options.map(it => fits(it, cue.need)))
+  claim every option: Int { (result?.option == option) == alone_agrees(asked, option) }
+
+  cue = try cue_in(asked.stem)
+  option = try sole(asked.options.map(it => fits(it, cue.need) and not speaks_of_others(it.text)))
 
   answer = asked.options[option]
   fitting = if cue.need is :vowel | :consonant {
@@ -30,6 +41,12 @@ pub fn find(asked: Reading) -> Clue? {
     reason: "No other option agrees with {cue.quote}.",
     evidence: [cue.span, fitting],
   }
+}
+
+fn cue_in(stem: [Passage]) -> Cue? {
+  gap_line = stem.find_where(it => gap_in(it) is not none) else (stem.size - 1)
+  line = try stem.get(gap_line)
+  cue_before_gap(line) else cue_in_question(line)
 }
 
 fn Cue.new(need: Need, line: Passage, word: Word) -> Cue {
@@ -93,8 +110,8 @@ fn fits(option: Passage, need: Need) -> Bool {
   can_take_article = first.text[..] is not "a" | "an" | "the" and not is_plural(option.words)
   is_vowel = has_vowel_sound(option.text[first.start..first.end])
   match need {
-    :vowel => can_take_article and is_vowel and not speaks_of_others(option.text)
-    :consonant => can_take_article and not is_vowel and not speaks_of_others(option.text)
+    :vowel => can_take_article and is_vowel
+    :consonant => can_take_article and not is_vowel
     :singular => not is_plural(option.words)
     :plural => is_plural(option.words)
   }

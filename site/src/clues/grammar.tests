@@ -56,9 +56,12 @@ test "an option that only sounds like one still fits an article" {
   expect fitting("It is an | third | {option}") == 1
 }
 
-test "after a singular or plural lead-in, “All of the above” counts as singular" {
-  expect fitting("The pump is the | lungs | heart | All of the above") is none
-  expect fitting("The pores are called | xylem | stomata | All of the above") == 1
+test "an option that speaks of the others is neither singular nor plural" {
+  other = each("All of the above", "Both A and B", "None of the answers")
+  expect fitting("The pump is the | lungs | heart | {other}") == 1
+  expect fitting("The pump is the | lungs | kidneys | {other}") is none
+  expect fitting("The pores are called | xylem | stomata | {other}") == 1
+  expect fitting("Which of these are hot? | Lava | Steam | {other}") is none
 }
 
 test "“A/an” is no clue at the start of a sentence either" {

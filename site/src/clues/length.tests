@@ -19,5 +19,6 @@ test "the reason gives both lengths" {
 }
 
 test "a lone option is longer than nothing" {
-  expect find(asking("Why? | Because it is warmer there")) is none
+  others = each("", " | Neither", " | None of these | All of the above")
+  expect find(asking("Why? | Because it is so much warmer there{others}")) is none
 }

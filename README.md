@@ -9,16 +9,6 @@ It's a web page with no server, written in Stet. Stet's pages are experimental, 
     stet test           # runs the tests, some of them in Chromium
     stet release        # writes the site to site/dist
 
-## Open questions for the owner
-
-The first three can spoil a printed paper without a warning.
-
-1. **Should Print refuse an answer that shows in a heading or a stem?** Options typed on one line, as in `Largest? A. Mars *B. Jupiter`, print with their star, unless that leaves a numbered question without options. So does a note like "Answer: B" after a blank line. That follows the rule that any other star within a line is wording. A star beside a label could be stray anywhere in a line instead, which would also refuse wording like `(a)*(b)`.
-2. **Is "a + c" algebra?** It's taken for that, so if it means two options, a shuffle leaves it behind. It could be unclear instead, but then many algebra questions wouldn't be shuffled. And "A and C" is taken to name options, even if it means two vitamins, unless the wording casts doubt on that.
-3. **Should these layouts be flagged?** A mistyped last option like `C.Maybe` prints as a heading if there's a blank line above it. A title, an unfinished question 1 and question 2, with no blank line among them, are read as one question with two statements. Flagging them would also refuse some real headings and statements.
-4. **Should "None of the above" count for length, and after "is" or "are called"?** It does, so it can be marked as much longer than "6" and "8", or hide the only singular option. It could be left out, as it is after "a" and "an".
-5. **Should headings be searched for answers?** They aren't, so a passage that several questions share can state one unmarked. Searching them would mark most answers to a reading test.
-
 ## Using it
 
 Type or paste questions as ordinary text, and star each right answer. The page opens on a sample, where **Show me a fix** mends each giveaway for you, in any question that you haven't reworded.
@@ -30,6 +20,7 @@ Type or paste questions as ordinary text, and star each right answer. The page o
 
 - A question has two to eight options, each on one line, labeled like `A.`, `a)` or `(a)`, with a space after the full stop. One star goes beside the letter or at the end of the line, so put wording like “A\*” or “\*p” in quotes. Numbers are optional, and other lines are headings. A zero-width space or a mark of direction, as a paste may bring, counts as a space around a label or a star.
 - A stem can list statements numbered 1, 2 and so on, with no blank line before any of them.
+- Two layouts aren't flagged, since they look like real headings and statements. A mistyped last option like `C.Maybe` prints as a heading if there's a blank line above it. A title, an unfinished question 1 and question 2, with no blank line among them, are read as one question with two statements.
 - Click a question, a note in the margin or a row of the answer sheet for Hunch's reasons and some advice.
 - **Shuffle options** reorders them in your text. Undo reverses that, like any other change.
 - **Print** has three versions of the paper without the stars, and a separate key.
@@ -55,7 +46,7 @@ An option that speaks of the others, like "All of the above" or "Either A or B",
 
 Hunch picks the option with the most clues, and a tie goes to the clue that's higher in this table. With no clue it leaves a blank, so a clean paper scores 0. A clue that leads to a wrong option is marked more faintly, as a decoy.
 
-The clues are rules of thumb for English. They match words and not meanings, so they miss a paraphrase and sometimes mark a coincidence. Headings aren't searched.
+The clues are rules of thumb for English. They match words and not meanings, so they miss a paraphrase and sometimes mark a coincidence. Headings aren't searched, so a passage that several questions share can state an answer unmarked.
 
 ## Its rules
 
@@ -107,13 +98,13 @@ It's all in site/src. desk.stet has the state, app.stet and views/ draw it, and 
 
 | Where | What |
 |-|-|
-| paper/ | Reads the text into questions, stars and references |
+| paper/ | Reads the text into questions, stars and references, and finds the lines that mustn't be printed |
 | language/, clues/ | Characters, English, and a file for each kind of clue |
 | candidate.stet, marking.stet | Guessing without the key, and then marking with it |
 | shuffle/, printout.stet | New orders, and the versions to print |
 | markup.stet, work.stet, sample.stet | The highlights, what's saved, and the sample with its fixes |
 
-To see what the proofs mean by an option and by a shuffle, read paper/option_line.stet and shuffle/promise.stet. The longer lemmas are in paper/proofs/ and shuffle/proofs/.
+To see what the proofs mean by an option, by a shuffle and by adding an option, read paper/option_line.stet, shuffle/promise.stet and clues/promise.stet. The longer lemmas are in paper/proofs/ and shuffle/proofs/.
 
 It uses Stet's look, icons, tabs, dialog, toasts, tooltips, uploads, extra/undo, and extra/data_table for the key. These parts were left:
 - extra/code_view's `CodeField` doesn't wrap lines and has one kind of mark, where a paper needs wrapped prose, six colors and a margin.

@@ -70,7 +70,7 @@ The proofs are about calls that return. That no text makes the page panic is onl
 - Proved: a faulty question is left as it was, and so is one that was found to be unclear. An option that was found to depend on its place, like "None of the above", stays put, and nothing moves past it. One that the clues take to speak of the others is never shuffled as plain wording.
 - Only tested: all of that finding, which goes by rules of thumb, so read over any unusual options after a shuffle. A test on generated papers checks that every option still means what it did, after several shuffles and printing. It's also only tested that a shuffle moves anything, and that "Both A and C" only changes places with options of its own kind.
 - "Vitamins A and C" isn't rewritten. A plain list like "C and A" is tidied to "A and C", but "C and neither B nor A" isn't, and nor is a list that goes on to give a reason. If it's unclear whether letters name options, as with blood groups, "Only A correct", or "a and b" under a formula, the question isn't shuffled and the page says so. Nor is it if an option picks out others by their place, as "Same as above" or "The last two" does.
-- An option is unclear too if it's nothing but two or more single letters that its question has as labels, in either case, joined by plus signs, hyphens or dashes. So "a + c" and "a-b-c" keep their question in order, even if you meant algebra. With anything more, as in "2a + c", "a/c" or "a + c." with a full stop, small letters are still taken for algebra, and are shuffled as typed.
+- An option is unclear too if it's nothing but two or more single letters that its question has as labels, in either case, joined by plus signs, hyphens or dashes. So "a + c" and "a-b-c" keep their question in order, even if you meant algebra. But "2a + c", "a/c" and "a + c." with a full stop are taken for algebra, so a shuffle leaves them behind if they meant options.
 - "A and C" is taken to name options, even if it means two vitamins, unless the wording casts doubt on that.
 
 **Each question has exactly one starred answer.** You can type anything, but a question that breaks this is flagged, isn't scored or shuffled, and stops the paper from being printed.

@@ -5,8 +5,8 @@ import ./grammar
 import ./length
 import ./reading { Reading }
 
-// An option like "None of the above" is never marked for its length or its grammar, and adding one
-// anywhere leaves the same option marked, or still none.
+// Adding an option like "None of the above", anywhere, leaves the same option marked for its length
+// or its grammar, or still none.
 pub proof fn others_change_no_mark(before: Reading, after: Reading, added: Int) {
   require has_one_more(before, after, added) and speaks_of_others(after.options[added].text)
   claim if length.find(before) returns one {

@@ -21,9 +21,9 @@ Type or paste questions as ordinary text, and star each right answer. The page o
 - A question has two to eight options, each on one line, labeled like `A.`, `a)` or `(a)`, with a space after the full stop. One star goes beside the letter or at the end of the line, so put wording like “A\*” or “\*p” in quotes. Numbers are optional, and other lines are headings. A zero-width space or a mark of direction, as a paste may bring, counts as a space around a label or a star.
 - A stem can list statements numbered 1, 2 and so on, with no blank line before any of them.
 - Two layouts aren't flagged, since they look like real headings and statements. A mistyped last option like `C.Maybe` prints as a heading if there's a blank line above it. A title, an unfinished question 1 and question 2, with no blank line among them, are read as one question with two statements.
-- Click a question, a note in the margin or a row of the answer sheet for Hunch's reasons and some advice.
+- Click a question, a tag in the margin or a row of the answer sheet for Hunch's reasons and some advice.
 - **Shuffle options** reorders them in your text. Undo reverses that, like any other change.
-- **Print** has three versions of the paper without the stars, and a separate key.
+- **Print** has three versions of the paper without the stars, a separate key, and a copy for the moderator.
 - One paper is kept in your browser, in a way that outlasts a crash. **Download** and **Open** use plain text files.
 
 | Clue | One option alone… |
@@ -47,6 +47,34 @@ An option that speaks of the others, like "All of the above" or "Either A or B",
 Hunch picks the option with the most clues, and a tie goes to the clue that's higher in this table. With no clue it leaves a blank, so a clean paper scores 0. A clue that leads to a wrong option is marked more faintly, as a decoy.
 
 The clues are rules of thumb for English. They match words and not meanings, so they miss a paraphrase and sometimes mark a coincidence. Headings aren't searched, so a passage that several questions share can state an answer unmarked.
+
+## Notes
+
+    1. A frog is an
+    A. reptile
+    Why: it has no scales
+    *B. amphibian
+    Accepted: No other option agrees with “an”. It's only a warm-up.
+    Explanation: Frogs hatch with gills.
+
+A note is one line that begins (spaces aside) with "Private:", "Explanation:", "Rationale:", "Why:" or "Accepted:", in any case. It can go anywhere, even inside a stem or among options. The editor sets it apart, and its margin says "not printed".
+
+The paper is read as though its notes weren't there. A note is never a stray line, a stray star or a shown answer. Hunch doesn't read it, and it has no effect on the versions, the key or the draft number. Line numbers in messages still count it. Notes are ordinary text for saving, Undo, Download and Open, and **Show me a fix** keeps them.
+
+An unbroken run of "Why:" and "Accepted:" notes straight under an option belongs to that option, and a shuffle moves them with it, in their order. A blank line or another kind of note breaks the run. Any other note stays where it is, so one between the second and third options is still there afterwards.
+
+Notes have two limits:
+- A note's second line is ordinary text, so it's read and may be printed. Begin each line as a note.
+- A note's words are never rewritten, so letters in it that name options go stale in a shuffle.
+
+**Accepting a clue.** On the answer sheet, each clue to the right answer has an **Accept** button. It adds a line straight under that option, with "Accepted: " and then Hunch's reason. One Undo takes that back, and you can type your own words after the reason.
+
+- A clue is accepted just while its option has an "Accepted:" note that begins with its exact reason. It then has no button, is marked faintly and says "accepted".
+- An "Accepted:" note that accepts nothing says "out of date" in the margin. That doesn't stop the printing.
+- **Next to fix** skips a question with no fault once every clue to its answer is accepted.
+- A real candidate could still use the clue, so Hunch's guesses, score and chart don't change. Beside the score, "2 accepted" counts the right guesses whose option has all of its clues accepted. Nothing is said if there are none.
+
+**The moderator's copy** is Print's fifth sheet, and is there just when the others are. It's headed "Not for candidates", with the draft number and Hunch's score. It has the whole paper in your order, with every note in its place and each right answer marked. Under each question are its key letters in the three versions, and each clue to its answer, with its kind, its reason, and "accepted" or "to fix". Notes are on no other sheet.
 
 ## Its rules
 
@@ -88,7 +116,7 @@ The proofs are about calls that return. That no text makes the page panic is onl
 
 Such a line shows an answer if it begins (spaces aside) with "Answer:", "Correct answer:", "Ans:" or "Ans.", in any case, and has a letter or digit after that. So "Answer: \_\_\_" and "Answer all questions." print, but "Answer: \_\_\_ cm" doesn't.
 
-The margin says "stray star" or "answer shown", and "stray star" if both are so. Print refuses, shows the line and says how to mend it. Neither stops a question from being scored or shuffled. Anything else is wording and prints as typed, even if you meant it for an answer. That goes for the stars in `2*3`, `(a)*(b)` and `Largest? A.Mars *B.Jupiter`, and for a note like "The answer is B".
+The margin says "stray star" or "answer shown", and "stray star" if both are so. Print refuses, shows the line and says how to mend it. Neither stops a question from being scored or shuffled. Anything else is wording and prints as typed, even if you meant it for an answer. That goes for the stars in `2*3`, `(a)*(b)` and `Largest? A.Mars *B.Jupiter`, and for a line like "The answer is B".
 - Proved: a line is flagged just when it's as described here, and by that name, and no heading or stem line of any version is such a line.
 - Checked on every call: an option's wording, which is all of it that's printed, neither begins nor ends with a star.
 

@@ -1,0 +1,44 @@
+// A note is a line that the writer keeps for herself and her moderator, and is no part of the
+// paper.
+import ../language/characters { chars_of, is_blank, split_start }
+import ./opening { after_opening, opens_with, unindented }
+
+pub table Kind | opening: Str {
+  private      | "private:"
+  explanation  | "explanation:"
+  rationale    | "rationale:"
+  why          | "why:"
+  accepted     | "accepted:"
+}
+
+// This is the rule in README.md.
+pub spec fn kind_on(line: [u8]) -> Kind? {
+  opaque
+
+  text = unindented(chars_of(line))
+  if opens_with(text, "private:") { return :private }
+  if opens_with(text, "explanation:") { return :explanation }
+  if opens_with(text, "rationale:") { return :rationale }
+  if opens_with(text, "why:") { return :why }
+  if opens_with(text, "accepted:") { :accepted } else { none }
+}
+
+pub spec fn is_note(line: [u8]) -> Bool { kind_on(line) is not none }
+
+pub type Note { pub readonly kind: Kind, pub readonly typed: Text }
+  claim kind_on(@typed) == @kind and not @typed.has('\n')
+
+pub fn Note.read(typed: Str) -> Note? {
+  require not typed.has('\n')
+  claim (result is not none) == is_note(typed)
+  claim if result is some(note) { note.typed == typed }
+
+  Note { kind: try kind_of(typed), typed }
+}
+
+pub fn kind_of(typed: Str) -> Kind? {
+  claim result == kind_on(typed)
+
+  text = split_start(typed, is_blank).1
+  Kind.all.first_where(kind => after_opening(kind.opening, text) is not none)
+}

@@ -82,7 +82,7 @@ test "a faulty question is left out of the score, and says how to mend it" {
   expect tab.is_visible("Type a question, and Hunch will try it.")
 }
 
-test "a note in the margin opens the question that it's about" {
+test "a tag in the margin opens the question that it's about" {
   tab = open_tab("/")
   tab.click(css(".margin .tag", text: "answers question 2"))
   expect tab.texts(css(".reason p")) == ["C? Question 3 says “carbon dioxide”."]

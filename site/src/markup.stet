@@ -1,4 +1,4 @@
-// Works out what the editor draws on each line: highlights, notes in the margin, and the guess.
+// Works out what the editor draws on each line: highlights, tags in the margin, and the guess.
 import ./clues/clue { Clue, Kind, Span }
 import ./marking { Marked, Outcome }
 import ./paper/entry { Entry }
@@ -9,8 +9,8 @@ import ./paper/paper { Paper }
 pub type Ink = giveaway(Kind) | decoy | fault
 
 // In these, `question` is the index of the question that's affected, wherever the line may be. A
-// note on a heading has none.
-pub data Note { question: Int?, ink: Ink, label: Text, short_label: Text }
+// tag on a heading has none.
+pub data Tag { question: Int?, ink: Ink, label: Text, short_label: Text }
 pub data Highlight { question: Int, ink: Ink, start: Int, end: Int }
 
 pub data Run { text: Text, highlight: Highlight? }
@@ -19,7 +19,7 @@ pub data MarkedLine {
   line: Line,
   guess: Outcome? = none,
   highlights: List<Highlight> = [],
-  notes: List<Note> = [],
+  tags: List<Tag> = [],
 }
 
 pub fn Ink.class(self) -> Literal {
@@ -38,13 +38,13 @@ pub fn mark_up(typed: Paper, results: [Marked]) -> List<MarkedLine> {
   var lines = typed.lines.map(it => MarkedLine { line: it })
   for at, line in typed.lines {
     spoiler = line.spoiler() else continue
-    lines[at].notes.push(fault_note(typed.question_at(at), spoiler.label))
+    lines[at].tags.push(fault_tag(typed.question_at(at), spoiler.label))
   }
 
   for question, marked in results {
     asked = typed.entries[question]
     if marked.key is :faulty(fault) {
-      lines[asked.first_line()].notes.push(fault_note(question, fault.label()))
+      lines[asked.first_line()].tags.push(fault_tag(question, fault.label()))
       continue
     }
 
@@ -60,8 +60,8 @@ pub fn mark_up(typed: Paper, results: [Marked]) -> List<MarkedLine> {
   lines
 }
 
-fn fault_note(question: Int?, label: Str) -> Note {
-  Note { question, ink: :fault, label, short_label: label }
+fn fault_tag(question: Int?, label: Str) -> Tag {
+  Tag { question, ink: :fault, label, short_label: label }
 }
 
 fn add_clue(
@@ -74,20 +74,20 @@ fn add_clue(
   ink = ink_for(found, marked)
   label = if ink == :decoy { "decoy: {found.kind.short_label}" } else { Text(found.kind.label) }
   option_line = entries[question].options[found.option].at
-  lines[option_line].notes.push(Note { question, ink, label, short_label: found.kind.short_label })
+  lines[option_line].tags.push(Tag { question, ink, label, short_label: found.kind.short_label })
 
   for span in found.evidence {
     edit target = lines[line_of(span, entries)]
     target.highlights.push(Highlight { question, ink, start: span.start, end: span.end })
     if span.question == question or ink == :decoy { continue }
-    source = Note {
+    source = Tag {
       question,
       ink,
       label: "answers question {marked.number}",
       short_label: "Q{marked.number}",
     }
 
-    if not target.notes.has(source) { target.notes.push(source) }
+    if not target.tags.has(source) { target.tags.push(source) }
   }
 }
 

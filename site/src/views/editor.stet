@@ -80,14 +80,14 @@ view EditorLine(at: Int, marked: MarkedLine, is_selected: Bool) {
     }
     <span class="label">{marked.line.tail}</span>
     <span class="margin">
-      for i, note in marked.notes key i {
+      for i, tag in marked.tags key i {
         // A keyboard or a screen reader gets these from the answer sheet, and spoilers from Print.
         <button
           tabindex="-1"
-          class="plain tag ink-{note.ink.class()}"
-          on.click={if note.question is some(question) { desk.select(question) }}
+          class="plain tag ink-{tag.ink.class()}"
+          on.click={if tag.question is some(question) { desk.select(question) }}
         >
-          if marked.notes.size == 1 { {note.label} } else { {note.short_label} }
+          if marked.tags.size == 1 { {tag.label} } else { {tag.short_label} }
         </button>
       }
     </span>

@@ -8,6 +8,7 @@
   --paper: light-dark(#fffefa, #242220);
   --paper-shadow: 0 1px 2px #3a2c1426, 0 8px 28px #3a2c1414;
   --selected: light-dark(#f8f4ea, #2e2b28);
+  --note: light-dark(#52708f1a, #9db8d61a);
   --rule: light-dark(#efc4bf, #59403d);
   --good: light-dark(#1a7048, #6fd3a0);
   --bad: light-dark(#b9302a, #ff9188);
@@ -26,6 +27,7 @@
 .ink-caution { --wash: light-dark(#e4d7ff, #46346f); --ink: light-dark(#5a34a8, #dccbff); }
 .ink-catch_all { --wash: light-dark(#ffd9b8, #633a17); --ink: light-dark(#8a3f00, #ffd0a6); }
 .ink-decoy { --wash: light-dark(#eeebe4, #383531); --ink: light-dark(#67625a, #bdb7ad); }
+.ink-note { --wash: var(--note); --ink: light-dark(#4c6279, #aebfd2); }
 .ink-fault { --wash: light-dark(#ffe0dc, #5e211d); --ink: var(--bad); }
 
 .tag {

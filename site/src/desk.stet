@@ -2,7 +2,7 @@
 import storage
 import extra/undo
 import ./marking
-import ./paper/paper { Paper }
+import ./paper/manuscript { Manuscript }
 import ./sample
 import ./work { Work, erases_much }
 
@@ -19,7 +19,8 @@ live saved =
   storage.slot("work", @inherited.value, area: :unsent, on.outside_change: @history.clear())
 
 pub live text = @saved.value.text
-pub live typed = Paper.read(@text)
+pub live manuscript = Manuscript.read(@text)
+pub live typed = @manuscript.paper
 pub live results = marking.mark(@typed)
 pub live score = marking.score(@results)
 pub live scores = @saved.value.scores(@score)
@@ -41,15 +42,20 @@ pub fn select(question: Int) {
 pub fn go_to(question: Int) {
   select(question)
   asked = @typed.entries.get(question) else return
-  Window.scroll_into_view("line-{asked.first_line()}")
+  scroll_to_line(asked.first_line())
 }
 
 pub fn go_to_line(at: Int) {
   if @typed.question_at(at) is some(question) { select(question) }
-  Window.scroll_into_view("line-{at}")
+  scroll_to_line(at)
 }
 
-pub fn select_line(at: Int) {
+fn scroll_to_line(at: Int) {
+  Window.scroll_into_view("line-{@manuscript.notes.place_of(at)}")
+}
+
+pub fn select_place(place: Int) {
+  at = @manuscript.notes.line_at(place) else return
   question = @typed.question_at(at) else return
   if question != @selected { select(question) }
 }

@@ -3,10 +3,12 @@ import ./clues/clue { Clue, Kind, Span }
 import ./marking { Marked, Outcome }
 import ./paper/entry { Entry }
 import ./paper/line { Line }
+import ./paper/manuscript { Manuscript }
+import ./paper/note { Note }
 import ./paper/paper { Paper }
 
 // A decoy is a clue that doesn't lead to the starred answer.
-pub type Ink = giveaway(Kind) | decoy | fault
+pub type Ink = giveaway(Kind) | decoy | fault | note
 
 // In these, `question` is the index of the question that's affected, wherever the line may be. A
 // tag on a heading has none.
@@ -17,6 +19,7 @@ pub data Run { text: Text, highlight: Highlight? }
 
 pub data MarkedLine {
   line: Line,
+  is_note: Bool = false,
   guess: Outcome? = none,
   highlights: List<Highlight> = [],
   tags: List<Tag> = [],
@@ -27,6 +30,7 @@ pub fn Ink.class(self) -> Literal {
     :giveaway(kind) => kind.name
     :decoy => "decoy"
     :fault => "fault"
+    :note => "note"
   }
 }
 
@@ -34,7 +38,23 @@ pub fn ink_for(found: Clue, marked: Marked) -> Ink {
   if marked.is_given_away_by(found) { :giveaway(found.kind) } else { :decoy }
 }
 
-pub fn mark_up(typed: Paper, results: [Marked]) -> List<MarkedLine> {
+pub fn mark_up(written: Manuscript, results: [Marked]) -> List<MarkedLine> {
+  lines = mark_paper(written.paper, results)
+  var drawn = written.notes.top.map(it => mark_note(it, none))
+  for at, below in written.notes.under {
+    drawn.push(lines[at])
+    for it in below { drawn.push(mark_note(it, written.paper.question_at(at))) }
+  }
+
+  drawn
+}
+
+fn mark_note(written: Note, question: Int?) -> MarkedLine {
+  tag = Tag { question, ink: :note, label: "not printed", short_label: "not printed" }
+  MarkedLine { line: Line.read(written.typed), is_note: true, tags: [tag] }
+}
+
+fn mark_paper(typed: Paper, results: [Marked]) -> List<MarkedLine> {
   var lines = typed.lines.map(it => MarkedLine { line: it })
   for at, line in typed.lines {
     spoiler = line.spoiler() else continue

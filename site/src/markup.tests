@@ -6,6 +6,7 @@ import ./shuffle/shuffle { shuffled }
 const scraps: List<Text> = [
   "", "*", "Both A and B", "a or c", "B", "All of the above", "It is an", "égg ___ 🥚", "always",
   "carbon dioxide", "may be carbon dioxide, or an egg", "Which of these are", "option H", "\n", "…",
+  "so\n Why: *é* ", "no\nPrivate:\nAccepted: It has",
 ]
 
 fn wording(pick: u8) -> Str { scraps[pick % scraps.size] }
@@ -25,8 +26,8 @@ fn untidy_paper(questions: [(u8, List<u8>)]) -> Text {
 // If it didn't, the caret would drift away from the letters that the writer sees.
 test "the marked copy has exactly the text that was typed" (questions: List<(u8, List<u8>)>) {
   text = untidy_paper(questions)
-  typed = Paper.read(text)
-  drawn = mark_up(typed, mark(typed))
+  written = Manuscript.read(text)
+  drawn = mark_up(written, mark(written.paper))
     .map(it => it.line.lead + it.runs().map(run => run.text).join("") + it.line.tail)
   expect drawn.join("\n") == text
 }

@@ -69,8 +69,8 @@ spec fn is_spoiler(line: [u8]) -> Bool {
 
 // This is printed on each sheet, so that a key from another draft can be told apart. It goes by the
 // versions too, since a later release of the page may shuffle the same text in another way.
-pub fn draft_number(text: Str, versions: [Version]) -> Int {
-  var all = Text(text)
+pub fn draft_number(typed: Paper, versions: [Version]) -> Int {
+  var all = typed.typed()
   for block in versions.flat_map(printed => printed.blocks) {
     if block is :question(_, _, options) { all.add(options.join("\n")) }
   }

@@ -113,13 +113,13 @@ test "a sheet has each heading in its place, around the questions" {
 }
 
 test "the same text has another draft number if its versions come out differently" {
-  text = "1. Why?\n*A. So\nB. No\nC. Oh"
-  [first, second] = [1, 2].filter_map(number => version(Paper.read(text), number)) else {
+  typed = Paper.read("1. Why?\n*A. So\nB. No\nC. Oh")
+  [first, second] = [1, 2].filter_map(number => version(typed, number)) else {
     panic("the paper is sound")
   }
 
-  expect draft_number(text, [first, second]) != draft_number(text, [first, first])
-  expect draft_number(text, [first, second]) != draft_number(text, [second, first])
+  expect draft_number(typed, [first, second]) != draft_number(typed, [first, first])
+  expect draft_number(typed, [first, second]) != draft_number(typed, [second, first])
 }
 
 // The proofs take on trust which letters name options, and which lists may be sorted. This checks

@@ -1,5 +1,6 @@
 // The paper that the page opens with, which has every kind of giveaway, and a cure for each.
 import ./paper/entry { Entry }
+import ./paper/manuscript { Manuscript }
 import ./paper/paper { Paper }
 import ./paper/question { Wording }
 import ./paper/references { references }
@@ -59,7 +60,8 @@ const originals: List<Gist> = Paper.read(text).entries.map(asked => Gist(asked))
 
 // The paper with one of its questions mended, if that's still as it was in the sample. So must the
 // question be that changes, since a fix could spoil one that the writer has made her own.
-pub fn mended(typed: Paper, index: Int) -> Text? {
+pub fn mended(written: Manuscript, index: Int) -> Text? {
+  typed = written.paper
   number = (try originals.find(Gist(try typed.entries.get(index)))) + 1
   var lines = copy typed.lines
   for rewrite in rewrites {
@@ -67,7 +69,7 @@ pub fn mended(typed: Paper, index: Int) -> Text? {
     lines[try line_to_change(typed.entries[index..], rewrite)].wording = rewrite.to
   }
 
-  lines.map(line => line.typed()).join("\n")
+  written.notes.typed_among(lines)
 }
 
 fn line_to_change(entries: [Entry], rewrite: Rewrite) -> Int? {

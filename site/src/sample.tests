@@ -15,9 +15,10 @@ test "a fix changes only questions that are as they were in the sample" {
       lines[row.at] += "*"
     }
 
-    typed = Paper.read("{lines.join("\n")}\n\n11. Mine?\n*A. {row.line.wording}\nB. No")
+    written = Manuscript.read("{lines.join("\n")}\n\n11. Mine?\n*A. {row.line.wording}\nB. No")
+    typed = written.paper
     for index in 0..typed.entries.size {
-      after = Paper.read(mended(typed, index) else continue)
+      after = Paper.read(mended(written, index) else continue)
       for i, before in typed.entries {
         expect after.entries[i] == before or original.entries.get(i) == before
       }
@@ -26,8 +27,8 @@ test "a fix changes only questions that are as they were in the sample" {
 }
 
 test "every fix is still offered after a shuffle" (seed: u8) {
-  typed = Paper.read(shuffled(Paper.read(text), seed))
+  written = Manuscript.read(shuffled(Paper.read(text), seed))
   for rewrite in rewrites {
-    expect mended(typed, rewrite.mends - 1) is some(fixed) and fixed.contains(rewrite.to)
+    expect mended(written, rewrite.mends - 1) is some(fixed) and fixed.contains(rewrite.to)
   }
 }

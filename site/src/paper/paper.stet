@@ -1,6 +1,8 @@
-// Finds the questions in what the writer typed. Any other lines are headings or instructions.
+// Finds the questions in what the writer typed. Any other lines are headings or instructions,
+// apart from her notes, which are left out.
 import ./entry { Entry, has_same_outline, has_same_wording }
 import ./line { Line, Role, chars_of_line, has_one_reading, stars_change_no_wording }
+import ./note { is_note, kind_of }
 import ./outline { outlines_of }
 import ./question { Question }
 
@@ -17,7 +19,9 @@ pub type Paper { pub readonly lines: List<Line>, pub readonly entries: List<Entr
   }
 
 pub spec fn are_as_read(lines: [Line]) -> Bool {
-  lines.size > 0 and every line in lines { line.reads_back() and line.is_one_line() }
+  lines.size > 0 and every line in lines {
+    line.reads_back() and line.is_one_line() and not is_note(line.bytes())
+  }
 }
 
 spec fn are_outlined(entries: [Entry], roles: [Role]) -> Bool {
@@ -33,14 +37,21 @@ pub spec fn differ_only_in_stars(one: Paper, other: Paper) -> Bool {
 }
 
 pub spec fn Paper.is_read_from(self, text: [u8]) -> Bool {
-  @lines.map(line => line.bytes()) == text.parts('\n')
+  @lines.map(line => line.bytes()) == without_notes(text)
+}
+
+// The lines that are left if each note is deleted. Even an empty text has one.
+pub spec fn without_notes(text: [u8]) -> [[u8]] {
+  kept = text.parts('\n').filter(line => not is_note(line))
+  if kept.size == 0 { "".bytes.parts('\n') } else { kept }
 }
 
 pub fn Paper.read(text: Str) -> Paper {
   claim result.is_read_from(text)
 
   proof parts_have_no_break(text)
-  lines = text.split('\n').list().map(read_line)
+  kept = text.split('\n').list().filter(line => kind_of(line) is none)
+  lines = if kept.is_empty() { [read_line("")] } else { kept.map(read_line) }
   outlines = outlines_of(lines.map(line => line.role))
   Paper { entries: outlines.map(outline => Entry(outline, lines)), lines }
 }
@@ -53,6 +64,7 @@ fn read_line(typed: Str) -> Line {
   line
 }
 
+// This has no notes.
 pub fn Paper.typed(self) -> Text { typed_out(@lines) }
 
 pub fn typed_out(lines: [Line]) -> Text {

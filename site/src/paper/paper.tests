@@ -1,4 +1,5 @@
 import ./entry { Key }
+import ./manuscript { Manuscript }
 
 fn keys(text: Str) -> List<Key> { Paper.read(text).entries.map(entry => entry.key()) }
 
@@ -45,7 +46,9 @@ test "a question that's badly laid out has no answer" {
 
 test "any text reads back as it was typed" (lines: List<Text>) {
   text = lines.join("\n")
-  expect Paper.read(text).typed() == text
+  read = Manuscript.read(text)
+  expect read.notes.typed_among(read.paper.lines) == text
+  if lines.all(line => not line.has(':')) { expect Paper.read(text).typed() == text }
 }
 
 test "a character that can't be seen changes nothing, at either end of any line" {

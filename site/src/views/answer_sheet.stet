@@ -76,7 +76,7 @@ view Explanation(marked: Marked) {
     } else {
       for found in marked.attempt.clues key found.kind { <Reason found={found} marked={marked}/> }
     }
-    if marked.outcome() == :right and sample.mended(desk.typed, desk.selected) is some(text) {
+    if marked.outcome() == :right and sample.mended(desk.manuscript, desk.selected) is some(text) {
       <button class="small primary" on.click={desk.revise(text)}>"Show me a fix"</button>
     } else if not marked.needs_work() and desk.next_to_mend is some(next) {
       <button class="small" on.click={desk.go_to(next)}>

@@ -61,6 +61,8 @@ textarea::selection { background: #4a86e84d; color: transparent; }
   box-shadow: calc(-1 * var(--gutter)) 0 var(--selected), 0.6rem 0 var(--selected);
 }
 
+.line.note { background-image: linear-gradient(var(--note) 0 0); color: var(--muted-foreground); }
+
 .label { color: var(--muted-foreground); }
 .answer .label { color: var(--good); -webkit-text-stroke: 0.6px; }
 

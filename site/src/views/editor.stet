@@ -13,14 +13,21 @@ const placeholder = """
   """
 
 pub view Editor() {
-  live lines = mark_up(desk.typed, desk.results)
-  live selected = desk.typed.entries.get(desk.selected)
+  live lines = mark_up(desk.manuscript, desk.results)
+
+  // The notes under a question's last line go with it.
+  live (start, end) = if desk.typed.entries.get(desk.selected) is some(asked) {
+    notes = desk.manuscript.notes
+    (notes.place_of(asked.first_line()), notes.place_of(asked.last_line() + 1))
+  } else {
+    (0, 0)
+  }
 
   <div class="sheet">
     <div class="layers">
       <div class="marked" aria-hidden="true">
         for i, line in @lines key i {
-          <EditorLine at={i} marked={line} is_selected={@selected?.has_line(i) else false}/>
+          <EditorLine place={i} marked={line} is_selected={@start <= i < @end}/>
         }
       </div>
       <textarea
@@ -57,17 +64,18 @@ fn follow_caret(field: HTMLTextAreaElement) {
 }
 
 fn select_at_caret(field: HTMLTextAreaElement) {
-  desk.select_line(String.slice(field.value, 0, field.selection_start).count("\n"))
+  desk.select_place(String.slice(field.value, 0, field.selection_start).count("\n"))
 }
 
-view EditorLine(at: Int, marked: MarkedLine, is_selected: Bool) {
+view EditorLine(place: Int, marked: MarkedLine, is_selected: Bool) {
   live is_answer = marked.line.role is :option(_) and marked.line.is_starred()
 
   <div
-    id="line-{at}"
+    id="line-{place}"
     class="line"
     class.selected={is_selected}
     class.answer={@is_answer}
+    class.note={marked.is_note}
     data-guess={marked.guess?.name}
   >
     <span class="label">{marked.line.lead}</span>

@@ -35,7 +35,9 @@ view Faults(on.mend: Int) {
     for at, line in desk.typed.lines key at {
       found = line.spoiler() else continue
       <p>
-        <button class="link" on.click={on.mend(at)}>"Line {at + 1}"</button>
+        <button class="link" on.click={on.mend(at)}>
+          "Line {desk.manuscript.notes.place_of(at) + 1}"
+        </button>
         ": "<q>{line.typed().trim()}</q>" {found.complaint}."
       </p>
     }
@@ -56,7 +58,7 @@ view Faults(on.mend: Int) {
 
 view Sheets(versions: [Version]) {
   var sheet = Sheet.version(1)
-  live code = printout.draft_number(desk.text, versions).zero_pad(6)
+  live code = printout.draft_number(desk.typed, versions).zero_pad(6)
 
   <div class="controls">
     <div class="segmented" role="group" aria-label="Sheet">

@@ -33,7 +33,8 @@ pub view Toolbar() {
 }
 
 fn shuffle_options() {
-  text = shuffled(desk.typed, Random.below(1 << 30))
+  lines = Paper.read(shuffled(desk.typed, Random.below(1 << 30))).lines
+  text = desk.manuscript.notes.typed_among(lines)
   outcome = if text == desk.text {
     "There's nothing to shuffle."
   } else {

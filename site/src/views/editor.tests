@@ -1,0 +1,106 @@
+import test_tabs { BrowserTab, css, open_tab }
+import ../helpers { lines_of, paste_over }
+import ../sample
+
+with test_tabs
+
+// All that's on the three versions and the key, with their draft number.
+fn sheets(tab: BrowserTab) -> List<Text> {
+  tab.click("Print")
+  var all = List<Text>()
+  for sheet in ["Version 1", "Version 2", "Version 3", "Key"] {
+    tab.click(sheet)
+    all.append(tab.texts(css(".printed")))
+  }
+
+  tab.click("Write")
+  all
+}
+
+test "notes aren't printed or flagged, and change no version, key or draft number" {
+  tab = open_tab("/")
+  paste_over(
+    tab,
+    lines_of(
+      "Science / Private: second draft // 1. Which planet is largest? / A. Mars / "
+        + "Why: *many* pick it / *B. Jupiter / C. Venus / Explanation: Jupiter is the largest planet. "
+        + "// rationale: Answer: B / 2. How many legs has a spider? / A. 6 / *B. 8 / C. 10"
+    ),
+  )
+  expect tab.texts(css(".margin .tag")) == List.filled(4, Text("not printed"))
+  expect tab.count(css(".line.note")) == 4 and tab.texts(css(".score")) == ["0 out of 2"]
+  with_notes = sheets(tab)
+
+  paste_over(
+    tab,
+    lines_of(
+      "Science // 1. Which planet is largest? / A. Mars / *B. Jupiter / C. Venus // "
+        + "2. How many legs has a spider? / A. 6 / *B. 8 / C. 10"
+    ),
+  )
+  expect sheets(tab) == with_notes and with_notes.size == 4
+}
+
+test "Hunch doesn't read a note, but does read a line that begins with “Note:”" {
+  tab = open_tab("/")
+  text = lines_of(
+    "1. Which gas do plants take in? / A. Oxygen / *B. Carbon dioxide // "
+      + "2. Where does it enter a leaf? / Private: Plants take in carbon dioxide. / *A. Stomata / B. Buds"
+  )
+  paste_over(tab, text)
+  expect tab.texts(css(".score, .verdict")) == ["0 out of 2", "no clue", "no clue"]
+
+  paste_over(tab, text.replace("Private:", "Note:"))
+  expect tab.texts(css(".score, .verdict")) == ["1 out of 2", "stated elsewhere", "no clue"]
+  tab.click("Print")
+  expect tab.has_text(css(".question:last-child .stem"), "Note: Plants take in carbon dioxide.")
+}
+
+test "line numbers count the notes, and a note's star marks no answer" {
+  tab = open_tab("/")
+  paste_over(
+    tab,
+    lines_of(
+      "Private: draft / 1. Which planet is largest? / A. Mars / B. Jupiter / Why: *this one // Answer: B"
+    ),
+  )
+  expect tab.texts(css(".margin .tag")) == ["not printed", "no star", "not printed", "answer shown"]
+  expect tab.texts(css("#line-1 .tag, #line-6 .tag")) == ["no star", "answer shown"]
+  tab.click("Print")
+  expect tab.has_text(css(".printed"), "Line 7: Answer: B shows an answer.")
+  expect tab.has_text(css(".printed"), "Question 1: Star the right answer")
+  expect tab.count(css(".controls")) == 0
+}
+
+test "the caret selects the question that its line or note is in" {
+  tab = open_tab("/")
+  paste_over(
+    tab,
+    lines_of("Private: a / Why: b / Why: c / 1. Why? / *A. So / B. No / Why: d / 2. How? / Why: e"),
+  )
+  tab.press("end")
+  expect tab.texts(css(".open .place")) == ["2"] and tab.count(css(".line.selected")) == 2
+  for _ in 0..2 { tab.press("up") }
+  expect tab.texts(css(".open .place")) == ["1"] and tab.count(css(".line.selected")) == 4
+}
+
+test "a text of nothing but notes is drawn, and has nothing to print" {
+  tab = open_tab("/")
+  paste_over(tab, "Private: a\nWhy: b")
+  expect tab.count(css(".line")) == 2 and tab.count(css(".line.note")) == 2
+  tab.click("Print")
+  expect tab.is_visible("There are no questions to print yet.")
+}
+
+test "“Show me a fix” and a shuffle keep the notes" {
+  tab = open_tab("/")
+  text = "Private: top\n" + sample.text.replace("lungs is an\n", "lungs is an\nWhy: in the stem\n")
+  paste_over(tab, text)
+  tab.click("Question 1: guessed B, fits the grammar, right")
+  tab.click("Show me a fix")
+  expect tab.value("Your paper")
+    == text.replace("An animal that", "Which kind of animal").replace("lungs is an", "lungs?")
+  tab.click("Shuffle options")
+  expect tab.value("Your paper").starts_with("Private: top\n")
+  expect tab.value("Your paper").contains("lungs?\nWhy: in the stem\n")
+}

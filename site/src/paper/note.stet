@@ -42,3 +42,16 @@ pub fn kind_of(typed: Str) -> Kind? {
   text = split_start(typed, is_blank).1
   Kind.all.first_where(kind => after_opening(kind.opening, text) is not none)
 }
+
+// Of the notes under an option, how many are its own. They come first.
+pub fn own_count(below: [Note]) -> Int {
+  claim 0 <= result <= below.size
+  claim every i in 0..below.size { (i < result) == is_owned(below, i) }
+
+  below.find_where(note => note.kind is not (:why | :accepted)) else below.size
+}
+
+// This is the rule in README.md: the note is in an unbroken run of these two kinds.
+pub spec fn is_owned(below: [Note], i: Int) -> Bool {
+  0 <= i < below.size and every above in 0..=i { below[above].kind is :why | :accepted }
+}

@@ -13,15 +13,22 @@ pub type Order { pub readonly sources: List<Int>, pub readonly places: List<Int>
     0 <= @places[i] < @sources.size and @sources[@places[i]] == i
   }
 
+pub fn Order.unmoved(size: Size) -> Order {
+  claim result.places.size == size and every i, place in result.places { place == i }
+
+  places = List.filled_by(size, i => Int(i))
+  Order { sources: places, places }
+}
+
 // Options only change places with others of the same group.
 pub fn Order.at_random(groups: [Int], edit rng: Rng) -> Order {
   claim result.sources.size == groups.size
   claim every i in 0..groups.size { groups[result.sources[i]] == groups[i] }
 
-  unmoved = List.filled_by(groups.size, i => Int(i))
-  var order = Order { sources: unmoved, places: unmoved }
+  unmoved = Order.unmoved(groups.size)
+  var order = unmoved
   for i in 0..groups.size {
-    peers = unmoved.filter(other => other <= i and groups[other] == groups[i])
+    peers = unmoved.places.filter(other => other <= i and groups[other] == groups[i])
     order.swap(i, peers[rng.below(peers.size)])
   }
 

@@ -2,6 +2,8 @@
 import random { Rng }
 import ../paper/entry { Entry, is_answer_among }
 import ../paper/line { Line }
+import ../paper/manuscript { Manuscript, Notes }
+import ../paper/note { own_count }
 import ../paper/paper { Paper, are_as_read, roles_settle_the_outline, typed_out }
 import ../paper/phrase { Phrase }
 import ../paper/references { Reference, references }
@@ -16,6 +18,9 @@ part proofs/shuffle
 // A short paper often comes out as it was, which would look as if nothing had happened.
 const most_tries = 20
 
+// `orders` has the order that each question's options were put in.
+type Shuffle { lines: List<Line>, orders: List<Order> }
+
 pub fn shuffled(typed: Paper, seed: Int) -> Text {
   // This is about the new text as the page will read it.
   claim if Paper.read(result) returns after {
@@ -24,15 +29,7 @@ pub fn shuffled(typed: Paper, seed: Int) -> Text {
     }
   }
 
-  var rng = random.new(seed), lines = shuffled_lines(typed, edit rng)
-  for _ in 1..most_tries {
-    invariant are_shuffled(lines, typed)
-
-    if lines != typed.lines { break }
-    lines = shuffled_lines(typed, edit rng)
-  }
-
-  text = typed_out(lines)
+  text = typed_out(Shuffle(typed, seed).lines)
   prove every after: Paper {
     if after.is_read_from(text) {
       is_shuffle_of(after, typed) and every i, asked in typed.entries {
@@ -46,18 +43,57 @@ pub fn shuffled(typed: Paper, seed: Int) -> Text {
   text
 }
 
-fn shuffled_lines(typed: Paper, edit rng: Rng) -> List<Line> {
-  claim are_shuffled(result, typed)
+pub fn shuffled_with_notes(written: Manuscript, seed: Int) -> Text {
+  moved = Shuffle(written.paper, seed)
+  moved_notes(written, moved.orders).typed_among(moved.lines)
+}
 
-  var lines = copy typed.lines
+// An option takes its own notes along, and any others under its line stay where they are.
+fn moved_notes(written: Manuscript, orders: [Order]) -> Notes {
+  var notes = written.notes
+  for i, asked in written.paper.entries {
+    for place, row in asked.options {
+      arriving = written.notes.under[asked.options[orders[i].sources[place]].at]
+      staying = written.notes.under[row.at]
+      notes.under[row.at] = arriving[..own_count(arriving)] + staying[own_count(staying)..]
+    }
+  }
+
+  notes
+}
+
+fn Shuffle.new(typed: Paper, seed: Int) -> Shuffle {
+  claim are_shuffled(result.lines, typed)
+
+  var rng = random.new(seed), moved = shuffled_lines(typed, edit rng)
+  for _ in 1..most_tries {
+    invariant are_shuffled(moved.lines, typed)
+
+    if moved.lines != typed.lines { break }
+    moved = shuffled_lines(typed, edit rng)
+  }
+
+  moved
+}
+
+fn shuffled_lines(typed: Paper, edit rng: Rng) -> Shuffle {
+  claim are_shuffled(result.lines, typed)
+
+  var lines = copy typed.lines, orders = List<Order>()
   for i, asked in typed.entries {
     invariant differ_in_options(lines, typed.lines)
     invariant every done in 0..i { is_shuffled_in(lines, typed.entries[done]) }
     invariant every later in i..typed.entries.size { is_unmoved_in(lines, typed.entries[later]) }
 
-    if must_stay(asked) { continue }
+    if must_stay(asked) {
+      orders.push(Order.unmoved(asked.options.size))
+      continue
+    }
+
     spec before = lines
-    put_options(edit lines, asked, shuffled_options(asked, edit rng))
+    (options, order) = shuffled_options(asked, edit rng)
+    put_options(edit lines, asked, options)
+    orders.push(order)
     prove every other, entry in typed.entries {
       if other != i {
         identical(options_in(lines, entry), options_in(before, entry))
@@ -65,7 +101,7 @@ fn shuffled_lines(typed: Paper, edit rng: Rng) -> List<Line> {
     }
   }
 
-  lines
+  Shuffle { lines, orders }
 }
 
 fn put_options(edit lines: List<Line>, asked: Entry, options: [Line]) {
@@ -95,11 +131,11 @@ pub fn why_unmoved(questions: Str) -> Text {
   "{questions} kept the order that you typed, since the wording may depend on it."
 }
 
-fn shuffled_options(asked: Entry, edit rng: Rng) -> List<Line> {
+fn shuffled_options(asked: Entry, edit rng: Rng) -> (List<Line>, Order) {
   proved require has_an_answer(asked)
   proved require every row in asked.options { row.line.is_option() and row.line.is_one_line() }
-  claim result.size == asked.options.size and are_reordered(result, asked)
-  claim every line in result { line.is_option() and line.is_one_line() }
+  claim result.0.size == asked.options.size and are_reordered(result.0, asked)
+  claim every line in result.0 { line.is_option() and line.is_one_line() }
 
   referring = references(asked.question())
   mentions = referring.map(it => it.mentions())
@@ -127,7 +163,7 @@ fn shuffled_options(asked: Entry, edit rng: Rng) -> List<Line> {
     }
   }
 
-  options
+  (options, order)
 }
 
 // "None of the above" stays where it is, and nothing moves past it. "Both A and C" only changes

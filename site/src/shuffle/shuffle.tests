@@ -199,3 +199,77 @@ test "every option means what it did, and the same one is starred" (
   expect after != before and meanings(after) == meanings(before)
   expect Paper.read(after).entries[0].key() is :answer(_)
 }
+
+test "after any number of shuffles, an option has its own notes, and the rest have stayed" (
+  seeds: List<u16>,
+) {
+  var text = """
+    1. Which conduct?
+    A. Copper
+    Why: a metal
+    B. Rubber
+    Private: ask the lab
+    C. Graphite
+    Why: free electrons
+    Why: see page 4
+    *D. Both A and C
+    Explanation: A and C conduct.
+    """
+  for seed in seeds.first_items(6) { text = shuffled_with_notes(Manuscript.read(text), seed) }
+  expect text.contains(". Copper\nWhy: a metal\n")
+  expect text.contains(". Graphite\nWhy: free electrons\nWhy: see page 4\n")
+  expect text.contains("\nPrivate: ask the lab\nC. ")
+  conductors = text.lines().filter(line => line.ends_with("Copper") or line.ends_with("Graphite"))
+  both = conductors.map(line => line[..1]).join(" and ")
+  expect text.ends_with("\n*D. Both {both}\nExplanation: A and C conduct.")
+  expect text.lines().size == 10
+}
+
+// `own` is the run of notes straight under an option. What's `loose` comes after a break in that.
+type Break = blank | private | explanation | rationale
+type Annotated { own: List<Bool>, gap: Break?, loose: List<Bool> }
+
+fn run_of(kinds: [Bool], words: Str) -> Text {
+  List
+    .filled_by(kinds.size, i => "\n{if kinds[i] { "Why" } else { " accepted" }}: A, {words} {i}")
+    .join("")
+}
+
+// The question with its options in some order. This shares no code with the shuffle.
+fn annotated(number: Int, options: [Annotated], order: [Int]) -> Text {
+  var text = "Why: above\n{number}. Which?\nWhy: in the stem"
+  for place, source in order {
+    text.add("\n{if source == 0 { "*" } else { "" }}{letter(place)}. Alloy {source}")
+    text.add(run_of(options[source].own, "own {number} {source}"))
+    gap = options[place].gap else continue
+    text.add(if gap == :blank { "\n" } else { "\n{gap.name}: {place}" })
+    text.add(run_of(options[place].loose, "loose {number} {place}"))
+  }
+
+  text
+}
+
+test "a shuffle moves just the notes that belong to an option, and orders it as if there were none" (
+  first: List<Annotated>,
+  second: List<Annotated>,
+  seed: u16,
+) {
+  questions = [first.first_items(8), second.first_items(8)]
+  before = List.filled_by(2, i => {
+    annotated(i + 1, questions[i], List.filled_by(questions[i].size, place => Int(place)))
+  })
+
+  written = Manuscript.read(before.join("\n\n"))
+  moved = Paper.read(shuffled(written.paper, seed)).questions()
+  after = List.filled_by(2, i => {
+    annotated(i + 1, questions[i], moved[i].options.map(wording => Int(wording[6] - '0')))
+  })
+
+  expect shuffled_with_notes(written, seed) == after.join("\n\n")
+}
+
+test "options with the same wording keep their own notes" (seed: u8) {
+  text =
+    shuffled_with_notes(Manuscript.read("1. Which?\n*A. Tin\nWhy: right\nB. Tin\nWhy: wrong"), seed)
+  expect text == "1. Which?\nA. Tin\nWhy: wrong\n*B. Tin\nWhy: right"
+}

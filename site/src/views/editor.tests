@@ -92,7 +92,7 @@ test "a text of nothing but notes is drawn, and has nothing to print" {
   expect tab.is_visible("There are no questions to print yet.")
 }
 
-test "“Show me a fix” and a shuffle keep the notes" {
+test "“Show me a fix” keeps the notes" {
   tab = open_tab("/")
   text = "Private: top\n" + sample.text.replace("lungs is an\n", "lungs is an\nWhy: in the stem\n")
   paste_over(tab, text)
@@ -100,7 +100,12 @@ test "“Show me a fix” and a shuffle keep the notes" {
   tab.click("Show me a fix")
   expect tab.value("Your paper")
     == text.replace("An animal that", "Which kind of animal").replace("lungs is an", "lungs?")
+}
+
+test "a shuffle takes an option's notes along, and leaves the others" {
+  tab = open_tab("/")
+  paste_over(tab, lines_of("Why: a / 1. Why? / Why: b / A. So / Why: c / Private: d / *B. No"))
   tab.click("Shuffle options")
-  expect tab.value("Your paper").starts_with("Private: top\n")
-  expect tab.value("Your paper").contains("lungs?\nWhy: in the stem\n")
+  expect tab.value("Your paper")
+    == lines_of("Why: a / 1. Why? / Why: b / *A. No / Private: d / B. So / Why: c")
 }

@@ -2,7 +2,7 @@ import icons { Icon }
 import widgets/toasts
 import ../desk
 import ../paper/paper { Paper }
-import ../shuffle/shuffle { is_unclear, shuffled }
+import ../shuffle/shuffle { is_unclear, shuffled_with_notes }
 
 pub view Toolbar() {
   <div class="toolbar">
@@ -33,8 +33,7 @@ pub view Toolbar() {
 }
 
 fn shuffle_options() {
-  lines = Paper.read(shuffled(desk.typed, Random.below(1 << 30))).lines
-  text = desk.manuscript.notes.typed_among(lines)
+  text = shuffled_with_notes(desk.manuscript, Random.below(1 << 30))
   outcome = if text == desk.text {
     "There's nothing to shuffle."
   } else {

@@ -4,7 +4,14 @@ import ./clues/clue { Clue }
 import ./paper/entry { Key, has_same_wording }
 import ./paper/paper { Paper, differ_only_in_stars, stars_change_no_question }
 
-pub data Marked { number: Int, option_count: Int, key: Key, attempt: Attempt }
+// `accepted` has those of the attempt's clues that the writer's notes accept.
+pub data Marked {
+  number: Int,
+  option_count: Int,
+  key: Key,
+  attempt: Attempt,
+  accepted: List<Clue> = [],
+}
 
 pub type Outcome = right | wrong | blank | unmarked
 
@@ -71,7 +78,8 @@ pub fn Marked.outcome(self) -> Outcome {
 pub fn Marked.is_given_away_by(self, found: Clue) -> Bool { @key == :answer(found.option) }
 
 pub fn Marked.needs_work(self) -> Bool {
-  @key is :faulty(_) or @attempt.clues.any(found => @is_given_away_by(found))
+  @key is :faulty(_)
+    or @attempt.clues.any(found => @is_given_away_by(found) and not @accepted.has(found))
 }
 
 pub fn score(results: [Marked]) -> Score {
@@ -82,6 +90,11 @@ pub fn score(results: [Marked]) -> Score {
     right: results.count(it => it.outcome() == :right),
     out_of: results.count(it => it.outcome() != :unmarked),
   }
+}
+
+// How many right guesses have all of their option's clues accepted.
+pub fn accepted_guesses(results: [Marked]) -> Int {
+  results.count(it => it.outcome() == :right and not it.needs_work())
 }
 
 // What picking at random would score, on average.

@@ -36,6 +36,11 @@ pub fn Note.read(typed: Str) -> Note? {
   Note { kind: try kind_of(typed), typed }
 }
 
+// What follows the colon, without the spaces that it begins with.
+pub fn Note.words(self) -> Str {
+  split_start(@typed.cut(':').1 else panic("a note's opening has a colon"), is_blank).1
+}
+
 pub fn kind_of(typed: Str) -> Kind? {
   claim result == kind_on(typed)
 

@@ -27,6 +27,8 @@
 .ink-caution { --wash: light-dark(#e4d7ff, #46346f); --ink: light-dark(#5a34a8, #dccbff); }
 .ink-catch_all { --wash: light-dark(#ffd9b8, #633a17); --ink: light-dark(#8a3f00, #ffd0a6); }
 .ink-decoy { --wash: light-dark(#eeebe4, #383531); --ink: light-dark(#67625a, #bdb7ad); }
+.ink-accepted { --wash: light-dark(#e6efe8, #2d3831); --ink: light-dark(#526b5b, #a9c2b1); }
+.ink-out-of-date { --wash: light-dark(#fdf0d5, #463a1d); --ink: light-dark(#7a5200, #f2d08a); }
 .ink-note { --wash: var(--note); --ink: light-dark(#4c6279, #aebfd2); }
 .ink-fault { --wash: light-dark(#ffe0dc, #5e211d); --ink: var(--bad); }
 

@@ -1,6 +1,8 @@
 // The page's state. Only the text is edited, and everything else is worked out from that.
 import storage
 import extra/undo
+import ./acceptance
+import ./clues/clue { Clue }
 import ./marking
 import ./paper/manuscript { Manuscript }
 import ./sample
@@ -21,7 +23,7 @@ live saved =
 pub live text = @saved.value.text
 pub live manuscript = Manuscript.read(@text)
 pub live typed = @manuscript.paper
-pub live results = marking.mark(@typed)
+pub live results = acceptance.mark(@manuscript)
 pub live score = marking.score(@results)
 pub live scores = @saved.value.scores(@score)
 pub live can_undo = @history.can_undo()
@@ -81,6 +83,9 @@ action keep_typing() {
 }
 
 pub fn revise(new_text: Str) { begin_draft(@saved.value.revised(@score, new_text)) }
+
+// The clue is one of the selected question's.
+pub fn accept(found: Clue) { revise(acceptance.accept(@manuscript, @typed.entries[@selected], found)) }
 
 pub fn start_paper(new_text: Str) {
   begin_draft(Work { text: new_text })

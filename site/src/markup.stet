@@ -1,4 +1,5 @@
 // Works out what the editor draws on each line: highlights, tags in the margin, and the guess.
+import ./acceptance { is_out_of_date }
 import ./clues/clue { Clue, Kind, Span }
 import ./marking { Marked, Outcome }
 import ./paper/entry { Entry }
@@ -8,7 +9,7 @@ import ./paper/note { Note }
 import ./paper/paper { Paper }
 
 // A decoy is a clue that doesn't lead to the starred answer.
-pub type Ink = giveaway(Kind) | decoy | fault | note
+pub type Ink = giveaway(Kind) | accepted | decoy | fault | note | out_of_date
 
 // In these, `question` is the index of the question that's affected, wherever the line may be. A
 // tag on a heading has none.
@@ -17,8 +18,10 @@ pub data Highlight { question: Int, ink: Ink, start: Int, end: Int }
 
 pub data Run { text: Text, highlight: Highlight? }
 
+// A note goes with the question of the line above it.
 pub data MarkedLine {
   line: Line,
+  question: Int? = none,
   is_note: Bool = false,
   guess: Outcome? = none,
   highlights: List<Highlight> = [],
@@ -28,43 +31,61 @@ pub data MarkedLine {
 pub fn Ink.class(self) -> Literal {
   match self {
     :giveaway(kind) => kind.name
+    :accepted => "accepted"
     :decoy => "decoy"
     :fault => "fault"
     :note => "note"
+    :out_of_date => "out-of-date"
   }
 }
 
 pub fn ink_for(found: Clue, marked: Marked) -> Ink {
+  if marked.accepted.has(found) { return :accepted }
   if marked.is_given_away_by(found) { :giveaway(found.kind) } else { :decoy }
 }
 
 pub fn mark_up(written: Manuscript, results: [Marked]) -> List<MarkedLine> {
   lines = mark_paper(written.paper, results)
-  var drawn = written.notes.top.map(it => mark_note(it, none))
+  var drawn = mark_notes(written.notes.top, none, [])
   for at, below in written.notes.under {
     drawn.push(lines[at])
-    for it in below { drawn.push(mark_note(it, written.paper.question_at(at))) }
+    if below.is_empty() { continue }
+    question = lines[at].question
+    clues = question.map(i => clues_to_line(at, written.paper.entries[i], results[i])) else []
+    drawn.append(mark_notes(below, question, clues))
   }
 
   drawn
 }
 
-fn mark_note(written: Note, question: Int?) -> MarkedLine {
-  tag = Tag { question, ink: :note, label: "not printed", short_label: "not printed" }
-  MarkedLine { line: Line.read(written.typed), is_note: true, tags: [tag] }
+fn clues_to_line(at: Int, asked: Entry, marked: Marked) -> List<Clue> {
+  marked.attempt.clues.filter(found => asked.options[found.option].at == at)
+}
+
+fn mark_notes(below: [Note], question: Int?, clues: [Clue]) -> List<MarkedLine> {
+  List.filled_by(below.size, i => {
+    tag = if is_out_of_date(below, i, clues) {
+      plain_tag(question, :out_of_date, "out of date")
+    } else {
+      plain_tag(question, :note, "not printed")
+    }
+
+    MarkedLine { line: Line.read(below[i].typed), question, is_note: true, tags: [tag] }
+  })
 }
 
 fn mark_paper(typed: Paper, results: [Marked]) -> List<MarkedLine> {
   var lines = typed.lines.map(it => MarkedLine { line: it })
   for at, line in typed.lines {
     spoiler = line.spoiler() else continue
-    lines[at].tags.push(fault_tag(typed.question_at(at), spoiler.label))
+    lines[at].tags.push(plain_tag(typed.question_at(at), :fault, spoiler.label))
   }
 
   for question, marked in results {
     asked = typed.entries[question]
+    for at in asked.first_line()..=asked.last_line() { lines[at].question = question }
     if marked.key is :faulty(fault) {
-      lines[asked.first_line()].tags.push(fault_tag(question, fault.label()))
+      lines[asked.first_line()].tags.push(plain_tag(question, :fault, fault.label()))
       continue
     }
 
@@ -80,8 +101,8 @@ fn mark_paper(typed: Paper, results: [Marked]) -> List<MarkedLine> {
   lines
 }
 
-fn fault_tag(question: Int?, label: Str) -> Tag {
-  Tag { question, ink: :fault, label, short_label: label }
+fn plain_tag(question: Int?, ink: Ink, label: Str) -> Tag {
+  Tag { question, ink, label, short_label: label }
 }
 
 fn add_clue(
@@ -92,14 +113,19 @@ fn add_clue(
   found: Clue,
 ) {
   ink = ink_for(found, marked)
-  label = if ink == :decoy { "decoy: {found.kind.short_label}" } else { Text(found.kind.label) }
+  (label, short_label) = match ink {
+    :accepted => ("accepted: {found.kind.short_label}", "accepted")
+    :decoy => ("decoy: {found.kind.short_label}", found.kind.short_label)
+    else => (Text(found.kind.label), found.kind.short_label)
+  }
+
   option_line = entries[question].options[found.option].at
-  lines[option_line].tags.push(Tag { question, ink, label, short_label: found.kind.short_label })
+  lines[option_line].tags.push(Tag { question, ink, label, short_label })
 
   for span in found.evidence {
     edit target = lines[line_of(span, entries)]
     target.highlights.push(Highlight { question, ink, start: span.start, end: span.end })
-    if span.question == question or ink == :decoy { continue }
+    if span.question == question or not marked.is_given_away_by(found) { continue }
     source = Tag {
       question,
       ink,
@@ -119,14 +145,14 @@ fn line_of(span: Span, entries: [Entry]) -> Int {
 }
 
 // Cuts the wording wherever a highlight starts or ends. Where two overlap, a giveaway shows over a
-// decoy, and then the shorter over the longer.
+// faint mark, and then the shorter over the longer.
 pub fn MarkedLine.runs(self) -> List<Run> {
   edges = @highlights.flat_map(it => [it.start, it.end]) + [@line.wording.size]
   var runs = List<Run>(), start = 0
   for end in edges.sorted() {
     if end == start { continue }
     covering = @highlights.filter(it => it.start <= start and end <= it.end)
-    highlight = covering.min_by(it => (it.ink == :decoy, it.end - it.start))
+    highlight = covering.min_by(it => (it.ink is not :giveaway(_), it.end - it.start))
     runs.push(Run { text: @line.wording[start..end], highlight })
     start = end
   }

@@ -47,6 +47,8 @@ p { margin: 0; }
 .reason p { font: italic 1.02rem / 1.3 var(--font-paper); }
 .reason b { color: var(--ink); }
 .reason small { display: block; margin-top: 0.15rem; color: var(--muted-foreground); font-size: 0.8rem; line-height: 1.35; }
+.reason button { margin-top: 0.35rem; }
+.reason.ink-accepted p { color: var(--muted-foreground); }
 
 /* On a narrow screen, the sheet is a tray under the paper. */
 @media (max-width: 62rem) {

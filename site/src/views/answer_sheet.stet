@@ -78,7 +78,8 @@ view Explanation(marked: Marked) {
     }
     if marked.outcome() == :right and sample.mended(desk.manuscript, desk.selected) is some(text) {
       <button class="small primary" on.click={desk.revise(text)}>"Show me a fix"</button>
-    } else if not marked.needs_work() and desk.next_to_mend is some(next) {
+    }
+    if not marked.needs_work() and desk.next_to_mend is some(next) {
       <button class="small" on.click={desk.go_to(next)}>
         "Next to fix"<Icon name={icons.arrow_right}/>
       </button>
@@ -88,13 +89,21 @@ view Explanation(marked: Marked) {
 
 view Reason(found: Clue, marked: Marked) {
   <div class="reason ink-{ink_for(found, marked).class()}">
-    <p><b>"{letter(found.option)}? "</b>{found.reason}</p>
-    <small>
-      if marked.is_given_away_by(found) {
-        {clue.advice(found.kind)}
-      } else {
-        "This is a decoy. It leads to a wrong option, so it can stay."
-      }
-    </small>
+    <p id="reason-{found.kind.name}"><b>"{letter(found.option)}? "</b>{found.reason}</p>
+    if marked.accepted.has(found) {
+      <span class="tag">"accepted"</span>
+    } else if marked.is_given_away_by(found) {
+      <small>{clue.advice(found.kind)}</small>
+      <button
+        class="small"
+        aria-describedby="reason-{found.kind.name}"
+        on.click={desk.accept(found)}
+      >
+        "Accept"
+      </button>
+    }
+    if not marked.is_given_away_by(found) {
+      <small>"This is a decoy. It leads to a wrong option, so it can stay."</small>
+    }
   </div>
 }

@@ -74,7 +74,7 @@ mark {
   color: inherit;
 }
 
-mark.ink-decoy {
+mark.ink-decoy, mark.ink-accepted {
   background: none;
   box-shadow: none;
   text-decoration: underline dotted var(--ink) 2px;

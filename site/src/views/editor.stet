@@ -15,19 +15,11 @@ const placeholder = """
 pub view Editor() {
   live lines = mark_up(desk.manuscript, desk.results)
 
-  // The notes under a question's last line go with it.
-  live (start, end) = if desk.typed.entries.get(desk.selected) is some(asked) {
-    notes = desk.manuscript.notes
-    (notes.place_of(asked.first_line()), notes.place_of(asked.last_line() + 1))
-  } else {
-    (0, 0)
-  }
-
   <div class="sheet">
     <div class="layers">
       <div class="marked" aria-hidden="true">
         for i, line in @lines key i {
-          <EditorLine place={i} marked={line} is_selected={@start <= i < @end}/>
+          <EditorLine place={i} marked={line} is_selected={line.question == desk.selected}/>
         }
       </div>
       <textarea

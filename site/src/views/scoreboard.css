@@ -17,6 +17,8 @@
 h2, p { margin: 0; }
 h2 { color: var(--faint-chalk); font: 600 0.85rem / 1.3 var(--font-sans); }
 
+.tally { display: flex; flex-wrap: wrap; gap: 0 0.75rem; align-items: baseline; }
+.accepted { color: var(--faint-chalk); font-size: 0.85rem; }
 .score { font: 1.4rem / 1.1 var(--font-paper); }
 .score b { display: inline-block; color: var(--yellow-chalk); font-size: 3.25rem; }
 .remark { font: italic 1.05rem var(--font-paper); }

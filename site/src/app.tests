@@ -249,8 +249,10 @@ test "the page fits a phone" {
   tab.resize(340, 700)
   expect not tab.overflows_horizontally(css("html"))
   tab.click("Print")
-  tab.click("Key")
-  expect not tab.overflows_horizontally(css("html"))
+  for sheet in ["Key", "Moderator"] {
+    tab.click(sheet)
+    expect not tab.overflows_horizontally(css("html"))
+  }
 }
 
 test "clicking and typing at random breaks nothing" {

@@ -85,7 +85,9 @@ action keep_typing() {
 pub fn revise(new_text: Str) { begin_draft(@saved.value.revised(@score, new_text)) }
 
 // The clue is one of the selected question's.
-pub fn accept(found: Clue) { revise(acceptance.accept(@manuscript, @typed.entries[@selected], found)) }
+pub fn accept(found: Clue) {
+  revise(acceptance.accept(@manuscript, @typed.entries[@selected], found))
+}
 
 pub fn start_paper(new_text: Str) {
   begin_draft(Work { text: new_text })

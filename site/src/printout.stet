@@ -216,6 +216,5 @@ fn block_of(asked: Entry) -> Block {
   claim result.shows(asked)
   claim if every row in asked.stem { not is_spoiler(row.line.bytes()) } { not has_spoiler(result) }
 
-  added_number = if asked.stem[0].line.role is :numbered(_) { none } else { some(asked.number) }
-  :question(added_number, asked.stem.map(row => row.line.typed()), asked.question().options)
+  :question(asked.added_number(), asked.stem.map(row => row.line.typed()), asked.question().options)
 }

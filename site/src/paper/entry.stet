@@ -77,6 +77,11 @@ pub fn Entry.last_line(self) -> Int { @options.last()?.at else @stem[@stem.size 
 
 pub fn Entry.has_line(self, at: Int) -> Bool { @first_line() <= at <= @last_line() }
 
+// A question that was typed without a number is printed with one.
+pub fn Entry.added_number(self) -> Int? {
+  if @stem.first()?.line.role is some(:numbered(_)) { none } else { some(@number) }
+}
+
 // This is all that a candidate is shown.
 pub fn Entry.question(self) -> Question {
   claim result.number == @number

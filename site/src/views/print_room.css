@@ -1,7 +1,7 @@
 .room { max-width: 48rem; margin: 0.75rem auto 0; }
 
 .controls { display: flex; flex-wrap: wrap; gap: 0.6rem; justify-content: space-between; margin-bottom: 1rem; }
-.segmented { background: #8882; }
+.segmented { flex-wrap: wrap; max-width: 100%; background: #8882; }
 .controls p { flex-basis: 100%; margin: 0; color: var(--muted-foreground); }
 
 .printed { --row-background: var(--paper); font: 1.08rem / 1.5 var(--font-paper); overflow-wrap: break-word; }

@@ -1,4 +1,4 @@
-// Shows one sheet at a time, so that the key is never printed along with a candidate's copy.
+// Shows one sheet at a time, so that no key or note is printed along with a candidate's copy.
 import fields
 import icons { Icon }
 import extra/data_table
@@ -7,10 +7,11 @@ import ../paper/question { letter }
 import ../paper/spoiler { Spoiler }
 import ../printout { Version }
 import ../shuffle/shuffle
+import ./moderator_copy { ModeratorCopy }
 
 const version_count = 3
 
-type Sheet = version(Int) | answer_key
+type Sheet = version(Int) | answer_key | moderator
 
 // `on.mend` is given the index of a line.
 pub view PrintRoom(on.mend: Int) {
@@ -68,13 +69,16 @@ view Sheets(versions: [Version]) {
         </button>
       }
       <button aria-pressed={@sheet == :answer_key} on.click={@sheet = :answer_key}>"Key"</button>
+      <button aria-pressed={@sheet == :moderator} on.click={@sheet = :moderator}>
+        "Moderator"
+      </button>
     </div>
     <button class="primary" on.click={Window.print()}>
       <Icon name={icons.printer}/>"Print this sheet"
     </button>
     <p>
-      "Version 1 is in your order, and the others are shuffled. Any edit shuffles them afresh, so "
-      "check that your key has the same draft number as your papers."
+      "Version 1 is in your order, and the others are shuffled. Any edit, except to a note, "
+      "shuffles them afresh, so check that your key has the same draft number as your papers."
       if desk.typed.name_all(shuffle.is_unclear) is some(names) { " {shuffle.why_unmoved(names)}" }
     </p>
   </div>
@@ -87,6 +91,10 @@ view Sheets(versions: [Version]) {
       :answer_key => {
         <header><h2>"Answer key"</h2>"Draft {@code}"</header>
         <AnswerKey versions={versions}/>
+      }
+      :moderator => {
+        <header><h2>"Not for candidates"</h2>"Draft {@code}"</header>
+        <ModeratorCopy versions={versions}/>
       }
     }
   </article>

@@ -1,0 +1,72 @@
+import test_tabs { css, open_tab }
+import ../helpers { lines_of, paste_over }
+
+with test_tabs
+
+const annotated = lines_of(
+  "1. A frog is an / A. reptile / Why: it has no scales / *B. amphibian / "
+    + "Accepted: No other option agrees with “an”. // "
+    + "2. What is ice? / A. Rock / *B. Water in a solid state / C. Gas"
+)
+
+test "the moderator's copy has the notes, the answers, the key's letters and each clue" {
+  tab = open_tab("/")
+  paste_over(tab, annotated)
+  tab.click("Print")
+  tab.click("Key")
+  draft = Text(tab.texts(css(".printed header"))[0].last_bytes(12))
+  letters = tab.texts(css("tbody tr > :not(:first-child)"))
+  expect letters[0] == "B" and letters[3] == "B"
+
+  tab.click("Moderator")
+  expect tab.texts(css(".printed h2")) == ["Not for candidates"]
+  expect draft.starts_with("Draft ") and tab.has_text(css(".printed header"), draft)
+  expect tab.texts(css(".printed p")) == [
+    "Hunch scores 2 out of 2, with 1 accepted.",
+    "1. A frog is an",
+    "A. reptile",
+    "Why: it has no scales",
+    "B. amphibian ✓ right answer",
+    "Accepted: No other option agrees with “an”.",
+    "Key · Version 1: B · Version 2: {letters[1]} · Version 3: {letters[2]}",
+    "fits the grammar: No other option agrees with “an”. accepted",
+    "2. What is ice?",
+    "A. Rock",
+    "B. Water in a solid state ✓ right answer",
+    "C. Gas",
+    "Key · Version 1: B · Version 2: {letters[4]} · Version 3: {letters[5]}",
+    "much longer: It has 22 characters, and the next longest has 4. to fix",
+  ]
+
+  for sheet in ["Version 1", "Version 2", "Version 3", "Key"] {
+    tab.click(sheet)
+    expect not tab.screen().contains("scales") and not tab.screen().contains("ccepted")
+    expect not tab.screen().contains("right answer")
+  }
+}
+
+test "the sample's copy has the key's letters, and every clue but the decoy" {
+  tab = open_tab("/")
+  tab.click("Print")
+  tab.click("Key")
+  letters = tab.texts(css("tbody tr > :not(:first-child)"))
+  tab.click("Moderator")
+  expect tab.texts(css(".letters b")) == letters and letters.size == 30
+  expect tab.texts(css(".scored")) == ["Hunch scores 7 out of 10."]
+  expect tab.texts(css(".clue b")).join(", ")
+    == "fits the grammar, stated elsewhere, much longer, echoed word, catch-all, most cautious, "
+      + "fits the grammar, echoed word, much longer"
+}
+
+test "it's offered just when the other sheets are" {
+  tab = open_tab("/")
+  (text, is_offered) = each(
+    (annotated[..], true),
+    ("1. Why?\nA. So\nB. No\nWhy: *this one", false),
+    ("1. Why?\n*A. So\nB. No\n\nAnswer: A", false),
+    ("Private: soon", false),
+  )
+  paste_over(tab, text)
+  tab.click("Print")
+  expect tab.is_visible("Moderator") == is_offered and tab.is_visible("Key") == is_offered
+}

@@ -14,8 +14,8 @@ test "the sample's giveaways are highlighted, and named in the margin" {
   expect tab.texts(css(".line mark.ink-echo")) == ["condenser", "Condenses", "heat", "heat"]
   expect tab.texts(css(".line mark.ink-decoy")) == ["Mercury, the closest to the Sun"]
   expect tab.texts(css(".margin .tag")).join(", ")
-    == "fits the grammar, stated elsewhere, answers question 2, much longer, echoed word, "
-      + "catch-all, most cautious, grammar, echo, long, decoy: long"
+    == "not printed, fits the grammar, stated elsewhere, answers question 2, much longer, "
+      + "echoed word, catch-all, most cautious, grammar, echo, long, decoy: long, not printed"
   expect tab.texts(css("[data-guess] .label:first-child")).join(" ")
     == "*B. *C. *D. *B. *D. *C. *A. A."
 }
@@ -233,7 +233,8 @@ test "following the sample's fixes brings the score down to nothing" {
 
   tab.click("Show me a fix")
   expect tab.texts(css(".trend li")).join(" ") == "7 6 5 4 3 2 1 0"
-  expect tab.texts(css(".score, .margin .tag")) == ["decoy: long", "0 out of 10"]
+  expect tab.texts(css(".score, .margin .tag")).sorted()
+    == ["0 out of 10", "decoy: long", "not printed", "not printed"]
   expect not tab.is_visible("Next to fix")
   expect tab.attribute(css(".hunch"), "aria-label") == "Hunch looks stumped"
   tab.click("Undo")

@@ -1,4 +1,5 @@
 Hartwell College entrance examination: General science
+Private: First draft. A note like this one is only for you and your moderator.
 
 1. An animal that hatches with gills and later grows lungs is an
 A. reptile
@@ -52,6 +53,7 @@ D. physical change
 9. Which planet is the hottest?
 A. Mercury, the closest to the Sun
 *B. Venus
+Why: Its thick air traps the heat.
 C. Mars
 D. Jupiter
 

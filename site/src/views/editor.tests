@@ -17,6 +17,12 @@ fn sheets(tab: BrowserTab) -> List<Text> {
   all
 }
 
+test "the hint mentions notes, and the sample has two" {
+  tab = open_tab("/")
+  expect tab.has_text(css("#how-to"), "“Private:” or “Why:” for a note")
+  expect tab.count(css(".line.note")) == 2
+}
+
 test "notes aren't printed or flagged, and change no version, key or draft number" {
   tab = open_tab("/")
   paste_over(

@@ -6,7 +6,10 @@ import ../shuffle/shuffle { is_unclear, shuffled_with_notes }
 
 pub view Toolbar() {
   <div class="toolbar">
-    <p id="how-to">"Type questions with lettered options. Put a * by each right answer."</p>
+    <p id="how-to">
+      "Type questions with lettered options. Put a * by each right answer. "
+      "Begin a line with “Private:” or “Why:” for a note that candidates won't see."
+    </p>
     <button
       class="ghost icon"
       aria-label="Undo"

@@ -74,7 +74,7 @@ mark {
   color: inherit;
 }
 
-mark.ink-decoy, mark.ink-accepted {
+mark.ink-decoy {
   background: none;
   box-shadow: none;
   text-decoration: underline dotted var(--ink) 2px;

@@ -1,6 +1,7 @@
 // What's saved: the text, and what the candidate scored on its earlier drafts.
 import json { Json }
 import ./marking { Score }
+import ./paper/note
 
 pub const most_scores = 16
 
@@ -17,11 +18,14 @@ pub fn Work.scores(self, now: Score) -> List<u32> {
   scores
 }
 
-// `now` is the score of the draft that's being left. A text that keeps none of its lines is another
-// paper, whose scores start over.
+// `now` is the score of the draft that's being left. A text that keeps none of its lines, notes
+// aside, is another paper, whose scores start over.
 pub fn Work.revised(self, now: Score, text: Str) -> Work {
   lines = text.lines()
-  is_same_paper = @text.lines().any(line => not line.is_blank() and lines.has(line))
+  is_same_paper = @text.lines().any(line => {
+    not line.is_blank() and note.kind_of(line) is none and lines.has(line)
+  })
+
   Work { text, earlier_scores: if is_same_paper { @scores(now) } else { [] } }
 }
 

@@ -10,6 +10,12 @@ test "another paper starts over" {
     == []
 }
 
+test "a note that two papers share doesn't join their scores" {
+  work = Work { text: "Private: draft\na", earlier_scores: [9] }
+  expect work.revised(scored(7), "Private: draft\nb").earlier_scores == []
+  expect work.revised(scored(7), "Private: final\na").earlier_scores == [9, 7]
+}
+
 test "a long history keeps its first score and its latest" {
   var work = Work { text: "a" }
   for right in reverse 1..=40 { work = work.revised(scored(u8(right)), "a") }

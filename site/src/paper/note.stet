@@ -44,6 +44,9 @@ pub fn Note.words(self) -> Str {
 pub fn kind_of(typed: Str) -> Kind? {
   claim result == kind_on(typed)
 
+  // Most lines end here, which matters since each is read again at every keystroke.
+  if not typed.has(':') { return none }
+
   text = split_start(typed, is_blank).1
   Kind.all.first_where(kind => after_opening(kind.opening, text) is not none)
 }

@@ -1,7 +1,8 @@
 // A note is a line that the writer keeps for herself and her moderator, and is no part of the
 // paper.
-import ../language/characters { chars_of, is_blank, split_start }
+import ../language/characters { chars_of, has_ascii, is_blank, split_start }
 import ./opening { after_opening, opens_with, unindented }
+import ./option_line { letter_at, option_on }
 
 pub table Kind | opening: Str {
   private      | "private:"
@@ -45,6 +46,8 @@ pub fn kind_of(typed: Str) -> Kind? {
   claim result == kind_on(typed)
 
   // Most lines end here, which matters since each is read again at every keystroke.
+  proof has_ascii(typed, ':')
+  proof has_a_colon(typed)
   if not typed.has(':') { return none }
 
   text = split_start(typed, is_blank).1
@@ -62,4 +65,27 @@ pub fn own_count(below: [Note]) -> Int {
 // This is the rule in README.md: the note is in an unbroken run of these two kinds.
 pub spec fn is_owned(below: [Note], i: Int) -> Bool {
   0 <= i < below.size and every above in 0..=i { below[above].kind is :why | :accepted }
+}
+
+proof fn has_a_colon(line: [u8]) {
+  claim if is_note(line) { chars_of(line).has(':') }
+
+  text = unindented(chars_of(line))
+  if kind_on(line) is some(kind) {
+    prove opens_with(text, kind.opening)
+    prove text[kind.opening.size - 1] == ':'
+  }
+}
+
+// So no option is ever left out of the paper, however a shuffle letters it.
+pub proof fn is_no_option(line: [u8]) {
+  claim if is_note(line) { option_on(chars_of(line)) is none }
+
+  chars = chars_of(line)
+  text = unindented(chars)
+  if kind_on(line) is some(kind) {
+    prove opens_with(text, kind.opening)
+    prove text[0].lower_ascii() is 'a'..='z' and text[1].lower_ascii() is 'a'..='z'
+    prove letter_at(chars) == chars.size - text.size
+  }
 }

@@ -2,7 +2,7 @@
 // apart from her notes, which are left out.
 import ./entry { Entry, has_same_outline, has_same_wording }
 import ./line { Line, Role, chars_of_line, has_one_reading, stars_change_no_wording }
-import ./note { is_note, kind_of }
+import ./note { is_no_option, is_note, kind_of }
 import ./outline { outlines_of }
 import ./question { Question }
 
@@ -20,7 +20,9 @@ pub type Paper { pub readonly lines: List<Line>, pub readonly entries: List<Entr
 
 pub spec fn are_as_read(lines: [Line]) -> Bool {
   lines.size > 0 and every line in lines {
-    line.reads_back() and line.is_one_line() and not is_note(line.bytes())
+    line.reads_back()
+      and line.is_one_line()
+      and (line.role is :option(_) or not is_note(line.bytes()))
   }
 }
 
@@ -37,23 +39,38 @@ pub spec fn differ_only_in_stars(one: Paper, other: Paper) -> Bool {
 }
 
 pub spec fn Paper.is_read_from(self, text: [u8]) -> Bool {
-  @lines.map(line => line.bytes()) == without_notes(text)
+  kept = without_notes(text.parts('\n'))
+  if kept.size == 0 { is_empty(@lines) } else { @lines.map(line => line.bytes()) == kept }
 }
 
-// The lines that are left if each note is deleted. Even an empty text has one.
-pub spec fn without_notes(text: [u8]) -> [[u8]] {
-  kept = text.parts('\n').filter(line => not is_note(line))
-  if kept.size == 0 { "".bytes.parts('\n') } else { kept }
-}
+pub spec fn without_notes(lines: [[u8]]) -> [[u8]] { lines.filter(line => not is_note(line)) }
+
+// Even an empty text has a line.
+pub spec fn is_empty(lines: [Line]) -> Bool { lines.size == 1 and lines[0].bytes().size == 0 }
 
 pub fn Paper.read(text: Str) -> Paper {
   claim result.is_read_from(text)
 
-  proof parts_have_no_break(text)
-  kept = text.split('\n').list().filter(line => kind_of(line) is none)
-  lines = if kept.is_empty() { [read_line("")] } else { kept.map(read_line) }
+  lines = read_lines(text)
   outlines = outlines_of(lines.map(line => line.role))
   Paper { entries: outlines.map(outline => Entry(outline, lines)), lines }
+}
+
+fn read_lines(text: Str) -> List<Line> {
+  spec kept = without_notes(text.parts('\n'))
+  claim are_as_read(result)
+  claim if kept.size == 0 { is_empty(result) } else { result.map(line => line.bytes()) == kept }
+
+  proof parts_have_no_break(text)
+  var lines = List<Line>()
+  for place, typed in text.split('\n').list() {
+    invariant lines.map(line => line.bytes()) == without_notes(text.parts('\n')[..place])
+    invariant lines.size == 0 or are_as_read(lines)
+
+    if kind_of(typed) is none { lines.push(read_line(typed)) }
+  }
+
+  if lines.is_empty() { [read_line("")] } else { lines }
 }
 
 fn read_line(typed: Str) -> Line {
@@ -78,6 +95,7 @@ pub fn typed_out(lines: [Line]) -> Text {
   prove every paper: Paper {
     if are_as_read(lines) and paper.is_read_from(text) { paper.lines == lines }
   } by {
+    have_no_note(lines)
     have_one_reading(paper.lines, lines)
   }
 

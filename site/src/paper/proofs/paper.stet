@@ -21,11 +21,11 @@ pub proof fn roles_settle_the_outline(one: Paper, other: Paper) {
   claim every i in 0..one.entries.size { has_same_outline(one.entries[i], other.entries[i]) }
 }
 
-proof fn parts_have_no_break(text: [u8]) {
+pub proof fn parts_have_no_break(text: [u8]) {
   claim every piece in text.parts('\n') { not piece.has('\n') }
 }
 
-proof fn have_one_reading(lines: [Line], others: [Line]) {
+pub proof fn have_one_reading(lines: [Line], others: [Line]) {
   require are_as_read(lines) and are_as_read(others)
   require lines.map(line => line.bytes()) == others.map(line => line.bytes())
   claim lines == others
@@ -33,5 +33,16 @@ proof fn have_one_reading(lines: [Line], others: [Line]) {
   prove every at, line in lines { line == others[at] } by {
     chars_of_line(line)
     has_one_reading(line, others[at])
+  }
+}
+
+pub proof fn have_no_note(lines: [Line]) {
+  require are_as_read(lines)
+  claim every line in lines { not is_note(line.bytes()) }
+  claim without_notes(lines.map(line => line.bytes())) == lines.map(line => line.bytes())
+
+  prove every line in lines { not is_note(line.bytes()) } by {
+    chars_of_line(line)
+    is_no_option(line.bytes())
   }
 }

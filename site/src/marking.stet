@@ -78,8 +78,14 @@ pub fn Marked.outcome(self) -> Outcome {
 pub fn Marked.is_given_away_by(self, found: Clue) -> Bool { @key == :answer(found.option) }
 
 pub fn Marked.needs_work(self) -> Bool {
+  claim result == not (@key is :answer(answer) and @has_all_accepted(answer))
+
   @key is :faulty(_)
     or @attempt.clues.any(found => @is_given_away_by(found) and not @accepted.has(found))
+}
+
+spec fn Marked.has_all_accepted(self, option: Int) -> Bool {
+  every found in @attempt.clues { found.option != option or @accepted.has(found) }
 }
 
 pub fn score(results: [Marked]) -> Score {
@@ -94,6 +100,12 @@ pub fn score(results: [Marked]) -> Score {
 
 // How many right guesses have all of their option's clues accepted.
 pub fn accepted_guesses(results: [Marked]) -> Int {
+  claim result == results.count(it => {
+    it.attempt.guess is some(guess)
+      and it.key == :answer(guess.option)
+      and it.has_all_accepted(guess.option)
+  })
+
   results.count(it => it.outcome() == :right and not it.needs_work())
 }
 

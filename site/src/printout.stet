@@ -3,6 +3,7 @@ import ./language/characters { chars_of }
 import ./paper/answer_note
 import ./paper/entry { Entry }
 import ./paper/line { Line }
+import ./paper/note { is_note }
 import ./paper/paper { Paper }
 import ./paper/question { Wording }
 import ./paper/references { references }
@@ -15,10 +16,11 @@ pub type Block =
   | heading(Text)
   | question(added_number: Int?, stem: List<Text>, options: List<Wording>)
 
-// Whatever makes a candidates' copy has to show that no line of it has a stray star or shows an
-// answer.
+// Whatever makes a candidates' copy has to show that no line of it has a stray star, shows an
+// answer or is a note.
 pub type Version { pub readonly blocks: List<Block>, pub readonly answers: List<Int> }
   claim every block in @blocks { not has_spoiler(block) }
+  claim every block in @blocks { not has_note(block) }
   // The key has a letter for each question on the sheet, and that question has such an option.
   claim @answers.size == questions_in(@blocks).size
     and every i, answer in @answers { 0 <= answer < questions_in(@blocks)[i].options().size }
@@ -60,6 +62,13 @@ spec fn has_spoiler(block: Block) -> Bool {
   match block {
     :heading(text) => is_spoiler(text)
     :question(_, stem, _) => any text in stem { is_spoiler(text) }
+  }
+}
+
+spec fn has_note(block: Block) -> Bool {
+  match block {
+    :heading(text) => is_note(text)
+    :question(_, stem, _) => any text in stem { is_note(text) }
   }
 }
 
@@ -184,6 +193,7 @@ fn as_typed(typed: Paper) -> Version? {
 
 fn blocks_of(typed: Paper) -> List<Block> {
   claim shows_all(result, typed.entries)
+  claim every block in result { not has_note(block) }
   claim if have_no_spoiler(typed.lines) {
     every block in result { not has_spoiler(block) }
   }
@@ -191,6 +201,7 @@ fn blocks_of(typed: Paper) -> List<Block> {
   var blocks = List<Block>(), next_line = 0
   for i, asked in typed.entries {
     invariant shows_all(blocks, typed.entries[..i])
+    invariant every block in blocks { not has_note(block) }
     invariant if have_no_spoiler(typed.lines) {
       every block in blocks { not has_spoiler(block) }
     }
@@ -205,6 +216,10 @@ fn blocks_of(typed: Paper) -> List<Block> {
 
 fn headings_in(lines: [Line]) -> List<Block> {
   claim questions_in(result).is_empty()
+  claim if every line in lines { line.role is :option(_) or not is_note(line.bytes()) } {
+    every block in result { not has_note(block) }
+  }
+
   claim if have_no_spoiler(lines) {
     every block in result { not has_spoiler(block) }
   }
@@ -214,6 +229,7 @@ fn headings_in(lines: [Line]) -> List<Block> {
 
 fn block_of(asked: Entry) -> Block {
   claim result.shows(asked)
+  claim if every row in asked.stem { not is_note(row.line.bytes()) } { not has_note(result) }
   claim if every row in asked.stem { not is_spoiler(row.line.bytes()) } { not has_spoiler(result) }
 
   :question(asked.added_number(), asked.stem.map(row => row.line.typed()), asked.question().options)

@@ -11,6 +11,8 @@ pub data Notes { top: List<Note>, under: List<List<Note>> }
 pub type Manuscript { pub readonly paper: Paper, pub readonly notes: Notes }
 
 pub fn Manuscript.read(text: Str) -> Manuscript {
+  claim result.paper.is_read_from(text)
+
   var notes = Notes { top: [], under: [] }
   for typed in text.split('\n').list() {
     match Note.read(typed) {

@@ -39,6 +39,8 @@ pub fn Note.read(typed: Str) -> Note? {
 
 // What follows the colon, without the spaces that it begins with.
 pub fn Note.words(self) -> Str {
+  claim @typed.cut(':').1 is some(rest) and chars_of(result) == unindented(chars_of(rest))
+
   split_start(@typed.cut(':').1 else panic("a note's opening has a colon"), is_blank).1
 }
 

@@ -46,3 +46,14 @@ pub proof fn have_no_note(lines: [Line]) {
     is_no_option(line.bytes())
   }
 }
+
+// Two texts that differ only in their notes have the same paper.
+pub proof fn notes_change_no_paper(one: Paper, one_text: [u8], other: Paper, other_text: [u8]) {
+  require one.is_read_from(one_text) and other.is_read_from(other_text)
+  require without_notes(one_text.parts('\n')) == without_notes(other_text.parts('\n'))
+  claim identical(one, other)
+
+  have_one_reading(one.lines, other.lines)
+  roles_settle_the_outline(one, other)
+  prove every i, entry in one.entries { identical(entry, other.entries[i]) }
+}

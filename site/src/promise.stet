@@ -1,0 +1,61 @@
+// What notes promise, for the proofs. None of this is built.
+import ./acceptance
+import ./marking { Marked, score }
+import ./paper/manuscript { Manuscript }
+import ./paper/paper { notes_change_no_paper, without_notes }
+import ./printout { Version, draft_number, version }
+
+// Adding, changing or deleting notes changes nothing but which clues are accepted.
+pub proof fn notes_change_nothing(one_text: Str, other_text: Str) {
+  require without_notes(one_text.parts('\n')) == without_notes(other_text.parts('\n'))
+  claim if Manuscript.read(one_text) returns one {
+    if Manuscript.read(other_text) returns other {
+      identical(one.paper, other.paper) and mark_alike(one, other) and print_alike(one, other)
+    }
+  }
+
+  if Manuscript.read(one_text) returns one and Manuscript.read(other_text) returns other {
+    notes_change_no_paper(one.paper, one_text, other.paper, other_text)
+    if acceptance.mark(one) returns first and acceptance.mark(other) returns second {
+      score_alike(first, second)
+    }
+  }
+}
+
+proof fn score_alike(one: [Marked], other: [Marked]) {
+  require one.size == other.size
+  require every i, marked in one {
+    marked.key == other[i].key and marked.attempt == other[i].attempt
+  }
+
+  claim if score(one) returns first {
+    if score(other) returns second { first == second }
+  }
+
+  prove every i, marked in one { marked.outcome() == other[i].outcome() }
+}
+
+// A key is an answer or a fault, and an attempt has the clues and the guess.
+spec fn mark_alike(one: Manuscript, other: Manuscript) -> Bool {
+  if acceptance.mark(one) returns first {
+    if acceptance.mark(other) returns second {
+      first.size == second.size
+        and (every i, marked in first {
+          marked.key == second[i].key and marked.attempt == second[i].attempt
+        })
+        and if score(first) returns _ and score(second) returns _ { score(first) == score(second) }
+    }
+  }
+}
+
+// A version has both a candidates' copy and its key.
+spec fn print_alike(one: Manuscript, other: Manuscript) -> Bool {
+  (every number: Int {
+    if version(one.paper, number) returns printed { version(other.paper, number) == printed }
+  })
+    and every versions: List<Version> {
+      if draft_number(one.paper, versions) returns code {
+        draft_number(other.paper, versions) == code
+      }
+    }
+}

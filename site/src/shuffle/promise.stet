@@ -1,5 +1,8 @@
 // What a shuffle promises, for the proofs. None of this is built.
-import ../paper/entry { Entry }
+import ../paper/entry { Entry, is_answer_among }
+import ../paper/line { Line }
+import ../paper/manuscript { Manuscript, Notes }
+import ../paper/note { Note, own_count }
 import ../paper/paper { Paper }
 import ../paper/question { Wording }
 import ../paper/references { Reference, references }
@@ -71,3 +74,56 @@ pub spec fn keeps_sides(order: Order, referring: [Reference]) -> Bool {
     }
   }
 }
+
+// Each option has the notes that were its own, wherever it's gone, and every other note has stayed.
+pub spec fn carries_notes(after: Manuscript, before: Manuscript) -> Bool {
+  keeps_other_notes(after.notes, before)
+    and after.paper.entries.size == before.paper.entries.size
+    and every i, asked in before.paper.entries {
+      any order: Order {
+        is_moved_by(order, asked, after.paper.entries[i].option_lines())
+          and notes_follow(order, asked, after.notes, before.notes)
+      }
+    }
+}
+
+pub spec fn keeps_other_notes(after: Notes, before: Manuscript) -> Bool {
+  after.top == before.notes.top
+    and after.under.size == before.notes.under.size
+    and every at, below in before.notes.under {
+      after.under[at] == below
+        or (before.paper.lines[at].role is :option(_) and others(after.under[at]) == others(below))
+    }
+}
+
+// `options` are the lines of the question, in that order.
+pub spec fn is_moved_by(order: Order, asked: Entry, options: [Line]) -> Bool {
+  opaque
+
+  claim if result { order.places.size == asked.options.size }
+
+  if order.places.size != asked.options.size { return false }
+  (options == asked.option_lines() and every i, place in order.places { place == i })
+    or any answer in 0..options.size {
+      is_answer_among(options, answer)
+        and is_reordering_by(
+          order,
+          asked,
+          references(asked.question()),
+          options.map(line => line.wording),
+          answer,
+        )
+    }
+}
+
+pub spec fn notes_follow(order: Order, asked: Entry, after: Notes, before: Notes) -> Bool {
+  order.sources.size == asked.options.size and every place, row in asked.options {
+    after.under.get(row.at) is some(now)
+      and before.under.get(asked.options[order.sources[place]].at) is some(was)
+      and own(now) == own(was)
+  }
+}
+
+pub spec fn own(below: [Note]) -> [Note] { below[..own_count(below)] }
+
+pub spec fn others(below: [Note]) -> [Note] { below[own_count(below)..] }

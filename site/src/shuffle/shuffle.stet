@@ -1,15 +1,17 @@
-// Shuffles the options of a whole paper, and leaves every other line as it was typed.
+// Shuffles the options of a whole paper, with their own notes, and leaves every other line as it
+// was typed.
 import random { Rng }
 import ../paper/entry { Entry, is_answer_among }
 import ../paper/line { Line }
-import ../paper/manuscript { Manuscript, Notes }
-import ../paper/note { own_count }
+import ../paper/manuscript { Manuscript }
 import ../paper/paper { Paper, are_as_read, roles_settle_the_outline, typed_out }
 import ../paper/phrase { Phrase }
 import ../paper/references { Reference, references }
 import ./order { Order }
+import ./own_notes { moved_notes }
 import ./promise {
-  has_an_answer, is_reordering, is_reordering_by, is_same_question, is_shuffle_of, keeps_sides,
+  carries_notes, has_an_answer, is_moved_by, is_reordering, is_reordering_by, is_same_question,
+  is_shuffle_of, keeps_other_notes, keeps_sides, notes_follow,
 }
 import ./relettering { is_starred_alike, reletter }
 
@@ -21,6 +23,7 @@ const most_tries = 20
 // `orders` has the order that each question's options were put in.
 type Shuffle { lines: List<Line>, orders: List<Order> }
 
+// This is for a version, so it has no notes.
 pub fn shuffled(typed: Paper, seed: Int) -> Text {
   // This is about the new text as the page will read it.
   claim if Paper.read(result) returns after {
@@ -43,31 +46,36 @@ pub fn shuffled(typed: Paper, seed: Int) -> Text {
   text
 }
 
-pub fn shuffled_with_notes(written: Manuscript, seed: Int) -> Text {
-  moved = Shuffle(written.paper, seed)
-  moved_notes(written, moved.orders).typed_among(moved.lines)
+spec fn is_shuffle_with_notes(after: Manuscript, before: Manuscript) -> Bool {
+  is_shuffle_of(after.paper, before.paper)
+    and carries_notes(after, before)
+    and every i, asked in before.paper.entries {
+      if must_stay(asked) { after.paper.entries[i] == asked }
+    }
 }
 
-// An option takes its own notes along, and any others under its line stay where they are.
-fn moved_notes(written: Manuscript, orders: [Order]) -> Notes {
-  var notes = written.notes
-  for i, asked in written.paper.entries {
-    for place, row in asked.options {
-      arriving = written.notes.under[asked.options[orders[i].sources[place]].at]
-      staying = written.notes.under[row.at]
-      notes.under[row.at] = arriving[..own_count(arriving)] + staying[own_count(staying)..]
-    }
+pub fn shuffled_with_notes(written: Manuscript, seed: Int) -> Text {
+  claim if Manuscript.read(result) returns after { is_shuffle_with_notes(after, written) }
+
+  moved = Shuffle(written.paper, seed)
+  notes = moved_notes(written, moved.orders)
+  text = notes.typed_among(moved.lines)
+  prove notes.are_among(moved.lines)
+  prove every after: Manuscript {
+    if after.is_read_from(text) { is_shuffle_with_notes(after, written) }
+  } by {
+    reads_with_its_notes(after, written, moved.orders)
   }
 
-  notes
+  text
 }
 
 fn Shuffle.new(typed: Paper, seed: Int) -> Shuffle {
-  claim are_shuffled(result.lines, typed)
+  claim are_shuffled(result.lines, typed) and are_orders_of(result.orders, result.lines, typed)
 
   var rng = random.new(seed), moved = shuffled_lines(typed, edit rng)
   for _ in 1..most_tries {
-    invariant are_shuffled(moved.lines, typed)
+    invariant are_shuffled(moved.lines, typed) and are_orders_of(moved.orders, moved.lines, typed)
 
     if moved.lines != typed.lines { break }
     moved = shuffled_lines(typed, edit rng)
@@ -77,12 +85,16 @@ fn Shuffle.new(typed: Paper, seed: Int) -> Shuffle {
 }
 
 fn shuffled_lines(typed: Paper, edit rng: Rng) -> Shuffle {
-  claim are_shuffled(result.lines, typed)
+  claim are_shuffled(result.lines, typed) and are_orders_of(result.orders, result.lines, typed)
 
   var lines = copy typed.lines, orders = List<Order>()
   for i, asked in typed.entries {
     invariant differ_in_options(lines, typed.lines)
     invariant every done in 0..i { is_shuffled_in(lines, typed.entries[done]) }
+    invariant orders.size == i and every done in 0..i {
+      is_moved_by(orders[done], typed.entries[done], options_in(lines, typed.entries[done]))
+    }
+
     invariant every later in i..typed.entries.size { is_unmoved_in(lines, typed.entries[later]) }
 
     if must_stay(asked) {
@@ -135,6 +147,7 @@ fn shuffled_options(asked: Entry, edit rng: Rng) -> (List<Line>, Order) {
   proved require has_an_answer(asked)
   proved require every row in asked.options { row.line.is_option() and row.line.is_one_line() }
   claim result.0.size == asked.options.size and are_reordered(result.0, asked)
+  claim is_moved_by(result.1, asked, result.0)
   claim every line in result.0 { line.is_option() and line.is_one_line() }
 
   referring = references(asked.question())

@@ -51,3 +51,25 @@ proof fn reads_as_a_shuffle(after: Paper, typed: Paper) {
     if is_unmoved_in(after.lines, asked) { after.entries[i] == asked }
   }
 }
+
+spec fn are_orders_of(orders: [Order], lines: [Line], typed: Paper) -> Bool {
+  orders.size == typed.entries.size
+    and every i, asked in typed.entries { is_moved_by(orders[i], asked, options_in(lines, asked)) }
+}
+
+proof fn reads_with_its_notes(after: Manuscript, written: Manuscript, orders: [Order]) {
+  require are_shuffled(after.paper.lines, written.paper)
+  require are_orders_of(orders, after.paper.lines, written.paper)
+  require keeps_other_notes(after.notes, written)
+  require every i, asked in written.paper.entries {
+    notes_follow(orders[i], asked, after.notes, written.notes)
+  }
+
+  claim is_shuffle_with_notes(after, written)
+
+  reads_as_a_shuffle(after.paper, written.paper)
+  roles_settle_the_outline(after.paper, written.paper)
+  prove every i, asked in written.paper.entries {
+    identical(after.paper.entries[i].option_lines(), options_in(after.paper.lines, asked))
+  }
+}

@@ -31,8 +31,6 @@ proof fn score_alike(one: [Marked], other: [Marked]) {
   claim if score(one) returns first {
     if score(other) returns second { first == second }
   }
-
-  prove every i, marked in one { marked.outcome() == other[i].outcome() }
 }
 
 // A key is an answer or a fault, and an attempt has the clues and the guess.

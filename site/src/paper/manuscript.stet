@@ -65,7 +65,6 @@ pub fn Notes.typed_among(self, lines: [Line]) -> Text {
 
   var pieces = @top.map(it => it.typed)
   for at, below in @under {
-    invariant at <= lines.size
     invariant pieces.map(it => it.bytes)
       == woven(@top, @under[..at], lines[..at].map(line => line.bytes()))
     invariant if are_as_read(lines) {

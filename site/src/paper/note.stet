@@ -2,7 +2,7 @@
 // paper.
 import ../language/characters { chars_of, has_ascii, is_blank, split_start }
 import ./opening { after_opening, opens_with, unindented }
-import ./option_line { letter_at, option_on }
+import ./option_line { option_on }
 
 pub table Kind | opening: Str {
   private      | "private:"
@@ -49,7 +49,6 @@ pub fn kind_of(typed: Str) -> Kind? {
 
   // Most lines end here, which matters since each is read again at every keystroke.
   proof has_ascii(typed, ':')
-  proof has_a_colon(typed)
   if not typed.has(':') { return none }
 
   text = split_start(typed, is_blank).1
@@ -69,25 +68,7 @@ pub spec fn is_owned(below: [Note], i: Int) -> Bool {
   0 <= i < below.size and every above in 0..=i { below[above].kind is :why | :accepted }
 }
 
-proof fn has_a_colon(line: [u8]) {
-  claim if is_note(line) { chars_of(line).has(':') }
-
-  text = unindented(chars_of(line))
-  if kind_on(line) is some(kind) {
-    prove opens_with(text, kind.opening)
-    prove text[kind.opening.size - 1] == ':'
-  }
-}
-
 // So no option is ever left out of the paper, however a shuffle letters it.
 pub proof fn is_no_option(line: [u8]) {
   claim if is_note(line) { option_on(chars_of(line)) is none }
-
-  chars = chars_of(line)
-  text = unindented(chars)
-  if kind_on(line) is some(kind) {
-    prove opens_with(text, kind.opening)
-    prove text[0].lower_ascii() is 'a'..='z' and text[1].lower_ascii() is 'a'..='z'
-    prove letter_at(chars) == chars.size - text.size
-  }
 }

@@ -36,24 +36,10 @@ proof fn has_one_weave(
   require woven(top, under, lines) == woven(other_top, other_under, lines)
   claim top == other_top and under == other_under
 
-  if lines.size == 0 {
-    have_same_texts(top, other_top)
-    return
-  }
+  if lines.size == 0 { return }
 
   last = lines.size - 1
-  (above, other_above) =
-    (woven(top, under[..last], lines[..last]), woven(other_top, other_under[..last], lines[..last]))
-  all = woven(top, under, lines)
-  prove not is_note(all[above.size]) and not is_note(all[other_above.size])
+  (above, all) = (woven(top, under[..last], lines[..last]), woven(top, under, lines))
   prove every at in above.size + 1..all.size { is_note(all[at]) }
-  prove every at in other_above.size + 1..all.size { is_note(all[at]) }
-  prove above == other_above
-  have_same_texts(under[last], other_under[last])
   has_one_weave(top, under[..last], other_top, other_under[..last], lines[..last])
-}
-
-proof fn have_same_texts(notes: [Note], others: [Note]) {
-  require texts_of(notes) == texts_of(others)
-  claim notes == others
 }

@@ -54,6 +54,4 @@ pub proof fn notes_change_no_paper(one: Paper, one_text: [u8], other: Paper, oth
   claim identical(one, other)
 
   have_one_reading(one.lines, other.lines)
-  roles_settle_the_outline(one, other)
-  prove every i, entry in one.entries { identical(entry, other.entries[i]) }
 }

@@ -9,6 +9,10 @@ It's a web page with no server, written in Stet. Stet's pages are experimental, 
     stet test           # runs the tests, some of them in Chromium
     stet release        # writes the site to site/dist
 
+## An open question
+
+Should an accepted clue stay accepted if a shuffle changes Hunch's reason for it? "The rest overreach, with words like “never”" quotes the first such word among the options, and "stated elsewhere" quotes the first of two options that state it equally well. A shuffle can change either quote, and for now the note then says "out of date". The cure is to pick the quote in a way that ignores the order, which would also reword those reasons on papers with no notes.
+
 ## Using it
 
 Type or paste questions as ordinary text, and star each right answer. The page opens on a sample, where **Show me a fix** mends each giveaway for you, in any question that you haven't reworded.
@@ -59,7 +63,7 @@ The clues are rules of thumb for English. They match words and not meanings, so 
 
 A note is one line that begins (spaces aside) with "Private:", "Explanation:", "Rationale:", "Why:" or "Accepted:", in any case. It can go anywhere, even inside a stem or among options. The editor sets it apart, and its margin says "not printed".
 
-The paper is read as though its notes weren't there. A note is never a stray line, a stray star or a shown answer. Hunch doesn't read it, and it has no effect on the versions, the key or the draft number. Line numbers in messages still count it. Notes are ordinary text for saving, Undo, Download and Open, and **Show me a fix** keeps them.
+The paper is read as though its notes weren't there. A note is never a stray line, a stray star or a shown answer. Hunch doesn't read it, and it has no effect on the versions, the key or the draft number. Line numbers in messages still count it. Notes are ordinary text for saving, Undo, Download and Open, and **Show me a fix** keeps them. But if you paste in another paper that shares only a note with yours, the chart still starts over.
 
 An unbroken run of "Why:" and "Accepted:" notes straight under an option belongs to that option, and a shuffle moves them with it, in their order. A blank line or another kind of note breaks the run. Any other note stays where it is, so one between the second and third options is still there afterwards.
 
@@ -70,6 +74,7 @@ Notes have two limits:
 **Accepting a clue.** On the answer sheet, each clue to the right answer has an **Accept** button. It adds a line straight under that option, with "Accepted: " and then Hunch's reason. One Undo takes that back, and you can type your own words after the reason.
 
 - A clue is accepted just while its option has an "Accepted:" note that begins with its exact reason. It then has no button, is marked faintly and says "accepted".
+- That goes by the clue and not by the star. So if you move or delete the star, the note still accepts its clue, though only a right guess is counted.
 - An "Accepted:" note that accepts nothing says "out of date" in the margin. That doesn't stop the printing.
 - **Next to fix** skips a question with no fault once every clue to its answer is accepted.
 - A real candidate could still use the clue, so Hunch's guesses, score and chart don't change. Beside the score, "2 accepted" counts the right guesses whose option has all of its clues accepted. Nothing is said if there are none.
@@ -120,19 +125,31 @@ The margin says "stray star" or "answer shown", and "stray star" if both are so.
 - Proved: a line is flagged just when it's as described here, and by that name, and no heading or stem line of any version is such a line.
 - Checked on every call: an option's wording, which is all of it that's printed, neither begins nor ends with a star.
 
+**Adding, changing or deleting notes changes no fault, clue, guess, score, candidates' copy, key or draft number.**
+- Proved: a line is a note just when it's as described above, and no option is one. Two texts that differ only in their notes have the same paper, and so the same faults, clues, guesses and score, the same versions with their keys, and the same draft number. No heading or stem line of any version is a note.
+- Only tested: that the page draws those, the line numbers in messages, that a fix keeps the notes, and all of the moderator's copy.
+
+**A shuffle loses no note and changes none, and an option's notes stay with it.**
+- Proved, of the new text as the page reads it again: each option has the notes that were its own, word for word and in their order, and every other note is where it was. All that's proved of a shuffle above holds with notes too.
+
+**A note accepts only a clue to its own option, and only with the very reason that it gives.**
+- Proved: a clue is accepted just when an "Accepted:" note that belongs to its option begins with its reason. A question is left to fix just when it has a fault, or a clue to its answer that isn't accepted. The count is of the right guesses that have all of their option's clues accepted.
+- Only tested: the line that Accept adds, and which notes the margin calls out of date.
+
 ## The code
 
 It's all in site/src. desk.stet has the state, app.stet and views/ draw it, and the rest has no vars or views.
 
 | Where | What |
 |-|-|
-| paper/ | Reads the text into questions, stars and references, and finds the lines that mustn't be printed |
+| paper/ | Reads the text into questions, stars and references, sets its notes aside, and finds the lines that mustn't be printed |
 | language/, clues/ | Characters, English, and a file for each kind of clue |
 | candidate.stet, marking.stet | Guessing without the key, and then marking with it |
-| shuffle/, printout.stet | New orders, and the versions to print |
+| acceptance.stet | Which clues the notes accept |
+| shuffle/, printout.stet, moderation.stet | New orders, the versions to print, and the moderator's copy |
 | markup.stet, work.stet, sample.stet | The highlights, what's saved, and the sample with its fixes |
 
-To see what the proofs mean by an option, by a shuffle and by adding an option, read paper/option_line.stet, shuffle/promise.stet and clues/promise.stet. The longer lemmas are in paper/proofs/ and shuffle/proofs/.
+To see what the proofs mean by an option, by a shuffle, by adding an option and by changing notes, read paper/option_line.stet, shuffle/promise.stet, clues/promise.stet and promise.stet. The longer lemmas are in paper/proofs/ and shuffle/proofs/.
 
 It uses Stet's look, icons, tabs, dialog, toasts, tooltips, uploads, extra/undo, and extra/data_table for the key. These parts were left:
 - extra/code_view's `CodeField` doesn't wrap lines and has one kind of mark, where a paper needs wrapped prose, six colors and a margin.

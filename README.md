@@ -9,9 +9,11 @@ It's a web page with no server, written in Stet. Stet's pages are experimental, 
     stet test           # runs the tests, some of them in Chromium
     stet release        # writes the site to site/dist
 
-## An open question
+## Open questions
 
-Should an accepted clue stay accepted if a shuffle changes Hunch's reason for it? "The rest overreach, with words like “never”" quotes the first such word among the options, and "stated elsewhere" quotes the first of two options that state it equally well. A shuffle can change either quote, and for now the note then says "out of date". The cure is to pick the quote in a way that ignores the order, which would also reword those reasons on papers with no notes.
+**Should "Both A and C" move among the plain options in the printed versions?** You asked for every option to move. But the rules below keep "None of the above" in its place, keep an unclear question in order, and only let "Both A and C" change places with its own kind. Those rules still hold, so the sample's question 6 has the key D, D, D, and Print names it. The first two protect a question's meaning. The third only keeps "A. Both B and D" off the sheet, and could go.
+
+**Should Hunch ignore the letters in an option like "Only B"?** It reads them as words, so "vitamin B" in another stem can state that option, and a shuffle that makes it "Only C" would put an accepted clue out of date. Ignoring them would change some of today's clues. So for now **Shuffle options** leaves such a question in order when it has to, and says so.
 
 ## Using it
 
@@ -48,9 +50,20 @@ This rule's limit is that it knows capitals and not people. It misses "Leonardo 
 
 An option that speaks of the others, like "All of the above" or "Either A or B", is left out of the length clue and all of the grammar clue. It's never marked by them, and never compared with the rest. If only one option remains, that isn't much longer, though it may still fit the grammar. Nor does such an option count as doing without words like "always". It's known by its wording alone, so "The first two years of life" and "The cells of these plants" are taken for one, and "a + c" isn't.
 
+Where a reason could quote any of several options of one question, it gives the quote that's first in alphabetical order, ignoring case. An accent only breaks a tie, and if only the case differs, capitals come first. So it is with the options that overreach, each of which offers its first such word, and with those that state an answer equally well.
+
 Hunch picks the option with the most clues, and a tie goes to the clue that's higher in this table. With no clue it leaves a blank, so a clean paper scores 0. A clue that leads to a wrong option is marked more faintly, as a decoy.
 
 The clues are rules of thumb for English. They match words and not meanings, so they miss a paraphrase and sometimes mark a coincidence. Headings aren't searched, so a passage that several questions share can state an answer unmarked.
+
+## The printed versions
+
+Version 1 is in your order. The other two are drawn question by question, so no one table turns a neighbor's letters into yours, and the same paper always gives the same versions.
+
+- With three options or more, each option, right or wrong, has a different letter in each version.
+- With two, version 2 swaps them, and version 3 is as typed.
+- Where a shuffle's rules limit an option's moves, the same goes for each set of options that may change places. So the two options above "None of the above" swap in version 2 alone, and an option that has no other to change with keeps its letter.
+- Above the sheets, Print names each question whose key has some letter twice. It says nothing if there's none, and this is never printed.
 
 ## Notes
 
@@ -75,7 +88,8 @@ Notes have two limits:
 
 - A clue is accepted just while its option has an "Accepted:" note that begins with its exact reason. It then has no button, is marked faintly and says "accepted".
 - That goes by the clue and not by the star. So if you move or delete the star, the note still accepts its clue, though only a right guess is counted.
-- An "Accepted:" note that accepts nothing says "out of date" in the margin. That doesn't stop the printing.
+- An "Accepted:" note that accepts nothing says "out of date" in the margin, on a phone too, and on the moderator's copy. That doesn't stop the printing.
+- A shuffle never makes an accepted clue go out of date. If new letters in an option like "Only B" would, its question keeps its order, and the page says so.
 - **Next to fix** skips a question with no fault once every clue to its answer is accepted.
 - A real candidate could still use the clue, so Hunch's guesses, score and chart don't change. Beside the score, "2 accepted" counts the right guesses whose option has all of its clues accepted. Nothing is said if there are none.
 

@@ -1,4 +1,5 @@
 // Wrong options tend to be sweeping, and right ones tend to hedge.
+import ../language/alphabet { alphabetical }
 import ../language/words { Word, word_set }
 import ../paper/references { speaks_of_others }
 import ./clue { Clue, sole }
@@ -26,15 +27,19 @@ fn sole_hedge(asked: Reading) -> Clue? {
 // An option like "None of the above" says nothing of the subject, so it's on neither side.
 fn sole_moderate(asked: Reading) -> Clue? {
   sweeping = asked.options.filter(it => it.words.any(is_absolute) and not speaks_of_others(it.text))
-  quotes = sweeping.filter_map(it => it.quote(try it.words.first_where(is_absolute)))
-  example = try quotes.first()
+  examples = sweeping.filter_map(it => {
+    word = try it.words.first_where(is_absolute)
+    Text(it.text[word.start..word.end])
+  })
+
+  example = try examples.min_by(it => alphabetical(it))
   option = try sole(
     asked.options.map(it => not it.words.any(is_absolute) and not speaks_of_others(it.text))
   )
   Clue {
     kind: :caution,
     option,
-    reason: "The rest overreach, with words like {example}.",
+    reason: "The rest overreach, with words like “{example}”.",
     evidence: sweeping.flat_map(it => it.words.filter(is_absolute).map(word => it.span(word))),
   }
 }

@@ -15,3 +15,17 @@ test "the one option that doesn't overreach stands out, and the others are marke
   expect find(asking("Metals | never melt | float | shine")) is none
   expect find(asking("Metals | shine")) is none
 }
+
+test "the word that's quoted is first in the alphabet, in any order of the options" {
+  (one, other, quoted) = each(
+    ("Never melt", "always float", "always"),
+    ("never melt", "Never float", "Never"),
+    ("bend Everything", "bend every way", "every"),
+    // Each option offers its first such word.
+    ("totally melt, always", "never float", "never"),
+  )
+  for options in ["{one} | {other} | shine", "shine | {other} | {one}"] {
+    expect find(asking("Metals | {options}"))?.reason
+      == "The rest overreach, with words like “{quoted}”."
+  }
+}

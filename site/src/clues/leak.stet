@@ -1,4 +1,5 @@
 // An option that's stated as a fact somewhere in another question.
+import ../language/alphabet { alphabetical }
 import ../language/words { Word }
 import ./clue { Clue, standout }
 import ./reading { Passage, Reading, terms_of }
@@ -52,23 +53,36 @@ pub fn find(index: Int, asked: Reading, sources: Sources) -> Clue? {
   offered = terms_of(asked.options)
   topic = terms_of(asked.stem).filter(term => not offered.has(term))
   matches = asked.options.map(option => {
-    all = sources.term_matches(index, option.terms(), topic)
+    sources.term_matches(index, option.terms(), topic)
       + sources.surname_matches(index, asked, option, topic)
-    copy all.max_by(found => found.strength)
   })
 
-  option = try standout(matches.map(found => found?.strength else 0))
+  option = try standout(matches.map(all => all.max_by(found => found.strength)?.strength else 0))
 
-  best = try matches[option]
-  source = sources.all[best.source]
   answer = asked.options[option]
+  best = try sources.to_quote(matches[option], answer)
+  source = sources.all[best.source]
   spans = source.passages.flat_map(it => best.words_in(it, answer).map(word => it.span(word)))
   Clue {
     kind: :leak,
     option,
-    reason: "Question {source.number} says {quote(source, best, answer)}.",
+    reason: "Question {source.number} says “{quote(source, best, answer)}”.",
     evidence: [answer.whole_span()] + spans,
   }
+}
+
+// The strongest match. Among one question's options, a tie goes by the words and not by the order,
+// so that a shuffle leaves the reason as it was.
+fn Sources.to_quote(self, matches: [Match], answer: Passage) -> Match? {
+  best = try matches.max_by(found => found.strength)
+  if @all[best.source].is_stem { return best }
+  tied = matches.filter(found => {
+    found.strength == best.strength
+      and @all[found.source].question == @all[best.source].question
+      and not @all[found.source].is_stem
+  })
+
+  tied.min_by(found => alphabetical(quote(@all[found.source], found, answer)))
 }
 
 fn Sources.term_matches(self, asking: Int, terms: [Text], topic: [Text]) -> List<Match> {
@@ -135,5 +149,5 @@ fn quote(source: Source, best: Match, answer: Passage) -> Text {
     Text(passage.text[(try found.first()).start..(try found.last()).end])
   })
 
-  "“{parts.join(" … ")}”"
+  parts.join(" … ")
 }

@@ -99,3 +99,44 @@ test "two surnames single out nothing, and a full name counts for more than one"
   expect stated([asked, "Did Marlowe see Shakespeare's Macbeth? | Yes | No"]) is none
   expect stated([asked, "Did Marlowe see William Shakespeare's Macbeth? | Yes | No"]) == 1
 }
+
+// The reason for the first question's clue, and then the words that it marks.
+fn explained(texts: [Str]) -> Text {
+  paper = read_all(questions(texts))
+  found = find(0, paper[0], Sources(paper)) else panic("no clue")
+  "{found.reason} {marked(found, paper)[1..].join(" ")}"
+}
+
+const green = "Which gas do green plants absorb? | Oxygen | Carbon dioxide"
+
+test "of options that state an answer equally well, the first quote in the alphabet is given" {
+  (one, other, expected) = each(
+    ("dioxide of carbon", "carbon dioxide", "“carbon dioxide”. carbon dioxide"),
+    ("Dioxide of carbon", "carbon dioxide", "“carbon dioxide”. carbon dioxide"),
+    ("carbon dioxide", "Carbon dioxide", "“Carbon dioxide”. Carbon dioxide"),
+    ("carbon dioxides", "carbon dioxide", "“carbon dioxide”. carbon dioxide"),
+  )
+  for (first, second) in [(one, other), (other, one)] {
+    leaf = "What happens in a leaf? | Green plants absorb {first} | Green plants absorb {second}"
+    expect explained([green, leaf]) == "Question 2 says {expected}"
+  }
+}
+
+test "the alphabet doesn't outrank a stronger match, a stem or an earlier question" {
+  (early, late) = ("Green plants absorb carbon dioxide", "Green plants absorb dioxide of carbon")
+  others = each(
+    ["Why? | Plants absorb carbon dioxide | {late}", "How? | So | No"],
+    ["{late}? | {early} | No", "How? | So | No"],
+    ["Why? | {late} | No", "How? | {early} | No"],
+  )
+  expect explained([green, others[0], others[1]])
+    == "Question 2 says “dioxide of carbon”. dioxide carbon"
+}
+
+test "options tie even if each has a different three of the answer's four words" {
+  asked = "What do green plants need? | Rocks | Warm wet dark soil"
+  (one, other) = ("Green plants need wet dark soil", "Green plants need wet warm soil")
+  for options in ["{one} | {other}", "{other} | {one}"] {
+    expect explained([asked, "Why? | {options}"]).starts_with("Question 2 says “wet dark soil”.")
+  }
+}

@@ -109,19 +109,18 @@ test "in the sample, an accepted question leads on to the next, and a decoy has 
   expect not tab.is_visible("Accept")
 }
 
-// This reason quotes whichever sweeping word comes first, and a note's words are never rewritten.
-test "a shuffle that changes a clue's reason leaves its note out of date" {
+test "a clue stays accepted whichever sweeping word a shuffle puts first" {
   tab = open_tab("/")
-  paste_over(tab, lines_of("1. Metals / A. never melt / B. always float / *C. shine"))
+  paste_over(tab, lines_of("1. Metals / A. Never melt / B. always float / *C. shine"))
   tab.click("Accept")
   var seen = Set<Bool>()
   for _ in 0..8 {
     tab.click("Shuffle options")
     text = tab.value("Your paper")
-    expect text.contains("shine\nAccepted: The rest overreach, with words like “never”.")
-    is_same = not text.cut_text("never melt").0.contains("always")
-    expect tab.texts(css(".note .tag")) == [if is_same { "not printed" } else { "out of date" }]
-    seen.add(is_same)
+    expect text.contains("shine\nAccepted: The rest overreach, with words like “always”.")
+    expect tab.texts(css(".note .tag")) == ["not printed"]
+    expect tally(tab) == "1 out of 1, 1 accepted"
+    seen.add(text.cut_text("Never melt").0.contains("always"))
   }
 
   expect seen.size == 2

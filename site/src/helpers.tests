@@ -1,4 +1,7 @@
 import test_tabs { BrowserTab }
+import ./paper/manuscript { Manuscript }
+import ./paper/paper { Paper }
+import ./shuffle/shuffle { shuffled_with_notes }
 
 // Makes a change in one edit. `type` would clear the field first, which starts another paper.
 pub fn paste_over(tab: BrowserTab, text: Str) {
@@ -8,3 +11,8 @@ pub fn paste_over(tab: BrowserTab, text: Str) {
 
 // In the owner's cases, " / " is a line break and " // " is a blank line.
 pub fn lines_of(case: Str) -> Text { case.replace(" // ", "\n\n").replace(" / ", "\n") }
+
+// What “Shuffle options” makes of a paper that has no notes.
+pub fn shuffled(typed: Paper, seed: Int) -> Text {
+  shuffled_with_notes(Manuscript.read(typed.typed()), seed)
+}

@@ -1,7 +1,7 @@
+import ./helpers { shuffled }
 import ./marking { mark }
 import ./paper/question { letter }
 import ./printout
-import ./shuffle/shuffle { shuffled }
 
 const scraps: List<Text> = [
   "", "*", "Both A and B", "a or c", "B", "All of the above", "It is an", "égg ___ 🥚", "always",

@@ -9,7 +9,8 @@ import ./paper/question { Wording }
 import ./paper/references { references }
 import ./paper/stray_star
 import ./shuffle/promise { has_an_answer, is_reordering, is_same_question, is_shuffle_of }
-import ./shuffle/shuffle { shuffled }
+import ./shuffle/rings { rings_for, two_steps }
+import ./shuffle/shuffle { reordered }
 
 // `added_number` is for a question that was typed without one.
 pub type Block =
@@ -87,7 +88,7 @@ pub fn draft_number(typed: Paper, versions: [Version]) -> Int {
   checksum(all)
 }
 
-// This seeds the shuffles too, so that no two papers are shuffled alike.
+// This seeds the rings too, so that no two papers are shuffled alike.
 fn checksum(text: Str) -> Int {
   var code = 0
   for byte in text.bytes { code = (code * 257 + byte) % 999_983 }
@@ -119,7 +120,8 @@ pub fn version(typed: Paper, number: Int) -> Version? {
   source = if number == 1 {
     copy typed
   } else {
-    Paper.read(shuffled(typed, checksum(typed.typed()) * 10 + number))
+    rings = rings_for(typed, checksum(typed.typed()))
+    Paper.read(reordered(typed, if number == 2 { rings } else { two_steps(rings) }))
   }
 
   // A shuffle adds no fault and no spoiler, and takes none away.

@@ -1,3 +1,4 @@
+import ./helpers { lines_of, shuffled }
 import ./marking { mark }
 import ./paper/question { letter }
 
@@ -227,4 +228,105 @@ test "no jumble of lines makes a shuffle or a version panic" (lines: List<Typed>
   typed = Paper.read(text.join("\n"))
   expect shuffled(typed, seed).size == typed.typed().size
   expect (version(typed, 2) is none) == (version(typed, 1) is none)
+  expect (version(typed, 3) is none) == (version(typed, 1) is none)
+}
+
+fn versions_of(case: Str) -> List<Version> {
+  [1, 2, 3].map(number => version(Paper.read(lines_of(case)), number) else panic("it's sound"))
+}
+
+fn Version.options(self, question: Int) -> List<Wording> {
+  @blocks.filter_map(it => if it is :question(_, _, options) { options } else { none })[question]
+}
+
+// An option's letter in each version, as in "ABA".
+fn letters_of(versions: [Version], question: Int, wording: Str) -> Text {
+  versions
+    .map(it => letter(it.options(question).find_where(option => option == wording) else -1))
+    .join("")
+}
+
+fn key_of(versions: [Version], question: Int) -> Text {
+  versions.map(it => letter(it.answers[question])).join("")
+}
+
+fn all_differ(letters: Str) -> Bool { Set.of(letters.bytes).size == 3 and not letters.has('?') }
+
+test "three options go round one way in version 2, and the other way in version 3" {
+  versions = versions_of("1. Which planet is largest? / A. Mars / *B. Jupiter / C. Venus")
+  sheets = versions.map(it => "{letter(it.answers[0])}: {it.options(0).join(", ")}")
+  expect sheets[0] == "B: Mars, Jupiter, Venus"
+  expect sheets[1..].sorted() == ["A: Jupiter, Venus, Mars", "C: Venus, Mars, Jupiter"]
+}
+
+test "two options are swapped in version 2 alone" {
+  versions = versions_of(
+    "1. Which is a metal? / *A. Iron / B. Wood // "
+      + "2. How many legs has a spider? / A. 6 / *B. 8 / C. 10 / D. 12"
+  )
+  expect key_of(versions, 0) == "ABA" and letters_of(versions, 0, "Wood") == "BAB"
+  expect ["6", "8", "10", "12"].all(option => all_differ(letters_of(versions, 1, option)))
+}
+
+test "each of eight options has three letters" {
+  versions =
+    versions_of("1. Which is prime? / A. 4 / B. 6 / *C. 7 / D. 8 / E. 9 / F. 10 / G. 12 / H. 14")
+  expect versions[0].options(0).all(option => all_differ(letters_of(versions, 0, option)))
+  expect key_of(versions, 0) == letters_of(versions, 0, "7")
+}
+
+test "questions that are typed alike are drawn apart, and the same way each time" {
+  asked = "Which is a metal? / *A. Iron / B. Wood / C. Glass / D. Wool"
+  case = List.filled_by(20, i => "{i + 1}. {asked}").join(" // ")
+  versions = versions_of(case)
+  expect every question in 0..20 { all_differ(key_of(versions, question)) }
+  expect versions[1..].all(it => Set.of(it.answers) == Set.of([1, 2, 3]))
+  expect versions_of("Private: draft / {case}") == versions
+}
+
+type Count = Int where 2 <= it <= 8
+
+test "on any paper of plain options, no option has a letter twice, unless it's one of two" (
+  first: (Count, u8),
+  more: List<(Count, u8)>,
+) {
+  questions = [first] + more.first_items(4)
+  versions = versions_of(
+    questions
+      .map(((count, star)) => {
+        options = List.filled_by(
+          count,
+          i => "{if i == star % count { "*" } else { "" }}{letter(i)}. Alloy {i}",
+        )
+        "Which is {star}? / {options.join(" / ")}"
+      })
+      .join(" // ")
+  )
+
+  for question, (count, star) in questions {
+    expect key_of(versions, question) == letters_of(versions, question, "Alloy {star % count}")
+    for option in 0..count {
+      letters = letters_of(versions, question, "Alloy {option}")
+      expect letters[..1] == letter(option)
+      expect if count == 2 { letters == ["ABA", "BAB"][option] } else { all_differ(letters) }
+    }
+  }
+}
+
+test "what a shuffle leaves in its place keeps its letter, and the rest move on each side of it" {
+  versions = versions_of(
+    "Paper {each(0..10)} // 1. Which? / A. Tin / B. Zinc / *C. Both of the above / D. Oak / E. Ash / "
+      + "F. Elm / G. None of the above / H. Clay"
+  )
+  expect ["Tin", "Zinc", "Both of the above", "None of the above", "Clay"].map(
+    option => letters_of(versions, 0, option)
+  ) == ["ABA", "BAB", "CCC", "GGG", "HHH"]
+  expect ["Oak", "Ash", "Elm"].all(it => letters_of(versions, 0, it).bytes.sorted() == "DEF".bytes)
+}
+
+test "options that name others go round among themselves" {
+  plain = "1. Which? / A. Tin / B. Zinc / C. Oak"
+  expect key_of(versions_of("{plain} / *D. A and B"), 0) == "DDD"
+  expect key_of(versions_of("{plain} / *D. A and B / E. A and C"), 0) == "DED"
+  expect all_differ(key_of(versions_of("{plain} / *D. A and B / E. A and C / F. B and C"), 0))
 }

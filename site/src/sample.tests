@@ -1,4 +1,4 @@
-import ./shuffle/shuffle { shuffled }
+import ./helpers { shuffled }
 
 test "a fix changes only questions that are as they were in the sample" {
   // The writer rewords one line, or moves a star to it, and keeps the old wording for a question of

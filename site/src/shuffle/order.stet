@@ -35,6 +35,23 @@ pub fn Order.at_random(groups: [Int], edit rng: Rng) -> Order {
   order
 }
 
+// Joins each group into one ring, in which every option takes the next one's place. Any such ring
+// is as likely as another. This is Sattolo's algorithm.
+pub fn Order.in_rings(groups: [Int], edit rng: Rng) -> Order {
+  unmoved = Order.unmoved(groups.size)
+  var order = unmoved
+  for i in 0..groups.size {
+    peers = unmoved.places.filter(other => other < i and groups[other] == groups[i])
+    if not peers.is_empty() { order.swap(i, peers[rng.below(peers.size)]) }
+  }
+
+  order
+}
+
+pub fn Order.twice(self) -> Order {
+  Order { sources: @sources.map(it => @sources[it]), places: @places.map(it => @places[it]) }
+}
+
 fn Order.swap(edit self, one: Int, other: Int) {
   @sources.swap(one, other)
   @places[@sources[one]] = one

@@ -23,8 +23,19 @@ const most_tries = 20
 // `orders` has the order that each question's options were put in.
 type Shuffle { lines: List<Line>, orders: List<Order> }
 
-// This is for a version, so it has no notes.
-pub fn shuffled(typed: Paper, seed: Int) -> Text {
+// Only a question that may move has an order, and that keeps "None of the above" in its place.
+pub spec fn are_allowed(drawn: [Order?], typed: Paper) -> Bool {
+  drawn.size == typed.entries.size and every i, asked in typed.entries {
+    if drawn[i] is some(order) {
+      not must_stay(asked) and keeps_sides(order, references(asked.question()))
+    }
+  }
+}
+
+// This is for a version, so it has no notes. A question that has no order stays as it is.
+pub fn reordered(typed: Paper, drawn: [Order?]) -> Text {
+  proved require are_allowed(drawn, typed)
+
   // This is about the new text as the page will read it.
   claim if Paper.read(result) returns after {
     is_shuffle_of(after, typed) and every i, asked in typed.entries {
@@ -32,7 +43,7 @@ pub fn shuffled(typed: Paper, seed: Int) -> Text {
     }
   }
 
-  text = typed_out(Shuffle(typed, seed).lines)
+  text = typed_out(Shuffle(typed, drawn).lines)
   prove every after: Paper {
     if after.is_read_from(text) {
       is_shuffle_of(after, typed) and every i, asked in typed.entries {
@@ -57,7 +68,7 @@ spec fn is_shuffle_with_notes(after: Manuscript, before: Manuscript) -> Bool {
 pub fn shuffled_with_notes(written: Manuscript, seed: Int) -> Text {
   claim if Manuscript.read(result) returns after { is_shuffle_with_notes(after, written) }
 
-  moved = Shuffle(written.paper, seed)
+  moved = Shuffle.at_random(written.paper, seed)
   notes = moved_notes(written, moved.orders)
   text = notes.typed_among(moved.lines)
   prove notes.are_among(moved.lines)
@@ -70,21 +81,33 @@ pub fn shuffled_with_notes(written: Manuscript, seed: Int) -> Text {
   text
 }
 
-fn Shuffle.new(typed: Paper, seed: Int) -> Shuffle {
+fn Shuffle.at_random(typed: Paper, seed: Int) -> Shuffle {
   claim are_shuffled(result.lines, typed) and are_orders_of(result.orders, result.lines, typed)
 
-  var rng = random.new(seed), moved = shuffled_lines(typed, edit rng)
+  var rng = random.new(seed), moved = Shuffle(typed, random_orders(typed, edit rng))
   for _ in 1..most_tries {
     invariant are_shuffled(moved.lines, typed) and are_orders_of(moved.orders, moved.lines, typed)
 
     if moved.lines != typed.lines { break }
-    moved = shuffled_lines(typed, edit rng)
+    moved = Shuffle(typed, random_orders(typed, edit rng))
   }
 
   moved
 }
 
-fn shuffled_lines(typed: Paper, edit rng: Rng) -> Shuffle {
+fn random_orders(typed: Paper, edit rng: Rng) -> List<Order?> {
+  claim are_allowed(result, typed)
+
+  var drawn = List<Order?>()
+  for asked in typed.entries {
+    drawn.push(if must_stay(asked) { none } else { Order.at_random(groups_of(asked), edit rng) })
+  }
+
+  drawn
+}
+
+fn Shuffle.new(typed: Paper, drawn: [Order?]) -> Shuffle {
+  proved require are_allowed(drawn, typed)
   claim are_shuffled(result.lines, typed) and are_orders_of(result.orders, result.lines, typed)
 
   var lines = copy typed.lines, orders = List<Order>()
@@ -97,13 +120,13 @@ fn shuffled_lines(typed: Paper, edit rng: Rng) -> Shuffle {
 
     invariant every later in i..typed.entries.size { is_unmoved_in(lines, typed.entries[later]) }
 
-    if must_stay(asked) {
+    order = drawn[i] else {
       orders.push(Order.unmoved(asked.options.size))
       continue
     }
 
     spec before = lines
-    (options, order) = shuffled_options(asked, edit rng)
+    options = reordered_options(asked, order)
     put_options(edit lines, asked, options)
     orders.push(order)
     prove every other, entry in typed.entries {
@@ -127,7 +150,7 @@ fn put_options(edit lines: List<Line>, asked: Entry, options: [Line]) {
   for i, option in options { lines[asked.options[i].at] = option }
 }
 
-fn must_stay(asked: Entry) -> Bool {
+pub fn must_stay(asked: Entry) -> Bool {
   claim result == (not has_an_answer(asked) or is_unclear(asked))
 
   asked.key() is :faulty(_) or is_unclear(asked)
@@ -143,18 +166,16 @@ pub fn why_unmoved(questions: Str) -> Text {
   "{questions} kept the order that you typed, since the wording may depend on it."
 }
 
-fn shuffled_options(asked: Entry, edit rng: Rng) -> (List<Line>, Order) {
-  proved require has_an_answer(asked)
+fn reordered_options(asked: Entry, order: Order) -> List<Line> {
+  proved require has_an_answer(asked) and keeps_sides(order, references(asked.question()))
   proved require every row in asked.options { row.line.is_option() and row.line.is_one_line() }
-  claim result.0.size == asked.options.size and are_reordered(result.0, asked)
-  claim is_moved_by(result.1, asked, result.0)
-  claim every line in result.0 { line.is_option() and line.is_one_line() }
+  claim result.size == asked.options.size and are_reordered(result, asked)
+  claim is_moved_by(order, asked, result)
+  claim every line in result { line.is_option() and line.is_one_line() }
 
   referring = references(asked.question())
   mentions = referring.map(it => it.mentions())
-  order = Order.at_random(groups(referring), edit rng)
   options = reletter(asked.options.map(row => row.line), mentions, order)
-  prove keeps_sides(order, referring)
 
   // Each place has the option that came from its source, with that one's star.
   prove every place, line in options {
@@ -176,8 +197,10 @@ fn shuffled_options(asked: Entry, edit rng: Rng) -> (List<Line>, Order) {
     }
   }
 
-  (options, order)
+  options
 }
+
+pub fn groups_of(asked: Entry) -> List<Int> { groups(references(asked.question())) }
 
 // "None of the above" stays where it is, and nothing moves past it. "Both A and C" only changes
 // places with its own kind, so if it was typed below all the plain options, it stays below them.

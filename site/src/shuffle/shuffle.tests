@@ -1,3 +1,4 @@
+import ../helpers { shuffled }
 import ../marking { mark, score }
 import ../paper/question { letter }
 import ../sample

@@ -137,6 +137,30 @@ pub fn version(typed: Paper, number: Int) -> Version? {
   printed
 }
 
+// The indexes of the questions whose key has some letter twice, where copying may still pay.
+fn repeated_letters(typed: Paper, versions: [Version]) -> List<Int> {
+  require versions.all(printed => printed.answers.size == typed.entries.size)
+  claim every question: Int {
+    result.has(question)
+      == (0 <= question < typed.entries.size and any one in 0..versions.size {
+        any other in 0..one {
+          versions[one].answers[question] == versions[other].answers[question]
+        }
+      })
+  }
+
+  List.filled_by(typed.entries.size, i => Int(i)).filter(question => {
+    answers = versions.map(printed => printed.answers[question])
+    answers.any(answer => answers.count(other => other == answer) > 1)
+  })
+}
+
+pub fn copying_warning(typed: Paper, versions: [Version]) -> Text? {
+  questions = repeated_letters(typed, versions)
+  verb = if questions.size == 1 { "has" } else { "have" }
+  "{try typed.name_each(questions)} {verb} the same right letter in two versions or more."
+}
+
 spec fn is_printable(typed: Paper) -> Bool {
   (every asked in typed.entries { has_an_answer(asked) }) and have_no_spoiler(typed.lines)
 }

@@ -70,3 +70,20 @@ test "it's offered just when the other sheets are" {
   tab.click("Print")
   expect tab.is_visible("Moderator") == is_offered and tab.is_visible("Key") == is_offered
 }
+
+test "with eight options, it has the key's three letters, and each leads to the answer" {
+  tab = open_tab("/")
+  paste_over(
+    tab,
+    lines_of("1. Which is prime? / A. 4 / B. 6 / *C. 7 / D. 8 / E. 9 / F. 10 / G. 12 / H. 14"),
+  )
+  tab.click("Print")
+  tab.click("Key")
+  letters = tab.texts(css("tbody tr > :not(:first-child)"))
+  tab.click("Moderator")
+  expect tab.texts(css(".letters b")) == letters and Set.of(letters).size == 3
+  for i, letter in letters {
+    tab.click("Version {i + 1}")
+    expect tab.texts(css(".option")).has("{letter}. 7")
+  }
+}

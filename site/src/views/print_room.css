@@ -3,6 +3,7 @@
 .controls { display: flex; flex-wrap: wrap; gap: 0.6rem; justify-content: space-between; margin-bottom: 1rem; }
 .segmented { flex-wrap: wrap; max-width: 100%; background: #8882; }
 .controls p { flex-basis: 100%; margin: 0; color: var(--muted-foreground); }
+.controls .copying { color: var(--foreground); font-weight: 600; }
 
 .printed { --row-background: var(--paper); font: 1.08rem / 1.5 var(--font-paper); overflow-wrap: break-word; }
 .printed > p { margin-block: 0.75rem 0; }

@@ -81,6 +81,9 @@ view Sheets(versions: [Version]) {
       "shuffles them afresh, so check that your key has the same draft number as your papers."
       if desk.typed.name_all(shuffle.is_unclear) is some(names) { " {shuffle.why_unmoved(names)}" }
     </p>
+    if printout.copying_warning(desk.typed, versions) is some(warning) {
+      <p class="copying">{warning}</p>
+    }
   </div>
   <article class="printed">
     match @sheet {

@@ -1,5 +1,5 @@
 import test_tabs { css, open_tab }
-import ../helpers { paste_over }
+import ../helpers { lines_of, paste_over }
 
 with test_tabs
 
@@ -277,4 +277,54 @@ test "“a + c” keeps its question in order, in a shuffle and in every version
 
   tab.click("Key")
   expect tab.texts(css("tbody tr > *")) == ["1", "D", "D", "D"]
+}
+
+test "Print names a question whose key has a letter twice, above the sheets and on none of them" {
+  tab = open_tab("/")
+  spider = "How many legs has a spider? / A. 6 / *B. 8 / C. 10 / D. 12"
+  paste_over(tab, lines_of("1. Which is a metal? / *A. Iron / B. Wood // 2. {spider}"))
+  tab.click("Print")
+  for sheet in ["Version 1", "Version 2", "Version 3", "Moderator", "Key"] {
+    tab.click(sheet)
+    expect tab.texts(css(".controls .copying"))
+      == ["Question 1 has the same right letter in two versions or more."]
+    expect not tab.has_text(css(".printed"), "same right letter")
+  }
+
+  expect tab.texts(css("tbody tr > *"))[..4] == ["1", "A", "B", "A"]
+
+  tab.click("Write")
+  paste_over(tab, lines_of("1. {spider}"))
+  tab.click("Print")
+  expect tab.is_visible("Print this sheet") and not tab.screen().contains("same right letter")
+}
+
+test "in the sample, only “Both A and C” keeps its letter" {
+  tab = open_tab("/")
+  tab.click("Print")
+  expect tab.texts(css(".copying"))
+    == ["Question 6 has the same right letter in two versions or more."]
+}
+
+test "the versions and the draft number outlast a reload, and a note at the top" {
+  tab = open_tab("/")
+  asked = "Which is a metal? / *A. Iron / B. Wood / C. Glass / D. Wool"
+  text = lines_of(List.filled_by(20, i => "{i + 1}. {asked}").join(" // "))
+  paste_over(tab, text)
+  before = moved_versions(tab)
+  expect tab.count(css(".copying")) == 0
+  tab.reload()
+  expect moved_versions(tab) == before
+  tab.click("Write")
+  paste_over(tab, "Private: draft\n{text}")
+  expect moved_versions(tab) == before
+}
+
+// Each has the draft number too.
+fn moved_versions(tab: test_tabs.BrowserTab) -> List<Text> {
+  tab.click("Print")
+  ["Version 2", "Version 3"].flat_map(sheet => {
+    tab.click(sheet)
+    tab.texts(css(".printed"))
+  })
 }

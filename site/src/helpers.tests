@@ -1,7 +1,7 @@
 import test_tabs { BrowserTab }
 import ./paper/manuscript { Manuscript }
 import ./paper/paper { Paper }
-import ./shuffle/shuffle { shuffled_with_notes }
+import ./shuffle/accepted { shuffle_keeping_accepted }
 
 // Makes a change in one edit. `type` would clear the field first, which starts another paper.
 pub fn paste_over(tab: BrowserTab, text: Str) {
@@ -14,5 +14,5 @@ pub fn lines_of(case: Str) -> Text { case.replace(" // ", "\n\n").replace(" / ",
 
 // What “Shuffle options” makes of a paper that has no notes.
 pub fn shuffled(typed: Paper, seed: Int) -> Text {
-  shuffled_with_notes(Manuscript.read(typed.typed()), seed)
+  shuffle_keeping_accepted(Manuscript.read(typed.typed()), seed).text
 }

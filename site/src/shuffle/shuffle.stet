@@ -22,6 +22,7 @@ const most_tries = 20
 
 // `orders` has the order that each question's options were put in.
 type Shuffle { lines: List<Line>, orders: List<Order> }
+pub data Shuffled { text: Text, orders: List<Order> }
 
 // Only a question that may move has an order, and that keeps "None of the above" in its place.
 pub spec fn are_allowed(drawn: [Order?], typed: Paper) -> Bool {
@@ -65,10 +66,11 @@ spec fn is_shuffle_with_notes(after: Manuscript, before: Manuscript) -> Bool {
     }
 }
 
-pub fn shuffled_with_notes(written: Manuscript, seed: Int) -> Text {
-  claim if Manuscript.read(result) returns after { is_shuffle_with_notes(after, written) }
+// `held` has the indexes of any more questions to leave in order.
+pub fn shuffled_with_notes(written: Manuscript, seed: Int, held: [Int] = []) -> Shuffled {
+  claim if Manuscript.read(result.text) returns after { is_shuffle_with_notes(after, written) }
 
-  moved = Shuffle.at_random(written.paper, seed)
+  moved = Shuffle.at_random(written.paper, seed, held)
   notes = moved_notes(written, moved.orders)
   text = notes.typed_among(moved.lines)
   prove notes.are_among(moved.lines)
@@ -78,29 +80,30 @@ pub fn shuffled_with_notes(written: Manuscript, seed: Int) -> Text {
     reads_with_its_notes(after, written, moved.orders)
   }
 
-  text
+  Shuffled { text, orders: moved.orders }
 }
 
-fn Shuffle.at_random(typed: Paper, seed: Int) -> Shuffle {
+fn Shuffle.at_random(typed: Paper, seed: Int, held: [Int]) -> Shuffle {
   claim are_shuffled(result.lines, typed) and are_orders_of(result.orders, result.lines, typed)
 
-  var rng = random.new(seed), moved = Shuffle(typed, random_orders(typed, edit rng))
+  var rng = random.new(seed), moved = Shuffle(typed, random_orders(typed, held, edit rng))
   for _ in 1..most_tries {
     invariant are_shuffled(moved.lines, typed) and are_orders_of(moved.orders, moved.lines, typed)
 
     if moved.lines != typed.lines { break }
-    moved = Shuffle(typed, random_orders(typed, edit rng))
+    moved = Shuffle(typed, random_orders(typed, held, edit rng))
   }
 
   moved
 }
 
-fn random_orders(typed: Paper, edit rng: Rng) -> List<Order?> {
+fn random_orders(typed: Paper, held: [Int], edit rng: Rng) -> List<Order?> {
   claim are_allowed(result, typed)
 
   var drawn = List<Order?>()
-  for asked in typed.entries {
-    drawn.push(if must_stay(asked) { none } else { Order.at_random(groups_of(asked), edit rng) })
+  for i, asked in typed.entries {
+    stays = must_stay(asked) or held.has(i)
+    drawn.push(if stays { none } else { Order.at_random(groups_of(asked), edit rng) })
   }
 
   drawn

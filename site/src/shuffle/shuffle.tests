@@ -216,7 +216,7 @@ test "after any number of shuffles, an option has its own notes, and the rest ha
     *D. Both A and C
     Explanation: A and C conduct.
     """
-  for seed in seeds.first_items(6) { text = shuffled_with_notes(Manuscript.read(text), seed) }
+  for seed in seeds.first_items(6) { text = shuffled_with_notes(Manuscript.read(text), seed).text }
   expect text.contains(". Copper\nWhy: a metal\n")
   expect text.contains(". Graphite\nWhy: free electrons\nWhy: see page 4\n")
   expect text.contains("\nPrivate: ask the lab\nC. ")
@@ -266,11 +266,11 @@ test "a shuffle moves just the notes that belong to an option, and orders it as 
     annotated(i + 1, questions[i], moved[i].options.map(wording => Int(wording[6] - '0')))
   })
 
-  expect shuffled_with_notes(written, seed) == after.join("\n\n")
+  expect shuffled_with_notes(written, seed).text == after.join("\n\n")
 }
 
 test "options with the same wording keep their own notes" (seed: u8) {
-  text =
-    shuffled_with_notes(Manuscript.read("1. Which?\n*A. Tin\nWhy: right\nB. Tin\nWhy: wrong"), seed)
+  written = Manuscript.read("1. Which?\n*A. Tin\nWhy: right\nB. Tin\nWhy: wrong")
+  text = shuffled_with_notes(written, seed).text
   expect text == "1. Which?\nA. Tin\nWhy: wrong\n*B. Tin\nWhy: right"
 }

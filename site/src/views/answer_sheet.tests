@@ -125,3 +125,22 @@ test "a clue stays accepted whichever sweeping word a shuffle puts first" {
 
   expect seen.size == 2
 }
+
+test "a shuffle leaves a question in order for an accepted clue's sake, and says so" {
+  tab = open_tab("/")
+  blood = lines_of("1. Which helps the blood? / A. Sand / B. Liver / *C. Only B")
+  paste_over(tab, blood + lines_of(" // 2. Where does blood get vitamin B? / *A. Meat / B. Salt"))
+  tab.click("Question 1: guessed C, stated elsewhere, right")
+  tab.click("Accept")
+  for _ in 0..6 {
+    tab.click("Shuffle options")
+    expect tab.value("Your paper").starts_with("{blood}\nAccepted: Question 2 says “B”.")
+    expect tally(tab) == "1 out of 2, 1 accepted"
+  }
+
+  expect tab.texts(css(".toast")).any(
+    it => it.contains(
+      "Question 1 kept the order that you typed, since new letters could put an accepted clue out of date."
+    )
+  )
+}

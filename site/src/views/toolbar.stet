@@ -2,7 +2,8 @@ import icons { Icon }
 import widgets/toasts
 import ../desk
 import ../paper/paper { Paper }
-import ../shuffle/shuffle { is_unclear, shuffled_with_notes }
+import ../shuffle/accepted { shuffle_keeping_accepted, why_held }
+import ../shuffle/shuffle { is_unclear }
 
 pub view Toolbar() {
   <div class="toolbar">
@@ -36,15 +37,15 @@ pub view Toolbar() {
 }
 
 fn shuffle_options() {
-  text = shuffled_with_notes(desk.manuscript, Random.below(1 << 30))
-  outcome = if text == desk.text {
+  moved = shuffle_keeping_accepted(desk.manuscript, Random.below(1 << 30))
+  outcome = if moved.text == desk.text {
     "There's nothing to shuffle."
   } else {
     "Shuffled. Each star stayed with its answer."
   }
 
-  exceptions = unshuffled(desk.typed)
-  desk.revise(text)
+  exceptions = unshuffled(desk.typed, moved.held)
+  desk.revise(moved.text)
   if exceptions.is_empty() {
     toasts.show(outcome)
   } else {
@@ -53,11 +54,12 @@ fn shuffle_options() {
 }
 
 // A sentence for each reason that some questions can't be shuffled.
-fn unshuffled(typed: Paper) -> List<Text> {
+fn unshuffled(typed: Paper, held: [Int]) -> List<Text> {
   faulty = typed.name_all(asked => asked.key() is :faulty(_))
   unclear = typed.name_all(asked => asked.key() is :answer(_) and is_unclear(asked))
   var sentences = List<Text>()
   if faulty is some(names) { sentences.push("{names} must be mended first.") }
   if unclear is some(names) { sentences.push(shuffle.why_unmoved(names)) }
+  if typed.name_each(held) is some(names) { sentences.push(why_held(names)) }
   sentences
 }

@@ -1,0 +1,63 @@
+// No clue goes by the order of the options, but Hunch reads the B of "Only B" as a word, and a
+// shuffle rewrites that. So each shuffle is marked again, and if it would put an accepted clue out
+// of date, it's drawn afresh with the questions to blame left in order.
+import ../acceptance
+import ../clues/clue { Clue }
+import ../paper/manuscript { Manuscript }
+import ../paper/paper { Paper }
+import ../paper/references { references }
+import ./shuffle { Shuffled, must_stay, shuffled_with_notes }
+
+// `held` has the indexes of the questions that were left in order for the sake of a clue.
+pub data Outcome { text: Text, held: List<Int> }
+
+pub fn shuffle_keeping_accepted(written: Manuscript, seed: Int) -> Outcome {
+  var held = List<Int>()
+  loop {
+    moved = shuffled_with_notes(written, seed, held)
+    lost = lost_clues(written, moved)
+    if lost.is_empty() { return Outcome { text: moved.text, held: held.sorted() } }
+    held.append(to_blame(written.paper, lost, held))
+  }
+}
+
+pub fn why_held(questions: Str) -> Text {
+  "{questions} kept the order that you typed, since new letters could put an accepted clue out of date."
+}
+
+// The clues that were accepted, but whose options now have no accepted clue with the same reason.
+fn lost_clues(written: Manuscript, moved: Shuffled) -> List<Clue> {
+  // Most papers end here, which saves marking them twice.
+  if not written.notes.under.any(below => below.any(note => note.kind == :accepted)) { return [] }
+
+  after = acceptance.mark(Manuscript.read(moved.text))
+  var lost = List<Clue>()
+  for question, marked in acceptance.mark(written) {
+    for found in marked.accepted {
+      place = moved.orders[question].places[found.option]
+      if not after[question].accepted.any(
+        now => now.option == place and now.reason == found.reason
+      ) {
+        lost.push(found)
+      }
+    }
+  }
+
+  lost
+}
+
+// Of the questions whose letters may still be rewritten, those that a lost clue marks. If there are
+// none, then new letters elsewhere gave the clue a rival, and it could be any of them.
+fn to_blame(typed: Paper, lost: [Clue], held: [Int]) -> List<Int> {
+  lettered = List.filled_by(typed.entries.size, i => Int(i)).filter(i => {
+    asked = typed.entries[i]
+    not held.has(i)
+      and references(asked.question()).any(it => it is :by_letter(_))
+      and not must_stay(asked)
+  })
+
+  if lettered.is_empty() { panic("a shuffle that rewrites no letter changes no clue") }
+  marked = Set.of(lost.flat_map(found => found.evidence.map(span => span.question)))
+  nearest = lettered.filter(i => marked.has(i))
+  if nearest.is_empty() { lettered } else { nearest }
+}

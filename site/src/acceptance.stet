@@ -55,6 +55,10 @@ fn gives_reason(note: Note, found: Clue) -> Bool {
   note.kind == :accepted and note.words().starts_with(found.reason)
 }
 
+pub fn clues_to_line(at: Int, asked: Entry, marked: Marked) -> List<Clue> {
+  marked.attempt.clues.filter(found => asked.options[found.option].at == at)
+}
+
 // Whether note `i` under a line is an "Accepted:" note that accepts nothing. `clues` are those to
 // the option on that line, if there is one.
 pub fn is_out_of_date(below: [Note], i: Int, clues: [Clue]) -> Bool {

@@ -1,5 +1,5 @@
 // Works out what the editor draws on each line: highlights, tags in the margin, and the guess.
-import ./acceptance { is_out_of_date }
+import ./acceptance { clues_to_line, is_out_of_date }
 import ./clues/clue { Clue, Kind, Span }
 import ./marking { Marked, Outcome }
 import ./paper/entry { Entry }
@@ -56,10 +56,6 @@ pub fn mark_up(written: Manuscript, results: [Marked]) -> List<MarkedLine> {
   }
 
   drawn
-}
-
-fn clues_to_line(at: Int, asked: Entry, marked: Marked) -> List<Clue> {
-  marked.attempt.clues.filter(found => asked.options[found.option].at == at)
 }
 
 fn mark_notes(below: [Note], question: Int?, clues: [Clue]) -> List<MarkedLine> {

@@ -3,9 +3,14 @@ import ./paper/question { letter }
 const layout =
   "Quiz\n\n5. Red\nplanet?\n\nA. Venus\n*B. Mars\n\nPart two\n\nBig?\n*A. Whale\nB. Ant\n\nThe end"
 
+fn sections_of(text: Str) -> List<Section> {
+  written = Manuscript.read(text)
+  sections(written, acceptance.mark(written))
+}
+
 fn shown(item: Item) -> Text {
   match item {
-    :prose(text) | :note(text) => text
+    :prose(text) | :note(text, _) => text
     :option(option, wording, is_answer) =>
       "{if is_answer { "*" } else { "" }}{letter(option)}. {wording}"
   }
@@ -16,19 +21,34 @@ test "the copy has every line and every note, in the order that they were typed"
 ) {
   var lines = layout.lines().map(line => Text(line))
   for i, place in places { lines.insert(place % (lines.size + 1), "Why: *{i}*") }
-  items = sections(Manuscript.read(lines.join("\n"))).flat_map(section => section.items)
+  items = sections_of(lines.join("\n")).flat_map(section => section.items)
   expect items.map(shown)
     == lines.filter(line => line != "").map(line => line.replace("Big?", "6. Big?"))
-  expect items.count(item => item is :note(_)) == places.size
+  expect items.count(item => item is :note(_, _)) == places.size
 }
 
 test "a question has the notes among its lines and just under them" {
   text = "Why: a\n1. Why?\nWhy: b\n*A. So\nB. No\nPrivate: c\n\nWhy: d\n2. How?\n*A. So\nB. No"
-  found = sections(Manuscript.read(text))
+  found = sections_of(text)
   expect found.map(it => (it.question, it.items.map(shown).join(" / "))) == [
     (none, "Why: a"),
     (0, "1. Why? / Why: b / *A. So / B. No / Private: c"),
     (none, "Why: d"),
     (1, "2. How? / *A. So / B. No"),
   ]
+}
+
+test "wherever it's typed, a note is out of date unless it accepts a clue to its own option" {
+  reason = "It has 22 characters, and the next longest has 4."
+  ice = "Quiz\n\n1. What is ice?\nA. Rock\n*B. Water in a solid state\nC. Gas\n\nThe end"
+  var lines = ice.lines().map(line => Text(line))
+  place = each(0..=lines.size)
+  (note, is_stale) = each(
+    (Text("Accepted: {reason} Fine."), place != 5),
+    (Text("Accepted: Fine."), true),
+    (Text("Why: {reason}"), false),
+  )
+  lines.insert(place, note)
+  items = sections_of(lines.join("\n")).flat_map(section => section.items)
+  expect items.filter(item => item is :note(_, _)) == [:note(note, is_stale)]
 }

@@ -13,3 +13,4 @@ p { margin: 0; }
 .findings { margin-top: 0.5rem; padding: 0.35rem 0.6rem; border: 1px solid var(--border); font: 0.82rem / 1.6 var(--font-sans); }
 .standing { padding-inline: 0.4rem; border: 1px solid; border-radius: 1rem; white-space: nowrap; }
 strong.standing { color: var(--bad); }
+.note .standing { font: 700 0.82rem var(--font-sans); }

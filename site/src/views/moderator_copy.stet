@@ -13,7 +13,7 @@ pub view ModeratorCopy(versions: [Version]) {
     if @accepted > 0 { ", with {@accepted} accepted" }
     "."
   </p>
-  for i, section in moderation.sections(desk.manuscript) key i {
+  for i, section in moderation.sections(desk.manuscript, desk.results) key i {
     <div class="section">
       for j, item in section.items key j { <ItemLine item={item}/> }
       if section.question is some(index) {
@@ -26,7 +26,12 @@ pub view ModeratorCopy(versions: [Version]) {
 view ItemLine(item: Item) {
   match item {
     :prose(text) => <p class="prose">{text}</p>
-    :note(text) => <p class="note">{text}</p>
+    :note(text, is_stale) => {
+      <p class="note">
+        {text}
+        if is_stale { " " <strong class="standing">"out of date"</strong> }
+      </p>
+    }
     :option(option, wording, is_answer) => {
       <p class="option" class.right={is_answer}>
         <b>"{letter(option)}. "</b>

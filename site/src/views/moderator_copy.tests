@@ -87,3 +87,18 @@ test "with eight options, it has the key's three letters, and each leads to the 
     expect tab.texts(css(".option")).has("{letter}. 7")
   }
 }
+
+test "a note that's out of date says so, and its clue is to fix" {
+  tab = open_tab("/")
+  note = "Accepted: It has 22 characters, and the next longest has 4."
+  (first, shown, standing) =
+    each(("Rocks", Text("{note} out of date"), "to fix"), ("Rock", Text(note), "accepted"))
+  paste_over(
+    tab,
+    lines_of("1. What is ice? / A. {first} / *B. Water in a solid state / {note} / C. Gas"),
+  )
+  tab.click("Print")
+  tab.click("Moderator")
+  expect tab.texts(css(".printed .note")) == [shown]
+  expect tab.texts(css(".clue .standing")) == [standing]
+}

@@ -111,4 +111,18 @@ mark.ink-decoy {
   .marked, textarea { font-size: 1rem; }
   .margin { left: calc(100% + 1rem); gap: 1px; width: 1.5rem; }
   .tag { width: 1.1rem; height: 1.1rem; padding: 0; background: var(--ink); font-size: 0; }
+
+  /* A dot would pass for “much longer”, so this keeps its words, on two lines. */
+  .tag.ink-out-of-date {
+    flex: none;
+    width: 2rem;
+    height: auto;
+    margin-inline-start: -0.33rem;
+    border-radius: 4px;
+    background: var(--wash);
+    font-size: 0.625rem;
+    line-height: 1.15;
+    text-align: center;
+    white-space: normal;
+  }
 }

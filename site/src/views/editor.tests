@@ -115,3 +115,21 @@ test "a shuffle takes an option's notes along, and leaves the others" {
   expect tab.value("Your paper")
     == lines_of("Why: a / 1. Why? / Why: b / *A. No / Private: d / B. So / Why: c")
 }
+
+test "on a phone, a note that's out of date says so in words, where other tags are dots" {
+  tab = open_tab("/")
+  tab.resize(390, 800)
+  note = "Accepted: It has 22 characters, and the next longest has 4."
+  ice = lines_of("1. What is ice? / A. Rocks / *B. Water in a solid state / {note} / C. Gas")
+  paste_over(tab, ice)
+  tag = css(".note .tag")
+  expect tab.texts(tag) == ["out of date"]
+
+  // Only its words give the tag a height, and they take two lines.
+  (words, dot) = (tab.bounding_box(tag), tab.bounding_box(css("#line-2 .tag")))
+  expect words.height > 20.0 > dot.height and words.width > 30.0 > dot.width
+  expect not tab.overflows_horizontally(tag) and words.x + words.width <= 390.0
+
+  paste_over(tab, ice.replace("Rocks", "Rock"))
+  expect tab.texts(tag) == ["not printed"] and not tab.screen().contains("out of date")
+}

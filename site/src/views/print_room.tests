@@ -289,6 +289,9 @@ test "Print names a question whose key has a letter twice, above the sheets and 
     expect tab.texts(css(".controls .copying"))
       == ["Question 1 has the same right letter in two versions or more."]
     expect not tab.has_text(css(".printed"), "same right letter")
+    tab.set_printing(true)
+    expect tab.is_visible(css(".printed")) and not tab.screen().contains("same right letter")
+    tab.set_printing(false)
   }
 
   expect tab.texts(css("tbody tr > *"))[..4] == ["1", "A", "B", "A"]

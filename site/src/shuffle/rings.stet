@@ -4,13 +4,15 @@
 import random
 import ../paper/paper { Paper }
 import ./order { Order }
-import ./shuffle { groups_of, must_stay }
+import ./shuffle { groups_of }
 
 // This is none for a question that has to keep its order.
 pub fn rings_for(typed: Paper, seed: Int) -> List<Order?> {
   var rng = random.new(seed), rings = List<Order?>()
   for asked in typed.entries {
-    rings.push(if must_stay(asked) { none } else { Order.in_rings(groups_of(asked), edit rng) })
+    rings.push(
+      if groups_of(asked) is some(groups) { Order.in_rings(groups, edit rng) } else { none }
+    )
   }
 
   rings

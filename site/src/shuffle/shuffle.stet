@@ -102,8 +102,8 @@ fn random_orders(typed: Paper, held: [Int], edit rng: Rng) -> List<Order?> {
 
   var drawn = List<Order?>()
   for i, asked in typed.entries {
-    stays = must_stay(asked) or held.has(i)
-    drawn.push(if stays { none } else { Order.at_random(groups_of(asked), edit rng) })
+    movable = if held.has(i) { none } else { groups_of(asked) }
+    drawn.push(if movable is some(peers) { Order.at_random(peers, edit rng) } else { none })
   }
 
   drawn
@@ -160,9 +160,10 @@ pub fn must_stay(asked: Entry) -> Bool {
 }
 
 // Such a question isn't shuffled, since that might change its meaning.
-pub fn is_unclear(asked: Entry) -> Bool {
-  references(asked.question()).has(:unclear)
-    or asked.stem.any(row => Phrase(row.line.wording).says_option())
+pub fn is_unclear(asked: Entry) -> Bool { has_doubt(asked, references(asked.question())) }
+
+fn has_doubt(asked: Entry, referring: [Reference]) -> Bool {
+  referring.has(:unclear) or asked.stem.any(row => Phrase(row.line.wording).says_option())
 }
 
 pub fn why_unmoved(questions: Str) -> Text {
@@ -203,7 +204,14 @@ fn reordered_options(asked: Entry, order: Order) -> List<Line> {
   options
 }
 
-pub fn groups_of(asked: Entry) -> List<Int> { groups(references(asked.question())) }
+// Options may only change places within a group. A question that has to keep its order has none.
+pub fn groups_of(asked: Entry) -> List<Int>? {
+  claim (result is none) == must_stay(asked)
+
+  if asked.key() is :faulty(_) { return none }
+  referring = references(asked.question())
+  if has_doubt(asked, referring) { none } else { groups(referring) }
+}
 
 // "None of the above" stays where it is, and nothing moves past it. "Both A and C" only changes
 // places with its own kind, so if it was typed below all the plain options, it stays below them.

@@ -8,9 +8,13 @@ import ./paper/paper { Paper }
 import ./paper/question { Wording }
 import ./paper/references { references }
 import ./paper/stray_star
-import ./shuffle/promise { has_an_answer, is_reordering, is_same_question, is_shuffle_of }
-import ./shuffle/rings { rings_for, two_steps }
-import ./shuffle/shuffle { reordered }
+import ./shuffle/order { Order }
+import ./shuffle/promise {
+  are_many_and_plain, has_an_answer, is_moved_by, is_reordering, is_reordering_by, is_same_question,
+  is_shuffle_of, plain_options_move,
+}
+import ./shuffle/rings { are_steps, orders_for }
+import ./shuffle/shuffle { must_stay, reordered }
 
 // `added_number` is for a question that was typed without one.
 pub type Block =
@@ -52,6 +56,23 @@ spec fn Block.shows(self, asked: Entry) -> Bool {
 spec fn Block.is_version_of(self, asked: Entry, answer: Int) -> Bool {
   (@shows(asked) and asked.has_answer(answer))
     or (@asks(asked) and is_reordering(asked, @options(), answer))
+}
+
+// Or with each option, and so the right answer, at its place in this order.
+spec fn Block.is_placed_by(self, order: Order, asked: Entry, answer: Int) -> Bool {
+  is_reordering_by(order, asked, references(asked.question()), @options(), answer)
+    or (@options() == asked.options.map(row => row.line.wording)
+      and asked.has_answer(answer)
+      and order.places.size == asked.options.size
+      and every i, place in order.places { place == i })
+}
+
+// With no order, the question is as it was typed.
+spec fn Version.is_in_order(self, question: Int, asked: Entry, drawn: Order?) -> Bool {
+  block = questions_in(@blocks).get(question) else return false
+  answer = @answers.get(question) else return false
+  order = drawn else return block.shows(asked) and asked.has_answer(answer)
+  block.is_placed_by(order, asked, answer)
 }
 
 spec fn shows_all(blocks: [Block], entries: [Entry]) -> Bool {
@@ -117,11 +138,15 @@ pub fn version(typed: Paper, number: Int) -> Version? {
     }
   }
 
+  // The others are in the orders that were drawn for them.
+  claim if number != 1 and result is some(printed) {
+    every i, asked in typed.entries { printed.is_in_order(i, asked, orders_in(typed, number)[i]) }
+  }
+
   source = if number == 1 {
     copy typed
   } else {
-    rings = rings_for(typed, checksum(typed.typed()))
-    Paper.read(reordered(typed, if number == 2 { rings } else { two_steps(rings) }))
+    Paper.read(reordered(typed, orders_in(typed, number)))
   }
 
   // A shuffle adds no fault and no spoiler, and takes none away.
@@ -134,7 +159,76 @@ pub fn version(typed: Paper, number: Int) -> Version? {
     keeps_the_answer(questions_in(printed.blocks)[i], printed.answers[i], source.entries[i], asked)
   }
 
+  prove every i, asked in typed.entries {
+    if number != 1 { printed.is_in_order(i, asked, orders_in(typed, number)[i]) }
+  } by {
+    if number != 1 and orders_in(typed, number)[i] is some(order) {
+      keeps_the_order(
+        questions_in(printed.blocks)[i],
+        printed.answers[i],
+        source.entries[i],
+        asked,
+        order,
+      )
+    }
+  }
+
   printed
+}
+
+fn orders_in(typed: Paper, number: Int) -> List<Order?> {
+  orders = orders_for(typed, checksum(typed.typed()))
+  if number == 2 { orders.second } else { orders.third }
+}
+
+// Every option that may move does, as README.md says.
+pub proof fn options_change_letters(typed: Paper, second: Version, third: Version) {
+  require version(typed, 2) returns _ and identical(version(typed, 2), some(second))
+  require version(typed, 3) returns _ and identical(version(typed, 3), some(third))
+  claim every i, asked in typed.entries {
+    any one: Order? {
+      any two: Order? {
+        are_steps(one, two, asked)
+          and second.is_in_order(i, asked, one)
+          and third.is_in_order(i, asked, two)
+      }
+    }
+  }
+
+  // Copying a neighbor who's right earns nothing, in a question of three plain options or more.
+  claim every i, asked in typed.entries {
+    if must_stay(asked) returns false and references(asked.question()) returns referring {
+      if are_many_and_plain(referring) {
+        are_three_letters(asked, second.answers[i], third.answers[i])
+      }
+    }
+  }
+
+  prove every i, asked in typed.entries {
+    are_steps(orders_in(typed, 2)[i], orders_in(typed, 3)[i], asked)
+      and second.is_in_order(i, asked, orders_in(typed, 2)[i])
+      and third.is_in_order(i, asked, orders_in(typed, 3)[i])
+  }
+
+  prove every i, asked in typed.entries {
+    if must_stay(asked) returns false and references(asked.question()) returns referring {
+      if are_many_and_plain(referring) {
+        are_three_letters(asked, second.answers[i], third.answers[i])
+      }
+    }
+  } by {
+    if must_stay(asked) returns false and references(asked.question()) returns referring {
+      if are_many_and_plain(referring)
+          and orders_in(typed, 2)[i] is some(one)
+          and orders_in(typed, 3)[i] is some(two) {
+        plain_options_move(one, two, referring)
+      }
+    }
+  }
+}
+
+spec fn are_three_letters(asked: Entry, second: Int, third: Int) -> Bool {
+  second != third and not asked.has_answer(second) and not asked.has_answer(third)
 }
 
 // The indexes of the questions whose key has some letter twice, where copying may still pay.
@@ -150,9 +244,20 @@ fn repeated_letters(typed: Paper, versions: [Version]) -> List<Int> {
   }
 
   List.filled_by(typed.entries.size, i => Int(i)).filter(question => {
-    answers = versions.map(printed => printed.answers[question])
-    answers.any(answer => answers.count(other => other == answer) > 1)
+    has_repeat(versions.map(printed => printed.answers[question]))
   })
+}
+
+fn has_repeat(answers: [Int]) -> Bool {
+  claim result == any one in 0..answers.size {
+    any other in 0..one { answers[one] == answers[other] }
+  }
+
+  for i, answer in answers {
+    if answers[..i].has(answer) { return true }
+  }
+
+  false
 }
 
 pub fn copying_warning(typed: Paper, versions: [Version]) -> Text? {
@@ -187,6 +292,14 @@ proof fn keeps_the_answer(block: Block, answer: Int, moved: Entry, asked: Entry)
   }
 
   prove identical(block.options(), moved.options.map(row => row.line.wording))
+}
+
+proof fn keeps_the_order(block: Block, answer: Int, moved: Entry, asked: Entry, order: Order) {
+  require is_moved_by(order, asked, moved.option_lines()) and has_an_answer(asked)
+  require block.shows(moved) and moved.has_answer(answer)
+  claim block.is_placed_by(order, asked, answer)
+
+  prove identical(block.options(), moved.option_lines().map(line => line.wording))
 }
 
 fn as_typed(typed: Paper) -> Version? {

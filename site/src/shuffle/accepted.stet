@@ -6,12 +6,21 @@ import ../clues/clue { Clue }
 import ../paper/manuscript { Manuscript }
 import ../paper/paper { Paper }
 import ../paper/references { references }
-import ./shuffle { Shuffled, must_stay, shuffled_with_notes }
+import ./order { Order }
+import ./shuffle {
+  Shuffled, are_orders_with_notes, is_shuffle_with_notes, must_stay, shuffled_with_notes,
+}
 
 // `held` has the indexes of the questions that were left in order for the sake of a clue.
 pub data Outcome { text: Text, held: List<Int> }
 
 pub fn shuffle_keeping_accepted(written: Manuscript, seed: Int) -> Outcome {
+  claim if Manuscript.read(result.text) returns after {
+    is_shuffle_with_notes(after, written) and any orders: List<Order> {
+      are_orders_with_notes(orders, after, written) and keeps_accepted(orders, after, written)
+    }
+  }
+
   var held = List<Int>()
   loop {
     moved = shuffled_with_notes(written, seed, held)
@@ -21,12 +30,33 @@ pub fn shuffle_keeping_accepted(written: Manuscript, seed: Int) -> Outcome {
   }
 }
 
+// Each clue that was accepted still is, for the same reason, wherever its option has gone.
+spec fn keeps_accepted(orders: [Order], after: Manuscript, before: Manuscript) -> Bool {
+  if acceptance.mark(before) returns was and acceptance.mark(after) returns now {
+    orders.size == was.size == now.size and every question, marked in was {
+      every found in marked.accepted { is_kept(found, orders[question], now[question].accepted) }
+    }
+  }
+}
+
+spec fn is_kept(found: Clue, order: Order, accepted: [Clue]) -> Bool {
+  any now in accepted {
+    order.places.get(found.option) == now.option and now.reason == found.reason
+  }
+}
+
 pub fn why_held(questions: Str) -> Text {
   "{questions} kept the order that you typed, since new letters could put an accepted clue out of date."
 }
 
 // The clues that were accepted, but whose options now have no accepted clue with the same reason.
 fn lost_clues(written: Manuscript, moved: Shuffled) -> List<Clue> {
+  claim if result.is_empty() and Manuscript.read(moved.text) returns after {
+    if are_orders_with_notes(moved.orders, after, written) {
+      keeps_accepted(moved.orders, after, written)
+    }
+  }
+
   // Most papers end here, which saves marking them twice.
   if not written.notes.under.any(below => below.any(note => note.kind == :accepted)) { return [] }
 

@@ -38,9 +38,14 @@ pub fn Order.at_random(groups: [Int], edit rng: Rng) -> Order {
 // Joins each group into one ring, in which every option takes the next one's place. Any such ring
 // is as likely as another. This is Sattolo's algorithm.
 pub fn Order.in_rings(groups: [Int], edit rng: Rng) -> Order {
+  claim result.has_rings(groups, groups.size)
+
   unmoved = Order.unmoved(groups.size)
   var order = unmoved
   for i in 0..groups.size {
+    invariant order.has_rings(groups, i)
+    invariant every later in i..groups.size { order.places[later] == later }
+
     peers = unmoved.places.filter(other => other < i and groups[other] == groups[i])
     if not peers.is_empty() { order.swap(i, peers[rng.below(peers.size)]) }
   }
@@ -48,7 +53,22 @@ pub fn Order.in_rings(groups: [Int], edit rng: Rng) -> Order {
   order
 }
 
+// Among the first `count` options, each stays in its group. It moves if that has another option,
+// and isn't back in two steps if that has a third.
+pub spec fn Order.has_rings(self, groups: [Int], count: Int) -> Bool {
+  @places.size == groups.size and count <= groups.size and every i in 0..count {
+    groups[@places[i]] == groups[i] and every other in 0..count {
+      if other != i and groups[other] == groups[i] {
+        @places[i] != i and (other == @places[i] or @places[@places[i]] != i)
+      }
+    }
+  }
+}
+
 pub fn Order.twice(self) -> Order {
+  claim result.places.size == @places.size
+  claim every i, place in @places { result.places[i] == @places[place] }
+
   Order { sources: @sources.map(it => @sources[it]), places: @places.map(it => @places[it]) }
 }
 

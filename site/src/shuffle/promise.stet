@@ -75,6 +75,52 @@ pub spec fn keeps_sides(order: Order, referring: [Reference]) -> Bool {
   }
 }
 
+// Two options may change places if they're of one kind, and nothing from one to the other depends
+// on its place.
+pub spec fn are_peers(referring: [Reference], one: Int, other: Int) -> Bool {
+  0 <= one < referring.size
+    and 0 <= other < referring.size
+    and one != other
+    and (referring[one] is :by_letter(_)) == (referring[other] is :by_letter(_))
+    and every at in min(one, other)..=max(one, other) { referring[at] != :by_position }
+}
+
+// This is the rule in README.md, for the orders of versions 2 and 3. An option with two peers or
+// more has three letters, one with a single peer swaps with it in version 2, and any other stays.
+pub spec fn are_apart(second: Order, third: Order, referring: [Reference]) -> Bool {
+  second.places.size == third.places.size == referring.size and every i in 0..referring.size {
+    if any peer in 0..referring.size { are_peers(referring, i, peer) } {
+      are_peers(referring, i, second.places[i])
+        and if any peer in 0..referring.size {
+          are_peers(referring, i, peer) and peer != second.places[i]
+        } {
+          are_peers(referring, i, third.places[i]) and third.places[i] != second.places[i]
+        } else {
+          third.places[i] == i
+        }
+    } else {
+      second.places[i] == i and third.places[i] == i
+    }
+  }
+}
+
+pub spec fn are_many_and_plain(referring: [Reference]) -> Bool {
+  referring.size >= 3 and every reference in referring { reference == :plain }
+}
+
+pub proof fn plain_options_move(second: Order, third: Order, referring: [Reference]) {
+  require are_apart(second, third, referring) and are_many_and_plain(referring)
+  claim every i, place in second.places {
+    place != i and third.places[i] != i and third.places[i] != place
+  }
+
+  prove every i in 0..referring.size {
+    (i == 0 or are_peers(referring, i, 0))
+      and (i == 1 or are_peers(referring, i, 1))
+      and (i == 2 or are_peers(referring, i, 2))
+  }
+}
+
 // Each option has the notes that were its own, wherever it's gone, and every other note has stayed.
 pub spec fn carries_notes(after: Manuscript, before: Manuscript) -> Bool {
   keeps_other_notes(after.notes, before)

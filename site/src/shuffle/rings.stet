@@ -1,21 +1,49 @@
 // The orders of the printed versions. Each question has a ring of its own, and its options go one
 // step round that in version 2, and two steps in version 3. So none has a letter twice, unless its
 // ring is shorter than three.
-import random
+import random { Rng }
 import ../paper/paper { Paper }
+import ../paper/entry { Entry }
+import ../paper/references { Reference, references }
 import ./order { Order }
-import ./shuffle { groups_of }
+import ./promise { are_apart, keeps_sides }
+import ./shuffle { are_allowed, are_groups_of, groups_of, must_stay }
 
-// This is none for a question that has to keep its order.
-pub fn rings_for(typed: Paper, seed: Int) -> List<Order?> {
-  var rng = random.new(seed), rings = List<Order?>()
-  for asked in typed.entries {
-    rings.push(
-      if groups_of(asked) is some(groups) { Order.in_rings(groups, edit rng) } else { none }
-    )
+// `second` and `third` have each question's order in those versions, or none if it has to stay.
+pub data Orders { second: List<Order?>, third: List<Order?> }
+
+pub fn orders_for(typed: Paper, seed: Int) -> Orders {
+  claim are_allowed(result.second, typed) and are_allowed(result.third, typed)
+  claim every i, asked in typed.entries { are_steps(result.second[i], result.third[i], asked) }
+
+  var rng = random.new(seed), orders = Orders { second: [], third: [] }
+  for i, asked in typed.entries {
+    invariant orders.second.size == i and orders.third.size == i and every done in 0..i {
+      are_steps(orders.second[done], orders.third[done], typed.entries[done])
+    }
+
+    (second, third) = steps_for(asked, edit rng)
+    orders.second.push(second)
+    orders.third.push(third)
   }
 
-  rings
+  orders
 }
 
-pub fn two_steps(rings: [Order?]) -> List<Order?> { rings.map(ring => ring?.twice()) }
+pub spec fn are_steps(second: Order?, third: Order?, asked: Entry) -> Bool {
+  if must_stay(asked) { return second is none and third is none }
+  referring = references(asked.question())
+  second is some(one)
+    and third is some(two)
+    and keeps_sides(one, referring)
+    and keeps_sides(two, referring)
+    and are_apart(one, two, referring)
+}
+
+fn steps_for(asked: Entry, edit rng: Rng) -> (Order?, Order?) {
+  claim are_steps(result.0, result.1, asked)
+
+  groups = groups_of(asked) else return (none, none)
+  ring = Order.in_rings(groups, edit rng)
+  (ring, ring.twice())
+}

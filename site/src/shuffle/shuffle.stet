@@ -10,8 +10,8 @@ import ../paper/references { Reference, references }
 import ./order { Order }
 import ./own_notes { moved_notes }
 import ./promise {
-  carries_notes, has_an_answer, is_moved_by, is_reordering, is_reordering_by, is_same_question,
-  is_shuffle_of, keeps_other_notes, keeps_sides, notes_follow,
+  are_peers, carries_notes, has_an_answer, is_moved_by, is_reordering, is_reordering_by,
+  is_same_question, is_shuffle_of, keeps_other_notes, keeps_sides, notes_follow,
 }
 import ./relettering { is_starred_alike, reletter }
 
@@ -28,8 +28,16 @@ pub data Shuffled { text: Text, orders: List<Order> }
 pub spec fn are_allowed(drawn: [Order?], typed: Paper) -> Bool {
   drawn.size == typed.entries.size and every i, asked in typed.entries {
     if drawn[i] is some(order) {
-      not must_stay(asked) and keeps_sides(order, references(asked.question()))
+      has_an_answer(asked)
+        and not must_stay(asked)
+        and keeps_sides(order, references(asked.question()))
     }
+  }
+}
+
+pub spec fn follows_orders(after: Paper, typed: Paper, drawn: [Order?]) -> Bool {
+  after.entries.size == drawn.size == typed.entries.size and every i, asked in typed.entries {
+    if drawn[i] is some(order) { is_moved_by(order, asked, after.entries[i].option_lines()) }
   }
 }
 
@@ -44,21 +52,27 @@ pub fn reordered(typed: Paper, drawn: [Order?]) -> Text {
     }
   }
 
-  text = typed_out(Shuffle(typed, drawn).lines)
+  claim if Paper.read(result) returns after { follows_orders(after, typed, drawn) }
+
+  moved = Shuffle(typed, drawn)
+  text = typed_out(moved.lines)
   prove every after: Paper {
     if after.is_read_from(text) {
-      is_shuffle_of(after, typed) and every i, asked in typed.entries {
-        if must_stay(asked) { after.entries[i] == asked }
-      }
+      is_shuffle_of(after, typed)
+        and follows_orders(after, typed, drawn)
+        and every i, asked in typed.entries {
+          if must_stay(asked) { after.entries[i] == asked }
+        }
     }
   } by {
     reads_as_a_shuffle(after, typed)
+    reads_in_its_orders(after, typed, moved.orders)
   }
 
   text
 }
 
-spec fn is_shuffle_with_notes(after: Manuscript, before: Manuscript) -> Bool {
+pub spec fn is_shuffle_with_notes(after: Manuscript, before: Manuscript) -> Bool {
   is_shuffle_of(after.paper, before.paper)
     and carries_notes(after, before)
     and every i, asked in before.paper.entries {
@@ -66,16 +80,29 @@ spec fn is_shuffle_with_notes(after: Manuscript, before: Manuscript) -> Bool {
     }
 }
 
+// These are the orders that the options, and their own notes, were put in.
+pub spec fn are_orders_with_notes(orders: [Order], after: Manuscript, before: Manuscript) -> Bool {
+  orders.size == after.paper.entries.size == before.paper.entries.size
+    and every i, asked in before.paper.entries {
+      is_moved_by(orders[i], asked, after.paper.entries[i].option_lines())
+        and notes_follow(orders[i], asked, after.notes, before.notes)
+    }
+}
+
 // `held` has the indexes of any more questions to leave in order.
 pub fn shuffled_with_notes(written: Manuscript, seed: Int, held: [Int] = []) -> Shuffled {
-  claim if Manuscript.read(result.text) returns after { is_shuffle_with_notes(after, written) }
+  claim if Manuscript.read(result.text) returns after {
+    is_shuffle_with_notes(after, written) and are_orders_with_notes(result.orders, after, written)
+  }
 
   moved = Shuffle.at_random(written.paper, seed, held)
   notes = moved_notes(written, moved.orders)
   text = notes.typed_among(moved.lines)
   prove notes.are_among(moved.lines)
   prove every after: Manuscript {
-    if after.is_read_from(text) { is_shuffle_with_notes(after, written) }
+    if after.is_read_from(text) {
+      is_shuffle_with_notes(after, written) and are_orders_with_notes(moved.orders, after, written)
+    }
   } by {
     reads_with_its_notes(after, written, moved.orders)
   }
@@ -112,6 +139,9 @@ fn random_orders(typed: Paper, held: [Int], edit rng: Rng) -> List<Order?> {
 fn Shuffle.new(typed: Paper, drawn: [Order?]) -> Shuffle {
   proved require are_allowed(drawn, typed)
   claim are_shuffled(result.lines, typed) and are_orders_of(result.orders, result.lines, typed)
+  claim every i, wanted in drawn {
+    if wanted is some(order) { result.orders[i] == order }
+  }
 
   var lines = copy typed.lines, orders = List<Order>()
   for i, asked in typed.entries {
@@ -119,6 +149,10 @@ fn Shuffle.new(typed: Paper, drawn: [Order?]) -> Shuffle {
     invariant every done in 0..i { is_shuffled_in(lines, typed.entries[done]) }
     invariant orders.size == i and every done in 0..i {
       is_moved_by(orders[done], typed.entries[done], options_in(lines, typed.entries[done]))
+    }
+
+    invariant every done in 0..i {
+      if drawn[done] is some(wanted) { orders[done] == wanted }
     }
 
     invariant every later in i..typed.entries.size { is_unmoved_in(lines, typed.entries[later]) }
@@ -207,23 +241,33 @@ fn reordered_options(asked: Entry, order: Order) -> List<Line> {
 // Options may only change places within a group. A question that has to keep its order has none.
 pub fn groups_of(asked: Entry) -> List<Int>? {
   claim (result is none) == must_stay(asked)
+  claim if result is some(found) { are_groups_of(found, references(asked.question())) }
 
   if asked.key() is :faulty(_) { return none }
   referring = references(asked.question())
   if has_doubt(asked, referring) { none } else { groups(referring) }
 }
 
+pub spec fn are_groups_of(found: [Int], referring: [Reference]) -> Bool {
+  found.size == referring.size
+    and (every fixed, reference in referring {
+      if reference == :by_position {
+        every i, group in found {
+          (i < fixed) == (group < found[fixed]) and (i == fixed) == (group == found[fixed])
+        }
+      }
+    })
+    and every one, group in found {
+      every other in 0..found.size {
+        (one != other and group == found[other]) == are_peers(referring, one, other)
+      }
+    }
+}
+
 // "None of the above" stays where it is, and nothing moves past it. "Both A and C" only changes
 // places with its own kind, so if it was typed below all the plain options, it stays below them.
 fn groups(referring: [Reference]) -> List<Int> {
-  claim result.size == referring.size
-  claim every fixed, reference in referring {
-    if reference == :by_position {
-      every i, group in result {
-        (i < fixed) == (group < result[fixed]) and (i == fixed) == (group == result[fixed])
-      }
-    }
-  }
+  claim are_groups_of(result, referring)
 
   List.filled_by(referring.size, i => {
     section = referring[..i].count(it => it == :by_position)

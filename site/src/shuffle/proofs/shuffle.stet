@@ -57,6 +57,18 @@ spec fn are_orders_of(orders: [Order], lines: [Line], typed: Paper) -> Bool {
     and every i, asked in typed.entries { is_moved_by(orders[i], asked, options_in(lines, asked)) }
 }
 
+proof fn reads_in_its_orders(after: Paper, typed: Paper, orders: [Order]) {
+  require are_shuffled(after.lines, typed) and are_orders_of(orders, after.lines, typed)
+  claim after.entries.size == typed.entries.size and every i, asked in typed.entries {
+    is_moved_by(orders[i], asked, after.entries[i].option_lines())
+  }
+
+  roles_settle_the_outline(after, typed)
+  prove every i, asked in typed.entries {
+    identical(after.entries[i].option_lines(), options_in(after.lines, asked))
+  }
+}
+
 proof fn reads_with_its_notes(after: Manuscript, written: Manuscript, orders: [Order]) {
   require are_shuffled(after.paper.lines, written.paper)
   require are_orders_of(orders, after.paper.lines, written.paper)
@@ -65,11 +77,8 @@ proof fn reads_with_its_notes(after: Manuscript, written: Manuscript, orders: [O
     notes_follow(orders[i], asked, after.notes, written.notes)
   }
 
-  claim is_shuffle_with_notes(after, written)
+  claim is_shuffle_with_notes(after, written) and are_orders_with_notes(orders, after, written)
 
   reads_as_a_shuffle(after.paper, written.paper)
-  roles_settle_the_outline(after.paper, written.paper)
-  prove every i, asked in written.paper.entries {
-    identical(after.paper.entries[i].option_lines(), options_in(after.paper.lines, asked))
-  }
+  reads_in_its_orders(after.paper, written.paper, orders)
 }

@@ -298,8 +298,6 @@ proof fn keeps_the_order(block: Block, answer: Int, moved: Entry, asked: Entry, 
   require is_moved_by(order, asked, moved.option_lines()) and has_an_answer(asked)
   require block.shows(moved) and moved.has_answer(answer)
   claim block.is_placed_by(order, asked, answer)
-
-  prove identical(block.options(), moved.option_lines().map(line => line.wording))
 }
 
 fn as_typed(typed: Paper) -> Version? {

@@ -114,6 +114,7 @@ pub proof fn plain_options_move(second: Order, third: Order, referring: [Referen
     place != i and third.places[i] != i and third.places[i] != place
   }
 
+  // Each option has two peers among the first three.
   prove every i in 0..referring.size {
     (i == 0 or are_peers(referring, i, 0))
       and (i == 1 or are_peers(referring, i, 1))

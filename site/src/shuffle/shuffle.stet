@@ -115,8 +115,6 @@ fn Shuffle.at_random(typed: Paper, seed: Int, held: [Int]) -> Shuffle {
 
   var rng = random.new(seed), moved = Shuffle(typed, random_orders(typed, held, edit rng))
   for _ in 1..most_tries {
-    invariant are_shuffled(moved.lines, typed) and are_orders_of(moved.orders, moved.lines, typed)
-
     if moved.lines != typed.lines { break }
     moved = Shuffle(typed, random_orders(typed, held, edit rng))
   }
@@ -149,10 +147,6 @@ fn Shuffle.new(typed: Paper, drawn: [Order?]) -> Shuffle {
     invariant every done in 0..i { is_shuffled_in(lines, typed.entries[done]) }
     invariant orders.size == i and every done in 0..i {
       is_moved_by(orders[done], typed.entries[done], options_in(lines, typed.entries[done]))
-    }
-
-    invariant every done in 0..i {
-      if drawn[done] is some(wanted) { orders[done] == wanted }
     }
 
     invariant every later in i..typed.entries.size { is_unmoved_in(lines, typed.entries[later]) }

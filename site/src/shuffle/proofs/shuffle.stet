@@ -63,6 +63,7 @@ proof fn reads_in_its_orders(after: Paper, typed: Paper, orders: [Order]) {
     is_moved_by(orders[i], asked, after.entries[i].option_lines())
   }
 
+  // No line has changed its role, so each question's options are on the same lines.
   roles_settle_the_outline(after, typed)
   prove every i, asked in typed.entries {
     identical(after.entries[i].option_lines(), options_in(after.lines, asked))

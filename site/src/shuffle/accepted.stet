@@ -1,6 +1,6 @@
 // No clue goes by the order of the options, but Hunch reads the B of "Only B" as a word, and a
 // shuffle rewrites that. So each shuffle is marked again, and if it would put an accepted clue out
-// of date, it's drawn afresh with the questions to blame left in order.
+// of date, it's made again with the questions to blame left in order.
 import ../acceptance
 import ../clues/clue { Clue }
 import ../paper/manuscript { Manuscript }

@@ -43,6 +43,11 @@ fn held_in(text: Str) -> List<List<Int>> {
     plain = shuffled_with_notes(written, seed).text
     expect (outcome.text == plain) == outcome.held.is_empty()
     expect outcome.held.is_empty() == out_of_date(plain).is_empty()
+
+    // And the other questions are as it left them, unless that moved none of them.
+    free = List.filled_by(after.entries.size, i => Int(i)).filter(i => not outcome.held.has(i))
+    (typed, drawn) = (written.paper.entries, Paper.read(plain).entries)
+    expect free.all(i => after.entries[i] == drawn[i]) or free.all(i => drawn[i] == typed[i])
     seen.add(outcome.held)
   }
 

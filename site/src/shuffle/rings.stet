@@ -2,12 +2,12 @@
 // step round that in version 2, and two steps in version 3. So none has a letter twice, unless its
 // ring is shorter than three.
 import random { Rng }
-import ../paper/paper { Paper }
 import ../paper/entry { Entry }
-import ../paper/references { Reference, references }
+import ../paper/paper { Paper }
+import ../paper/references { references }
 import ./order { Order }
 import ./promise { are_apart, keeps_sides }
-import ./shuffle { are_allowed, are_groups_of, groups_of, must_stay }
+import ./shuffle { are_allowed, groups_of, must_stay }
 
 // `second` and `third` have each question's order in those versions, or none if it has to stay.
 pub data Orders { second: List<Order?>, third: List<Order?> }

@@ -127,8 +127,9 @@ fn random_orders(typed: Paper, held: [Int], edit rng: Rng) -> List<Order?> {
 
   var drawn = List<Order?>()
   for i, asked in typed.entries {
-    movable = if held.has(i) { none } else { groups_of(asked) }
-    drawn.push(if movable is some(peers) { Order.at_random(peers, edit rng) } else { none })
+    // A held question takes its draw too, so that the others come out as they would have.
+    order = if groups_of(asked) is some(peers) { Order.at_random(peers, edit rng) } else { none }
+    drawn.push(if held.has(i) { none } else { order })
   }
 
   drawn

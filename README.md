@@ -89,7 +89,7 @@ Notes have two limits:
 - A clue is accepted just while its option has an "Accepted:" note that begins with its exact reason. It then has no button, is marked faintly and says "accepted".
 - That goes by the clue and not by the star. So if you move or delete the star, the note still accepts its clue, though only a right guess is counted.
 - An "Accepted:" note that accepts nothing says "out of date" in the margin, on a phone too, and on the moderator's copy. That doesn't stop the printing.
-- A shuffle never makes an accepted clue go out of date. If new letters in an option like "Only B" would, its question keeps its order, and the page says so.
+- A shuffle never makes an accepted clue go out of date. If new letters in an option like "Only B" would, its question keeps its order, and the page says so. If those letters aren't in the clue's own question or the one that it quotes, every question with such letters keeps its order.
 - **Next to fix** skips a question with no fault once every clue to its answer is accepted.
 - A real candidate could still use the clue, so Hunch's guesses, score and chart don't change. Beside the score, "2 accepted" counts the right guesses whose option has all of its clues accepted. Nothing is said if there are none.
 
@@ -115,7 +115,7 @@ The proofs are about calls that return. That no text makes the page panic is onl
 **A shuffle keeps the right answer with its text, and updates options like "both A and C".**
 - Proved, of the new text as the page reads it again: it has the same questions, numbers, stems and headings. No option is lost or repeated, and the same one is starred. Each keeps its wording, but for the letters that were found to name others. Those now name the same options in their new places, in the same case. They stay in their order, unless the option was found to be a plain list.
 - Proved: a faulty question is left as it was, and so is one that was found to be unclear. An option that was found to depend on its place, like "None of the above", stays put, and nothing moves past it. One that the clues take to speak of the others is never shuffled as plain wording.
-- Only tested: all of that finding, which goes by rules of thumb, so read over any unusual options after a shuffle. A test on generated papers checks that every option still means what it did, after several shuffles and printing. It's also only tested that a shuffle moves anything, and that "Both A and C" only changes places with options of its own kind.
+- Only tested: all of that finding, which goes by rules of thumb, so read over any unusual options after a shuffle. A test on generated papers checks that every option still means what it did, after several shuffles and printing. It's also only tested that a shuffle moves anything, and that the button only lets "Both A and C" change places with options of its own kind.
 - "Vitamins A and C" isn't rewritten. A plain list like "C and A" is tidied to "A and C", but "C and neither B nor A" isn't, and nor is a list that goes on to give a reason. If it's unclear whether letters name options, as with blood groups, "Only A correct", or "a and b" under a formula, the question isn't shuffled and the page says so. Nor is it if an option picks out others by their place, as "Same as above" or "The last two" does.
 - An option is unclear too if it's nothing but two or more single letters that its question has as labels, in either case, joined by plus signs, hyphens or dashes. So "a + c" and "a-b-c" keep their question in order, even if you meant algebra. But "2a + c", "a/c" and "a + c." with a full stop are taken for algebra, so a shuffle leaves them behind if they meant options.
 - "A and C" is taken to name options, even if it means two vitamins, unless the wording casts doubt on that.
@@ -127,6 +127,14 @@ The proofs are about calls that return. That no text makes the page panic is onl
 **Every version has the questions that were typed, and its key leads to their answers.**
 - Proved: all three versions exist just when every question has an answer, no star is stray and no line shows an answer. Each has every question once and in order, with its number and its whole stem. The options are as typed in version 1, and otherwise keep all that's proved of a shuffle's order and wording. The key gives the place of the starred option on that version's sheet.
 - Only tested: that the headings are printed, each in its place, and the draft number.
+
+**In the printed versions, every option changes its letter as far as it may.**
+- Proved, of the versions that are printed: an option that was found free to change places with two others or more has three different letters. With just one other, it swaps in version 2 and is back in version 3. Any other stays, as do all of an unclear question's. So in a question that isn't unclear, and has three options or more that were all found to be plain wording, the key has three different letters.
+- Only tested: that finding, and that the orders vary from question to question, with none favored.
+
+**Print names a question just when its key has some letter twice.**
+- Proved: which questions those are.
+- Only tested: the sentence that gives their numbers, and that it's never printed.
 
 **No stray star, no answer's star and no line that shows an answer is on a candidates' copy.** A line that isn't read as an option, such as a heading or a line of a stem, has a stray star if any of these is so:
 - A star begins or ends it, spaces aside. So a bullet or a footnote needs another mark, like • or †.
@@ -148,7 +156,11 @@ The margin says "stray star" or "answer shown", and "stray star" if both are so.
 
 **A note accepts only a clue to its own option, and only with the very reason that it gives.**
 - Proved: a clue is accepted just when an "Accepted:" note that belongs to its option begins with its reason. A question is left to fix just when it has a fault, or a clue to its answer that isn't accepted. The count is of the right guesses that have all of their option's clues accepted.
-- Only tested: the line that Accept adds, and which notes the margin calls out of date.
+- Only tested: the line that Accept adds, and which notes the margin and the moderator's copy call out of date.
+
+**A shuffle never makes an accepted clue go out of date.**
+- Checked on every call: the shuffled text is read and marked again before it's used. It's proved that this check lets through only a text in which each accepted clue is still accepted, for the same reason and on the same option.
+- Only tested: that a reason's quote doesn't depend on the order, which questions are held to pass the check, and that holding them is enough. If it weren't, the button would fail and change nothing.
 
 ## The code
 
@@ -160,10 +172,10 @@ It's all in site/src. desk.stet has the state, app.stet and views/ draw it, and 
 | language/, clues/ | Characters, English, and a file for each kind of clue |
 | candidate.stet, marking.stet | Guessing without the key, and then marking with it |
 | acceptance.stet | Which clues the notes accept |
-| shuffle/, printout.stet, moderation.stet | New orders, the versions to print, and the moderator's copy |
+| shuffle/, printout.stet, moderation.stet | New orders, the check on accepted clues, the versions to print, and the moderator's copy |
 | markup.stet, work.stet, sample.stet | The highlights, what's saved, and the sample with its fixes |
 
-To see what the proofs mean by an option, by a shuffle, by adding an option and by changing notes, read paper/option_line.stet, shuffle/promise.stet, clues/promise.stet and promise.stet. The longer lemmas are in paper/proofs/ and shuffle/proofs/.
+To see what the proofs mean by an option, by a shuffle or a version's order, by adding an option and by changing notes, read paper/option_line.stet, shuffle/promise.stet, clues/promise.stet and promise.stet. The longer lemmas are in paper/proofs/ and shuffle/proofs/.
 
 It uses Stet's look, icons, tabs, dialog, toasts, tooltips, uploads, extra/undo, and extra/data_table for the key. These parts were left:
 - extra/code_view's `CodeField` doesn't wrap lines and has one kind of mark, where a paper needs wrapped prose, six colors and a margin.

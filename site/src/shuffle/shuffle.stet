@@ -27,12 +27,12 @@ pub data Shuffled { text: Text, orders: List<Order> }
 // Only a question that may move has an order, and that keeps "None of the above" in its place.
 pub spec fn are_allowed(drawn: [Order?], typed: Paper) -> Bool {
   drawn.size == typed.entries.size and every i, asked in typed.entries {
-    if drawn[i] is some(order) {
-      has_an_answer(asked)
-        and not must_stay(asked)
-        and keeps_sides(order, references(asked.question()))
-    }
+    if drawn[i] is some(order) { is_allowed(order, asked) }
   }
+}
+
+spec fn is_allowed(order: Order, asked: Entry) -> Bool {
+  has_an_answer(asked) and not must_stay(asked) and keeps_sides(order, references(asked.question()))
 }
 
 pub spec fn follows_orders(after: Paper, typed: Paper, drawn: [Order?]) -> Bool {
@@ -127,12 +127,22 @@ fn random_orders(typed: Paper, held: [Int], edit rng: Rng) -> List<Order?> {
 
   var drawn = List<Order?>()
   for i, asked in typed.entries {
+    invariant drawn.size == i and every done in 0..i {
+      if drawn[done] is some(earlier) { is_allowed(earlier, typed.entries[done]) }
+    }
+
     // A held question takes its draw too, so that the others come out as they would have.
-    order = if groups_of(asked) is some(peers) { Order.at_random(peers, edit rng) } else { none }
+    order = random_order(asked, edit rng)
     drawn.push(if held.has(i) { none } else { order })
   }
 
   drawn
+}
+
+fn random_order(asked: Entry, edit rng: Rng) -> Order? {
+  claim if result is some(order) { is_allowed(order, asked) }
+
+  Order.at_random(try groups_of(asked), edit rng)
 }
 
 fn Shuffle.new(typed: Paper, drawn: [Order?]) -> Shuffle {

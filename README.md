@@ -97,11 +97,14 @@ Notes have two limits:
 
 ## Its rules
 
-The proofs are about calls that return. That no text makes the page panic is only tested. All that the page draws is only tested too, from the highlights to the printed sheets and their key, and so are saving, undo and the chart.
+Three gaps are shared by the rules below.
+- **The proofs go by what the page takes your words to mean.** It tells by rules of thumb whether wording refers to options, and that's only tested. Where it's wrong, a shuffle or a printed version can change a question's meaning, and its key can be wrong, with no warning. So read over any question that mentions letters or other options, after a shuffle and in versions 2 and 3. REVIEWS.md has cases that go wrong today.
+- **All that the page draws is only tested,** from the highlights to the printed sheets and their key. So are saving, undo and the chart.
+- **The proofs don't rule out a crash or a hang.** That no text causes one is only tested.
 
 **The candidate never sees the answer key.**
 - Proved: two papers whose questions have the same numbers and wording get the same clues and guesses, wherever their stars are.
-- Proved, from the typed text: two papers that differ only in the stars around their options' labels and wording have the same questions, and so get the same guesses. A star that's typed before or after an option with some wording is such a star, and stars that option.
+- Proved, from the typed text: starring an option, or taking its star away, changes no wording and no guess, so long as the line is still read as an option. A star at either end of the line always stars that option, unless it's empty.
 - A stray star marks no answer, and may change what's read. "(*b) frog" isn't an option, though "(b) frog" is.
 
 **Every guess names its clue.**
@@ -109,28 +112,37 @@ The proofs are about calls that return. That no text makes the page panic is onl
 - Only tested: finding the clues, apart from what's proved next, and what's said about them.
 
 **Adding an option that speaks of the others never changes which option is marked for its length or its grammar.**
-- Proved, of a question that's been split into words: wherever such an option is added, each of those clues finds the same option as before, or still none. "Much longer" finds an option just when the rule above says so.
-- Only tested: which options speak of the others, and which agree with a lead-in.
+- Proved: wherever such an option is added, each of those clues finds the same option as before, or still none. "Much longer" finds an option just when the rule above says so.
+- Only tested: splitting a question into words, which options speak of the others, and which agree with a lead-in.
 
 **A shuffle keeps the right answer with its text, and updates options like "both A and C".**
-- Proved, of the new text as the page reads it again: it has the same questions, numbers, stems and headings. No option is lost or repeated, and the same one is starred. Each keeps its wording, but for the letters that were found to name others. Those now name the same options in their new places, in the same case. They stay in their order, unless the option was found to be a plain list.
-- Proved: a faulty question is left as it was, and so is one that was found to be unclear. An option that was found to depend on its place, like "None of the above", stays put, and nothing moves past it. One that the clues take to speak of the others is never shuffled as plain wording.
-- Only tested: all of that finding, which goes by rules of thumb, so read over any unusual options after a shuffle. A test on generated papers checks that every option still means what it did, after several shuffles and printing. It's also only tested that a shuffle moves anything, and that the button only lets "Both A and C" change places with options of its own kind.
-- "Vitamins A and C" isn't rewritten. A plain list like "C and A" is tidied to "A and C", but "C and neither B nor A" isn't, and nor is a list that goes on to give a reason. If it's unclear whether letters name options, as with blood groups, "Only A correct", or "a and b" under a formula, the question isn't shuffled and the page says so. Nor is it if an option picks out others by their place, as "Same as above" or "The last two" does.
+- Proved: the shuffled text has the same questions, numbers, stems and headings. No option is lost or repeated, and the same one is starred.
+- Proved: each option keeps its wording, except for letters that the page takes to name other options. Those follow their options, and stay capital or small. They keep their order too, unless the page takes the option for a plain list like "C and A".
+- Proved: a faulty question is left as it was, and so is one that the page takes to be unclear. An option that it takes to depend on its place, like "None of the above", stays put, and nothing moves past it. An option that Hunch takes to speak of the others is never shuffled as plain wording.
+- Only tested: that every option still means what it did, that a shuffle moves anything, and that the button only lets "Both A and C" change places with options of its own kind.
+
+These are the rules of thumb, and none of them is proved:
+- "Vitamins A and C" isn't rewritten. A plain list like "C and A" is tidied to "A and C", but "C and neither B nor A" isn't, and nor is a list that goes on to give a reason.
+- If it's unclear whether letters name options, as with blood groups, "Only A correct", or "a and b" under a formula, the question isn't shuffled and the page says so. Nor is it if an option picks out others by their place, as "Same as above" or "The last two" does.
 - An option is unclear too if it's nothing but two or more single letters that its question has as labels, in either case, joined by plus signs, hyphens or dashes. So "a + c" and "a-b-c" keep their question in order, even if you meant algebra. But "2a + c", "a/c" and "a + c." with a full stop are taken for algebra, so a shuffle leaves them behind if they meant options.
 - "A and C" is taken to name options, even if it means two vitamins, unless the wording casts doubt on that.
+- Letters in a stem or a heading are never updated. A stem that says "option A" keeps its question in order, but one that says "choose A" doesn't, and nor does any heading.
 
 **Each question has exactly one starred answer.** You can type anything, but a question that breaks this is flagged, isn't scored or shuffled, and stops the paper from being printed.
-- Proved: which lines are options, where their wording begins and ends, and that each of them is in just one question. A question has an answer just when it has a stem, no stray line, and two options or more, lettered in order and none empty, of which exactly one is starred, and with one star. The answer is that option. The score is out of those questions, and counts the guesses that match.
+- Proved: every line that's labeled like an option is an option of just one question, and its wording is all that follows the label, apart from spaces and stars at either end. That goes for a line like "E. coli doubles every 20 minutes." too, even after a blank line.
+- Proved: a question has an answer just when it has a stem, no stray line, and two options or more, lettered in order and none empty. Exactly one of them must be starred, with one star, and that's the answer.
+- Proved: the score is out of the questions that have an answer, and counts the guesses that match.
 - Only tested: reading a question's number, which question a line goes to, which prose is a stem, a heading or a stray line, and which fault is named.
 
 **Every version has the questions that were typed, and its key leads to their answers.**
-- Proved: all three versions exist just when every question has an answer, no star is stray and no line shows an answer. Each has every question once and in order, with its number and its whole stem. The options are as typed in version 1, and otherwise keep all that's proved of a shuffle's order and wording. The key gives the place of the starred option on that version's sheet.
+- Proved: all three versions exist just when every question has an answer, no star is stray and no line shows an answer. Each has every question once and in order, with its number and its stem.
+- Proved: version 1 has the options as typed. What's proved of a shuffle's order and wording holds for versions 2 and 3. The key gives the starred option's place in each version.
 - Only tested: that the headings are printed, each in its place, and the draft number.
 
 **In the printed versions, every option changes its letter as far as it may.**
-- Proved, of the versions that are printed: an option that was found free to change places with two others or more has three different letters. With just one other, it swaps in version 2 and is back in version 3. Any other stays, as do all of an unclear question's. So in a question that isn't unclear, and has three options or more that were all found to be plain wording, the key has three different letters.
-- Only tested: that finding, and that the orders vary from question to question, with none favored.
+- Proved: an option that may change places with two others or more has a different letter in each version. With just one other, it swaps in version 2 and is back in version 3. Any other option stays, as do all of an unclear question's.
+- Proved: a question's key has three different letters if it has three options or more, the page takes them all for plain wording, and it isn't unclear.
+- Only tested: that the orders vary from question to question, with none favored.
 
 **Print names a question just when its key has some letter twice.**
 - Proved: which questions those are.
@@ -143,7 +155,7 @@ The proofs are about calls that return. That no text makes the page panic is onl
 
 Such a line shows an answer if it begins (spaces aside) with "Answer:", "Correct answer:", "Ans:" or "Ans.", in any case, and has a letter or digit after that. So "Answer: \_\_\_" and "Answer all questions." print, but "Answer: \_\_\_ cm" doesn't.
 
-The margin says "stray star" or "answer shown", and "stray star" if both are so. Print refuses, shows the line and says how to mend it. Neither stops a question from being scored or shuffled. Anything else is wording and prints as typed, even if you meant it for an answer. That goes for the stars in `2*3`, `(a)*(b)` and `Largest? A.Mars *B.Jupiter`, and for a line like "The answer is B".
+The margin says "stray star" or "answer shown", and "stray star" if both are so. Print refuses, shows the line and says how to mend it. Neither stops a question from being scored or shuffled. Anything else is wording and prints as typed, even if you meant it for an answer. That goes for the stars in `2*3`, `(a)*(b)` and `Largest? A.Mars *B.Jupiter`, and for a line like "The answer is B" or "Answers: 1 B". An option's own line isn't searched, so `B. Mars *C. Venus` prints with its star.
 - Proved: a line is flagged just when it's as described here, and by that name, and no heading or stem line of any version is such a line.
 - Checked on every call: an option's wording, which is all of it that's printed, neither begins nor ends with a star.
 
@@ -152,15 +164,15 @@ The margin says "stray star" or "answer shown", and "stray star" if both are so.
 - Only tested: that the page draws those, the line numbers in messages, that a fix keeps the notes, and all of the moderator's copy.
 
 **A shuffle loses no note and changes none, and an option's notes stay with it.**
-- Proved, of the new text as the page reads it again: each option has the notes that were its own, word for word and in their order, and every other note is where it was. All that's proved of a shuffle above holds with notes too.
+- Proved: in the shuffled text, each option has the notes that were its own, word for word and in their order, and every other note is where it was. All that's proved of a shuffle above holds with notes too.
 
 **A note accepts only a clue to its own option, and only with the very reason that it gives.**
 - Proved: a clue is accepted just when an "Accepted:" note that belongs to its option begins with its reason. A question is left to fix just when it has a fault, or a clue to its answer that isn't accepted. The count is of the right guesses that have all of their option's clues accepted.
 - Only tested: the line that Accept adds, and which notes the margin and the moderator's copy call out of date.
 
 **A shuffle never makes an accepted clue go out of date.**
-- Checked on every call: the shuffled text is read and marked again before it's used. It's proved that this check lets through only a text in which each accepted clue is still accepted, for the same reason and on the same option.
-- Only tested: that a reason's quote doesn't depend on the order, which questions are held to pass the check, and that holding them is enough. If it weren't, the button would fail and change nothing.
+- Checked on every shuffle of a paper with an "Accepted:" note: the new text is marked again before it's used. It's proved that this check passes only if each accepted clue is still accepted, for the same reason and on the same option.
+- Only tested: that a reason's quote doesn't depend on the order, which questions are kept in order so that the check passes, and that keeping them is enough. If it weren't, the button would fail and change nothing.
 
 ## The code
 

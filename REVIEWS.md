@@ -4,7 +4,7 @@
 
 I used the served page in Chromium. In the papers below, " / " is a line break, and " // " is a blank line.
 
-I tried about 60 awkward papers, and read all three versions and the key of those that print. On 120 generated papers, I accepted every clue, shuffled four times and printed: no star or note left its option, no clue went out of date, each key led to the same answer, and Print named the right questions. I also tried an accepted "Only B", Undo after New and after typing over accents and emoji, two tabs, a killed browser, and a phone's screen. A file with Windows line ends opens, and Latin-1 and UTF-16 are refused. With 1,000 questions, a shuffle took 2 seconds and a keystroke half a second. A 300-question key prints all of its rows. I saw no proved rule broken, and no panic.
+I tried about 60 awkward papers, and read all three versions and the key of those that print. On 120 generated papers, I accepted every clue, shuffled four times and printed: each answer kept its star and its note, no clue went out of date, each key led to the same answer, and Print named the right questions. I also tried an accepted "Only B", Undo after New and after typing over accents and emoji, two tabs, a killed browser, and a phone's screen. A file with Windows line ends opens, and Latin-1 and UTF-16 are refused. With 1,000 questions, a shuffle took 2 seconds and a keystroke half a second. A 300-question key prints all of its rows. I saw no proved rule broken, and no panic.
 
 ### Bugs
 

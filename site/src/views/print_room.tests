@@ -331,3 +331,34 @@ fn moved_versions(tab: test_tabs.BrowserTab) -> List<Text> {
     tab.texts(css(".printed"))
   })
 }
+
+fn every_sheet(tab: test_tabs.BrowserTab) -> List<Text> {
+  tab.click("Print")
+  ["Version 1", "Version 2", "Version 3", "Key"].flat_map(sheet => {
+    tab.click(sheet)
+    tab.texts(css(".printed"))
+  })
+}
+
+test "a note on an empty line, a blank line or a last space leaves the sample's sheets alone" {
+  set_time_limit(120s)
+  tab = open_tab("/")
+  text = tab.value("Your paper")
+  before = every_sheet(tab)
+  draft = draft_number(tab)
+  for edited in [
+    text + "Explanation: 10% is 24 and 5% is 12.",
+    text.replace("\n\n2. ", "\nPrivate: check\n2. "),
+    text.replace("\n\n2. ", "\n\n\n2. "),
+    text.replace("D. 40", "D. 40 "),
+  ] {
+    tab.click("Write")
+    paste_over(tab, edited)
+    expect edited != text and every_sheet(tab) == before
+  }
+
+  tab.click("Write")
+  paste_over(tab, text.replace("240", "260"))
+  tab.click("Print")
+  expect draft_number(tab) != draft
+}

@@ -58,7 +58,7 @@ The clues are rules of thumb for English. They match words and not meanings, so 
 
 ## The printed versions
 
-Version 1 is in your order. The other two are drawn question by question, so no one table turns a neighbor's letters into yours, and the same paper always gives the same versions.
+Version 1 is in your order. The other two are drawn question by question, so no one table turns a neighbor's letters into yours, and the same paper always gives the same versions. Notes, blank lines and spaces at either end of a line make no difference to the orders, the keys or the draft number, while the same questions and headings are read. That goes for an indent too, though it's printed. Any other edit draws them afresh.
 
 - With three options or more, each option, right or wrong, has a different letter in each version.
 - With two, version 2 swaps them, and version 3 is as typed.

@@ -101,7 +101,7 @@ spec fn is_spoiler(line: [u8]) -> Bool {
 // This is printed on each sheet, so that a key from another draft can be told apart. It goes by the
 // versions too, since a later release of the page may shuffle the same text in another way.
 pub fn draft_number(typed: Paper, versions: [Version]) -> Int {
-  var all = typed.typed()
+  var all = typed.content().join("\n")
   for block in versions.flat_map(printed => printed.blocks) {
     if block is :question(_, _, options) { all.add(options.join("\n")) }
   }
@@ -177,7 +177,7 @@ pub fn version(typed: Paper, number: Int) -> Version? {
 }
 
 fn orders_in(typed: Paper, number: Int) -> List<Order?> {
-  orders = orders_for(typed, checksum(typed.typed()))
+  orders = orders_for(typed, checksum(typed.content().join("\n")))
   if number == 2 { orders.second } else { orders.third }
 }
 

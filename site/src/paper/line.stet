@@ -35,6 +35,12 @@ pub fn Line.star_count(self) -> Int {
 
 pub fn Line.typed(self) -> Text { @lead + @wording + @tail }
 
+// The line without the spaces at either end.
+pub fn Line.trimmed(self) -> Text {
+  typed = @typed()
+  split_end(split_start(typed, is_blank).1, is_blank).0
+}
+
 // Why this line can't be printed as it was typed.
 pub fn Line.spoiler(self) -> Spoiler? {
   spec line = chars_of(@lead + @wording + @tail)

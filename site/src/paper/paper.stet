@@ -84,6 +84,11 @@ fn read_line(typed: Str) -> Line {
 // This has no notes.
 pub fn Paper.typed(self) -> Text { typed_out(@lines) }
 
+// What the paper says, however it's laid out.
+pub fn Paper.content(self) -> List<Text> {
+  @lines.filter(line => line.role != :blank).map(line => line.trimmed())
+}
+
 pub fn typed_out(lines: [Line]) -> Text {
   claim every paper: Paper {
     if are_as_read(lines) and paper.is_read_from(result) { paper.lines == lines }

@@ -77,8 +77,9 @@ view Sheets(versions: [Version]) {
       <Icon name={icons.printer}/>"Print this sheet"
     </button>
     <p>
-      "Version 1 is in your order, and the others are shuffled. Any edit, except to a note, "
-      "shuffles them afresh, so check that your key has the same draft number as your papers."
+      "Version 1 is in your order, and the others are shuffled. Any edit to a question or a "
+      "heading shuffles them afresh, so check that your key has the same draft number as your "
+      "papers. Notes, blank lines and spaces at the ends of lines don't count."
       if desk.typed.name_all(shuffle.is_unclear) is some(names) { " {shuffle.why_unmoved(names)}" }
     </p>
     if printout.copying_warning(desk.typed, versions) is some(warning) {

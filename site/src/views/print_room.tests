@@ -362,3 +362,18 @@ test "a note on an empty line, a blank line or a last space leaves the sample's 
   tab.click("Print")
   expect draft_number(tab) != draft
 }
+
+test "the page names the questions that a stem or a heading keeps in order" {
+  tab = open_tab("/")
+  foods = "A. Rice / *B. Kiwi / C. Ham"
+  kept = lines_of("2. If none, choose A. / {foods} // Mark (c) if in doubt. // 3. Why? / {foods}")
+  paste_over(tab, lines_of("1. Which? / {foods} // {kept}"))
+  tab.click("Shuffle options")
+  expect tab.value("Your paper").ends_with(kept)
+  expect tab.has_text(css(".toast"), "Questions 2 and 3 kept the order that you typed")
+
+  tab.click("Print")
+  expect tab.has_text(css(".controls"), "Questions 2 and 3 kept the order that you typed")
+  tab.click("Key")
+  expect tab.texts(css("tbody tr > *"))[4..] == ["2", "B", "B", "B", "3", "B", "B", "B"]
+}

@@ -1,7 +1,7 @@
 // Which questions keep their order, judged by the printed versions and by the shuffled text.
 import ./helpers { lines_of, shuffled }
 import ./paper/paper { Paper }
-import ./paper/question { Wording }
+import ./paper/question { Wording, letter }
 import ./printout { Version, version }
 
 // A question that's kept is as typed in every version and shuffle. One that moves has three letters
@@ -64,4 +64,137 @@ test "a heading that says which letter to choose keeps every question below it i
   for heading in ["Section A: choose A, B or C.", "Choose a word.", "Private: choose option A"] {
     expect under_heading(heading) == [:moves, :moves, :moves]
   }
+}
+
+type Count = Int where 3 <= it <= 8
+type Style = capital | quoted | bracketed | small_bracketed
+type Label { option: u8, style: Style }
+
+fn Label.index(self) -> Int { @option % 8 }
+
+fn Label.typed(self) -> Text {
+  match @style {
+    :capital => letter(@index())
+    :quoted => "“{letter(@index())}”"
+    :bracketed => "({letter(@index())})"
+    :small_bracketed => "({letter(@index()).lower_ascii()})"
+  }
+}
+
+fn alloys(count: Int) -> Text {
+  "*" + List.filled_by(count, i => "{letter(i)}. Alloy {i}").join(" / ")
+}
+
+// The % is a label.
+const stems: List<Text> = [
+  "If it is right, choose %.",
+  "Which has vitamin % in it?",
+  "Is it %, or not?",
+  "% is the midpoint. Where is it?",
+  "Read this. % and the rest are parts of it.",
+  "Which is it? %",
+  "If it is right, choose / % for your answer.",
+  "Look. // Then mark % now.",
+  "Which hold? / 1. Ice floats / 2. Car\u{a0}% stops",
+  "At 90° % turns. Why?",
+]
+
+test "wherever a stem has a label, its question is kept just if that label is its own" (
+  count: Count,
+  label: Label,
+) {
+  for stem in stems {
+    expect fates("1. {stem.replace("%", label.typed())} / {alloys(count)}")
+      == [if label.index() < count { :kept } else { :moves }]
+  }
+}
+
+test "however a sentence or a quotation opens with “A”, that's no label" {
+  before = each(
+    "",
+    "Look. ",
+    "Why? ",
+    "Look!\u{a0}",
+    "Complete: ",
+    "“Stop.” ",
+    "Look… ",
+    "Read this / ",
+    "Mend “",
+    "Mend \"",
+    "Mend ‘",
+    "Mend '",
+    "Look. (",
+    "(2 marks) ",
+    "Which? / (i) ",
+    "• ",
+    "Which? / 1. Ice floats / 2. ",
+  )
+  for noun in ["cook wants it", "____ is a fruit", "5 kg mass", "“good” one", "plus sign"] {
+    expect fates("1. {before}A {noun} / {alloys(8)}") == [:moves]
+  }
+}
+
+test "nor is a small letter, a temperature or part of a word" {
+  stem = each("Is a b or c?", "Is 4°C or 40 °F cold?", "Has DNA B12?", "Is (ab) Éa CO2?")
+  expect fates("1. {stem} / {alloys(8)}") == [:moves]
+}
+
+type Verb = choose | select | mark | option | choice
+type Casing = small | title | capitals
+
+type Part =
+  | question(Count)
+  | instruction(Verb, Casing, Label, ending: u8)
+  | list(Verb, Style, link: u8)
+  | remark(u8)
+
+const endings: List<Text> = [
+  "",
+  ".",
+  " if it's right.",
+  " to agree.",
+  ", or B if it's wrong.",
+  " or a better one.",
+  ". B is for the rest.",
+]
+
+const links: List<Text> = [", ", " or ", " to ", " TO ", " and ", "–", " - ", "/", " through "]
+
+const remarks: List<Text> = [
+  "Section A", "Choose a word.", "Make your choice. A pen may be used.", "Remark B", "Marks: B",
+  "Multiple choice: A short test", "Passage (1 mark) A cook wants it.", "Why: choose A",
+]
+
+fn Part.typed(self) -> Text {
+  match self {
+    :question(count) => "Which? / {alloys(count)}"
+    :instruction(verb, casing, label, ending) => {
+      word = match casing {
+        :small => Text(verb.name)
+        :title => verb.name[..1].upper_ascii() + verb.name[1..]
+        :capitals => verb.name.upper_ascii()
+      }
+
+      "Now {word} {label.typed()}{endings[ending % endings.size]}"
+    }
+    :list(verb, style, link) => {
+      (first, last) = (Label { option: 0, style }.typed(), Label { option: 3, style }.typed())
+      "Now {verb.name} {first}{links[link % links.size]}{last}."
+    }
+    :remark(remark) => remarks[remark % remarks.size]
+  }
+}
+
+test "a question is kept just if some heading above it says to choose one of its own labels" (
+  drawn: List<Part>,
+) {
+  parts = drawn.first_items(10) + [Part.question(4)]
+  var expected = List<Fate>()
+  for i, part in parts {
+    :question(count) = part else continue
+    is_named = parts[..i].any(it => it is :instruction(_, _, label, _) and label.index() < count)
+    expected.push(if is_named { :kept } else { :moves })
+  }
+
+  expect fates(parts.map(part => part.typed()).join(" // ")) == expected
 }

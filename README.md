@@ -65,6 +65,13 @@ Version 1 is in your order. The other two are drawn question by question, so no 
 - Where a shuffle's rules limit an option's moves, the same goes for each set of options that may change places. So the two options above "None of the above" swap in version 2 alone, and an option that has no other to change with keeps its letter.
 - Above the sheets, Print names each question whose key has some letter twice. It says nothing if there's none, and this is never printed.
 
+## Questions that keep their order
+
+Where wording may depend on the order of the options, the question is left just as you typed it, in all three versions and by **Shuffle options**. Both name it. That's so if it's unclear whether an option's letters name others, and in these cases:
+
+- **Its stem has one of its own labels,** as a capital standing alone or in parentheses in either case, or says something like "option b". "°C", "°F" and the word "A" that opens a sentence or a quotation don't count. A sentence may open a line or follow a colon, but the A of "A is" or "A and" is a letter.
+- **A heading anywhere above it** has such a label straight after "choose", "select", "mark", "option" or "choice", in any case and on the same line. A letter that opens a list, like "A, B or C" or "A to D", doesn't count.
+
 ## Notes
 
     1. A frog is an
@@ -126,7 +133,7 @@ These are the rules of thumb, and none of them is proved:
 - If it's unclear whether letters name options, as with blood groups, "Only A correct", or "a and b" under a formula, the question isn't shuffled and the page says so. Nor is it if an option picks out others by their place, as "Same as above" or "The last two" does.
 - An option is unclear too if it's nothing but two or more single letters that its question has as labels, in either case, joined by plus signs, hyphens or dashes. So "a + c" and "a-b-c" keep their question in order, even if you meant algebra. But "2a + c", "a/c" and "a + c." with a full stop are taken for algebra, so a shuffle leaves them behind if they meant options.
 - "A and C" is taken to name options, even if it means two vitamins, unless the wording casts doubt on that.
-- Letters in a stem or a heading are never updated. A stem that says "option A" keeps its question in order, but one that says "choose A" doesn't, and nor does any heading.
+- Letters in a stem or a heading are never updated, so they keep questions in order, as "Questions that keep their order" says.
 
 **Each question has exactly one starred answer.** You can type anything, but a question that breaks this is flagged, isn't scored or shuffled, and stops the paper from being printed.
 - Proved: every line that's labeled like an option is an option of just one question, and its wording is all that follows the label, apart from spaces and stars at either end. That goes for a line like "E. coli doubles every 20 minutes." too, even after a blank line.

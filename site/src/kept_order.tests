@@ -93,7 +93,6 @@ const stems: List<Text> = [
   "% is the midpoint. Where is it?",
   "Read this. % and the rest are parts of it.",
   "Which is it? %",
-  "If it is right, choose / % for your answer.",
   "Look. // Then mark % now.",
   "Which hold? / 1. Ice floats / 2. Car\u{a0}% stops",
   "At 90° % turns. Why?",
@@ -107,6 +106,11 @@ test "wherever a stem has a label, its question is kept just if that label is it
     expect fates("1. {stem.replace("%", label.typed())} / {alloys(count)}")
       == [if label.index() < count { :kept } else { :moves }]
   }
+}
+
+// This isn't among the stems above, since a line that opens with "(a)" is an option.
+test "a line break after “choose” opens no sentence" {
+  expect fates("1. If it is right, choose / A for your answer. / {foods}") == [:kept]
 }
 
 test "however a sentence or a quotation opens with “A”, that's no label" {

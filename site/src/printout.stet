@@ -188,7 +188,7 @@ pub proof fn options_change_letters(typed: Paper, second: Version, third: Versio
   claim every i, asked in typed.entries {
     any one: Order? {
       any two: Order? {
-        are_steps(one, two, asked)
+        are_steps(one, two, typed, i)
           and second.is_in_order(i, asked, one)
           and third.is_in_order(i, asked, two)
       }
@@ -197,7 +197,7 @@ pub proof fn options_change_letters(typed: Paper, second: Version, third: Versio
 
   // Copying a neighbor who's right earns nothing, in a question of three plain options or more.
   claim every i, asked in typed.entries {
-    if must_stay(asked) returns false and references(asked.question()) returns referring {
+    if not must_stay(typed, i) and references(asked.question()) returns referring {
       if are_many_and_plain(referring) {
         are_three_letters(asked, second.answers[i], third.answers[i])
       }
@@ -205,19 +205,19 @@ pub proof fn options_change_letters(typed: Paper, second: Version, third: Versio
   }
 
   prove every i, asked in typed.entries {
-    are_steps(orders_in(typed, 2)[i], orders_in(typed, 3)[i], asked)
+    are_steps(orders_in(typed, 2)[i], orders_in(typed, 3)[i], typed, i)
       and second.is_in_order(i, asked, orders_in(typed, 2)[i])
       and third.is_in_order(i, asked, orders_in(typed, 3)[i])
   }
 
   prove every i, asked in typed.entries {
-    if must_stay(asked) returns false and references(asked.question()) returns referring {
+    if not must_stay(typed, i) and references(asked.question()) returns referring {
       if are_many_and_plain(referring) {
         are_three_letters(asked, second.answers[i], third.answers[i])
       }
     }
   } by {
-    if must_stay(asked) returns false and references(asked.question()) returns referring {
+    if not must_stay(typed, i) and references(asked.question()) returns referring {
       if are_many_and_plain(referring)
           and orders_in(typed, 2)[i] is some(one)
           and orders_in(typed, 3)[i] is some(two) {

@@ -1,6 +1,6 @@
 // Finds the questions in what the writer typed. Any other lines are headings or instructions,
 // apart from her notes, which are left out.
-import ./entry { Entry, has_same_outline, has_same_wording }
+import ./entry { Entry, Row, has_same_outline, has_same_wording }
 import ./line { Line, Role, chars_of_line, has_one_reading, stars_change_no_wording }
 import ./note { is_no_option, is_note, kind_of }
 import ./outline { outlines_of }
@@ -109,6 +109,17 @@ pub fn typed_out(lines: [Line]) -> Text {
 
 // Faulty questions are included, since leaving one out would tell the candidate about its stars.
 pub fn Paper.questions(self) -> List<Question> { @entries.map(entry => entry.question()) }
+
+// The headings between a question and the one before it. With an index that's one past the last
+// question's, these are the ones at the end.
+pub fn Paper.headings_above(self, question: Int) -> List<Row> {
+  start = if @entries.get(question - 1) is some(before) { before.last_line() + 1 } else { 0 }
+  end = @entries.get(question)?.first_line() else @lines.size
+  List
+    .filled_by(end - start, i => start + i)
+    .filter(at => @lines[at].role == :prose)
+    .map(at => Row { at, line: @lines[at] })
+}
 
 pub fn Paper.has_spoiler(self) -> Bool { @lines.any(line => line.spoiler() is not none) }
 

@@ -65,6 +65,9 @@ pub fn Phrase.word(self, i: Int) -> Str {
   if 0 <= i < @words.size { @words[i].text } else { "" }
 }
 
+// The option that a word would name, if it were a letter.
+pub fn Phrase.option_at(self, i: Int) -> Int? { option_of(try @words.get(i), @text) }
+
 // What lies between a word and the next.
 pub fn Phrase.gap_after(self, i: Int) -> Str? {
   @text[(try @words.get(i)).end..(try @words.get(i + 1)).start]

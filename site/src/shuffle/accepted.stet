@@ -8,7 +8,7 @@ import ../paper/paper { Paper }
 import ../paper/references { references }
 import ./order { Order }
 import ./shuffle {
-  Shuffled, are_orders_with_notes, is_shuffle_with_notes, must_stay, shuffled_with_notes,
+  Shuffled, are_orders_with_notes, groups_in, is_shuffle_with_notes, shuffled_with_notes,
 }
 
 // `held` has the indexes of the questions that were left in order for the sake of a clue.
@@ -79,11 +79,11 @@ fn lost_clues(written: Manuscript, moved: Shuffled) -> List<Clue> {
 // Of the questions whose letters may still be rewritten, those that a lost clue marks. If there are
 // none, then new letters elsewhere gave the clue a rival, and it could be any of them.
 fn to_blame(typed: Paper, lost: [Clue], held: [Int]) -> List<Int> {
+  grouped = groups_in(typed)
   lettered = List.filled_by(typed.entries.size, i => Int(i)).filter(i => {
-    asked = typed.entries[i]
     not held.has(i)
-      and references(asked.question()).any(it => it is :by_letter(_))
-      and not must_stay(asked)
+      and grouped[i] is not none
+      and references(typed.entries[i].question()).any(it => it is :by_letter(_))
   })
 
   if lettered.is_empty() { panic("a shuffle that rewrites no letter changes no clue") }

@@ -5,8 +5,8 @@ import ../paper/entry { Entry, is_answer_among }
 import ../paper/line { Line }
 import ../paper/manuscript { Manuscript }
 import ../paper/paper { Paper, are_as_read, roles_settle_the_outline, typed_out }
-import ../paper/phrase { Phrase }
 import ../paper/references { Reference, references }
+import ./doubt { has_doubt, is_unclear, named_above }
 import ./order { Order }
 import ./own_notes { moved_notes }
 import ./promise {
@@ -26,13 +26,14 @@ pub data Shuffled { text: Text, orders: List<Order> }
 
 // Only a question that may move has an order, and that keeps "None of the above" in its place.
 pub spec fn are_allowed(drawn: [Order?], typed: Paper) -> Bool {
-  drawn.size == typed.entries.size and every i, asked in typed.entries {
-    if drawn[i] is some(order) { is_allowed(order, asked) }
+  drawn.size == typed.entries.size and every i, wanted in drawn {
+    if wanted is some(order) { is_allowed(order, typed, i) }
   }
 }
 
-spec fn is_allowed(order: Order, asked: Entry) -> Bool {
-  has_an_answer(asked) and not must_stay(asked) and keeps_sides(order, references(asked.question()))
+spec fn is_allowed(order: Order, typed: Paper, question: Int) -> Bool {
+  asked = typed.entries.get(question) else return false
+  not must_stay(typed, question) and keeps_sides(order, references(asked.question()))
 }
 
 pub spec fn follows_orders(after: Paper, typed: Paper, drawn: [Order?]) -> Bool {
@@ -48,7 +49,7 @@ pub fn reordered(typed: Paper, drawn: [Order?]) -> Text {
   // This is about the new text as the page will read it.
   claim if Paper.read(result) returns after {
     is_shuffle_of(after, typed) and every i, asked in typed.entries {
-      if must_stay(asked) { after.entries[i] == asked }
+      if must_stay(typed, i) { after.entries[i] == asked }
     }
   }
 
@@ -61,7 +62,7 @@ pub fn reordered(typed: Paper, drawn: [Order?]) -> Text {
       is_shuffle_of(after, typed)
         and follows_orders(after, typed, drawn)
         and every i, asked in typed.entries {
-          if must_stay(asked) { after.entries[i] == asked }
+          if must_stay(typed, i) { after.entries[i] == asked }
         }
     }
   } by {
@@ -76,7 +77,7 @@ pub spec fn is_shuffle_with_notes(after: Manuscript, before: Manuscript) -> Bool
   is_shuffle_of(after.paper, before.paper)
     and carries_notes(after, before)
     and every i, asked in before.paper.entries {
-      if must_stay(asked) { after.paper.entries[i] == asked }
+      if must_stay(before.paper, i) { after.paper.entries[i] == asked }
     }
 }
 
@@ -113,36 +114,45 @@ pub fn shuffled_with_notes(written: Manuscript, seed: Int, held: [Int] = []) -> 
 fn Shuffle.at_random(typed: Paper, seed: Int, held: [Int]) -> Shuffle {
   claim are_shuffled(result.lines, typed) and are_orders_of(result.orders, result.lines, typed)
 
-  var rng = random.new(seed), moved = Shuffle(typed, random_orders(typed, held, edit rng))
+  grouped = groups_in(typed)
+  var rng = random.new(seed), moved = Shuffle(typed, random_orders(grouped, held, edit rng))
   for _ in 1..most_tries {
     if moved.lines != typed.lines { break }
-    moved = Shuffle(typed, random_orders(typed, held, edit rng))
+    moved = Shuffle(typed, random_orders(grouped, held, edit rng))
   }
 
   moved
 }
 
-fn random_orders(typed: Paper, held: [Int], edit rng: Rng) -> List<Order?> {
-  claim are_allowed(result, typed)
+fn random_orders(grouped: [List<Int>?], held: [Int], edit rng: Rng) -> List<Order?> {
+  claim every typed: Paper {
+    if are_groups_in(grouped, typed) { are_allowed(result, typed) }
+  }
 
   var drawn = List<Order?>()
-  for i, asked in typed.entries {
+  for i, found in grouped {
     invariant drawn.size == i and every done in 0..i {
-      if drawn[done] is some(earlier) { is_allowed(earlier, typed.entries[done]) }
+      if drawn[done] is some(earlier) { stays_in_groups(earlier, grouped[done]) }
     }
 
     // A held question takes its draw too, so that the others come out as they would have.
-    order = random_order(asked, edit rng)
+    order = random_order(found, edit rng)
     drawn.push(if held.has(i) { none } else { order })
   }
 
   drawn
 }
 
-fn random_order(asked: Entry, edit rng: Rng) -> Order? {
-  claim if result is some(order) { is_allowed(order, asked) }
+fn random_order(found: List<Int>?, edit rng: Rng) -> Order? {
+  claim if result is some(order) { stays_in_groups(order, found) }
 
-  Order.at_random(try groups_of(asked), edit rng)
+  Order.at_random(try found, edit rng)
+}
+
+spec fn stays_in_groups(order: Order, found: List<Int>?) -> Bool {
+  each_group = found else return false
+  order.places.size == each_group.size
+    and every i, place in order.places { each_group[place] == each_group[i] }
 }
 
 fn Shuffle.new(typed: Paper, drawn: [Order?]) -> Shuffle {
@@ -155,7 +165,7 @@ fn Shuffle.new(typed: Paper, drawn: [Order?]) -> Shuffle {
   var lines = copy typed.lines, orders = List<Order>()
   for i, asked in typed.entries {
     invariant differ_in_options(lines, typed.lines)
-    invariant every done in 0..i { is_shuffled_in(lines, typed.entries[done]) }
+    invariant every done in 0..i { is_shuffled_in(lines, typed, done) }
     invariant orders.size == i and every done in 0..i {
       is_moved_by(orders[done], typed.entries[done], options_in(lines, typed.entries[done]))
     }
@@ -192,17 +202,21 @@ fn put_options(edit lines: List<Line>, asked: Entry, options: [Line]) {
   for i, option in options { lines[asked.options[i].at] = option }
 }
 
-pub fn must_stay(asked: Entry) -> Bool {
-  claim result == (not has_an_answer(asked) or is_unclear(asked))
-
-  asked.key() is :faulty(_) or is_unclear(asked)
+pub spec fn must_stay(typed: Paper, question: Int) -> Bool {
+  asked = typed.entries.get(question) else return false
+  not has_an_answer(asked) or is_unclear(typed, question)
 }
 
-// Such a question isn't shuffled, since that might change its meaning.
-pub fn is_unclear(asked: Entry) -> Bool { has_doubt(asked, references(asked.question())) }
+// The indexes of the questions that keep their order, though they have no fault.
+pub fn unclear_questions(typed: Paper) -> List<Int> {
+  claim every i, asked in typed.entries {
+    result.has(i) == (has_an_answer(asked) and must_stay(typed, i))
+  }
 
-fn has_doubt(asked: Entry, referring: [Reference]) -> Bool {
-  referring.has(:unclear) or asked.stem.any(row => Phrase(row.line.wording).says_option())
+  grouped = groups_in(typed)
+  List
+    .filled_by(grouped.size, i => Int(i))
+    .filter(i => { grouped[i] is none and typed.entries[i].key() is :answer(_) })
 }
 
 pub fn why_unmoved(questions: Str) -> Text {
@@ -244,8 +258,23 @@ fn reordered_options(asked: Entry, order: Order) -> List<Line> {
 }
 
 // Options may only change places within a group. A question that has to keep its order has none.
-pub fn groups_of(asked: Entry) -> List<Int>? {
-  claim (result is none) == must_stay(asked)
+pub fn groups_in(typed: Paper) -> List<List<Int>?> {
+  claim are_groups_in(result, typed)
+
+  named = named_above(typed)
+  List.filled_by(named.size, i => if named[i] { none } else { groups_of(typed.entries[i]) })
+}
+
+pub spec fn are_groups_in(grouped: [List<Int>?], typed: Paper) -> Bool {
+  grouped.size == typed.entries.size and every i, asked in typed.entries {
+    (grouped[i] is none) == must_stay(typed, i)
+      and if grouped[i] is some(found) { are_groups_of(found, references(asked.question())) }
+  }
+}
+
+fn groups_of(asked: Entry) -> List<Int>? {
+  claim (result is none)
+    == (not has_an_answer(asked) or has_doubt(asked, references(asked.question())))
   claim if result is some(found) { are_groups_of(found, references(asked.question())) }
 
   if asked.key() is :faulty(_) { return none }

@@ -146,7 +146,7 @@ test "a question keeps its order if an option is just its labels, however they'r
   })
 
   typed = Paper.read("1. Which?\n{options.join("\n")}")
-  expect shuffled(typed, seed) == typed.typed() and is_unclear(typed.entries[0])
+  expect shuffled(typed, seed) == typed.typed() and unclear_questions(typed) == [0]
 }
 
 type Metal = Int where 0 <= it < 4

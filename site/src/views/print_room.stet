@@ -59,6 +59,7 @@ view Faults(on.mend: Int) {
 
 view Sheets(versions: [Version]) {
   var sheet = Sheet.version(1)
+  live unclear = desk.typed.name_each(shuffle.unclear_questions(desk.typed))
   live code = printout.draft_number(desk.typed, versions).zero_pad(6)
 
   <div class="controls">
@@ -80,7 +81,7 @@ view Sheets(versions: [Version]) {
       "Version 1 is in your order, and the others are shuffled. Any edit to a question or a "
       "heading shuffles them afresh, so check that your key has the same draft number as your "
       "papers. Notes, blank lines and spaces at the ends of lines don't count."
-      if desk.typed.name_all(shuffle.is_unclear) is some(names) { " {shuffle.why_unmoved(names)}" }
+      if @unclear is some(names) { " {shuffle.why_unmoved(names)}" }
     </p>
     if printout.copying_warning(desk.typed, versions) is some(warning) {
       <p class="copying">{warning}</p>

@@ -3,7 +3,7 @@ import widgets/toasts
 import ../desk
 import ../paper/paper { Paper }
 import ../shuffle/accepted { shuffle_keeping_accepted, why_held }
-import ../shuffle/shuffle { is_unclear }
+import ../shuffle/shuffle { unclear_questions }
 
 pub view Toolbar() {
   <div class="toolbar">
@@ -56,7 +56,7 @@ fn shuffle_options() {
 // A sentence for each reason that some questions can't be shuffled.
 fn unshuffled(typed: Paper, held: [Int]) -> List<Text> {
   faulty = typed.name_all(asked => asked.key() is :faulty(_))
-  unclear = typed.name_all(asked => asked.key() is :answer(_) and is_unclear(asked))
+  unclear = typed.name_each(unclear_questions(typed))
   var sentences = List<Text>()
   if faulty is some(names) { sentences.push("{names} must be mended first.") }
   if unclear is some(names) { sentences.push(shuffle.why_unmoved(names)) }

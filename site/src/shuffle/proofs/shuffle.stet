@@ -3,7 +3,7 @@ part of shuffle
 // These say what's true of the new lines, before they're typed out and read again.
 spec fn are_shuffled(lines: [Line], typed: Paper) -> Bool {
   differ_in_options(lines, typed.lines)
-    and every asked in typed.entries { is_shuffled_in(lines, asked) }
+    and every i in 0..typed.entries.size { is_shuffled_in(lines, typed, i) }
 }
 
 spec fn differ_in_options(lines: [Line], typed: [Line]) -> Bool {
@@ -20,11 +20,10 @@ spec fn is_unmoved_in(lines: [Line], asked: Entry) -> Bool {
   options_in(lines, asked) == asked.option_lines()
 }
 
-spec fn is_shuffled_in(lines: [Line], asked: Entry) -> Bool {
+spec fn is_shuffled_in(lines: [Line], typed: Paper, question: Int) -> Bool {
+  asked = typed.entries.get(question) else return false
   is_unmoved_in(lines, asked)
-    or (not must_stay(asked)
-      and has_an_answer(asked)
-      and are_reordered(options_in(lines, asked), asked))
+    or (not must_stay(typed, question) and are_reordered(options_in(lines, asked), asked))
 }
 
 spec fn are_reordered(options: [Line], asked: Entry) -> Bool {
@@ -38,7 +37,7 @@ proof fn reads_as_a_shuffle(after: Paper, typed: Paper) {
   require are_shuffled(after.lines, typed)
   claim is_shuffle_of(after, typed)
   claim every i, asked in typed.entries {
-    if must_stay(asked) { after.entries[i] == asked }
+    if must_stay(typed, i) { after.entries[i] == asked }
   }
 
   roles_settle_the_outline(after, typed)

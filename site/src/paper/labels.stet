@@ -1,0 +1,104 @@
+// Finds the labels of options in stems and headings, as in "choose A". A shuffle never rewrites
+// those lines, so it has to leave such options where they are.
+import unicode
+import ../language/characters { is_blank }
+import ../language/words { word_set }
+import ./phrase { Phrase }
+import ./question { Question }
+
+const choosing_words = word_set("choose select mark option choice")
+const listing_words = word_set("and or through thru to")
+
+// "A is the midpoint" opens with a letter, and not with the word "A".
+const only_after_a_letter = word_set("and if is nor or")
+
+pub fn stem_names_an_option(asked: Question) -> Bool {
+  var is_mid_sentence = false
+  for wording in asked.stem {
+    line = Phrase(wording)
+    if line.says_option() { return true }
+    for i in 0..line.words.size {
+      option = label_at(line, i, is_mid_sentence) else continue
+      if option < asked.options.size { return true }
+    }
+
+    // A line that's broken after "choose" goes on in the next.
+    is_mid_sentence =
+      line.words.last() is some(last) and last.end == wording.size and choosing_words.has(last.text)
+  }
+
+  false
+}
+
+// The options that a heading tells candidates to choose.
+pub fn chosen_in(heading: Str) -> List<Int> {
+  line = Phrase(heading)
+  var chosen = List<Int>()
+  for i in 1..line.words.size {
+    if not choosing_words.has(line.word(i - 1)) { continue }
+    option = label_at(line, i) else continue
+    is_straight_after = line.gap_after(i - 1) is some(gap) and gap.chars.all(leads_to_a_label)
+    if is_straight_after and not opens_list(line, i) { chosen.push(option) }
+  }
+
+  chosen
+}
+
+fn leads_to_a_label(character: Char) -> Bool {
+  is_blank(character) or is_opening_quote(character) or character is ':' | '(' | '['
+}
+
+// The option that a word names, if it's a capital standing alone or a letter in parentheses.
+fn label_at(line: Phrase, i: Int, is_mid_sentence: Bool = false) -> Int? {
+  word = try line.words.get(i)
+  option = try line.option_at(i)
+  (before, after) = (line.text[..word.start], line.text[word.end..])
+  if before.ends_with("(") and after.starts_with(")") { return option }
+  if not word.is_capitalized or (before.ends_with("°") and word.text[..] is "c" | "f") {
+    return none
+  }
+
+  is_opening = if i == 0 { not is_mid_sentence } else { opens_sentence(line, i) }
+  if is_opening and may_be_article(line, i) { none } else { option }
+}
+
+// Or a quotation. The word isn't its line's first.
+fn opens_sentence(line: Phrase, i: Int) -> Bool {
+  gap = line.gap_after(i - 1) else panic("there's a word on each side")
+
+  // As in "(ii) A frog" or "(2 marks) A frog".
+  is_after_tag = i <= 2 and gap.has(')')
+  is_after_tag
+    or gap.chars.any(it => it is '.' | '?' | '!' | ':' | '…')
+    or (characters.split_last(gap) is some((_, last)) and is_opening_quote(last))
+}
+
+fn may_be_article(line: Phrase, i: Int) -> Bool {
+  after = line.text[line.words[i].end..]
+  is_next_to_word = line.gap_after(i) is some(gap) and gap.chars.all(is_blank)
+  line.word(i) == "a"
+    and after.chars.first() is some(next)
+    and is_blank(next)
+    and not (is_next_to_word and only_after_a_letter.has(line.word(i + 1)))
+}
+
+// As the A of "A, B or C", "(a) to (d)" or "A–D" does.
+fn opens_list(line: Phrase, i: Int) -> Bool {
+  gap = line.gap_after(i) else return false
+  marks = gap.chars.list().filter(it => not is_blank(it) and not is_around_a_label(it))
+  if listing_words.has(line.word(i + 1)) {
+    marks.is_empty() and label_at(line, i + 2) is not none
+  } else {
+    marks.all(is_list_mark) and label_at(line, i + 1) is not none
+  }
+}
+
+fn is_list_mark(character: Char) -> Bool {
+  character is ',' | '/' | '&' or unicode.category(character) == :dash_punctuation
+}
+
+fn is_around_a_label(character: Char) -> Bool {
+  is_opening_quote(character) or character is '”' | '’' | '»' | '(' | ')' | '[' | ']'
+}
+
+fn is_opening_quote(character: Char) -> Bool { character is '"' | '\'' | '“' | '‘' | '«' | '„' }

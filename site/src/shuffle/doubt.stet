@@ -1,0 +1,42 @@
+// Finds the questions whose wording may depend on the order of their options. Those aren't
+// shuffled, since that might change their meaning.
+import ../paper/entry { Entry }
+import ../paper/labels { chosen_in, stem_names_an_option }
+import ../paper/paper { Paper }
+import ../paper/references { Reference, references }
+
+pub spec fn is_unclear(typed: Paper, question: Int) -> Bool {
+  asked = typed.entries.get(question) else return false
+  has_doubt(asked, references(asked.question())) or is_named_above(typed, question)
+}
+
+pub fn has_doubt(asked: Entry, referring: [Reference]) -> Bool {
+  referring.has(:unclear) or stem_names_an_option(asked.question())
+}
+
+// A heading, anywhere above the question, says to choose one of its labels.
+pub spec fn is_named_above(typed: Paper, question: Int) -> Bool {
+  asked = typed.entries.get(question) else return false
+  any above in 0..=question {
+    any row in typed.headings_above(above) {
+      any option in chosen_in(row.line.wording) { option < asked.options.size }
+    }
+  }
+}
+
+// Has an item for each question.
+pub fn named_above(typed: Paper) -> List<Bool> {
+  claim result.size == typed.entries.size
+  claim every i, is_named in result { is_named == is_named_above(typed, i) }
+
+  var named = List<Bool>(), chosen = Set<Int>()
+  for i, asked in typed.entries {
+    for row in typed.headings_above(i) {
+      for option in chosen_in(row.line.wording) { chosen.add(option) }
+    }
+
+    named.push(chosen.keys().any(option => option < asked.options.size))
+  }
+
+  named
+}

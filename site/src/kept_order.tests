@@ -1,5 +1,6 @@
 // Which questions keep their order, judged by the printed versions and by the shuffled text.
 import ./helpers { lines_of, shuffled }
+import ./marking { mark }
 import ./paper/paper { Paper }
 import ./paper/question { Wording, letter }
 import ./printout { Version, version }
@@ -201,4 +202,34 @@ test "a question is kept just if some heading above it says to choose one of its
   }
 
   expect fates(parts.map(part => part.typed()).join(" // ")) == expected
+}
+
+test "“all of the previous reasons” stays last, and the reasons move" {
+  reasons: List<Text> = ["To find food", "To breed", "To escape the cold"]
+  last = "All of the previous reasons"
+  typed = Paper.read(
+    lines_of(
+      "1. Why do birds migrate? / A. To find food / B. To breed / C. To escape the cold / *D. {last}"
+    )
+  )
+  sheets = [1, 2, 3].map(n => options_in(version(typed, n) else panic("the paper is sound"), 0))
+  expect sheets.all(options => options[3] == last)
+  for reason in reasons {
+    expect Set.of(sheets.map(options => options.find_where(it => it == reason))).size == 3
+  }
+
+  for seed in 0..20 { expect shuffled(typed, seed).ends_with("\n*D. {last}") }
+  expect mark(typed)[0].attempt.clues.map(it => (it.kind, it.option)) == [(:catch_all, 3)]
+  expect fates("1. Who sold it? / A. The bank / *B. The previous owner / C. The state") == [:moves]
+}
+
+const conductors = "1. Which conduct? / A. Copper / B. Rubber / C. Graphite"
+const statements = "1. Which conduct? / 1. Copper / 2. Rubber / 3. Graphite"
+
+test "an option that counts others keeps its question in order, unless it counts statements" {
+  for last in ["Both the first and the third", "The first and the third", "Both 1 and 3"] {
+    expect fates("{conductors} / *D. {last}") == [:kept]
+  }
+
+  expect fates("{statements} / A. 1 and 2 / *B. 1 and 3 / C. 2 and 3") == [:moves]
 }

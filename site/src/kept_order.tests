@@ -233,3 +233,54 @@ test "an option that counts others keeps its question in order, unless it counts
 
   expect fates("{statements} / A. 1 and 2 / *B. 1 and 3 / C. 2 and 3") == [:moves]
 }
+
+type Ordinal = first | second | third | fourth | fifth | sixth | seventh | eighth | last
+type Digit = Int where 0 <= it <= 9
+type Place = word(Ordinal) | number(Digit)
+
+// The % is a list of places, and the # is one.
+const frames: List<Text> = ["%", "Both %", "% only", "Only %.", "Neither %", "% are correct"]
+const dressings: List<Text> = ["#", "the #", "(#)", "the # one"]
+const joins: List<Text> = [" and ", ", ", ",", " & ", " or ", " but not ", " AND\u{a0}", " to "]
+
+test "a list of places keeps its question in order, just if each can be an option's" (
+  count: Count,
+  pair: (Place, Place),
+  more: List<Place>,
+  style: (u8, u8, u8),
+  has_statements: Bool,
+) {
+  places = [pair.0, pair.1] + more.first_items(2)
+  list = places
+    .map(place => match place {
+      :word(ordinal) => Text(ordinal.name)
+      :number(number) => "{number}"
+    })
+    .map(place => dressings[style.0 % dressings.size].replace("#", place))
+    .join(joins[style.1 % joins.size])
+  stem = if has_statements { statements } else { "1. Which?" }
+  option = frames[style.2 % frames.size].replace("%", list)
+  are_options = places.all(place => match place {
+    :word(_) => true
+    :number(number) => 1 <= number <= count and not has_statements
+  })
+
+  case = "{stem} / {alloys(count).replace("Alloy 1", option)}"
+  expect fates(case) == [if are_options { :kept } else { :moves }]
+}
+
+test "one place, a subject or a sum doesn't" {
+  option = each(
+    "The first",
+    "2 only",
+    "The first and third planets",
+    "1 and 3 volts",
+    "1/2",
+    "1 + 3",
+    "2:1",
+    "-1 and 2",
+    "1.2 and 3",
+    "12 and 3",
+  )
+  expect fates("{conductors} / *D. {option}") == [:moves]
+}

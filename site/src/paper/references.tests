@@ -179,3 +179,36 @@ test "small letters are unclear if the stem has a formula, or any one of them" {
     if pattern != "2 only" { expect with_letters[1..].all(it => it is :by_letter(_)) }
   }
 }
+
+const sweepers: List<Text> = ["All", "any", "Both", "Either", "NEITHER", "None"]
+
+const vocabulary: List<Text> = [
+  "of", "the", "but", "reasons", "owner", "statements", "answers", "options", "choices", "option",
+  "two", "three", "one", "are correct", "A and C", "conduct.",
+]
+
+fn some_words(drawn: [u8]) -> List<Text> {
+  drawn.first_items(3).map(it => vocabulary[it % vocabulary.size])
+}
+
+test "after “all” and its like, “previous”, “earlier” and “prior” count as “preceding” does" (
+  sweeper: u8,
+  before: List<u8>,
+  after: List<u8>,
+) {
+  words = [sweepers[sweeper % sweepers.size]] + some_words(before) + ["%"] + some_words(after)
+  model = words.join(" ").replace("%", "preceding")
+  for pointer in ["previous", "earlier", "Prior"] {
+    option = words.join(" ").replace("%", pointer)
+
+    // These mean particular options, so it isn't enough that they stay below the rest.
+    picks = ["two", "three", "option"].any(it => "{option} ".contains("previous {it} "))
+    expect fourth(option) == if picks { :unclear } else { fourth(model) }
+    expect fourth(option) != :plain and speaks_of_others(option) and speaks_of_others(model)
+  }
+}
+
+test "after any other word, they may be about the subject" {
+  option = each("The previous owner", "An earlier train", "Prior to all meals")
+  expect fourth(option) == :plain and not speaks_of_others(option)
+}

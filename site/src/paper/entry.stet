@@ -82,6 +82,10 @@ pub fn Entry.added_number(self) -> Int? {
   if @stem.first()?.line.role is some(:numbered(_)) { none } else { some(@number) }
 }
 
+pub fn Entry.lists_statements(self) -> Bool {
+  @stem.count(row => row.at != @first_line() and row.line.role is :numbered(_)) >= 2
+}
+
 // This is all that a candidate is shown.
 pub fn Entry.question(self) -> Question {
   claim result.number == @number

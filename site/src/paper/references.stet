@@ -16,8 +16,11 @@ const counting_words = word_set("first second third fourth last previous next")
 const gathering_words = word_set("anything each everything nothing")
 const listing_words = word_set("two three four five apply applies given listed mentioned")
 
-// These only mean options if there's no other subject, as there is in "All previous records".
+// These only mean options if there's no other subject, as there is in "The previous owner".
 const earlier_words = word_set("earlier former latter previous prior")
+
+// But they're taken to, as "preceding" is, if the option opens with one of the sweeping words.
+const like_preceding = word_set("earlier previous prior")
 
 const lettered_things =
   word_set("class figure grade group hepatitis line note point sample section type vitamin zone")
@@ -165,18 +168,21 @@ fn counts_options(option: Phrase) -> Bool {
   for i, word in option.words {
     before = option.word(i - 1)
     is_counted = option_words.has(word.text) or word.text[..] is "two" | "three"
-    if counting_words.has(before) and is_counted { return true }
+
+    // "All of the previous answers" counts nothing, where "Both of the previous two" does.
+    means_all = opens_sweepingly(option) and like_preceding.has(before) and word.text.ends_with("s")
+    if counting_words.has(before) and is_counted and not means_all { return true }
     if option_words.has(before) and word.text[0].is_digit() { return true }
   }
 
   false
 }
 
+fn opens_sweepingly(option: Phrase) -> Bool { sweeping_words.has(option.word(0)) }
+
 // As in "All three" or "Everything above", but not "All living things".
 fn gathers_options(option: Phrase) -> Bool {
-  if not sweeping_words.has(option.word(0)) and not gathering_words.has(option.word(0)) {
-    return false
-  }
+  if not opens_sweepingly(option) and not gathering_words.has(option.word(0)) { return false }
 
   option.words.size > 1 and option.words[1..].all(names_no_subject)
 }
@@ -213,5 +219,6 @@ fn points_at_options(option: Phrase) -> Bool { option.says("the above") or optio
 fn depends_on_position(option: Phrase) -> Bool {
   if points_at_options(option) or only_points(option) { return true }
   if placing_words.has(option.word(option.words.size - 1)) { return true }
+  if opens_sweepingly(option) and option.has_any(like_preceding) { return true }
   option.has_any(sweeping_words) and (option.words.all(is_joining) or option.has_any(placing_words))
 }

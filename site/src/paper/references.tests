@@ -40,7 +40,7 @@ test "letters that plainly mean something else don't" {
     "x + y",
     "Metals, e.g. tin",
     "Above 5 volts",
-    "All previous records are kept",
+    "The previous records are kept",
     "B",
   )
   expect fourth(option) == :plain
@@ -54,6 +54,7 @@ test "some options depend on where they stand" {
     "Not listed above",
     "All of them",
     "None of the options above conducts",
+    "All previous records are kept",
   )
   expect fourth(option) == :by_position
 }

@@ -3,6 +3,7 @@
 import ../paper/entry { Entry }
 import ../paper/labels { chosen_in, stem_names_an_option }
 import ../paper/paper { Paper }
+import ../paper/places { lists_places }
 import ../paper/references { Reference, references }
 
 pub spec fn is_unclear(typed: Paper, question: Int) -> Bool {
@@ -11,7 +12,11 @@ pub spec fn is_unclear(typed: Paper, question: Int) -> Bool {
 }
 
 pub fn has_doubt(asked: Entry, referring: [Reference]) -> Bool {
-  referring.has(:unclear) or stem_names_an_option(asked.question())
+  // A stem's statements have the first claim on any numbers.
+  numbered = if asked.lists_statements() { 0 } else { asked.options.size }
+  referring.has(:unclear)
+    or stem_names_an_option(asked.question())
+    or asked.options.any(row => lists_places(row.line.wording, numbered))
 }
 
 // A heading, anywhere above the question, says to choose one of its labels.

@@ -284,3 +284,18 @@ test "one place, a subject or a sum doesn't" {
   )
   expect fates("{conductors} / *D. {option}") == [:moves]
 }
+
+test "“C and C++” keeps its question in order" {
+  last = each("C and C++", "C and C#")
+  expect fates("1. Which are compiled? / A. Python / B. Ruby / C. Perl / *D. {last}") == [:kept]
+}
+
+test "letters in brackets, with a full stop, still follow their options" {
+  typed = Paper.read(lines_of("{conductors} / *D. Both (A) and (C)."))
+  sheets = [1, 2, 3].map(n => options_in(version(typed, n) else panic("the paper is sound"), 0))
+  expect Set.of(sheets.map(options => options[0])).size == 3
+  for options in sheets {
+    named = [0, 1, 2].filter(i => options[i] != "Rubber").map(i => letter(i))
+    expect options[3] == "Both ({named[0]}) and ({named[1]})."
+  }
+}

@@ -1,3 +1,5 @@
+import unicode
+
 fn last_of(stem: Str, options: [Str]) -> Reference {
   asked = Question { number: 1, stem: [stem], options: options.map(it => question.Wording(it)) }
   references(asked)[options.size - 1]
@@ -212,4 +214,61 @@ test "after “all” and its like, “previous”, “earlier” and “prior�
 test "after any other word, they may be about the subject" {
   option = each("The previous owner", "An earlier train", "Prior to all meals")
   expect fourth(option) == :plain and not speaks_of_others(option)
+}
+
+const lists: List<Text> = [
+  "1 and 2",
+  "Both 1 and 2.",
+  "1, 2",
+  "Only 1",
+  "2 only",
+  "(1) and (2)",
+  "1 or 2, because it flows",
+]
+
+fn with_mark(list: Str, mark: Str, is_before: Bool, is_first: Bool) -> Text {
+  marked = if (is_first and list.has('1')) or not list.has('2') { "1" } else { "2" }
+  list
+    .replace(marked, if is_before { mark + marked } else { marked + mark })
+    .replace("1", "B")
+    .replace("2", "C")
+}
+
+test "no letter is rewritten if it has a sign on either side, whatever the list" {
+  (is_before, is_first) = (each(true, false), each(true, false))
+  var signs =
+    "+ # - − – ± / ^ = < % $ @ ~ _ | \\ ° ′ ' ² ₂ † \u{304} ++".words().list().map(it => Text(it))
+  for code in 0x80..0x2700 by 7 {
+    symbol = Char.of(code) else continue
+    if unicode.category(symbol).label.starts_with("S") { signs.push("{symbol}") }
+  }
+
+  for list in lists {
+    expect fourth(with_mark(list, "", is_before, is_first)) is :by_letter(_)
+    expect signs.filter(sign => fourth(with_mark(list, sign, is_before, is_first)) != :unclear)
+      == []
+  }
+}
+
+test "brackets and ordinary punctuation aren't signs, and nor is a mark that stands apart" {
+  pattern = each(
+    "%.",
+    "%,",
+    "%;",
+    "%:",
+    "%!",
+    "%?",
+    "%…",
+    "%—",
+    "(%)",
+    "[%]",
+    "\{%}",
+    "“%”",
+    "\"%\"",
+    "‘%’",
+    "'%'.",
+    "• %",
+    "% ✓",
+  )
+  expect named(fourth(pattern.replace("%", each("A and C", "A&C")))) == [0, 2]
 }

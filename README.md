@@ -72,6 +72,7 @@ Where wording may depend on the order of the options, the question is left just 
 - **Its stem has one of its own labels,** as a capital standing alone or in parentheses in either case, or says something like "option b". "°C", "°F" and the word "A" that opens a sentence or a quotation don't count. A sentence may open a line or follow a colon, but the A of "A is" or "A and" is a letter.
 - **A heading anywhere above it** has such a label straight after "choose", "select", "mark", "option" or "choice", in any case and on the same line. A letter that opens a list, like "A, B or C" or "A to D", doesn't count.
 - **An option is nothing but two or more places,** with joining words like "both", "the", "and" and "only". A place is "first" to "eighth", or "last". So is an option's number, as in "Both 1 and 3", unless the stem lists numbered statements or there's a sign, as in "1/2".
+- **An option seems to name others, but one of its letters has a sign attached,** as in "C and C++", "A and B-" or "B and B′". Brackets, quotes and ordinary punctuation aren't signs.
 
 An option like "None of the above" only keeps its own place, and nothing moves past it. If an option opens with "all", "any", "both", "either", "neither" or "none", then "previous", "earlier" and "prior" count as "preceding" does, for Hunch too. So "All of the previous reasons" stays last. But "Both of the previous two" and "All but the previous option" pick out particular options, and keep the whole question in order.
 

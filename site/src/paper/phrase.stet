@@ -1,6 +1,6 @@
 // Some wording, and the words in it that might be the letters of options.
 import unicode
-import ../language/characters { is_blank }
+import ../language/characters { is_blank, split_end, split_start }
 import ../language/words { Word, are_in_order, word_set, words_in }
 import ./option_line { option_named }
 import ./question { option_lettered }
@@ -104,6 +104,29 @@ fn is_link(gap: Str) -> Bool {
 // A minus sign looks just like a dash.
 fn is_plus_or_dash(character: Char) -> Bool {
   character is '+' | '＋' | '−' or unicode.category(character) == :dash_punctuation
+}
+
+// Whether a sign is attached to one of its letters, as in "C++" or "B−".
+pub fn Phrase.has_signed_letter(self) -> Bool {
+  // Outside quotes, an apostrophe is a prime.
+  is_quoted =
+    @text.chars.list().count(is_single_quote) == 2 and is_single_quote(@text.chars.first() else ' ')
+  @letters.any(i => {
+    before = @gap_after(i - 1) else @text[..@words[i].start]
+    after = @gap_after(i) else @text[@words[i].end..]
+    attached =
+      split_end(before, it => not is_blank(it)).1 + split_start(after, it => not is_blank(it)).0
+    attached.chars.any(it => if is_single_quote(it) { not is_quoted } else { is_sign(it) })
+  })
+}
+
+fn is_single_quote(character: Char) -> Bool { character is '\'' | '‘' | '’' }
+
+// A hyphen may be a minus, so it's no ordinary punctuation.
+fn is_sign(character: Char) -> Bool {
+  character is not ('.' | ',' | ';' | ':' | '!' | '?' | '…' | '—' | '&' | '"')
+    and unicode.category(character) is not (:open_punctuation | :close_punctuation
+      | :initial_punctuation | :final_punctuation)
 }
 
 pub fn is_joining(word: Word) -> Bool {

@@ -160,7 +160,7 @@ fn is_only_a_list(option: Phrase) -> Bool {
     if not gap.trim_chars(ascii_set(" ,&()")).is_empty() { return false }
   }
 
-  option.letters.all(i => i < end)
+  option.letters.all(i => i < end) and not option.has_signed_letter()
 }
 
 // As in "The first two", "The previous answer" or "Options 1 and 2".

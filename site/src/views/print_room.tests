@@ -377,3 +377,51 @@ test "the page names the questions that a stem or a heading keeps in order" {
   tab.click("Key")
   expect tab.texts(css("tbody tr > *"))[4..] == ["2", "B", "B", "B", "3", "B", "B", "B"]
 }
+
+const program = "Use this program.\nfor i in range(3):\n    print(i)\n    print(\"done\")"
+const poem = "Roses are red,\nviolets are blue.\n\nSugar is sweet,\nand so are you."
+
+const spaced_paper = lines_of(
+  "{program} // 1. How many lines does it print? / A. 3 / B. 4 / *C. 6 // "
+    + "2. What does print(\"x\", \" \", \"y\") show? / A. x y / *B. x   y / C. xy // "
+    + "3. How many stanzas has this poem? / {poem} / A. One / *B. Two / C. Four // "
+    + "{poem} // 4. And this? / A. One / *B. Two / C. Four"
+)
+
+// A test can only measure elements. But if this many spaces are kept, what follows is a line lower.
+const long_gap = " ".repeat(400)
+
+// How many lines taller than `base` each version and the moderator's copy is, in print.
+fn lines_added(tab: test_tabs.BrowserTab, base: [F64], text: Str) -> List<F64> {
+  now = heights(tab, text)
+  List.filled_by(now.size, i => ((now[i] - base[i]) / 26.0).round())
+}
+
+fn heights(tab: test_tabs.BrowserTab, text: Str) -> List<F64> {
+  tab.click("Write")
+  paste_over(tab, text)
+  tab.click("Print")
+  ["Version 1", "Version 2", "Version 3", "Moderator"]
+    .map(sheet => {
+      tab.click(sheet)
+      tab.set_printing(true)
+      expect not tab.overflows_horizontally(css("html"))
+      height = tab.bounding_box(css(".printed")).height
+      tab.set_printing(false)
+      height
+    })
+    .list()
+}
+
+test "a program keeps its indents in print, an option its spaces, and a poem its stanzas" {
+  set_time_limit(120s)
+  tab = open_tab("/")
+  base = heights(tab, spaced_paper)
+  for (from, to, added) in [
+    ("    print", Text("{long_gap}print"), 2.0),
+    ("x   y", Text("x{long_gap}y"), 1.0),
+    ("blue.\n\n", Text("blue.\n"), -2.0),
+  ] {
+    expect lines_added(tab, base, spaced_paper.replace(from, to)) == List.filled(4, added)
+  }
+}

@@ -425,3 +425,31 @@ test "a program keeps its indents in print, an option its spaces, and a poem its
     expect lines_added(tab, base, spaced_paper.replace(from, to)) == List.filled(4, added)
   }
 }
+
+// It has each kind of printed line. A ^ is where an indent may go, a _ is a space within a line,
+// and a % is where blank lines would part two lines of a stem, or two headings.
+const every_kind_of_line = lines_of(
+  "^The_title% / ^A first_heading% / ^And_another // ^1. A_stem% / ^that goes_on / ^1. One_statement / "
+    + "^2. Another_one% / ^and_more / A. An_option / *B. The_answer // ^Between_them% / ^and_again // "
+    + "^With no_number / ^on two_lines / *A. Yes_indeed / B. No_never // ^The_end% / ^of_it"
+)
+
+fn laid_out(indent: Str = "", space: Str = " ", gap: Str = "") -> Text {
+  every_kind_of_line.replace("^", indent).replace("_", space).replace("%", gap)
+}
+
+test "on every sheet, each kind of line keeps its indent, its spaces and its gap, and still wraps" {
+  set_time_limit(120s)
+  tab = open_tab("/")
+  base = heights(tab, laid_out())
+  for (text, added) in [
+    (laid_out(indent: long_gap), every_kind_of_line.count("^")),
+    (laid_out(space: long_gap), every_kind_of_line.count("_")),
+    (laid_out(gap: "\n"), every_kind_of_line.count("%")),
+    (laid_out(gap: "\n \t\n\u{a0}\r"), every_kind_of_line.count("%")),
+  ] {
+    expect lines_added(tab, base, text) == List.filled(4, F64(added))
+  }
+
+  expect lines_added(tab, base, laid_out(space: " word".repeat(40))).all(added => added >= 18.0)
+}

@@ -63,6 +63,7 @@ Version 1 is in your order. The other two are drawn question by question, so no 
 - With three options or more, each option, right or wrong, has a different letter in each version.
 - With two, version 2 swaps them, and version 3 is as typed.
 - Where a shuffle's rules limit an option's moves, the same goes for each set of options that may change places. So the two options above "None of the above" swap in version 2 alone, and an option that has no other to change with keeps its letter.
+- On the versions and the moderator's copy, headings and stems keep their indents and spaces, and options keep the spaces inside them. Blank lines within a stem, or between two headings, print as one gap. Long lines wrap.
 - Above the sheets, Print names each question whose key has some letter twice. It says nothing if there's none, and this is never printed.
 
 ## Questions that keep their order

@@ -5,9 +5,10 @@ import ./marking { Marked }
 import ./paper/entry { Entry }
 import ./paper/manuscript { Manuscript }
 import ./paper/note { Note }
+import ./paper/prose { Prose }
 
 pub type Item =
-  | prose(Text)
+  | prose(Prose)
   | option(Int, wording: Text, is_answer: Bool)
   | note(Text, is_stale: Bool)
 
@@ -40,7 +41,7 @@ fn question_items(written: Manuscript, asked: Entry, marked: Marked) -> List<Ite
     at => clues_to_line(at, asked, marked),
   )
   if asked.added_number() is some(number) and items[0] is :prose(opening) {
-    items[0] = :prose("{number}. {opening}")
+    items[0] = :prose(Prose { ..opening, text: "{number}. {opening.text}" })
   }
 
   items
@@ -52,12 +53,16 @@ fn items_in(
   end: Int,
   clues_to: fn(Int) -> List<Clue>,
 ) -> List<Item> {
-  var items = List<Item>()
+  var items = List<Item>(), has_prose = false
   for at in start..end {
     line = written.paper.lines[at]
     match line.role {
       :blank => {}
-      :prose | :numbered(_) => items.push(:prose(line.typed()))
+      :prose | :numbered(_) => {
+        is_after_gap = has_prose and written.paper.lines[at - 1].role == :blank
+        items.push(:prose(Prose { text: line.typed(), is_after_gap }))
+        has_prose = true
+      }
       :option(option) => items.push(:option(option, line.wording, line.is_starred()))
     }
 

@@ -1,4 +1,5 @@
 import ./paper/question { letter }
+import ./printout { version }
 
 const layout =
   "Quiz\n\n5. Red\nplanet?\n\nA. Venus\n*B. Mars\n\nPart two\n\nBig?\n*A. Whale\nB. Ant\n\nThe end"
@@ -10,7 +11,8 @@ fn sections_of(text: Str) -> List<Section> {
 
 fn shown(item: Item) -> Text {
   match item {
-    :prose(text) | :note(text, _) => text
+    :prose(line) => line.text
+    :note(text, _) => text
     :option(option, wording, is_answer) =>
       "{if is_answer { "*" } else { "" }}{letter(option)}. {wording}"
   }
@@ -51,4 +53,38 @@ test "wherever it's typed, a note is out of date unless it accepts a clue to its
   lines.insert(place, note)
   items = sections_of(lines.join("\n")).flat_map(section => section.items)
   expect items.filter(item => item is :note(_, _)) == [:note(note, is_stale)]
+}
+
+type Between = blank | spaces | note
+
+test "here and on a version, a line has a gap just if a blank line parts it from the one above" (
+  drawn: List<Between>,
+) {
+  between = drawn.map(it => match it {
+    :blank => Text("\n")
+    :spaces => "\n \t"
+    :note => "\nWhy: so"
+  })
+
+  text = "%\nQuiz%\n  Part one%\n1. Red%\n  planet?%\nA. Venus%\n*B. Mars\n%\nThe end%".replace(
+    "%",
+    between.join(""),
+  )
+  has_gap = drawn.any(it => it != :note)
+  expected = [
+    Prose { text: "Quiz", is_after_gap: false },
+    Prose { text: "  Part one", is_after_gap: has_gap },
+    Prose { text: "1. Red", is_after_gap: false },
+    Prose { text: "  planet?", is_after_gap: has_gap },
+    Prose { text: "The end", is_after_gap: false },
+  ]
+  items = sections_of(text).flat_map(section => section.items)
+  expect items.filter_map(it => if it is :prose(line) { line } else { none }) == expected
+  for number in 1..=3 {
+    printed = version(Manuscript.read(text).paper, number) else panic("the paper is sound")
+    expect printed.blocks.flat_map(block => match block {
+      :heading(line) => [line].list()
+      :question(_, stem, _) => stem
+    }) == expected
+  }
 }

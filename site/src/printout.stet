@@ -5,6 +5,7 @@ import ./paper/entry { Entry }
 import ./paper/line { Line }
 import ./paper/note { is_note }
 import ./paper/paper { Paper }
+import ./paper/prose { Prose, is_prose_of, prose_in }
 import ./paper/question { Wording }
 import ./paper/references { references }
 import ./paper/stray_star
@@ -18,8 +19,8 @@ import ./shuffle/shuffle { must_stay, reordered }
 
 // `added_number` is for a question that was typed without one.
 pub type Block =
-  | heading(Text)
-  | question(added_number: Int?, stem: List<Text>, options: List<Wording>)
+  | heading(Prose)
+  | question(added_number: Int?, stem: List<Prose>, options: List<Wording>)
 
 // Whatever makes a candidates' copy has to show that no line of it has a stray star, shows an
 // answer or is a note.
@@ -38,13 +39,12 @@ spec fn Block.options(self) -> [Wording] {
   if self is :question(_, _, options) { options } else { [] }
 }
 
-// The block has the question's number, and every line of its stem.
+// The block has the question's number, and every line of its stem, with its spaces and gaps.
 spec fn Block.asks(self, asked: Entry) -> Bool {
   :question(added_number, stem, _) = self else return false
   is_numbered = asked.stem.first()?.line.role is some(:numbered(_))
   added_number == (if is_numbered { none } else { some(asked.number) })
-    and stem.size == asked.stem.size
-    and every i, row in asked.stem { stem[i] == row.line.bytes() }
+    and is_prose_of(stem, asked.stem)
 }
 
 // And it has the options in the order that they were typed.
@@ -82,15 +82,15 @@ spec fn shows_all(blocks: [Block], entries: [Entry]) -> Bool {
 
 spec fn has_spoiler(block: Block) -> Bool {
   match block {
-    :heading(text) => is_spoiler(text)
-    :question(_, stem, _) => any text in stem { is_spoiler(text) }
+    :heading(line) => is_spoiler(line.text)
+    :question(_, stem, _) => any line in stem { is_spoiler(line.text) }
   }
 }
 
 spec fn has_note(block: Block) -> Bool {
   match block {
-    :heading(text) => is_note(text)
-    :question(_, stem, _) => any text in stem { is_note(text) }
+    :heading(line) => is_note(line.text)
+    :question(_, stem, _) => any line in stem { is_note(line.text) }
   }
 }
 
@@ -335,7 +335,7 @@ fn blocks_of(typed: Paper) -> List<Block> {
     every block in result { not has_spoiler(block) }
   }
 
-  var blocks = List<Block>(), next_line = 0
+  var blocks = List<Block>()
   for i, asked in typed.entries {
     invariant shows_all(blocks, typed.entries[..i])
     invariant every block in blocks { not has_note(block) }
@@ -343,25 +343,21 @@ fn blocks_of(typed: Paper) -> List<Block> {
       every block in blocks { not has_spoiler(block) }
     }
 
-    blocks.append(headings_in(typed.lines[next_line..asked.first_line()]))
+    blocks.append(headings_above(typed, i))
     blocks.push(block_of(asked))
-    next_line = asked.last_line() + 1
   }
 
-  blocks + headings_in(typed.lines[next_line..])
+  blocks + headings_above(typed, typed.entries.size)
 }
 
-fn headings_in(lines: [Line]) -> List<Block> {
+fn headings_above(typed: Paper, question: Int) -> List<Block> {
   claim questions_in(result).is_empty()
-  claim if every line in lines { line.role is :option(_) or not is_note(line.bytes()) } {
-    every block in result { not has_note(block) }
-  }
-
-  claim if have_no_spoiler(lines) {
+  claim every block in result { not has_note(block) }
+  claim if have_no_spoiler(typed.lines) {
     every block in result { not has_spoiler(block) }
   }
 
-  lines.filter(line => line.role == :prose).map(line => :heading(line.typed()))
+  prose_in(typed.headings_above(question)).map(line => :heading(line))
 }
 
 fn block_of(asked: Entry) -> Block {
@@ -369,5 +365,5 @@ fn block_of(asked: Entry) -> Block {
   claim if every row in asked.stem { not is_note(row.line.bytes()) } { not has_note(result) }
   claim if every row in asked.stem { not is_spoiler(row.line.bytes()) } { not has_spoiler(result) }
 
-  :question(asked.added_number(), asked.stem.map(row => row.line.typed()), asked.question().options)
+  :question(asked.added_number(), prose_in(asked.stem), asked.question().options)
 }

@@ -36,9 +36,9 @@ test "however an answer is starred, and wherever it's typed, no version shows th
     for number in 1..=3 {
       printed = version(Paper.read(layout.replace("%", starred)), number)
       expect (printed?.blocks else []).all(block => match block {
-        :heading(text) => not text.has('*')
+        :heading(line) => not line.text.has('*')
         :question(_, stem, options) =>
-          not stem.any(it => it.has('*')) and not options.any(it => it.has('*'))
+          not stem.any(it => it.text.has('*')) and not options.any(it => it.has('*'))
       })
     }
   }
@@ -100,15 +100,17 @@ test "an answer's star never changes Hunch's clues" {
   }
 }
 
+fn gapless(text: Str) -> Prose { Prose { text, is_after_gap: false } }
+
 test "a sheet has each heading in its place, around the questions" {
   text = "Quiz\n\n5. Red\nplanet?\n\nA. Venus\n*B. Mars\n\nPart two\n\nBig?\na) Whale *\nb) Ant\n\nThe end"
   printed = version(Paper.read(text), 1) else panic("the paper is sound")
   expect printed.blocks == [
-    :heading("Quiz"),
-    :question(none, ["5. Red", "planet?"], ["Venus", "Mars"]),
-    :heading("Part two"),
-    :question(6, ["Big?"], ["Whale", "Ant"]),
-    :heading("The end"),
+    :heading(gapless("Quiz")),
+    :question(none, [gapless("5. Red"), gapless("planet?")], ["Venus", "Mars"]),
+    :heading(gapless("Part two")),
+    :question(6, [gapless("Big?")], ["Whale", "Ant"]),
+    :heading(gapless("The end")),
   ]
   expect printed.answers == [1, 0]
 }
@@ -204,7 +206,7 @@ test "after any shuffles, each version means what was typed, and its key has the
     printed = version(Paper.read(text), number) else panic("the paper is sound")
     expect printed.blocks.size == 4
     for i, draft in [first, second] {
-      expect printed.blocks[2 * i] == :heading("Part {i + 1}")
+      expect printed.blocks[2 * i] == :heading(gapless("Part {i + 1}"))
       :question(_, _, on_sheet) = printed.blocks[2 * i + 1] else panic("a question comes next")
       typed = draft.options()
       (before, after) = (typed.map(it => it[..]), on_sheet.map(it => it[..]))

@@ -25,7 +25,7 @@ pub view ModeratorCopy(versions: [Version]) {
 
 view ItemLine(item: Item) {
   match item {
-    :prose(text) => <p class="prose">{text}</p>
+    :prose(line) => <p class="prose" class.gap={line.is_after_gap}>{line.text}</p>
     :note(text, is_stale) => {
       <p class="note">
         {text}

@@ -108,13 +108,15 @@ view Sheets(versions: [Version]) {
 view CandidateCopy(version: Version) {
   for i, block in version.blocks key i {
     match block {
-      :heading(text) if i == 0 => <h2>{text}</h2>
-      :heading(text) => <p>{text}</p>
+      :heading(line) if i == 0 => <h2 class="heading">{line.text}</h2>
+      :heading(line) => <p class="heading" class.gap={line.is_after_gap}>{line.text}</p>
       :question(added_number, stem, options) => {
         <div class="question">
           <p class="stem">
             if added_number is some(number) { "{number}. " }
-            {stem.join("\n")}
+            {stem
+              .map(line => if line.is_after_gap { "\n" + line.text } else { line.text })
+              .join("\n")}
           </p>
           for option, wording in options key option {
             <p class="option"><b>"{letter(option)}. "</b>{wording}</p>

@@ -419,7 +419,7 @@ test "a program keeps its indents in print, an option its spaces, and a poem its
   base = heights(tab, spaced_paper)
   for (from, to, added) in [
     ("    print", Text("{long_gap}print"), 2.0),
-    ("x   y", Text("x{long_gap}y"), 1.0),
+    ("A. x y", Text("A. x{long_gap}y"), 1.0),
     ("blue.\n\n", Text("blue.\n"), -2.0),
   ] {
     expect lines_added(tab, base, spaced_paper.replace(from, to)) == List.filled(4, added)

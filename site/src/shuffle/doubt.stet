@@ -23,9 +23,7 @@ pub fn has_doubt(asked: Entry, referring: [Reference]) -> Bool {
 pub spec fn is_named_above(typed: Paper, question: Int) -> Bool {
   asked = typed.entries.get(question) else return false
   any above in 0..=question {
-    any row in typed.headings_above(above) {
-      any option in chosen_in(row.line.wording) { option < asked.options.size }
-    }
+    any option in chosen_above(typed, above) { option < asked.options.size }
   }
 }
 
@@ -34,14 +32,26 @@ pub fn named_above(typed: Paper) -> List<Bool> {
   claim result.size == typed.entries.size
   claim every i, is_named in result { is_named == is_named_above(typed, i) }
 
-  var named = List<Bool>(), chosen = Set<Int>()
+  var named = List<Bool>(), lowest = Int.max_value()
   for i, asked in typed.entries {
-    for row in typed.headings_above(i) {
-      for option in chosen_in(row.line.wording) { chosen.add(option) }
+    invariant named.size == i and every done in 0..i { named[done] == is_named_above(typed, done) }
+    invariant every above in 0..i {
+      every option in chosen_above(typed, above) { lowest <= option }
     }
 
-    named.push(chosen.keys().any(option => option < asked.options.size))
+    invariant lowest == Int.max_value()
+      or any above in 0..i { chosen_above(typed, above).has(lowest) }
+
+    if chosen_above(typed, i).min() is some(option) { lowest = min(lowest, option) }
+    named.push(lowest < asked.options.size)
   }
 
   named
+}
+
+// The options that are chosen in the headings just above a question.
+fn chosen_above(typed: Paper, question: Int) -> List<Int> {
+  typed.headings_above(question)
+    .map(row => row.line.wording)
+    .flat_map(heading => chosen_in(heading))
 }

@@ -11,8 +11,8 @@ import ./paper/references { references }
 import ./paper/stray_star
 import ./shuffle/order { Order }
 import ./shuffle/promise {
-  are_many_and_plain, has_an_answer, is_moved_by, is_reordering, is_reordering_by, is_same_question,
-  is_shuffle_of, plain_options_move,
+  are_many_and_plain, has_an_answer, is_rewritten_by, is_reordering, is_reordering_by,
+  is_same_question, is_shuffle_of, plain_options_move,
 }
 import ./shuffle/rings { are_steps, orders_for }
 import ./shuffle/shuffle { must_stay, reordered }
@@ -61,10 +61,6 @@ spec fn Block.is_version_of(self, asked: Entry, answer: Int) -> Bool {
 // Or with each option, and so the right answer, at its place in this order.
 spec fn Block.is_placed_by(self, order: Order, asked: Entry, answer: Int) -> Bool {
   is_reordering_by(order, asked, references(asked.question()), @options(), answer)
-    or (@options() == asked.options.map(row => row.line.wording)
-      and asked.has_answer(answer)
-      and order.places.size == asked.options.size
-      and every i, place in order.places { place == i })
 }
 
 // With no order, the question is as it was typed.
@@ -130,6 +126,13 @@ pub fn version(typed: Paper, number: Int) -> Version? {
 
   // Version 1 is in the order that was typed.
   claim if number == 1 and result is some(printed) { shows_all(printed.blocks, typed.entries) }
+
+  // A question that keeps its order is as typed in every version.
+  claim if result is some(printed) {
+    every i, asked in typed.entries {
+      if must_stay(typed, i) { questions_in(printed.blocks)[i].shows(asked) }
+    }
+  }
 
   // A candidate who picks the wording that the writer starred is never marked wrong.
   claim if result is some(printed) {
@@ -221,10 +224,28 @@ pub proof fn options_change_letters(typed: Paper, second: Version, third: Versio
       if are_many_and_plain(referring)
           and orders_in(typed, 2)[i] is some(one)
           and orders_in(typed, 3)[i] is some(two) {
-        plain_options_move(one, two, referring)
+        takes_three_letters(typed, i, second, third, one, two)
       }
     }
   }
+}
+
+proof fn takes_three_letters(
+  typed: Paper,
+  i: Int,
+  second: Version,
+  third: Version,
+  one: Order,
+  two: Order,
+) {
+  require 0 <= i < typed.entries.size and not must_stay(typed, i) and are_steps(one, two, typed, i)
+  require second.is_in_order(i, typed.entries[i], one)
+    and third.is_in_order(i, typed.entries[i], two)
+  require references(typed.entries[i].question()) returns _
+  require are_many_and_plain(references(typed.entries[i].question()))
+  claim are_three_letters(typed.entries[i], second.answers[i], third.answers[i])
+
+  plain_options_move(one, two, references(typed.entries[i].question()))
 }
 
 spec fn are_three_letters(asked: Entry, second: Int, third: Int) -> Bool {
@@ -295,7 +316,7 @@ proof fn keeps_the_answer(block: Block, answer: Int, moved: Entry, asked: Entry)
 }
 
 proof fn keeps_the_order(block: Block, answer: Int, moved: Entry, asked: Entry, order: Order) {
-  require is_moved_by(order, asked, moved.option_lines()) and has_an_answer(asked)
+  require is_rewritten_by(order, asked, moved.option_lines()) and has_an_answer(asked)
   require block.shows(moved) and moved.has_answer(answer)
   claim block.is_placed_by(order, asked, answer)
 }

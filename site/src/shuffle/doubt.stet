@@ -8,7 +8,7 @@ import ../paper/references { Reference, references }
 
 pub spec fn is_unclear(typed: Paper, question: Int) -> Bool {
   asked = typed.entries.get(question) else return false
-  has_doubt(asked, references(asked.question())) or is_named_above(typed, question)
+  is_named_above(typed, question) or has_doubt(asked, references(asked.question()))
 }
 
 pub fn has_doubt(asked: Entry, referring: [Reference]) -> Bool {

@@ -151,16 +151,25 @@ pub spec fn is_moved_by(order: Order, asked: Entry, options: [Line]) -> Bool {
 
   if order.places.size != asked.options.size { return false }
   (options == asked.option_lines() and every i, place in order.places { place == i })
-    or any answer in 0..options.size {
-      is_answer_among(options, answer)
-        and is_reordering_by(
-          order,
-          asked,
-          references(asked.question()),
-          options.map(line => line.wording),
-          answer,
-        )
-    }
+    or is_rewritten_by(order, asked, options)
+}
+
+// They were written out afresh, which tidies "C and A" even if nothing has moved.
+pub spec fn is_rewritten_by(order: Order, asked: Entry, options: [Line]) -> Bool {
+  opaque
+
+  claim if result { order.places.size == asked.options.size }
+
+  any answer in 0..options.size {
+    is_answer_among(options, answer)
+      and is_reordering_by(
+        order,
+        asked,
+        references(asked.question()),
+        options.map(line => line.wording),
+        answer,
+      )
+  }
 }
 
 pub spec fn notes_follow(order: Order, asked: Entry, after: Notes, before: Notes) -> Bool {

@@ -11,7 +11,7 @@ import ./plain_list { is_plain_list }
 const label_letters = ascii_set("ABCDEFGHabcdefgh")
 
 // Each letter in `mentions` is now the letter of the option in `names`, in the same case, and the
-// rest of the wording is as it was. Only a plain list may have its letters in another order.
+// rest of the wording is as it was. A plain list has its letters sorted, and no other may.
 pub spec fn is_renamed(before: Str, after: Str, mentions: [Mention], names: [Int]) -> Bool {
   opaque
 
@@ -19,7 +19,18 @@ pub spec fn is_renamed(before: Str, after: Str, mentions: [Mention], names: [Int
 
   if not differs_only_in(before, after, mentions) { return false }
   written = mentions.map(mention => option_named(after[mention.at]) else -1)
-  written == names or (is_plain_list(before, mentions) and is_permutation(written, names))
+  written == if is_plain_list(before, mentions) { names.sorted() } else { names }
+}
+
+pub proof fn has_one_renaming(
+  before: Str,
+  one: Str,
+  other: Str,
+  mentions: [Mention],
+  names: [Int],
+) {
+  require is_renamed(before, one, mentions, names) and is_renamed(before, other, mentions, names)
+  claim one == other
 }
 
 spec fn differs_only_in(before: [u8], after: [u8], mentions: [Mention]) -> Bool {

@@ -6,12 +6,12 @@ import ../paper/line { Line }
 import ../paper/manuscript { Manuscript }
 import ../paper/paper { Paper, are_as_read, roles_settle_the_outline, typed_out }
 import ../paper/references { Reference, references }
-import ./doubt { has_doubt, is_unclear, named_above }
+import ./doubt { has_doubt, is_named_above, is_unclear, named_above }
 import ./order { Order }
 import ./own_notes { moved_notes }
 import ./promise {
   are_peers, carries_notes, has_an_answer, is_moved_by, is_reordering, is_reordering_by,
-  is_same_question, is_shuffle_of, keeps_other_notes, keeps_sides, notes_follow,
+  is_rewritten_by, is_same_question, is_shuffle_of, keeps_other_notes, keeps_sides, notes_follow,
 }
 import ./relettering { is_starred_alike, reletter }
 
@@ -38,7 +38,9 @@ spec fn is_allowed(order: Order, typed: Paper, question: Int) -> Bool {
 
 pub spec fn follows_orders(after: Paper, typed: Paper, drawn: [Order?]) -> Bool {
   after.entries.size == drawn.size == typed.entries.size and every i, asked in typed.entries {
-    if drawn[i] is some(order) { is_moved_by(order, asked, after.entries[i].option_lines()) }
+    if drawn[i] is some(order) {
+      is_rewritten_by(order, asked, after.entries[i].option_lines())
+    }
   }
 }
 
@@ -67,7 +69,7 @@ pub fn reordered(typed: Paper, drawn: [Order?]) -> Text {
     }
   } by {
     reads_as_a_shuffle(after, typed)
-    reads_in_its_orders(after, typed, moved.orders)
+    has_its_options(after, typed)
   }
 
   text
@@ -159,7 +161,9 @@ fn Shuffle.new(typed: Paper, drawn: [Order?]) -> Shuffle {
   proved require are_allowed(drawn, typed)
   claim are_shuffled(result.lines, typed) and are_orders_of(result.orders, result.lines, typed)
   claim every i, wanted in drawn {
-    if wanted is some(order) { result.orders[i] == order }
+    if wanted is some(order) {
+      is_rewritten_by(order, typed.entries[i], options_in(result.lines, typed.entries[i]))
+    }
   }
 
   var lines = copy typed.lines, orders = List<Order>()
@@ -168,6 +172,12 @@ fn Shuffle.new(typed: Paper, drawn: [Order?]) -> Shuffle {
     invariant every done in 0..i { is_shuffled_in(lines, typed, done) }
     invariant orders.size == i and every done in 0..i {
       is_moved_by(orders[done], typed.entries[done], options_in(lines, typed.entries[done]))
+    }
+
+    invariant every done in 0..i {
+      if drawn[done] is some(order) {
+        is_rewritten_by(order, typed.entries[done], options_in(lines, typed.entries[done]))
+      }
     }
 
     invariant every later in i..typed.entries.size { is_unmoved_in(lines, typed.entries[later]) }
@@ -203,6 +213,10 @@ fn put_options(edit lines: List<Line>, asked: Entry, options: [Line]) {
 }
 
 pub spec fn must_stay(typed: Paper, question: Int) -> Bool {
+  opaque
+
+  claim if typed.entries.get(question) is some(asked) and not result { has_an_answer(asked) }
+
   asked = typed.entries.get(question) else return false
   not has_an_answer(asked) or is_unclear(typed, question)
 }
@@ -227,7 +241,7 @@ fn reordered_options(asked: Entry, order: Order) -> List<Line> {
   proved require has_an_answer(asked) and keeps_sides(order, references(asked.question()))
   proved require every row in asked.options { row.line.is_option() and row.line.is_one_line() }
   claim result.size == asked.options.size and are_reordered(result, asked)
-  claim is_moved_by(order, asked, result)
+  claim is_moved_by(order, asked, result) and is_rewritten_by(order, asked, result)
   claim every line in result { line.is_option() and line.is_one_line() }
 
   referring = references(asked.question())
@@ -262,7 +276,7 @@ pub fn groups_in(typed: Paper) -> List<List<Int>?> {
   claim are_groups_in(result, typed)
 
   named = named_above(typed)
-  List.filled_by(named.size, i => if named[i] { none } else { groups_of(typed.entries[i]) })
+  List.filled_by(named.size, i => groups_of(typed, i, named[i]))
 }
 
 pub spec fn are_groups_in(grouped: [List<Int>?], typed: Paper) -> Bool {
@@ -272,12 +286,15 @@ pub spec fn are_groups_in(grouped: [List<Int>?], typed: Paper) -> Bool {
   }
 }
 
-fn groups_of(asked: Entry) -> List<Int>? {
-  claim (result is none)
-    == (not has_an_answer(asked) or has_doubt(asked, references(asked.question())))
-  claim if result is some(found) { are_groups_of(found, references(asked.question())) }
+fn groups_of(typed: Paper, question: Int, is_named: Bool) -> List<Int>? {
+  proved require 0 <= question < typed.entries.size and is_named == is_named_above(typed, question)
+  claim (result is none) == must_stay(typed, question)
+  claim if result is some(found) {
+    are_groups_of(found, references(typed.entries[question].question()))
+  }
 
-  if asked.key() is :faulty(_) { return none }
+  asked = typed.entries[question]
+  if is_named or asked.key() is :faulty(_) { return none }
   referring = references(asked.question())
   if has_doubt(asked, referring) { none } else { groups(referring) }
 }

@@ -2,9 +2,10 @@
 import ./language/characters { chars_of }
 import ./paper/answer_note
 import ./paper/entry { Entry }
+import ./paper/layout { are_read_alike, differ_only_in_layout }
 import ./paper/line { Line }
 import ./paper/note { is_note }
-import ./paper/paper { Paper }
+import ./paper/paper { Paper, has_one_content }
 import ./paper/prose { Prose, is_prose_of, prose_in }
 import ./paper/question { Wording }
 import ./paper/references { references }
@@ -14,8 +15,11 @@ import ./shuffle/promise {
   are_many_and_plain, has_an_answer, is_rewritten_by, is_reordering, is_reordering_by,
   is_same_question, is_shuffle_of, plain_options_move,
 }
+import ./shuffle/relettering { has_one_renaming, new_names }
 import ./shuffle/rings { are_steps, orders_for }
-import ./shuffle/shuffle { must_stay, reordered }
+import ./shuffle/shuffle { layout_changes_no_group, must_stay, reordered }
+
+part proofs/printout
 
 // `added_number` is for a question that was typed without one.
 pub type Block =
@@ -71,6 +75,13 @@ spec fn Version.is_in_order(self, question: Int, asked: Entry, drawn: Order?) ->
   block.is_placed_by(order, asked, answer)
 }
 
+// The two have the same key, and the same options in the same order.
+pub spec fn are_marked_alike(one: Version, other: Version) -> Bool {
+  one.answers == other.answers and options_in(one.blocks) == options_in(other.blocks)
+}
+
+spec fn options_in(blocks: [Block]) -> [[Wording]] { questions_in(blocks).map(it => it.options()) }
+
 spec fn shows_all(blocks: [Block], entries: [Entry]) -> Bool {
   questions_in(blocks).size == entries.size
     and every i, asked in entries { questions_in(blocks)[i].shows(asked) }
@@ -97,12 +108,19 @@ spec fn is_spoiler(line: [u8]) -> Bool {
 // This is printed on each sheet, so that a key from another draft can be told apart. It goes by the
 // versions too, since a later release of the page may shuffle the same text in another way.
 pub fn draft_number(typed: Paper, versions: [Version]) -> Int {
-  var all = typed.content().join("\n")
-  for block in versions.flat_map(printed => printed.blocks) {
-    if block is :question(_, _, options) { all.add(options.join("\n")) }
-  }
+  options = versions.flat_map(printed => printed.all_options())
+  checksum((typed.content() + options).join("\n"))
+}
 
-  checksum(all)
+fn Version.all_options(self) -> List<Text> {
+  claim result.map(it => it.bytes)
+    == options_in(@blocks).flat_map(it => it.map(option => option.bytes))
+
+  @blocks.flat_map(block => if block is :question(_, _, options) {
+    options.map(it => Text(it))
+  } else {
+    []
+  })
 }
 
 // This seeds the rings too, so that no two papers are shuffled alike.

@@ -1,9 +1,13 @@
-// What notes promise, for the proofs. None of this is built.
+// What notes and layout promise, for the proofs. None of this is built.
 import ./acceptance
 import ./marking { Marked, score }
+import ./paper/layout { differ_only_in_layout }
 import ./paper/manuscript { Manuscript }
-import ./paper/paper { notes_change_no_paper, without_notes }
-import ./printout { Version, draft_number, version }
+import ./paper/paper { Paper, notes_change_no_paper, without_notes }
+import ./printout {
+  Version, are_marked_alike, draft_number, layout_changes_no_draft, layout_changes_no_version,
+  version,
+}
 
 // Adding, changing or deleting notes changes nothing but which clues are accepted.
 pub proof fn notes_change_nothing(one_text: Str, other_text: Str) {
@@ -56,4 +60,27 @@ spec fn print_alike(one: Manuscript, other: Manuscript) -> Bool {
         draft_number(other.paper, versions) == code
       }
     }
+}
+
+// Blank lines and spaces at the ends of lines change no order, key or draft number. Nor does a note
+// that's typed on a blank line, since a Paper has no notes.
+pub proof fn layout_changes_no_key(one: Paper, other: Paper, first: [Version], second: [Version]) {
+  require differ_only_in_layout(one, other) and first.size == second.size
+  require are_versions_of(first, one) and are_versions_of(second, other)
+  claim every i, printed in first { are_marked_alike(printed, second[i]) }
+  claim if draft_number(one, first) returns code {
+    if draft_number(other, second) returns again { code == again }
+  }
+
+  prove every i, printed in first { are_marked_alike(printed, second[i]) } by {
+    layout_changes_no_version(one, other, i + 1, printed, second[i])
+  }
+
+  layout_changes_no_draft(one, other, first, second)
+}
+
+spec fn are_versions_of(versions: [Version], typed: Paper) -> Bool {
+  every i, printed in versions {
+    version(typed, i + 1) returns _ and identical(version(typed, i + 1), some(printed))
+  }
 }

@@ -83,7 +83,7 @@ pub fn Entry.added_number(self) -> Int? {
 }
 
 pub fn Entry.lists_statements(self) -> Bool {
-  @stem.count(row => row.at != @first_line() and row.line.role is :numbered(_)) >= 2
+  not @stem.is_empty() and @stem[1..].count(row => row.line.role is :numbered(_)) >= 2
 }
 
 // This is all that a candidate is shown.

@@ -5,7 +5,8 @@ import ../language/characters {
 }
 import ./answer_note
 import ./option_line {
-  has_one_cut, is_option, letter_at, needs_no_star, option_on, stop_at, takes_a_star, without_stars,
+  has_one_cut, is_option, is_unseen, letter_at, needs_no_star, option_on, stop_at, takes_a_star,
+  without_stars,
 }
 import ./question { Wording, option_lettered }
 import ./spoiler { Spoiler }
@@ -37,8 +38,15 @@ pub fn Line.typed(self) -> Text { @lead + @wording + @tail }
 
 // The line without the spaces at either end.
 pub fn Line.trimmed(self) -> Text {
+  claim chars_of(result) == unspaced(chars_of(@bytes()))
+
   typed = @typed()
   split_end(split_start(typed, is_blank).1, is_blank).0
+}
+
+pub spec fn unspaced(line: [Char]) -> [Char] {
+  start = line.find_where(it => not is_unseen(it)) else return []
+  line[start..=(line.find_last_where(it => not is_unseen(it)) else start)]
 }
 
 // Why this line can't be printed as it was typed.

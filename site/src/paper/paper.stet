@@ -1,7 +1,8 @@
 // Finds the questions in what the writer typed. Any other lines are headings or instructions,
 // apart from her notes, which are left out.
+import ../language/characters { chars_of, same_chars }
 import ./entry { Entry, Row, has_same_outline, has_same_wording }
-import ./line { Line, Role, chars_of_line, has_one_reading, stars_change_no_wording }
+import ./line { Line, Role, chars_of_line, has_one_reading, stars_change_no_wording, unspaced }
 import ./note { is_no_option, is_note, kind_of }
 import ./outline { outlines_of }
 import ./question { Question }
@@ -86,7 +87,21 @@ pub fn Paper.typed(self) -> Text { typed_out(@lines) }
 
 // What the paper says, however it's laid out.
 pub fn Paper.content(self) -> List<Text> {
-  @lines.filter(line => line.role != :blank).map(line => line.trimmed())
+  claim result.map(text => chars_of(text)) == content_of(@lines)
+
+  var content = List<Text>()
+  for at, line in @lines {
+    invariant content.map(text => chars_of(text)) == content_of(@lines[..at])
+
+    text = line.trimmed()
+    if not text.is_empty() { content.push(text) }
+  }
+
+  content
+}
+
+pub spec fn content_of(lines: [Line]) -> [[Char]] {
+  lines.map(line => unspaced(chars_of(line.bytes()))).filter(chars => chars.size > 0)
 }
 
 pub fn typed_out(lines: [Line]) -> Text {

@@ -14,9 +14,10 @@ pub spec fn is_unclear(typed: Paper, question: Int) -> Bool {
 pub fn has_doubt(asked: Entry, referring: [Reference]) -> Bool {
   // A stem's statements have the first claim on any numbers.
   numbered = if asked.lists_statements() { 0 } else { asked.options.size }
+  worded = asked.question()
   referring.has(:unclear)
-    or stem_names_an_option(asked.question())
-    or asked.options.any(row => lists_places(row.line.wording, numbered))
+    or stem_names_an_option(worded)
+    or worded.options.any(wording => lists_places(wording, numbered))
 }
 
 // A heading, anywhere above the question, says to choose one of its labels.

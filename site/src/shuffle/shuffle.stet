@@ -2,6 +2,7 @@
 // was typed.
 import random { Rng }
 import ../paper/entry { Entry, is_answer_among }
+import ../paper/layout { differ_only_in_layout }
 import ../paper/line { Line }
 import ../paper/manuscript { Manuscript }
 import ../paper/paper { Paper, are_as_read, roles_settle_the_outline, typed_out }
@@ -274,6 +275,12 @@ fn reordered_options(asked: Entry, order: Order) -> List<Line> {
 // Options may only change places within a group. A question that has to keep its order has none.
 pub fn groups_in(typed: Paper) -> List<List<Int>?> {
   claim are_groups_in(result, typed)
+  claim every i, asked in typed.entries {
+    match result[i] {
+      none => not has_an_answer(asked) or is_unclear(typed, i)
+      some(found) => not is_unclear(typed, i) and found == groups(references(asked.question()))
+    }
+  }
 
   named = named_above(typed)
   List.filled_by(named.size, i => groups_of(typed, i, named[i]))
@@ -289,8 +296,11 @@ pub spec fn are_groups_in(grouped: [List<Int>?], typed: Paper) -> Bool {
 fn groups_of(typed: Paper, question: Int, is_named: Bool) -> List<Int>? {
   proved require 0 <= question < typed.entries.size and is_named == is_named_above(typed, question)
   claim (result is none) == must_stay(typed, question)
+  claim (result is none)
+    == (not has_an_answer(typed.entries[question]) or is_unclear(typed, question))
   claim if result is some(found) {
-    are_groups_of(found, references(typed.entries[question].question()))
+    referring = references(typed.entries[question].question())
+    found == groups(referring) and are_groups_of(found, referring)
   }
 
   asked = typed.entries[question]

@@ -55,3 +55,14 @@ pub proof fn notes_change_no_paper(one: Paper, one_text: [u8], other: Paper, oth
 
   have_one_reading(one.lines, other.lines)
 }
+
+pub proof fn has_one_content(one: Paper, other: Paper) {
+  require content_of(one.lines) == content_of(other.lines)
+  claim if one.content() returns first {
+    if other.content() returns second { identical(first, second) }
+  }
+
+  if one.content() returns first and other.content() returns second {
+    prove every i, text in first { text == second[i] } by { same_chars(text, second[i]) }
+  }
+}

@@ -226,12 +226,6 @@ pub proof fn options_change_letters(typed: Paper, second: Version, third: Versio
   }
 
   prove every i, asked in typed.entries {
-    are_steps(orders_in(typed, 2)[i], orders_in(typed, 3)[i], typed, i)
-      and second.is_in_order(i, asked, orders_in(typed, 2)[i])
-      and third.is_in_order(i, asked, orders_in(typed, 3)[i])
-  }
-
-  prove every i, asked in typed.entries {
     if not must_stay(typed, i) and references(asked.question()) returns referring {
       if are_many_and_plain(referring) {
         are_three_letters(asked, second.answers[i], third.answers[i])
@@ -263,7 +257,15 @@ proof fn takes_three_letters(
   require are_many_and_plain(references(typed.entries[i].question()))
   claim are_three_letters(typed.entries[i], second.answers[i], third.answers[i])
 
-  plain_options_move(one, two, references(typed.entries[i].question()))
+  asked = typed.entries[i]
+  plain_options_move(one, two, references(asked.question()))
+
+  // Each key has the place that the starred option has gone to.
+  prove every answer in 0..asked.options.size {
+    if asked.has_answer(answer) {
+      one.places[answer] == second.answers[i] and two.places[answer] == third.answers[i]
+    }
+  }
 }
 
 spec fn are_three_letters(asked: Entry, second: Int, third: Int) -> Bool {

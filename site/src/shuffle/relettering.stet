@@ -153,7 +153,6 @@ fn renamed(choice: Choice, mentions: [Mention]) -> Wording {
 
   var wording: Text = choice.line.wording
   for i, mention in mentions {
-    invariant wording.has('\n') == choice.line.wording.has('\n')
     invariant every done in 0..i { option_named(wording[mentions[done].at]) == names[done] }
 
     wording = with_letter(wording, mention.at, names[i])

@@ -275,6 +275,8 @@ fn reordered_options(asked: Entry, order: Order) -> List<Line> {
 // Options may only change places within a group. A question that has to keep its order has none.
 pub fn groups_in(typed: Paper) -> List<List<Int>?> {
   claim are_groups_in(result, typed)
+
+  // This says just what they are, so that two papers' groups can be compared.
   claim every i, asked in typed.entries {
     match result[i] {
       none => not has_an_answer(asked) or is_unclear(typed, i)

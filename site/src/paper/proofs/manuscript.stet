@@ -39,6 +39,8 @@ proof fn has_one_weave(
   if lines.size == 0 { return }
 
   last = lines.size - 1
+
+  // All that comes after the last line is a note.
   (above, all) = (woven(top, under[..last], lines[..last]), woven(top, under, lines))
   prove every at in above.size + 1..all.size { is_note(all[at]) }
   has_one_weave(top, under[..last], other_top, other_under[..last], lines[..last])

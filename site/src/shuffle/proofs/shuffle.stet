@@ -46,12 +46,7 @@ proof fn reads_as_a_shuffle(after: Paper, typed: Paper) {
       and identical(after.entries[i].option_lines(), options_in(after.lines, asked))
   }
 
-  prove every i, asked in typed.entries {
-    if is_unmoved_in(after.lines, asked) { after.entries[i] == asked }
-  }
-
   prove every i, asked in typed.entries { is_same_question(after.entries[i], asked) } by {
-    prove is_shuffled_in(after.lines, typed, i)
     if not is_unmoved_in(after.lines, asked) { keeps_the_question(after.entries[i], asked) }
   }
 }
@@ -61,11 +56,6 @@ proof fn keeps_the_question(moved: Entry, asked: Entry) {
   require moved.has_stray_line == asked.has_stray_line
   require has_an_answer(asked) and are_reordered(moved.option_lines(), asked)
   claim is_same_question(moved, asked)
-
-  prove identical(
-    moved.options.map(row => row.line.wording),
-    moved.option_lines().map(line => line.wording),
-  )
 }
 
 spec fn are_orders_of(orders: [Order], lines: [Line], typed: Paper) -> Bool {
@@ -82,13 +72,13 @@ proof fn reads_in_its_orders(after: Paper, typed: Paper, orders: [Order]) {
   has_its_options(after, typed)
 }
 
-// No line has changed its role, so each question's options are on the same lines.
 proof fn has_its_options(after: Paper, typed: Paper) {
   require differ_in_options(after.lines, typed.lines)
   claim after.entries.size == typed.entries.size and every i, asked in typed.entries {
     identical(after.entries[i].option_lines(), options_in(after.lines, asked))
   }
 
+  // No line has changed its role, so each question's options are on the same lines.
   roles_settle_the_outline(after, typed)
 }
 

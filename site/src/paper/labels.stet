@@ -32,6 +32,10 @@ pub fn stem_names_an_option(asked: Question) -> Bool {
 
 // The options that a heading tells candidates to choose.
 pub fn chosen_in(heading: Str) -> List<Int> {
+  // Most lines of a long passage end here.
+  lower = heading.lower_ascii()
+  if not choosing_words.any(word => lower.contains(word)) { return [] }
+
   line = Phrase(heading)
   var chosen = List<Int>()
   for i in 1..line.words.size {

@@ -44,8 +44,9 @@ pub fn Phrase.new(text: Str) -> Phrase {
   claim result.text == text
 
   var phrase = Phrase { text, words: words_in(text) }
+  is_algebra = phrase.is_algebra()
   for i in 0..phrase.words.size {
-    if phrase.is_letter(i) { phrase.letters.push(i) }
+    if phrase.is_letter(i, is_algebra) { phrase.letters.push(i) }
   }
 
   phrase
@@ -133,10 +134,10 @@ pub fn is_joining(word: Word) -> Bool {
   joining_words.has(word.text) or option_words.has(word.text)
 }
 
-fn Phrase.is_letter(self, i: Int) -> Bool {
+fn Phrase.is_letter(self, i: Int, is_algebra: Bool) -> Bool {
   if option_of(@words[i], @text) is none { return false }
   is_abbreviation = @gap_after(i) == "." or @gap_after(i - 1) == "."
-  is_variable = not @words[i].is_capitalized and @is_algebra() and not @is_label(i)
+  is_variable = not @words[i].is_capitalized and is_algebra and not @is_label(i)
   not (is_abbreviation or is_variable or @is_article(i))
 }
 

@@ -118,6 +118,7 @@ test "however a sentence or a quotation opens with “A”, that's no label" {
   before = each(
     "",
     "Look. ",
+    "Choose the best answer. ",
     "Why? ",
     "Look!\u{a0}",
     "Complete: ",
@@ -139,7 +140,11 @@ test "however a sentence or a quotation opens with “A”, that's no label" {
   }
 }
 
-test "nor is a small letter, a temperature or part of a word" {
+test "a stem that says “option b” still keeps its question in order" {
+  expect fates("1. {each("Is option b right?", "Why is answer H missing?")} / {foods}") == [:kept]
+}
+
+test "a small letter, a temperature or part of a word is no label" {
   stem = each("Is a b or c?", "Is 4°C or 40 °F cold?", "Has DNA B12?", "Is (ab) Éa CO2?")
   expect fates("1. {stem} / {alloys(8)}") == [:moves]
 }

@@ -3,7 +3,7 @@
 import unicode
 import ../language/characters { is_blank }
 import ../language/words { word_set }
-import ./phrase { Phrase }
+import ./phrase { Phrase, option_words }
 import ./question { Question }
 
 const choosing_words = word_set("choose select mark option choice")
@@ -12,11 +12,15 @@ const listing_words = word_set("and or through thru to")
 // "A is the midpoint" opens with a letter, and not with the word "A".
 const only_after_a_letter = word_set("and if is nor or")
 
+// It has one of the question's own labels, or says something like "option b".
 pub fn stem_names_an_option(asked: Question) -> Bool {
   var is_mid_sentence = false
   for wording in asked.stem {
     line = Phrase(wording)
-    if line.says_option() { return true }
+    if line.letters.any(i => option_words.has(line.word(i - 1)) and not is_the_word_a(line, i)) {
+      return true
+    }
+
     for i in 0..line.words.size {
       option = label_at(line, i, is_mid_sentence) else continue
       if option < asked.options.size { return true }
@@ -62,8 +66,11 @@ fn label_at(line: Phrase, i: Int, is_mid_sentence: Bool = false) -> Int? {
     return none
   }
 
-  is_opening = if i == 0 { not is_mid_sentence } else { opens_sentence(line, i) }
-  if is_opening and may_be_article(line, i) { none } else { option }
+  if is_the_word_a(line, i, is_mid_sentence) { none } else { option }
+}
+
+fn is_the_word_a(line: Phrase, i: Int, is_mid_sentence: Bool = false) -> Bool {
+  may_be_article(line, i) and if i == 0 { not is_mid_sentence } else { opens_sentence(line, i) }
 }
 
 // Or a quotation. The word isn't its line's first.
@@ -81,6 +88,7 @@ fn may_be_article(line: Phrase, i: Int) -> Bool {
   after = line.text[line.words[i].end..]
   is_next_to_word = line.gap_after(i) is some(gap) and gap.chars.all(is_blank)
   line.word(i) == "a"
+    and line.words[i].is_capitalized
     and after.chars.first() is some(next)
     and is_blank(next)
     and not (is_next_to_word and only_after_a_letter.has(line.word(i + 1)))

@@ -9,12 +9,6 @@ It's a web page with no server, written in Stet. Stet's pages are experimental, 
     stet test           # runs the tests, some of them in Chromium
     stet release        # writes the site to site/dist
 
-## Open questions
-
-**Should "Both A and C" move among the plain options in the printed versions?** You asked for every option to move. But the rules below keep "None of the above" in its place, keep an unclear question in order, and only let "Both A and C" change places with its own kind. Those rules still hold, so the sample's question 6 has the key D, D, D, and Print names it. The first two protect a question's meaning. The third only keeps "A. Both B and D" off the sheet, and could go.
-
-**Should Hunch ignore the letters in an option like "Only B"?** It reads them as words, so "vitamin B" in another stem can state that option, and a shuffle that makes it "Only C" would put an accepted clue out of date. Ignoring them would change some of today's clues. So for now **Shuffle options** leaves such a question in order when it has to, and says so.
-
 ## Using it
 
 Type or paste questions as ordinary text, and star each right answer. The page opens on a sample, where **Show me a fix** mends each giveaway for you, in any question that you haven't reworded.
@@ -63,7 +57,7 @@ Version 1 is in your order. The other two are drawn question by question, so no 
 - With three options or more, each option, right or wrong, has a different letter in each version.
 - With two, version 2 swaps them, and version 3 is as typed.
 - Where a shuffle's rules limit an option's moves, the same goes for each set of options that may change places. So the two options above "None of the above" swap in version 2 alone, and an option that has no other to change with keeps its letter.
-- On the versions and the moderator's copy, headings and stems keep their indents and spaces, and options keep the spaces inside them. Blank lines within a stem, or between two headings, print as one gap. Long lines wrap.
+- On the versions and the moderator's copy, headings and stems keep their indents and spaces, and options keep the spaces inside them. Blank lines within a stem, or between two headings, print as one gap. Long lines wrap. A paper's first heading is its title, and is larger on the versions, so put a title above a poem or a program.
 - Above the sheets, Print names each question whose key has some letter twice. It says nothing if there's none, and this is never printed.
 
 ## Questions that keep their order
@@ -92,7 +86,8 @@ The paper is read as though its notes weren't there. A note is never a stray lin
 
 An unbroken run of "Why:" and "Accepted:" notes straight under an option belongs to that option, and a shuffle moves them with it, in their order. A blank line or another kind of note breaks the run. Any other note stays where it is, so one between the second and third options is still there afterwards.
 
-Notes have two limits:
+Notes have three limits:
+- A note that's typed on a blank line takes its place, so a gap there is no longer printed.
 - A note's second line is ordinary text, so it's read and may be printed. Begin each line as a note.
 - A note's words are never rewritten, so letters in it that name options go stale in a shuffle.
 
@@ -107,11 +102,32 @@ Notes have two limits:
 
 **The moderator's copy** is Print's fifth sheet, and is there just when the others are. It's headed "Not for candidates", with the draft number and Hunch's score. It has the whole paper in your order, with every note in its place and each right answer marked. Under each question are its key letters in the three versions, and each clue to its answer, with its kind, its reason, and "accepted" or "to fix". Notes are on no other sheet.
 
+## Limits
+
+**Some questions keep their order needlessly.** That costs only the guard against copying, and Print names them. It happens with "vitamin C" or "44 B.C." in a stem, with "CHOOSE A WORD" in a heading, and with "1 and 3" as plain numbers or under statements that are labeled "(1)". A heading goes on counting in later sections. "All previous records" keeps its place, and Hunch takes it for a catch-all.
+
+**"Both A and C" only changes places with its own kind,** so that "A. Both B and D" is never printed. So the sample's question 6 has the key D, D, D, and Print names it.
+
+**Hunch reads the letter in "Only B" as a word,** so "vitamin B" in another stem can state that option. If a new letter would put an accepted clue out of date, **Shuffle options** leaves the question in order, and says so. The printed versions still move it.
+
+**These can still spoil a key, with no warning:**
+- A letter that the rules miss: "choose b" in a stem, "Answer A", "Choose option a" or "Choose A or B" in a heading, or "C in question 1" in another question.
+- An option that's left behind by those it means: "The 1st and the 3rd", "The first and third metals", "Both of the preceding two", "A thru C", "a/c", "a + c.", or the last letter of "Both B and C, because A insulates".
+- Letters that are rewritten though they name no options: "A and C" for two vitamins, or "C and C ++" with a space.
+- A line that's misread: "E. coli doubles…" as one more option, options in two columns, or "Q.21" as wording. A repeated option or question number isn't flagged.
+- Mixed-up pages, since only a version's first page says which it is.
+
+**These can still leave a stated answer unmarked:**
+- Hunch doesn't search headings, and misses a paraphrase. It also misses some answers that another question states word for word, such as "8" before "A spider has 8 legs", "Au", or "World War II" beside "World War I".
+- Print doesn't stop for "Key: B", "Answers: 1 B", an answer or a note at the end of another line, a second star within an option's line, a note's second line, or "Explanation - …" without its colon.
+
+REVIEWS.md has the inputs for most of these, as they stood at each review.
+
 ## Its rules
 
 Three gaps are shared by the rules below.
-- **The proofs go by what the page takes your words to mean.** It tells by rules of thumb whether wording refers to options, and that's only tested. Where it's wrong, a shuffle or a printed version can change a question's meaning, and its key can be wrong, with no warning. So read over any question that mentions letters or other options, after a shuffle and in versions 2 and 3. REVIEWS.md has cases that go wrong today.
-- **All that the page draws is only tested,** from the highlights to the printed sheets and their key. So are saving, undo and the chart.
+- **The proofs go by what the page takes your words to mean.** It tells by rules of thumb whether wording refers to options, and that's only tested. Where it's wrong, a shuffle or a printed version can change a question's meaning, and its key can be wrong, with no warning. So read over any question that mentions letters or other options, after a shuffle and in versions 2 and 3. "Limits" has cases that go wrong today.
+- **All that the page draws is only tested,** from the highlights to the printed sheets, their spacing and their key. So are saving, undo and the chart.
 - **The proofs don't rule out a crash or a hang.** That no text causes one is only tested.
 
 **The candidate never sees the answer key.**
@@ -129,7 +145,7 @@ Three gaps are shared by the rules below.
 
 **A shuffle keeps the right answer with its text, and updates options like "both A and C".**
 - Proved: the shuffled text has the same questions, numbers, stems and headings. No option is lost or repeated, and the same one is starred.
-- Proved: each option keeps its wording, except for letters that the page takes to name other options. Those follow their options, and stay capital or small. They keep their order too, unless the page takes the option for a plain list like "C and A".
+- Proved: each option keeps its wording, except for letters that the page takes to name other options. Those follow their options, and stay capital or small. They keep their order too, unless the page takes the option for a plain list like "C and A", which is sorted.
 - Proved: a faulty question is left as it was, and so is one that the page takes to be unclear. An option that it takes to depend on its place, like "None of the above", stays put, and nothing moves past it. An option that Hunch takes to speak of the others is never shuffled as plain wording.
 - Only tested: that every option still means what it did, that a shuffle moves anything, and that the button only lets "Both A and C" change places with options of its own kind.
 
@@ -147,9 +163,17 @@ These are the rules of thumb, and none of them is proved:
 - Only tested: reading a question's number, which question a line goes to, which prose is a stem, a heading or a stray line, and which fault is named.
 
 **Every version has the questions that were typed, and its key leads to their answers.**
-- Proved: all three versions exist just when every question has an answer, no star is stray and no line shows an answer. Each has every question once and in order, with its number and its stem.
+- Proved: all three versions exist just when every question has an answer, no star is stray and no line shows an answer. Each has every question once and in order, with its number and its stem, whose lines have all their spaces, and a gap just where they weren't next to each other.
 - Proved: version 1 has the options as typed. What's proved of a shuffle's order and wording holds for versions 2 and 3. The key gives the starred option's place in each version.
-- Only tested: that the headings are printed, each in its place, and the draft number.
+- Only tested: that the headings are printed, each in its place and with its gap, and that an edit changes the draft number.
+
+**A question that keeps its order has its options exactly as typed, in every version and after any shuffle.**
+- Proved: that's so of each question that the page takes to be unclear, by its options, its stem or any heading above it. Of the questions with no fault, just those are picked out to be named.
+- Only tested: finding the headings, and the labels, places and signs that make a question unclear, the sentence that names it, and that a question which is held for an accepted clue is left as it was.
+
+**Notes, blank lines and spaces at the ends of lines never change a key or the draft number, while the same questions and headings are read.**
+- Proved: two papers that differ only in those ways, and are read alike, have the same options in the same order in each version, the same keys and the same draft number.
+- A blank line can change what's read, as when it parts a heading from a stem that has no number. That's an edit like any other.
 
 **In the printed versions, every option changes its letter as far as it may.**
 - Proved: an option that may change places with two others or more has a different letter in each version. With just one other, it swaps in version 2 and is back in version 3. Any other option stays, as do all of an unclear question's.
@@ -192,14 +216,14 @@ It's all in site/src. desk.stet has the state, app.stet and views/ draw it, and 
 
 | Where | What |
 |-|-|
-| paper/ | Reads the text into questions, stars and references, sets its notes aside, and finds the lines that mustn't be printed |
+| paper/ | Reads the text into questions, stars and references, sets its notes aside, and finds the labels in stems and headings, and the lines that mustn't be printed |
 | language/, clues/ | Characters, English, and a file for each kind of clue |
 | candidate.stet, marking.stet | Guessing without the key, and then marking with it |
 | acceptance.stet | Which clues the notes accept |
-| shuffle/, printout.stet, moderation.stet | New orders, the check on accepted clues, the versions to print, and the moderator's copy |
+| shuffle/, printout.stet, moderation.stet | Which questions keep their order, new orders, the check on accepted clues, the versions to print, and the moderator's copy |
 | markup.stet, work.stet, sample.stet | The highlights, what's saved, and the sample with its fixes |
 
-To see what the proofs mean by an option, by a shuffle or a version's order, by adding an option and by changing notes, read paper/option_line.stet, shuffle/promise.stet, clues/promise.stet and promise.stet. The longer lemmas are in paper/proofs/ and shuffle/proofs/.
+To see what the proofs mean by an option, by a shuffle or a version's order, by adding an option and by changing notes or layout, read paper/option_line.stet, shuffle/promise.stet, clues/promise.stet, promise.stet and paper/layout.stet. The longer lemmas are in proofs/, paper/proofs/ and shuffle/proofs/.
 
 It uses Stet's look, icons, tabs, dialog, toasts, tooltips, uploads, extra/undo, and extra/data_table for the key. These parts were left:
 - extra/code_view's `CodeField` doesn't wrap lines and has one kind of mark, where a paper needs wrapped prose, six colors and a margin.

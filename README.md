@@ -163,7 +163,7 @@ These are the rules of thumb, and none of them is proved:
 - Only tested: reading a question's number, which question a line goes to, which prose is a stem, a heading or a stray line, and which fault is named.
 
 **Every version has the questions that were typed, and its key leads to their answers.**
-- Proved: all three versions exist just when every question has an answer, no star is stray and no line shows an answer. Each has every question once and in order, with its number and its stem, whose lines have all their spaces, and a gap just where they weren't next to each other.
+- Proved: all three versions exist just when every question has an answer, no star is stray and no line shows an answer. Each has every question once and in order, with its number and its stem, whose lines have all their spaces, and a gap just where they weren't next to each other, notes aside.
 - Proved: version 1 has the options as typed. What's proved of a shuffle's order and wording holds for versions 2 and 3. The key gives the starred option's place in each version.
 - Only tested: that the headings are printed, each in its place and with its gap, and that an edit changes the draft number.
 

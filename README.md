@@ -121,7 +121,9 @@ Notes have three limits:
 - Hunch doesn't search headings, and misses a paraphrase. It also misses some answers that another question states word for word, such as "8" before "A spider has 8 legs", "Au", or "World War II" beside "World War I".
 - Print doesn't stop for "Key: B", "Answers: 1 B", an answer or a note at the end of another line, a second star within an option's line, a note's second line, or "Explanation - …" without its colon.
 
-REVIEWS.md has the inputs for most of these, as they stood at each review.
+**Some lines stop the printing needlessly.** Numbered instructions, like "1. Answer all questions.", and a dialogue's "A:" and "B:" in a stem, are taken for questions or options.
+
+**Hunch misses some clues.** "A frog is an (1 mark)" gets no grammar clue, and "A + C" isn't a catch-all.
 
 ## Its rules
 

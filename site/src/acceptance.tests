@@ -1,9 +1,6 @@
-import ./helpers { lines_of }
+import ./helpers { ice, ice_reason, ice_with, lines_of }
 import ./marking { accepted_guesses, score }
 import ./sample
-
-const ice = "1. What is ice? / A. Rock / *B. Water in a solid state / % / C. Gas"
-const reason = "It has 22 characters, and the next longest has 4."
 
 fn marked(case: Str) -> List<Marked> { mark(Manuscript.read(lines_of(case))) }
 
@@ -15,45 +12,45 @@ test "a note of the option's own accepts a clue, if it begins with the exact rea
     "Accepted:\u{a0} %\r",
     "Why: so / Accepted: something else / Accepted: %",
   )
-  results = marked(ice.replace("%", notes.replace("%", reason)))
-  expect results[0].accepted.map(found => found.reason) == [reason]
+  results = marked(ice_with(notes.replace("%", ice_reason)))
+  expect results[0].accepted.map(found => found.reason) == [ice_reason]
   expect not results[0].needs_work() and accepted_guesses(results) == 1
 }
 
 test "no other note does" {
   notes = each(
     "Accepted:",
-    "Why: {reason}",
-    "Private: Accepted: {reason}",
-    "Accepted: Fine by me. {reason}",
-    "Accepted: {reason.lower_ascii()}",
-    "Accepted: {reason.trim_suffix(".")}",
-    "Accepted: {reason.replace("4", "41")}",
-    "Private: so / Accepted: {reason}",
-    "\nAccepted: {reason}",
+    "Why: {ice_reason}",
+    "Private: Accepted: {ice_reason}",
+    "Accepted: Fine by me. {ice_reason}",
+    "Accepted: {ice_reason.lower_ascii()}",
+    "Accepted: {ice_reason.trim_suffix(".")}",
+    "Accepted: {ice_reason.replace("4", "41")}",
+    "Private: so / Accepted: {ice_reason}",
+    "\nAccepted: {ice_reason}",
   )
-  results = marked(ice.replace("%", notes))
+  results = marked(ice_with(notes))
   expect results[0].accepted.is_empty() and results[0].needs_work()
   expect accepted_guesses(results) == 0 and score(results).right == 1
 }
 
 test "a note accepts nothing for another option, or for another question with the same reason" {
-  plain = ice.replace(" / %", "")
-  expect marked(plain.replace(each("ice?", "Rock", "Gas"), "Rock / Accepted: {reason}"))[0].accepted
-    == []
-  twice = marked("{plain} // {ice.replace("%", "Accepted: {reason}")}")
-  expect twice.map(it => it.accepted.count(found => found.reason == reason)) == [0, 1]
+  expect marked(
+    ice.replace(each("ice?", "Rock", "Gas"), "Rock / Accepted: {ice_reason}")
+  )[0].accepted == []
+  twice = marked("{ice} // {ice_with("Accepted: {ice_reason}")}")
+  expect twice.map(it => it.accepted.count(found => found.reason == ice_reason)) == [0, 1]
 }
 
 test "an accepted clue that isn't a right guess isn't counted, and a fault is still to fix" {
-  case = ice.replace("%", "Accepted: {reason}").replace("*", "")
+  case = ice_with("Accepted: {ice_reason}").replace("*", "")
   (wrong, faulty) = (marked(case.replace("Gas", "Gas*")), marked(case))
   expect wrong[0].accepted.size == 1 and accepted_guesses(wrong) == 0
   expect faulty[0].needs_work() and accepted_guesses(faulty) == 0
 
   // Hunch follows the grammar to A, and B's length is accepted.
   misled =
-    marked("1. Ice is an / A. ore / *B. water in a solid state / Accepted: {reason} / C. rock")
+    marked("1. Ice is an / A. ore / *B. water in a solid state / Accepted: {ice_reason} / C. rock")
   expect misled[0].outcome() == :wrong and not misled[0].needs_work()
   expect accepted_guesses(misled) == 0
 }

@@ -1,11 +1,9 @@
 import random
 import test_tabs { css, open_tab, wait }
-import ./helpers { paste_over }
+import ./helpers { frog, ice, ice_reason, paste_over }
 import ./sample
 
 with test_tabs
-
-const frog = "1. A frog is an\nA. reptile\n*B. amphibian"
 
 test "the sample's giveaways are highlighted, and named in the margin" {
   tab = open_tab("/")
@@ -299,13 +297,10 @@ test "“None of the above” and “All of the above” hide no long answer" {
   tab = open_tab("/")
   (last, notes) =
     each(("None", "much longer, 1 out of 1"), ("All", "much longer, decoy: catch-all, 1 out of 1"))
-  paste_over(
-    tab,
-    "1. What is ice?\nA. Rock\n*B. Water in a solid state\nC. Gas\nD. {last} of the above",
-  )
+  paste_over(tab, "{ice}\nD. {last} of the above")
   expect tab.texts(css(".margin .tag, .score")).join(", ") == notes
   tab.click("Question 1: guessed B, much longer, right")
-  expect tab.texts(css(".reason p"))[0] == "B? It has 22 characters, and the next longest has 4."
+  expect tab.texts(css(".reason p"))[0] == "B? {ice_reason}"
 }
 
 test "“None of the above” neither hides the only singular option nor passes for it" {

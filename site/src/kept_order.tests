@@ -1,9 +1,8 @@
 // Which questions keep their order, judged by the printed versions and by the shuffled text.
-import ./helpers { lines_of, shuffled }
+import ./helpers { alloys, lines_of, option_lines, options_in, shuffled, versions_of }
 import ./marking { mark }
 import ./paper/paper { Paper }
-import ./paper/question { Wording, letter }
-import ./printout { Version, version }
+import ./paper/question { letter }
 
 // A question that's kept is as typed in every version and shuffle. One that moves has three letters
 // in its key.
@@ -11,7 +10,7 @@ type Fate = kept | moves | neither
 
 fn fates(case: Str) -> List<Fate> {
   typed = Paper.read(lines_of(case))
-  versions = [1, 2, 3].map(number => version(typed, number) else panic("the paper is sound"))
+  versions = versions_of(case)
   shuffles = [1, 2, 3].map(seed => Paper.read(shuffled(typed, seed)))
   List.filled_by(typed.entries.size, i => {
     asked = typed.entries[i]
@@ -20,14 +19,6 @@ fn fates(case: Str) -> List<Fate> {
     letters = Set.of(versions.map(it => it.answers[i]))
     if is_kept { :kept } else if letters.size == 3 { :moves } else { :neither }
   })
-}
-
-fn options_in(printed: Version, question: Int) -> List<Wording> {
-  printed.blocks.filter_map(it => if it is :question(_, _, options) {
-    options
-  } else {
-    none
-  })[question]
 }
 
 const foods = "A. Rice / *B. Kiwi / C. Ham"
@@ -82,10 +73,6 @@ fn Label.typed(self) -> Text {
   }
 }
 
-fn alloys(count: Int) -> Text {
-  "*" + List.filled_by(count, i => "{letter(i)}. Alloy {i}").join(" / ")
-}
-
 // The % is a label.
 const stems: List<Text> = [
   "If it is right, choose %.",
@@ -104,7 +91,7 @@ test "wherever a stem has a label, its question is kept just if that label is it
   label: Label,
 ) {
   for stem in stems {
-    expect fates("1. {stem.replace("%", label.typed())} / {alloys(count)}")
+    expect fates("1. {stem.replace("%", label.typed())} / {option_lines(alloys(count), 0)}")
       == [if label.index() < count { :kept } else { :moves }]
   }
 }
@@ -136,7 +123,7 @@ test "however a sentence or a quotation opens with “A”, that's no label" {
     "Which? / 1. Ice floats / 2. ",
   )
   for noun in ["cook wants it", "____ is a fruit", "5 kg mass", "“good” one", "plus sign"] {
-    expect fates("1. {before}A {noun} / {alloys(8)}") == [:moves]
+    expect fates("1. {before}A {noun} / {option_lines(alloys(8), 0)}") == [:moves]
   }
 }
 
@@ -146,7 +133,7 @@ test "a stem that says “option b” still keeps its question in order" {
 
 test "a small letter, a temperature or part of a word is no label" {
   stem = each("Is a b or c?", "Is 4°C or 40 °F cold?", "Has DNA B12?", "Is (ab) Éa CO2?")
-  expect fates("1. {stem} / {alloys(8)}") == [:moves]
+  expect fates("1. {stem} / {option_lines(alloys(8), 0)}") == [:moves]
 }
 
 type Verb = choose | select | mark | option | choice
@@ -177,7 +164,7 @@ const remarks: List<Text> = [
 
 fn Part.typed(self) -> Text {
   match self {
-    :question(count) => "Which? / {alloys(count)}"
+    :question(count) => "Which? / {option_lines(alloys(count), 0)}"
     :instruction(verb, casing, label, ending) => {
       word = match casing {
         :small => Text(verb.name)
@@ -211,13 +198,10 @@ test "a question is kept just if some heading above it says to choose one of its
 
 test "“all of the previous reasons” stays last, and the reasons move" {
   reasons: List<Text> = ["To find food", "To breed", "To escape the cold"]
-  last = "All of the previous reasons"
-  typed = Paper.read(
-    lines_of(
-      "1. Why do birds migrate? / A. To find food / B. To breed / C. To escape the cold / *D. {last}"
-    )
-  )
-  sheets = [1, 2, 3].map(n => options_in(version(typed, n) else panic("the paper is sound"), 0))
+  last: Text = "All of the previous reasons"
+  case = "1. Why do birds migrate? / {option_lines(reasons + [last], 3)}"
+  typed = Paper.read(lines_of(case))
+  sheets = versions_of(case).map(it => options_in(it, 0))
   expect sheets.all(options => options[3] == last)
   for reason in reasons {
     expect Set.of(sheets.map(options => options.find_where(it => it == reason))).size == 3
@@ -270,7 +254,7 @@ test "a list of places keeps its question in order, just if each can be an optio
     :number(number) => 1 <= number <= count and not has_statements
   })
 
-  case = "{stem} / {alloys(count).replace("Alloy 1", option)}"
+  case = "{stem} / {option_lines(alloys(count), 0).replace("Alloy 1", option)}"
   expect fates(case) == [if are_options { :kept } else { :moves }]
 }
 
@@ -296,8 +280,8 @@ test "“C and C++” keeps its question in order" {
 }
 
 test "letters in brackets, with a full stop, still follow their options" {
-  typed = Paper.read(lines_of("{conductors} / *D. Both (A) and (C)."))
-  sheets = [1, 2, 3].map(n => options_in(version(typed, n) else panic("the paper is sound"), 0))
+  case = "{conductors} / *D. Both (A) and (C)."
+  sheets = versions_of(case).map(it => options_in(it, 0))
   expect Set.of(sheets.map(options => options[0])).size == 3
   for options in sheets {
     named = [0, 1, 2].filter(i => options[i] != "Rubber").map(i => letter(i))

@@ -1,6 +1,5 @@
-import ./helpers { shuffled }
+import ./helpers { option_lines, shuffled }
 import ./marking { mark }
-import ./paper/question { letter }
 import ./printout
 
 const scraps: List<Text> = [
@@ -15,9 +14,8 @@ fn untidy_paper(questions: [(u8, List<u8>)]) -> Text {
   var text = ""
   for (stem, options) in questions.first_items(6) {
     text.add("\n1. {wording(stem)}\n")
-    for i, pick in options.first_items(9) {
-      text.add("{if i == 1 { "*" } else { "" }}{letter(i)}. {wording(pick)}\n")
-    }
+    if options.is_empty() { continue }
+    text.add("{option_lines(options.first_items(9).map(pick => Text(wording(pick))), 1)}\n")
   }
 
   text

@@ -1,5 +1,5 @@
+import ./helpers { ice, ice_reason, versions_of }
 import ./paper/question { letter }
-import ./printout { version }
 
 const layout =
   "Quiz\n\n5. Red\nplanet?\n\nA. Venus\n*B. Mars\n\nPart two\n\nBig?\n*A. Whale\nB. Ant\n\nThe end"
@@ -41,14 +41,12 @@ test "a question has the notes among its lines and just under them" {
 }
 
 test "wherever it's typed, a note is out of date unless it accepts a clue to its own option" {
-  reason = "It has 22 characters, and the next longest has 4."
-  ice = "Quiz\n\n1. What is ice?\nA. Rock\n*B. Water in a solid state\nC. Gas\n\nThe end"
-  var lines = ice.lines().map(line => Text(line))
+  var lines = "Quiz\n\n{ice}\n\nThe end".lines().map(line => Text(line))
   place = each(0..=lines.size)
   (note, is_stale) = each(
-    (Text("Accepted: {reason} Fine."), place != 5),
+    (Text("Accepted: {ice_reason} Fine."), place != 5),
     (Text("Accepted: Fine."), true),
-    (Text("Why: {reason}"), false),
+    (Text("Why: {ice_reason}"), false),
   )
   lines.insert(place, note)
   items = sections_of(lines.join("\n")).flat_map(section => section.items)
@@ -80,8 +78,7 @@ test "here and on a version, a line has a gap just if a blank line parts it from
   ]
   items = sections_of(text).flat_map(section => section.items)
   expect items.filter_map(it => if it is :prose(line) { line } else { none }) == expected
-  for number in 1..=3 {
-    printed = version(Manuscript.read(text).paper, number) else panic("the paper is sound")
+  for printed in versions_of(text) {
     expect printed.blocks.flat_map(block => match block {
       :heading(line) => [line].list()
       :question(_, stem, _) => stem

@@ -1,4 +1,4 @@
-import ./helpers { lines_of, shuffled }
+import ./helpers { alloys, lines_of, option_lines, shuffled, versions_of }
 import ./marking { mark }
 import ./paper/question { letter }
 
@@ -104,7 +104,7 @@ fn gapless(text: Str) -> Prose { Prose { text, is_after_gap: false } }
 
 test "a sheet has each heading in its place, around the questions" {
   text = "Quiz\n\n5. Red\nplanet?\n\nA. Venus\n*B. Mars\n\nPart two\n\nBig?\na) Whale *\nb) Ant\n\nThe end"
-  printed = version(Paper.read(text), 1) else panic("the paper is sound")
+  printed = versions_of(text)[0]
   expect printed.blocks == [
     :heading(gapless("Quiz")),
     :question(none, [gapless("5. Red"), gapless("planet?")], ["Venus", "Mars"]),
@@ -116,11 +116,9 @@ test "a sheet has each heading in its place, around the questions" {
 }
 
 test "the same text has another draft number if its versions come out differently" {
-  typed = Paper.read("1. Why?\n*A. So\nB. No\nC. Oh")
-  [first, second] = [1, 2].filter_map(number => version(typed, number)) else {
-    panic("the paper is sound")
-  }
-
+  text = "1. Why?\n*A. So\nB. No\nC. Oh"
+  (typed, versions) = (Paper.read(text), versions_of(text))
+  (first, second) = (versions[0], versions[1])
   expect draft_number(typed, [first, second]) != draft_number(typed, [first, first])
   expect draft_number(typed, [first, second]) != draft_number(typed, [second, first])
 }
@@ -202,8 +200,7 @@ test "after any shuffles, each version means what was typed, and its key has the
 ) {
   var text = "{first.typed(1)}\n\n{second.typed(2)}"
   for seed in seeds.first_items(3) { text = shuffled(Paper.read(text), seed) }
-  for number in 1..=3 {
-    printed = version(Paper.read(text), number) else panic("the paper is sound")
+  for printed in versions_of(text) {
     expect printed.blocks.size == 4
     for i, draft in [first, second] {
       expect printed.blocks[2 * i] == :heading(gapless("Part {i + 1}"))
@@ -233,18 +230,12 @@ test "no jumble of lines makes a shuffle or a version panic" (lines: List<Typed>
   expect (version(typed, 3) is none) == (version(typed, 1) is none)
 }
 
-fn versions_of(case: Str) -> List<Version> {
-  [1, 2, 3].map(number => version(Paper.read(lines_of(case)), number) else panic("it's sound"))
-}
-
-fn Version.options(self, question: Int) -> List<Wording> {
-  @blocks.filter_map(it => if it is :question(_, _, options) { options } else { none })[question]
-}
-
 // An option's letter in each version, as in "ABA".
 fn letters_of(versions: [Version], question: Int, wording: Str) -> Text {
   versions
-    .map(it => letter(it.options(question).find_where(option => option == wording) else -1))
+    .map(
+      it => letter(helpers.options_in(it, question).find_where(option => option == wording) else -1)
+    )
     .join("")
 }
 
@@ -256,7 +247,7 @@ fn all_differ(letters: Str) -> Bool { Set.of(letters.bytes).size == 3 and not le
 
 test "three options go round one way in version 2, and the other way in version 3" {
   versions = versions_of("1. Which planet is largest? / A. Mars / *B. Jupiter / C. Venus")
-  sheets = versions.map(it => "{letter(it.answers[0])}: {it.options(0).join(", ")}")
+  sheets = versions.map(it => "{letter(it.answers[0])}: {helpers.options_in(it, 0).join(", ")}")
   expect sheets[0] == "B: Mars, Jupiter, Venus"
   expect sheets[1..].sorted() == ["A: Jupiter, Venus, Mars", "C: Venus, Mars, Jupiter"]
 }
@@ -273,7 +264,8 @@ test "two options are swapped in version 2 alone" {
 test "each of eight options has three letters" {
   versions =
     versions_of("1. Which is prime? / A. 4 / B. 6 / *C. 7 / D. 8 / E. 9 / F. 10 / G. 12 / H. 14")
-  expect versions[0].options(0).all(option => all_differ(letters_of(versions, 0, option)))
+  expect helpers.options_in(versions[0], 0)
+    .all(option => all_differ(letters_of(versions, 0, option)))
   expect key_of(versions, 0) == letters_of(versions, 0, "7")
 }
 
@@ -295,13 +287,7 @@ test "on any paper of plain options, no option has a letter twice, unless it's o
   questions = [first] + more.first_items(4)
   versions = versions_of(
     questions
-      .map(((count, star)) => {
-        options = List.filled_by(
-          count,
-          i => "{if i == star % count { "*" } else { "" }}{letter(i)}. Alloy {i}",
-        )
-        "Which is {star}? / {options.join(" / ")}"
-      })
+      .map(((count, star)) => "Which is {star}? / {option_lines(alloys(count), star % count)}")
       .join(" // ")
   )
 
@@ -392,7 +378,9 @@ fn marking_scheme(text: Str) -> (Int, List<List<Int>>, List<List<Wording>>) {
   (
     draft_number(Paper.read(text), versions),
     versions.map(it => it.answers),
-    versions.flat_map(it => List.filled_by(it.answers.size, question => it.options(question))),
+    versions.flat_map(
+      it => List.filled_by(it.answers.size, question => helpers.options_in(it, question))
+    ),
   )
 }
 

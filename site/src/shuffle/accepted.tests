@@ -1,6 +1,5 @@
-import ../helpers { lines_of }
+import ../helpers { lines_of, option_lines }
 import ../markup { mark_up }
-import ../paper/question { letter }
 
 fn with_all_accepted(text: Str) -> Text {
   var accepted = Text(text)
@@ -151,11 +150,7 @@ fn Asked.typed(self, has_letters: Bool) -> Text {
     + @lettered.first_items(if has_letters { 2 } else { 0 })
       .map(it => { lettered_options[it % lettered_options.size] })
 
-  lines = List.filled_by(options.size, i => {
-    "{if i == @star % options.size { "*" } else { "" }}{letter(i)}. {options[i]}"
-  })
-
-  "{stems[@stem % stems.size]}\n{lines.join("\n")}"
+  "{stems[@stem % stems.size]}\n{option_lines(options, @star % options.size)}"
 }
 
 test "with every clue accepted, no run of shuffles puts a note out of date" (

@@ -1,4 +1,4 @@
-import ../helpers { shuffled }
+import ../helpers { alloys, option_lines, shuffled }
 import ../marking { mark, score }
 import ../paper/question { letter }
 import ../sample
@@ -141,11 +141,9 @@ test "a question keeps its order if an option is just its labels, however they'r
     joined.add(link + term.letter(count))
   }
 
-  options = List.filled_by(count, i => {
-    if i == place % count { "*{letter(i)}. {joined}" } else { "{letter(i)}. Alloy {i}" }
-  })
-
-  typed = Paper.read("1. Which?\n{options.join("\n")}")
+  var options = alloys(count)
+  options[place % count] = joined
+  typed = Paper.read("1. Which?\n{option_lines(options, place % count)}")
   expect shuffled(typed, seed) == typed.typed() and unclear_questions(typed) == [0]
 }
 
@@ -163,12 +161,7 @@ fn paper_with(extras: [Extra], star: u8) -> Text {
     })
   }
 
-  var text = "Metals\n\n1. Which?"
-  for i, option in options {
-    text.add("\n{if i == star % options.size { "*" } else { "" }}{letter(i)}. {option}")
-  }
-
-  text
+  "Metals\n\n1. Which?\n{option_lines(options, star % options.size)}"
 }
 
 // What an option says, with no letters or positions. This shares no code with the shuffle.

@@ -1,9 +1,8 @@
 import test_tabs { BrowserTab, css, open_tab }
-import ../helpers { lines_of, paste_over }
+import ../helpers { frog, ice, ice_reason, ice_with, lines_of, paste_over }
 
 with test_tabs
 
-const frog = "1. A frog is an\nA. reptile\n*B. amphibian"
 const agrees = "Accepted: No other option agrees with “an”."
 
 fn tally(tab: BrowserTab) -> Text { tab.texts(css(".tally p")).join(", ") }
@@ -48,19 +47,17 @@ test "a clue stays accepted after a shuffle, a reload, or Download and then Open
 
 test "a note is out of date if the reason changes, or it isn't straight under its option" {
   tab = open_tab("/")
-  note = "Accepted: It has 22 characters, and the next longest has 4. Fine by me."
-  ice = lines_of("1. What is ice? / A. Rock / *B. Water in a solid state / {note} / C. Gas")
-  paste_over(tab, ice)
+  note = "Accepted: {ice_reason} Fine by me."
+  paste_over(tab, ice_with(note))
   expect tally(tab) == "1 out of 1, 1 accepted" and not tab.is_visible("Accept")
   expect tab.texts(css(".note .tag")) == ["not printed"]
 
-  elsewhere = ice.replace("{note}\n", "")
   for stale in [
-    ice.replace("Rock", "Rocks"),
-    elsewhere.replace("Rock", "Rock\n{note}"),
-    ice.replace(note, "\n{note}"),
-    "{note}\n{elsewhere}",
-    elsewhere.replace("ice?", "ice?\n{note}"),
+    ice_with(note).replace("Rock", "Rocks"),
+    ice.replace("Rock", "Rock\n{note}"),
+    ice_with("\n{note}"),
+    "{note}\n{ice}",
+    ice.replace("ice?", "ice?\n{note}"),
   ] {
     paste_over(tab, stale)
     expect tab.texts(css(".note .tag")) == ["out of date"]

@@ -1,21 +1,8 @@
-import test_tabs { BrowserTab, css, open_tab }
-import ../helpers { lines_of, paste_over }
+import test_tabs { css, open_tab }
+import ../helpers { ice_reason, ice_with, lines_of, paste_over, printed_sheets }
 import ../sample
 
 with test_tabs
-
-// All that's on the three versions and the key, with their draft number.
-fn sheets(tab: BrowserTab) -> List<Text> {
-  tab.click("Print")
-  var all = List<Text>()
-  for sheet in ["Version 1", "Version 2", "Version 3", "Key"] {
-    tab.click(sheet)
-    all.append(tab.texts(css(".printed")))
-  }
-
-  tab.click("Write")
-  all
-}
 
 test "the hint mentions notes, and the sample has two" {
   tab = open_tab("/")
@@ -35,8 +22,9 @@ test "notes aren't printed or flagged, and change no version, key or draft numbe
   )
   expect tab.texts(css(".margin .tag")) == List.filled(4, Text("not printed"))
   expect tab.count(css(".line.note")) == 4 and tab.texts(css(".score")) == ["0 out of 2"]
-  with_notes = sheets(tab)
+  with_notes = printed_sheets(tab)
 
+  tab.click("Write")
   paste_over(
     tab,
     lines_of(
@@ -44,7 +32,7 @@ test "notes aren't printed or flagged, and change no version, key or draft numbe
         + "2. How many legs has a spider? / A. 6 / *B. 8 / C. 10"
     ),
   )
-  expect sheets(tab) == with_notes and with_notes.size == 4
+  expect printed_sheets(tab) == with_notes and with_notes.size == 4
 }
 
 test "Hunch doesn't read a note, but does read a line that begins with “Note:”" {
@@ -119,9 +107,8 @@ test "a shuffle takes an option's notes along, and leaves the others" {
 test "on a phone, a note that's out of date says so in words, where other tags are dots" {
   tab = open_tab("/")
   tab.resize(390, 800)
-  note = "Accepted: It has 22 characters, and the next longest has 4."
-  ice = lines_of("1. What is ice? / A. Rocks / *B. Water in a solid state / {note} / C. Gas")
-  paste_over(tab, ice)
+  accepted = ice_with("Accepted: {ice_reason}")
+  paste_over(tab, accepted.replace("Rock", "Rocks"))
   tag = css(".note .tag")
   expect tab.texts(tag) == ["out of date"]
 
@@ -130,6 +117,6 @@ test "on a phone, a note that's out of date says so in words, where other tags a
   expect words.height > 20.0 > dot.height and words.width > 30.0 > dot.width
   expect not tab.overflows_horizontally(tag) and words.x + words.width <= 390.0
 
-  paste_over(tab, ice.replace("Rocks", "Rock"))
+  paste_over(tab, accepted)
   expect tab.texts(tag) == ["not printed"] and not tab.screen().contains("out of date")
 }

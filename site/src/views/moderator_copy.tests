@@ -1,13 +1,11 @@
 import test_tabs { css, open_tab }
-import ../helpers { lines_of, paste_over }
+import ../helpers { frog, ice, ice_reason, ice_with, lines_of, paste_over }
 
 with test_tabs
 
-const annotated = lines_of(
-  "1. A frog is an / A. reptile / Why: it has no scales / *B. amphibian / "
-    + "Accepted: No other option agrees with “an”. // "
-    + "2. What is ice? / A. Rock / *B. Water in a solid state / C. Gas"
-)
+const annotated = frog.replace("reptile", "reptile\nWhy: it has no scales")
+  + "\nAccepted: No other option agrees with “an”.\n\n"
+  + ice.replace("1.", "2.")
 
 test "the moderator's copy has the notes, the answers, the key's letters and each clue" {
   tab = open_tab("/")
@@ -90,13 +88,10 @@ test "with eight options, it has the key's three letters, and each leads to the 
 
 test "a note that's out of date says so, and its clue is to fix" {
   tab = open_tab("/")
-  note = "Accepted: It has 22 characters, and the next longest has 4."
+  note = "Accepted: {ice_reason}"
   (first, shown, standing) =
     each(("Rocks", Text("{note} out of date"), "to fix"), ("Rock", Text(note), "accepted"))
-  paste_over(
-    tab,
-    lines_of("1. What is ice? / A. {first} / *B. Water in a solid state / {note} / C. Gas"),
-  )
+  paste_over(tab, ice_with(note).replace("Rock", first))
   tab.click("Print")
   tab.click("Moderator")
   expect tab.texts(css(".printed .note")) == [shown]

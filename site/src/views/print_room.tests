@@ -1,5 +1,5 @@
 import test_tabs { css, open_tab }
-import ../helpers { lines_of, paste_over }
+import ../helpers { lines_of, paste_over, printed_sheets, shown_draft, unnumbered_frog }
 
 with test_tabs
 
@@ -45,20 +45,16 @@ test "an empty paper has nothing to print" {
   expect tab.is_visible("There are no questions to print yet.")
 }
 
-fn draft_number(tab: test_tabs.BrowserTab) -> Text {
-  tab.texts(css(".printed header"))[0].last_bytes(6)
-}
-
 test "a paper and its key share a draft number, which an edit changes" {
   tab = open_tab("/")
   tab.click("Print")
-  first = draft_number(tab)
+  first = shown_draft(tab)
   tab.click("Key")
-  expect draft_number(tab) == first
+  expect shown_draft(tab) == first
   tab.click("Write")
   tab.click("Shuffle options")
   tab.click("Print")
-  expect draft_number(tab) != first
+  expect shown_draft(tab) != first
 }
 
 const planet = "Which planet is largest?\nA. Mars\n*B. Jupiter"
@@ -74,7 +70,7 @@ test "a starred answer that isn't read as an option stops the printing, until it
   expect tab.has_text(css(".printed"), "put a space after each label")
 
   tab.click("Write")
-  tab.type("Your paper", "1. {planet}\n\n2. A frog is an\nA. reptile\n*B. amphibian\nC. mammal")
+  tab.type("Your paper", "1. {planet}\n\n2. {unnumbered_frog}\nC. mammal")
   expect tab.texts(css(".margin .tag, .score")) == ["fits the grammar", "1 out of 2"]
   tab.click("Print")
   for number in 1..=3 {
@@ -94,10 +90,7 @@ test "a star doesn't do for the space after a label" {
 
 test "a stray star in a heading or a stem stops only the printing, and the page leads back to it" {
   tab = open_tab("/")
-  tab.type(
-    "Your paper",
-    "* Answer all\n\n1. {planet}\n\n*2. A frog is an\nA. reptile\n*B. amphibian",
-  )
+  tab.type("Your paper", "* Answer all\n\n1. {planet}\n\n*2. {unnumbered_frog}")
   expect tab.texts(css("#line-0 .tag, #line-6 .tag, .score"))
     == ["stray star", "stray star", "1 out of 2"]
   tab.click(css("#line-0 .tag"))
@@ -204,12 +197,10 @@ test "the numbered statements of a question without a number don't renumber the 
   expect tab.texts(css("tbody tr > :first-child")) == ["1", "2", "3"]
 }
 
-const frog = "A frog is an\nA. reptile\n*B. amphibian"
-
 test "a question that's typed on one line isn't printed with its star" {
   tab = open_tab("/")
   line = each("Largest? A. Mars *B. Jupiter", "Largest? (a) Mars (b) Jupiter* (c) Venus")
-  tab.type("Your paper", line + each("\n\n", "\n") + frog)
+  tab.type("Your paper", line + each("\n\n", "\n") + unnumbered_frog)
   expect tab.texts(css("#line-0 .tag, .score")) == ["stray star", "1 out of 1"]
   tab.click("Print")
   expect not tab.is_visible("Print this sheet")
@@ -220,7 +211,7 @@ test "a question that's typed on one line isn't printed with its star" {
 test "a note of the answer stops the printing, but not the scoring or a shuffle" {
   tab = open_tab("/")
   note = each("Answer: B", "ans. (b)", "Correct answer: Jupiter")
-  tab.type("Your paper", "1. {planet}\n\n{note}\n\n2. {frog}")
+  tab.type("Your paper", "1. {planet}\n\n{note}\n\n2. {unnumbered_frog}")
   expect tab.texts(css("#line-4 .tag, .score")) == ["answer shown", "1 out of 2"]
   before = tab.value("Your paper")
   tab.click("Shuffle options")
@@ -250,7 +241,7 @@ test "Print explains each kind of line once, and one that breaks both rules has 
 test "a space for an answer, or an instruction, is printed as it was typed" {
   tab = open_tab("/")
   line = each("Answer: ______", "Answer all questions.")
-  tab.type("Your paper", "1. {planet}\n\n{line}\n\n2. {frog}")
+  tab.type("Your paper", "1. {planet}\n\n{line}\n\n2. {unnumbered_frog}")
   expect tab.texts(css(".margin .tag")) == ["fits the grammar"]
   tab.click("Print")
   for number in 1..=3 {
@@ -314,38 +305,21 @@ test "the versions and the draft number outlast a reload, and a note at the top"
   asked = "Which is a metal? / *A. Iron / B. Wood / C. Glass / D. Wool"
   text = lines_of(List.filled_by(20, i => "{i + 1}. {asked}").join(" // "))
   paste_over(tab, text)
-  before = moved_versions(tab)
+  before = printed_sheets(tab)
   expect tab.count(css(".copying")) == 0
   tab.reload()
-  expect moved_versions(tab) == before
+  expect printed_sheets(tab) == before
   tab.click("Write")
   paste_over(tab, "Private: draft\n{text}")
-  expect moved_versions(tab) == before
-}
-
-// Each has the draft number too.
-fn moved_versions(tab: test_tabs.BrowserTab) -> List<Text> {
-  tab.click("Print")
-  ["Version 2", "Version 3"].flat_map(sheet => {
-    tab.click(sheet)
-    tab.texts(css(".printed"))
-  })
-}
-
-fn every_sheet(tab: test_tabs.BrowserTab) -> List<Text> {
-  tab.click("Print")
-  ["Version 1", "Version 2", "Version 3", "Key"].flat_map(sheet => {
-    tab.click(sheet)
-    tab.texts(css(".printed"))
-  })
+  expect printed_sheets(tab) == before
 }
 
 test "a note on an empty line, a blank line or a last space leaves the sample's sheets alone" {
   set_time_limit(120s)
   tab = open_tab("/")
   text = tab.value("Your paper")
-  before = every_sheet(tab)
-  draft = draft_number(tab)
+  before = printed_sheets(tab)
+  draft = shown_draft(tab)
   for edited in [
     text + "Explanation: 10% is 24 and 5% is 12.",
     text.replace("\n\n2. ", "\nPrivate: check\n2. "),
@@ -354,13 +328,13 @@ test "a note on an empty line, a blank line or a last space leaves the sample's 
   ] {
     tab.click("Write")
     paste_over(tab, edited)
-    expect edited != text and every_sheet(tab) == before
+    expect edited != text and printed_sheets(tab) == before
   }
 
   tab.click("Write")
   paste_over(tab, text.replace("240", "260"))
   tab.click("Print")
-  expect draft_number(tab) != draft
+  expect shown_draft(tab) != draft
 }
 
 test "the page names the questions that a stem or a heading keeps in order" {

@@ -1,6 +1,6 @@
 import random
 import test_tabs { css, open_tab, wait }
-import ./helpers { frog, ice, ice_reason, paste_over }
+import ./helpers { frog, paste_over }
 import ./sample
 
 with test_tabs
@@ -257,93 +257,4 @@ test "the page fits a phone" {
 test "clicking and typing at random breaks nothing" {
   set_time_limit(120s)
   open_tab("/").run_random_steps(60)
-}
-
-test "“All of the above” and “None of the above” hide no grammar giveaway" {
-  tab = open_tab("/")
-  tab.type("Your paper", "{frog}\nC. mammal\nD. All of the above")
-  expect tab.texts(css("#line-2 .tag, #line-4 .tag, .score"))
-    == ["fits the grammar", "decoy: catch-all", "1 out of 1"]
-  expect tab.is_visible("Question 1: guessed B, fits the grammar, right")
-
-  tab.type(
-    "Your paper",
-    "1. A whale is a\nA. insect\n*B. mammal\nC. amphibian\nD. None of the above",
-  )
-  expect tab.is_visible("Question 1: guessed B, fits the grammar, right")
-  expect tab.texts(css(".score")) == ["1 out of 1"]
-}
-
-test "“All of the above” isn't marked for agreeing with “an”" {
-  tab = open_tab("/")
-  tab.type("Your paper", "1. A whale is an\nA. reptile\n*B. mammal\nC. All of the above")
-  expect tab.texts(css(".margin .tag, .score")) == ["decoy: catch-all", "0 out of 1"]
-  expect tab.is_visible("Question 1: guessed C, catch-all, wrong")
-}
-
-test "“None of the above” hides no cautious answer" {
-  tab = open_tab("/")
-  paste_over(tab, "1. Metals\nA. never melt\nB. always float\n*C. shine\nD. None of the above")
-  expect tab.is_visible("Question 1: guessed C, most cautious, right")
-}
-
-test "“None of the above” isn't much longer than a number" {
-  tab = open_tab("/")
-  paste_over(tab, "1. How many legs has a spider?\nA. 6\n*B. 8\nC. 10\nD. None of the above")
-  expect tab.texts(css(".margin .tag, .score, .verdict")) == ["0 out of 1", "no clue"]
-}
-
-test "“None of the above” and “All of the above” hide no long answer" {
-  tab = open_tab("/")
-  (last, notes) =
-    each(("None", "much longer, 1 out of 1"), ("All", "much longer, decoy: catch-all, 1 out of 1"))
-  paste_over(tab, "{ice}\nD. {last} of the above")
-  expect tab.texts(css(".margin .tag, .score")).join(", ") == notes
-  tab.click("Question 1: guessed B, much longer, right")
-  expect tab.texts(css(".reason p"))[0] == "B? {ice_reason}"
-}
-
-test "“None of the above” neither hides the only singular option nor passes for it" {
-  tab = open_tab("/")
-  cell = "1. The powerhouse of a cell is\nA. ribosomes\n*B. %\nC. vacuoles\nD. None of the above"
-  paste_over(tab, cell.replace("%", "a mitochondrion"))
-  expect tab.texts(css("#line-2 .tag, .score")) == ["fits the grammar", "1 out of 1"]
-  paste_over(tab, cell.replace("%", "mitochondria"))
-  expect tab.texts(css(".margin .tag, .score, .verdict")) == ["0 out of 1", "no clue"]
-}
-
-test "“18 and above” isn't marked as a catch-all" {
-  tab = open_tab("/")
-  paste_over(tab, "1. Who may vote?\nA. Under 16\nB. 16 to 17\n*C. 18 and above")
-  expect tab.texts(css(".margin .tag, .score")) == ["0 out of 1"]
-}
-
-const macbeth =
-  "1. Who wrote Macbeth?\nA. Christopher Marlowe\n*B. William Shakespeare\nC. John Milton"
-
-test "a surname in another stem on the same subject states the answer" {
-  tab = open_tab("/")
-  tab.type(
-    "Your paper",
-    "{macbeth}\n\n2. In Shakespeare's Macbeth, who is murdered first?\nA. Banquo\n*B. Duncan",
-  )
-  expect tab.texts(css(".score, .verdict")) == ["1 out of 2", "stated elsewhere", "no clue"]
-  expect tab.texts(css(".line mark.ink-leak")) == ["William Shakespeare", "Shakespeare"]
-  tab.click("Question 1: guessed B, stated elsewhere, right")
-  expect tab.texts(css(".reason p")) == ["B? Question 2 says “Shakespeare”."]
-
-  tab.type(
-    "Your paper",
-    "{macbeth}\n\n2. In which county is Milton Keynes?\nA. Kent\n*B. Buckinghamshire",
-  )
-  expect tab.texts(css(".score, .verdict")) == ["0 out of 2", "no clue", "no clue"]
-}
-
-test "“Show me a fix” doesn't reword a question that the writer added to the sample" {
-  tab = open_tab("/")
-  own = "\n\n11. Which is a gas?\nA. Oak\nB. Tin\n*C. None of the above"
-  paste_over(tab, sample.text.replace("\nE. None of the above", "") + own)
-  tab.click("Question 6: guessed D, catch-all, right")
-  if tab.is_visible("Show me a fix") { tab.click("Show me a fix") }
-  expect tab.value("Your paper").ends_with(own)
 }

@@ -1,4 +1,5 @@
-import ./helpers { shuffled }
+import test_tabs { css, open_tab }
+import ./helpers { paste_over, shuffled }
 
 test "a fix changes only questions that are as they were in the sample" {
   // The writer rewords one line, or moves a star to it, and keeps the old wording for a question of
@@ -31,4 +32,14 @@ test "every fix is still offered after a shuffle" (seed: u8) {
   for rewrite in rewrites {
     expect mended(written, rewrite.mends - 1) is some(fixed) and fixed.contains(rewrite.to)
   }
+}
+
+test "“Show me a fix” doesn't reword a question that the writer added to the sample"
+    with test_tabs {
+  tab = open_tab("/")
+  own = "\n\n11. Which is a gas?\nA. Oak\nB. Tin\n*C. None of the above"
+  paste_over(tab, text.replace("\nE. None of the above", "") + own)
+  tab.click("Question 6: guessed D, catch-all, right")
+  if tab.is_visible("Show me a fix") { tab.click("Show me a fix") }
+  expect tab.value("Your paper").ends_with(own)
 }

@@ -1,3 +1,5 @@
+import test_tabs { css, open_tab }
+import ../helpers as shared { paste_over }
 import ./helpers { asking }
 
 fn combining(options: Str) -> Int? {
@@ -17,4 +19,10 @@ test "two combinations, a denial or an ordinary pair don't" {
 
 test "nor does an amount" {
   expect combining(each("All of it", "Nothing at all")) is none
+}
+
+test "“18 and above” isn't marked as a catch-all" with test_tabs {
+  tab = open_tab("/")
+  paste_over(tab, "1. Who may vote?\nA. Under 16\nB. 16 to 17\n*C. 18 and above")
+  expect tab.texts(css(".margin .tag, .score")) == ["0 out of 1"]
 }

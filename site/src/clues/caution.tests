@@ -1,3 +1,5 @@
+import test_tabs { open_tab }
+import ../helpers as shared { paste_over }
 import ./helpers { asking, marked }
 
 test "the one option that hedges stands out" {
@@ -28,4 +30,10 @@ test "the word that's quoted is first in the alphabet, in any order of the optio
     expect find(asking("Metals | {options}"))?.reason
       == "The rest overreach, with words like “{quoted}”."
   }
+}
+
+test "“None of the above” hides no cautious answer" with test_tabs {
+  tab = open_tab("/")
+  paste_over(tab, "1. Metals\nA. never melt\nB. always float\n*C. shine\nD. None of the above")
+  expect tab.is_visible("Question 1: guessed C, most cautious, right")
 }

@@ -1,3 +1,5 @@
+import test_tabs { css, open_tab }
+import ../helpers as shared { frog, paste_over }
 import ./helpers { about_the_others, asking, marked }
 
 fn fitting(text: Str) -> Int? { find(asking(text))?.option }
@@ -101,4 +103,35 @@ test "a lead-in that offers both forms is no clue, however it's written" {
 
 test "but another word before “or” offers no other form" {
   expect fitting("It is a toad or an | reptile | amphibian") == 1
+}
+
+test "“All of the above” and “None of the above” hide no grammar giveaway" with test_tabs {
+  tab = open_tab("/")
+  tab.type("Your paper", "{frog}\nC. mammal\nD. All of the above")
+  expect tab.texts(css("#line-2 .tag, #line-4 .tag, .score"))
+    == ["fits the grammar", "decoy: catch-all", "1 out of 1"]
+  expect tab.is_visible("Question 1: guessed B, fits the grammar, right")
+
+  tab.type(
+    "Your paper",
+    "1. A whale is a\nA. insect\n*B. mammal\nC. amphibian\nD. None of the above",
+  )
+  expect tab.is_visible("Question 1: guessed B, fits the grammar, right")
+  expect tab.texts(css(".score")) == ["1 out of 1"]
+}
+
+test "“All of the above” isn't marked for agreeing with “an”" with test_tabs {
+  tab = open_tab("/")
+  tab.type("Your paper", "1. A whale is an\nA. reptile\n*B. mammal\nC. All of the above")
+  expect tab.texts(css(".margin .tag, .score")) == ["decoy: catch-all", "0 out of 1"]
+  expect tab.is_visible("Question 1: guessed C, catch-all, wrong")
+}
+
+test "“None of the above” neither hides the only singular option nor passes for it" with test_tabs {
+  tab = open_tab("/")
+  cell = "1. The powerhouse of a cell is\nA. ribosomes\n*B. %\nC. vacuoles\nD. None of the above"
+  paste_over(tab, cell.replace("%", "a mitochondrion"))
+  expect tab.texts(css("#line-2 .tag, .score")) == ["fits the grammar", "1 out of 1"]
+  paste_over(tab, cell.replace("%", "mitochondria"))
+  expect tab.texts(css(".margin .tag, .score, .verdict")) == ["0 out of 1", "no clue"]
 }

@@ -1,3 +1,4 @@
+import test_tabs { css, open_tab }
 import ./helpers { marked, questions }
 import ./reading { read_all }
 
@@ -139,4 +140,25 @@ test "options tie even if each has a different three of the answer's four words"
   for options in ["{one} | {other}", "{other} | {one}"] {
     expect explained([asked, "Why? | {options}"]).starts_with("Question 2 says “wet dark soil”.")
   }
+}
+
+const macbeth =
+  "1. Who wrote Macbeth?\nA. Christopher Marlowe\n*B. William Shakespeare\nC. John Milton"
+
+test "a surname in another stem on the same subject states the answer" with test_tabs {
+  tab = open_tab("/")
+  tab.type(
+    "Your paper",
+    "{macbeth}\n\n2. In Shakespeare's Macbeth, who is murdered first?\nA. Banquo\n*B. Duncan",
+  )
+  expect tab.texts(css(".score, .verdict")) == ["1 out of 2", "stated elsewhere", "no clue"]
+  expect tab.texts(css(".line mark.ink-leak")) == ["William Shakespeare", "Shakespeare"]
+  tab.click("Question 1: guessed B, stated elsewhere, right")
+  expect tab.texts(css(".reason p")) == ["B? Question 2 says “Shakespeare”."]
+
+  tab.type(
+    "Your paper",
+    "{macbeth}\n\n2. In which county is Milton Keynes?\nA. Kent\n*B. Buckinghamshire",
+  )
+  expect tab.texts(css(".score, .verdict")) == ["0 out of 2", "no clue", "no clue"]
 }

@@ -1,3 +1,5 @@
+import test_tabs { css, open_tab }
+import ../helpers as shared { ice, ice_reason, paste_over }
 import ./helpers { asking }
 
 fn longest_of(first: Int, second: Int) -> Int? {
@@ -21,4 +23,20 @@ test "the reason gives both lengths" {
 test "a lone option is longer than nothing" {
   others = each("", " | Neither", " | None of these | All of the above")
   expect find(asking("Why? | Because it is so much warmer there{others}")) is none
+}
+
+test "“None of the above” isn't much longer than a number" with test_tabs {
+  tab = open_tab("/")
+  paste_over(tab, "1. How many legs has a spider?\nA. 6\n*B. 8\nC. 10\nD. None of the above")
+  expect tab.texts(css(".margin .tag, .score, .verdict")) == ["0 out of 1", "no clue"]
+}
+
+test "“None of the above” and “All of the above” hide no long answer" with test_tabs {
+  tab = open_tab("/")
+  (last, notes) =
+    each(("None", "much longer, 1 out of 1"), ("All", "much longer, decoy: catch-all, 1 out of 1"))
+  paste_over(tab, "{ice}\nD. {last} of the above")
+  expect tab.texts(css(".margin .tag, .score")).join(", ") == notes
+  tab.click("Question 1: guessed B, much longer, right")
+  expect tab.texts(css(".reason p"))[0] == "B? {ice_reason}"
 }

@@ -1,5 +1,6 @@
 // Which questions keep their order, judged by the printed versions and by the shuffled text.
-import ./helpers { alloys, lines_of, option_lines, options_in, shuffled, versions_of }
+import test_tabs { css, open_tab }
+import ./helpers { alloys, lines_of, option_lines, options_in, paste_over, shuffled, versions_of }
 import ./marking { mark }
 import ./paper/paper { Paper }
 import ./paper/question { letter }
@@ -287,4 +288,38 @@ test "letters in brackets, with a full stop, still follow their options" {
     named = [0, 1, 2].filter(i => options[i] != "Rubber").map(i => letter(i))
     expect options[3] == "Both ({named[0]}) and ({named[1]})."
   }
+}
+
+test "“a + c” keeps its question in order, in a shuffle and in every version" with test_tabs {
+  tab = open_tab("/")
+  sum = each("a + c", "a+c", "a+b+c", "a-c")
+  typed = "1. Which conduct?\na) Copper\nb) Rubber\nc) Graphite\n*d) {sum}"
+  tab.type("Your paper", typed)
+  tab.click("Shuffle options")
+  expect tab.value("Your paper") == typed
+  expect tab.has_text(css(".toast"), "Question 1 kept the order that you typed")
+
+  tab.click("Print")
+  expect tab.has_text(css(".controls"), "Question 1 kept the order that you typed")
+  for number in 1..=3 {
+    tab.click("Version {number}")
+    expect tab.texts(css(".option")) == ["A. Copper", "B. Rubber", "C. Graphite", "D. {sum}"]
+  }
+
+  tab.click("Key")
+  expect tab.texts(css("tbody tr > *")) == ["1", "D", "D", "D"]
+}
+
+test "the page names the questions that a stem or a heading keeps in order" with test_tabs {
+  tab = open_tab("/")
+  kept = lines_of("2. If none, choose A. / {foods} // Mark (c) if in doubt. // 3. Why? / {foods}")
+  paste_over(tab, lines_of("1. Which? / {foods} // {kept}"))
+  tab.click("Shuffle options")
+  expect tab.value("Your paper").ends_with(kept)
+  expect tab.has_text(css(".toast"), "Questions 2 and 3 kept the order that you typed")
+
+  tab.click("Print")
+  expect tab.has_text(css(".controls"), "Questions 2 and 3 kept the order that you typed")
+  tab.click("Key")
+  expect tab.texts(css("tbody tr > *"))[4..] == ["2", "B", "B", "B", "3", "B", "B", "B"]
 }

@@ -258,3 +258,15 @@ test "clicking and typing at random breaks nothing" {
   set_time_limit(120s)
   open_tab("/").run_random_steps(60)
 }
+
+test "a new paper has nothing to score or shuffle, until it has a question" {
+  tab = open_tab("/")
+  tab.click("New")
+  expect tab.texts(css(".score, .remark")) == ["0 out of 0", "“Ready when you are.”"]
+  expect tab.is_disabled("Shuffle options")
+
+  paste_over(tab, "1. Which is a fruit?\nA. Rice\n*B. Kiwi\nC. Ham")
+  expect tab.texts(css(".score, .trend p")) == ["0 out of 1", "Hunch hasn't scored yet."]
+  tab.click("Shuffle options")
+  expect tab.is_visible("Shuffled. Each star stayed with its answer.")
+}

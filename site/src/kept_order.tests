@@ -323,3 +323,22 @@ test "the page names the questions that a stem or a heading keeps in order" with
   tab.click("Key")
   expect tab.texts(css("tbody tr > *"))[4..] == ["2", "B", "B", "B", "3", "B", "B", "B"]
 }
+
+test "wording that only looks as if it named options keeps its question too" with test_tabs {
+  case: Text = each(
+    "1. What did Rome eat in 44 B.C.? / {foods}",
+    "CHOOSE A WORD // 1. Which is a fruit? / {foods}",
+    "1. Which conduct? / (1) Copper / (2) Rubber / (3) Graphite / "
+      + "A. 1 and 2 / *B. 1 and 3 / C. 2 and 3",
+  )
+  expect fates(case) == [:kept]
+  tab = open_tab("/")
+  paste_over(tab, lines_of(case))
+  tab.click("Print")
+  expect tab.has_text(css(".controls"), "Question 1 kept the order that you typed")
+}
+
+test "a heading that offers a choice of two letters keeps nothing in order" {
+  versions = versions_of("Choose A or B // 1. Which is a fruit? / {foods}")
+  expect versions.map(it => letter(it.answers[0])) == ["B", "C", "A"]
+}

@@ -1,6 +1,6 @@
 // What stops a paper from being printed, and what only looks as if it might.
 import test_tabs { css, open_tab }
-import ../helpers { unnumbered_frog }
+import ../helpers { lines_of, unnumbered_frog }
 import ../paper/spoiler { Spoiler }
 
 with test_tabs
@@ -173,4 +173,28 @@ test "a space for an answer, or an instruction, is printed as it was typed" {
     tab.click("Version {number}")
     expect tab.texts(css(".printed > p")) == [line]
   }
+}
+
+test "each fault of layout has its tag, and Print says how to mend it" {
+  tab = open_tab("/")
+  tab.type(
+    "Your paper",
+    lines_of(
+      "*A. So / B. No // 2. Why? / *A. So / C. No // 3. Why? / *A. So / B. // "
+        + "4. Why? / *A. So it / goes / B. No // "
+        + "5. Which? / *A. 1 / B. 2 / C. 3 / D. 4 / E. 5 / F. 6 / G. 7 / H. 8 / A. 9"
+    ),
+  )
+  expect tab.texts(css(".margin .tag"))
+    == ["no question", "letters out of order", "B is empty", "stray line", "letters out of order"]
+  expect tab.is_visible("5 questions can't be marked yet.")
+  tab.click("Print")
+  expect not tab.is_visible("Print this sheet")
+  expect tab.texts(css(".printed p")) == [
+    "Question 1: Write the question above its options.",
+    "Question 2: Option 2 should be lettered B.",
+    "Question 3: Fill in option B, or delete it.",
+    "Question 4: Keep each option on one line, with a letter from A to H.",
+    "Question 5: Give it eight options at most.",
+  ]
 }

@@ -1,5 +1,5 @@
 // The versions, their key and their draft number, as Print shows them.
-import test_tabs { css, open_tab }
+import test_tabs { BrowserTab, css, open_tab }
 import ../helpers { lines_of, paste_over, printed_sheets, shown_draft }
 
 with test_tabs
@@ -147,4 +147,44 @@ test "a note on an empty line, a blank line or a last space leaves the sample's 
   paste_over(tab, text.replace("240", "260"))
   tab.click("Print")
   expect shown_draft(tab) != draft
+}
+
+// Each version's key, as in "B C A". It leaves the key showing.
+fn shown_keys(tab: BrowserTab) -> List<Text> {
+  tab.click("Key")
+  [2, 3, 4].map(column => tab.texts(css("tbody tr > :nth-child({column})")).join(" "))
+}
+
+// Writers have such keys on paper, so the answers in these two tests mustn't drift.
+test "the sample has the draft number and the keys that it had in earlier releases" {
+  tab = open_tab("/")
+  tab.click("Print")
+  expect shown_keys(tab) == ["B C A D B D C A B C", "D B B C D D D B D D", "C A C A A D B C A B"]
+  expect shown_draft(tab) == "316270"
+}
+
+test "so has a paper with letters to update, a pair of options and a question that's kept" {
+  tab = open_tab("/")
+  paste_over(
+    tab,
+    lines_of(
+      "Metals // 1. Which conduct? / A. Copper / B. Rubber / C. Graphite / *D. Both A and C / "
+        + "E. None of the above // Which is a metal? / *A. Iron / B. Wood // "
+        + "3. Which has most vitamin C? / A. Rice / *B. Kiwi / C. Ham // "
+        + "4. Which is prime? / A. 4 / B. 6 / *C. 7 / D. 8 / E. 9"
+    ),
+  )
+  tab.click("Print")
+  expect shown_keys(tab) == ["D A B C", "D B B D", "D A B E"] and shown_draft(tab) == "206277"
+  expect tab.has_text(css(".controls"), "Question 3 kept the order that you typed")
+  expect tab.texts(css(".copying"))
+    == ["Questions 1, 2 and 3 have the same right letter in two versions or more."]
+
+  tab.click("Version 2")
+  expect tab.texts(css(".option"))[..5]
+    == ["A. Rubber", "B. Graphite", "C. Copper", "D. Both B and C", "E. None of the above"]
+  for number in 1..=3 {
+    tab.click("Version {number}")
+    expect tab.texts(css(".option"))[7..10] == ["A. Rice", "B. Kiwi", "C. Ham"]
+  }
 }

@@ -1,6 +1,6 @@
 // The sheets keep the spacing that was typed. These tests measure them, with the print styles.
 import test_tabs { css, open_tab }
-import ../helpers { lines_of, paste_over }
+import ../helpers { lines_of, paste_over, shown_draft }
 
 with test_tabs
 
@@ -81,4 +81,23 @@ test "on every sheet, each kind of line keeps its indent, its spaces and its gap
   }
 
   expect lines_added(tab, base, laid_out(space: " word".repeat(40))).all(added => added >= 18.0)
+}
+
+test "a note that's typed on a blank line takes that gap away, and leaves the draft number" {
+  tab = open_tab("/")
+  (between, gaps) =
+    each(("", "Roses are red. | Sugar is sweet."), ("Private: check", "Roses are red."))
+  paste_over(
+    tab,
+    lines_of(
+      "Quiz // Roses are red. / {between} / Sugar is sweet. // "
+        + "Which is a fruit? / A. Rice / *B. Kiwi / C. Ham"
+    ),
+  )
+  tab.click("Print")
+  for sheet in ["Version 1", "Moderator"] {
+    tab.click(sheet)
+    expect tab.texts(css(".printed .gap")).join(" | ") == gaps
+    expect shown_draft(tab) == "177150" and tab.texts(css(".printed p")).has("1. Which is a fruit?")
+  }
 }

@@ -22,7 +22,7 @@ live saved =
 
 pub live text = @saved.value.text
 pub live manuscript = Manuscript.read(@text)
-pub live typed = @manuscript.paper
+pub live paper = @manuscript.paper
 pub live results = acceptance.mark(@manuscript)
 pub live score = marking.score(@results)
 pub live scores = @saved.value.scores(@score)
@@ -43,12 +43,12 @@ pub fn select(question: Int) {
 
 pub fn go_to(question: Int) {
   select(question)
-  asked = @typed.entries.get(question) else return
+  asked = @paper.entries.get(question) else return
   scroll_to_line(asked.first_line())
 }
 
 pub fn go_to_line(at: Int) {
-  if @typed.question_at(at) is some(question) { select(question) }
+  if @paper.question_at(at) is some(question) { select(question) }
   scroll_to_line(at)
 }
 
@@ -58,7 +58,7 @@ fn scroll_to_line(at: Int) {
 
 pub fn select_place(place: Int) {
   at = @manuscript.notes.line_at(place) else return
-  question = @typed.question_at(at) else return
+  question = @paper.question_at(at) else return
   if question != @selected { select(question) }
 }
 
@@ -86,7 +86,7 @@ pub fn revise(new_text: Str) { begin_draft(@saved.value.revised(@score, new_text
 
 // The clue is one of the selected question's.
 pub fn accept(found: Clue) {
-  revise(acceptance.accept(@manuscript, @typed.entries[@selected], found))
+  revise(acceptance.accept(@manuscript, @paper.entries[@selected], found))
 }
 
 pub fn start_paper(new_text: Str) {

@@ -30,8 +30,8 @@ pub fn option_lines(wordings: [Text], star: Int) -> Text {
 pub fn alloys(count: Int) -> List<Text> { List.filled_by(count, i => "Alloy {i}") }
 
 // What “Shuffle options” makes of a paper that has no notes.
-pub fn shuffled(typed: Paper, seed: Int) -> Text {
-  shuffle_keeping_accepted(Manuscript.read(typed.typed()), seed).text
+pub fn shuffled(paper: Paper, seed: Int) -> Text {
+  shuffle_keeping_accepted(Manuscript.read(paper.typed()), seed).text
 }
 
 // The three versions of a paper that can be printed. It may be written as the owner's cases are.

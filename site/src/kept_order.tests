@@ -10,11 +10,11 @@ import ./paper/question { letter }
 type Fate = kept | moves | neither
 
 fn fates(case: Str) -> List<Fate> {
-  typed = Paper.read(lines_of(case))
+  paper = Paper.read(lines_of(case))
   versions = versions_of(case)
-  shuffles = [1, 2, 3].map(seed => Paper.read(shuffled(typed, seed)))
-  List.filled_by(typed.entries.size, i => {
-    asked = typed.entries[i]
+  shuffles = [1, 2, 3].map(seed => Paper.read(shuffled(paper, seed)))
+  List.filled_by(paper.entries.size, i => {
+    asked = paper.entries[i]
     is_kept = versions.all(it => options_in(it, i) == asked.question().options)
       and shuffles.all(it => it.entries[i] == asked)
     letters = Set.of(versions.map(it => it.answers[i]))
@@ -201,15 +201,15 @@ test "“all of the previous reasons” stays last, and the reasons move" {
   reasons: List<Text> = ["To find food", "To breed", "To escape the cold"]
   last: Text = "All of the previous reasons"
   case = "1. Why do birds migrate? / {option_lines(reasons + [last], 3)}"
-  typed = Paper.read(lines_of(case))
+  paper = Paper.read(lines_of(case))
   sheets = versions_of(case).map(it => options_in(it, 0))
   expect sheets.all(options => options[3] == last)
   for reason in reasons {
     expect Set.of(sheets.map(options => options.find_where(it => it == reason))).size == 3
   }
 
-  for seed in 0..20 { expect shuffled(typed, seed).ends_with("\n*D. {last}") }
-  expect mark(typed)[0].attempt.clues.map(it => (it.kind, it.option)) == [(:catch_all, 3)]
+  for seed in 0..20 { expect shuffled(paper, seed).ends_with("\n*D. {last}") }
+  expect mark(paper)[0].attempt.clues.map(it => (it.kind, it.option)) == [(:catch_all, 3)]
   expect fates("1. Who sold it? / A. The bank / *B. The previous owner / C. The state") == [:moves]
 }
 
@@ -293,10 +293,10 @@ test "letters in brackets, with a full stop, still follow their options" {
 test "“a + c” keeps its question in order, in a shuffle and in every version" with test_tabs {
   tab = open_tab("/")
   sum = each("a + c", "a+c", "a+b+c", "a-c")
-  typed = "1. Which conduct?\na) Copper\nb) Rubber\nc) Graphite\n*d) {sum}"
-  tab.type("Your paper", typed)
+  text = "1. Which conduct?\na) Copper\nb) Rubber\nc) Graphite\n*d) {sum}"
+  tab.type("Your paper", text)
   tab.click("Shuffle options")
-  expect tab.value("Your paper") == typed
+  expect tab.value("Your paper") == text
   expect tab.has_text(css(".toast"), "Question 1 kept the order that you typed")
 
   tab.click("Print")

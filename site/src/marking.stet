@@ -17,16 +17,16 @@ pub type Outcome = right | wrong | blank | unmarked
 
 pub data Score { right: Int, out_of: Int } where 0 <= right <= out_of
 
-pub fn mark(typed: Paper) -> List<Marked> {
-  claim result.size == typed.entries.size
-  claim every i in 0..result.size { result[i].key == typed.entries[i].key() }
-  claim if sit(typed.questions()) returns blind {
+pub fn mark(paper: Paper) -> List<Marked> {
+  claim result.size == paper.entries.size
+  claim every i in 0..result.size { result[i].key == paper.entries[i].key() }
+  claim if sit(paper.questions()) returns blind {
     every i in 0..result.size { result[i].attempt == blind[i] }
   }
 
-  attempts = sit(typed.questions())
+  attempts = sit(paper.questions())
   List.filled_by(attempts.size, i => {
-    asked = typed.entries[i]
+    asked = paper.entries[i]
     Marked {
       number: asked.number,
       option_count: asked.options.size,

@@ -70,15 +70,15 @@ fn mark_notes(below: [Note], question: Int?, clues: [Clue]) -> List<MarkedLine> 
   })
 }
 
-fn mark_paper(typed: Paper, results: [Marked]) -> List<MarkedLine> {
-  var lines = typed.lines.map(it => MarkedLine { line: it })
-  for at, line in typed.lines {
+fn mark_paper(paper: Paper, results: [Marked]) -> List<MarkedLine> {
+  var lines = paper.lines.map(it => MarkedLine { line: it })
+  for at, line in paper.lines {
     spoiler = line.spoiler() else continue
-    lines[at].tags.push(plain_tag(typed.question_at(at), :fault, spoiler.label))
+    lines[at].tags.push(plain_tag(paper.question_at(at), :fault, spoiler.label))
   }
 
   for question, marked in results {
-    asked = typed.entries[question]
+    asked = paper.entries[question]
     for at in asked.first_line()..=asked.last_line() { lines[at].question = question }
     if marked.key is :faulty(fault) {
       lines[asked.first_line()].tags.push(plain_tag(question, :fault, fault.label()))
@@ -86,7 +86,7 @@ fn mark_paper(typed: Paper, results: [Marked]) -> List<MarkedLine> {
     }
 
     for found in marked.attempt.clues {
-      add_clue(edit lines, typed.entries, question, marked, found)
+      add_clue(edit lines, paper.entries, question, marked, found)
     }
 
     if marked.attempt.guess is some(guess) {

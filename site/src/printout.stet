@@ -107,9 +107,9 @@ spec fn is_spoiler(line: [u8]) -> Bool {
 
 // This is printed on each sheet, so that a key from another draft can be told apart. It goes by the
 // versions too, since a later release of the page may shuffle the same text in another way.
-pub fn draft_number(typed: Paper, versions: [Version]) -> Int {
+pub fn draft_number(paper: Paper, versions: [Version]) -> Int {
   options = versions.flat_map(printed => printed.all_options())
-  checksum((typed.content() + options).join("\n"))
+  checksum((paper.content() + options).join("\n"))
 }
 
 fn Version.all_options(self) -> List<Text> {
@@ -131,59 +131,59 @@ fn checksum(text: Str) -> Int {
   code
 }
 
-pub fn version(typed: Paper, number: Int) -> Version? {
+pub fn version(paper: Paper, number: Int) -> Version? {
   // Either every version can be printed, or none can.
-  claim (result is not none) == is_printable(typed)
+  claim (result is not none) == is_printable(paper)
 
   // Each has the questions that were typed, and its key follows their stars.
   claim if result is some(printed) {
-    printed.answers.size == typed.entries.size and every i, asked in typed.entries {
+    printed.answers.size == paper.entries.size and every i, asked in paper.entries {
       questions_in(printed.blocks)[i].is_version_of(asked, printed.answers[i])
     }
   }
 
   // Version 1 is in the order that was typed.
-  claim if number == 1 and result is some(printed) { shows_all(printed.blocks, typed.entries) }
+  claim if number == 1 and result is some(printed) { shows_all(printed.blocks, paper.entries) }
 
   // A question that keeps its order is as typed in every version.
   claim if result is some(printed) {
-    every i, asked in typed.entries {
-      if must_stay(typed, i) { questions_in(printed.blocks)[i].shows(asked) }
+    every i, asked in paper.entries {
+      if must_stay(paper, i) { questions_in(printed.blocks)[i].shows(asked) }
     }
   }
 
   // A candidate who picks the wording that the writer starred is never marked wrong.
   claim if result is some(printed) {
-    every i, asked in typed.entries {
+    every i, asked in paper.entries {
       is_starred_wording(questions_in(printed.blocks)[i].options()[printed.answers[i]], asked)
     }
   }
 
   // The others are in the orders that were drawn for them.
   claim if number != 1 and result is some(printed) {
-    every i, asked in typed.entries { printed.is_in_order(i, asked, orders_in(typed, number)[i]) }
+    every i, asked in paper.entries { printed.is_in_order(i, asked, orders_in(paper, number)[i]) }
   }
 
   source = if number == 1 {
-    copy typed
+    copy paper
   } else {
-    Paper.read(reordered(typed, orders_in(typed, number)))
+    Paper.read(reordered(paper, orders_in(paper, number)))
   }
 
   // A shuffle adds no fault and no spoiler, and takes none away.
-  prove is_printable(source) == is_printable(typed)
+  prove is_printable(source) == is_printable(paper)
   printed = try as_typed(source)
-  prove every i, asked in typed.entries {
+  prove every i, asked in paper.entries {
     questions_in(printed.blocks)[i].is_version_of(asked, printed.answers[i])
       and is_starred_wording(questions_in(printed.blocks)[i].options()[printed.answers[i]], asked)
   } by {
     keeps_the_answer(questions_in(printed.blocks)[i], printed.answers[i], source.entries[i], asked)
   }
 
-  prove every i, asked in typed.entries {
-    if number != 1 { printed.is_in_order(i, asked, orders_in(typed, number)[i]) }
+  prove every i, asked in paper.entries {
+    if number != 1 { printed.is_in_order(i, asked, orders_in(paper, number)[i]) }
   } by {
-    if number != 1 and orders_in(typed, number)[i] is some(order) {
+    if number != 1 and orders_in(paper, number)[i] is some(order) {
       keeps_the_order(
         questions_in(printed.blocks)[i],
         printed.answers[i],
@@ -197,19 +197,19 @@ pub fn version(typed: Paper, number: Int) -> Version? {
   printed
 }
 
-fn orders_in(typed: Paper, number: Int) -> List<Order?> {
-  orders = orders_for(typed, checksum(typed.content().join("\n")))
+fn orders_in(paper: Paper, number: Int) -> List<Order?> {
+  orders = orders_for(paper, checksum(paper.content().join("\n")))
   if number == 2 { orders.second } else { orders.third }
 }
 
 // Every option that may move does, as README.md says.
-pub proof fn options_change_letters(typed: Paper, second: Version, third: Version) {
-  require version(typed, 2) returns _ and identical(version(typed, 2), some(second))
-  require version(typed, 3) returns _ and identical(version(typed, 3), some(third))
-  claim every i, asked in typed.entries {
+pub proof fn options_change_letters(paper: Paper, second: Version, third: Version) {
+  require version(paper, 2) returns _ and identical(version(paper, 2), some(second))
+  require version(paper, 3) returns _ and identical(version(paper, 3), some(third))
+  claim every i, asked in paper.entries {
     any one: Order? {
       any two: Order? {
-        are_steps(one, two, typed, i)
+        are_steps(one, two, paper, i)
           and second.is_in_order(i, asked, one)
           and third.is_in_order(i, asked, two)
       }
@@ -217,47 +217,47 @@ pub proof fn options_change_letters(typed: Paper, second: Version, third: Versio
   }
 
   // Copying a neighbor who's right earns nothing, in a question of three plain options or more.
-  claim every i, asked in typed.entries {
-    if not must_stay(typed, i) and references(asked.question()) returns referring {
+  claim every i, asked in paper.entries {
+    if not must_stay(paper, i) and references(asked.question()) returns referring {
       if are_many_and_plain(referring) {
         are_three_letters(asked, second.answers[i], third.answers[i])
       }
     }
   }
 
-  prove every i, asked in typed.entries {
-    if not must_stay(typed, i) and references(asked.question()) returns referring {
+  prove every i, asked in paper.entries {
+    if not must_stay(paper, i) and references(asked.question()) returns referring {
       if are_many_and_plain(referring) {
         are_three_letters(asked, second.answers[i], third.answers[i])
       }
     }
   } by {
-    if not must_stay(typed, i) and references(asked.question()) returns referring {
+    if not must_stay(paper, i) and references(asked.question()) returns referring {
       if are_many_and_plain(referring)
-          and orders_in(typed, 2)[i] is some(one)
-          and orders_in(typed, 3)[i] is some(two) {
-        takes_three_letters(typed, i, second, third, one, two)
+          and orders_in(paper, 2)[i] is some(one)
+          and orders_in(paper, 3)[i] is some(two) {
+        takes_three_letters(paper, i, second, third, one, two)
       }
     }
   }
 }
 
 proof fn takes_three_letters(
-  typed: Paper,
+  paper: Paper,
   i: Int,
   second: Version,
   third: Version,
   one: Order,
   two: Order,
 ) {
-  require 0 <= i < typed.entries.size and not must_stay(typed, i) and are_steps(one, two, typed, i)
-  require second.is_in_order(i, typed.entries[i], one)
-    and third.is_in_order(i, typed.entries[i], two)
-  require references(typed.entries[i].question()) returns _
-  require are_many_and_plain(references(typed.entries[i].question()))
-  claim are_three_letters(typed.entries[i], second.answers[i], third.answers[i])
+  require 0 <= i < paper.entries.size and not must_stay(paper, i) and are_steps(one, two, paper, i)
+  require second.is_in_order(i, paper.entries[i], one)
+    and third.is_in_order(i, paper.entries[i], two)
+  require references(paper.entries[i].question()) returns _
+  require are_many_and_plain(references(paper.entries[i].question()))
+  claim are_three_letters(paper.entries[i], second.answers[i], third.answers[i])
 
-  asked = typed.entries[i]
+  asked = paper.entries[i]
   plain_options_move(one, two, references(asked.question()))
 
   // Each key has the place that the starred option has gone to.
@@ -273,18 +273,18 @@ spec fn are_three_letters(asked: Entry, second: Int, third: Int) -> Bool {
 }
 
 // The indexes of the questions whose key has some letter twice, where copying may still pay.
-fn repeated_letters(typed: Paper, versions: [Version]) -> List<Int> {
-  require versions.all(printed => printed.answers.size == typed.entries.size)
+fn repeated_letters(paper: Paper, versions: [Version]) -> List<Int> {
+  require versions.all(printed => printed.answers.size == paper.entries.size)
   claim every question: Int {
     result.has(question)
-      == (0 <= question < typed.entries.size and any one in 0..versions.size {
+      == (0 <= question < paper.entries.size and any one in 0..versions.size {
         any other in 0..one {
           versions[one].answers[question] == versions[other].answers[question]
         }
       })
   }
 
-  List.filled_by(typed.entries.size, i => Int(i)).filter(question => {
+  List.filled_by(paper.entries.size, i => Int(i)).filter(question => {
     has_repeat(versions.map(printed => printed.answers[question]))
   })
 }
@@ -301,14 +301,14 @@ fn has_repeat(answers: [Int]) -> Bool {
   false
 }
 
-pub fn copying_warning(typed: Paper, versions: [Version]) -> Text? {
-  questions = repeated_letters(typed, versions)
+pub fn copying_warning(paper: Paper, versions: [Version]) -> Text? {
+  questions = repeated_letters(paper, versions)
   verb = if questions.size == 1 { "has" } else { "have" }
-  "{try typed.name_each(questions)} {verb} the same right letter in two versions or more."
+  "{try paper.name_each(questions)} {verb} the same right letter in two versions or more."
 }
 
-spec fn is_printable(typed: Paper) -> Bool {
-  (every asked in typed.entries { has_an_answer(asked) }) and have_no_spoiler(typed.lines)
+spec fn is_printable(paper: Paper) -> Bool {
+  (every asked in paper.entries { has_an_answer(asked) }) and have_no_spoiler(paper.lines)
 }
 
 spec fn have_no_spoiler(lines: [Line]) -> Bool {
@@ -341,64 +341,64 @@ proof fn keeps_the_order(block: Block, answer: Int, moved: Entry, asked: Entry, 
   claim block.is_placed_by(order, asked, answer)
 }
 
-fn as_typed(typed: Paper) -> Version? {
+fn as_typed(paper: Paper) -> Version? {
   // A paper can be printed just when every question has its one answer and no line is a spoiler.
   // The key gives those answers.
   claim (result is not none)
-    == (typed.entries.all(asked => asked.key() is :answer(_)) and not typed.has_spoiler())
+    == (paper.entries.all(asked => asked.key() is :answer(_)) and not paper.has_spoiler())
   claim if result is some(printed) {
-    printed.answers.size == typed.entries.size
-      and every i in 0..typed.entries.size { typed.entries[i].key() == :answer(printed.answers[i]) }
+    printed.answers.size == paper.entries.size
+      and every i in 0..paper.entries.size { paper.entries[i].key() == :answer(printed.answers[i]) }
   }
 
-  claim (result is not none) == is_printable(typed)
+  claim (result is not none) == is_printable(paper)
 
   // The sheet has every question, once and in order, and the key has its starred option.
-  claim if result is some(printed) { shows_all(printed.blocks, typed.entries) }
+  claim if result is some(printed) { shows_all(printed.blocks, paper.entries) }
   claim if result is some(printed) {
-    every i, asked in typed.entries { asked.has_answer(printed.answers[i]) }
+    every i, asked in paper.entries { asked.has_answer(printed.answers[i]) }
   }
 
-  if typed.has_spoiler() { return none }
+  if paper.has_spoiler() { return none }
   var answers = List<Int>()
-  for asked in typed.entries {
+  for asked in paper.entries {
     :answer(answer) = asked.key() else return none
     answers.push(answer)
   }
 
-  Version { blocks: blocks_of(typed), answers }
+  Version { blocks: blocks_of(paper), answers }
 }
 
-fn blocks_of(typed: Paper) -> List<Block> {
-  claim shows_all(result, typed.entries)
+fn blocks_of(paper: Paper) -> List<Block> {
+  claim shows_all(result, paper.entries)
   claim every block in result { not has_note(block) }
-  claim if have_no_spoiler(typed.lines) {
+  claim if have_no_spoiler(paper.lines) {
     every block in result { not has_spoiler(block) }
   }
 
   var blocks = List<Block>()
-  for i, asked in typed.entries {
-    invariant shows_all(blocks, typed.entries[..i])
+  for i, asked in paper.entries {
+    invariant shows_all(blocks, paper.entries[..i])
     invariant every block in blocks { not has_note(block) }
-    invariant if have_no_spoiler(typed.lines) {
+    invariant if have_no_spoiler(paper.lines) {
       every block in blocks { not has_spoiler(block) }
     }
 
-    blocks.append(headings_above(typed, i))
+    blocks.append(headings_above(paper, i))
     blocks.push(block_of(asked))
   }
 
-  blocks + headings_above(typed, typed.entries.size)
+  blocks + headings_above(paper, paper.entries.size)
 }
 
-fn headings_above(typed: Paper, question: Int) -> List<Block> {
+fn headings_above(paper: Paper, question: Int) -> List<Block> {
   claim questions_in(result).is_empty()
   claim every block in result { not has_note(block) }
-  claim if have_no_spoiler(typed.lines) {
+  claim if have_no_spoiler(paper.lines) {
     every block in result { not has_spoiler(block) }
   }
 
-  prose_in(typed.headings_above(question)).map(line => :heading(line))
+  prose_in(paper.headings_above(question)).map(line => :heading(line))
 }
 
 fn block_of(asked: Entry) -> Block {

@@ -117,10 +117,10 @@ test "a sheet has each heading in its place, around the questions" {
 
 test "the same text has another draft number if its versions come out differently" {
   text = "1. Why?\n*A. So\nB. No\nC. Oh"
-  (typed, versions) = (Paper.read(text), versions_of(text))
+  (paper, versions) = (Paper.read(text), versions_of(text))
   (first, second) = (versions[0], versions[1])
-  expect draft_number(typed, [first, second]) != draft_number(typed, [first, first])
-  expect draft_number(typed, [first, second]) != draft_number(typed, [second, first])
+  expect draft_number(paper, [first, second]) != draft_number(paper, [first, first])
+  expect draft_number(paper, [first, second]) != draft_number(paper, [second, first])
 }
 
 // The proofs take on trust which letters name options, and which lists may be sorted. This checks
@@ -205,8 +205,8 @@ test "after any shuffles, each version means what was typed, and its key has the
     for i, draft in [first, second] {
       expect printed.blocks[2 * i] == :heading(gapless("Part {i + 1}"))
       :question(_, _, on_sheet) = printed.blocks[2 * i + 1] else panic("a question comes next")
-      typed = draft.options()
-      (before, after) = (typed.map(it => it[..]), on_sheet.map(it => it[..]))
+      wordings = draft.options()
+      (before, after) = (wordings.map(it => it[..]), on_sheet.map(it => it[..]))
       expect meanings(after) == meanings(before)
       expect meaning(after, printed.answers[i]) == meaning(before, draft.star % before.size)
     }
@@ -224,10 +224,10 @@ test "no jumble of lines makes a shuffle or a version panic" (lines: List<Typed>
       "{letter(place)}. {extra?.typed() else metals[place]}{if is_starred { "*" } else { "" }}"
   })
 
-  typed = Paper.read(text.join("\n"))
-  expect shuffled(typed, seed).size == typed.typed().size
-  expect (version(typed, 2) is none) == (version(typed, 1) is none)
-  expect (version(typed, 3) is none) == (version(typed, 1) is none)
+  paper = Paper.read(text.join("\n"))
+  expect shuffled(paper, seed).size == paper.typed().size
+  expect (version(paper, 2) is none) == (version(paper, 1) is none)
+  expect (version(paper, 3) is none) == (version(paper, 1) is none)
 }
 
 // An option's letter in each version, as in "ABA".

@@ -61,12 +61,12 @@ const originals: List<Gist> = Paper.read(text).entries.map(asked => Gist(asked))
 // The paper with one of its questions mended, if that's still as it was in the sample. So must the
 // question be that changes, since a fix could spoil one that the writer has made her own.
 pub fn mended(written: Manuscript, index: Int) -> Text? {
-  typed = written.paper
-  number = (try originals.find(Gist(try typed.entries.get(index)))) + 1
-  var lines = copy typed.lines
+  paper = written.paper
+  number = (try originals.find(Gist(try paper.entries.get(index)))) + 1
+  var lines = copy paper.lines
   for rewrite in rewrites {
     if rewrite.mends != number { continue }
-    lines[try line_to_change(typed.entries[index..], rewrite)].wording = rewrite.to
+    lines[try line_to_change(paper.entries[index..], rewrite)].wording = rewrite.to
   }
 
   written.notes.typed_among(lines)

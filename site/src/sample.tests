@@ -17,10 +17,10 @@ test "a fix changes only questions that are as they were in the sample" {
     }
 
     written = Manuscript.read("{lines.join("\n")}\n\n11. Mine?\n*A. {row.line.wording}\nB. No")
-    typed = written.paper
-    for index in 0..typed.entries.size {
+    paper = written.paper
+    for index in 0..paper.entries.size {
       after = Paper.read(mended(written, index) else continue)
-      for i, before in typed.entries {
+      for i, before in paper.entries {
         expect after.entries[i] == before or original.entries.get(i) == before
       }
     }

@@ -53,17 +53,17 @@ test "any text reads back as it was typed" (lines: List<Text>) {
 
 test "a character that can't be seen changes nothing, at either end of any line" {
   unseen = each("\u{200b}", "\u{feff}", "\u{200e}", "\u{202a}", "\u{2069}", "\u{2003}", "\u{c}")
-  typed = each(
+  text = each(
     "1. Why?\n*A. So\nB. No\n\n2. How?\nA. Thus\nB. Not*",
     "Why?\nA. So*\nB. No*",
     "Why?\n*A. So\nB. No\n\n*B.frog",
     "See the note*\n\nWhy?\n*A. So\nB. No",
   )
-  (plain, lines) = (Paper.read(typed), typed.lines().map(line => Text(line)))
+  (plain, lines) = (Paper.read(text), text.lines().map(line => Text(line)))
   for at, line in lines {
     for changed in [unseen + line, line + unseen] {
       pasted = Paper.read((lines[..at] + [changed] + lines[at + 1..]).join("\n"))
-      expect pasted.questions() == plain.questions() and keys(pasted.typed()) == keys(typed)
+      expect pasted.questions() == plain.questions() and keys(pasted.typed()) == keys(text)
       expect pasted.has_spoiler() == plain.has_spoiler()
     }
   }

@@ -78,12 +78,12 @@ fn lost_clues(written: Manuscript, moved: Shuffled) -> List<Clue> {
 
 // Of the questions whose letters may still be rewritten, those that a lost clue marks. If there are
 // none, then new letters elsewhere gave the clue a rival, and it could be any of them.
-fn to_blame(typed: Paper, lost: [Clue], held: [Int]) -> List<Int> {
-  grouped = groups_in(typed)
-  lettered = List.filled_by(typed.entries.size, i => Int(i)).filter(i => {
+fn to_blame(paper: Paper, lost: [Clue], held: [Int]) -> List<Int> {
+  grouped = groups_in(paper)
+  lettered = List.filled_by(paper.entries.size, i => Int(i)).filter(i => {
     not held.has(i)
       and grouped[i] is not none
-      and references(typed.entries[i].question()).any(it => it is :by_letter(_))
+      and references(paper.entries[i].question()).any(it => it is :by_letter(_))
   })
 
   if lettered.is_empty() { panic("a shuffle that rewrites no letter changes no clue") }

@@ -45,8 +45,8 @@ fn held_in(text: Str) -> List<List<Int>> {
 
     // And the other questions are as it left them, unless that moved none of them.
     free = List.filled_by(after.entries.size, i => Int(i)).filter(i => not outcome.held.has(i))
-    (typed, drawn) = (written.paper.entries, Paper.read(plain).entries)
-    expect free.all(i => after.entries[i] == drawn[i]) or free.all(i => drawn[i] == typed[i])
+    (before, drawn) = (written.paper.entries, Paper.read(plain).entries)
+    expect free.all(i => after.entries[i] == drawn[i]) or free.all(i => drawn[i] == before[i])
     seen.add(outcome.held)
   }
 

@@ -30,18 +30,18 @@ pub fn moved_notes(written: Manuscript, orders: [Order]) -> Notes {
   notes
 }
 
-fn put_notes(edit notes: Notes, typed: Notes, asked: Entry, order: Order) {
+fn put_notes(edit notes: Notes, before: Notes, asked: Entry, order: Order) {
   proved require asked.is_in_order() and order.sources.size == asked.options.size
   claim notes.top == old notes.top and notes.under.size == old notes.under.size
-  claim notes_follow(order, asked, notes, typed)
+  claim notes_follow(order, asked, notes, before)
   claim every at, below in notes.under {
     below == (old notes.under)[at]
-      or (others(below) == others(typed.under[at]) and any row in asked.options { row.at == at })
+      or (others(below) == others(before.under[at]) and any row in asked.options { row.at == at })
   }
 
   for place, row in asked.options {
-    arriving = typed.under[asked.options[order.sources[place]].at]
-    notes.under[row.at] = with_own_notes(arriving, typed.under[row.at])
+    arriving = before.under[asked.options[order.sources[place]].at]
+    notes.under[row.at] = with_own_notes(arriving, before.under[row.at])
   }
 }
 

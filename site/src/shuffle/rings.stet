@@ -11,17 +11,17 @@ import ./shuffle { are_allowed, groups_in, must_stay }
 // `second` and `third` have each question's order in those versions, or none if it has to stay.
 pub data Orders { second: List<Order?>, third: List<Order?> }
 
-pub fn orders_for(typed: Paper, seed: Int) -> Orders {
-  claim are_allowed(result.second, typed) and are_allowed(result.third, typed)
-  claim every i in 0..typed.entries.size { are_steps(result.second[i], result.third[i], typed, i) }
+pub fn orders_for(paper: Paper, seed: Int) -> Orders {
+  claim are_allowed(result.second, paper) and are_allowed(result.third, paper)
+  claim every i in 0..paper.entries.size { are_steps(result.second[i], result.third[i], paper, i) }
 
-  second = rings_for(groups_in(typed), seed)
+  second = rings_for(groups_in(paper), seed)
   Orders { third: second.map(ring => ring?.twice()), second }
 }
 
-pub spec fn are_steps(second: Order?, third: Order?, typed: Paper, question: Int) -> Bool {
-  asked = typed.entries.get(question) else return false
-  if must_stay(typed, question) { return second is none and third is none }
+pub spec fn are_steps(second: Order?, third: Order?, paper: Paper, question: Int) -> Bool {
+  asked = paper.entries.get(question) else return false
+  if must_stay(paper, question) { return second is none and third is none }
   referring = references(asked.question())
   second is some(one)
     and third is some(two)

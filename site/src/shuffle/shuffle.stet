@@ -26,19 +26,19 @@ type Shuffle { lines: List<Line>, orders: List<Order> }
 pub data Shuffled { text: Text, orders: List<Order> }
 
 // Only a question that may move has an order, and that keeps "None of the above" in its place.
-pub spec fn are_allowed(drawn: [Order?], typed: Paper) -> Bool {
-  drawn.size == typed.entries.size and every i, wanted in drawn {
-    if wanted is some(order) { is_allowed(order, typed, i) }
+pub spec fn are_allowed(drawn: [Order?], paper: Paper) -> Bool {
+  drawn.size == paper.entries.size and every i, wanted in drawn {
+    if wanted is some(order) { is_allowed(order, paper, i) }
   }
 }
 
-spec fn is_allowed(order: Order, typed: Paper, question: Int) -> Bool {
-  asked = typed.entries.get(question) else return false
-  not must_stay(typed, question) and keeps_sides(order, references(asked.question()))
+spec fn is_allowed(order: Order, paper: Paper, question: Int) -> Bool {
+  asked = paper.entries.get(question) else return false
+  not must_stay(paper, question) and keeps_sides(order, references(asked.question()))
 }
 
-pub spec fn follows_orders(after: Paper, typed: Paper, drawn: [Order?]) -> Bool {
-  after.entries.size == drawn.size == typed.entries.size and every i, asked in typed.entries {
+pub spec fn follows_orders(after: Paper, paper: Paper, drawn: [Order?]) -> Bool {
+  after.entries.size == drawn.size == paper.entries.size and every i, asked in paper.entries {
     if drawn[i] is some(order) {
       is_rewritten_by(order, asked, after.entries[i].option_lines())
     }
@@ -46,31 +46,31 @@ pub spec fn follows_orders(after: Paper, typed: Paper, drawn: [Order?]) -> Bool 
 }
 
 // This is for a version, so it has no notes. A question that has no order stays as it is.
-pub fn reordered(typed: Paper, drawn: [Order?]) -> Text {
-  proved require are_allowed(drawn, typed)
+pub fn reordered(paper: Paper, drawn: [Order?]) -> Text {
+  proved require are_allowed(drawn, paper)
 
   // This is about the new text as the page will read it.
   claim if Paper.read(result) returns after {
-    is_shuffle_of(after, typed) and every i, asked in typed.entries {
-      if must_stay(typed, i) { after.entries[i] == asked }
+    is_shuffle_of(after, paper) and every i, asked in paper.entries {
+      if must_stay(paper, i) { after.entries[i] == asked }
     }
   }
 
-  claim if Paper.read(result) returns after { follows_orders(after, typed, drawn) }
+  claim if Paper.read(result) returns after { follows_orders(after, paper, drawn) }
 
-  moved = Shuffle(typed, drawn)
+  moved = Shuffle(paper, drawn)
   text = typed_out(moved.lines)
   prove every after: Paper {
     if after.is_read_from(text) {
-      is_shuffle_of(after, typed)
-        and follows_orders(after, typed, drawn)
-        and every i, asked in typed.entries {
-          if must_stay(typed, i) { after.entries[i] == asked }
+      is_shuffle_of(after, paper)
+        and follows_orders(after, paper, drawn)
+        and every i, asked in paper.entries {
+          if must_stay(paper, i) { after.entries[i] == asked }
         }
     }
   } by {
-    reads_as_a_shuffle(after, typed)
-    has_its_options(after, typed)
+    reads_as_a_shuffle(after, paper)
+    has_its_options(after, paper)
   }
 
   text
@@ -114,22 +114,22 @@ pub fn shuffled_with_notes(written: Manuscript, seed: Int, held: [Int] = []) -> 
   Shuffled { text, orders: moved.orders }
 }
 
-fn Shuffle.at_random(typed: Paper, seed: Int, held: [Int]) -> Shuffle {
-  claim are_shuffled(result.lines, typed) and are_orders_of(result.orders, result.lines, typed)
+fn Shuffle.at_random(paper: Paper, seed: Int, held: [Int]) -> Shuffle {
+  claim are_shuffled(result.lines, paper) and are_orders_of(result.orders, result.lines, paper)
 
-  grouped = groups_in(typed)
-  var rng = random.new(seed), moved = Shuffle(typed, random_orders(grouped, held, edit rng))
+  grouped = groups_in(paper)
+  var rng = random.new(seed), moved = Shuffle(paper, random_orders(grouped, held, edit rng))
   for _ in 1..most_tries {
-    if moved.lines != typed.lines { break }
-    moved = Shuffle(typed, random_orders(grouped, held, edit rng))
+    if moved.lines != paper.lines { break }
+    moved = Shuffle(paper, random_orders(grouped, held, edit rng))
   }
 
   moved
 }
 
 fn random_orders(grouped: [List<Int>?], held: [Int], edit rng: Rng) -> List<Order?> {
-  claim every typed: Paper {
-    if are_groups_in(grouped, typed) { are_allowed(result, typed) }
+  claim every paper: Paper {
+    if are_groups_in(grouped, paper) { are_allowed(result, paper) }
   }
 
   var drawn = List<Order?>()
@@ -158,30 +158,30 @@ spec fn stays_in_groups(order: Order, found: List<Int>?) -> Bool {
     and every i, place in order.places { each_group[place] == each_group[i] }
 }
 
-fn Shuffle.new(typed: Paper, drawn: [Order?]) -> Shuffle {
-  proved require are_allowed(drawn, typed)
-  claim are_shuffled(result.lines, typed) and are_orders_of(result.orders, result.lines, typed)
+fn Shuffle.new(paper: Paper, drawn: [Order?]) -> Shuffle {
+  proved require are_allowed(drawn, paper)
+  claim are_shuffled(result.lines, paper) and are_orders_of(result.orders, result.lines, paper)
   claim every i, wanted in drawn {
     if wanted is some(order) {
-      is_rewritten_by(order, typed.entries[i], options_in(result.lines, typed.entries[i]))
+      is_rewritten_by(order, paper.entries[i], options_in(result.lines, paper.entries[i]))
     }
   }
 
-  var lines = copy typed.lines, orders = List<Order>()
-  for i, asked in typed.entries {
-    invariant differ_in_options(lines, typed.lines)
-    invariant every done in 0..i { is_shuffled_in(lines, typed, done) }
+  var lines = copy paper.lines, orders = List<Order>()
+  for i, asked in paper.entries {
+    invariant differ_in_options(lines, paper.lines)
+    invariant every done in 0..i { is_shuffled_in(lines, paper, done) }
     invariant orders.size == i and every done in 0..i {
-      is_moved_by(orders[done], typed.entries[done], options_in(lines, typed.entries[done]))
+      is_moved_by(orders[done], paper.entries[done], options_in(lines, paper.entries[done]))
     }
 
     invariant every done in 0..i {
       if drawn[done] is some(order) {
-        is_rewritten_by(order, typed.entries[done], options_in(lines, typed.entries[done]))
+        is_rewritten_by(order, paper.entries[done], options_in(lines, paper.entries[done]))
       }
     }
 
-    invariant every later in i..typed.entries.size { is_unmoved_in(lines, typed.entries[later]) }
+    invariant every later in i..paper.entries.size { is_unmoved_in(lines, paper.entries[later]) }
 
     order = drawn[i] else {
       orders.push(Order.unmoved(asked.options.size))
@@ -192,7 +192,7 @@ fn Shuffle.new(typed: Paper, drawn: [Order?]) -> Shuffle {
     options = reordered_options(asked, order)
     put_options(edit lines, asked, options)
     orders.push(order)
-    prove every other, entry in typed.entries {
+    prove every other, entry in paper.entries {
       if other != i {
         identical(options_in(lines, entry), options_in(before, entry))
       }
@@ -213,25 +213,25 @@ fn put_options(edit lines: List<Line>, asked: Entry, options: [Line]) {
   for i, option in options { lines[asked.options[i].at] = option }
 }
 
-pub spec fn must_stay(typed: Paper, question: Int) -> Bool {
+pub spec fn must_stay(paper: Paper, question: Int) -> Bool {
   opaque
 
-  claim if typed.entries.get(question) is some(asked) and not result { has_an_answer(asked) }
+  claim if paper.entries.get(question) is some(asked) and not result { has_an_answer(asked) }
 
-  asked = typed.entries.get(question) else return false
-  not has_an_answer(asked) or is_unclear(typed, question)
+  asked = paper.entries.get(question) else return false
+  not has_an_answer(asked) or is_unclear(paper, question)
 }
 
 // The indexes of the questions that keep their order, though they have no fault.
-pub fn unclear_questions(typed: Paper) -> List<Int> {
-  claim every i, asked in typed.entries {
-    result.has(i) == (has_an_answer(asked) and must_stay(typed, i))
+pub fn unclear_questions(paper: Paper) -> List<Int> {
+  claim every i, asked in paper.entries {
+    result.has(i) == (has_an_answer(asked) and must_stay(paper, i))
   }
 
-  grouped = groups_in(typed)
+  grouped = groups_in(paper)
   List
     .filled_by(grouped.size, i => Int(i))
-    .filter(i => { grouped[i] is none and typed.entries[i].key() is :answer(_) })
+    .filter(i => { grouped[i] is none and paper.entries[i].key() is :answer(_) })
 }
 
 pub fn why_unmoved(questions: Str) -> Text {
@@ -273,39 +273,39 @@ fn reordered_options(asked: Entry, order: Order) -> List<Line> {
 }
 
 // Options may only change places within a group. A question that has to keep its order has none.
-pub fn groups_in(typed: Paper) -> List<List<Int>?> {
-  claim are_groups_in(result, typed)
+pub fn groups_in(paper: Paper) -> List<List<Int>?> {
+  claim are_groups_in(result, paper)
 
   // This says just what they are, so that two papers' groups can be compared.
-  claim every i, asked in typed.entries {
+  claim every i, asked in paper.entries {
     match result[i] {
-      none => not has_an_answer(asked) or is_unclear(typed, i)
-      some(found) => not is_unclear(typed, i) and found == groups(references(asked.question()))
+      none => not has_an_answer(asked) or is_unclear(paper, i)
+      some(found) => not is_unclear(paper, i) and found == groups(references(asked.question()))
     }
   }
 
-  named = named_above(typed)
-  List.filled_by(named.size, i => groups_of(typed, i, named[i]))
+  named = named_above(paper)
+  List.filled_by(named.size, i => groups_of(paper, i, named[i]))
 }
 
-pub spec fn are_groups_in(grouped: [List<Int>?], typed: Paper) -> Bool {
-  grouped.size == typed.entries.size and every i, asked in typed.entries {
-    (grouped[i] is none) == must_stay(typed, i)
+pub spec fn are_groups_in(grouped: [List<Int>?], paper: Paper) -> Bool {
+  grouped.size == paper.entries.size and every i, asked in paper.entries {
+    (grouped[i] is none) == must_stay(paper, i)
       and if grouped[i] is some(found) { are_groups_of(found, references(asked.question())) }
   }
 }
 
-fn groups_of(typed: Paper, question: Int, is_named: Bool) -> List<Int>? {
-  proved require 0 <= question < typed.entries.size and is_named == is_named_above(typed, question)
-  claim (result is none) == must_stay(typed, question)
+fn groups_of(paper: Paper, question: Int, is_named: Bool) -> List<Int>? {
+  proved require 0 <= question < paper.entries.size and is_named == is_named_above(paper, question)
+  claim (result is none) == must_stay(paper, question)
   claim (result is none)
-    == (not has_an_answer(typed.entries[question]) or is_unclear(typed, question))
+    == (not has_an_answer(paper.entries[question]) or is_unclear(paper, question))
   claim if result is some(found) {
-    referring = references(typed.entries[question].question())
+    referring = references(paper.entries[question].question())
     found == groups(referring) and are_groups_of(found, referring)
   }
 
-  asked = typed.entries[question]
+  asked = paper.entries[question]
   if is_named or asked.key() is :faulty(_) { return none }
   referring = references(asked.question())
   if has_doubt(asked, referring) { none } else { groups(referring) }

@@ -5,10 +5,10 @@ import ../sample
 
 // Everything that some options can become, with " | " between their lines.
 fn outcomes(options: Str) -> List<Text> {
-  typed = Paper.read("1. Which?\n{options.replace(" | ", "\n")}")
+  paper = Paper.read("1. Which?\n{options.replace(" | ", "\n")}")
   var seen = List<Text>()
   for seed in 0..100 {
-    outcome = shuffled(typed, seed).trim_prefix("1. Which?\n").replace("\n", " | ")
+    outcome = shuffled(paper, seed).trim_prefix("1. Which?\n").replace("\n", " | ")
     if not seen.has(outcome) { seen.push(outcome) }
   }
 
@@ -92,13 +92,13 @@ test "letters that aren't options are left alone" {
 }
 
 test "the letters of a formula aren't rewritten" (seed: u8) {
-  typed = "1. Which are constant in y = ax + b?\nA. x and y\nB. y only\nC. x only\n*D. a and b"
-  expect shuffled(Paper.read(typed), seed).contains(". a and b")
+  text = "1. Which are constant in y = ax + b?\nA. x and y\nB. y only\nC. x only\n*D. a and b"
+  expect shuffled(Paper.read(text), seed).contains(". a and b")
 }
 
 test "other algebra is shuffled" (seed: u8) {
-  typed = "1. Simplify a + b + a.\nA. 2ab\n*B. 2a + b\nC. x + y"
-  expect shuffled(Paper.read(typed), seed) != typed
+  text = "1. Simplify a + b + a.\nA. 2ab\n*B. 2a + b\nC. x + y"
+  expect shuffled(Paper.read(text), seed) != text
 }
 
 test "a question that's unclear or faulty isn't shuffled" {
@@ -143,8 +143,8 @@ test "a question keeps its order if an option is just its labels, however they'r
 
   var options = alloys(count)
   options[place % count] = joined
-  typed = Paper.read("1. Which?\n{option_lines(options, place % count)}")
-  expect shuffled(typed, seed) == typed.typed() and unclear_questions(typed) == [0]
+  paper = Paper.read("1. Which?\n{option_lines(options, place % count)}")
+  expect shuffled(paper, seed) == paper.typed() and unclear_questions(paper) == [0]
 }
 
 type Metal = Int where 0 <= it < 4

@@ -17,7 +17,7 @@ type Sheet = version(Int) | answer_key | moderator
 pub view PrintRoom(on.mend: Int) {
   live versions = List
     .filled_by(version_count, i => i + 1)
-    .filter_map(number => printout.version(desk.typed, number))
+    .filter_map(number => printout.version(desk.paper, number))
 
   <div class="room">
     if @versions.size < version_count {
@@ -33,7 +33,7 @@ pub view PrintRoom(on.mend: Int) {
 view Faults(on.mend: Int) {
   <div class="printed">
     <h2>"Mend these before you print"</h2>
-    for at, line in desk.typed.lines key at {
+    for at, line in desk.paper.lines key at {
       found = line.spoiler() else continue
       <p>
         <button class="link" on.click={on.mend(at)}>
@@ -43,9 +43,9 @@ view Faults(on.mend: Int) {
       </p>
     }
     for kind in Spoiler.all {
-      if desk.typed.lines.any(line => line.spoiler() == kind) { <p>{kind.advice()}</p> }
+      if desk.paper.lines.any(line => line.spoiler() == kind) { <p>{kind.advice()}</p> }
     }
-    for index, asked in desk.typed.entries key index {
+    for index, asked in desk.paper.entries key index {
       :faulty(fault) = asked.key() else continue
       <p>
         <button class="link" on.click={on.mend(asked.first_line())}>
@@ -59,8 +59,8 @@ view Faults(on.mend: Int) {
 
 view Sheets(versions: [Version]) {
   var sheet = Sheet.version(1)
-  live unclear = desk.typed.name_each(shuffle.unclear_questions(desk.typed))
-  live code = printout.draft_number(desk.typed, versions).zero_pad(6)
+  live unclear = desk.paper.name_each(shuffle.unclear_questions(desk.paper))
+  live code = printout.draft_number(desk.paper, versions).zero_pad(6)
 
   <div class="controls">
     <div class="segmented" role="group" aria-label="Sheet">
@@ -83,7 +83,7 @@ view Sheets(versions: [Version]) {
       "papers. Notes, blank lines and spaces at the ends of lines don't count."
       if @unclear is some(names) { " {shuffle.why_unmoved(names)}" }
     </p>
-    if printout.copying_warning(desk.typed, versions) is some(warning) {
+    if printout.copying_warning(desk.paper, versions) is some(warning) {
       <p class="copying">{warning}</p>
     }
   </div>

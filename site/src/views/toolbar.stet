@@ -44,7 +44,7 @@ fn shuffle_options() {
     "Shuffled. Each star stayed with its answer."
   }
 
-  exceptions = unshuffled(desk.typed, moved.held)
+  exceptions = unshuffled(desk.paper, moved.held)
   desk.revise(moved.text)
   if exceptions.is_empty() {
     toasts.show(outcome)
@@ -54,12 +54,12 @@ fn shuffle_options() {
 }
 
 // A sentence for each reason that some questions can't be shuffled.
-fn unshuffled(typed: Paper, held: [Int]) -> List<Text> {
-  faulty = typed.name_all(asked => asked.key() is :faulty(_))
-  unclear = typed.name_each(unclear_questions(typed))
+fn unshuffled(paper: Paper, held: [Int]) -> List<Text> {
+  faulty = paper.name_all(asked => asked.key() is :faulty(_))
+  unclear = paper.name_each(unclear_questions(paper))
   var sentences = List<Text>()
   if faulty is some(names) { sentences.push("{names} must be mended first.") }
   if unclear is some(names) { sentences.push(shuffle.why_unmoved(names)) }
-  if typed.name_each(held) is some(names) { sentences.push(why_held(names)) }
+  if paper.name_each(held) is some(names) { sentences.push(why_held(names)) }
   sentences
 }

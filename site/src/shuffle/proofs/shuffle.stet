@@ -1,13 +1,13 @@
 part of shuffle
 
 // These say what's true of the new lines, before they're typed out and read again.
-spec fn are_shuffled(lines: [Line], typed: Paper) -> Bool {
-  differ_in_options(lines, typed.lines)
-    and every i in 0..typed.entries.size { is_shuffled_in(lines, typed, i) }
+spec fn are_shuffled(lines: [Line], paper: Paper) -> Bool {
+  differ_in_options(lines, paper.lines)
+    and every i in 0..paper.entries.size { is_shuffled_in(lines, paper, i) }
 }
 
-spec fn differ_in_options(lines: [Line], typed: [Line]) -> Bool {
-  lines.size == typed.size and are_as_read(lines) and every at, line in typed {
+spec fn differ_in_options(lines: [Line], before: [Line]) -> Bool {
+  lines.size == before.size and are_as_read(lines) and every at, line in before {
     lines[at].role == line.role and (line.role is :option(_) or lines[at] == line)
   }
 }
@@ -20,10 +20,10 @@ spec fn is_unmoved_in(lines: [Line], asked: Entry) -> Bool {
   options_in(lines, asked) == asked.option_lines()
 }
 
-spec fn is_shuffled_in(lines: [Line], typed: Paper, question: Int) -> Bool {
-  asked = typed.entries.get(question) else return false
+spec fn is_shuffled_in(lines: [Line], paper: Paper, question: Int) -> Bool {
+  asked = paper.entries.get(question) else return false
   is_unmoved_in(lines, asked)
-    or (not must_stay(typed, question) and are_reordered(options_in(lines, asked), asked))
+    or (not must_stay(paper, question) and are_reordered(options_in(lines, asked), asked))
 }
 
 spec fn are_reordered(options: [Line], asked: Entry) -> Bool {
@@ -33,20 +33,20 @@ spec fn are_reordered(options: [Line], asked: Entry) -> Bool {
   }
 }
 
-proof fn reads_as_a_shuffle(after: Paper, typed: Paper) {
-  require are_shuffled(after.lines, typed)
-  claim is_shuffle_of(after, typed)
-  claim every i, asked in typed.entries {
-    if must_stay(typed, i) { after.entries[i] == asked }
+proof fn reads_as_a_shuffle(after: Paper, paper: Paper) {
+  require are_shuffled(after.lines, paper)
+  claim is_shuffle_of(after, paper)
+  claim every i, asked in paper.entries {
+    if must_stay(paper, i) { after.entries[i] == asked }
   }
 
-  roles_settle_the_outline(after, typed)
-  prove every i, asked in typed.entries {
+  roles_settle_the_outline(after, paper)
+  prove every i, asked in paper.entries {
     after.entries[i].stem == asked.stem
       and identical(after.entries[i].option_lines(), options_in(after.lines, asked))
   }
 
-  prove every i, asked in typed.entries { is_same_question(after.entries[i], asked) } by {
+  prove every i, asked in paper.entries { is_same_question(after.entries[i], asked) } by {
     if not is_unmoved_in(after.lines, asked) { keeps_the_question(after.entries[i], asked) }
   }
 }
@@ -58,28 +58,28 @@ proof fn keeps_the_question(moved: Entry, asked: Entry) {
   claim is_same_question(moved, asked)
 }
 
-spec fn are_orders_of(orders: [Order], lines: [Line], typed: Paper) -> Bool {
-  orders.size == typed.entries.size
-    and every i, asked in typed.entries { is_moved_by(orders[i], asked, options_in(lines, asked)) }
+spec fn are_orders_of(orders: [Order], lines: [Line], paper: Paper) -> Bool {
+  orders.size == paper.entries.size
+    and every i, asked in paper.entries { is_moved_by(orders[i], asked, options_in(lines, asked)) }
 }
 
-proof fn reads_in_its_orders(after: Paper, typed: Paper, orders: [Order]) {
-  require are_shuffled(after.lines, typed) and are_orders_of(orders, after.lines, typed)
-  claim after.entries.size == typed.entries.size and every i, asked in typed.entries {
+proof fn reads_in_its_orders(after: Paper, paper: Paper, orders: [Order]) {
+  require are_shuffled(after.lines, paper) and are_orders_of(orders, after.lines, paper)
+  claim after.entries.size == paper.entries.size and every i, asked in paper.entries {
     is_moved_by(orders[i], asked, after.entries[i].option_lines())
   }
 
-  has_its_options(after, typed)
+  has_its_options(after, paper)
 }
 
-proof fn has_its_options(after: Paper, typed: Paper) {
-  require differ_in_options(after.lines, typed.lines)
-  claim after.entries.size == typed.entries.size and every i, asked in typed.entries {
+proof fn has_its_options(after: Paper, paper: Paper) {
+  require differ_in_options(after.lines, paper.lines)
+  claim after.entries.size == paper.entries.size and every i, asked in paper.entries {
     identical(after.entries[i].option_lines(), options_in(after.lines, asked))
   }
 
   // No line has changed its role, so each question's options are on the same lines.
-  roles_settle_the_outline(after, typed)
+  roles_settle_the_outline(after, paper)
 }
 
 proof fn reads_with_its_notes(after: Manuscript, written: Manuscript, orders: [Order]) {

@@ -225,7 +225,7 @@ It's all in site/src. desk.stet has the state, app.stet and views/ draw it, and 
 | shuffle/, printout.stet, moderation.stet | Which questions keep their order, new orders, the check on accepted clues, the versions to print, and the moderator's copy |
 | markup.stet, work.stet, sample.stet | The highlights, what's saved, and the sample with its fixes |
 
-To see what the proofs mean by an option, by a shuffle or a version's order, by adding an option and by changing notes or layout, read paper/option_line.stet, shuffle/promise.stet, clues/promise.stet, promise.stet and paper/layout.stet. The longer lemmas are in proofs/, paper/proofs/ and shuffle/proofs/.
+To see what the proofs mean by an option, by a shuffle or a version's order, by adding an option and by changing notes or layout, read paper/option_line.stet, shuffle/shuffle_promise.stet, clues/added_option_promise.stet, notes_and_layout_promise.stet and paper/layout.stet. The longer lemmas are in proofs/, paper/proofs/ and shuffle/proofs/.
 
 It uses Stet's look, icons, tabs, dialog, toasts, tooltips, uploads, extra/undo, and extra/data_table for the key. These parts were left:
 - extra/code_view's `CodeField` doesn't wrap lines and has one kind of mark, where a paper needs wrapped prose, six colors and a margin.

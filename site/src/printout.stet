@@ -1,6 +1,6 @@
 // The paper as candidates get it, in several orders, each with its key.
 import ./language/characters { chars_of }
-import ./paper/answer_note
+import ./paper/answer_shown
 import ./paper/entry { Entry }
 import ./paper/layout { are_read_alike, differ_only_in_layout }
 import ./paper/line { Line }
@@ -11,7 +11,7 @@ import ./paper/question { Wording }
 import ./paper/references { references }
 import ./paper/stray_star
 import ./shuffle/order { Order }
-import ./shuffle/promise {
+import ./shuffle/shuffle_promise {
   are_many_and_plain, has_an_answer, is_rewritten_by, is_reordering, is_reordering_by,
   is_same_question, is_shuffle_of, plain_options_move,
 }
@@ -68,7 +68,7 @@ spec fn Block.is_placed_by(self, order: Order, asked: Entry, answer: Int) -> Boo
 }
 
 // With no order, the question is as it was typed.
-spec fn Version.is_in_order(self, question: Int, asked: Entry, drawn: Order?) -> Bool {
+spec fn Version.follows_order(self, question: Int, asked: Entry, drawn: Order?) -> Bool {
   block = questions_in(@blocks).get(question) else return false
   answer = @answers.get(question) else return false
   order = drawn else return block.shows(asked) and asked.has_answer(answer)
@@ -102,7 +102,7 @@ spec fn has_note(block: Block) -> Bool {
 }
 
 spec fn is_spoiler(line: [u8]) -> Bool {
-  stray_star.is_stray(chars_of(line)) or answer_note.shows_answer(chars_of(line))
+  stray_star.is_stray(chars_of(line)) or answer_shown.shows_answer(chars_of(line))
 }
 
 // This is printed on each sheet, so that a key from another draft can be told apart. It goes by the
@@ -161,7 +161,7 @@ pub fn version(paper: Paper, number: Int) -> Version? {
 
   // The others are in the orders that were drawn for them.
   claim if number != 1 and result is some(printed) {
-    every i, asked in paper.entries { printed.is_in_order(i, asked, orders_in(paper, number)[i]) }
+    every i, asked in paper.entries { printed.follows_order(i, asked, orders_in(paper, number)[i]) }
   }
 
   source = if number == 1 {
@@ -181,7 +181,7 @@ pub fn version(paper: Paper, number: Int) -> Version? {
   }
 
   prove every i, asked in paper.entries {
-    if number != 1 { printed.is_in_order(i, asked, orders_in(paper, number)[i]) }
+    if number != 1 { printed.follows_order(i, asked, orders_in(paper, number)[i]) }
   } by {
     if number != 1 and orders_in(paper, number)[i] is some(order) {
       keeps_the_order(
@@ -210,8 +210,8 @@ pub proof fn options_change_letters(paper: Paper, second: Version, third: Versio
     any one: Order? {
       any two: Order? {
         are_steps(one, two, paper, i)
-          and second.is_in_order(i, asked, one)
-          and third.is_in_order(i, asked, two)
+          and second.follows_order(i, asked, one)
+          and third.follows_order(i, asked, two)
       }
     }
   }
@@ -251,8 +251,8 @@ proof fn takes_three_letters(
   two: Order,
 ) {
   require 0 <= i < paper.entries.size and not must_stay(paper, i) and are_steps(one, two, paper, i)
-  require second.is_in_order(i, paper.entries[i], one)
-    and third.is_in_order(i, paper.entries[i], two)
+  require second.follows_order(i, paper.entries[i], one)
+    and third.follows_order(i, paper.entries[i], two)
   require references(paper.entries[i].question()) returns _
   require are_many_and_plain(references(paper.entries[i].question()))
   claim are_three_letters(paper.entries[i], second.answers[i], third.answers[i])

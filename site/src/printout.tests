@@ -77,7 +77,7 @@ test "options that are run into one line print only if none is starred, however 
   }
 }
 
-test "a note prints only if it has no answer in it, wherever and however it's typed" {
+test "a line that opens like “Answer:” prints only if no answer follows, wherever and however it's typed" {
   opening = each("Answer:", "Correct answer:", "Correct\u{a0}Answer:", "Ans:", "Ans.")
   indent = each("", " \t", "\u{a0}\u{200b}")
   for typed in [indent + opening, indent + opening.lower_ascii(), indent + opening.upper_ascii()] {

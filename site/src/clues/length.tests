@@ -33,10 +33,10 @@ test "“None of the above” isn't much longer than a number" with test_tabs {
 
 test "“None of the above” and “All of the above” hide no long answer" with test_tabs {
   tab = open_tab("/")
-  (last, notes) =
+  (last, tags) =
     each(("None", "much longer, 1 out of 1"), ("All", "much longer, decoy: catch-all, 1 out of 1"))
   paste_over(tab, "{ice}\nD. {last} of the above")
-  expect tab.texts(css(".margin .tag, .score")).join(", ") == notes
+  expect tab.texts(css(".margin .tag, .score")).join(", ") == tags
   tab.click("Question 1: guessed B, much longer, right")
   expect tab.texts(css(".reason p"))[0] == "B? {ice_reason}"
 }

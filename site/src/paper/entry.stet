@@ -49,7 +49,7 @@ pub spec fn Entry.is_from(self, lines: [Line]) -> Bool {
     }
 }
 
-pub spec fn Entry.is_in_order(self) -> Bool {
+pub spec fn Entry.has_lines_in_order(self) -> Bool {
   @stem.size + @options.size > 0
     and (every row in @stem { @has_line(row.at) })
     and every i, row in @options {

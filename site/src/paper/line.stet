@@ -3,7 +3,7 @@ import ../language/characters {
   chars_join, chars_of, has_ascii, is_blank, is_end_of, same_chars, split_end, split_first,
   split_start,
 }
-import ./answer_note
+import ./answer_shown
 import ./option_line {
   has_one_cut, is_option, is_unseen, letter_at, needs_no_star, option_on, stop_at, takes_a_star,
   without_stars,
@@ -54,12 +54,12 @@ pub fn Line.spoiler(self) -> Spoiler? {
   spec line = chars_of(@lead + @wording + @tail)
   claim (result == :stray_star) == (@role is not :option(_) and stray_star.is_stray(line))
   claim (result is not none)
-    == (@role is not :option(_) and (stray_star.is_stray(line) or answer_note.shows_answer(line)))
+    == (@role is not :option(_) and (stray_star.is_stray(line) or answer_shown.shows_answer(line)))
 
   if @role is :option(_) { return none }
   typed = @typed()
   if stray_star.is_in(typed) { return :stray_star }
-  if answer_note.is_in(typed) { :answer_shown } else { none }
+  if answer_shown.is_in(typed) { :answer_shown } else { none }
 }
 
 // Whether this is an option, cut where it should be.

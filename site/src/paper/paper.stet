@@ -15,7 +15,7 @@ pub type Paper { pub readonly lines: List<Line>, pub readonly entries: List<Entr
   claim are_outlined(@entries, @lines.map(line => line.role))
   claim every entry in @entries { entry.is_from(@lines) }
   claim every i, entry in @entries {
-    entry.is_in_order()
+    entry.has_lines_in_order()
       and every earlier in 0..i { @entries[earlier].last_line() < entry.first_line() }
   }
 

@@ -40,7 +40,7 @@ proof fn has_one_outcome(
   second: Version,
 ) {
   require are_read_alike(one, other) and has_an_answer(one)
-  require first.is_in_order(i, one, drawn) and second.is_in_order(i, other, drawn)
+  require first.follows_order(i, one, drawn) and second.follows_order(i, other, drawn)
   claim first.answers[i] == second.answers[i]
   claim questions_in(first.blocks)[i].options() == questions_in(second.blocks)[i].options()
 

@@ -12,9 +12,9 @@ import ./shuffle {
 }
 
 // `held` has the indexes of the questions that were left in order for the sake of a clue.
-pub data Outcome { text: Text, held: List<Int> }
+pub data CheckedShuffle { text: Text, held: List<Int> }
 
-pub fn shuffle_keeping_accepted(written: Manuscript, seed: Int) -> Outcome {
+pub fn shuffle_keeping_accepted(written: Manuscript, seed: Int) -> CheckedShuffle {
   claim if Manuscript.read(result.text) returns after {
     is_shuffle_with_notes(after, written) and any orders: List<Order> {
       are_orders_with_notes(orders, after, written) and keeps_accepted(orders, after, written)
@@ -25,7 +25,10 @@ pub fn shuffle_keeping_accepted(written: Manuscript, seed: Int) -> Outcome {
   loop {
     moved = shuffled_with_notes(written, seed, held)
     lost = lost_clues(written, moved)
-    if lost.is_empty() { return Outcome { text: moved.text, held: held.sorted() } }
+    if lost.is_empty() {
+      return CheckedShuffle { text: moved.text, held: held.sorted() }
+    }
+
     held.append(to_blame(written.paper, lost, held))
   }
 }

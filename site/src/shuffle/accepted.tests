@@ -33,21 +33,21 @@ fn held_in(text: Str) -> List<List<Int>> {
   written = Manuscript.read(text)
   var seen = Set<List<Int>>()
   for seed in 0..30 {
-    outcome = shuffle_keeping_accepted(written, seed)
-    expect out_of_date(outcome.text) == [] and outcome.text != text
-    after = Paper.read(outcome.text)
-    expect outcome.held.all(i => after.entries[i] == written.paper.entries[i])
+    checked = shuffle_keeping_accepted(written, seed)
+    expect out_of_date(checked.text) == [] and checked.text != text
+    after = Paper.read(checked.text)
+    expect checked.held.all(i => after.entries[i] == written.paper.entries[i])
 
     // It's the plain shuffle, whenever that's harmless.
     plain = shuffled_with_notes(written, seed).text
-    expect (outcome.text == plain) == outcome.held.is_empty()
-    expect outcome.held.is_empty() == out_of_date(plain).is_empty()
+    expect (checked.text == plain) == checked.held.is_empty()
+    expect checked.held.is_empty() == out_of_date(plain).is_empty()
 
     // And the other questions are as it left them, unless that moved none of them.
-    free = List.filled_by(after.entries.size, i => Int(i)).filter(i => not outcome.held.has(i))
+    free = List.filled_by(after.entries.size, i => Int(i)).filter(i => not checked.held.has(i))
     (before, drawn) = (written.paper.entries, Paper.read(plain).entries)
     expect free.all(i => after.entries[i] == drawn[i]) or free.all(i => drawn[i] == before[i])
-    seen.add(outcome.held)
+    seen.add(checked.held)
   }
 
   seen.keys().sorted()
@@ -163,9 +163,9 @@ test "with every clue accepted, no run of shuffles puts a note out of date" (
   questions = [first, second] + more.first_items(2)
   var text = with_all_accepted(questions.map(asked => asked.typed(has_letters)).join("\n\n"))
   for seed in [seeds.0, seeds.1] {
-    outcome = shuffle_keeping_accepted(Manuscript.read(text), seed)
-    expect out_of_date(outcome.text) == []
-    expect has_letters or outcome.held.is_empty()
-    text = outcome.text
+    checked = shuffle_keeping_accepted(Manuscript.read(text), seed)
+    expect out_of_date(checked.text) == []
+    expect has_letters or checked.held.is_empty()
+    text = checked.text
   }
 }

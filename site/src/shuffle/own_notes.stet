@@ -3,7 +3,7 @@ import ../paper/entry { Entry }
 import ../paper/manuscript { Manuscript, Notes }
 import ../paper/note { Note, own_count }
 import ./order { Order }
-import ./promise { keeps_other_notes, notes_follow, others, own }
+import ./shuffle_promise { keeps_other_notes, notes_follow, others, own }
 
 // `orders` has the new order of each question's options.
 pub fn moved_notes(written: Manuscript, orders: [Order]) -> Notes {
@@ -31,7 +31,7 @@ pub fn moved_notes(written: Manuscript, orders: [Order]) -> Notes {
 }
 
 fn put_notes(edit notes: Notes, before: Notes, asked: Entry, order: Order) {
-  proved require asked.is_in_order() and order.sources.size == asked.options.size
+  proved require asked.has_lines_in_order() and order.sources.size == asked.options.size
   claim notes.top == old notes.top and notes.under.size == old notes.under.size
   claim notes_follow(order, asked, notes, before)
   claim every at, below in notes.under {

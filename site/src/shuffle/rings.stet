@@ -5,7 +5,7 @@ import random
 import ../paper/paper { Paper }
 import ../paper/references { references }
 import ./order { Order }
-import ./promise { are_apart, keeps_sides }
+import ./shuffle_promise { are_apart, keeps_sides }
 import ./shuffle { are_allowed, groups_in, must_stay }
 
 // `second` and `third` have each question's order in those versions, or none if it has to stay.

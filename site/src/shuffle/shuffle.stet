@@ -10,7 +10,7 @@ import ../paper/references { Reference, references }
 import ./doubt { has_doubt, is_named_above, is_unclear, named_above }
 import ./order { Order }
 import ./own_notes { moved_notes }
-import ./promise {
+import ./shuffle_promise {
   are_peers, carries_notes, has_an_answer, is_moved_by, is_reordering, is_reordering_by,
   is_rewritten_by, is_same_question, is_shuffle_of, keeps_other_notes, keeps_sides, notes_follow,
 }
@@ -203,7 +203,7 @@ fn Shuffle.new(paper: Paper, drawn: [Order?]) -> Shuffle {
 }
 
 fn put_options(edit lines: List<Line>, asked: Entry, options: [Line]) {
-  proved require asked.is_in_order() and options.size == asked.options.size
+  proved require asked.has_lines_in_order() and options.size == asked.options.size
   claim lines.size == old lines.size
   claim every i, row in asked.options { lines.get(row.at) == options[i] }
   claim every at, line in lines {

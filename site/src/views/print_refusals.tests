@@ -114,10 +114,9 @@ test "a zero-width space from a paste hides no star" {
 
 test "a question without options is flagged, even with the next one just under it" {
   tab = open_tab("/")
-  (stem, notes) =
-    each(("Why?", "needs options"), ("Why? A. So *B. No", "stray star, needs options"))
+  (stem, tags) = each(("Why?", "needs options"), ("Why? A. So *B. No", "stray star, needs options"))
   tab.type("Your paper", "1. {stem}\n2. {planet}")
-  expect tab.texts(css(".margin .tag")).join(", ") == notes
+  expect tab.texts(css(".margin .tag")).join(", ") == tags
   tab.click("Print")
   expect not tab.is_visible("Print this sheet")
 }
@@ -133,10 +132,10 @@ test "a question that's typed on one line isn't printed with its star" {
   expect tab.has_text(css(".printed"), "each option on its own line")
 }
 
-test "a note of the answer stops the printing, but not the scoring or a shuffle" {
+test "a line that shows the answer stops the printing, but not the scoring or a shuffle" {
   tab = open_tab("/")
-  note = each("Answer: B", "ans. (b)", "Correct answer: Jupiter")
-  tab.type("Your paper", "1. {planet}\n\n{note}\n\n2. {unnumbered_frog}")
+  line = each("Answer: B", "ans. (b)", "Correct answer: Jupiter")
+  tab.type("Your paper", "1. {planet}\n\n{line}\n\n2. {unnumbered_frog}")
   expect tab.texts(css("#line-4 .tag, .score")) == ["answer shown", "1 out of 2"]
   before = tab.value("Your paper")
   tab.click("Shuffle options")
@@ -144,7 +143,7 @@ test "a note of the answer stops the printing, but not the scoring or a shuffle"
 
   tab.click("Print")
   expect not tab.is_visible("Print this sheet")
-  expect tab.texts(css(".printed q")) == [note]
+  expect tab.texts(css(".printed q")) == [line]
   expect tab.has_text(css(".printed"), "star the right option instead")
   expect not tab.has_text(css(".printed"), "stray star")
 }

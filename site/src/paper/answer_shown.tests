@@ -1,4 +1,4 @@
-test "a line that opens like a note and has a letter or digit after that shows an answer" {
+test "a line that opens like “Answer:” and has a letter or digit after that shows an answer" {
   expect is_in(each("Answer: B", "  ANS.b", "ans: 6", "Correct Answer: Jupiter", "Answer: ___ cm"))
 }
 

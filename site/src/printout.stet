@@ -10,6 +10,7 @@ import ./paper/prose { Prose, is_prose_of, prose_in }
 import ./paper/question { Wording }
 import ./paper/references { references }
 import ./paper/stray_star
+import ./shuffle/kept_order { layout_changes_no_leeway, must_stay }
 import ./shuffle/order { Order }
 import ./shuffle/shuffle_promise {
   are_many_and_plain, has_an_answer, is_rewritten_by, is_reordering, is_reordering_by,
@@ -17,7 +18,7 @@ import ./shuffle/shuffle_promise {
 }
 import ./shuffle/relettering { has_one_renaming, new_names }
 import ./shuffle/rings { are_steps, orders_for }
-import ./shuffle/shuffle { layout_changes_no_group, must_stay, reordered }
+import ./shuffle/shuffle { reordered }
 
 part proofs/printout
 

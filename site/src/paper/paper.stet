@@ -141,10 +141,6 @@ pub fn Paper.has_spoiler(self) -> Bool { @lines.any(line => line.spoiler() is no
 // The index of the question that a line is in.
 pub fn Paper.question_at(self, at: Int) -> Int? { @entries.find_where(entry => entry.has_line(at)) }
 
-pub fn Paper.name_all(self, matches: fn(Entry) -> Bool) -> Text? {
-  @name_each(List.filled_by(@entries.size, i => Int(i)).filter(i => matches(@entries[i])))
-}
-
 // Such as "Question 3" or "Questions 1, 3 and 4", given their indexes. It's none if there are none.
 pub fn Paper.name_each(self, questions: [Int]) -> Text? {
   var numbers = questions.map(i => "{@entries[i].number}")

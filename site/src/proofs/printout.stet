@@ -28,7 +28,7 @@ proof fn layout_changes_no_order(one: Paper, other: Paper, number: Int) {
   claim identical(orders_in(one, number), orders_in(other, number))
 
   has_one_content(one, other)
-  layout_changes_no_group(one, other)
+  layout_changes_no_leeway(one, other)
 }
 
 proof fn has_one_outcome(

@@ -6,10 +6,9 @@ import ../clues/clue { Clue }
 import ../paper/manuscript { Manuscript }
 import ../paper/paper { Paper }
 import ../paper/references { references }
+import ./kept_order { leeways_in }
 import ./order { Order }
-import ./shuffle {
-  Shuffled, are_orders_with_notes, groups_in, is_shuffle_with_notes, shuffled_with_notes,
-}
+import ./shuffle { ShuffledText, are_orders_with_notes, is_shuffle_with_notes, shuffled_with_notes }
 
 // `held` has the indexes of the questions that were left in order for the sake of a clue.
 pub data CheckedShuffle { text: Text, held: List<Int> }
@@ -53,7 +52,7 @@ pub fn why_held(questions: Str) -> Text {
 }
 
 // The clues that were accepted, but whose options now have no accepted clue with the same reason.
-fn lost_clues(written: Manuscript, moved: Shuffled) -> List<Clue> {
+fn lost_clues(written: Manuscript, moved: ShuffledText) -> List<Clue> {
   claim if result.is_empty() and Manuscript.read(moved.text) returns after {
     if are_orders_with_notes(moved.orders, after, written) {
       keeps_accepted(moved.orders, after, written)
@@ -82,10 +81,10 @@ fn lost_clues(written: Manuscript, moved: Shuffled) -> List<Clue> {
 // Of the questions whose letters may still be rewritten, those that a lost clue marks. If there are
 // none, then new letters elsewhere gave the clue a rival, and it could be any of them.
 fn to_blame(paper: Paper, lost: [Clue], held: [Int]) -> List<Int> {
-  grouped = groups_in(paper)
+  leeways = leeways_in(paper)
   lettered = List.filled_by(paper.entries.size, i => Int(i)).filter(i => {
     not held.has(i)
-      and grouped[i] is not none
+      and leeways[i] is :within(_)
       and references(paper.entries[i].question()).any(it => it is :by_letter(_))
   })
 

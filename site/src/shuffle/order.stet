@@ -1,6 +1,7 @@
 // Moves a question's options about, without changing what any of them means.
 import random { Rng }
 import ../paper/line { Line }
+import ./groups { Group }
 
 // The option that was at `i` goes to `places[i]`, and the one that goes to `i` was at `sources[i]`.
 // So no option is lost or repeated.
@@ -21,7 +22,7 @@ pub fn Order.unmoved(size: Size) -> Order {
 }
 
 // Options only change places with others of the same group.
-pub fn Order.at_random(groups: [Int], edit rng: Rng) -> Order {
+pub fn Order.at_random(groups: [Group], edit rng: Rng) -> Order {
   claim result.sources.size == groups.size
   claim every i in 0..groups.size { groups[result.sources[i]] == groups[i] }
 
@@ -37,7 +38,7 @@ pub fn Order.at_random(groups: [Int], edit rng: Rng) -> Order {
 
 // Joins each group into one ring, in which every option takes the next one's place. Any such ring
 // is as likely as another. This is Sattolo's algorithm.
-pub fn Order.in_rings(groups: [Int], edit rng: Rng) -> Order {
+pub fn Order.in_rings(groups: [Group], edit rng: Rng) -> Order {
   claim result.has_rings(groups, groups.size)
 
   unmoved = Order.unmoved(groups.size)
@@ -55,7 +56,7 @@ pub fn Order.in_rings(groups: [Int], edit rng: Rng) -> Order {
 
 // Among the first `count` options, each stays in its group. It moves if that has another option,
 // and isn't back in two steps if that has a third.
-pub spec fn Order.has_rings(self, groups: [Int], count: Int) -> Bool {
+pub spec fn Order.has_rings(self, groups: [Group], count: Int) -> Bool {
   @places.size == groups.size and count <= groups.size and every i in 0..count {
     groups[@places[i]] == groups[i] and every other in 0..count {
       if other != i and groups[other] == groups[i] {

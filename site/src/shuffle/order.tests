@@ -1,7 +1,11 @@
+fn in_sections(sections: [Int]) -> List<Group> {
+  sections.map(section => Group { section, kind: :plain })
+}
+
 test "every order within the groups comes up, about equally often" {
   var rng = random.new(1), seen = Map<List<Int>, Int>()
   for _ in 0..1200 {
-    seen.get_or_insert(Order.at_random([0, 0, 1, 0], edit rng).sources, 0) += 1
+    seen.get_or_insert(Order.at_random(in_sections([0, 0, 1, 0]), edit rng).sources, 0) += 1
   }
 
   expect seen.size == 6
@@ -11,7 +15,7 @@ test "every order within the groups comes up, about equally often" {
 test "every ring within the groups comes up, about equally often, and nothing else does" {
   var rng = random.new(1), seen = Map<List<Int>, Int>()
   for _ in 0..1200 {
-    seen.get_or_insert(Order.in_rings([0, 0, 1, 0, 0], edit rng).places, 0) += 1
+    seen.get_or_insert(Order.in_rings(in_sections([0, 0, 1, 0, 0]), edit rng).places, 0) += 1
   }
 
   expect seen.keys().sorted() == [

@@ -4,9 +4,9 @@
 import random
 import ../paper/paper { Paper }
 import ../paper/references { references }
+import ./kept_order { Leeway, are_allowed, leeways_in, must_stay }
 import ./order { Order }
 import ./shuffle_promise { are_apart, keeps_sides }
-import ./shuffle { are_allowed, groups_in, must_stay }
 
 // `second` and `third` have each question's order in those versions, or none if it has to stay.
 pub data Orders { second: List<Order?>, third: List<Order?> }
@@ -15,7 +15,7 @@ pub fn orders_for(paper: Paper, seed: Int) -> Orders {
   claim are_allowed(result.second, paper) and are_allowed(result.third, paper)
   claim every i in 0..paper.entries.size { are_steps(result.second[i], result.third[i], paper, i) }
 
-  second = rings_for(groups_in(paper), seed)
+  second = rings_for(leeways_in(paper), seed)
   Orders { third: second.map(ring => ring?.twice()), second }
 }
 
@@ -30,20 +30,20 @@ pub spec fn are_steps(second: Order?, third: Order?, paper: Paper, question: Int
     and are_apart(one, two, referring)
 }
 
-fn rings_for(grouped: [List<Int>?], seed: Int) -> List<Order?> {
-  claim result.size == grouped.size and every i, found in grouped { is_ring(result[i], found) }
+fn rings_for(leeways: [Leeway], seed: Int) -> List<Order?> {
+  claim result.size == leeways.size and every i, leeway in leeways { is_ring(result[i], leeway) }
 
   var rng = random.new(seed), rings = List<Order?>()
-  for i, found in grouped {
-    invariant rings.size == i and every done in 0..i { is_ring(rings[done], grouped[done]) }
+  for i, leeway in leeways {
+    invariant rings.size == i and every done in 0..i { is_ring(rings[done], leeways[done]) }
 
-    rings.push(if found is some(groups) { Order.in_rings(groups, edit rng) } else { none })
+    rings.push(if leeway is :within(groups) { Order.in_rings(groups, edit rng) } else { none })
   }
 
   rings
 }
 
-spec fn is_ring(ring: Order?, found: List<Int>?) -> Bool {
-  groups = found else return ring is none
+spec fn is_ring(ring: Order?, leeway: Leeway) -> Bool {
+  :within(groups) = leeway else return ring is none
   ring is some(order) and order.has_rings(groups, groups.size)
 }

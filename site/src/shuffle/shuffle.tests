@@ -2,6 +2,7 @@ import ../helpers { alloys, option_lines, shuffled }
 import ../marking { mark, score }
 import ../paper/question { letter }
 import ../sample
+import ./kept_order { kept_questions }
 
 // Everything that some options can become, with " | " between their lines.
 fn outcomes(options: Str) -> List<Text> {
@@ -144,7 +145,7 @@ test "a question keeps its order if an option is just its labels, however they'r
   var options = alloys(count)
   options[place % count] = joined
   paper = Paper.read("1. Which?\n{option_lines(options, place % count)}")
-  expect shuffled(paper, seed) == paper.typed() and unclear_questions(paper) == [0]
+  expect shuffled(paper, seed) == paper.typed() and kept_questions(paper) == [0]
 }
 
 type Metal = Int where 0 <= it < 4

@@ -6,7 +6,7 @@ import ../desk
 import ../paper/question { letter }
 import ../paper/spoiler { Spoiler }
 import ../printout { Version }
-import ../shuffle/shuffle
+import ../shuffle/kept_order { why_kept }
 import ./moderator_copy { ModeratorCopy }
 
 const version_count = 3
@@ -59,7 +59,7 @@ view Faults(on.mend: Int) {
 
 view Sheets(versions: [Version]) {
   var sheet = Sheet.version(1)
-  live unclear = desk.paper.name_each(shuffle.unclear_questions(desk.paper))
+  live kept = why_kept(desk.paper)
   live code = printout.draft_number(desk.paper, versions).zero_pad(6)
 
   <div class="controls">
@@ -81,7 +81,7 @@ view Sheets(versions: [Version]) {
       "Version 1 is in your order, and the others are shuffled. Any edit to a question or a "
       "heading shuffles them afresh, so check that your key has the same draft number as your "
       "papers. Notes, blank lines and spaces at the ends of lines don't count."
-      if @unclear is some(names) { " {shuffle.why_unmoved(names)}" }
+      if @kept is some(sentence) { " {sentence}" }
     </p>
     if printout.copying_warning(desk.paper, versions) is some(warning) {
       <p class="copying">{warning}</p>

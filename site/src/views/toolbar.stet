@@ -3,7 +3,7 @@ import widgets/toasts
 import ../desk
 import ../paper/paper { Paper }
 import ../shuffle/accepted { shuffle_keeping_accepted, why_held }
-import ../shuffle/shuffle { unclear_questions }
+import ../shuffle/kept_order { why_kept }
 
 pub view Toolbar() {
   <div class="toolbar">
@@ -55,11 +55,12 @@ fn shuffle_options() {
 
 // A sentence for each reason that some questions can't be shuffled.
 fn unshuffled(paper: Paper, held: [Int]) -> List<Text> {
-  faulty = paper.name_all(asked => asked.key() is :faulty(_))
-  unclear = paper.name_each(unclear_questions(paper))
+  faulty = List
+    .filled_by(paper.entries.size, i => Int(i))
+    .filter(i => paper.entries[i].key() is :faulty(_))
   var sentences = List<Text>()
-  if faulty is some(names) { sentences.push("{names} must be mended first.") }
-  if unclear is some(names) { sentences.push(shuffle.why_unmoved(names)) }
+  if paper.name_each(faulty) is some(names) { sentences.push("{names} must be mended first.") }
+  if why_kept(paper) is some(sentence) { sentences.push(sentence) }
   if paper.name_each(held) is some(names) { sentences.push(why_held(names)) }
   sentences
 }

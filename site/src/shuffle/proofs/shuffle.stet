@@ -95,24 +95,3 @@ proof fn reads_with_its_notes(after: Manuscript, written: Manuscript, orders: [O
   reads_as_a_shuffle(after.paper, written.paper)
   reads_in_its_orders(after.paper, written.paper, orders)
 }
-
-pub proof fn layout_changes_no_group(one: Paper, other: Paper) {
-  require differ_only_in_layout(one, other)
-  claim if groups_in(one) returns first {
-    if groups_in(other) returns second { identical(first, second) }
-  }
-
-  if groups_in(one) returns first and groups_in(other) returns second {
-    prove every i, found in first { identical(found, second[i]) } by { stay_alike(one, other, i) }
-  }
-}
-
-proof fn stay_alike(one: Paper, other: Paper, question: Int) {
-  require differ_only_in_layout(one, other) and 0 <= question < one.entries.size
-  claim identical(one.entries[question].question(), other.entries[question].question())
-  claim has_an_answer(one.entries[question]) == has_an_answer(other.entries[question])
-  claim is_unclear(one, question) == is_unclear(other, question)
-
-  prove one.entries[question].lists_statements() == other.entries[question].lists_statements()
-  prove is_named_above(one, question) == is_named_above(other, question)
-}

@@ -1,9 +1,8 @@
 // Which questions keep their order, judged by the printed versions and by the shuffled text.
 import test_tabs { css, open_tab }
-import ./helpers { alloys, lines_of, option_lines, options_in, paste_over, shuffled, versions_of }
-import ./marking { mark }
-import ./paper/paper { Paper }
-import ./paper/question { letter }
+import ../helpers { alloys, lines_of, option_lines, options_in, paste_over, shuffled, versions_of }
+import ../marking { mark }
+import ../paper/question { letter }
 
 // A question that's kept is as typed in every version and shuffle. One that moves has three letters
 // in its key.

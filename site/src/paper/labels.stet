@@ -3,21 +3,22 @@
 import unicode
 import ../language/characters { is_blank }
 import ../language/words { word_set }
-import ./phrase { Phrase, option_words }
+import ./phrase { Phrase, is_opening_quote }
 import ./question { Question }
 
 const choosing_words = word_set("choose select mark option choice")
-const listing_words = word_set("and or through thru to")
 
-// "A is the midpoint" opens with a letter, and not with the word "A".
-const only_after_a_letter = word_set("and if is nor or")
+// These make a list of two labels, as in "A or B" and "A to D".
+const between_labels = word_set("and or through thru to")
 
 // It has one of the question's own labels, or says something like "option b".
 pub fn stem_names_an_option(asked: Question) -> Bool {
   var is_mid_sentence = false
   for wording in asked.stem {
     line = Phrase(wording)
-    if line.letters.any(i => option_words.has(line.word(i - 1)) and not is_the_word_a(line, i)) {
+
+    // Unlike an option, a stem may say "Choose the best answer. A cook…" and name nothing.
+    if line.letters.any(i => line.is_after_option_word(i) and not line.is_opening_article(i)) {
       return true
     }
 
@@ -66,39 +67,14 @@ fn label_at(line: Phrase, i: Int, is_mid_sentence: Bool = false) -> Int? {
     return none
   }
 
-  if is_the_word_a(line, i, is_mid_sentence) { none } else { option }
-}
-
-fn is_the_word_a(line: Phrase, i: Int, is_mid_sentence: Bool = false) -> Bool {
-  may_be_article(line, i) and if i == 0 { not is_mid_sentence } else { opens_sentence(line, i) }
-}
-
-// Or a quotation. The word isn't its line's first.
-fn opens_sentence(line: Phrase, i: Int) -> Bool {
-  gap = line.gap_after(i - 1) else panic("there's a word on each side")
-
-  // As in "(ii) A frog" or "(2 marks) A frog".
-  is_after_tag = i <= 2 and gap.has(')')
-  is_after_tag
-    or gap.chars.any(it => it is '.' | '?' | '!' | ':' | '…')
-    or (characters.split_last(gap) is some((_, last)) and is_opening_quote(last))
-}
-
-fn may_be_article(line: Phrase, i: Int) -> Bool {
-  after = line.text[line.words[i].end..]
-  is_next_to_word = line.gap_after(i) is some(gap) and gap.chars.all(is_blank)
-  line.word(i) == "a"
-    and line.words[i].is_capitalized
-    and after.chars.first() is some(next)
-    and is_blank(next)
-    and not (is_next_to_word and only_after_a_letter.has(line.word(i + 1)))
+  if line.is_opening_article(i, is_mid_sentence) { none } else { option }
 }
 
 // As the A of "A, B or C", "(a) to (d)" or "A–D" does.
 fn opens_list(line: Phrase, i: Int) -> Bool {
   gap = line.gap_after(i) else return false
   marks = gap.chars.list().filter(it => not is_blank(it) and not is_around_a_label(it))
-  if listing_words.has(line.word(i + 1)) {
+  if between_labels.has(line.word(i + 1)) {
     marks.is_empty() and label_at(line, i + 2) is not none
   } else {
     marks.all(is_list_mark) and label_at(line, i + 1) is not none
@@ -112,5 +88,3 @@ fn is_list_mark(character: Char) -> Bool {
 fn is_around_a_label(character: Char) -> Bool {
   is_opening_quote(character) or character is '”' | '’' | '»' | '(' | ')' | '[' | ']'
 }
-
-fn is_opening_quote(character: Char) -> Bool { character is '"' | '\'' | '“' | '‘' | '«' | '„' }

@@ -1,9 +1,11 @@
 // Some wording, and the words in it that might be the letters of options.
 import unicode
-import ../language/characters { is_blank, split_end, split_start }
+import ../language/characters { is_blank, split_end, split_last, split_start }
 import ../language/words { Word, are_in_order, word_set, words_in }
 import ./option_line { option_named }
 import ./question { option_lettered }
+
+part article
 
 // `letters` has indexes in `words`.
 pub type Phrase {
@@ -34,9 +36,6 @@ const joining_words = word_set("""
   all alone and are as both but correct either except false incorrect is neither none nor not of
   only or other others right same the them these true wrong
   """)
-
-const never_after_article =
-  word_set("above alone and are as because but if is nor only or plus since to when with")
 
 const algebra_signs: List<Text> = ["+", "-", "*", "/", "=", "<", ">", "^", "×", "−"]
 
@@ -81,8 +80,8 @@ pub fn Phrase.says(self, run: Str) -> Bool {
   " {@words.map(word => word.text).join(" ")} ".contains(" {run} ")
 }
 
-// As in "option B".
-pub fn Phrase.says_option(self) -> Bool { @letters.any(i => option_words.has(@word(i - 1))) }
+// As the B of "option B" is. Punctuation between the two makes no difference.
+pub fn Phrase.is_after_option_word(self, i: Int) -> Bool { option_words.has(@word(i - 1)) }
 
 // Whether it's nothing but two or more of a question's labels, as "a + c" and "A-B-C" are.
 pub fn Phrase.is_chain_of_labels(self, option_count: Int) -> Bool {
@@ -151,15 +150,6 @@ fn Phrase.is_label(self, i: Int) -> Bool {
 
 fn Phrase.is_algebra(self) -> Bool {
   algebra_signs.any(sign => @text.contains(sign)) and not @words.any(is_joining)
-}
-
-pub fn Phrase.is_article(self, i: Int) -> Bool { @word(i) == "a" and @has_room_for_article(i) }
-
-// Whether this word would be taken for an article, if it were "a".
-pub fn Phrase.has_room_for_article(self, i: Int) -> Bool {
-  @gap_after(i) == " "
-    and not option_words.has(@word(i - 1))
-    and not never_after_article.has(@word(i + 1))
 }
 
 fn option_of(word: Word, text: Str) -> Int? {

@@ -110,7 +110,7 @@ fn reference_in(option: Phrase) -> Reference {
 
 // This is false of "100 °C", "C major" and "Points A and B".
 fn may_name_options(option: Phrase) -> Bool {
-  if option.says_option() { return true }
+  if option.letters.any(i => option.is_after_option_word(i)) { return true }
   first = option.letters.first() else return false
   if option.words.size == 1 or lettered_things.has(singular_of(option.word(first - 1))) {
     return false

@@ -1,26 +1,15 @@
 // Finds the options that talk about other options, such as "Both A and C" or "None of the above".
 // Letters can mean other things too, as in "Vitamins A and C". Rewriting one of those would spoil
-// the question, so any doubt is reported as `unclear`.
-import ../language/words { Word, singular_of, word_set }
+// the question, so any doubt is reported as `unclear`. The rules of thumb for letters are here,
+// and those for places are in places.stet.
+import ../language/words { singular_of, word_set }
 import ./phrase { Mention, Phrase, are_mentions_in, is_joining, option_words }
+import ./places {
+  counts_options, depends_on_position, gathers_options, picks_options, points_at_options,
+}
 import ./question { Question }
 
 pub type Reference = plain | by_letter(List<Mention>) | by_position | unclear
-
-const sweeping_words = word_set("all any both either neither none")
-
-const placing_words = word_set("above aforementioned aforesaid below following foregoing preceding")
-
-const picking_words = word_set("first second third fourth last next former latter")
-const counting_words = word_set("first second third fourth last previous next")
-const gathering_words = word_set("anything each everything nothing")
-const listing_words = word_set("two three four five apply applies given listed mentioned")
-
-// These only mean options if there's no other subject, as there is in "The previous owner".
-const earlier_words = word_set("earlier former latter previous prior")
-
-// But they're taken to, as "preceding" is, if the option opens with one of the sweeping words.
-const like_preceding = word_set("earlier previous prior")
 
 const lettered_things =
   word_set("class figure grade group hepatitis line note point sample section type vitamin zone")
@@ -98,14 +87,14 @@ fn reference_in(option: Phrase) -> Reference {
   claim if result is :by_letter(mentions) { are_mentions_in(mentions, option.text) }
 
   if counts_options(option) or picks_options(option) { return :unclear }
-  match (may_name_options(option), depends_on_position(option)) {
-    (false, false) if gathers_options(option) => :by_position
-    (false, false) if not may_hide_letter(option) => :plain
-    (false, true) => :by_position
-    (true, false) if is_only_a_list(option) and not is_like_a_noun(option) =>
-      :by_letter(option.mentions())
-    else => :unclear
+  is_positional = depends_on_position(option)
+  if may_name_options(option) {
+    can_be_rewritten = not is_positional and is_only_a_list(option) and not is_like_a_noun(option)
+    return if can_be_rewritten { :by_letter(option.mentions()) } else { :unclear }
   }
+
+  if is_positional or gathers_options(option) { return :by_position }
+  if may_hide_letter(option) { :unclear } else { :plain }
 }
 
 // This is false of "100 °C", "C major" and "Points A and B".
@@ -161,64 +150,4 @@ fn is_only_a_list(option: Phrase) -> Bool {
   }
 
   option.letters.all(i => i < end) and not option.has_signed_letter()
-}
-
-// As in "The first two", "The previous answer" or "Options 1 and 2".
-fn counts_options(option: Phrase) -> Bool {
-  for i, word in option.words {
-    before = option.word(i - 1)
-    is_counted = option_words.has(word.text) or word.text[..] is "two" | "three"
-
-    // "All of the previous answers" counts nothing, where "Both of the previous two" does.
-    means_all = opens_sweepingly(option) and like_preceding.has(before) and word.text.ends_with("s")
-    if counting_words.has(before) and is_counted and not means_all { return true }
-    if option_words.has(before) and word.text[0].is_digit() { return true }
-  }
-
-  false
-}
-
-fn opens_sweepingly(option: Phrase) -> Bool { sweeping_words.has(option.word(0)) }
-
-// As in "All three" or "Everything above", but not "All living things".
-fn gathers_options(option: Phrase) -> Bool {
-  if not opens_sweepingly(option) and not gathering_words.has(option.word(0)) { return false }
-
-  option.words.size > 1 and option.words[1..].all(names_no_subject)
-}
-
-// As in "Same as above", "The latter" or "The two above". These mean particular options, so it
-// isn't enough to keep the same ones on each side.
-fn picks_options(option: Phrase) -> Bool {
-  if option.says("as above") or option.says("as the above") { return true }
-  is_any_of_them = option.has_any(sweeping_words)
-    or option.has_any(gathering_words)
-    or option.words.any(it => it.text[..] is "of" | "no" | "not")
-  only_points(option) and (option.has_any(picking_words) or not is_any_of_them)
-}
-
-// Whether it says where, and not what, as "Two of the previous" does.
-fn only_points(option: Phrase) -> Bool {
-  option.words.size > 1
-    and option.words.all(names_no_subject)
-    and (option.has_any(placing_words) or option.has_any(earlier_words))
-}
-
-fn names_no_subject(word: Word) -> Bool {
-  not word.has_meaning()
-    or is_joining(word)
-    or placing_words.has(word.text)
-    or earlier_words.has(word.text)
-    or counting_words.has(word.text)
-    or listing_words.has(word.text)
-}
-
-fn points_at_options(option: Phrase) -> Bool { option.says("the above") or option.says("of these") }
-
-// As in "Two of the above", "None of these", "Not listed above" or just "Neither".
-fn depends_on_position(option: Phrase) -> Bool {
-  if points_at_options(option) or only_points(option) { return true }
-  if placing_words.has(option.word(option.words.size - 1)) { return true }
-  if opens_sweepingly(option) and option.has_any(like_preceding) { return true }
-  option.has_any(sweeping_words) and (option.words.all(is_joining) or option.has_any(placing_words))
 }

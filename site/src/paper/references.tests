@@ -272,3 +272,12 @@ test "brackets and ordinary punctuation aren't signs, and nor is a mark that sta
   )
   expect named(fourth(pattern.replace("%", each("A and C", "A&C")))) == [0, 2]
 }
+
+test "the lists of places differ, as places.stet says" {
+  expect places.lists_places("The first and the fifth", 0)
+  expect not places.lists_places("The first and the next", 0)
+  expect fourth("The fourth option") == :unclear and fourth("The fifth option") == :plain
+  expect fourth("The next two years") == :unclear and fourth("The latter two years") == :plain
+  expect fourth("One of the latter") == :unclear and fourth("One of the previous") == :by_position
+  expect fourth("All prior owners") == :by_position and fourth("All former owners") == :plain
+}

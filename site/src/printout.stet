@@ -344,20 +344,13 @@ proof fn keeps_the_order(block: Block, answer: Int, moved: Entry, asked: Entry, 
 
 fn as_typed(paper: Paper) -> Version? {
   // A paper can be printed just when every question has its one answer and no line is a spoiler.
-  // The key gives those answers.
-  claim (result is not none)
-    == (paper.entries.all(asked => asked.key() is :answer(_)) and not paper.has_spoiler())
-  claim if result is some(printed) {
-    printed.answers.size == paper.entries.size
-      and every i in 0..paper.entries.size { paper.entries[i].key() == :answer(printed.answers[i]) }
-  }
-
   claim (result is not none) == is_printable(paper)
 
   // The sheet has every question, once and in order, and the key has its starred option.
   claim if result is some(printed) { shows_all(printed.blocks, paper.entries) }
   claim if result is some(printed) {
-    every i, asked in paper.entries { asked.has_answer(printed.answers[i]) }
+    printed.answers.size == paper.entries.size
+      and every i, asked in paper.entries { asked.has_answer(printed.answers[i]) }
   }
 
   if paper.has_spoiler() { return none }

@@ -63,18 +63,10 @@ pub fn reletter(options: [Line], mentions: [List<Mention>], new_order: Order) ->
     line.role == :option(place) and line.is_option() and line.is_one_line()
   }
 
-  // Each option arrives with its star, and with the same wording unless that has letters to update.
-  claim every i in 0..options.size {
-    result[new_order.places[i]].is_starred() == options[i].is_starred()
-  }
-
-  claim every i in 0..options.size {
-    if mentions[i].is_empty() { result[new_order.places[i]].wording == options[i].wording }
-  }
-
+  // Each option arrives with its star.
   claim every i in 0..options.size { is_starred_alike(options[i], result[new_order.places[i]]) }
 
-  // Those letters now give the places that their options have gone to.
+  // It has the same wording, but its letters give the places that their options have gone to.
   claim every i in 0..options.size {
     is_renamed(
       options[i].wording,
@@ -110,8 +102,6 @@ fn written(choice: Choice, place: Int, mentions: [Mention]) -> Line {
   claim result.role == :option(place) and result.is_option() and result.is_one_line()
   claim is_starred_alike(choice.line, result)
   claim is_renamed(choice.line.wording, result.wording, mentions, choice.names)
-  claim result.is_starred() == choice.line.is_starred()
-  claim if mentions.is_empty() { result.wording == choice.line.wording }
 
   line = choice.line
   lead = relabeled(line.lead, place)

@@ -2,7 +2,7 @@ import test_tabs { BrowserTab, css }
 import ./paper/manuscript { Manuscript }
 import ./paper/paper { Paper }
 import ./paper/question { Wording, letter }
-import ./printout { Version, version }
+import ./printout/printout { Version, version }
 import ./shuffle/accepted { shuffle_keeping_accepted }
 
 // Its answer alone fits the grammar.

@@ -1,6 +1,6 @@
 import ./helpers { option_lines, shuffled }
 import ./marking { mark }
-import ./printout
+import ./printout/printout
 
 const scraps: List<Text> = [
   "", "*", "Both A and B", "a or c", "B", "All of the above", "It is an", "égg ___ 🥚", "always",

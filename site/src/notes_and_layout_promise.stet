@@ -4,10 +4,8 @@ import ./marking { Marked, score }
 import ./paper/layout { differ_only_in_layout }
 import ./paper/manuscript { Manuscript }
 import ./paper/paper { Paper, notes_change_no_paper, without_notes }
-import ./printout {
-  Version, are_marked_alike, draft_number, layout_changes_no_draft, layout_changes_no_version,
-  version,
-}
+import ./printout/draft { draft_number, layout_changes_no_draft }
+import ./printout/printout { Version, are_marked_alike, layout_changes_no_version, version }
 
 // Adding, changing or deleting notes changes nothing but which clues are accepted.
 pub proof fn notes_change_nothing(one_text: Str, other_text: Str) {

@@ -3,7 +3,7 @@ import ../desk
 import ../marking { Marked }
 import ../moderation { Item }
 import ../paper/question { letter }
-import ../printout { Version }
+import ../printout/printout { Version }
 
 pub view ModeratorCopy(versions: [Version]) {
   live accepted = marking.accepted_guesses(desk.results)

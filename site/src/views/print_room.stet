@@ -5,7 +5,9 @@ import extra/data_table
 import ../desk
 import ../paper/question { letter }
 import ../paper/spoiler { Spoiler }
-import ../printout { Version }
+import ../printout/copying { copying_warning }
+import ../printout/draft { draft_number }
+import ../printout/printout { Version }
 import ../shuffle/kept_order { why_kept }
 import ./moderator_copy { ModeratorCopy }
 
@@ -60,7 +62,7 @@ view Faults(on.mend: Int) {
 view Sheets(versions: [Version]) {
   var sheet = Sheet.version(1)
   live kept = why_kept(desk.paper)
-  live code = printout.draft_number(desk.paper, versions).zero_pad(6)
+  live code = draft_number(desk.paper, versions).zero_pad(6)
 
   <div class="controls">
     <div class="segmented" role="group" aria-label="Sheet">
@@ -83,7 +85,7 @@ view Sheets(versions: [Version]) {
       "papers. Notes, blank lines and spaces at the ends of lines don't count."
       if @kept is some(sentence) { " {sentence}" }
     </p>
-    if printout.copying_warning(desk.paper, versions) is some(warning) {
+    if copying_warning(desk.paper, versions) is some(warning) {
       <p class="copying">{warning}</p>
     }
   </div>

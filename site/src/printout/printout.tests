@@ -1,6 +1,6 @@
-import ./helpers { alloys, lines_of, option_lines, shuffled, versions_of }
-import ./marking { mark }
-import ./paper/question { letter }
+import ../helpers { alloys, option_lines, options_in, shuffled, versions_of }
+import ../marking { mark }
+import ../paper/question { letter }
 
 // Every way to put a star around an option's label or after its wording, tidy or not. The first of
 // each pair has the star, and the second is the same line without it.
@@ -115,14 +115,6 @@ test "a sheet has each heading in its place, around the questions" {
   expect printed.answers == [1, 0]
 }
 
-test "the same text has another draft number if its versions come out differently" {
-  text = "1. Why?\n*A. So\nB. No\nC. Oh"
-  (paper, versions) = (Paper.read(text), versions_of(text))
-  (first, second) = (versions[0], versions[1])
-  expect draft_number(paper, [first, second]) != draft_number(paper, [first, first])
-  expect draft_number(paper, [first, second]) != draft_number(paper, [second, first])
-}
-
 // The proofs take on trust which letters name options, and which lists may be sorted. This checks
 // both from the printed words, after the writer has shuffled a few times herself.
 type Metal = Int where 0 <= it < 4
@@ -233,9 +225,7 @@ test "no jumble of lines makes a shuffle or a version panic" (lines: List<Typed>
 // An option's letter in each version, as in "ABA".
 fn letters_of(versions: [Version], question: Int, wording: Str) -> Text {
   versions
-    .map(
-      it => letter(helpers.options_in(it, question).find_where(option => option == wording) else -1)
-    )
+    .map(it => letter(options_in(it, question).find_where(option => option == wording) else -1))
     .join("")
 }
 
@@ -247,7 +237,7 @@ fn all_differ(letters: Str) -> Bool { Set.of(letters.bytes).size == 3 and not le
 
 test "three options go round one way in version 2, and the other way in version 3" {
   versions = versions_of("1. Which planet is largest? / A. Mars / *B. Jupiter / C. Venus")
-  sheets = versions.map(it => "{letter(it.answers[0])}: {helpers.options_in(it, 0).join(", ")}")
+  sheets = versions.map(it => "{letter(it.answers[0])}: {options_in(it, 0).join(", ")}")
   expect sheets[0] == "B: Mars, Jupiter, Venus"
   expect sheets[1..].sorted() == ["A: Jupiter, Venus, Mars", "C: Venus, Mars, Jupiter"]
 }
@@ -264,8 +254,7 @@ test "two options are swapped in version 2 alone" {
 test "each of eight options has three letters" {
   versions =
     versions_of("1. Which is prime? / A. 4 / B. 6 / *C. 7 / D. 8 / E. 9 / F. 10 / G. 12 / H. 14")
-  expect helpers.options_in(versions[0], 0)
-    .all(option => all_differ(letters_of(versions, 0, option)))
+  expect options_in(versions[0], 0).all(option => all_differ(letters_of(versions, 0, option)))
   expect key_of(versions, 0) == letters_of(versions, 0, "7")
 }
 
@@ -317,88 +306,4 @@ test "options that name others go round among themselves" {
   expect key_of(versions_of("{plain} / *D. A and B"), 0) == "DDD"
   expect key_of(versions_of("{plain} / *D. A and B / E. A and C"), 0) == "DED"
   expect all_differ(key_of(versions_of("{plain} / *D. A and B / E. A and C / F. B and C"), 0))
-}
-
-test "the warning names each question whose key has a letter twice, by its number" {
-  (free, pair) = ("Why? / *A. Tin / B. Oak / C. Ash", "Why? / A. Tin / *B. Oak")
-  (case, named) = each(
-    ("1. {free}", ""),
-    ("7. {pair} // {free}", "Question 7 has"),
-    ("1. {free} // 2. {pair} // 4. {free} // {pair}", "Questions 2 and 5 have"),
-    ("1. {pair} / C. Both // {pair} // {pair}", "Questions 1, 2 and 3 have"),
-    // It goes by the key, and not by the wrong options.
-    ("1. {free} / D. None of these", ""),
-    ("1. {free.replace("*", "")} / *D. None of these", "Question 1 has"),
-    ("1. Which group? / A. O / B. AB / *C. A or B", "Question 1 has"),
-  )
-  warning = copying_warning(Paper.read(lines_of(case)), versions_of(case))
-  expect warning
-    == if named == "" { none } else { "{named} the same right letter in two versions or more." }
-}
-
-// The blank lines here are the ones that it needs, to be read as it is.
-const tight_paper = lines_of(
-  "Quiz / Answer all questions. / 1. Which is / a metal? / *A. Iron / B. Wood / C. Glass / D. Wool / "
-    + "2. Which conduct? / A. Tin / B. Oak / C. Zinc / D. C and A * // Part two // "
-    + "Which is prime? / A. 4 / B. 6 / *C. 7 / D. 8 / E. 9 // The end"
-)
-
-type Margin = bare | space | spaces | tab | no_break | zero_width | carriage_return
-
-table spacing(margin: Margin) -> Str {
-  :bare            => ""
-  :space           => " "
-  :spaces          => "    "
-  :tab             => "\t"
-  :no_break        => "\u{a0}"
-  :zero_width      => "\u{200b}"
-  :carriage_return => "\r"
-}
-
-type Touch = blank_line(Margin) | note | before(Margin) | after(Margin)
-
-fn touched(text: Str, touches: [(u8, Touch)]) -> Text {
-  var lines = text.lines().map(line => Text(line))
-  for (place, touch) in touches {
-    (at, between) = (place % lines.size, place % (lines.size + 1))
-    match touch {
-      :blank_line(margin) => lines.insert(between, spacing(margin))
-      :note => lines.insert(between, "Explanation: {place}")
-      :before(margin) => lines[at] = spacing(margin) + lines[at]
-      :after(margin) => lines[at].add(spacing(margin))
-    }
-  }
-
-  lines.join("\n")
-}
-
-// The draft number, and each version's key and options.
-fn marking_scheme(text: Str) -> (Int, List<List<Int>>, List<List<Wording>>) {
-  versions = versions_of(text)
-  (
-    draft_number(Paper.read(text), versions),
-    versions.map(it => it.answers),
-    versions.flat_map(
-      it => List.filled_by(it.answers.size, question => helpers.options_in(it, question))
-    ),
-  )
-}
-
-test "no notes, blank lines or spaces at the ends of lines change an order, a key or the draft" (
-  touches: List<(u8, Touch)>,
-) {
-  expect marking_scheme(touched(tight_paper, touches)) == marking_scheme(tight_paper)
-}
-
-test "any other edit gives another draft number" {
-  (from, to) = each(
-    ("Quiz", "Test"),
-    ("is\na metal", "is a\nmetal"),
-    ("a metal", "a  metal"),
-    ("Wool", "Silk"),
-    ("2. ", "3. "),
-    ("*A. Iron\nB.", "A. Iron\n*B."),
-    ("The end", ""),
-  )
-  expect marking_scheme(tight_paper.replace(from, to)).0 != marking_scheme(tight_paper).0
 }

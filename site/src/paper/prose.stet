@@ -1,8 +1,11 @@
-// A heading or a line of a stem, as it's printed.
+// A heading or a line of a stem, as it's printed on the versions and the moderator's copy.
 import ./entry { Row }
 
 // However many blank lines part it from the line above, they print as one gap.
 pub data Prose { text: Text, is_after_gap: Bool }
+
+// This is for the first line of a stem that was typed without a number.
+pub fn Prose.with_number(self, number: Int) -> Prose { Prose { ..self, text: "{number}. {@text}" } }
 
 // The rows are one stem, or a run of headings, so only blank lines come between them.
 pub fn prose_in(rows: [Row]) -> List<Prose> {

@@ -1,7 +1,6 @@
 p { margin: 0; }
 .section { margin-top: 1.25rem; break-inside: avoid; }
-.prose, .note, .option { white-space: pre-wrap; }
-.gap { margin-top: 1.5em; }
+.note, .option { white-space: pre-wrap; }
 
 .option { display: flex; margin-inline-start: 1.25rem; }
 .option b { flex: 0 0 1.6rem; }

@@ -4,6 +4,7 @@ import ../marking { Marked }
 import ../moderation { Item }
 import ../paper/question { letter }
 import ../printout/printout { Version }
+import ./prose_line { ProseLine }
 
 pub view ModeratorCopy(versions: [Version]) {
   live accepted = marking.accepted_guesses(desk.results)
@@ -25,7 +26,7 @@ pub view ModeratorCopy(versions: [Version]) {
 
 view ItemLine(item: Item) {
   match item {
-    :prose(line) => <p class="prose" class.gap={line.is_after_gap}>{line.text}</p>
+    :prose(line) => <ProseLine line={line}/>
     :note(text, is_stale) => {
       <p class="note">
         {text}

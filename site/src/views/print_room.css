@@ -6,16 +6,15 @@
 .controls .copying { color: var(--foreground); font-weight: 600; }
 
 .printed { --row-background: var(--paper); font: 1.08rem / 1.5 var(--font-paper); overflow-wrap: break-word; tab-size: 4; }
-.printed > p { margin-block: 0.75rem 0; }
+.faults > p { margin-block: 0.75rem 0; }
 .printed .link { font: inherit; }
 h2 { margin: 0; font: 700 1.4rem / 1.3 var(--font-paper); }
 
 header { display: flex; gap: 1.5rem; align-items: baseline; justify-content: space-between; margin-bottom: 1.75rem; font-size: 0.9rem; }
 .name { flex: 1; max-width: 20rem; border-bottom: 1px solid; }
 
-.heading, .stem, .option { white-space: pre-wrap; }
-.heading + .heading { margin-top: 0; }
-.heading + .heading.gap, .question + .heading { margin-top: 1.5em; }
+h2.heading, .option { white-space: pre-wrap; }
+.question + .heading { margin-top: 1.5em; }
 
 .question { margin-top: 1.25rem; break-inside: avoid; }
 .stem { margin: 0 0 0.25rem; }

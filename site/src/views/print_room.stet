@@ -10,6 +10,7 @@ import ../printout/draft { draft_number }
 import ../printout/printout { Version }
 import ../shuffle/kept_order { why_kept }
 import ./moderator_copy { ModeratorCopy }
+import ./prose_line { ProseLine }
 
 const version_count = 3
 
@@ -33,7 +34,7 @@ pub view PrintRoom(on.mend: Int) {
 }
 
 view Faults(on.mend: Int) {
-  <div class="printed">
+  <div class="printed faults">
     <h2>"Mend these before you print"</h2>
     for at, line in desk.paper.lines key at {
       found = line.spoiler() else continue
@@ -111,15 +112,18 @@ view CandidateCopy(version: Version) {
   for i, block in version.blocks key i {
     match block {
       :heading(line) if i == 0 => <h2 class="heading">{line.text}</h2>
-      :heading(line) => <p class="heading" class.gap={line.is_after_gap}>{line.text}</p>
+      :heading(line) => <ProseLine class="heading" line={line}/>
       :question(added_number, stem, options) => {
         <div class="question">
-          <p class="stem">
-            if added_number is some(number) { "{number}. " }
-            {stem
-              .map(line => if line.is_after_gap { "\n" + line.text } else { line.text })
-              .join("\n")}
-          </p>
+          <div class="stem">
+            for j, line in stem key j {
+              if j == 0 and added_number is some(number) {
+                <ProseLine line={line.with_number(number)}/>
+              } else {
+                <ProseLine line={line}/>
+              }
+            }
+          </div>
           for option, wording in options key option {
             <p class="option"><b>"{letter(option)}. "</b>{wording}</p>
           }

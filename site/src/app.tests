@@ -1,6 +1,6 @@
 import random
 import test_tabs { css, open_tab, wait }
-import ./helpers { frog, paste_over }
+import ./helpers { frog, paste_over, shown_draft }
 import ./sample
 
 with test_tabs
@@ -269,4 +269,26 @@ test "a new paper has nothing to score or shuffle, until it has a question" {
   expect tab.texts(css(".score, .trend p")) == ["0 out of 1", "Hunch hasn't scored yet."]
   tab.click("Shuffle options")
   expect tab.is_visible("Shuffled. Each star stayed with its answer.")
+}
+
+test "the example in README.md runs as shown" {
+  tab = open_tab("/")
+  tab.click("New")
+  text = "Science quiz\n\n{frog}\nC. mammal\n\n"
+    + "2. Which planet is largest?\nA. Mars\nB. Venus\n*C. Jupiter"
+  paste_over(tab, text)
+  expect tab.texts(css(".margin .tag, .score, .reason p"))
+    == ["fits the grammar", "1 out of 2", "B? No other option agrees with “an”."]
+
+  wait(2s)
+  paste_over(tab, text.replace("A frog is an", "What kind of animal is a frog?"))
+  expect tab.texts(css(".line mark, .score, .trend li")) == ["0 out of 2", "1", "0"]
+
+  tab.click("Print")
+  for sheet in ["Version 1", "Version 2", "Version 3", "Key"] {
+    tab.click(sheet)
+    expect shown_draft(tab) == "884978" and tab.is_visible("Print this sheet")
+  }
+
+  expect tab.texts(css("tbody tr > *")) == ["1", "B", "C", "A", "2", "C", "A", "B"]
 }

@@ -1,4 +1,4 @@
-// What the clues promise, for the proofs. None of this is built.
+// What the clues promise when an option is added, for the proofs. None of this is built.
 import ../paper/references { speaks_of_others }
 import ./clue { Clue }
 import ./grammar
